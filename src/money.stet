@@ -1,0 +1,32 @@
+// Exact amounts in one currency, and shares of them.
+
+pub type Money = Decimal(2)
+pub type Amount = Money where it >= 0, "can't be negative"
+
+pub type Hundredths = Decimal(2)
+pub type Percent = Hundredths where 0 <= it <= 100, "must be from 0 to 100"
+
+// Returns `part / whole` of the amount, to the nearest cent. Half a cent rounds up.
+pub fn share(amount: Amount, part: Int, whole: Int) -> Amount {
+  require 0 <= part <= whole and whole > 0
+  claim result <= amount
+  claim -whole < 2 * (result.units * whole - amount.units * part) <= whole
+
+  amount.mul_div(part, whole, :half_up) else never
+}
+
+pub fn percent_of(amount: Amount, percent: Percent) -> Amount {
+  claim result <= amount
+  claim -5000 < result.units * 10_000 - amount.units * percent.units <= 5000
+
+  share(amount, percent.units, 10_000)
+}
+
+expect percent_of(90_000, 17.5) == 15_750
+expect percent_of(0.01, 50) == 0.01 and percent_of(0.01, 49.99) == 0
+expect share(100, 1, 3) == 33.33 and share(100, 2, 3) == 66.67
+
+test "the largest amount doesn't overflow" {
+  largest = Money.units(Int.max_value())
+  expect percent_of(largest, 100) == largest
+}

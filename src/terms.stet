@@ -1,0 +1,79 @@
+// What an agency has agreed to: its fee, and what it owes when a hire leaves early.
+import ./money { Amount, Percent }
+
+pub type Name = Text where not it.is_blank(), "can't be blank"
+pub type Count = Int where it >= 0, "can't be negative"
+
+pub type Reason =
+  | resigned
+  | dismissed
+  | misconduct
+  | layoff
+  | role_changed
+  | illness
+  | death
+  | other
+
+// How much of the fee comes back, by the day of the guarantee on which the hire leaves.
+pub type Scale =
+  | full
+  | pro_rata      // the share of the guarantee's days that's left, counting the last day worked
+  | steps(Steps)  // the first step that reaches the day, and nothing after the last step
+
+pub data Step { through_day: Count, percent: Percent }
+pub type Steps = List<Step> where is_rising(it), "must be in rising order of through_day"
+
+fn is_rising(steps: [Step]) -> Bool {
+  every at in 1..steps.size { steps[at - 1].through_day < steps[at].through_day }
+}
+
+pub type Payout = cash | credit
+
+pub data ReplacementTerms {
+  search_days: Count,         // from the claim to the last day for an offer
+  limit: Count? = none,       // the most replacements in one chain
+  comes_first: Bool = false,  // whether a refund has to wait until a search has failed
+}
+
+pub data Terms {
+  id: Name,
+  agency: Name,  // Credits are shared by all of an agency's terms.
+  fee_percent: Percent,
+  guarantee_days: Count,
+  claim_days: Count,  // from the last day worked to the last day for a claim
+  leave_pauses_guarantee: Bool = true,
+  also_excluded: List<Reason> = [],  // A layoff is always excluded.
+  refund_scale: Scale = :full,
+  refund_as: Payout = :cash,
+  credit_days: Count? = none,  // from a credit's issue to its last usable day, if it expires
+  replacement: ReplacementTerms? = none,
+}
+
+pub fn Terms.fee_on(self, salary: Amount) -> Amount {
+  claim result <= salary
+  claim -5000 < result.units * 10_000 - salary.units * @fee_percent.units <= 5000
+
+  money.percent_of(salary, @fee_percent)
+}
+
+// Returns how much of the fee comes back for a hire who served these days before their last one.
+pub fn Terms.refund_of(self, fee: Amount, days_served: Count) -> Amount {
+  claim result <= fee
+  claim if days_served >= @guarantee_days { result == 0 }
+
+  if days_served >= @guarantee_days { return 0 }
+  match @refund_scale {
+    :full => fee
+    :pro_rata => money.share(fee, @guarantee_days - days_served, @guarantee_days)
+    :steps(steps) => {
+      step = steps.first_where(step => days_served < step.through_day) else return 0
+      money.percent_of(fee, step.percent)
+    }
+  }
+}
+
+pub fn Terms.excludes(self, reason: Reason) -> Bool {
+  claim result == (reason == :layoff or any listed in @also_excluded { listed == reason })
+
+  reason is :layoff or @also_excluded.has(reason)
+}
