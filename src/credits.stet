@@ -19,7 +19,9 @@ pub fn Credit.is_usable_on(self, day: Date) -> Bool {
 }
 
 // The credits are in the order in which they'll be spent, and a used-up one is dropped.
-pub type Wallet { pub readonly credits: List<Credit> = [] }
+pub type Wallet { pub readonly credits: List<Credit> }
+
+pub fn Wallet.new() -> Wallet { Wallet { credits: [] } }
 
 pub spec fn Wallet.total(self) -> Int { @credits.sum(credit => credit.unspent.units) }
 

@@ -9,7 +9,7 @@ fn Wallet.summary(self) -> Text {
 }
 
 test "a credit is usable on its last day, and not on the next" {
-  var wallet = Wallet {}
+  var wallet = Wallet.new()
   wallet.add(credit("ann", 100, day(10)))
   expect wallet.spend(day(10), 30) == 30
   expect wallet.spend(day(11), 30) == 0
@@ -17,14 +17,14 @@ test "a credit is usable on its last day, and not on the next" {
 }
 
 test "a credit can't be spent twice" {
-  var wallet = Wallet {}
+  var wallet = Wallet.new()
   wallet.add(credit("ann", 100, none))
   expect wallet.spend(day(2), 150) == 100
   expect wallet.spend(day(2), 150) == 0
 }
 
 test "the credit that expires first is spent first, and the older one in a tie" {
-  var wallet = Wallet {}
+  var wallet = Wallet.new()
   wallet.add(credit("ann", 100, none))
   wallet.add(credit("bo", 100, day(30)))
   wallet.add(credit("cy", 100, day(20)))

@@ -1,0 +1,135 @@
+// The money that has passed between the team and the agency for one chain of hires.
+import time { Date }
+import ./credits { Credit, Wallet }
+import ./money { Amount }
+import ./terms { Name, Payout, Terms }
+
+pub table Kind | is_payment: Bool {
+  fee          | true
+  top_up       | true   // for a better-paid replacement, or a salary that was corrected upward
+  overpayment  | false  // for a salary that was corrected downward
+  refund       | false  // for a departure
+}
+
+// A payment is made partly in cash and partly by credits, and money comes back in the same two
+// ways.
+pub data Entry { date: Date, hire: Name, kind: Kind, cash: Amount, credit: Amount }
+
+pub type Account {
+  pub readonly entries: List<Entry>,
+  // What the agency has been paid and hasn't given back.
+  pub readonly net_fee: Amount,
+  // The part of that which may still come back as cash.
+  pub readonly net_cash: Amount,
+}
+  claim @net_fee.units == paid(@entries) - given_back(@entries)
+  claim @net_cash <= @net_fee and @net_cash.units <= cash_paid(@entries) - cash_given_back(@entries)
+
+pub fn Account.new() -> Account { Account { entries: [], net_fee: 0, net_cash: 0 } }
+
+pub spec fn paid(entries: [Entry]) -> Int {
+  entries.sum(entry => if entry.kind.is_payment {
+    entry.cash.units + entry.credit.units
+  } else {
+    0
+  })
+}
+
+pub spec fn given_back(entries: [Entry]) -> Int {
+  entries.sum(entry => if entry.kind.is_payment {
+    0
+  } else {
+    entry.cash.units + entry.credit.units
+  })
+}
+
+spec fn cash_paid(entries: [Entry]) -> Int {
+  entries.sum(entry => if entry.kind.is_payment { entry.cash.units } else { 0 })
+}
+
+spec fn cash_given_back(entries: [Entry]) -> Int {
+  entries.sum(entry => if entry.kind.is_payment { 0 } else { entry.cash.units })
+}
+
+pub spec fn refunded_hires(entries: [Entry]) -> [Name] {
+  entries.filter(entry => entry.kind == :refund).map(entry => entry.hire)
+}
+
+// The credit that the account has issued, less the credit that it has spent.
+spec fn Account.net_credit(self) -> Int {
+  @entries.sum(entry => if entry.kind.is_payment {
+    -entry.credit.units
+  } else {
+    entry.credit.units
+  })
+}
+
+pub proof fn never_gives_back_more_than_was_paid(account: Account) {
+  claim given_back(account.entries) <= paid(account.entries)
+  claim cash_given_back(account.entries) <= cash_paid(account.entries)
+}
+
+// What an entry is about.
+pub data Occasion { terms: read Terms, hire: read Name, date: Date }
+
+// Charges or gives back the difference between what's due and what the agency has.
+pub fn Account.adjust_to(edit self, due: Amount, occasion: Occasion, edit wallet: Wallet) {
+  claim @net_fee == due
+  claim refunded_hires(@entries) == refunded_hires(old @entries)
+  claim wallet.total() - (old wallet).total() == @net_credit() - (old self).net_credit()
+
+  if due > @net_fee {
+    @charge(due - @net_fee, occasion, edit wallet)
+  } else if due < @net_fee {
+    @give_back(:overpayment, @net_fee - due, :cash, occasion, edit wallet)
+  }
+}
+
+pub fn Account.refund(edit self, amount: Amount, occasion: Occasion, edit wallet: Wallet) {
+  require amount <= @net_fee
+  claim @net_fee == old @net_fee - amount
+  claim refunded_hires(@entries) == refunded_hires(old @entries) + [occasion.hire]
+  claim wallet.total() - (old wallet).total() == @net_credit() - (old self).net_credit()
+
+  @give_back(:refund, amount, occasion.terms.refund_as, occasion, edit wallet)
+}
+
+fn Account.charge(edit self, amount: Amount, occasion: Occasion, edit wallet: Wallet) {
+  credit = wallet.spend(occasion.date, amount)
+  cash = amount - credit
+  kind: Kind = if @entries.is_empty() { :fee } else { :top_up }
+  @entries.push(Entry { date: occasion.date, hire: occasion.hire, kind, cash, credit })
+  @net_fee += amount
+  @net_cash += cash
+}
+
+// What was paid by credit can only come back as credit, or a credit could be turned into cash.
+fn Account.give_back(
+  edit self,
+  kind: Kind,
+  amount: Amount,
+  payout: Payout,
+  occasion: Occasion,
+  edit wallet: Wallet,
+) {
+  require not kind.is_payment and amount <= @net_fee
+
+  cash: Amount = match payout {
+    :cash => min(amount, @net_cash)
+    :credit => 0
+  }
+
+  credit = amount - cash
+  if credit > 0 { wallet.add(new_credit(credit, occasion)) }
+  @entries.push(Entry { date: occasion.date, hire: occasion.hire, kind, cash, credit })
+  @net_fee -= amount
+  @net_cash = min(@net_cash - cash, @net_fee)
+}
+
+fn new_credit(amount: Amount, occasion: Occasion) -> Credit {
+  Occasion { terms, hire, date } = occasion
+
+  // A credit that would last beyond the year 9999 doesn't expire on any date.
+  expires = if terms.credit_days is some(days) { date.plus_days(days) } else { none }
+  Credit { agency: terms.agency, hire, issued: date, expires, amount, unspent: amount }
+}

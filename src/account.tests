@@ -1,0 +1,30 @@
+import ./samples { day, standard }
+
+fn Account.summary(self) -> List<Text> {
+  @entries.map(entry => "{entry.kind.name} {entry.cash} + {entry.credit}")
+}
+
+test "only the difference is charged or given back" {
+  terms = standard()
+  occasion = Occasion { terms, hire: "ann", date: day(1) }
+  var account = Account.new(), wallet = Wallet.new()
+  for due in [100, 100, 130, 90] { account.adjust_to(Amount(due), occasion, edit wallet) }
+  expect account.summary()
+    == ["fee 100.00 + 0.00", "top_up 30.00 + 0.00", "overpayment 40.00 + 0.00"]
+}
+
+test "a credit pays the next fee, and doesn't come back from it as cash" {
+  credit_terms = Terms { ..standard(), refund_as: :credit, credit_days: 30 }
+  first = Occasion { terms: credit_terms, hire: "ann", date: day(1) }
+  var ann = Account.new(), bo = Account.new(), wallet = Wallet.new()
+  ann.adjust_to(100, first, edit wallet)
+  ann.refund(60, first, edit wallet)
+  expect ann.summary() == ["fee 100.00 + 0.00", "refund 0.00 + 60.00"]
+  expect wallet.credits[0].expires == day(31)
+
+  cash_terms = standard()
+  second = Occasion { terms: cash_terms, hire: "bo", date: day(31) }
+  bo.adjust_to(100, second, edit wallet)
+  bo.refund(100, second, edit wallet)
+  expect bo.summary() == ["fee 40.00 + 60.00", "refund 40.00 + 60.00"]
+}
