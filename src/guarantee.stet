@@ -1,0 +1,60 @@
+// Decides whether a guarantee applies to a departure, and whether a claim on it is granted.
+import time { Date }
+import ./terms { Count, Reason, Terms }
+
+pub data Departure {
+  last_day: Date,
+  reason: Reason,
+  days_served: Count,  // before the last day, not counting leave that paused the guarantee
+}
+
+pub type Remedy = refund | replacement
+
+pub table Denial    | message: Str {
+  excluded_reason   | "the reason for leaving is excluded"
+  after_guarantee   | "the hire left after the guarantee ended"
+  already_claimed   | "the departure has already been claimed"
+  too_late          | "the deadline for a claim had passed"
+  no_replacement    | "the terms allow no more replacements"
+  replacement_first | "the terms require a search for a replacement first"
+}
+
+// The spec's rule, stated apart from the code that applies it.
+pub spec fn is_covered(terms: Terms, departure: Departure) -> Bool {
+  departure.days_served < terms.guarantee_days
+    and departure.reason != :layoff
+    and every reason in terms.also_excluded { reason != departure.reason }
+}
+
+pub spec fn is_on_offer(terms: Terms, replacements: Int, remedy: Remedy) -> Bool {
+  offered = terms.replacement else return remedy == :refund
+  is_used_up = offered.limit is some(limit) and replacements >= limit
+  if is_used_up { remedy == :refund } else { remedy == :replacement or not offered.comes_first }
+}
+
+// Returns why the first claim on a departure is denied, or none if it's granted. `replacements` is
+// how many the chain has had.
+pub fn denial(
+  terms: Terms,
+  departure: Departure,
+  replacements: Size,
+  remedy: Remedy,
+  today: Date,
+) -> Denial? {
+  claim (result is none)
+    == (is_covered(terms, departure)
+      and today.day_number() <= departure.last_day.day_number() + terms.claim_days
+      and is_on_offer(terms, replacements, remedy))
+
+  if terms.excludes(departure.reason) { return :excluded_reason }
+  if departure.days_served >= terms.guarantee_days { return :after_guarantee }
+  if time.days_between(departure.last_day, today) > terms.claim_days { return :too_late }
+
+  offered = terms.replacement
+  can_replace =
+    offered is some(rules) and (rules.limit.map(limit => replacements < limit) else true)
+  match remedy {
+    :replacement => if can_replace { none } else { :no_replacement }
+    :refund => if can_replace and offered?.comes_first == true { :replacement_first } else { none }
+  }
+}

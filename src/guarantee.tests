@@ -1,0 +1,34 @@
+import ./samples { day, standard }
+import ./terms { ReplacementTerms }
+
+fn left_on(number: Count, reason: Reason = :resigned) -> Departure {
+  Departure { last_day: day(number), reason, days_served: number - 1 }
+}
+
+test "the guarantee includes its last day" {
+  expect denial(standard(), left_on(90), 0, :refund, day(91)) is none
+  expect denial(standard(), left_on(91), 0, :refund, day(91)) == :after_guarantee
+}
+
+test "a claim can be made on its deadline" {
+  expect denial(standard(), left_on(10), 0, :refund, day(24)) is none
+  expect denial(standard(), left_on(10), 0, :refund, day(25)) == :too_late
+}
+
+test "a layoff yields neither remedy" {
+  terms = Terms { ..standard(), replacement: ReplacementTerms { search_days: 30 } }
+  expect denial(terms, left_on(10, :layoff), 0, each(Remedy.all), day(10)) == :excluded_reason
+}
+
+test "a replacement has to be in the terms" {
+  expect denial(standard(), left_on(10), 0, :replacement, day(10)) == :no_replacement
+}
+
+test "a refund waits for a search only while a replacement can be had" {
+  replacement = ReplacementTerms { search_days: 30, limit: 1, comes_first: true }
+  terms = Terms { ..standard(), replacement }
+  expect denial(terms, left_on(10), 0, :refund, day(10)) == :replacement_first
+  expect denial(terms, left_on(10), 0, :replacement, day(10)) is none
+  expect denial(terms, left_on(10), 1, :refund, day(10)) is none
+  expect denial(terms, left_on(10), 1, :replacement, day(10)) == :no_replacement
+}
