@@ -1,17 +1,23 @@
 // One position that an agency fills: the first hire, and each replacement after them.
 import time { Date }
-import ./account { Account, Occasion }
+import ./account { Account, Occasion, refunded_hires }
 import ./credits { Wallet }
+import ./guarantee { Denial, Departure, is_covered }
 import ./money { Amount }
 import ./problems { Problem }
 import ./service { Service }
-import ./terms { Name, Terms }
+import ./terms { Name, Reason, Terms }
 
 pub data Hire { id: Name, salary: Amount }
 pub data Offer { hire: Hire, planned_start: Date }
 
 // Where the chain's latest hire stands.
-pub type Stage = offered(planned_start: Date) | withdrawn | working(Service)
+pub type Stage =
+  | offered(planned_start: Date)
+  | withdrawn
+  | working(Service)
+  | left(Departure)  // and no claim has been granted
+  | refunded(Departure)
 
 pub type Chain {
   pub readonly terms: Frozen<Terms>,
@@ -20,11 +26,17 @@ pub type Chain {
   pub readonly account: Account,
 }
   claim @account.net_fee == net_fee_due(@terms, @latest.salary, @stage)
+  claim refunded_hires(@account.entries) == if @stage is :refunded(_) { [@latest.id] } else { [] }
+  claim if @stage is :refunded(departure) { is_covered(@terms, departure) }
 
 fn net_fee_due(terms: Terms, salary: Amount, stage: Stage) -> Amount {
   match stage {
     :offered(_) | :withdrawn => 0
-    :working(_) => terms.fee_on(salary)
+    :working(_) | :left(_) => terms.fee_on(salary)
+    :refunded(departure) => {
+      fee = terms.fee_on(salary)
+      fee - terms.refund_of(fee, departure.days_served)
+    }
   }
 }
 
@@ -63,4 +75,34 @@ pub fn Chain.take_leave(edit self, id: Name, first_day: Date, last_day: Date?) {
   } else {
     fail Problem.not_employed
   }
+}
+
+pub fn Chain.depart(edit self, id: Name, last_day: Date, reason: Reason) {
+  if id != @latest.id { fail Problem.not_employed }
+  :working(service) = @stage else fail Problem.not_employed
+  @stage = :left(Departure { last_day, reason, days_served: service.days_before(last_day) })
+}
+
+// Returns why the claim is denied, or none if it's granted.
+pub fn Chain.make_claim(edit self, id: Name, today: Date, edit wallet: Wallet) -> Denial? {
+  claim if succeeds and result is not none { identical(self, old self) }
+
+  if id != @latest.id { fail Problem.not_left }
+  departure = match @stage {
+    :offered(_) | :withdrawn | :working(_) => fail Problem.not_left
+    :refunded(_) => return :already_claimed
+    :left(left) => left
+  }
+
+  if guarantee.denial(@terms, departure, 0, :refund, today) is some(denial) { return denial }
+  @refund(departure, today, edit wallet)
+  none
+}
+
+fn Chain.refund(edit self, departure: Departure, today: Date, edit wallet: Wallet) {
+  proved require @stage == :left(departure) and is_covered(@terms, departure)
+
+  amount = @terms.refund_of(@account.net_fee, departure.days_served)
+  @account.refund(amount, Occasion { terms: @terms, hire: @latest.id, date: today }, edit wallet)
+  @stage = :refunded(departure)
 }

@@ -48,3 +48,28 @@ test "leave pauses the guarantee only if the terms say so" {
   expect chain.stage is :working(service)
     and service.day_of_completing(90) == day(if pauses { 100 } else { 90 })
 }
+
+test "a departure is refunded once" {
+  var (chain, wallet) = hire_ann(Terms { ..standard(), refund_scale: :pro_rata })
+  expect chain.make_claim("ann", day(45), edit wallet) fails :not_left
+  chain.depart("ann", day(46), :resigned)
+  expect chain.depart("ann", day(47), :resigned) fails :not_employed
+  expect chain.make_claim("ann", day(50), edit wallet) is none
+  expect chain.make_claim("ann", day(50), edit wallet) == :already_claimed
+  expect chain.ledger() == ["ann fee 20000.00", "ann refund 10000.00"]
+}
+
+test "leave keeps a later departure inside the guarantee" {
+  var (chain, wallet) = hire_ann(standard())
+  chain.take_leave("ann", day(11), day(20))
+  chain.depart("ann", day(100), :resigned)
+  expect chain.make_claim("ann", day(100), edit wallet) is none
+}
+
+test "a correction after a refund changes only the part that the agency kept" {
+  var (chain, wallet) = hire_ann(Terms { ..standard(), refund_scale: :pro_rata })
+  chain.depart("ann", day(46), :resigned)
+  expect chain.make_claim("ann", day(50), edit wallet) is none
+  chain.correct_salary("ann", day(60), 50_000, edit wallet)
+  expect chain.ledger() == ["ann fee 20000.00", "ann refund 10000.00", "ann overpayment 5000.00"]
+}

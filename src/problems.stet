@@ -4,5 +4,6 @@ pub table Problem  | message: Str {
   no_open_offer    | "the hire has no open offer"
   offer_withdrawn  | "the hire's offer was withdrawn"
   not_employed     | "the hire hasn't started, or has already left"
+  not_left         | "the hire hasn't left"
   leave_ends_early | "the leave ends before it begins"
 }
