@@ -2,7 +2,7 @@
 import time { Date }
 import ./account { Account, Occasion, refunded_hires }
 import ./credits { Wallet }
-import ./guarantee { Denial, Departure, is_covered }
+import ./guarantee { Denial, Departure, Remedy, is_covered }
 import ./money { Amount }
 import ./problems { Problem }
 import ./service { Service }
@@ -10,6 +10,13 @@ import ./terms { Name, Reason, Terms }
 
 pub data Hire { id: Name, salary: Amount }
 pub data Offer { hire: Hire, planned_start: Date }
+pub data Leaver { hire: Hire, departure: Departure }
+
+pub data Search {
+  departure: Departure,
+  last_day: Date?,       // for an offer, or none if that's beyond the year 9999
+  offer: Offer? = none,  // An open offer keeps the search from lapsing.
+}
 
 // Where the chain's latest hire stands.
 pub type Stage =
@@ -17,53 +24,102 @@ pub type Stage =
   | withdrawn
   | working(Service)
   | left(Departure)  // and no claim has been granted
+  | searching(Search)
   | refunded(Departure)
 
 pub type Chain {
   pub readonly terms: Frozen<Terms>,
+  pub readonly replaced: List<Leaver>,
   pub readonly latest: Hire,
   pub readonly stage: Stage,
   pub readonly account: Account,
 }
-  claim @account.net_fee == net_fee_due(@terms, @latest.salary, @stage)
+  claim @account.net_fee == net_fee_due(@terms, top_salary(@replaced, @latest), @stage)
+  // There's at most one refund, and it's for a hire who hasn't been replaced.
   claim refunded_hires(@account.entries) == if @stage is :refunded(_) { [@latest.id] } else { [] }
+  claim every leaver in @replaced { leaver.hire.id != @latest.id }
+  claim if @stage is :searching(search) and search.offer is some(offer) {
+    offer.hire.id != @latest.id and every leaver in @replaced { leaver.hire.id != offer.hire.id }
+  }
+  // Only a departure that the guarantee covers has a remedy.
   claim if @stage is :refunded(departure) { is_covered(@terms, departure) }
+  claim if @stage is :searching(search) { is_covered(@terms, search.departure) }
+  claim every leaver in @replaced { is_covered(@terms, leaver.departure) }
+  // A refund ends the chain.
+  claim every method {
+    if old @stage is :refunded(_) { @stage == old @stage and @latest.id == old @latest.id }
+  }
 
+fn top_salary(replaced: [Leaver], latest: Hire) -> Amount {
+  claim result >= latest.salary and every leaver in replaced { result >= leaver.hire.salary }
+  claim result == latest.salary or any leaver in replaced { result == leaver.hire.salary }
+
+  best_paid = replaced.max_by(leaver => leaver.hire.salary) else return latest.salary
+  max(best_paid.hire.salary, latest.salary)
+}
+
+// A chain costs one fee. So a replacement who earns more costs the difference, and one who earns
+// less brings nothing back, which would be a refund as well as a replacement.
 fn net_fee_due(terms: Terms, salary: Amount, stage: Stage) -> Amount {
+  fee = terms.fee_on(salary)
   match stage {
     :offered(_) | :withdrawn => 0
-    :working(_) | :left(_) => terms.fee_on(salary)
-    :refunded(departure) => {
-      fee = terms.fee_on(salary)
-      fee - terms.refund_of(fee, departure.days_served)
-    }
+    :working(_) | :left(_) | :searching(_) => fee
+    :refunded(departure) => fee - terms.refund_of(fee, departure.days_served)
   }
 }
 
 pub fn Chain.new(take terms: Frozen<Terms>, offer: Offer) -> Chain {
-  Chain { terms, latest: offer.hire, stage: :offered(offer.planned_start), account: Account.new() }
+  stage = Stage.offered(offer.planned_start)
+  Chain { terms, replaced: [], latest: offer.hire, stage, account: Account.new() }
 }
 
-pub fn Chain.withdraw(edit self, id: Name) {
-  if id != @latest.id or @stage is not :offered(_) { fail Problem.no_open_offer }
-  @stage = :withdrawn
+// Returns the search, if this hire holds its offer.
+fn Chain.search_offered_to(self, id: Name) -> Search? {
+  :searching(search) = @stage else return none
+  if (try search.offer).hire.id == id { search } else { none }
+}
+
+// If a replacement withdraws after the search's last day, the search lapses at once.
+pub fn Chain.withdraw(edit self, id: Name, today: Date, edit wallet: Wallet) {
+  if @search_offered_to(id) is some(search) {
+    @stage = :searching(Search { ..search, offer: none })
+    @refund_lapsed_search(today, edit wallet)
+  } else if id == @latest.id and @stage is :offered(_) {
+    @stage = :withdrawn
+  } else {
+    fail Problem.no_open_offer
+  }
 }
 
 // The fee falls due on the actual start, and is on the salary that the hire starts with.
 pub fn Chain.start(edit self, id: Name, today: Date, new_salary: Amount?, edit wallet: Wallet) {
-  if id != @latest.id or @stage is not :offered(_) { fail Problem.no_open_offer }
+  if @search_offered_to(id) is some(Search { departure, offer: some(offer), .. }) {
+    @replaced.push(Leaver { hire: @latest, departure })
+    @latest = offer.hire
+  } else if id != @latest.id or @stage is not :offered(_) {
+    fail Problem.no_open_offer
+  }
+
   if new_salary is some(salary) { @latest.salary = salary }
   @stage = :working(Service.new(today))
 
-  due = net_fee_due(@terms, @latest.salary, @stage)
+  due = net_fee_due(@terms, top_salary(@replaced, @latest), @stage)
   @account.adjust_to(due, Occasion { terms: @terms, hire: id, date: today }, edit wallet)
 }
 
 pub fn Chain.correct_salary(edit self, id: Name, today: Date, salary: Amount, edit wallet: Wallet) {
-  if id != @latest.id or @stage is :withdrawn { fail Problem.offer_withdrawn }
-  @latest.salary = salary
+  if id == @latest.id and @stage is not :withdrawn {
+    @latest.salary = salary
+  } else if @replaced.find_where(leaver => leaver.hire.id == id) is some(at) {
+    @replaced[at].hire.salary = salary
+  } else if edit @stage is :searching(Search { offer: some(offer), .. }) and offer.hire.id == id {
+    offer.hire.salary = salary
+  } else {
+    fail Problem.offer_withdrawn
+  }
 
-  due = net_fee_due(@terms, @latest.salary, @stage)
+  due = net_fee_due(@terms, top_salary(@replaced, @latest), @stage)
   @account.adjust_to(due, Occasion { terms: @terms, hire: id, date: today }, edit wallet)
 }
 
@@ -84,23 +140,74 @@ pub fn Chain.depart(edit self, id: Name, last_day: Date, reason: Reason) {
 }
 
 // Returns why the claim is denied, or none if it's granted.
-pub fn Chain.make_claim(edit self, id: Name, today: Date, edit wallet: Wallet) -> Denial? {
-  claim if succeeds and result is not none { identical(self, old self) }
+pub fn Chain.make_claim(
+  edit self,
+  id: Name,
+  today: Date,
+  remedy: Remedy,
+  edit wallet: Wallet,
+) -> Denial? {
+  claim if fails or result is not none { identical(self, old self) }
+  claim if id == old @latest.id and old @stage is :left(departure) {
+    succeeds and result == guarantee.denial(@terms, departure, @replaced.size, remedy, today)
+  }
 
-  if id != @latest.id { fail Problem.not_left }
+  claim if succeeds and result is none {
+    old @stage is :left(_)
+      and if remedy is :refund { @stage is :refunded(_) } else { @stage is :searching(_) }
+  }
+
+  if id != @latest.id {
+    if @replaced.any(leaver => leaver.hire.id == id) { return :already_claimed }
+    fail Problem.not_left
+  }
+
   departure = match @stage {
     :offered(_) | :withdrawn | :working(_) => fail Problem.not_left
-    :refunded(_) => return :already_claimed
+    :searching(_) | :refunded(_) => return :already_claimed
     :left(left) => left
   }
 
-  if guarantee.denial(@terms, departure, 0, :refund, today) is some(denial) { return denial }
-  @refund(departure, today, edit wallet)
+  denial = guarantee.denial(@terms, departure, @replaced.size, remedy, today)
+  if denial is not none { return denial }
+  match remedy {
+    :refund => @refund(departure, today, edit wallet)
+    :replacement => {
+      rules = @terms.replacement else panic("a replacement is granted only if the terms have one")
+      @stage = :searching(Search { departure, last_day: today.plus_days(rules.search_days) })
+    }
+  }
+
   none
 }
 
+pub fn Chain.offer_replacement(edit self, replaces: Name, today: Date, offer: Offer) {
+  :searching(search) = @stage else fail Problem.no_search
+  if replaces != @latest.id { fail Problem.no_search }
+  if search.offer is not none { fail Problem.search_has_offer }
+  if search.has_lapsed(today) { fail Problem.no_search }
+
+  id = offer.hire.id
+  if id == @latest.id or @replaced.any(leaver => leaver.hire.id == id) {
+    fail Problem.duplicate_hire
+  }
+
+  @stage = :searching(Search { ..search, offer })
+}
+
+fn Search.has_lapsed(self, today: Date) -> Bool {
+  @offer is none and @last_day is some(last_day) and last_day < today
+}
+
+// A search that has found nobody yields the refund instead.
+pub fn Chain.refund_lapsed_search(edit self, today: Date, edit wallet: Wallet) {
+  if @stage is :searching(search) and search.has_lapsed(today) {
+    @refund(search.departure, today, edit wallet)
+  }
+}
+
 fn Chain.refund(edit self, departure: Departure, today: Date, edit wallet: Wallet) {
-  proved require @stage == :left(departure) and is_covered(@terms, departure)
+  proved require @stage is :left(_) | :searching(_) and is_covered(@terms, departure)
 
   amount = @terms.refund_of(@account.net_fee, departure.days_served)
   @account.refund(amount, Occasion { terms: @terms, hire: @latest.id, date: today }, edit wallet)
