@@ -1,6 +1,9 @@
 // Values that several modules' tests share.
 import time { Date }
-import ./terms { Terms }
+import ./guarantee { Remedy }
+import ./history { Claim, Departure, Event, Offer, ReplacementOffer, Start }
+import ./money { Amount }
+import ./terms { Name, Reason, Terms }
 
 // Numbers the days of 2027, so that day 1 is January 1.
 pub fn day(number: Int) -> Date {
@@ -9,4 +12,23 @@ pub fn day(number: Int) -> Date {
 
 pub fn standard() -> Terms {
   Terms { id: "standard", agency: "Acme", fee_percent: 20, guarantee_days: 90, claim_days: 14 }
+}
+
+pub fn offer(on: Int, hire: Name, salary: Amount, terms: Name = "standard") -> Event {
+  Event { date: day(on), hire, fact: :offer(Offer { terms, salary, planned_start: day(on) }) }
+}
+
+pub fn replacement(on: Int, hire: Name, replaces: Name, salary: Amount) -> Event {
+  offered = ReplacementOffer { replaces, salary, planned_start: day(on) }
+  Event { date: day(on), hire, fact: :replacement_offer(offered) }
+}
+
+pub fn start(on: Int, hire: Name) -> Event { Event { date: day(on), hire, fact: :start(Start {}) } }
+
+pub fn depart(on: Int, hire: Name, reason: Reason = :resigned) -> Event {
+  Event { date: day(on), hire, fact: :departure(Departure { reason }) }
+}
+
+pub fn ask_for(on: Int, hire: Name, remedy: Remedy) -> Event {
+  Event { date: day(on), hire, fact: :guarantee_claim(Claim { remedy }) }
 }

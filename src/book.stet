@@ -1,0 +1,119 @@
+// Replays a history in date order, and sends each event to its chain.
+import time { Date }
+import ./chain { Chain, Hire, Offer }
+import ./credits { Wallet }
+import ./guarantee { Denial, Remedy }
+import ./history { Event, History }
+import ./money { Amount }
+import ./problems { HistoryError, Problem }
+import ./terms { Name, Terms }
+
+pub data DeniedClaim { date: Date, hire: Name, remedy: Remedy, why: Denial }
+
+type ChainId = index of Book.chains
+
+pub type Book {
+  terms: Map<Name, Frozen<Terms>> = Map(),
+  pub readonly chains: List<Chain> = [],
+  chain_of_hire: Map<Name, ChainId> = Map(),
+  // By agency.
+  pub readonly wallets: Map<Name, Wallet> = Map(),
+  // The day after each search's last day. A lapse can issue a credit that pays another chain's fee,
+  // so it has to take its turn among the events.
+  lapses: Heap<(Date, ChainId)> = Heap(),
+  pub readonly denied_claims: List<DeniedClaim> = [],
+}
+
+// Returns the book at the end of a day. Later events are left out, and aren't checked.
+pub fn replay(history: History, as_of: Date) -> Book {
+  var book = Book {}
+  for terms in history.terms {
+    if book.terms.has(terms.id) { fail HistoryError.duplicate_terms(terms.id) }
+    book.terms[terms.id] = Frozen.of(terms)
+    book.wallets[terms.agency] = Wallet.new()
+  }
+
+  var positions = List.filled_by(history.events.size, at => at)
+  positions.sort_by_int(at => history.events[at].date.day_number())
+  for position in positions {
+    event = history.events[position]
+    if event.date > as_of { break }
+    book.refund_lapsed_searches(event.date)
+    book.record(event) catch problem {
+      fail HistoryError.bad_event(position, event.date, event.hire, problem)
+    }
+  }
+
+  book.refund_lapsed_searches(as_of)
+  book
+}
+
+fn Book.record(edit self, event: Event) {
+  Event { date, hire, fact } = event
+  match fact {
+    :offer(offer) => {
+      terms = @terms.get(offer.terms) else fail Problem.unknown_terms
+      @chains.push(Chain.new(terms, new_offer(hire, offer.salary, offer.planned_start)))
+      @add_hire(hire, ChainId.at(@chains, @chains.size - 1))
+    }
+    :replacement_offer(offer) => {
+      id = @chain_of_hire.get(offer.replaces) else fail Problem.no_search
+      @add_hire(hire, id)
+      @chains[id].offer_replacement(
+        offer.replaces,
+        date,
+        new_offer(hire, offer.salary, offer.planned_start),
+      )
+    }
+    :withdrawal =>
+      @change(@find(hire), (edit chain, edit wallet) => chain.withdraw(hire, date, edit wallet))
+    :start(start) => @change(@find(hire), (edit chain, edit wallet) => {
+      chain.start(hire, date, start.salary, edit wallet)
+    })
+    :correction(correction) => @change(@find(hire), (edit chain, edit wallet) => {
+      chain.correct_salary(hire, date, correction.salary, edit wallet)
+    })
+    :leave(leave) => @chains[@find(hire)].take_leave(hire, date, leave.last_day)
+    :departure(departure) => @chains[@find(hire)].depart(hire, date, departure.reason)
+    :guarantee_claim(made) => @make_claim(hire, date, made.remedy)
+  }
+}
+
+fn new_offer(id: Name, salary: Amount, planned_start: Date) -> Offer {
+  Offer { hire: Hire { id, salary }, planned_start }
+}
+
+fn Book.add_hire(edit self, hire: Name, id: ChainId) {
+  if @chain_of_hire.has(hire) { fail Problem.duplicate_hire }
+  @chain_of_hire[hire] = id
+}
+
+fn Book.find(self, hire: Name) -> ChainId {
+  @chain_of_hire.get(hire) else fail Problem.unknown_hire
+}
+
+// Lends a chain together with its own agency's credits.
+fn Book.change<R, E>(edit self, id: ChainId, f: fn(edit Chain, edit Wallet) -> R fails E) -> R {
+  edit chain = @chains[id]
+  edit wallet = @wallets.get(chain.terms.agency) else panic("every agency has a wallet")
+  f(edit chain, edit wallet)
+}
+
+fn Book.make_claim(edit self, hire: Name, date: Date, remedy: Remedy) {
+  id = @find(hire)
+  denial =
+    @change(id, (edit chain, edit wallet) => chain.make_claim(hire, date, remedy, edit wallet))
+  if denial is some(why) {
+    @denied_claims.push(DeniedClaim { date, hire, remedy, why })
+  } else if @chains[id].stage is :searching(search)
+      and search.last_day?.plus_days(1) is some(lapse) {
+    @lapses.push((lapse, id), (a, b) => a < b)
+  }
+}
+
+fn Book.refund_lapsed_searches(edit self, today: Date) {
+  while @lapses.peek() is some((date, id)) and date <= today {
+    @lapses.pop((a, b) => a < b)
+    @change(id, (edit chain, edit wallet) => chain.refund_lapsed_search(date, edit wallet))
+  }
+}

@@ -1,0 +1,94 @@
+import ./samples { ask_for, day, depart, offer, replacement, standard, start }
+import ./terms { ReplacementTerms }
+
+fn replayed(events: [Event], as_of: Int = 365) -> Book {
+  acme = Terms {
+    ..standard(),
+    refund_as: :credit,
+    credit_days: 60,
+    replacement: ReplacementTerms { search_days: 30 },
+  }
+
+  other = Terms { ..standard(), id: "other", agency: "Birch" }
+  replay(History { terms: [acme, other], events: copy events }, day(as_of))
+}
+
+fn Book.ledger(self) -> List<Text> {
+  entries = @chains.flat_map(chain => chain.account.entries)
+  entries.map(entry => "{entry.date} {entry.hire} {entry.kind.name} {entry.cash} + {entry.credit}")
+}
+
+// The search lapses on day 41, which is February 10.
+fn search_after_ann() -> List<Event> {
+  [offer(1, "ann", 100_000), start(1, "ann"), depart(10, "ann"), ask_for(10, "ann", :replacement)]
+}
+
+test "events are taken in date order, up to the day asked for" {
+  events = [ask_for(12, "ann", :refund), depart(10, "ann"), start(5, "ann"), offer(1, "ann", 1000)]
+  expect replayed(events, as_of: 11).ledger() == ["2027-01-05 ann fee 200.00 + 0.00"]
+  expect replayed(events, as_of: 12).ledger().last() == "2027-01-12 ann refund 0.00 + 200.00"
+}
+
+test "a lapsed search's credit pays a fee on that very day, but only to its own agency" {
+  hires = [
+    offer(41, "bo", 50_000, "other"),
+    start(41, "bo"),
+    offer(41, "cy", 50_000),
+    start(41, "cy"),
+  ]
+  expect replayed(search_after_ann() + hires).ledger() == [
+    "2027-01-01 ann fee 20000.00 + 0.00",
+    "2027-02-10 ann refund 0.00 + 20000.00",
+    "2027-02-10 bo fee 10000.00 + 0.00",
+    "2027-02-10 cy fee 0.00 + 10000.00",
+  ]
+}
+
+test "an earlier search's deadline doesn't end a later search" {
+  second = [
+    replacement(11, "bo", "ann", 1),
+    start(12, "bo"),
+    depart(20, "bo"),
+    ask_for(20, "bo", :replacement),
+  ]
+  expect replayed(search_after_ann() + second, as_of: 50).ledger().size == 1
+  expect replayed(search_after_ann() + second).ledger().last()
+    == "2027-02-20 bo refund 0.00 + 20000.00"
+}
+
+test "a denied claim is listed, and another can follow it" {
+  book = replayed([
+    offer(1, "bo", 1000, "other"),
+    start(1, "bo"),
+    depart(2, "bo"),
+    ask_for(3, "bo", :replacement),
+    ask_for(4, "bo", :refund),
+  ])
+
+  expect book.denied_claims.map(denied => denied.why) == [:no_replacement]
+  expect book.ledger().last() == "2027-01-04 bo refund 200.00 + 0.00"
+}
+
+test "an event that contradicts the history is named" {
+  (event, problem) = each(
+    (offer(20, "bo", 1, "missing"), Problem.unknown_terms),
+    (offer(20, "ann", 1), Problem.duplicate_hire),
+    (replacement(20, "ann", "ann", 1), Problem.duplicate_hire),
+    (replacement(20, "bo", "nobody", 1), Problem.no_search),
+    (replacement(41, "bo", "ann", 1), Problem.no_search),
+    (start(20, "bo"), Problem.unknown_hire),
+  )
+
+  expected = HistoryError.bad_event(4, event.date, event.hire, problem)
+  _ = replayed(search_after_ann() + [event]) catch error {
+    expect error == expected
+    return
+  }
+
+  panic("the history was accepted")
+}
+
+expect replay(
+  History { terms: [standard(), standard()], events: [] },
+  day(1),
+) fails :duplicate_terms("standard")

@@ -1,0 +1,28 @@
+// What the recruiting team supplies: its agencies' terms, and what has happened to each hire.
+import time { Date }
+import ./guarantee { Remedy }
+import ./money { Amount }
+import ./terms { Name, Reason, Terms }
+
+// The events may be in any order, but those of one day are taken in the order given.
+pub data History { terms: List<Terms>, events: List<Event> }
+
+pub data Event { date: Date, hire: Name, fact: Fact }
+
+pub type Fact =
+  | offer(Offer)  // The hire accepted an offer.
+  | replacement_offer(ReplacementOffer)  // The same, to replace a hire who left.
+  | withdrawal  // The offer fell through.
+  | start(Start)  // The hire's first day.
+  | correction(Correction)  // The starting salary was recorded wrongly. It's not a raise.
+  | leave(Leave)  // The first day of a leave.
+  | departure(Departure)  // The hire's last day.
+  | guarantee_claim(Claim)  // The team told the agency of the departure.
+
+pub data Offer { terms: Name, salary: Amount, planned_start: Date }
+pub data ReplacementOffer { replaces: Name, salary: Amount, planned_start: Date }
+pub data Start { salary: Amount? = none }  // if it differs from the offer's
+pub data Correction { salary: Amount }
+pub data Leave { last_day: Date? = none }  // if it's known
+pub data Departure { reason: Reason }
+pub data Claim { remedy: Remedy }
