@@ -1,0 +1,61 @@
+import ./history { Event }
+import ./samples { ask_for, day, depart, offer, replacement, standard, start }
+import ./terms { ReplacementTerms, Terms }
+
+fn report_on(number: Int, events: [Event]) -> Report {
+  replacement_terms = ReplacementTerms { search_days: 30 }
+  terms = Terms {
+    ..standard(),
+    refund_as: :credit,
+    credit_days: 60,
+    replacement: replacement_terms,
+  }
+
+  hiring = [offer(1, "ann", 100_000), start(2, "ann")]
+  review(History { terms: [terms], events: hiring + events }, day(number))
+}
+
+fn statuses(number: Int, events: [Event]) -> List<Status> {
+  report_on(number, events).chains[0].hires.map(hire => hire.status)
+}
+
+test "a hire's status follows the calendar" {
+  expect statuses(1, []) == [:offered]
+  expect statuses(91, []) == [:guaranteed]
+  expect statuses(92, []) == [:guarantee_ended]
+  expect statuses(92, [depart(92, "ann")]) == [:left_after_guarantee]
+  expect statuses(10, [depart(10, "ann", :layoff)]) == [:excluded]
+  expect statuses(24, [depart(10, "ann")]) == [:claimable]
+  expect statuses(25, [depart(10, "ann")]) == [:claim_missed]
+}
+
+test "a chain lists each of its hires" {
+  events = [
+    depart(10, "ann"),
+    ask_for(10, "ann", :replacement),
+    replacement(20, "bo", "ann", 90_000),
+    start(30, "bo"),
+    depart(40, "bo"),
+    ask_for(40, "bo", :refund),
+  ]
+
+  expect statuses(20, events) == [:searching, :offered]
+  expect statuses(30, events) == [:replaced, :guaranteed]
+  expect statuses(40, events) == [:replaced, :refunded]
+}
+
+test "what's left of a credit is usable until it expires" {
+  events = [
+    depart(10, "ann"),
+    ask_for(10, "ann", :refund),
+    offer(20, "bo", 25_000),
+    start(20, "bo"),
+  ]
+  expect report_on(70, events).usable_credits.map(credit => credit.unspent) == [15_000]
+  expect report_on(71, events).usable_credits.is_empty()
+  expect report_on(71, events).expired_credits.map(credit => credit.unspent) == [15_000]
+}
+
+test "an empty history has nothing to report" {
+  expect review(History { terms: [], events: [] }, day(1)).chains.is_empty()
+}
