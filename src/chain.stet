@@ -139,6 +139,16 @@ pub fn Chain.depart(edit self, id: Name, last_day: Date, reason: Reason) {
   @stage = :left(Departure { last_day, reason, days_served: service.days_before(last_day) })
 }
 
+// Returns why a first claim on the latest hire's departure would be denied, if it would.
+pub fn Chain.denial(self, departure: Departure, remedy: Remedy, today: Date) -> Denial? {
+  guarantee.denial(@terms, departure, @replaced.size, remedy, today)
+}
+
+// Returns what the latest hire's departure is worth, if it hasn't been refunded yet.
+pub fn Chain.refund_for(self, departure: Departure) -> Amount {
+  @terms.refund_of(@account.net_fee, departure.days_served)
+}
+
 // Returns why the claim is denied, or none if it's granted.
 pub fn Chain.make_claim(
   edit self,
@@ -168,7 +178,7 @@ pub fn Chain.make_claim(
     :left(left) => left
   }
 
-  denial = guarantee.denial(@terms, departure, @replaced.size, remedy, today)
+  denial = @denial(departure, remedy, today)
   if denial is not none { return denial }
   match remedy {
     :refund => @refund(departure, today, edit wallet)
@@ -209,7 +219,7 @@ pub fn Chain.refund_lapsed_search(edit self, today: Date, edit wallet: Wallet) {
 fn Chain.refund(edit self, departure: Departure, today: Date, edit wallet: Wallet) {
   proved require @stage is :left(_) | :searching(_) and is_covered(@terms, departure)
 
-  amount = @terms.refund_of(@account.net_fee, departure.days_served)
+  amount = @refund_for(departure)
   @account.refund(amount, Occasion { terms: @terms, hire: @latest.id, date: today }, edit wallet)
   @stage = :refunded(departure)
 }

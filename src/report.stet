@@ -4,6 +4,7 @@ import ./account { Entry, given_back, paid }
 import ./book { DeniedClaim }
 import ./chain { Chain, Hire }
 import ./credits { Credit }
+import ./deadlines { Deadline }
 import ./guarantee { Departure }
 import ./history { History }
 import ./money { Amount }
@@ -14,6 +15,7 @@ pub data Report {
   chains: List<ChainReport>,      // in the order of their first offers
   usable_credits: List<Credit>,   // for each agency, in the order in which they'll be spent
   expired_credits: List<Credit>,  // those that had something left
+  deadlines: List<Deadline>,      // soonest first
   denied_claims: List<DeniedClaim>,
 }
 
@@ -53,11 +55,13 @@ pub fn review(history: History, as_of: Date) -> Report {
 
   replayed = book.replay(history, as_of)
   credits = replayed.wallets.values().flat_map(wallet => wallet.credits)
+  usable_credits = credits.filter(credit => credit.is_usable_on(as_of))
   Report {
     as_of,
     chains: replayed.chains.map(chain => chain_report(chain, as_of)),
-    usable_credits: credits.filter(credit => credit.is_usable_on(as_of)),
+    usable_credits,
     expired_credits: credits.filter(credit => not credit.is_usable_on(as_of)),
+    deadlines: deadlines.upcoming(replayed.chains, usable_credits, as_of),
     denied_claims: replayed.denied_claims,
   }
 }
@@ -100,8 +104,7 @@ fn latest_status(chain: Chain, today: Date) -> Status {
 }
 
 fn unclaimed_status(chain: Chain, departure: Departure, today: Date) -> Status {
-  denial = guarantee.denial(chain.terms, departure, chain.replaced.size, :refund, today)
-    else return :claimable
+  denial = chain.denial(departure, :refund, today) else return :claimable
   match denial {
     :excluded_reason => :excluded
     :after_guarantee => :left_after_guarantee

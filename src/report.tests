@@ -59,3 +59,32 @@ test "what's left of a credit is usable until it expires" {
 test "an empty history has nothing to report" {
   expect review(History { terms: [], events: [] }, day(1)).chains.is_empty()
 }
+
+fn deadlines_on(number: Int, events: [Event]) -> List<(Date, deadlines.Kind, Amount?)> {
+  report_on(number, events).deadlines
+    .map(deadline => (deadline.date, deadline.kind, deadline.amount))
+}
+
+test "each deadline is listed through its last day" {
+  expect deadlines_on(91, []) == [(day(91), :guarantee_ends, none)]
+  expect deadlines_on(92, []).is_empty()
+
+  left = [depart(10, "ann")]
+  expect deadlines_on(24, left) == [(day(24), :claim_due, 20_000)]
+  expect report_on(24, left).deadlines[0].remedies == [:refund, :replacement]
+  expect deadlines_on(25, left).is_empty()
+
+  searching = [depart(10, "ann"), ask_for(10, "ann", :replacement)]
+  expect deadlines_on(40, searching) == [(day(40), :search_ends, 20_000)]
+  expect deadlines_on(101, searching) == [(day(101), :credit_expires, 20_000)]
+  expect deadlines_on(102, searching).is_empty()
+}
+
+test "a layoff has no deadline" {
+  expect deadlines_on(10, [depart(10, "ann", :layoff)]).is_empty()
+}
+
+test "the soonest deadline comes first" {
+  events = [offer(3, "bo", 1000), start(3, "bo"), depart(4, "bo")]
+  expect deadlines_on(5, events) == [(day(18), :claim_due, 200), (day(91), :guarantee_ends, none)]
+}
