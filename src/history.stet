@@ -1,4 +1,6 @@
 // What the recruiting team supplies: its agencies' terms, and what has happened to each hire.
+import format { Flat }
+import json { Json }
 import time { Date }
 import ./guarantee { Remedy }
 import ./money { Amount }
@@ -26,3 +28,27 @@ pub data Correction { salary: Amount }
 pub data Leave { last_day: Date? = none }  // if it's known
 pub data Departure { reason: Reason }
 pub data Claim { remedy: Remedy }
+
+// In JSON an event is one object, and its "type" says which fact it is.
+data HistoryJson { terms: List<Terms>, events: List<EventJson> }
+data EventJson { date: Date, hire: Name, fact: Flat<Fact> }
+
+HistoryJson is Json
+
+Fact is Json {
+  tag = :member("type")
+  guarantee_claim as "claim"
+}
+
+// An unknown field is an error, since a misspelled term would silently change what's owed.
+pub fn History.from_json(source: [u8]) -> History {
+  HistoryJson { terms, events } = json.decode_strict<HistoryJson>(source)
+  History {
+    terms,
+    events: events.map(event => Event {
+      date: event.date,
+      hire: event.hire,
+      fact: event.fact.value,
+    }),
+  }
+}

@@ -1,4 +1,5 @@
 // The library's entry point: `review` takes a history, and says where everything stands on a day.
+import json { Json }
 import time { Date }
 import ./account { Entry, given_back, paid }
 import ./book { DeniedClaim }
@@ -18,6 +19,8 @@ pub data Report {
   deadlines: List<Deadline>,      // soonest first
   denied_claims: List<DeniedClaim>,
 }
+
+pub Report is Json
 
 pub data ChainReport {
   agency: Name,
