@@ -1,4 +1,4 @@
-// guarantees [FILE] --as-of DATE
+// guarantees [FILE] --as-of DATE [--json]
 //
 // Reads a history as JSON, and prints where its fees and guarantees stand at the end of that day.
 import cli
@@ -8,14 +8,16 @@ import system
 import time { Date }
 import ./history { History }
 import ./report
+import ./tables
 
 // Reports the recruiting fees, refunds, credits and deadlines in a history of hires.
 data Options {
   file: cli.File?,  // the history as JSON, or else standard input
   as_of: Date,      // the day to report on
+  is_json: Bool,    // print JSON instead of tables
 }
 
-Options is cli.Cli { file as "FILE", as_of as "--as-of DATE" }
+Options is cli.Cli { file as "FILE", as_of as "--as-of DATE", is_json as "--json" }
 
 fn read_input(file: cli.File?) -> List<u8> {
   reader = io.reader_or_stdin(file?.path())
@@ -32,7 +34,12 @@ fn main() -> u8 {
   given = History.from_json(source) catch e { return report_error(1, "{e}") }
   reviewed = report.review(given, options.as_of) catch e { return report_error(1, "{e}") }
 
-  output = json.pretty(json.encode(reviewed)) + "\n"
+  output = if options.is_json {
+    json.pretty(json.encode(reviewed)) + "\n"
+  } else {
+    tables.render(reviewed)
+  }
+
   io.with_stdout(print => print(output)) catch e {
     return report_error(3, "the output is incomplete: {e.text()}")
   }

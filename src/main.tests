@@ -3,6 +3,7 @@ import tasks
 import server/scenarios { CommandResult, run_command, start_command }
 
 const example: [u8] = embed "../examples/history.json"
+const example_report: [u8] = embed "../examples/report.txt"
 
 fn example_text() -> Text { example.utf8() else panic("the example is UTF-8") }
 
@@ -10,14 +11,22 @@ fn with_tool(scene: fn()) {
   scenarios.run(main, autostart: false, files: [("in", example_text())], scene)
 }
 
+test "the report is printed as tables" with scenarios {
+  with_tool(() => {
+    expect run_command("in --as-of 2027-06-15")
+      == CommandResult { stdout: example_report.utf8_lossy() }
+    expect run_command("in --as-of 2026-01-01") == CommandResult { stdout: "As of 2026-01-01\n" }
+  })
+}
+
 test "the report is printed as JSON" with scenarios {
   with_tool(() => {
-    printed = run_command("in --as-of 2027-06-15")
+    printed = run_command("in --as-of 2027-06-15 --json")
     expect printed.exit_code == 0
     read_back = json.decode<report.Report>(printed.stdout)
     expect read_back.chains.map(chain => chain.net_fee) == [11_000, 14_700, 10_500, 8000]
     expect read_back.usable_credits.map(credit => credit.unspent) == [3000]
-    expect run_command("--as-of 2027-06-15", input: example_text()) == printed
+    expect run_command("--as-of 2027-06-15 --json", input: example_text()) == printed
   })
 }
 
