@@ -28,3 +28,14 @@ test "a credit pays the next fee, and doesn't come back from it as cash" {
   bo.refund(100, second, edit wallet)
   expect bo.summary() == ["fee 40.00 + 60.00", "refund 40.00 + 60.00"]
 }
+
+test "a refund that was given as credit isn't turned into cash by two corrections" {
+  terms = Terms { ..standard(), refund_as: :credit }
+  occasion = Occasion { terms, hire: "ann", date: day(1) }
+  var account = Account.new(), wallet = Wallet.new()
+  account.adjust_to(100, occasion, edit wallet)
+  account.refund(60, occasion, edit wallet)
+  account.adjust_to(100, occasion, edit wallet)
+  account.adjust_to(0, occasion, edit wallet)
+  expect account.summary()[2..] == ["top_up 0.00 + 60.00", "overpayment 40.00 + 60.00"]
+}

@@ -1,0 +1,383 @@
+// A slow, plain model of the rules in README.md and NOTES.md. It lives through one day at a time,
+// counts in whole cents and makes up a history as it goes. It calls none of the library's logic.
+import random { Rng }
+import ./guarantee { Remedy }
+import ./history { Correction, Event, Fact, History, Leave }
+import ./money { Amount, Money }
+import ./report { Report, Status }
+import ./samples { day }
+import ./terms { Count, Reason, ReplacementTerms, Scale, Step, Terms }
+
+type Person {
+  id: Text,
+  salary: Int,
+  status: Status = :offered,
+  served: Int = 0,
+  away_through: Int = 0,
+  left_on: Int = 0,
+}
+
+type Position {
+  terms: Terms,
+  people: List<Person>,  // all who started, or else the first offer
+  candidate: Person? = none,
+  search_through: Int = 0,
+  held: Int = 0,
+  cash: Int = 0,
+  ledger: List<Text> = [],
+}
+
+type Voucher { agency: Text, hire: Text, through: Int, cents: Int }
+
+type Model {
+  rng: Rng,
+  today: Int = 1,
+  history: History,
+  positions: List<Position> = [],
+  vouchers: List<Voucher> = [],
+  denied: List<Text> = [],
+}
+
+const never_expires = 1_000_000
+
+fn amount(cents: Int) -> Amount { Money.units(cents) }
+
+fn rounded(numerator: Int, denominator: Int) -> Int {
+  (2 * numerator + denominator) / (2 * denominator)
+}
+
+fn random_terms(edit rng: Rng, id: Text, agency: Text) -> Terms {
+  scales: List<Scale> = [
+    :full,
+    :pro_rata,
+    :steps([Step { through_day: 2, percent: 100 }, Step { through_day: 6, percent: 33.33 }]),
+  ]
+
+  replacement = ReplacementTerms {
+    search_days: rng.below(10),
+    limit: if rng.below(2) == 0 { Count(rng.below(3)) } else { none },
+    comes_first: rng.below(2) == 0,
+  }
+
+  Terms {
+    id,
+    agency,
+    fee_percent: money.Hundredths.units(rng.below(10_001)),
+    guarantee_days: rng.below(20),
+    claim_days: rng.below(8),
+    leave_pauses_guarantee: rng.below(4) > 0,
+    also_excluded: if rng.below(2) == 0 { [:death] } else { [] },
+    refund_scale: scales[rng.below(3)],
+    refund_as: if rng.below(2) == 0 { :cash } else { :credit },
+    credit_days: if rng.below(4) > 0 { Count(rng.below(15)) } else { none },
+    replacement: if rng.below(5) > 0 { replacement } else { none },
+  }
+}
+
+fn Model.new(seed: u64) -> Model {
+  var rng = random.new(seed), all_terms = List<Terms>()
+  for (id, agency) in [("a", "Acme"), ("b", "Acme"), ("c", "Birch")] {
+    all_terms.push(random_terms(edit rng, id, agency))
+  }
+
+  Model { rng, history: History { terms: all_terms, events: [] } }
+}
+
+fn Position.last(self) -> edit Person { @people[@people.size - 1] }
+
+fn Position.refund(self, fee: Int) -> Int {
+  served = @last().served
+  match @terms.refund_scale {
+    :full => fee
+    :pro_rata => rounded(fee * (@terms.guarantee_days - served), @terms.guarantee_days)
+    :steps(_) => if served < 2 { fee } else if served < 6 { rounded(fee * 3333, 10_000) } else { 0 }
+  }
+}
+
+fn Position.allows(self, remedy: Remedy) -> Bool {
+  rules = @terms.replacement else return remedy is :refund
+  if rules.limit == @people.size - 1 { return remedy is :refund }
+  remedy is :replacement or not rules.comes_first
+}
+
+// Moves money until the agency holds what it should. `given_back_as` names money that comes back.
+fn Model.settle(edit self, edit position: Position, hire: Str, given_back_as: Str) {
+  top_salary = position.people.map(person => person.salary).max() else panic("there's a hire")
+  var due = rounded(top_salary * position.terms.fee_percent.units, 10_000)
+  if position.last().status is :offered { due = 0 }
+  if position.last().status is :refunded { due -= position.refund(due) }
+
+  if due > position.held {
+    credit = @spend(position.terms.agency, due - position.held)
+    cash = due - position.held - credit
+    kind = if position.ledger.is_empty() { "fee" } else { "top_up" }
+    position.ledger.push("{day(@today)} {hire} {kind} {cash} {credit}")
+    position.cash += cash
+  } else if due < position.held or given_back_as == "refund" {
+    is_credit = given_back_as == "refund" and position.terms.refund_as is :credit
+    cash = if is_credit { 0 } else { min(position.held - due, position.cash) }
+    credit = position.held - due - cash
+    through = position.terms.credit_days.map(days => @today + days) else never_expires
+    @vouchers.push(Voucher { agency: position.terms.agency, hire, through, cents: credit })
+    position.ledger.push("{day(@today)} {hire} {given_back_as} {cash} {credit}")
+    position.cash = min(position.cash - cash, due)  // Cash that came back as credit stays credit.
+  }
+
+  position.held = due
+}
+
+fn Model.spend(edit self, agency: Str, cents: Int) -> Int {
+  var spent = 0
+  @vouchers.sort_by(voucher => voucher.through)
+  for edit voucher in @vouchers {
+    if voucher.agency != agency or voucher.through < @today { continue }
+    part = min(voucher.cents, cents - spent)
+    voucher.cents -= part
+    spent += part
+  }
+
+  spent
+}
+
+fn Model.refund(edit self, edit position: Position) {
+  position.last().status = :refunded
+  hire = position.last().id
+  @settle(edit position, hire, "refund")
+}
+
+fn Model.refund_if_lapsed(edit self, edit position: Position) {
+  is_open = position.last().status is :searching and position.candidate is none
+  if is_open and position.search_through < @today { @refund(edit position) }
+}
+
+fn Model.next_day(edit self) {
+  @today += 1
+  for at in 0..@positions.size {
+    var position = @positions[at]
+    edit person = position.last()
+    if person.status is :guaranteed {
+      if person.away_through < @today - 1 { person.served += 1 }
+      if person.served == position.terms.guarantee_days { person.status = :guarantee_ended }
+    }
+
+    if person.status is :claimable and person.left_on + position.terms.claim_days < @today {
+      person.status = :claim_missed
+    }
+
+    @refund_if_lapsed(edit position)
+    @positions[at] = position
+  }
+}
+
+fn Model.tell(edit self, hire: Str, fact: Fact) {
+  @history.events.push(Event { date: day(@today), hire, fact })
+}
+
+fn Model.new_person(edit self) -> Person {
+  Person { id: "hire{@history.events.size}", salary: @rng.below(100_000) }
+}
+
+// Does one thing that could happen today, to a new position or one of the latest few.
+fn Model.act(edit self) {
+  if @positions.is_empty() or @rng.below(12) == 0 {
+    person = @new_person()
+    terms = @history.terms[@rng.below(3)]
+    @history.events.push(samples.offer(@today, person.id, amount(person.salary), terms.id))
+    @positions.push(Position { terms, people: [person] })
+    return
+  }
+
+  at = @positions.size - 1 - @rng.below(min(3, @positions.size))
+  var position = @positions[at]
+  roll = @rng.below(10)
+  match position.last().status {
+    :withdrawn => {}
+    _ if roll == 0 => @correct(edit position)
+    :offered => if roll == 1 {
+      position.last().status = :withdrawn
+      @tell(position.last().id, :withdrawal)
+    } else {
+      @start(edit position)
+    }
+    :guaranteed | :guarantee_ended => if roll < 6 {
+      @take_leave(edit position)
+    } else {
+      @depart(edit position)
+    }
+    :searching if roll > 2 => @search(edit position)
+    else => @make_claim(edit position)
+  }
+
+  @positions[at] = position
+}
+
+fn Model.correct(edit self, edit position: Position) {
+  salary = @rng.below(100_000)
+  fact = Fact.correction(Correction { salary: amount(salary) })
+  if edit position.candidate is some(candidate) and @rng.below(2) == 0 {
+    candidate.salary = salary
+    return @tell(candidate.id, fact)
+  }
+
+  at = @rng.below(position.people.size)
+  position.people[at].salary = salary
+  hire = position.people[at].id
+  @tell(hire, fact)
+  @settle(edit position, hire, "overpayment")
+}
+
+fn Model.start(edit self, edit position: Position) {
+  has_guarantee = position.terms.guarantee_days > 0
+  edit person = position.last()
+  person.status = if has_guarantee { :guaranteed } else { :guarantee_ended }
+  is_changed = @rng.below(3) == 0
+  if is_changed { person.salary = @rng.below(100_000) }
+  hire = person.id
+  @tell(hire, :start(history.Start {
+    salary: if is_changed { amount(person.salary) } else { none },
+  }))
+
+  @settle(edit position, hire, "overpayment")
+}
+
+fn Model.take_leave(edit self, edit position: Position) {
+  through = if @rng.below(10) == 0 { never_expires } else { @today + @rng.below(5) }
+  @tell(position.last().id, :leave(Leave {
+    last_day: if through < never_expires { day(through) } else { none },
+  }))
+
+  if position.terms.leave_pauses_guarantee {
+    position.last().away_through = max(position.last().away_through, through)
+  }
+}
+
+fn Model.depart(edit self, edit position: Position) {
+  reason = Reason.all[@rng.below(Reason.all.size)]
+  is_excluded = reason is :layoff or position.terms.also_excluded.has(reason)
+  edit person = position.last()
+  @history.events.push(samples.depart(@today, person.id, reason))
+  person.left_on = @today
+  person.status = if is_excluded {
+    :excluded
+  } else if person.status is :guaranteed {
+    :claimable
+  } else {
+    :left_after_guarantee
+  }
+}
+
+fn Model.make_claim(edit self, edit position: Position) {
+  remedy: Remedy = if @rng.below(3) == 0 { :refund } else { :replacement }
+  person = position.people[if @rng.below(5) == 0 { 0 } else { position.people.size - 1 }]
+  @history.events.push(samples.ask_for(@today, person.id, remedy))
+  if person.status is not :claimable or not position.allows(remedy) {
+    @denied.push("{day(@today)} {person.id}")
+  } else if remedy is :replacement and position.terms.replacement is some(rules) {
+    position.search_through = @today + rules.search_days
+    position.last().status = :searching
+  } else {
+    @refund(edit position)
+  }
+}
+
+fn Model.search(edit self, edit position: Position) {
+  candidate = position.candidate.take() else {
+    person = @new_person()
+    @history.events.push(
+      samples.replacement(@today, person.id, position.last().id, amount(person.salary))
+    )
+    position.candidate = person
+    return
+  }
+
+  if @rng.below(4) == 0 {
+    @tell(candidate.id, :withdrawal)
+    @refund_if_lapsed(edit position)
+  } else {
+    position.last().status = :replaced
+    position.people.push(candidate)
+    @start(edit position)
+  }
+}
+
+fn Model.deadlines(self) -> List<Text> {
+  var lines = List<Text>()
+  for position in @positions {
+    person = position.last()
+    if person.status is :claimable {
+      through = person.left_on + position.terms.claim_days
+      lines.push("{day(through)} claim_due {person.id} {position.refund(position.held)}")
+    } else if person.status is :searching and position.candidate is none {
+      lines.push(
+        "{day(position.search_through)} search_ends {person.id} {position.refund(position.held)}"
+      )
+    } else if person.status is :guaranteed and person.away_through < never_expires {
+      through = max(person.away_through, @today - 1) + position.terms.guarantee_days - person.served
+      lines.push("{day(through)} guarantee_ends {person.id} 0")
+    }
+  }
+
+  for voucher in @vouchers {
+    if voucher.cents > 0 and @today <= voucher.through < never_expires {
+      lines.push("{day(voucher.through)} credit_expires {voucher.hire} {voucher.cents}")
+    }
+  }
+
+  lines.sorted()
+}
+
+fn Model.check(self) -> Report {
+  actual = report.review(@history, day(@today))
+  expect actual.chains.size == @positions.size
+  for at, chain in actual.chains {
+    position = @positions[at]
+    var people = position.people
+    if position.candidate is some(candidate) { people.push(candidate) }
+    expect chain.hires.map(hire => (Text(hire.id), hire.salary.units, hire.status))
+      == people.map(person => (person.id, person.salary, person.status))
+    expect chain.entries.map(
+      entry => "{entry.date} {entry.hire} {entry.kind.name} {entry.cash.units} {entry.credit.units}"
+    ) == position.ledger
+  }
+
+  for (credits, is_usable) in [(actual.usable_credits, true), (actual.expired_credits, false)] {
+    vouchers =
+      @vouchers.filter(voucher => voucher.cents > 0 and (voucher.through >= @today) == is_usable)
+    expect credits.map(credit => "{credit.agency} {credit.hire} {credit.unspent.units}").sorted()
+      == vouchers.map(voucher => "{voucher.agency} {voucher.hire} {voucher.cents}").sorted()
+  }
+
+  expect actual.denied_claims.map(denied => "{denied.date} {denied.hire}") == @denied
+  expect actual.deadlines
+      .map(due => "{due.date} {due.kind.name} {due.hire} {due.amount?.units else 0}")
+      .sorted()
+    == @deadlines()
+  actual
+}
+
+// Compares the library with the model at the end of each of 60 days, and returns the last report.
+fn compare(seed: u64) -> Report {
+  var model = Model.new(seed)
+  for _ in 1..60 {
+    for _ in 0..model.rng.below(5) { model.act() }
+    _ = model.check()
+    model.next_day()
+  }
+
+  model.check()
+}
+
+test "the library agrees with the model" (seed: u64) { _ = compare(seed) }
+
+test "the model's histories reach every status, and long chains" {
+  var seen = Set<Status>(), longest = 0
+  for seed in 0..40 {
+    for chain in compare(u64(seed)).chains {
+      longest = max(longest, chain.hires.size)
+      for hire in chain.hires { seen.add(hire.status) }
+    }
+  }
+
+  expect Status.all.filter(status => not seen.has(status)) == []
+  expect longest >= 3
+}
