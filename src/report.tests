@@ -88,3 +88,29 @@ test "the soonest deadline comes first" {
   events = [offer(3, "bo", 1000), start(3, "bo"), depart(4, "bo")]
   expect deadlines_on(5, events) == [(day(18), :claim_due, 200), (day(91), :guarantee_ends, none)]
 }
+
+test "the largest salary and the longest periods don't overflow" {
+  forever = Int.max_value()
+  largest = money.Money.units(forever)
+  terms = Terms {
+    ..standard(),
+    fee_percent: 100,
+    guarantee_days: forever,
+    claim_days: forever,
+    refund_scale: :pro_rata,
+    refund_as: :credit,
+    credit_days: forever,
+    replacement: ReplacementTerms { search_days: forever },
+  }
+
+  var events = List<Event>()
+  for hire in ["ann", "bo", "cy", "di"] { events += [offer(1, hire, largest), start(1, hire)] }
+  events += [depart(1, "ann"), ask_for(2, "ann", :refund)]
+  events += [depart(1, "bo"), ask_for(2, "bo", :replacement), depart(1, "cy")]
+
+  report = review(History { terms: [terms], events }, Date { year: 9999, month: 12, day: 31 })
+  expect report.chains.map(chain => chain.hires[0].status)
+    == [:refunded, :searching, :claimable, :guaranteed]
+  expect report.usable_credits.map(credit => credit.unspent) == [largest]
+  expect report.deadlines.is_empty()
+}

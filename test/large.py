@@ -1,0 +1,66 @@
+#!/usr/bin/env python3
+"""Runs large histories through the built program, and checks the totals."""
+import datetime
+import json
+import os
+import subprocess
+import time
+
+FIRST_DAY = datetime.date(2027, 1, 1)
+TERMS = {
+    "id": "t", "agency": "Acme", "fee_percent": 20, "guarantee_days": 90, "claim_days": 14,
+    "refund_as": "credit", "credit_days": 365, "replacement": {"search_days": 30},
+}
+
+
+def event(day, hire, kind, **fields):
+    return {"date": str(FIRST_DAY + datetime.timedelta(day)), "hire": hire, "type": kind, **fields}
+
+
+def hiring(day, hire, salary, replaces=None):
+    kind, link = ("replacement_offer", {"replaces": replaces}) if replaces else ("offer", {"terms": "t"})
+    offer = event(day, hire, kind, salary=salary, planned_start=str(FIRST_DAY), **link)
+    return [offer, event(day, hire, "start")]
+
+
+def leaving(day, hire, remedy):
+    return [event(day, hire, "departure", reason="resigned"), event(day, hire, "claim", remedy=remedy)]
+
+
+def review(name, events):
+    source = json.dumps({"terms": [TERMS], "events": events}).encode()
+    command = [os.environ["PROGRAM"], "--as-of", "9999-12-31"]
+    began = time.monotonic()
+    subprocess.run(command, input=source, stdout=subprocess.DEVNULL, check=True)
+    print(f"{name}: {len(events)} events in {time.monotonic() - began:.1f} s")
+    printed = subprocess.run(command + ["--json"], input=source, stdout=subprocess.PIPE, check=True)
+    return json.loads(printed.stdout)
+
+
+def total(report, part):
+    entries = (entry for chain in report["chains"] for entry in chain["entries"])
+    return sum(entry[part] for entry in entries if entry["kind"] in ("fee", "top_up"))
+
+
+# On each day, some hires are refunded as credit, which then pays for as many more.
+for days, pairs in [(2500, 20), (1, 10_000)]:
+    events = []
+    for day in range(days):
+        for n in range(pairs):
+            events += hiring(day, f"a{day}.{n}", 1000)
+        for n in range(pairs):
+            events += leaving(day, f"a{day}.{n}", "refund")
+        for n in range(pairs):
+            events += hiring(day, f"b{day}.{n}", 1000)
+    report = review(f"{pairs} credits at a time", events)
+    assert total(report, "cash") == total(report, "credit") == 200 * days * pairs
+    assert report["expired_credits"] == []
+
+# Each replacement earns more and leaves, and the last search finds nobody.
+length = 10_000
+events = []
+for n in range(1, length + 1):
+    events += hiring(n, f"h{n}", 1000 * n, f"h{n - 1}" if n > 1 else None) + leaving(n, f"h{n}", "replacement")
+report = review("one long chain", events)
+assert total(report, "cash") == 200 * length
+assert [credit["unspent"] for credit in report["expired_credits"]] == [200 * length]
