@@ -61,6 +61,10 @@ fn top_salary(replaced: [Leaver], latest: Hire) -> Amount {
 // A chain costs one fee. So a replacement who earns more costs the difference, and one who earns
 // less brings nothing back, which would be a refund as well as a replacement.
 fn net_fee_due(terms: Terms, salary: Amount, stage: Stage) -> Amount {
+  claim result <= terms.fee_on(salary)
+  claim if stage is :offered(_) | :withdrawn { result == 0 }
+  claim if stage is :working(_) | :left(_) | :searching(_) { result == terms.fee_on(salary) }
+
   fee = terms.fee_on(salary)
   match stage {
     :offered(_) | :withdrawn => 0
