@@ -17,3 +17,32 @@
 5. A credit is never spent twice or after it expires, and a chain never refunds more cash than it
    was paid in cash.
 6. A claim that the terms allow is granted up to and including its deadline, and never after.
+
+## Other rules
+- A fee or a refund is rounded to the nearest cent, and half a cent rounds up.
+- A pro rata refund is for the guarantee's days that are left, counting the last day worked. A scale
+  of steps refunds nothing after its last step, and a granted refund of nothing is listed as 0.00.
+- Days are calendar days. A day in two leaves is left out once, and leave that begins after the
+  guarantee has ended doesn't reopen it. No end is listed for a guarantee during an open-ended leave.
+- A replacement has the chain's terms, and a whole new guarantee from their own start.
+- A replacement who earns less brings no money back. If they leave too, the refund is a share of the
+  chain's whole fee, by their own days served.
+- A granted claim is final, so a search can't be swapped for a refund while it runs. A denied claim
+  is listed with its reason, and another can follow it.
+- A search takes one offer at a time, and an offer accepted by its last day holds it open. Otherwise
+  it lapses on the next day, or on the day that the offer is withdrawn if that's later. A hire found
+  after that needs an ordinary offer, and has a fee of their own.
+- A correction is of the starting salary, and a raise isn't one. It can come at any time, for any
+  hire in a chain, and is charged as a top-up or returned as an overpayment. After a refund, it
+  changes only the share that the agency kept.
+- Credits pay their agency's next fees and top-ups automatically, the soonest to expire first.
+- An overpayment comes back as cash, even if the terms refund as credit. But a part that was paid by
+  credit comes back only as a new credit, with a new expiry. Cash is returned before that part.
+- Events are taken in date order, and those of one day in the order given. A search lapses before
+  that day's events. Events after the day of the report are left out, even a planned leave.
+- Each report is worked out afresh, so an event that's added with an old date can change what an
+  earlier report said.
+- A history that contradicts itself, such as a departure before the start, gets no report.
+- Names are compared exactly as they're spelled. Each offer needs a new hire id.
+- A replacement whose offer is withdrawn drops out of the report.
+- A deadline that would fall after the year 9999 never comes, and isn't listed.
