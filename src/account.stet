@@ -77,6 +77,12 @@ pub fn Account.adjust_to(edit self, due: Amount, occasion: Occasion, edit wallet
   claim @net_fee == due
   claim refunded_hires(@entries) == refunded_hires(old @entries)
   claim wallet.total() - (old wallet).total() == @net_credit() - (old self).net_credit()
+  claim if due > old @net_fee {
+    usable = (old wallet).usable_total(occasion.date)
+    spent = min(due.units - old @net_fee.units, usable)
+    wallet.total() == (old wallet).total() - spent
+      and wallet.usable_total(occasion.date) == usable - spent
+  }
 
   if due > @net_fee {
     @charge(due - @net_fee, occasion, edit wallet)
