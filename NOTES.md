@@ -45,4 +45,9 @@
 - A history that contradicts itself, such as a departure before the start, gets no report.
 - Names are compared exactly as they're spelled. Each offer needs a new hire id.
 - A replacement whose offer is withdrawn drops out of the report.
+- Credits are listed by agency, in the order of the terms, and of two that expire together the older
+  is listed and spent first. One day's deadlines are in the order of their chains, and then of the
+  credits. Searches that lapse on one day do so in the order of their chains.
+- A claim with several faults is denied for the first of these: already claimed, an excluded reason,
+  after the guarantee, too late, a remedy that isn't on offer.
 - A deadline that would fall after the year 9999 never comes, and isn't listed.

@@ -1,7 +1,10 @@
 // A slow, plain model of the rules in README.md and NOTES.md. It lives through one day at a time,
 // counts in whole cents and makes up a history as it goes. It calls none of the library's logic.
 import random { Rng }
-import ./guarantee { Remedy }
+import ./book { DeniedClaim }
+import ./credits { Credit }
+import ./deadlines { Deadline }
+import ./guarantee { Denial, Remedy }
 import ./history { Correction, Event, Fact, History, Leave }
 import ./money { Amount, Money }
 import ./report { Report, Status }
@@ -27,7 +30,7 @@ type Position {
   ledger: List<Text> = [],
 }
 
-type Voucher { agency: Text, hire: Text, through: Int, cents: Int }
+type Voucher { agency: Text, hire: Text, issued: Int, through: Int, worth: Int, cents: Int }
 
 type Model {
   rng: Rng,
@@ -35,7 +38,7 @@ type Model {
   history: History,
   positions: List<Position> = [],
   vouchers: List<Voucher> = [],
-  denied: List<Text> = [],
+  denied: List<DeniedClaim> = [],
 }
 
 const never_expires = 1_000_000
@@ -100,6 +103,18 @@ fn Position.allows(self, remedy: Remedy) -> Bool {
   remedy is :replacement or not rules.comes_first
 }
 
+fn Position.denial(self, person: Person, remedy: Remedy) -> Denial? {
+  match person.status {
+    :excluded => :excluded_reason
+    :left_after_guarantee => :after_guarantee
+    :claim_missed => :too_late
+    :searching | :replaced | :refunded => :already_claimed
+    :claimable if @allows(remedy) => none
+    :claimable => if remedy is :refund { :replacement_first } else { :no_replacement }
+    else => panic("the model only makes claims for those who have left")
+  }
+}
+
 // Moves money until the agency holds what it should. `given_back_as` names money that comes back.
 fn Model.settle(edit self, edit position: Position, hire: Str, given_back_as: Str) {
   top_salary = position.people.map(person => person.salary).max() else panic("there's a hire")
@@ -118,7 +133,8 @@ fn Model.settle(edit self, edit position: Position, hire: Str, given_back_as: St
     cash = if is_credit { 0 } else { min(position.held - due, position.cash) }
     credit = position.held - due - cash
     through = position.terms.credit_days.map(days => @today + days) else never_expires
-    @vouchers.push(Voucher { agency: position.terms.agency, hire, through, cents: credit })
+    agency = position.terms.agency
+    @vouchers.push(Voucher { agency, hire, issued: @today, through, worth: credit, cents: credit })
     position.ledger.push("{day(@today)} {hire} {given_back_as} {cash} {credit}")
     position.cash = min(position.cash - cash, due)  // Cash that came back as credit stays credit.
   }
@@ -270,8 +286,8 @@ fn Model.make_claim(edit self, edit position: Position) {
   remedy: Remedy = if @rng.below(3) == 0 { :refund } else { :replacement }
   person = position.people[if @rng.below(5) == 0 { 0 } else { position.people.size - 1 }]
   @history.events.push(samples.ask_for(@today, person.id, remedy))
-  if person.status is not :claimable or not position.allows(remedy) {
-    @denied.push("{day(@today)} {person.id}")
+  if position.denial(person, remedy) is some(why) {
+    @denied.push(DeniedClaim { date: day(@today), hire: person.id, remedy, why })
   } else if remedy is :replacement and position.terms.replacement is some(rules) {
     position.search_through = @today + rules.search_days
     position.last().status = :searching
@@ -300,30 +316,53 @@ fn Model.search(edit self, edit position: Position) {
   }
 }
 
-fn Model.deadlines(self) -> List<Text> {
-  var lines = List<Text>()
-  for position in @positions {
-    person = position.last()
-    if person.status is :claimable {
-      through = person.left_on + position.terms.claim_days
-      lines.push("{day(through)} claim_due {person.id} {position.refund(position.held)}")
-    } else if person.status is :searching and position.candidate is none {
-      lines.push(
-        "{day(position.search_through)} search_ends {person.id} {position.refund(position.held)}"
-      )
-    } else if person.status is :guaranteed and person.away_through < never_expires {
-      through = max(person.away_through, @today - 1) + position.terms.guarantee_days - person.served
-      lines.push("{day(through)} guarantee_ends {person.id} 0")
+// Returns the credits that have something left, by agency, and then the soonest to expire first.
+fn Model.credits(self, is_usable: Bool) -> List<Credit> {
+  @vouchers
+    .filter(voucher => voucher.cents > 0 and (voucher.through >= @today) == is_usable)
+    .sorted_by(voucher => (voucher.agency != @history.terms[0].agency, voucher.through))
+    .map(voucher => Credit {
+      agency: voucher.agency,
+      hire: voucher.hire,
+      issued: day(voucher.issued),
+      expires: if voucher.through < never_expires { day(voucher.through) } else { none },
+      amount: amount(voucher.worth),
+      unspent: amount(voucher.cents),
+    })
+}
+
+fn Position.deadline(self, today: Int) -> Deadline? {
+  person = @last()
+  due = Deadline { date: day(today), kind: :claim_due, agency: @terms.agency, hire: person.id }
+  if person.status is :claimable {
+    remedies = Remedy.all.filter(remedy => @allows(remedy))
+    date = day(person.left_on + @terms.claim_days)
+    Deadline { ..due, date, amount: amount(@refund(@held)), remedies }
+  } else if person.status is :searching and @candidate is none {
+    Deadline {
+      ..due,
+      date: day(@search_through),
+      kind: :search_ends,
+      amount: amount(@refund(@held)),
     }
+  } else if person.status is :guaranteed and person.away_through < never_expires {
+    through = max(person.away_through, today - 1) + @terms.guarantee_days - person.served
+    Deadline { ..due, date: day(through), kind: :guarantee_ends }
+  } else {
+    none
+  }
+}
+
+// On one day, the positions' deadlines come before the credits'.
+fn Model.deadlines(self) -> List<Deadline> {
+  var all = @positions.filter_map(position => position.deadline(@today))
+  for credit in @credits(is_usable: true) {
+    Credit { agency, hire, unspent, .. } = credit
+    date = credit.expires else continue
+    all.push(Deadline { date, kind: :credit_expires, agency, hire, amount: unspent })
   }
 
-  for voucher in @vouchers {
-    if voucher.cents > 0 and @today <= voucher.through < never_expires {
-      lines.push("{day(voucher.through)} credit_expires {voucher.hire} {voucher.cents}")
-    }
-  }
-
-  lines.sorted()
+  all.sorted_by(deadline => deadline.date)
 }
 
 fn Model.check(self) -> Report {
@@ -331,6 +370,8 @@ fn Model.check(self) -> Report {
   expect actual.chains.size == @positions.size
   for at, chain in actual.chains {
     position = @positions[at]
+    expect (chain.agency, chain.terms) == (position.terms.agency, position.terms.id)
+    expect chain.net_fee.units == position.held
     var people = position.people
     if position.candidate is some(candidate) { people.push(candidate) }
     expect chain.hires.map(hire => (Text(hire.id), hire.salary.units, hire.status))
@@ -340,18 +381,11 @@ fn Model.check(self) -> Report {
     ) == position.ledger
   }
 
-  for (credits, is_usable) in [(actual.usable_credits, true), (actual.expired_credits, false)] {
-    vouchers =
-      @vouchers.filter(voucher => voucher.cents > 0 and (voucher.through >= @today) == is_usable)
-    expect credits.map(credit => "{credit.agency} {credit.hire} {credit.unspent.units}").sorted()
-      == vouchers.map(voucher => "{voucher.agency} {voucher.hire} {voucher.cents}").sorted()
-  }
-
-  expect actual.denied_claims.map(denied => "{denied.date} {denied.hire}") == @denied
-  expect actual.deadlines
-      .map(due => "{due.date} {due.kind.name} {due.hire} {due.amount?.units else 0}")
-      .sorted()
-    == @deadlines()
+  expect actual.as_of == day(@today)
+  expect actual.usable_credits == @credits(is_usable: true)
+  expect actual.expired_credits == @credits(is_usable: false)
+  expect actual.denied_claims == @denied
+  expect actual.deadlines == @deadlines()
   actual
 }
 
@@ -369,15 +403,18 @@ fn compare(seed: u64) -> Report {
 
 test "the library agrees with the model" (seed: u64) { _ = compare(seed) }
 
-test "the model's histories reach every status, and long chains" {
-  var seen = Set<Status>(), longest = 0
+test "the model's histories reach every status and denial, and long chains" {
+  var seen = Set<Status>(), denials = Set<Denial>(), longest = 0
   for seed in 0..40 {
-    for chain in compare(u64(seed)).chains {
+    last = compare(u64(seed))
+    for denied in last.denied_claims { denials.add(denied.why) }
+    for chain in last.chains {
       longest = max(longest, chain.hires.size)
       for hire in chain.hires { seen.add(hire.status) }
     }
   }
 
   expect Status.all.filter(status => not seen.has(status)) == []
+  expect Denial.all.filter(why => not denials.has(why)) == []
   expect longest >= 3
 }
