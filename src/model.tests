@@ -7,6 +7,7 @@ import ./deadlines { Deadline }
 import ./guarantee { Denial, Remedy }
 import ./history { Correction, Event, Fact, History, Leave }
 import ./money { Amount, Money }
+import ./problems { HistoryError, Problem }
 import ./report { Report, Status }
 import ./samples { day }
 import ./terms { Count, Reason, ReplacementTerms, Scale, Step, Terms }
@@ -417,4 +418,115 @@ test "the model's histories reach every status and denial, and long chains" {
   expect Status.all.filter(status => not seen.has(status)) == []
   expect Denial.all.filter(why => not denials.has(why)) == []
   expect longest >= 3
+}
+
+// Returns the model partway through the day after this many.
+fn model_after(seed: u64, days: Int) -> Model {
+  var model = Model.new(seed)
+  for number in 0..=days {
+    if number > 0 { model.next_day() }
+    for _ in 0..model.rng.below(5) { model.act() }
+  }
+
+  model
+}
+
+test "days can be listed in any order and mixed together, and later ones are left out" (seed: u64) {
+  var model = model_after(seed, 40)
+  var days = model_after(seed, 60).history.events.group_by(event => event.date).values()
+  model.history.events.clear()
+  while not days.is_empty() {
+    at = model.rng.below(days.size)
+    model.history.events.push(days[at].remove(0))
+    if days[at].is_empty() { days.remove(at) }
+  }
+
+  _ = model.check()
+}
+
+// Returns none for someone who has never had an offer.
+fn Model.status_of(self, hire: Str) -> Status? {
+  for position in @positions {
+    if position.candidate?.id == hire { return :offered }
+    if position.people.first_where(person => person.id == hire) is some(person) {
+      return person.status
+    }
+  }
+
+  if @history.events.any(event => event.hire == hire) { :withdrawn } else { none }
+}
+
+// Returns each way in which an event of today would contradict the history.
+fn Model.problems_with(self, event: Event) -> List<Problem> {
+  var found = List<Problem>()
+  status = @status_of(event.hire)
+  is_offer = event.fact is :offer(_) | :replacement_offer(_)
+  if not is_offer and status is none { return [:unknown_hire] }
+  if is_offer and status is not none { found.push(:duplicate_hire) }
+
+  is_employed = status == :guaranteed or status == :guarantee_ended
+  match event.fact {
+    :offer(offer) => if not @history.terms.any(terms => terms.id == offer.terms) {
+      found.push(:unknown_terms)
+    }
+    :replacement_offer(offer) => if @status_of(offer.replaces) != :searching {
+      found.push(:no_search)
+    } else if @positions.any(
+      held => held.last().id == offer.replaces and held.candidate is not none
+    ) {
+      found.push(:search_has_offer)
+    }
+    :withdrawal | :start(_) => if status != :offered { found.push(:no_open_offer) }
+    :correction(_) => if status == :withdrawn { found.push(:offer_withdrawn) }
+    :leave(leave) => {
+      if not is_employed { found.push(:not_employed) }
+      if leave.last_day is some(last) and last < event.date { found.push(:leave_ends_early) }
+    }
+    :departure(_) => if not is_employed { found.push(:not_employed) }
+    :guarantee_claim(_) => if is_employed or status == :offered or status == :withdrawn {
+      found.push(:not_left)
+    }
+  }
+
+  found
+}
+
+// Returns one event of each kind, whether or not it makes sense for this hire.
+fn events_about(hire: Text, today: Int) -> List<Event> {
+  facts: List<Fact> = [
+    :withdrawal,
+    :correction(Correction { salary: 1 }),
+    :leave(Leave { last_day: day(today) }),
+    :leave(Leave { last_day: day(today - 1) }),
+  ]
+
+  facts.map(fact => Event { date: day(today), hire, fact }) + [
+    samples.offer(today, hire, 1, "a"),
+    samples.offer(today, hire, 1, "missing"),
+    samples.replacement(today, "newcomer", hire, 1),
+    samples.replacement(today, "hire0", hire, 1),
+    samples.start(today, hire),
+    samples.depart(today, hire),
+    samples.ask_for(today, hire, :refund),
+  ]
+}
+
+fn refusal_of(given: History, today: Int) -> HistoryError? {
+  _ = report.review(given, day(today)) catch error { return error }
+  none
+}
+
+test "an event about anyone is refused exactly when it contradicts the history" (seed: u64) {
+  model = model_after(seed, 30)
+  events = model.history.events
+  for hire in Set.of(events.map(event => Text(event.hire)) + ["stranger"]) {
+    for event in events_about(hire, model.today) {
+      refusals = model.problems_with(event)
+        .map(problem => HistoryError.bad_event(events.size, event.date, event.hire, problem))
+      match refusal_of(History { ..model.history, events: events + [event] }, model.today) {
+        some(refusal) => expect refusals.has(refusal)
+        none => expect refusals == []
+      }
+    }
+  }
 }
