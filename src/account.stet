@@ -72,9 +72,45 @@ pub proof fn never_gives_back_more_than_was_paid(account: Account) {
 // What an entry is about.
 pub data Occasion { terms: read Terms, hire: read Name, date: Date }
 
+// Whether the account has gained just one entry, which is this one.
+pub spec fn Account.has_added(
+  self,
+  was: Account,
+  kind: Kind,
+  cents: Int,
+  hire: Name,
+  date: Date,
+) -> Bool {
+  entry = @entries.last() else return false
+  @entries == was.entries + [entry]
+    and entry.kind == kind
+    and entry.cash.units + entry.credit.units == cents
+    and entry.hire == hire
+    and entry.date == date
+}
+
 // Charges or gives back the difference between what's due and what the agency has.
 pub fn Account.adjust_to(edit self, due: Amount, occasion: Occasion, edit wallet: Wallet) {
+  spec owed = due.units - old @net_fee.units
+  spec kind = if owed < 0 {
+    Kind.overpayment
+  } else if old @entries.size == 0 {
+    :fee
+  } else {
+    :top_up
+  }
+
   claim @net_fee == due
+  claim if owed == 0 {
+    identical(self, old self)
+  } else {
+    @has_added(old self, kind, max(owed, -owed), occasion.hire, occasion.date)
+  }
+
+  claim if owed < 0 {
+    @entries.last()?.cash.units == min(-owed, old @net_cash.units)
+  }
+
   claim refunded_hires(@entries) == refunded_hires(old @entries)
   claim wallet.total() - (old wallet).total() == @net_credit() - (old self).net_credit()
   claim if due > old @net_fee {
@@ -94,6 +130,9 @@ pub fn Account.adjust_to(edit self, due: Amount, occasion: Occasion, edit wallet
 pub fn Account.refund(edit self, amount: Amount, occasion: Occasion, edit wallet: Wallet) {
   require amount <= @net_fee
   claim @net_fee == old @net_fee - amount
+  claim @has_added(old self, :refund, amount.units, occasion.hire, occasion.date)
+  claim @entries.last()?.cash
+    == if occasion.terms.refund_as is :cash { min(amount, old @net_cash) } else { 0 }
   claim refunded_hires(@entries) == refunded_hires(old @entries) + [occasion.hire]
   claim wallet.total() - (old wallet).total() == @net_credit() - (old self).net_credit()
 

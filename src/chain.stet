@@ -86,6 +86,14 @@ fn Chain.search_offered_to(self, id: Name) -> Search? {
 
 // If a replacement withdraws after the search's last day, the search lapses at once.
 pub fn Chain.withdraw(edit self, id: Name, today: Date, edit wallet: Wallet) {
+  claim if succeeds and old @stage is :searching(search) {
+    if search.is_overdue(today) {
+      @has_refunded(old self, search.departure, today)
+    } else {
+      identical(self, Chain { ..old self, stage: :searching(Search { ..search, offer: none }) })
+    }
+  }
+
   if @search_offered_to(id) is some(search) {
     @stage = :searching(Search { ..search, offer: none })
     @refund_lapsed_search(today, edit wallet)
@@ -171,6 +179,16 @@ pub fn Chain.make_claim(
       and if remedy is :refund { @stage is :refunded(_) } else { @stage is :searching(_) }
   }
 
+  // A granted claim pays the whole refund, or else opens a search for as long as the terms say.
+  claim if succeeds and result is none and old @stage is :left(departure) {
+    match remedy {
+      :refund => @has_refunded(old self, departure, today)
+      :replacement => identical(@account, old @account)
+        and @terms.replacement is some(rules)
+        and @stage == :searching(Search { departure, last_day: today.plus_days(rules.search_days) })
+    }
+  }
+
   if id != @latest.id {
     if @replaced.any(leaver => leaver.hire.id == id) { return :already_claimed }
     fail Problem.not_left
@@ -209,15 +227,34 @@ pub fn Chain.offer_replacement(edit self, replaces: Name, today: Date, offer: Of
   @stage = :searching(Search { ..search, offer })
 }
 
+pub spec fn Search.is_overdue(self, today: Date) -> Bool {
+  @last_day is some(last_day) and today > last_day
+}
+
 fn Search.has_lapsed(self, today: Date) -> Bool {
   @offer is none and @last_day is some(last_day) and last_day < today
 }
 
 // A search that has found nobody yields the refund instead.
 pub fn Chain.refund_lapsed_search(edit self, today: Date, edit wallet: Wallet) {
+  claim if old @stage is :searching(search) and search.offer is none and search.is_overdue(today) {
+    @has_refunded(old self, search.departure, today)
+  } else {
+    identical(self, old self) and identical(wallet, old wallet)
+  }
+
   if @stage is :searching(search) and search.has_lapsed(today) {
     @refund(search.departure, today, edit wallet)
   }
+}
+
+// Whether all that has changed is that the departure was refunded today, by the terms' scale.
+spec fn Chain.has_refunded(self, was: Chain, departure: Departure, today: Date) -> Bool {
+  amount = was.terms.refund_of(was.account.net_fee, departure.days_served)
+  @stage == :refunded(departure)
+    and @account.has_added(was.account, :refund, amount.units, was.latest.id, today)
+    and @latest == was.latest
+    and @replaced == was.replaced
 }
 
 fn Chain.refund(edit self, departure: Departure, today: Date, edit wallet: Wallet) {

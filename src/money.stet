@@ -6,18 +6,23 @@ pub type Amount = Money where it >= 0, "can't be negative"
 pub type Hundredths = Decimal(2)
 pub type Percent = Hundredths where 0 <= it <= 100, "must be from 0 to 100"
 
+// Whether `rounded` is within half a cent of `part / whole` of the amount, and above it in a tie.
+pub spec fn is_share(rounded: Money, amount: Money, part: Int, whole: Int) -> Bool {
+  -whole < 2 * (rounded.units * whole - amount.units * part) <= whole
+}
+
 // Returns `part / whole` of the amount, to the nearest cent. Half a cent rounds up.
 pub fn share(amount: Amount, part: Int, whole: Int) -> Amount {
   require 0 <= part <= whole and whole > 0
   claim result <= amount
-  claim -whole < 2 * (result.units * whole - amount.units * part) <= whole
+  claim is_share(result, amount, part, whole)
 
   amount.mul_div(part, whole, :half_up) else never
 }
 
 pub fn percent_of(amount: Amount, percent: Percent) -> Amount {
   claim result <= amount
-  claim -5000 < result.units * 10_000 - amount.units * percent.units <= 5000
+  claim is_share(result, amount, percent.units, 10_000)
 
   share(amount, percent.units, 10_000)
 }

@@ -1,5 +1,5 @@
 // What an agency has agreed to: its fee, and what it owes when a hire leaves early.
-import ./money { Amount, Percent }
+import ./money { Amount, Percent, is_share }
 
 pub type Name = Text where not it.is_blank(), "can't be blank"
 pub type Count = Int where it >= 0, "can't be negative"
@@ -51,7 +51,7 @@ pub data Terms {
 
 pub fn Terms.fee_on(self, salary: Amount) -> Amount {
   claim result <= salary
-  claim -5000 < result.units * 10_000 - salary.units * @fee_percent.units <= 5000
+  claim is_share(result, salary, @fee_percent.units, 10_000)
 
   money.percent_of(salary, @fee_percent)
 }
@@ -60,6 +60,13 @@ pub fn Terms.fee_on(self, salary: Amount) -> Amount {
 pub fn Terms.refund_of(self, fee: Amount, days_served: Count) -> Amount {
   claim result <= fee
   claim if days_served >= @guarantee_days { result == 0 }
+  claim if days_served < @guarantee_days {
+    match @refund_scale {
+      :full => result == fee
+      :pro_rata => is_share(result, fee, @guarantee_days - days_served, @guarantee_days)
+      :steps(steps) => is_by_steps(result, fee, steps, day: days_served + 1)
+    }
+  }
 
   if days_served >= @guarantee_days { return 0 }
   match @refund_scale {
@@ -68,6 +75,16 @@ pub fn Terms.refund_of(self, fee: Amount, days_served: Count) -> Amount {
     :steps(steps) => {
       step = steps.first_where(step => days_served < step.through_day) else return 0
       money.percent_of(fee, step.percent)
+    }
+  }
+}
+
+// A step's percentage is for the days after the earlier steps, through its own day.
+spec fn is_by_steps(refund: Amount, fee: Amount, steps: [Step], day: Int) -> Bool {
+  if every step in steps { step.through_day < day } { return refund == 0 }
+  every at, step in steps {
+    if day <= step.through_day and every earlier in 0..at { steps[earlier].through_day < day } {
+      is_share(refund, fee, step.percent.units, 10_000)
     }
   }
 }
