@@ -1,0 +1,79 @@
+// What "days served" means, counted one day at a time. Only claims use this module.
+// Days are given by their numbers, as from Date.day_number.
+import time { Date }
+
+// An absence with no last day never ends.
+pub spec data Absence { first_day: Int, last_day: Int? }
+
+pub spec data Attendance { started: Int, absences: List<Absence> = [] }
+
+pub spec fn Absence.covers(self, day: Int) -> Bool {
+  @first_day <= day and not (@last_day is some(last) and last < day)
+}
+
+pub spec fn Attendance.is_away(self, day: Int) -> Bool {
+  any absence in @absences { absence.covers(day) }
+}
+
+pub spec fn Attendance.days_before(self, day: Int) -> Int {
+  decreases day - @started
+
+  if day <= @started { return 0 }
+  @days_before(day - 1) + if @is_away(day - 1) { 0 } else { 1 }
+}
+
+pub spec fn Attendance.with_leave(self, first_day: Date, last_day: Date?) -> Attendance {
+  absence = Absence {
+    first_day: first_day.day_number(),
+    last_day: if last_day is some(last) { last.day_number() } else { none },
+  }
+
+  Attendance { ..self, absences: @absences + [absence] }
+}
+
+// Returns the first day of the latest absence, or else the start.
+pub spec fn Attendance.last_change(self) -> Int { @absences.last()?.first_day else @started }
+
+pub spec fn Attendance.is_in_order(self) -> Bool {
+  decreases @absences.size
+
+  latest = @absences.last() else return true
+  earlier = Attendance { ..self, absences: @absences[..@absences.size - 1] }
+  earlier.is_in_order() and earlier.last_change() <= latest.first_day
+}
+
+// Whether the start, the absences and this day come in that order.
+pub spec fn Attendance.leads_up_to(self, day: Date) -> Bool {
+  @is_in_order() and @last_change() <= day.day_number()
+}
+
+pub proof fn counts_days_at_work(attendance: Attendance, from: Int, to: Int) {
+  require attendance.started <= from <= to, every day in from..to { not attendance.is_away(day) }
+  decreases to - from
+  claim attendance.days_before(to) == attendance.days_before(from) + to - from
+
+  if from < to { counts_days_at_work(attendance, from, to - 1) }
+}
+
+pub proof fn skips_days_away(attendance: Attendance, from: Int, to: Int) {
+  require from <= to, every day in from..to { attendance.is_away(day) }
+  decreases to - from
+  claim attendance.days_before(to) == attendance.days_before(from)
+
+  if from < to { skips_days_away(attendance, from, to - 1) }
+}
+
+pub proof fn leave_keeps_earlier_days(
+  attendance: Attendance,
+  first_day: Date,
+  last_day: Date?,
+  day: Int,
+) {
+  require day <= first_day.day_number()
+  decreases day - attendance.started
+  claim attendance.with_leave(first_day, last_day).days_before(day) == attendance.days_before(day)
+
+  if day > attendance.started {
+    leave_keeps_earlier_days(attendance, first_day, last_day, day - 1)
+  }
+}
