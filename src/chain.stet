@@ -1,8 +1,10 @@
 // One position that an agency fills: the first hire, and each replacement after them.
 import time { Date }
 import ./account { Account, Occasion, refunded_hires }
+import ./careers { Career, Exit, Phase }
 import ./credits { Wallet }
 import ./guarantee { Denial, Departure, Remedy, is_covered }
+import ./history { Claim, Correction, Fact, Leave, Start }
 import ./money { Amount }
 import ./problems { Problem }
 import ./service { Service }
@@ -38,17 +40,72 @@ pub type Chain {
   // There's at most one refund, and it's for a hire who hasn't been replaced.
   claim refunded_hires(@account.entries) == if @stage is :refunded(_) { [@latest.id] } else { [] }
   claim every leaver in @replaced { leaver.hire.id != @latest.id }
+  claim every at, leaver in @replaced {
+    every earlier in 0..at { @replaced[earlier].hire.id != leaver.hire.id }
+  }
   claim if @stage is :searching(search) and search.offer is some(offer) {
     offer.hire.id != @latest.id and every leaver in @replaced { leaver.hire.id != offer.hire.id }
   }
+  claim if @stage is :offered(_) | :withdrawn { @replaced.is_empty() }
   // Only a departure that the guarantee covers has a remedy.
   claim if @stage is :refunded(departure) { is_covered(@terms, departure) }
   claim if @stage is :searching(search) { is_covered(@terms, search.departure) }
   claim every leaver in @replaced { is_covered(@terms, leaver.departure) }
+  claim every method {
+    identical(@terms, old @terms) and @first_hire() == (old self).first_hire()
+  }
   // A refund ends the chain.
   claim every method {
     if old @stage is :refunded(_) { @stage == old @stage and @latest.id == old @latest.id }
   }
+
+pub spec fn Chain.first_hire(self) -> Name { @replaced.first()?.hire.id else @latest.id }
+
+// Returns what the chain has stored about a hire, or none if they aren't in it.
+pub spec fn Chain.career_of(self, id: Name) -> Career? {
+  if id == @latest.id { return @career(@latest, @stage.phase()) }
+  if @stage is :searching(search) and search.offer is some(offer) and offer.hire.id == id {
+    return @career(offer.hire, :offered)
+  }
+
+  leaver = @replaced.first_where(leaver => leaver.hire.id == id) else return none
+  @career(leaver.hire, phase_after(leaver.departure))
+}
+
+spec fn Chain.career(self, hire: Hire, phase: Phase) -> Career {
+  Career { terms: @terms, first_hire: @first_hire(), salary: hire.salary, phase }
+}
+
+spec fn Stage.phase(self) -> Phase {
+  match self {
+    :offered(_) => :offered
+    :withdrawn => :withdrawn
+    :working(service) => :working(service.given)
+    :left(departure) | :refunded(departure) => phase_after(departure)
+    :searching(search) => phase_after(search.departure)
+  }
+}
+
+spec fn phase_after(departure: Departure) -> Phase {
+  Departure { last_day, reason, days_served } = departure
+  :left(Exit { last_day, reason, days_served })
+}
+
+pub spec fn Chain.allows(self, id: Name, date: Date, fact: Fact) -> Bool {
+  @career_of(id) is some(career) and career.allows(date, fact)
+}
+
+// Whether the chain has stored this fact about this hire, and nothing about any other.
+pub spec fn Chain.has_recorded(self, was: Chain, id: Name, date: Date, fact: Fact) -> Bool {
+  career = was.career_of(id) else return false
+  drops_out = fact is :withdrawal and id != career.first_hire
+  @keeps_others(was, id)
+    and if drops_out { @career_of(id) is none } else { @career_of(id) == career.then(date, fact) }
+}
+
+pub spec fn Chain.keeps_others(self, was: Chain, id: Name) -> Bool {
+  every other: Name { other == id or @career_of(other) == was.career_of(other) }
+}
 
 fn top_salary(replaced: [Leaver], latest: Hire) -> Amount {
   claim result >= latest.salary and every leaver in replaced { result >= leaver.hire.salary }
@@ -74,6 +131,15 @@ fn net_fee_due(terms: Terms, salary: Amount, stage: Stage) -> Amount {
 }
 
 pub fn Chain.new(take terms: Frozen<Terms>, offer: Offer) -> Chain {
+  claim every id: Name {
+    result.career_of(id)
+      == if id == offer.hire.id {
+        Career { terms: old terms, first_hire: id, salary: offer.hire.salary, phase: :offered }
+      } else {
+        none
+      }
+  }
+
   stage = Stage.offered(offer.planned_start)
   Chain { terms, replaced: [], latest: offer.hire, stage, account: Account.new() }
 }
@@ -86,6 +152,8 @@ fn Chain.search_offered_to(self, id: Name) -> Search? {
 
 // If a replacement withdraws after the search's last day, the search lapses at once.
 pub fn Chain.withdraw(edit self, id: Name, today: Date, edit wallet: Wallet) {
+  claim succeeds == (old self).allows(id, today, :withdrawal)
+  claim if succeeds { @has_recorded(old self, id, today, :withdrawal) }
   claim if succeeds and old @stage is :searching(search) {
     if search.is_overdue(today) {
       @has_refunded(old self, search.departure, today)
@@ -106,6 +174,11 @@ pub fn Chain.withdraw(edit self, id: Name, today: Date, edit wallet: Wallet) {
 
 // The fee falls due on the actual start, and is on the salary that the hire starts with.
 pub fn Chain.start(edit self, id: Name, today: Date, new_salary: Amount?, edit wallet: Wallet) {
+  spec fact = Fact.start(Start { salary: new_salary })
+
+  claim succeeds == (old self).allows(id, today, fact)
+  claim if succeeds { @has_recorded(old self, id, today, fact) }
+
   if @search_offered_to(id) is some(Search { departure, offer: some(offer), .. }) {
     @replaced.push(Leaver { hire: @latest, departure })
     @latest = offer.hire
@@ -121,6 +194,11 @@ pub fn Chain.start(edit self, id: Name, today: Date, new_salary: Amount?, edit w
 }
 
 pub fn Chain.correct_salary(edit self, id: Name, today: Date, salary: Amount, edit wallet: Wallet) {
+  spec fact = Fact.correction(Correction { salary })
+
+  claim succeeds == (old self).allows(id, today, fact)
+  claim if succeeds { @has_recorded(old self, id, today, fact) }
+
   if id == @latest.id and @stage is not :withdrawn {
     @latest.salary = salary
   } else if @replaced.find_where(leaver => leaver.hire.id == id) is some(at) {
@@ -136,6 +214,11 @@ pub fn Chain.correct_salary(edit self, id: Name, today: Date, salary: Amount, ed
 }
 
 pub fn Chain.take_leave(edit self, id: Name, first_day: Date, last_day: Date?) {
+  spec fact = Fact.leave(Leave { last_day })
+
+  claim succeeds == (old self).allows(id, first_day, fact)
+  claim if succeeds { @has_recorded(old self, id, first_day, fact) }
+
   if id != @latest.id { fail Problem.not_employed }
   if last_day is some(last) and last < first_day { fail Problem.leave_ends_early }
   if edit @stage is :working(service) {
@@ -146,6 +229,13 @@ pub fn Chain.take_leave(edit self, id: Name, first_day: Date, last_day: Date?) {
 }
 
 pub fn Chain.depart(edit self, id: Name, last_day: Date, reason: Reason) {
+  spec fact = Fact.departure(history.Departure { reason })
+
+  claim succeeds == (old self).allows(id, last_day, fact)
+  claim if succeeds and old @stage is :working(service) and service.given.leads_up_to(last_day) {
+    @has_recorded(old self, id, last_day, fact)
+  }
+
   if id != @latest.id { fail Problem.not_employed }
   :working(service) = @stage else fail Problem.not_employed
   @stage = :left(Departure { last_day, reason, days_served: service.days_before(last_day) })
@@ -169,6 +259,10 @@ pub fn Chain.make_claim(
   remedy: Remedy,
   edit wallet: Wallet,
 ) -> Denial? {
+  spec fact = Fact.guarantee_claim(Claim { remedy })
+
+  claim succeeds == (old self).allows(id, today, fact)
+  claim if succeeds { @has_recorded(old self, id, today, fact) }
   claim if fails or result is not none { identical(self, old self) }
   claim if id == old @latest.id and old @stage is :left(departure) {
     succeeds and result == guarantee.denial(@terms, departure, @replaced.size, remedy, today)
@@ -213,7 +307,21 @@ pub fn Chain.make_claim(
   none
 }
 
+// Whether the search to replace this hire can take an offer today.
+pub spec fn Chain.seeks_replacement(self, id: Name, today: Date) -> Bool {
+  id == @latest.id
+    and @stage is :searching(search)
+    and search.offer is none
+    and not search.is_overdue(today)
+}
+
 pub fn Chain.offer_replacement(edit self, replaces: Name, today: Date, offer: Offer) {
+  claim succeeds
+    == ((old self).seeks_replacement(replaces, today)
+      and (old self).career_of(offer.hire.id) is none)
+  claim if succeeds { @career_of(offer.hire.id) == @career(offer.hire, :offered) }
+  claim @keeps_others(old self, offer.hire.id)
+
   :searching(search) = @stage else fail Problem.no_search
   if replaces != @latest.id { fail Problem.no_search }
   if search.offer is not none { fail Problem.search_has_offer }
