@@ -33,11 +33,8 @@ pub fn replay(history: History, as_of: Date) -> Book {
     book.wallets[terms.agency] = Wallet.new()
   }
 
-  var positions = List.filled_by(history.events.size, at => at)
-  positions.sort_by_int(at => history.events[at].date.day_number())
-  for position in positions {
+  for position in history.order_through(as_of) {
     event = history.events[position]
-    if event.date > as_of { break }
     book.refund_lapsed_searches(event.date)
     book.record(event) catch problem {
       fail HistoryError.bad_event(position, event.date, event.hire, problem)

@@ -29,6 +29,27 @@ pub data Leave { last_day: Date? = none }  // if it's known
 pub data Departure { reason: Reason }
 pub data Claim { remedy: Remedy }
 
+// Returns the positions of the events up to this day, in the order in which they're taken.
+pub fn History.order_through(self, day: Date) -> List<Int> {
+  claim every at in result { 0 <= at < @events.size }
+  claim every at, event in @events { result.has(at) == (event.date <= day) }
+
+  // They're by date and then by position, so none comes twice.
+  claim every n in 1..result.size { @is_before(result[n - 1], result[n]) }
+
+  var order = List.filled_by(@events.size, at => at)
+  order.retain(at => @events[at].date <= day)
+  order.sort_by_int(at => @events[at].date.day_number())
+  order
+}
+
+spec fn History.is_before(self, at: Int, other: Int) -> Bool {
+  require 0 <= at < @events.size and 0 <= other < @events.size
+
+  days_apart = @events[other].date.day_number() - @events[at].date.day_number()
+  days_apart > 0 or (days_apart == 0 and at < other)
+}
+
 // In JSON an event is one object, and its "type" says which fact it is.
 data HistoryJson { terms: List<Terms>, events: List<EventJson> }
 data EventJson { date: Date, hire: Name, fact: Flat<Fact> }
