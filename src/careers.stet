@@ -1,53 +1,123 @@
-// What a list of events says about one hire, with no chains, money or indexes. Only claims use this
-// module, to say that the code has stored what it was told, so it must call none of that code.
+// What's known of one hire, and how each event changes it. Only claims use this module, so it calls
+// none of the code that they check.
 import time { Date }
 import ./attendance { Attendance }
+import ./guarantee { Remedy, covers, is_on_offer }
 import ./history { Event, Fact }
 import ./money { Amount }
 import ./terms { Name, Reason, Terms }
 
 pub spec data Exit { last_day: Date, reason: Reason, days_served: Int }
-pub spec type Phase = offered | withdrawn | working(Attendance) | left(Exit)
+
+// What a departure has yielded so far.
+pub spec type Outcome = nothing | searching(last_day: Date?, candidate: Name?) | replaced | refunded
+
+pub spec type Phase = offered | withdrawn | working(Attendance) | left(Exit, Outcome)
 
 pub spec data Career {
+  id: Name,
   terms: Terms,
-  first_hire: Name,  // of their chain
+  first_hire: Name,   // of their chain
+  predecessors: Int,  // how many were hired before them in it
   salary: Amount,
   phase: Phase,
 }
 
-// Whether this can happen to a hire who has had an offer.
-pub spec fn Career.allows(self, date: Date, fact: Fact) -> Bool {
-  match fact {
-    :offer(_) | :replacement_offer(_) => false
+pub spec fn Career.first(id: Name, terms: Terms, salary: Amount) -> Career {
+  Career { id, terms, first_hire: id, predecessors: 0, salary, phase: :offered }
+}
+
+pub spec fn Career.successor(self, id: Name, salary: Amount) -> Career {
+  Career { ..self, id, predecessors: @predecessors + 1, salary, phase: :offered }
+}
+
+// A replacement whose offer is withdrawn is no longer part of their chain.
+pub spec fn Career.if_listed(self) -> Career? {
+  if @phase is :withdrawn and @predecessors > 0 { none } else { self }
+}
+
+// Returns the hire whose career says whether the event can happen, and which chain it belongs to.
+pub spec fn subject_of(event: Event) -> Name {
+  if event.fact is :replacement_offer(offer) { offer.replaces } else { event.hire }
+}
+
+// Whether an event can have this hire as its subject.
+pub spec fn Career.allows(self, event: Event) -> Bool {
+  match event.fact {
+    :offer(_) => false
+    :replacement_offer(_) => @on(event.date).phase is :left(_, :searching(_, none))
     :withdrawal | :start(_) => @phase is :offered
     :correction(_) => @phase is not :withdrawn
-    :leave(leave) => @phase is :working(_) and not (leave.last_day is some(last) and last < date)
+    :leave(leave) =>
+      @phase is :working(_) and not (leave.last_day is some(last) and last < event.date)
     :departure(_) => @phase is :working(_)
-    :guarantee_claim(_) => @phase is :left(_)
+    :guarantee_claim(_) => @phase is :left(_, _)
   }
 }
 
-pub spec fn Career.then(self, date: Date, fact: Fact) -> Career {
-  match (fact, @phase) {
-    (:withdrawal, :offered) => Career { ..self, phase: :withdrawn }
-    (:start(start), :offered) => Career {
-      ..self,
-      salary: start.salary else @salary,
-      phase: :working(Attendance { started: date.day_number() }),
-    }
-    (:correction(correction), _) => Career { ..self, salary: correction.salary }
-    (:leave(leave), :working(so_far)) if @terms.leave_pauses_guarantee => Career {
-      ..self,
-      phase: :working(so_far.with_leave(date, leave.last_day)),
-    }
+// Lets time pass. A search that has no candidate after its last day yields the refund.
+pub spec fn Career.on(self, day: Date) -> Career {
+  if @phase is :left(exit, :searching(some(last_day), none)) and day > last_day {
+    Career { ..self, phase: :left(exit, :refunded) }
+  } else {
+    self
+  }
+}
+
+// Returns the career after an event, which may be about anyone.
+pub spec fn Career.then(self, event: Event) -> Career {
+  if event.hire == @id { @then_own(event.date, event.fact) } else { @then_another(event) }
+}
+
+spec fn Career.then_own(self, date: Date, fact: Fact) -> Career {
+  salary = match fact {
+    :start(start) => start.salary else @salary
+    :correction(correction) => correction.salary
+    else => @salary
+  }
+
+  phase: Phase = match (fact, @phase) {
+    (:withdrawal, :offered) => :withdrawn
+    (:start(_), :offered) => :working(Attendance { started: date.day_number() })
+    (:leave(leave), :working(so_far)) if @terms.leave_pauses_guarantee =>
+      :working(so_far.with_leave(date, leave.last_day))
     (:departure(departure), :working(so_far)) => {
       days_served = so_far.days_before(date.day_number())
-      Career {
-        ..self,
-        phase: :left(Exit { last_day: date, reason: departure.reason, days_served }),
-      }
+      :left(Exit { last_day: date, reason: departure.reason, days_served }, :nothing)
     }
+    (:guarantee_claim(made), :left(exit, :nothing)) if @may_claim(exit, made.remedy, date) =>
+      :left(exit, @outcome_of(made.remedy, date))
+    else => @phase
+  }
+
+  Career { ..self, salary, phase }
+}
+
+// Another hire's event matters only to the search that they're a candidate in.
+spec fn Career.then_another(self, event: Event) -> Career {
+  :left(exit, :searching(last_day, candidate)) = @phase else return self
+  match event.fact {
+    :replacement_offer(offer) if offer.replaces == @id => Career {
+      ..self,
+      phase: :left(exit, :searching(last_day, event.hire)),
+    }
+    :withdrawal if candidate == event.hire =>
+      Career { ..self, phase: :left(exit, :searching(last_day, none)) }.on(event.date)
+    :start(_) if candidate == event.hire => Career { ..self, phase: :left(exit, :replaced) }
     else => self
+  }
+}
+
+spec fn Career.may_claim(self, exit: Exit, remedy: Remedy, day: Date) -> Bool {
+  covers(@terms, exit.reason, exit.days_served)
+    and day.day_number() <= exit.last_day.day_number() + @terms.claim_days
+    and is_on_offer(@terms, @predecessors, remedy)
+}
+
+spec fn Career.outcome_of(self, remedy: Remedy, claimed: Date) -> Outcome {
+  if remedy is :replacement and @terms.replacement is some(rules) {
+    :searching(claimed.plus_days(rules.search_days), none)
+  } else {
+    :refunded
   }
 }

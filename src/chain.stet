@@ -1,10 +1,10 @@
 // One position that an agency fills: the first hire, and each replacement after them.
 import time { Date }
 import ./account { Account, Occasion, refunded_hires }
-import ./careers { Career, Exit, Phase }
+import ./careers { Career, Exit, Outcome, Phase, subject_of }
 import ./credits { Wallet }
 import ./guarantee { Denial, Departure, Remedy, is_covered }
-import ./history { Claim, Correction, Fact, Leave, Start }
+import ./history { Claim, Correction, Event, Leave, ReplacementOffer, Start }
 import ./money { Amount }
 import ./problems { Problem }
 import ./service { Service }
@@ -63,17 +63,18 @@ pub spec fn Chain.first_hire(self) -> Name { @replaced.first()?.hire.id else @la
 
 // Returns what the chain has stored about a hire, or none if they aren't in it.
 pub spec fn Chain.career_of(self, id: Name) -> Career? {
-  if id == @latest.id { return @career(@latest, @stage.phase()) }
+  if id == @latest.id { return @career(@latest, @replaced.size, @stage.phase()) }
   if @stage is :searching(search) and search.offer is some(offer) and offer.hire.id == id {
-    return @career(offer.hire, :offered)
+    return @career(offer.hire, @replaced.size + 1, :offered)
   }
 
-  leaver = @replaced.first_where(leaver => leaver.hire.id == id) else return none
-  @career(leaver.hire, phase_after(leaver.departure))
+  at = @replaced.find_where(leaver => leaver.hire.id == id) else return none
+  @career(@replaced[at].hire, at, phase_after(@replaced[at].departure, :replaced))
 }
 
-spec fn Chain.career(self, hire: Hire, phase: Phase) -> Career {
-  Career { terms: @terms, first_hire: @first_hire(), salary: hire.salary, phase }
+spec fn Chain.career(self, hire: Hire, predecessors: Int, phase: Phase) -> Career {
+  Hire { id, salary } = hire
+  Career { id, terms: @terms, first_hire: @first_hire(), predecessors, salary, phase }
 }
 
 spec fn Stage.phase(self) -> Phase {
@@ -81,30 +82,37 @@ spec fn Stage.phase(self) -> Phase {
     :offered(_) => :offered
     :withdrawn => :withdrawn
     :working(service) => :working(service.given)
-    :left(departure) | :refunded(departure) => phase_after(departure)
-    :searching(search) => phase_after(search.departure)
+    :left(departure) => phase_after(departure, :nothing)
+    :searching(search) =>
+      phase_after(search.departure, :searching(search.last_day, search.offer?.hire.id))
+    :refunded(departure) => phase_after(departure, :refunded)
   }
 }
 
-spec fn phase_after(departure: Departure) -> Phase {
+spec fn phase_after(departure: Departure, outcome: Outcome) -> Phase {
   Departure { last_day, reason, days_served } = departure
-  :left(Exit { last_day, reason, days_served })
+  :left(Exit { last_day, reason, days_served }, outcome)
 }
 
-pub spec fn Chain.allows(self, id: Name, date: Date, fact: Fact) -> Bool {
-  @career_of(id) is some(career) and career.allows(date, fact)
+pub spec fn Chain.allows(self, event: Event) -> Bool {
+  @career_of(subject_of(event)) is some(career) and career.allows(event)
 }
 
-// Whether the chain has stored this fact about this hire, and nothing about any other.
-pub spec fn Chain.has_recorded(self, was: Chain, id: Name, date: Date, fact: Fact) -> Bool {
-  career = was.career_of(id) else return false
-  drops_out = fact is :withdrawal and id != career.first_hire
-  @keeps_others(was, id)
-    and if drops_out { @career_of(id) is none } else { @career_of(id) == career.then(date, fact) }
+// Whether the chain's hires have changed in just the way that the event says. Nothing is promised
+// of an event from before the latest start or leave.
+pub spec fn Chain.has_recorded(self, was: Chain, event: Event) -> Bool {
+  opaque
+
+  if was.stage is :working(service) and not service.given.leads_up_to(event.date) { return true }
+  every id: Name { @career_of(id) == was.career_after(event, id) }
 }
 
-pub spec fn Chain.keeps_others(self, was: Chain, id: Name) -> Bool {
-  every other: Name { other == id or @career_of(other) == was.career_of(other) }
+pub spec fn Chain.career_after(self, event: Event, id: Name) -> Career? {
+  if id == event.hire and event.fact is :replacement_offer(offer) {
+    (try @career_of(offer.replaces)).successor(id, offer.salary)
+  } else {
+    (try @career_of(id)).then(event).if_listed()
+  }
 }
 
 fn top_salary(replaced: [Leaver], latest: Hire) -> Amount {
@@ -133,11 +141,7 @@ fn net_fee_due(terms: Terms, salary: Amount, stage: Stage) -> Amount {
 pub fn Chain.new(take terms: Frozen<Terms>, offer: Offer) -> Chain {
   claim every id: Name {
     result.career_of(id)
-      == if id == offer.hire.id {
-        Career { terms: old terms, first_hire: id, salary: offer.hire.salary, phase: :offered }
-      } else {
-        none
-      }
+      == if id == offer.hire.id { Career.first(id, old terms, offer.hire.salary) } else { none }
   }
 
   stage = Stage.offered(offer.planned_start)
@@ -152,8 +156,10 @@ fn Chain.search_offered_to(self, id: Name) -> Search? {
 
 // If a replacement withdraws after the search's last day, the search lapses at once.
 pub fn Chain.withdraw(edit self, id: Name, today: Date, edit wallet: Wallet) {
-  claim succeeds == (old self).allows(id, today, :withdrawal)
-  claim if succeeds { @has_recorded(old self, id, today, :withdrawal) }
+  spec event = Event { date: today, hire: id, fact: :withdrawal }
+
+  claim succeeds == (old self).allows(event)
+  claim if succeeds { @has_recorded(old self, event) }
   claim if succeeds and old @stage is :searching(search) {
     if search.is_overdue(today) {
       @has_refunded(old self, search.departure, today)
@@ -174,10 +180,10 @@ pub fn Chain.withdraw(edit self, id: Name, today: Date, edit wallet: Wallet) {
 
 // The fee falls due on the actual start, and is on the salary that the hire starts with.
 pub fn Chain.start(edit self, id: Name, today: Date, new_salary: Amount?, edit wallet: Wallet) {
-  spec fact = Fact.start(Start { salary: new_salary })
+  spec event = Event { date: today, hire: id, fact: :start(Start { salary: new_salary }) }
 
-  claim succeeds == (old self).allows(id, today, fact)
-  claim if succeeds { @has_recorded(old self, id, today, fact) }
+  claim succeeds == (old self).allows(event)
+  claim if succeeds { @has_recorded(old self, event) }
 
   if @search_offered_to(id) is some(Search { departure, offer: some(offer), .. }) {
     @replaced.push(Leaver { hire: @latest, departure })
@@ -194,10 +200,10 @@ pub fn Chain.start(edit self, id: Name, today: Date, new_salary: Amount?, edit w
 }
 
 pub fn Chain.correct_salary(edit self, id: Name, today: Date, salary: Amount, edit wallet: Wallet) {
-  spec fact = Fact.correction(Correction { salary })
+  spec event = Event { date: today, hire: id, fact: :correction(Correction { salary }) }
 
-  claim succeeds == (old self).allows(id, today, fact)
-  claim if succeeds { @has_recorded(old self, id, today, fact) }
+  claim succeeds == (old self).allows(event)
+  claim if succeeds { @has_recorded(old self, event) }
 
   if id == @latest.id and @stage is not :withdrawn {
     @latest.salary = salary
@@ -214,10 +220,10 @@ pub fn Chain.correct_salary(edit self, id: Name, today: Date, salary: Amount, ed
 }
 
 pub fn Chain.take_leave(edit self, id: Name, first_day: Date, last_day: Date?) {
-  spec fact = Fact.leave(Leave { last_day })
+  spec event = Event { date: first_day, hire: id, fact: :leave(Leave { last_day }) }
 
-  claim succeeds == (old self).allows(id, first_day, fact)
-  claim if succeeds { @has_recorded(old self, id, first_day, fact) }
+  claim succeeds == (old self).allows(event)
+  claim if succeeds { @has_recorded(old self, event) }
 
   if id != @latest.id { fail Problem.not_employed }
   if last_day is some(last) and last < first_day { fail Problem.leave_ends_early }
@@ -229,12 +235,10 @@ pub fn Chain.take_leave(edit self, id: Name, first_day: Date, last_day: Date?) {
 }
 
 pub fn Chain.depart(edit self, id: Name, last_day: Date, reason: Reason) {
-  spec fact = Fact.departure(history.Departure { reason })
+  spec event = Event { date: last_day, hire: id, fact: :departure(history.Departure { reason }) }
 
-  claim succeeds == (old self).allows(id, last_day, fact)
-  claim if succeeds and old @stage is :working(service) and service.given.leads_up_to(last_day) {
-    @has_recorded(old self, id, last_day, fact)
-  }
+  claim succeeds == (old self).allows(event)
+  claim if succeeds { @has_recorded(old self, event) }
 
   if id != @latest.id { fail Problem.not_employed }
   :working(service) = @stage else fail Problem.not_employed
@@ -259,10 +263,10 @@ pub fn Chain.make_claim(
   remedy: Remedy,
   edit wallet: Wallet,
 ) -> Denial? {
-  spec fact = Fact.guarantee_claim(Claim { remedy })
+  spec event = Event { date: today, hire: id, fact: :guarantee_claim(Claim { remedy }) }
 
-  claim succeeds == (old self).allows(id, today, fact)
-  claim if succeeds { @has_recorded(old self, id, today, fact) }
+  claim succeeds == (old self).allows(event)
+  claim if succeeds { @has_recorded(old self, event) }
   claim if fails or result is not none { identical(self, old self) }
   claim if id == old @latest.id and old @stage is :left(departure) {
     succeeds and result == guarantee.denial(@terms, departure, @replaced.size, remedy, today)
@@ -307,20 +311,17 @@ pub fn Chain.make_claim(
   none
 }
 
-// Whether the search to replace this hire can take an offer today.
-pub spec fn Chain.seeks_replacement(self, id: Name, today: Date) -> Bool {
-  id == @latest.id
-    and @stage is :searching(search)
-    and search.offer is none
-    and not search.is_overdue(today)
-}
-
 pub fn Chain.offer_replacement(edit self, replaces: Name, today: Date, offer: Offer) {
-  claim succeeds
-    == ((old self).seeks_replacement(replaces, today)
-      and (old self).career_of(offer.hire.id) is none)
-  claim if succeeds { @career_of(offer.hire.id) == @career(offer.hire, :offered) }
-  claim @keeps_others(old self, offer.hire.id)
+  spec details = ReplacementOffer {
+    replaces,
+    salary: offer.hire.salary,
+    planned_start: offer.planned_start,
+  }
+
+  spec event = Event { date: today, hire: offer.hire.id, fact: :replacement_offer(details) }
+
+  claim succeeds == ((old self).allows(event) and (old self).career_of(event.hire) is none)
+  claim if succeeds { @has_recorded(old self, event) }
 
   :searching(search) = @stage else fail Problem.no_search
   if replaces != @latest.id { fail Problem.no_search }
@@ -345,6 +346,7 @@ fn Search.has_lapsed(self, today: Date) -> Bool {
 
 // A search that has found nobody yields the refund instead.
 pub fn Chain.refund_lapsed_search(edit self, today: Date, edit wallet: Wallet) {
+  claim every id: Name { @career_of(id) == (old self).career_of(id)?.on(today) }
   claim if old @stage is :searching(search) and search.offer is none and search.is_overdue(today) {
     @has_refunded(old self, search.departure, today)
   } else {

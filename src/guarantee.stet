@@ -20,10 +20,14 @@ pub table Denial    | message: Str {
 }
 
 // The spec's rule, stated apart from the code that applies it.
+pub spec fn covers(terms: Terms, reason: Reason, days_served: Int) -> Bool {
+  days_served < terms.guarantee_days
+    and reason != :layoff
+    and every excluded in terms.also_excluded { excluded != reason }
+}
+
 pub spec fn is_covered(terms: Terms, departure: Departure) -> Bool {
-  departure.days_served < terms.guarantee_days
-    and departure.reason != :layoff
-    and every reason in terms.also_excluded { reason != departure.reason }
+  covers(terms, departure.reason, departure.days_served)
 }
 
 pub spec fn is_on_offer(terms: Terms, replacements: Int, remedy: Remedy) -> Bool {
