@@ -1,5 +1,6 @@
 // Replays a history in date order, and sends each event to its chain.
 import time { Date }
+import ./careers { Career, subject_of }
 import ./chain { Chain, Hire, Offer }
 import ./credits { Wallet }
 import ./guarantee { Denial, Remedy }
@@ -45,7 +46,42 @@ pub fn replay(history: History, as_of: Date) -> Book {
   book
 }
 
+// Whether the event has reached its hire's chain, or begun a new one, and left the others alone.
+spec fn Book.has_routed(self, was: Book, event: Event) -> Bool {
+  opaque
+
+  own = @chain_of_hire.get(event.hire) else return false
+  chain = @chains.get(Int(own)) else return false
+  keeps_others = every other: Name {
+    other == event.hire or @chain_of_hire.get(other) == was.chain_of_hire.get(other)
+  }
+
+  keeps_others
+    and if event.fact is :offer(offer) {
+      Int(own) == was.chains.size
+        and identical(@chains, was.chains + [chain])
+        and was.terms.get(offer.terms) is some(terms)
+        and chain.has_only(Career.first(event.hire, terms, offer.salary))
+    } else {
+      was.chain_of_hire.get(subject_of(event)) == own
+        and was.chains.get(Int(own)) is some(before)
+        and identical(@chains, was.chains.with_item_at(Int(own), chain))
+        and chain.continues(before)
+        and chain.has_recorded(before, event)
+    }
+}
+
 fn Book.record(edit self, event: Event) {
+  claim if succeeds { @has_routed(old self, event) }
+
+  // No other agency's credits are touched.
+  claim if succeeds and @chain_of_hire.get(event.hire) is some(own) {
+    every agency: Name {
+      agency == @chains[own].terms.agency
+        or identical(@wallets.get(agency), (old @wallets).get(agency))
+    }
+  }
+
   Event { date, hire, fact } = event
   match fact {
     :offer(offer) => {

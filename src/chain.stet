@@ -51,15 +51,24 @@ pub type Chain {
   claim if @stage is :refunded(departure) { is_covered(@terms, departure) }
   claim if @stage is :searching(search) { is_covered(@terms, search.departure) }
   claim every leaver in @replaced { is_covered(@terms, leaver.departure) }
-  claim every method {
-    identical(@terms, old @terms) and @first_hire() == (old self).first_hire()
-  }
+  claim every method { @continues(old self) }
   // A refund ends the chain.
   claim every method {
     if old @stage is :refunded(_) { @stage == old @stage and @latest.id == old @latest.id }
   }
 
 pub spec fn Chain.first_hire(self) -> Name { @replaced.first()?.hire.id else @latest.id }
+
+pub spec fn Chain.continues(self, was: Chain) -> Bool {
+  identical(@terms, was.terms) and @first_hire() == was.first_hire()
+}
+
+pub spec fn Chain.has_only(self, first: Career) -> Bool {
+  @latest.id == first.id
+    and @replaced.is_empty()
+    and @stage is :offered(_)
+    and @career_of(first.id) == first
+}
 
 // Returns what the chain has stored about a hire, or none if they aren't in it.
 pub spec fn Chain.career_of(self, id: Name) -> Career? {
@@ -139,10 +148,7 @@ fn net_fee_due(terms: Terms, salary: Amount, stage: Stage) -> Amount {
 }
 
 pub fn Chain.new(take terms: Frozen<Terms>, offer: Offer) -> Chain {
-  claim every id: Name {
-    result.career_of(id)
-      == if id == offer.hire.id { Career.first(id, old terms, offer.hire.salary) } else { none }
-  }
+  claim result.has_only(Career.first(offer.hire.id, old terms, offer.hire.salary))
 
   stage = Stage.offered(offer.planned_start)
   Chain { terms, replaced: [], latest: offer.hire, stage, account: Account.new() }
