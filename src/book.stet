@@ -1,4 +1,6 @@
 // Replays a history in date order, and sends each event to its chain.
+part proofs/lapses
+
 import time { Date }
 import ./careers { Career, subject_of }
 import ./chain { Chain, Hire, Offer }
@@ -27,14 +29,15 @@ pub type Book {
 
 // Returns the book at the end of a day. Later events are left out, and aren't checked.
 pub fn replay(history: History, as_of: Date) -> Book {
-  var book = Book {}
-  for terms in history.terms {
-    if book.terms.has(terms.id) { fail HistoryError.duplicate_terms(terms.id) }
-    book.terms[terms.id] = Frozen.of(terms)
-    book.wallets[terms.agency] = Wallet.new()
-  }
+  claim if succeeds { result.is_up_to_date(as_of) }
 
-  for position in history.order_through(as_of) {
+  var book = Book.new(history.terms)
+  order = history.order_through(as_of)
+  for done, position in order {
+    spec next_day = if done < order.size { history.events[order[done]].date } else { as_of }
+
+    invariant book.is_scheduled(next_day)
+
     event = history.events[position]
     book.refund_lapsed_searches(event.date)
     book.record(event) catch problem {
@@ -43,6 +46,19 @@ pub fn replay(history: History, as_of: Date) -> Book {
   }
 
   book.refund_lapsed_searches(as_of)
+  book
+}
+
+fn Book.new(all_terms: [Terms]) -> Book {
+  claim if succeeds { result.chains.is_empty() and result.lapses.is_empty() }
+
+  var book = Book {}
+  for terms in all_terms {
+    if book.terms.has(terms.id) { fail HistoryError.duplicate_terms(terms.id) }
+    book.terms[terms.id] = Frozen.of(terms)
+    book.wallets[terms.agency] = Wallet.new()
+  }
+
   book
 }
 
@@ -72,7 +88,9 @@ spec fn Book.has_routed(self, was: Book, event: Event) -> Bool {
 }
 
 fn Book.record(edit self, event: Event) {
+  proved require @is_scheduled(event.date) and @is_up_to_date(event.date)
   claim if succeeds { @has_routed(old self, event) }
+  claim if succeeds { @is_scheduled(event.date) }
 
   // No other agency's credits are touched.
   claim if succeeds and @chain_of_hire.get(event.hire) is some(own) {
@@ -145,8 +163,15 @@ fn Book.make_claim(edit self, hire: Name, date: Date, remedy: Remedy) {
 }
 
 fn Book.refund_lapsed_searches(edit self, today: Date) {
+  proved require @is_scheduled(today)
+  claim @is_scheduled(today) and @is_up_to_date(today)
+
   while @lapses.peek() is some((date, id)) and date <= today {
+    invariant @is_scheduled(today)
+
     @lapses.pop((a, b) => a < b)
     @change(id, (edit chain, edit wallet) => chain.refund_lapsed_search(date, edit wallet))
   }
+
+  proof heap_root_is_minimum(@lapses.items(), (a, b) => a < b)
 }

@@ -346,6 +346,11 @@ pub spec fn Search.is_overdue(self, today: Date) -> Bool {
   @last_day is some(last_day) and today > last_day
 }
 
+// Whether the chain's search has found nobody by this day, and its refund hasn't been paid.
+pub spec fn Chain.is_owed_refund(self, today: Date) -> Bool {
+  @stage is :searching(search) and search.offer is none and search.is_overdue(today)
+}
+
 fn Search.has_lapsed(self, today: Date) -> Bool {
   @offer is none and @last_day is some(last_day) and last_day < today
 }
@@ -353,7 +358,7 @@ fn Search.has_lapsed(self, today: Date) -> Bool {
 // A search that has found nobody yields the refund instead.
 pub fn Chain.refund_lapsed_search(edit self, today: Date, edit wallet: Wallet) {
   claim every id: Name { @career_of(id) == (old self).career_of(id)?.on(today) }
-  claim if old @stage is :searching(search) and search.offer is none and search.is_overdue(today) {
+  claim if (old self).is_owed_refund(today) and old @stage is :searching(search) {
     @has_refunded(old self, search.departure, today)
   } else {
     identical(self, old self) and identical(wallet, old wallet)
