@@ -1,5 +1,5 @@
 // Replays a history in date order, and sends each event to its chain.
-part proofs/lapses
+part proofs/agreement, proofs/lapses
 
 import time { Date }
 import ./careers { Career, subject_of }
@@ -10,6 +10,7 @@ import ./history { Event, History }
 import ./money { Amount }
 import ./problems { HistoryError, Problem }
 import ./terms { Name, Terms }
+import ./timeline { Timeline, has_unique_ids }
 
 pub data DeniedClaim { date: Date, hire: Name, remedy: Remedy, why: Denial }
 
@@ -29,6 +30,10 @@ pub type Book {
 
 // Returns the book at the end of a day. Later events are left out, and aren't checked.
 pub fn replay(history: History, as_of: Date) -> Book {
+  spec given = Timeline.of(history, history.order_through(as_of))
+
+  claim succeeds == given.is_consistent()
+  claim if succeeds { result.agrees_with(given, as_of) }
   claim if succeeds { result.is_up_to_date(as_of) }
 
   var book = Book.new(history.terms)
@@ -36,20 +41,39 @@ pub fn replay(history: History, as_of: Date) -> Book {
   for done, position in order {
     spec next_day = if done < order.size { history.events[order[done]].date } else { as_of }
 
+    spec taken = given.up_to(done)
+
     invariant book.is_scheduled(next_day)
+    invariant book.agrees_with(taken, none)
+    invariant taken.leads_up_to(next_day)
+    invariant every at in 0..done { given.up_to(at).allows(given.events[at]) }
 
     event = history.events[position]
+    spec earlier = book
     book.refund_lapsed_searches(event.date)
+    proof waiting_keeps_agreement(earlier, book, taken, event.date)
+    proof allows_the_same(book, taken, event)
+    spec ready = book
     book.record(event) catch problem {
       fail HistoryError.bad_event(position, event.date, event.hire, problem)
     }
+
+    proof routing_keeps_agreement(ready, book, taken, event)
+    prove given.up_to(done + 1) == taken.then(event)
   }
 
+  spec after_events = book
   book.refund_lapsed_searches(as_of)
+  proof waiting_keeps_agreement(after_events, book, given, as_of)
   book
 }
 
 fn Book.new(all_terms: [Terms]) -> Book {
+  claim succeeds == has_unique_ids(all_terms)
+  claim if succeeds {
+    result.has_terms(all_terms) and result.chain_of_hire.is_empty()
+  }
+
   claim if succeeds { result.chains.is_empty() and result.lapses.is_empty() }
 
   var book = Book {}
@@ -73,6 +97,7 @@ spec fn Book.has_routed(self, was: Book, event: Event) -> Bool {
   }
 
   keeps_others
+    and identical(@terms, was.terms)
     and if event.fact is :offer(offer) {
       Int(own) == was.chains.size
         and identical(@chains, was.chains + [chain])
@@ -89,6 +114,7 @@ spec fn Book.has_routed(self, was: Book, event: Event) -> Bool {
 
 fn Book.record(edit self, event: Event) {
   proved require @is_scheduled(event.date) and @is_up_to_date(event.date)
+  claim if (old self).is_indexed() { succeeds == (old self).allows(event) }
   claim if succeeds { @has_routed(old self, event) }
   claim if succeeds { @is_scheduled(event.date) }
 
@@ -165,9 +191,16 @@ fn Book.make_claim(edit self, hire: Name, date: Date, remedy: Remedy) {
 fn Book.refund_lapsed_searches(edit self, today: Date) {
   proved require @is_scheduled(today)
   claim @is_scheduled(today) and @is_up_to_date(today)
+  claim @has_waited(old self, today)
 
   while @lapses.peek() is some((date, id)) and date <= today {
     invariant @is_scheduled(today)
+    invariant @chains.size == old @chains.size
+    invariant every at, was in old @chains {
+      @chains[at].continues(was)
+        and (identical(@chains[at], was)
+          or (@chains[at].stage is :refunded(_) and @chains[at].has_waited(was, today)))
+    }
 
     @lapses.pop((a, b) => a < b)
     @change(id, (edit chain, edit wallet) => chain.refund_lapsed_search(date, edit wallet))

@@ -103,6 +103,11 @@ spec fn phase_after(departure: Departure, outcome: Outcome) -> Phase {
   :left(Exit { last_day, reason, days_served }, outcome)
 }
 
+pub spec fn Chain.leads_up_to(self, day: Date) -> Bool {
+  :working(service) = @stage else return true
+  service.given.leads_up_to(day)
+}
+
 pub spec fn Chain.allows(self, event: Event) -> Bool {
   @career_of(subject_of(event)) is some(career) and career.allows(event)
 }
@@ -112,8 +117,13 @@ pub spec fn Chain.allows(self, event: Event) -> Bool {
 pub spec fn Chain.has_recorded(self, was: Chain, event: Event) -> Bool {
   opaque
 
-  if was.stage is :working(service) and not service.given.leads_up_to(event.date) { return true }
+  if not was.leads_up_to(event.date) { return true }
   every id: Name { @career_of(id) == was.career_after(event, id) }
+}
+
+// Whether the chain's hires have changed only by the passing of time.
+pub spec fn Chain.has_waited(self, was: Chain, today: Date) -> Bool {
+  every id: Name { @career_of(id) == was.career_of(id)?.on(today) }
 }
 
 pub spec fn Chain.career_after(self, event: Event, id: Name) -> Career? {
@@ -357,7 +367,7 @@ fn Search.has_lapsed(self, today: Date) -> Bool {
 
 // A search that has found nobody yields the refund instead.
 pub fn Chain.refund_lapsed_search(edit self, today: Date, edit wallet: Wallet) {
-  claim every id: Name { @career_of(id) == (old self).career_of(id)?.on(today) }
+  claim @has_waited(old self, today)
   claim if (old self).is_owed_refund(today) and old @stage is :searching(search) {
     @has_refunded(old self, search.departure, today)
   } else {

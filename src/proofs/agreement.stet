@@ -1,0 +1,81 @@
+// Why the book holds just what the events say, after any number of them.
+part of book
+
+// `day` is how far time has passed since the last event, if it has.
+pub spec fn Book.agrees_with(self, given: Timeline, day: Date?) -> Bool {
+  opaque
+
+  @has_terms(given.terms)
+    and @is_indexed()
+    and @chains.map(chain => chain.first_hire()) == given.first_hires()
+    and every id: Name { @holds(id, career_on(given, id, day)) }
+}
+
+spec fn career_on(given: Timeline, id: Name, day: Date?) -> Career? {
+  if day is some(today) { given.career_of(id)?.on(today) } else { given.career_of(id) }
+}
+
+spec fn Book.has_terms(self, all_terms: [Terms]) -> Bool {
+  every id: Name {
+    @terms.get(id)?.value == all_terms.first_where(terms => terms.id == id)
+  }
+}
+
+// Whether every hire in every chain is listed under it, and so is in no other.
+spec fn Book.is_indexed(self) -> Bool {
+  every at, chain in @chains {
+    every id: Name {
+      chain.career_of(id) is none or (@chain_of_hire.get(id) is some(own) and Int(own) == at)
+    }
+  }
+}
+
+spec fn Book.holds(self, id: Name, career: Career?) -> Bool {
+  own = @chain_of_hire.get(id) else return career is none
+  chain = @chains.get(Int(own)) else return false
+  career is some(known) and chain.career_of(id) == known.if_listed()
+}
+
+spec fn Book.allows(self, event: Event) -> Bool {
+  is_new = not @chain_of_hire.has(event.hire)
+  if event.fact is :offer(offer) { return is_new and @terms.has(offer.terms) }
+  own = @chain_of_hire.get(subject_of(event)) else return false
+  chain = @chains.get(Int(own)) else return false
+  chain.allows(event) and (is_new or event.fact is not :replacement_offer(_))
+}
+
+spec fn Book.has_waited(self, was: Book, today: Date) -> Bool {
+  opaque
+
+  identical(@terms, was.terms)
+    and identical(@chain_of_hire, was.chain_of_hire)
+    and @chains.size == was.chains.size
+    and every at, chain in @chains {
+      chain.continues(was.chains[at]) and chain.has_waited(was.chains[at], today)
+    }
+}
+
+proof fn waiting_keeps_agreement(was: Book, now: Book, given: Timeline, today: Date) {
+  require was.agrees_with(given, none) and now.has_waited(was, today)
+  claim now.agrees_with(given, today)
+}
+
+proof fn allows_the_same(book: Book, given: Timeline, event: Event) {
+  require book.agrees_with(given, event.date)
+  claim book.is_indexed() and book.allows(event) == given.allows(event)
+}
+
+proof fn routing_keeps_agreement(was: Book, now: Book, given: Timeline, event: Event) {
+  require was.agrees_with(given, event.date) and given.leads_up_to(event.date)
+  require was.allows(event) and now.has_routed(was, event)
+  claim now.agrees_with(given.then(event), none)
+
+  prove every chain in was.chains { chain.leads_up_to(event.date) } by {
+    timeline.leave_is_in_order(given, chain.latest.id, event.date)
+    prove chain.career_of(chain.latest.id) is not none
+  }
+
+  prove now.is_indexed()
+  prove now.chains.map(chain => chain.first_hire()) == given.then(event).first_hires()
+  prove every id: Name { now.holds(id, given.then(event).career_of(id)) }
+}
