@@ -33,7 +33,10 @@ pub fn replay(history: History, as_of: Date) -> Book {
   spec given = Timeline.of(history, history.order_through(as_of))
 
   claim succeeds == given.is_consistent()
-  claim if succeeds { result.agrees_with(given, as_of) }
+  claim if succeeds {
+    result.agrees_with(given, as_of) and given.leads_up_to(as_of)
+  }
+
   claim if succeeds { result.is_up_to_date(as_of) }
 
   var book = Book.new(history.terms)

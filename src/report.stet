@@ -2,6 +2,7 @@
 import json { Json }
 import time { Date }
 import ./account { Entry, given_back, paid }
+import ./accuracy { shows_hires, shows_one_fee, shows_refund }
 import ./book { DeniedClaim }
 import ./chain { Chain, Hire }
 import ./credits { Credit }
@@ -10,6 +11,7 @@ import ./guarantee { Departure }
 import ./history { History }
 import ./money { Amount }
 import ./terms { Name }
+import ./timeline { Timeline }
 
 pub data Report {
   as_of: Date,
@@ -30,6 +32,10 @@ pub data ChainReport {
   net_fee: Amount,
 }
 
+spec fn ChainReport.lists(self, id: Name) -> Bool {
+  any hire in @hires { hire.id == id }
+}
+
 pub data HireReport { id: Name, salary: Amount, status: Status }
 
 pub table Status       | description: Str {
@@ -48,6 +54,34 @@ pub table Status       | description: Str {
 
 // Events after the day are left out. Fails with a HistoryError if the rest contradict each other.
 pub fn review(history: History, as_of: Date) -> Report {
+  spec given = Timeline.of(history, history.order_through(as_of))
+
+  // A history is refused only if it contradicts itself.
+  claim succeeds == given.is_consistent()
+
+  // No chain or hire is left out.
+  claim if succeeds {
+    result.chains.size == given.first_hires().size
+      and every at, chain in result.chains { chain.hires.first()?.id == given.first_hires()[at] }
+  }
+
+  claim if succeeds {
+    every id: Name {
+      given.career_of(id)?.if_listed() is none or any chain in result.chains { chain.lists(id) }
+    }
+  }
+
+  // Each chain says what the events do.
+  claim if succeeds {
+    every chain in result.chains { shows_hires(chain, as_of, id => given.career_on(id, as_of)) }
+  }
+
+  claim if succeeds {
+    every chain in result.chains {
+      shows_refund(chain) and shows_one_fee(chain, id => given.career_on(id, as_of))
+    }
+  }
+
   claim if succeeds {
     every chain in result.chains { given_back(chain.entries) <= paid(chain.entries) }
   }
@@ -57,6 +91,7 @@ pub fn review(history: History, as_of: Date) -> Report {
   }
 
   replayed = book.replay(history, as_of)
+  proof book.agreement_by_chain(replayed, given, as_of)
   credits = replayed.wallets.values().flat_map(wallet => wallet.credits)
   usable_credits = credits.filter(credit => credit.is_usable_on(as_of))
   Report {
@@ -71,6 +106,11 @@ pub fn review(history: History, as_of: Date) -> Report {
 
 fn chain_report(chain: Chain, today: Date) -> ChainReport {
   claim result.entries == chain.account.entries and result.net_fee == chain.account.net_fee
+  claim result.hires.first()?.id == chain.first_hire()
+  claim every id: Name { chain.career_of(id) is none or result.lists(id) }
+  claim if chain.leads_up_to(today) { shows_hires(result, today, id => chain.career_of(id)) }
+  claim shows_refund(result)
+  claim shows_one_fee(result, id => chain.career_of(id))
 
   var hires = chain.replaced.map(leaver => hire_report(leaver.hire, :replaced))
   hires.push(hire_report(chain.latest, latest_status(chain, today)))

@@ -1,5 +1,5 @@
 // What an agency has agreed to: its fee, and what it owes when a hire leaves early.
-import ./money { Amount, Percent, is_share }
+import ./money { Amount, Money, Percent, is_share }
 
 pub type Name = Text where not it.is_blank(), "can't be blank"
 pub type Count = Int where it >= 0, "can't be negative"
@@ -60,13 +60,7 @@ pub fn Terms.fee_on(self, salary: Amount) -> Amount {
 pub fn Terms.refund_of(self, fee: Amount, days_served: Count) -> Amount {
   claim result <= fee
   claim if days_served >= @guarantee_days { result == 0 }
-  claim if days_served < @guarantee_days {
-    match @refund_scale {
-      :full => result == fee
-      :pro_rata => is_share(result, fee, @guarantee_days - days_served, @guarantee_days)
-      :steps(steps) => is_by_steps(result, fee, steps, day: days_served + 1)
-    }
-  }
+  claim if days_served < @guarantee_days { @is_refund(result, fee, days_served) }
 
   if days_served >= @guarantee_days { return 0 }
   match @refund_scale {
@@ -79,8 +73,17 @@ pub fn Terms.refund_of(self, fee: Amount, days_served: Count) -> Amount {
   }
 }
 
+// Whether this is what the scale refunds for a departure within the guarantee.
+pub spec fn Terms.is_refund(self, refund: Money, fee: Amount, days_served: Int) -> Bool {
+  match @refund_scale {
+    :full => refund == fee
+    :pro_rata => is_share(refund, fee, @guarantee_days - days_served, @guarantee_days)
+    :steps(steps) => is_by_steps(refund, fee, steps, day: days_served + 1)
+  }
+}
+
 // A step's percentage is for the days after the earlier steps, through its own day.
-spec fn is_by_steps(refund: Amount, fee: Amount, steps: [Step], day: Int) -> Bool {
+spec fn is_by_steps(refund: Money, fee: Amount, steps: [Step], day: Int) -> Bool {
   if every step in steps { step.through_day < day } { return refund == 0 }
   every at, step in steps {
     if day <= step.through_day and every earlier in 0..at { steps[earlier].through_day < day } {

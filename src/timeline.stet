@@ -49,6 +49,9 @@ pub spec fn Timeline.career_of(self, id: Name) -> Career? {
   }
 }
 
+// The day can't be before the last event.
+pub spec fn Timeline.career_on(self, id: Name, day: Date) -> Career? { @career_of(id)?.on(day) }
+
 // Whether the event can come next.
 pub spec fn Timeline.allows(self, event: Event) -> Bool {
   is_new = @career_of(event.hire) is none

@@ -55,6 +55,26 @@ spec fn Book.has_waited(self, was: Book, today: Date) -> Bool {
     }
 }
 
+pub proof fn agreement_by_chain(book: Book, given: Timeline, today: Date) {
+  require book.agrees_with(given, today) and given.leads_up_to(today)
+  claim book.chains.map(chain => chain.first_hire()) == given.first_hires()
+  claim every chain in book.chains {
+    every id: Name {
+      chain.career_of(id) is none or chain.career_of(id) == given.career_on(id, today)
+    }
+  }
+
+  claim every id: Name {
+    given.career_of(id)?.if_listed() is none
+      or any chain in book.chains { chain.career_of(id) is not none }
+  }
+
+  claim every chain in book.chains { chain.leads_up_to(today) } by {
+    timeline.leave_is_in_order(given, chain.latest.id, today)
+    prove chain.career_of(chain.latest.id) is not none
+  }
+}
+
 proof fn waiting_keeps_agreement(was: Book, now: Book, given: Timeline, today: Date) {
   require was.agrees_with(given, none) and now.has_waited(was, today)
   claim now.agrees_with(given, today)
@@ -70,11 +90,7 @@ proof fn routing_keeps_agreement(was: Book, now: Book, given: Timeline, event: E
   require was.allows(event) and now.has_routed(was, event)
   claim now.agrees_with(given.then(event), none)
 
-  prove every chain in was.chains { chain.leads_up_to(event.date) } by {
-    timeline.leave_is_in_order(given, chain.latest.id, event.date)
-    prove chain.career_of(chain.latest.id) is not none
-  }
-
+  agreement_by_chain(was, given, event.date)
   prove now.is_indexed()
   prove now.chains.map(chain => chain.first_hire()) == given.then(event).first_hires()
   prove every id: Name { now.holds(id, given.then(event).career_of(id)) }

@@ -1,0 +1,61 @@
+// What it means for a report's chain to be right. Only claims use this module.
+import time { Date }
+import ./account { given_back, paid, refunded_hires }
+import ./careers { Career }
+import ./report { ChainReport, HireReport, Status }
+import ./terms { Name }
+
+// Whether each of the chain's hires is in their own place, with their own salary and status.
+pub spec fn shows_hires(chain: ChainReport, today: Date, career_of: fn(Name) -> Career?) -> Bool {
+  every at, hire in chain.hires {
+    career_of(hire.id) is some(career)
+      and (chain.terms, chain.agency) == (career.terms.id, career.terms.agency)
+      and (chain.hires[0].id, at) == (career.first_hire, career.predecessors)
+      and hire.salary == career.salary
+      and hire.status == status_of(career, today)
+  }
+}
+
+pub spec fn status_of(career: Career, today: Date) -> Status {
+  terms = career.terms
+  match career.phase {
+    :offered => :offered
+    :withdrawn => :withdrawn
+    :working(so_far) if so_far.days_before(today.day_number()) < terms.guarantee_days => :guaranteed
+    :working(_) => :guarantee_ended
+    :left(_, :searching(_, _)) => :searching
+    :left(_, :replaced) => :replaced
+    :left(_, :refunded) => :refunded
+    :left(exit, _) if terms.excludes(exit.reason) => :excluded
+    :left(exit, _) if exit.days_served >= terms.guarantee_days => :left_after_guarantee
+    :left(exit, _) if today.day_number() > exit.last_day.day_number() + terms.claim_days =>
+      :claim_missed
+    :left(_, _) => :claimable
+  }
+}
+
+// Whether the chain has a refund if its last hire was refunded, and no other.
+pub spec fn shows_refund(chain: ChainReport) -> Bool {
+  last = chain.hires.last() else return false
+  refunded_hires(chain.entries) == if last.status is :refunded { [last.id] } else { [] }
+}
+
+// Whether the entries come to one fee, on the highest salary of those who started, less any refund.
+pub spec fn shows_one_fee(chain: ChainReport, career_of: fn(Name) -> Career?) -> Bool {
+  last_hire = chain.hires.last() else return false
+  last = career_of(last_hire.id) else return false
+  if chain.net_fee.units != paid(chain.entries) - given_back(chain.entries) { return false }
+  if not has_started(chain.hires[0]) { return chain.net_fee == 0 }
+  any best_paid in chain.hires {
+    fee = last.terms.fee_on(best_paid.salary)
+    has_started(best_paid)
+      and every hire in chain.hires { not has_started(hire) or hire.salary <= best_paid.salary }
+      and if last.phase is :left(exit, :refunded) {
+        last.terms.is_refund(fee - chain.net_fee, fee, exit.days_served)
+      } else {
+        chain.net_fee == fee
+      }
+  }
+}
+
+spec fn has_started(hire: HireReport) -> Bool { hire.status is not :offered | :withdrawn }
