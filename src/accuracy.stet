@@ -34,10 +34,12 @@ pub spec fn status_of(career: Career, today: Date) -> Status {
   }
 }
 
-// Whether the chain has a refund if its last hire was refunded, and no other.
-pub spec fn shows_refund(chain: ChainReport) -> Bool {
+// Whether the chain has a refund if its last hire was refunded, and no other, and everyone before
+// that hire has a replacement instead.
+pub spec fn shows_one_remedy(chain: ChainReport) -> Bool {
   last = chain.hires.last() else return false
   refunded_hires(chain.entries) == if last.status is :refunded { [last.id] } else { [] }
+    and every at in 0..chain.hires.size - 1 { chain.hires[at].status is :replaced | :searching }
 }
 
 // Whether the entries come to one fee, on the highest salary of those who started, less any refund.

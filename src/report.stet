@@ -1,16 +1,19 @@
 // The library's entry point: `review` takes a history, and says where everything stands on a day.
+part harms
+
 import json { Json }
 import time { Date }
-import ./account { Entry, given_back, paid }
-import ./accuracy { shows_hires, shows_one_fee, shows_refund }
+import ./account { Entry, given_back, paid, refunded_hires }
+import ./accuracy { shows_hires, shows_one_fee, shows_one_remedy }
 import ./book { DeniedClaim }
+import ./careers { subject_of }
 import ./chain { Chain, Hire }
 import ./credits { Credit }
 import ./deadlines { Deadline }
-import ./guarantee { Departure }
-import ./history { History }
+import ./guarantee { Departure, covers }
+import ./history { Event, History }
 import ./money { Amount }
-import ./terms { Name }
+import ./terms { Name, Terms }
 import ./timeline { Timeline }
 
 pub data Report {
@@ -78,7 +81,7 @@ pub fn review(history: History, as_of: Date) -> Report {
 
   claim if succeeds {
     every chain in result.chains {
-      shows_refund(chain) and shows_one_fee(chain, id => given.career_on(id, as_of))
+      shows_one_remedy(chain) and shows_one_fee(chain, id => given.career_on(id, as_of))
     }
   }
 
@@ -109,7 +112,7 @@ fn chain_report(chain: Chain, today: Date) -> ChainReport {
   claim result.hires.first()?.id == chain.first_hire()
   claim every id: Name { chain.career_of(id) is none or result.lists(id) }
   claim if chain.leads_up_to(today) { shows_hires(result, today, id => chain.career_of(id)) }
-  claim shows_refund(result)
+  claim shows_one_remedy(result)
   claim shows_one_fee(result, id => chain.career_of(id))
 
   var hires = chain.replaced.map(leaver => hire_report(leaver.hire, :replaced))
