@@ -43,11 +43,11 @@ pub spec fn given_back(entries: [Entry]) -> Int {
   })
 }
 
-spec fn cash_paid(entries: [Entry]) -> Int {
+pub spec fn cash_paid(entries: [Entry]) -> Int {
   entries.sum(entry => if entry.kind.is_payment { entry.cash.units } else { 0 })
 }
 
-spec fn cash_given_back(entries: [Entry]) -> Int {
+pub spec fn cash_given_back(entries: [Entry]) -> Int {
   entries.sum(entry => if entry.kind.is_payment { 0 } else { entry.cash.units })
 }
 
@@ -55,14 +55,15 @@ pub spec fn refunded_hires(entries: [Entry]) -> [Name] {
   entries.filter(entry => entry.kind == :refund).map(entry => entry.hire)
 }
 
-// The credit that the account has issued, less the credit that it has spent.
-spec fn Account.net_credit(self) -> Int {
-  @entries.sum(entry => if entry.kind.is_payment {
-    -entry.credit.units
-  } else {
-    entry.credit.units
-  })
+pub spec fn credit_issued(entries: [Entry]) -> Int {
+  entries.sum(entry => if entry.kind.is_payment { 0 } else { entry.credit.units })
 }
+
+pub spec fn credit_spent(entries: [Entry]) -> Int {
+  entries.sum(entry => if entry.kind.is_payment { entry.credit.units } else { 0 })
+}
+
+pub spec fn Account.net_credit(self) -> Int { credit_issued(@entries) - credit_spent(@entries) }
 
 pub proof fn never_gives_back_more_than_was_paid(account: Account) {
   claim given_back(account.entries) <= paid(account.entries)
@@ -113,6 +114,7 @@ pub fn Account.adjust_to(edit self, due: Amount, occasion: Occasion, edit wallet
 
   claim refunded_hires(@entries) == refunded_hires(old @entries)
   claim wallet.total() - (old wallet).total() == @net_credit() - (old self).net_credit()
+  claim if (old wallet).is_from(occasion.terms.agency) { wallet.is_from(occasion.terms.agency) }
   claim if due > old @net_fee {
     usable = (old wallet).usable_total(occasion.date)
     spent = min(due.units - old @net_fee.units, usable)
@@ -135,6 +137,7 @@ pub fn Account.refund(edit self, amount: Amount, occasion: Occasion, edit wallet
     == if occasion.terms.refund_as is :cash { min(amount, old @net_cash) } else { 0 }
   claim refunded_hires(@entries) == refunded_hires(old @entries) + [occasion.hire]
   claim wallet.total() - (old wallet).total() == @net_credit() - (old self).net_credit()
+  claim if (old wallet).is_from(occasion.terms.agency) { wallet.is_from(occasion.terms.agency) }
 
   @give_back(:refund, amount, occasion.terms.refund_as, occasion, edit wallet)
 }

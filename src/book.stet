@@ -1,10 +1,10 @@
 // Replays a history in date order, and sends each event to its chain.
-part proofs/agreement, proofs/lapses
+part proofs/agreement, proofs/balance, proofs/lapses
 
 import time { Date }
 import ./careers { Career, subject_of }
 import ./chain { Chain, Hire, Offer }
-import ./credits { Wallet }
+import ./credits { Credit, Wallet, unspent_at }
 import ./guarantee { Denial, Remedy }
 import ./history { Event, History }
 import ./money { Amount }
@@ -37,7 +37,7 @@ pub fn replay(history: History, as_of: Date) -> Book {
     result.agrees_with(given, as_of) and given.leads_up_to(as_of)
   }
 
-  claim if succeeds { result.is_up_to_date(as_of) }
+  claim if succeeds { result.is_up_to_date(as_of) and result.is_balanced() }
 
   var book = Book.new(history.terms)
   order = history.order_through(as_of)
@@ -47,6 +47,7 @@ pub fn replay(history: History, as_of: Date) -> Book {
     spec taken = given.up_to(done)
 
     invariant book.is_scheduled(next_day)
+    invariant book.is_balanced()
     invariant book.agrees_with(taken, none)
     invariant taken.leads_up_to(next_day)
     invariant every at in 0..done { given.up_to(at).allows(given.events[at]) }
@@ -77,7 +78,9 @@ fn Book.new(all_terms: [Terms]) -> Book {
     result.has_terms(all_terms) and result.chain_of_hire.is_empty()
   }
 
-  claim if succeeds { result.chains.is_empty() and result.lapses.is_empty() }
+  claim if succeeds {
+    result.chains.is_empty() and result.lapses.is_empty() and result.is_balanced()
+  }
 
   var book = Book {}
   for terms in all_terms {
@@ -87,6 +90,27 @@ fn Book.new(all_terms: [Terms]) -> Book {
   }
 
   book
+}
+
+// Returns every agency's unspent credits, including those that have expired.
+pub fn Book.credits(self) -> List<Credit> {
+  claim if @is_balanced() {
+    every agency: Name { unspent_at(agency, result) == net_credit(@chains, agency) }
+  }
+
+  var credits = List<Credit>()
+  for _, wallet in @wallets {
+    invariant if @is_balanced() {
+      every agency: Name {
+        unspent_at(agency, credits)
+          == if _rest.has(agency) { 0 } else { net_credit(@chains, agency) }
+      }
+    }
+
+    credits.extend(wallet.credits)
+  }
+
+  credits
 }
 
 // Whether the event has reached its hire's chain, or begun a new one, and left the others alone.
@@ -120,6 +144,7 @@ fn Book.record(edit self, event: Event) {
   claim if (old self).is_indexed() { succeeds == (old self).allows(event) }
   claim if succeeds { @has_routed(old self, event) }
   claim if succeeds { @is_scheduled(event.date) }
+  claim if succeeds and (old self).is_balanced() { @is_balanced() }
 
   // No other agency's credits are touched.
   claim if succeeds and @chain_of_hire.get(event.hire) is some(own) {
@@ -195,9 +220,11 @@ fn Book.refund_lapsed_searches(edit self, today: Date) {
   proved require @is_scheduled(today)
   claim @is_scheduled(today) and @is_up_to_date(today)
   claim @has_waited(old self, today)
+  claim if (old self).is_balanced() { @is_balanced() }
 
   while @lapses.peek() is some((date, id)) and date <= today {
     invariant @is_scheduled(today)
+    invariant if (old self).is_balanced() { @is_balanced() }
     invariant @chains.size == old @chains.size
     invariant every at, was in old @chains {
       @chains[at].continues(was)

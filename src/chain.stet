@@ -134,6 +134,12 @@ pub spec fn Chain.career_after(self, event: Event, id: Name) -> Career? {
   }
 }
 
+// Whether the wallet has gained and lost just the credit that the chain's new entries show.
+spec fn Chain.keeps_balance(self, was: Chain, wallet: Wallet, wallet_was: Wallet) -> Bool {
+  wallet.total() - wallet_was.total() == @account.net_credit() - was.account.net_credit()
+    and (wallet.is_from(@terms.agency) or not wallet_was.is_from(@terms.agency))
+}
+
 fn top_salary(replaced: [Leaver], latest: Hire) -> Amount {
   claim result >= latest.salary and every leaver in replaced { result >= leaver.hire.salary }
   claim result == latest.salary or any leaver in replaced { result == leaver.hire.salary }
@@ -176,6 +182,7 @@ pub fn Chain.withdraw(edit self, id: Name, today: Date, edit wallet: Wallet) {
 
   claim succeeds == (old self).allows(event)
   claim if succeeds { @has_recorded(old self, event) }
+  claim @keeps_balance(old self, wallet, old wallet)
   claim if succeeds and old @stage is :searching(search) {
     if search.is_overdue(today) {
       @has_refunded(old self, search.departure, today)
@@ -200,6 +207,7 @@ pub fn Chain.start(edit self, id: Name, today: Date, new_salary: Amount?, edit w
 
   claim succeeds == (old self).allows(event)
   claim if succeeds { @has_recorded(old self, event) }
+  claim @keeps_balance(old self, wallet, old wallet)
 
   if @search_offered_to(id) is some(Search { departure, offer: some(offer), .. }) {
     @replaced.push(Leaver { hire: @latest, departure })
@@ -220,6 +228,7 @@ pub fn Chain.correct_salary(edit self, id: Name, today: Date, salary: Amount, ed
 
   claim succeeds == (old self).allows(event)
   claim if succeeds { @has_recorded(old self, event) }
+  claim @keeps_balance(old self, wallet, old wallet)
 
   if id == @latest.id and @stage is not :withdrawn {
     @latest.salary = salary
@@ -283,6 +292,7 @@ pub fn Chain.make_claim(
 
   claim succeeds == (old self).allows(event)
   claim if succeeds { @has_recorded(old self, event) }
+  claim @keeps_balance(old self, wallet, old wallet)
   claim if fails or result is not none { identical(self, old self) }
   claim if id == old @latest.id and old @stage is :left(departure) {
     succeeds and result == guarantee.denial(@terms, departure, @replaced.size, remedy, today)
@@ -368,6 +378,7 @@ fn Search.has_lapsed(self, today: Date) -> Bool {
 // A search that has found nobody yields the refund instead.
 pub fn Chain.refund_lapsed_search(edit self, today: Date, edit wallet: Wallet) {
   claim @has_waited(old self, today)
+  claim @keeps_balance(old self, wallet, old wallet)
   claim if (old self).is_owed_refund(today) and old @stage is :searching(search) {
     @has_refunded(old self, search.departure, today)
   } else {

@@ -18,12 +18,20 @@ pub fn Credit.is_usable_on(self, day: Date) -> Bool {
   day <= (@expires else return true)
 }
 
+pub spec fn unspent_at(agency: Name, credits: [Credit]) -> Int {
+  credits.sum(credit => if credit.agency == agency { credit.unspent.units } else { 0 })
+}
+
 // The credits are in the order in which they'll be spent, and a used-up one is dropped.
 pub type Wallet { pub readonly credits: List<Credit> }
 
 pub fn Wallet.new() -> Wallet { Wallet { credits: [] } }
 
 pub spec fn Wallet.total(self) -> Int { @credits.sum(credit => credit.unspent.units) }
+
+pub spec fn Wallet.is_from(self, agency: Name) -> Bool {
+  every credit in @credits { credit.agency == agency }
+}
 
 pub spec fn Wallet.usable_total(self, day: Date) -> Int {
   @credits.sum(credit => if credit.is_usable_on(day) { credit.unspent.units } else { 0 })
@@ -49,6 +57,9 @@ pub fn Wallet.spend(edit self, today: Date, fee: Amount) -> Amount {
   // What's spent is gone, and all of it came from credits that hadn't expired.
   claim @total() == (old self).total() - result.units
   claim @usable_total(today) == (old self).usable_total(today) - result.units
+  claim every agency: Name {
+    if (old self).is_from(agency) { @is_from(agency) }
+  }
 
   var owed = fee
   for edit credit in @credits {

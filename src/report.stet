@@ -3,12 +3,14 @@ part harms
 
 import json { Json }
 import time { Date }
-import ./account { Entry, given_back, paid, refunded_hires }
+import ./account {
+  Entry, cash_given_back, cash_paid, credit_issued, credit_spent, given_back, paid, refunded_hires,
+}
 import ./accuracy { shows_hires, shows_one_fee, shows_one_remedy }
 import ./book { DeniedClaim }
 import ./careers { subject_of }
 import ./chain { Chain, Hire }
-import ./credits { Credit }
+import ./credits { Credit, unspent_at }
 import ./deadlines { Deadline }
 import ./guarantee { Departure, covers }
 import ./history { Event, History }
@@ -90,26 +92,73 @@ pub fn review(history: History, as_of: Date) -> Report {
   }
 
   claim if succeeds {
+    every chain in result.chains { cash_given_back(chain.entries) <= cash_paid(chain.entries) }
+  }
+
+  claim if succeeds {
     every credit in result.usable_credits { credit.is_usable_on(as_of) }
+      and every credit in result.expired_credits { not credit.is_usable_on(as_of) }
+  }
+
+  // Each cent of credit that an agency has issued was spent there, is usable, or has expired.
+  claim if succeeds {
+    every agency: Name {
+      issued_by(agency, result.chains)
+        == spent_at(agency, result.chains)
+          + unspent_at(agency, result.usable_credits)
+          + unspent_at(agency, result.expired_credits)
+    }
   }
 
   replayed = book.replay(history, as_of)
   proof book.agreement_by_chain(replayed, given, as_of)
-  credits = replayed.wallets.values().flat_map(wallet => wallet.credits)
+  credits = replayed.credits()
   usable_credits = credits.filter(credit => credit.is_usable_on(as_of))
+  expired_credits = credits.filter(credit => not credit.is_usable_on(as_of))
+  chains = replayed.chains.map(chain => chain_report(chain, as_of))
+  prove every agency: Name {
+    unspent_at(agency, credits)
+      == unspent_at(agency, usable_credits) + unspent_at(agency, expired_credits)
+  }
+
+  prove every agency: Name {
+    issued_by(agency, chains) - spent_at(agency, chains) == book.net_credit(replayed.chains, agency)
+  } by {
+    same_net_credit(chains, replayed.chains, agency)
+  }
+
   Report {
     as_of,
-    chains: replayed.chains.map(chain => chain_report(chain, as_of)),
+    chains,
     usable_credits,
-    expired_credits: credits.filter(credit => not credit.is_usable_on(as_of)),
+    expired_credits,
     deadlines: deadlines.upcoming(replayed.chains, usable_credits, as_of),
     denied_claims: replayed.denied_claims,
   }
 }
 
+spec fn issued_by(agency: Name, chains: [ChainReport]) -> Int {
+  chains.sum(chain => if chain.agency == agency { credit_issued(chain.entries) } else { 0 })
+}
+
+spec fn spent_at(agency: Name, chains: [ChainReport]) -> Int {
+  chains.sum(chain => if chain.agency == agency { credit_spent(chain.entries) } else { 0 })
+}
+
+proof fn same_net_credit(reports: [ChainReport], chains: [Chain], agency: Name) {
+  require reports.size == chains.size
+  require every at, chain in chains {
+    reports[at].agency == chain.terms.agency and reports[at].entries == chain.account.entries
+  }
+
+  claim issued_by(agency, reports) - spent_at(agency, reports) == book.net_credit(chains, agency)
+
+  if chains.size > 0 { same_net_credit(reports[1..], chains[1..], agency) }
+}
+
 fn chain_report(chain: Chain, today: Date) -> ChainReport {
   claim result.entries == chain.account.entries and result.net_fee == chain.account.net_fee
-  claim result.hires.first()?.id == chain.first_hire()
+  claim result.agency == chain.terms.agency and result.hires.first()?.id == chain.first_hire()
   claim every id: Name { chain.career_of(id) is none or result.lists(id) }
   claim if chain.leads_up_to(today) { shows_hires(result, today, id => chain.career_of(id)) }
   claim shows_one_remedy(result)
