@@ -90,6 +90,17 @@ pub spec fn Account.has_added(
     and entry.date == date
 }
 
+// Whether the wallet has gained the latest entry's credit, for as many days as the terms say.
+spec fn Account.has_issued_credit(self, occasion: Occasion, wallet: Wallet, was: Wallet) -> Bool {
+  entry = @entries.last() else return false
+  every day: Date {
+    age = day.day_number() - entry.date.day_number()
+    has_expired = occasion.terms.credit_days is some(days) and age > days
+    wallet.usable_total(day)
+      == was.usable_total(day) + if has_expired { 0 } else { entry.credit.units }
+  }
+}
+
 // Charges or gives back the difference between what's due and what the agency has.
 pub fn Account.adjust_to(edit self, due: Amount, occasion: Occasion, edit wallet: Wallet) {
   spec owed = due.units - old @net_fee.units
@@ -122,6 +133,9 @@ pub fn Account.adjust_to(edit self, due: Amount, occasion: Occasion, edit wallet
       and wallet.usable_total(occasion.date) == usable - spent
   }
 
+  claim if owed < 0 { @has_issued_credit(occasion, wallet, old wallet) }
+  claim wallet.expired_total(occasion.date) == (old wallet).expired_total(occasion.date)
+
   if due > @net_fee {
     @charge(due - @net_fee, occasion, edit wallet)
   } else if due < @net_fee {
@@ -138,6 +152,8 @@ pub fn Account.refund(edit self, amount: Amount, occasion: Occasion, edit wallet
   claim refunded_hires(@entries) == refunded_hires(old @entries) + [occasion.hire]
   claim wallet.total() - (old wallet).total() == @net_credit() - (old self).net_credit()
   claim if (old wallet).is_from(occasion.terms.agency) { wallet.is_from(occasion.terms.agency) }
+
+  claim @has_issued_credit(occasion, wallet, old wallet)
 
   @give_back(:refund, amount, occasion.terms.refund_as, occasion, edit wallet)
 }

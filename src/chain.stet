@@ -208,6 +208,7 @@ pub fn Chain.start(edit self, id: Name, today: Date, new_salary: Amount?, edit w
   claim succeeds == (old self).allows(event)
   claim if succeeds { @has_recorded(old self, event) }
   claim @keeps_balance(old self, wallet, old wallet)
+  claim wallet.expired_total(today) == (old wallet).expired_total(today)
 
   if @search_offered_to(id) is some(Search { departure, offer: some(offer), .. }) {
     @replaced.push(Leaver { hire: @latest, departure })
@@ -229,6 +230,7 @@ pub fn Chain.correct_salary(edit self, id: Name, today: Date, salary: Amount, ed
   claim succeeds == (old self).allows(event)
   claim if succeeds { @has_recorded(old self, event) }
   claim @keeps_balance(old self, wallet, old wallet)
+  claim wallet.expired_total(today) == (old wallet).expired_total(today)
 
   if id == @latest.id and @stage is not :withdrawn {
     @latest.salary = salary
