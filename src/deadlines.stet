@@ -2,9 +2,11 @@
 import time { Date }
 import ./chain { Chain }
 import ./credits { Credit }
-import ./guarantee { Departure, Remedy, is_covered }
+import ./guarantee { Departure, Remedy, is_covered, is_on_offer }
 import ./money { Amount }
 import ./terms { Name }
+
+const last_day_of_9999 = 2_932_896
 
 pub type Kind = claim_due | search_ends | credit_expires | guarantee_ends
 
@@ -19,9 +21,34 @@ pub data Deadline {
 
 // Returns the deadlines of today and later, soonest first.
 pub fn upcoming(chains: [Chain], usable_credits: [Credit], today: Date) -> List<Deadline> {
+  claim are_upcoming(result, today)
+  claim every chain in chains {
+    if chain.stage is :left(departure) and is_covered(chain.terms, departure) {
+      warns_of_claim(
+        result,
+        chain.latest.id,
+        departure.last_day.day_number() + chain.terms.claim_days,
+        today,
+      )
+    }
+  }
+
   deadlines =
     chains.filter_map(chain => next_deadline(chain, today)) + usable_credits.filter_map(expiry)
   deadlines.filter(deadline => deadline.date >= today).sorted_by(deadline => deadline.date)
+}
+
+pub spec fn are_upcoming(deadlines: [Deadline], today: Date) -> Bool {
+  (every deadline in deadlines { deadline.date >= today })
+    and every at in 1..deadlines.size { deadlines[at - 1].date <= deadlines[at].date }
+}
+
+// Whether a claim that's due on the day with this number is listed, if that day is still to come.
+pub spec fn warns_of_claim(deadlines: [Deadline], hire: Name, due: Int, today: Date) -> Bool {
+  if not today.day_number() <= due <= last_day_of_9999 { return true }
+  any deadline in deadlines {
+    deadline.kind is :claim_due and deadline.hire == hire and deadline.date.day_number() == due
+  }
 }
 
 fn next_deadline(chain: Chain, today: Date) -> Deadline? {
@@ -45,9 +72,13 @@ fn next_deadline(chain: Chain, today: Date) -> Deadline? {
 fn claim_deadline(chain: Chain, departure: Departure, today: Date) -> Deadline? {
   spec last_day = departure.last_day.day_number() + chain.terms.claim_days
   claim (result is not none)
-    // 9999-12-31
-    == (is_covered(chain.terms, departure) and today.day_number() <= last_day <= 2_932_896)
+    == (is_covered(chain.terms, departure) and today.day_number() <= last_day <= last_day_of_9999)
   claim if result is some(deadline) { deadline.date.day_number() == last_day }
+  claim if result is some(deadline) {
+    every remedy: Remedy {
+      deadline.remedies.has(remedy) == is_on_offer(chain.terms, chain.replaced.size, remedy)
+    }
+  }
 
   remedies = Remedy.all.filter(remedy => chain.denial(departure, remedy, today) is none)
   if remedies.is_empty() { return none }

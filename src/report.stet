@@ -11,7 +11,7 @@ import ./book { DeniedClaim }
 import ./careers { subject_of }
 import ./chain { Chain, Hire }
 import ./credits { Credit, unspent_at }
-import ./deadlines { Deadline }
+import ./deadlines { Deadline, warns_of_claim }
 import ./guarantee { Departure, covers }
 import ./history { Event, History }
 import ./money { Amount }
@@ -109,6 +109,20 @@ pub fn review(history: History, as_of: Date) -> Report {
           + unspent_at(agency, result.expired_credits)
     }
   }
+
+  // No departure that can still be claimed is missing from the deadlines, and the soonest is first.
+  claim if succeeds {
+    every id: Name {
+      if given.career_of(id) is some(career)
+          and career.phase is :left(exit, :nothing)
+          and covers(career.terms, exit.reason, exit.days_served) {
+        due = exit.last_day.day_number() + career.terms.claim_days
+        warns_of_claim(result.deadlines, id, due, as_of)
+      }
+    }
+  }
+
+  claim if succeeds { deadlines.are_upcoming(result.deadlines, as_of) }
 
   replayed = book.replay(history, as_of)
   proof book.agreement_by_chain(replayed, given, as_of)
