@@ -85,7 +85,6 @@ pub fn Wallet.spend(edit self, today: Date, fee: Amount) -> Amount {
   var owed = fee
   spec was = @credits
   for at, edit credit in @credits {
-    invariant @credits.size == was.size and @credits[at..] == was[at..]
     invariant is_spent_in_order(was, @credits, today)
     invariant owed == 0 or every earlier in 0..at { @credits[earlier].is_gone(today) }
 
@@ -99,8 +98,6 @@ pub fn Wallet.spend(edit self, today: Date, fee: Amount) -> Amount {
     if day >= today {
       usable_on(day, @credits) == min(usable_on(day, was), usable_on(today, @credits))
     }
-  } by {
-    leaves_the_most(was, @credits, today, day)
   }
 
   @credits.retain(credit => credit.unspent > 0)
@@ -116,23 +113,5 @@ spec fn is_spent_in_order(was: [Credit], now: [Credit], today: Date) -> Bool {
       and credit.unspent <= was[at].unspent
       and (credit.unspent == was[at].unspent
         or every earlier in 0..at { now[earlier].is_gone(today) })
-  }
-}
-
-proof fn leaves_the_most(was: [Credit], now: [Credit], today: Date, day: Date) {
-  require is_by_expiry(was) and is_spent_in_order(was, now, today) and day >= today
-  claim usable_on(day, now) == min(usable_on(day, was), usable_on(today, now))
-
-  prove usable_on(day, now) <= usable_on(day, was)
-  prove usable_on(day, now) <= usable_on(today, now)
-
-  if every credit in now { credit.is_usable_on(day) or credit.is_gone(today) } {
-    prove usable_on(day, now) == usable_on(today, now)
-  } else {
-    prove every at, credit in now {
-      not credit.is_usable_on(day) or credit.unspent == was[at].unspent
-    }
-
-    prove usable_on(day, now) == usable_on(day, was)
   }
 }

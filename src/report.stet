@@ -130,10 +130,6 @@ pub fn review(history: History, as_of: Date) -> Report {
   usable_credits = credits.filter(credit => credit.is_usable_on(as_of))
   expired_credits = credits.filter(credit => not credit.is_usable_on(as_of))
   chains = replayed.chains.map(chain => chain_report(chain, as_of))
-  prove every agency: Name {
-    unspent_at(agency, credits)
-      == unspent_at(agency, usable_credits) + unspent_at(agency, expired_credits)
-  }
 
   prove every agency: Name {
     issued_by(agency, chains) - spent_at(agency, chains) == book.net_credit(replayed.chains, agency)

@@ -50,6 +50,7 @@ pub fn Service.pause(edit self, first_day: Date, last_day: Date?) {
 pub fn Service.days_before(self, day: Date) -> Count {
   claim if @given.leads_up_to(day) { result == @given.days_before(day.day_number()) }
 
+  // Since the latest leave began, the hire has been away for a while, and then at work.
   proof if @given.leads_up_to(day) {
     back = min(@runs_from else day.day_number(), day.day_number())
     attendance.skips_days_away(@given, @given.last_change(), back)
