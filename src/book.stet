@@ -236,5 +236,8 @@ fn Book.refund_lapsed_searches(edit self, today: Date) {
     @change(id, (edit chain, edit wallet) => chain.refund_lapsed_search(date, edit wallet))
   }
 
-  proof heap_root_is_minimum(@lapses.items(), (a, b) => a < b)
+  // The queue's first lapse is still to come, so they all are.
+  prove every lapse in @lapses.items() { lapse.0.day_number() > today.day_number() } by {
+    heap_root_is_minimum(@lapses.items(), (a, b) => a < b)
+  }
 }

@@ -61,7 +61,7 @@ pub table Status       | description: Str {
 pub fn review(history: History, as_of: Date) -> Report {
   spec given = Timeline.of(history, history.order_through(as_of))
 
-  // A history is refused only if it contradicts itself.
+  // A history is refused exactly when it contradicts itself.
   claim succeeds == given.is_consistent()
 
   // No chain or hire is left out.

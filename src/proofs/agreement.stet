@@ -12,7 +12,7 @@ pub spec fn Book.agrees_with(self, given: Timeline, day: Date?) -> Bool {
 }
 
 spec fn career_on(given: Timeline, id: Name, day: Date?) -> Career? {
-  if day is some(today) { given.career_of(id)?.on(today) } else { given.career_of(id) }
+  if day is some(today) { given.career_on(id, today) } else { given.career_of(id) }
 }
 
 spec fn Book.has_terms(self, all_terms: [Terms]) -> Bool {
@@ -92,6 +92,37 @@ proof fn routing_keeps_agreement(was: Book, now: Book, given: Timeline, event: E
 
   agreement_by_chain(was, given, event.date)
   prove now.is_indexed()
-  prove now.chains.map(chain => chain.first_hire()) == given.then(event).first_hires()
-  prove every id: Name { now.holds(id, given.then(event).career_of(id)) }
+
+  // Only an offer begins a chain.
+  begun: [Name] = if event.fact is :offer(_) { [event.hire] } else { [] }
+  prove given.then(event).first_hires() == given.first_hires() + begun
+  prove now.chains.map(chain => chain.first_hire())
+    == was.chains.map(chain => chain.first_hire()) + begun
+  prove every id: Name { now.holds(id, given.then(event).career_of(id)) } by {
+    routing_keeps_career(was, now, given, event, id)
+  }
+}
+
+proof fn routing_keeps_career(was: Book, now: Book, given: Timeline, event: Event, id: Name) {
+  require was.is_indexed() and was.has_terms(given.terms)
+  require every chain in was.chains { chain.leads_up_to(event.date) }
+  require was.holds(id, given.career_on(id, event.date))
+  require was.holds(subject_of(event), given.career_on(subject_of(event), event.date))
+  require was.allows(event) and now.has_routed(was, event)
+  claim now.holds(id, given.then(event).career_of(id))
+
+  prove given.then(event).up_to(given.events.size) == given
+
+  after_event = given.then(event).career_of(id)
+  if now.chain_of_hire.get(id) is some(own) and event.fact is not :offer(_) {
+    if now.chain_of_hire.get(event.hire) == own {
+      // The event's own chain has taken the same step as the timeline.
+      prove now.chains[own].career_of(id) == was.chains[own].career_after(event, id)
+      prove was.chains[own].career_after(event, id) == after_event?.if_listed()
+    } else {
+      // A hire in another chain is neither the event's subject nor waiting for its hire to start.
+      prove was.chains[own].career_of(event.hire) is none
+      prove after_event == given.career_on(id, event.date)
+    }
+  }
 }
