@@ -6,6 +6,8 @@
 - **Who makes a claim?** The spec speaks of claim deadlines, but lists no claims among the inputs.
   The team records each claim, and a departure that isn't claimed in time yields nothing.
 - **Can terms cover a layoff?** Here they can't. Terms can only exclude more reasons.
+- **How does an open-ended leave end?** No event records a return. The team has to add `last_day` to
+  the original leave, and until then the guarantee stays paused, even if a second leave is added.
 - **What if a replacement search finds nobody?** The departure then yields the refund instead, and
   no replacement can follow.
 
@@ -17,6 +19,8 @@
 5. A credit is never spent twice or after it expires, and a chain never refunds more cash than it
    was paid in cash.
 6. A claim that the terms allow is granted up to and including its deadline, and never after.
+7. The credit that an agency has issued equals what was spent, what's usable and what has expired.
+8. A history that doesn't contradict itself gets a report, with every chain and every open claim.
 
 ## Other rules
 - A fee or a refund is rounded to the nearest cent, and half a cent rounds up.

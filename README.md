@@ -76,22 +76,48 @@ Each event has a `date`, a `hire` and a `type`. Fields in brackets may be left o
 
 ## What's proved, and what's only tested
 
-Proved, for every input:
-- In each chain of a report, the cents refunded or credited never exceed the fees paid. A chain's
-  account never returns more cash than it was paid in cash.
-- A chain has at most one refund for a departure, and it's never for a hire who was replaced.
-- A departure has no refund, search or replacement if its reason is excluded, or if the days served
-  have used up the guarantee. Counting those days, less leave, is only tested.
-- Once its first hire has started, a chain costs exactly one fee on its highest salary, or at most
-  that after a refund. The refund's size on each scale is only tested.
-- The first claim on a departure is granted exactly when the guarantee applies, the deadline hasn't
-  passed and the terms offer that remedy. A denied claim changes nothing.
-- A fee is paid from unexpired credits as far as they go, and what's spent is taken off them.
+The proofs compare the code with a plain statement of the rules, which never runs. src/careers.stet
+and src/timeline.stet say what the events mean, src/attendance.stet counts the days served, and
+src/accuracy.stet says what a report has to show. That these match NOTES.md is for a reader to judge.
 
-Only tested, by examples and against a day-by-day model on generated histories: taking events in date
-order and to the right chain and agency, lapsed searches, credits' expiry dates and the order of
-spending them, and the report's statuses and list of deadlines. Reading JSON and printing are tested
-by examples. The ranges of amounts and days are checked as they're read.
+Proved of `report.review`, for every history and day:
+- Each event up to that day is taken once, in date order, and one day's in the order given. The
+  history is refused exactly when one of them contradicts those before it, or two terms share an id.
+- The report has every chain, and every hire but a replacement who withdrew. Each hire is in their
+  own place in their own chain, with the salary and the status that the events give.
+- A claim is granted exactly when none has been for that departure, the reason isn't excluded, the
+  guarantee hadn't ended, the deadline hasn't passed and the terms offer that remedy. The reason and
+  the last day are the departure's own, and the days served equal a day-by-day count, less any leave
+  that pauses the guarantee.
+- A chain has at most one refund for a departure, and it's never for a hire who was replaced. A
+  granted refund and a lapsed search always have theirs. A hire who left for an excluded reason has
+  no refund, search or replacement.
+- A chain's entries come to exactly one fee, on the highest salary of those who started, less the
+  share that the terms' scale refunds, to the nearest cent. Before a start they come to nothing.
+- In each chain, the cents refunded or credited never exceed the fees paid, and the cash returned
+  never exceeds the cash paid.
+- The credit that each agency has issued equals what was spent there, plus what's usable, plus what
+  has expired. No credit is in the wrong one of those two lists.
+- Every departure that can still be claimed is among the deadlines, on its right day, unless that's
+  after the year 9999. The deadlines are soonest first, and none has passed.
+
+Proved of single steps, for the day, hire and terms that each is given:
+- An event changes no other chain, and no other agency's credits.
+- A fee is paid from unexpired credits as far as they go, the soonest to expire first, and never
+  from an expired one. A new credit is usable for exactly as many days as the terms say.
+- A change in what's due adds one entry for the difference. An overpayment, or a refund under cash
+  terms, comes back as cash as far as the chain has cash left to return, and the rest as credit.
+
+Only tested, by examples and against a day-by-day model on generated histories:
+- The date and hire on each entry and credit, including the day of a lapsed search's refund.
+- The deadlines of guarantees, searches and credits, the amounts and remedies in the report's
+  deadlines, and that it has no others.
+- The order of the listed credits, of credits that expire together, and of one day's deadlines.
+- The list of denied claims with their reasons, and which event and problem a refusal names.
+
+Reading JSON and printing are tested by examples, with every kind of row in each table. The ranges
+of amounts and days are checked as they're read. The proofs are about calls that return or refuse,
+so that a review never crashes or hangs is only tested.
 
 A history of 300,000 events takes about half a second. Each fee looks at all of its agency's unspent
 credits, so 50,000 of those at once slow it to about 15 seconds.
