@@ -24,6 +24,12 @@ pub type Account {
 }
   claim @net_fee.units == paid(@entries) - given_back(@entries)
   claim @net_cash <= @net_fee and @net_cash.units <= cash_paid(@entries) - cash_given_back(@entries)
+  // Cash that was paid can come back as cash, for as long as the agency holds that much.
+  claim every method {
+    paid_now = cash_paid(@entries) - cash_paid(old @entries)
+    returned_now = cash_given_back(@entries) - cash_given_back(old @entries)
+    @net_cash.units == min(old @net_cash.units + paid_now - returned_now, @net_fee.units)
+  }
 
 pub fn Account.new() -> Account { Account { entries: [], net_fee: 0, net_cash: 0 } }
 
