@@ -71,7 +71,6 @@ pub proof fn agreement_by_chain(book: Book, given: Timeline, today: Date) {
 
   claim every chain in book.chains { chain.leads_up_to(today) } by {
     timeline.leave_is_in_order(given, chain.latest.id, today)
-    prove chain.career_of(chain.latest.id) is not none
   }
 }
 
@@ -93,8 +92,9 @@ proof fn routing_keeps_agreement(was: Book, now: Book, given: Timeline, event: E
   agreement_by_chain(was, given, event.date)
   prove now.is_indexed()
 
-  // Only an offer begins a chain.
   begun: [Name] = if event.fact is :offer(_) { [event.hire] } else { [] }
+
+  // Only an offer begins a chain, in the timeline as in the book.
   prove given.then(event).first_hires() == given.first_hires() + begun
   prove now.chains.map(chain => chain.first_hire())
     == was.chains.map(chain => chain.first_hire()) + begun
