@@ -1,5 +1,5 @@
 import ./history { Event }
-import ./samples { ask_for, day, depart, offer, replacement, standard, start }
+import ./samples { ask_for, correct, day, depart, offer, replacement, standard, start }
 import ./terms { ReplacementTerms, Terms }
 
 fn report_on(number: Int, events: [Event]) -> Report {
@@ -54,6 +54,17 @@ test "what's left of a credit is usable until it expires" {
   expect report_on(70, events).usable_credits.map(credit => credit.unspent) == [15_000]
   expect report_on(71, events).usable_credits.is_empty()
   expect report_on(71, events).expired_credits.map(credit => credit.unspent) == [15_000]
+}
+
+test "a correction that's taken back doesn't turn a credit into cash" {
+  mistaken_salary: Amount = each(1_000_000, 10_000)
+  refunded = [offer(1, "bo", 50_000), start(1, "bo"), depart(10, "bo"), ask_for(10, "bo", :refund)]
+  corrections = [correct(20, "ann", mistaken_salary), correct(21, "ann", 100_000)]
+
+  report = report_on(21, refunded[..] + corrections)
+  [_, mistake, undoing] = report.chains[0].entries else panic("each correction has an entry")
+  expect (undoing.cash, undoing.credit) == (mistake.cash, mistake.credit)
+  expect report.usable_credits.sum(credit => credit.unspent.units) == 1_000_000
 }
 
 test "an empty history has nothing to report" {

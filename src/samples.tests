@@ -1,7 +1,7 @@
 // Values that several modules' tests share.
 import time { Date }
 import ./guarantee { Remedy }
-import ./history { Claim, Departure, Event, Offer, ReplacementOffer, Start }
+import ./history { Claim, Correction, Departure, Event, Offer, ReplacementOffer, Start }
 import ./money { Amount }
 import ./terms { Name, Reason, Terms }
 
@@ -24,6 +24,10 @@ pub fn replacement(on: Int, hire: Name, replaces: Name, salary: Amount) -> Event
 }
 
 pub fn start(on: Int, hire: Name) -> Event { Event { date: day(on), hire, fact: :start(Start {}) } }
+
+pub fn correct(on: Int, hire: Name, salary: Amount) -> Event {
+  Event { date: day(on), hire, fact: :correction(Correction { salary }) }
+}
 
 pub fn depart(on: Int, hire: Name, reason: Reason = :resigned) -> Event {
   Event { date: day(on), hire, fact: :departure(Departure { reason }) }
