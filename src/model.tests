@@ -530,3 +530,29 @@ test "an event about anyone is refused exactly when it contradicts the history" 
     }
   }
 }
+
+fn cash_held(chain: report.ChainReport) -> Int {
+  chain.entries.sum(entry => if entry.kind.is_payment {
+    entry.cash.units
+  } else {
+    -entry.cash.units
+  })
+}
+
+// The model only supplies the history here, so this would catch a wrong rule that it shared.
+test "corrections that end at the salary they began with move no cash" (seed: u64) {
+  var model = model_after(seed, 30)
+  was = report.review(model.history, day(model.today))
+  for at, chain in was.chains {
+    for hire in chain.hires {
+      if hire.status is :withdrawn { continue }
+      var given = copy model.history
+      for _ in 0..=model.rng.below(4) {
+        given.events.push(samples.correct(model.today, hire.id, amount(model.rng.below(200_000))))
+      }
+
+      given.events.push(samples.correct(model.today, hire.id, hire.salary))
+      expect cash_held(report.review(given, day(model.today)).chains[at]) == cash_held(chain)
+    }
+  }
+}
