@@ -21,6 +21,7 @@
 6. A claim that the terms allow is granted up to and including its deadline, and never after.
 7. The credit that an agency has issued equals what was spent, what's usable and what has expired.
 8. A history that doesn't contradict itself gets a report, with every chain and every open claim.
+9. Corrections that cancel out, with nothing else between them, never turn a credit into cash.
 
 ## Other rules
 - A fee or a refund is rounded to the nearest cent, and half a cent rounds up.
@@ -40,8 +41,10 @@
   hire in a chain, and is charged as a top-up or returned as an overpayment. After a refund, it
   changes only the share that the agency kept.
 - Credits pay their agency's next fees and top-ups automatically, the soonest to expire first.
-- An overpayment comes back as cash, even if the terms refund as credit. But a part that was paid by
-  credit comes back only as a new credit, with a new expiry. Cash is returned before that part.
+- An overpayment undoes the chain's latest payments, and comes back as they were paid: as cash, even
+  if the terms refund as credit, or as a new credit with a new expiry. Of one payment, the cash comes
+  back first. If the fee rises again, what came back as cash is paid in cash, and not by credit.
+- A refund under cash terms is cash as far as the chain was paid in cash. The rest is a new credit.
 - Events are taken in date order, and those of one day in the order given. A search lapses before
   that day's events. Events after the day of the report are left out, even a planned leave.
 - Each report is worked out afresh, so an event that's added with an old date can change what an

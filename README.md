@@ -104,11 +104,16 @@ Proved of `report.review`, for every history and day:
 Proved of single steps, for the day, hire and terms that each is given:
 - An event changes no other chain, and no other agency's credits.
 - A fee is paid from unexpired credits as far as they go, the soonest to expire first, and never
-  from an expired one. A new credit is usable for exactly as many days as the terms say.
-- A change in what's due adds one entry for the difference. An overpayment, or a refund under cash
-  terms, comes back as cash as far as the chain has cash left to return, and the rest as credit.
+  from an expired one. Only cash that came back as an overpayment has to be paid again in cash.
+- A new credit is usable for exactly as many days as the terms say.
+- A change in what's due adds one entry for the difference.
+- A refund under cash terms comes back as cash as far as the chain has cash left to return, and the
+  rest as credit. An overpayment does too, except that what credits paid may come back as credit.
+- Changing a fee and then changing it back leaves the agency with no less cash than before.
 
 Only tested, by examples and against a day-by-day model on generated histories:
+- Which payments an overpayment undoes when it doesn't just take back the last change, and that a
+  longer run of corrections moves no cash if it ends where it began.
 - The date and hire on each entry and credit, including the day of a lapsed search's refund.
 - The deadlines of guarantees, searches and credits, the amounts and remedies in the report's
   deadlines, and that it has no others.

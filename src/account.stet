@@ -2,7 +2,8 @@
 import time { Date }
 import ./credits { Credit, Wallet }
 import ./money { Amount }
-import ./terms { Name, Payout, Terms }
+import ./piles { Pile }
+import ./terms { Name, Terms }
 
 pub table Kind | is_payment: Bool {
   fee          | true
@@ -21,9 +22,16 @@ pub type Account {
   pub readonly net_fee: Amount,
   // The part of that which may still come back as cash.
   pub readonly net_cash: Amount,
+  // An overpayment undoes the latest payments, and a top-up undoes the latest overpayments, each in
+  // the way that it was made. Otherwise two corrections could turn a credit into cash.
+  payments: Pile,
+  overpayments: Pile,
 }
   claim @net_fee.units == paid(@entries) - given_back(@entries)
   claim @net_cash <= @net_fee and @net_cash.units <= cash_paid(@entries) - cash_given_back(@entries)
+  claim @payments.total() >= @net_fee.units
+  claim @payments.total_as(:credit) <= credit_spent(@entries)
+  claim @overpayments.total_as(:cash) <= cash_overpaid(@entries)
   // Cash that was paid can come back as cash, for as long as the agency holds that much.
   claim every method {
     paid_now = cash_paid(@entries) - cash_paid(old @entries)
@@ -31,7 +39,9 @@ pub type Account {
     @net_cash.units == min(old @net_cash.units + paid_now - returned_now, @net_fee.units)
   }
 
-pub fn Account.new() -> Account { Account { entries: [], net_fee: 0, net_cash: 0 } }
+pub fn Account.new() -> Account {
+  Account { entries: [], net_fee: 0, net_cash: 0, payments: Pile.new(), overpayments: Pile.new() }
+}
 
 pub spec fn paid(entries: [Entry]) -> Int {
   entries.sum(entry => if entry.kind.is_payment {
@@ -55,6 +65,10 @@ pub spec fn cash_paid(entries: [Entry]) -> Int {
 
 pub spec fn cash_given_back(entries: [Entry]) -> Int {
   entries.sum(entry => if entry.kind.is_payment { 0 } else { entry.cash.units })
+}
+
+spec fn cash_overpaid(entries: [Entry]) -> Int {
+  entries.sum(entry => if entry.kind is :overpayment { entry.cash.units } else { 0 })
 }
 
 pub spec fn refunded_hires(entries: [Entry]) -> [Name] {
@@ -125,18 +139,30 @@ pub fn Account.adjust_to(edit self, due: Amount, occasion: Occasion, edit wallet
     @has_added(old self, kind, max(owed, -owed), occasion.hire, occasion.date)
   }
 
-  claim if owed < 0 {
-    @entries.last()?.cash.units == min(-owed, old @net_cash.units)
+  // An overpayment is cash as far as the payments that it undoes were, and the chain has cash left.
+  claim if owed < 0 and @entries.last() is some(entry) {
+    entry.cash.units == min((old @payments).cash_within(-owed), old @net_cash.units)
+      and entry.cash.units >= min(-owed - credit_spent(old @entries), old @net_cash.units)
   }
 
   claim refunded_hires(@entries) == refunded_hires(old @entries)
   claim wallet.total() - (old wallet).total() == @net_credit() - (old self).net_credit()
   claim if (old wallet).is_from(occasion.terms.agency) { wallet.is_from(occasion.terms.agency) }
+
+  // Credits pay as much as they can, except for the cash that's paid back after an overpayment.
   claim if due > old @net_fee {
     usable = (old wallet).usable_total(occasion.date)
-    spent = min(due.units - old @net_fee.units, usable)
-    wallet.total() == (old wallet).total() - spent
+    paid_back = (old @overpayments).cash_within(owed)
+    spent = min(owed - paid_back, usable)
+    paid_back <= cash_overpaid(old @entries)
+      and wallet.total() == (old wallet).total() - spent
       and wallet.usable_total(occasion.date) == usable - spent
+  }
+
+  // The entry is the next to be undone.
+  claim if owed != 0 and @entries.last() is some(entry) {
+    pile = if owed < 0 { @overpayments } else { @payments }
+    pile.cash_within(max(owed, -owed)) == entry.cash.units
   }
 
   claim if owed < 0 { @has_issued_credit(occasion, wallet, old wallet) }
@@ -145,7 +171,7 @@ pub fn Account.adjust_to(edit self, due: Amount, occasion: Occasion, edit wallet
   if due > @net_fee {
     @charge(due - @net_fee, occasion, edit wallet)
   } else if due < @net_fee {
-    @give_back(:overpayment, @net_fee - due, :cash, occasion, edit wallet)
+    @give_back(:overpayment, @net_fee - due, occasion, edit wallet)
   }
 }
 
@@ -161,35 +187,38 @@ pub fn Account.refund(edit self, amount: Amount, occasion: Occasion, edit wallet
 
   claim @has_issued_credit(occasion, wallet, old wallet)
 
-  @give_back(:refund, amount, occasion.terms.refund_as, occasion, edit wallet)
+  @give_back(:refund, amount, occasion, edit wallet)
 }
 
 fn Account.charge(edit self, amount: Amount, occasion: Occasion, edit wallet: Wallet) {
-  credit = wallet.spend(occasion.date, amount)
+  credit = wallet.spend(occasion.date, amount - @overpayments.cash_in_top(amount))
   cash = amount - credit
+  @overpayments.move_top(edit @payments, cash, credit)
   kind: Kind = if @entries.is_empty() { :fee } else { :top_up }
   @entries.push(Entry { date: occasion.date, hire: occasion.hire, kind, cash, credit })
   @net_fee += amount
   @net_cash += cash
 }
 
-// What was paid by credit can only come back as credit, or a credit could be turned into cash.
+// A chain never gives back more cash than it was paid, so the rest is a new credit.
 fn Account.give_back(
   edit self,
   kind: Kind,
   amount: Amount,
-  payout: Payout,
   occasion: Occasion,
   edit wallet: Wallet,
 ) {
   require not kind.is_payment and amount <= @net_fee
 
-  cash: Amount = match payout {
-    :cash => min(amount, @net_cash)
-    :credit => 0
+  due_in_cash: Amount = match (kind, occasion.terms.refund_as) {
+    (:overpayment, _) => @payments.cash_in_top(amount)
+    (_, :cash) => amount
+    (_, :credit) => 0
   }
 
+  cash = min(due_in_cash, @net_cash)
   credit = amount - cash
+  if kind is :overpayment { @payments.move_top(edit @overpayments, cash, credit) }
   if credit > 0 { wallet.add(new_credit(credit, occasion)) }
   @entries.push(Entry { date: occasion.date, hire: occasion.hire, kind, cash, credit })
   @net_fee -= amount

@@ -28,6 +28,10 @@ type Position {
   search_through: Int = 0,
   held: Int = 0,
   cash: Int = 0,
+  // Whether each cent of the fee was cash when it last moved. Those from `cents_paid` on came back
+  // as an overpayment.
+  was_cash: List<Bool> = [],
+  cents_paid: Int = 0,
   ledger: List<Text> = [],
 }
 
@@ -124,14 +128,20 @@ fn Model.settle(edit self, edit position: Position, hire: Str, given_back_as: St
   if position.last().status is :refunded { due -= position.refund(due) }
 
   if due > position.held {
-    credit = @spend(position.terms.agency, due - position.held)
+    credit = @pay(edit position, due - position.held)
     cash = due - position.held - credit
     kind = if position.ledger.is_empty() { "fee" } else { "top_up" }
     position.ledger.push("{day(@today)} {hire} {kind} {cash} {credit}")
     position.cash += cash
   } else if due < position.held or given_back_as == "refund" {
-    is_credit = given_back_as == "refund" and position.terms.refund_as is :credit
-    cash = if is_credit { 0 } else { min(position.held - due, position.cash) }
+    cash = if given_back_as == "overpayment" {
+      position.take_back(position.held - due)
+    } else if position.terms.refund_as is :cash {
+      min(position.held - due, position.cash)
+    } else {
+      0
+    }
+
     credit = position.held - due - cash
     through = position.terms.credit_days.map(days => @today + days) else never_expires
     agency = position.terms.agency
@@ -141,6 +151,32 @@ fn Model.settle(edit self, edit position: Position, hire: Str, given_back_as: St
   }
 
   position.held = due
+}
+
+// Pays one cent at a time, and returns how many were paid by credit.
+fn Model.pay(edit self, edit position: Position, cents: Int) -> Int {
+  from = position.cents_paid
+  position.cents_paid += cents
+  position.was_cash.grow_to(position.cents_paid, false)
+  edit paying = position.was_cash[from..from + cents]
+  credit = @spend(position.terms.agency, paying.count(is_cash => not is_cash))
+  var credit_left = credit
+  for edit is_cash in paying {
+    if not is_cash and credit_left > 0 { credit_left -= 1 } else { is_cash = true }
+  }
+
+  credit
+}
+
+// Takes back one cent at a time, the latest first, and returns how many came back as cash.
+fn Position.take_back(edit self, cents: Int) -> Int {
+  var cash = 0
+  for _ in 0..cents {
+    @cents_paid -= 1
+    if @was_cash[@cents_paid] and cash < @cash { cash += 1 } else { @was_cash[@cents_paid] = false }
+  }
+
+  cash
 }
 
 fn Model.spend(edit self, agency: Str, cents: Int) -> Int {

@@ -1,0 +1,99 @@
+// Remembers which cents were cash and which were credit, so that they can go back the same way.
+import ./money { Amount }
+import ./terms { Payout }
+
+data Layer { way: Payout, amount: Amount }
+
+// The latest money is on top. Anything below the bottom counts as credit.
+pub type Pile { layers: List<Layer> }
+
+pub fn Pile.new() -> Pile { Pile { layers: [] } }
+
+pub spec fn Pile.total(self) -> Int { total_of(:cash, @layers) + total_of(:credit, @layers) }
+pub spec fn Pile.total_as(self, way: Payout) -> Int { total_of(way, @layers) }
+pub spec fn Pile.cash_within(self, cents: Int) -> Int { cash_within(@layers, cents) }
+
+spec fn total_of(way: Payout, layers: [Layer]) -> Int {
+  layers.sum(layer => if layer.way == way { layer.amount.units } else { 0 })
+}
+
+// Returns how many of this many cents, counted from the top, are cash.
+spec fn cash_within(layers: [Layer], cents: Int) -> Int {
+  decreases layers.size
+  claim 0 <= result <= max(cents, 0)
+  claim min(cents - total_of(:credit, layers), total_of(:cash, layers)) <= result
+  claim result <= total_of(:cash, layers)
+
+  top = layers.last() else return 0
+  part = min(max(cents, 0), top.amount.units)
+  cash_within(layers[..layers.size - 1], cents - part) + if top.way is :cash { part } else { 0 }
+}
+
+pub fn Pile.cash_in_top(self, amount: Amount) -> Amount {
+  claim result <= amount
+  claim result.units == @cash_within(amount.units)
+
+  var rest: Amount = amount, cash: Amount = 0
+  for at, layer in reverse @layers {
+    invariant 0 <= rest and cash.units + rest.units <= amount.units
+    invariant cash.units + cash_within(@layers[..at], rest.units) == @cash_within(amount.units)
+
+    if rest == 0 { break }
+    part = min(rest, layer.amount)
+    if layer.way is :cash { cash += part }
+    rest -= part
+  }
+
+  cash
+}
+
+// Moves this much cash and credit to the other pile, the latest first. A layer stays what it was as
+// far as those amounts allow.
+pub fn Pile.move_top(edit self, edit other: Pile, cash: Amount, credit: Amount) {
+  claim other.cash_within(cash.units + credit.units) == cash.units
+  claim other.total_as(:cash) == (old other).total_as(:cash) + cash.units
+  claim other.total_as(:credit) == (old other).total_as(:credit) + credit.units
+  claim @total() >= (old self).total() - cash.units - credit.units
+  claim every way: Payout { @total_as(way) <= (old self).total_as(way) }
+
+  var cash_left: Amount = cash, credit_left: Amount = credit
+  while cash_left > 0 or credit_left > 0 {
+    spec cash_moved = cash.units - cash_left.units
+    spec credit_moved = credit.units - credit_left.units
+
+    invariant 0 <= cash_left <= cash and 0 <= credit_left <= credit
+    invariant other.cash_within(cash_moved + credit_moved) == cash_moved
+    invariant other.total_as(:cash) == (old other).total_as(:cash) + cash_moved
+    invariant other.total_as(:credit) == (old other).total_as(:credit) + credit_moved
+    invariant @total() >= (old self).total() - cash_moved - credit_moved
+    invariant every way: Payout { @total_as(way) <= (old self).total_as(way) }
+
+    is_cash = credit_left == 0 or (cash_left > 0 and @layers.last()?.way == :cash)
+    edit left = if is_cash { cash_left } else { credit_left }
+    part = @pop(left)
+    other.push(if is_cash { :cash } else { :credit }, part)
+    left -= part
+  }
+}
+
+// Removes the top layer, or just this much of it, and returns how much that was.
+fn Pile.pop(edit self, most: Amount) -> Amount {
+  top = @layers.pop() else return most
+  if top.amount > most { @layers.push(Layer { ..top, amount: top.amount - most }) }
+  min(top.amount, most)
+}
+
+fn Pile.push(edit self, way: Payout, amount: Amount) {
+  claim every cents: Int {
+    if cents >= 0 {
+      @cash_within(cents + amount.units)
+        == (old self).cash_within(cents) + if way is :cash { amount.units } else { 0 }
+    }
+  }
+
+  if edit @layers.last() is some(top) and top.way == way {
+    top.amount += amount
+  } else {
+    @layers.push(Layer { way, amount })
+  }
+}
