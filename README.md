@@ -25,16 +25,16 @@ a file that can't be read, and with 3 if the output was lost.
 
 ## The library
 
-`report.review` takes a `History` (src/history.stet) and a day, and returns a `Report`
-(src/report.stet). It keeps no state and reads no files or clock. From a module in src/:
+`guarantees.review` takes a `History` (src/history.stet) and a day, and returns a `Report`
+(src/report.stet). It keeps no state and reads no files or clock. guarantees.stet lists all that
+callers can use. Add this folder to your project with `stet add DIR team/guarantees`, and then:
 
 ```stet
+import team/guarantees { History }
 import time { Date }
-import ./history { History }
-import ./report
 
 fn print_deadlines(source: Str, today: Date) {
-  reviewed = report.review(History.from_json(source), today)
+  reviewed = guarantees.review(History.from_json(source), today)
   for deadline in reviewed.deadlines {
     Console.print("{deadline.date} {deadline.hire} {deadline.kind.name}")
   }
@@ -80,7 +80,7 @@ The proofs compare the code with a plain statement of the rules, which never run
 and src/timeline.stet say what the events mean, src/attendance.stet counts the days served, and
 src/accuracy.stet says what a report has to show. That these match NOTES.md is for a reader to judge.
 
-Proved of `report.review`, for every history and day:
+Proved of `review`, for every history and day:
 - Each event up to that day is taken once, in date order, and one day's in the order given. The
   history is refused exactly when one of them contradicts those before it, or two terms share an id.
 - The report has every chain, and every hire but a replacement who withdrew. Each hire is in their

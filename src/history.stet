@@ -62,7 +62,7 @@ Fact is Json {
 }
 
 // An unknown field is an error, since a misspelled term would silently change what's owed.
-pub fn History.from_json(source: [u8]) -> History {
+pub fn History.from_json(source: [u8]) -> History fails json.Error {
   HistoryJson { terms, events } = json.decode_strict<HistoryJson>(source)
   History {
     terms,
