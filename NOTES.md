@@ -8,8 +8,22 @@
 - **Can terms cover a layoff?** Here they can't. Terms can only exclude more reasons.
 - **How does an open-ended leave end?** No event records a return. The team has to add `last_day` to
   the original leave, and until then the guarantee stays paused, even if a second leave is added.
+  So a hire who resigns years later is still refunded. A `return` event would end it instead.
 - **What if a replacement search finds nobody?** The departure then yields the refund instead, and
   no replacement can follow.
+- **Can a claim be made during a notice period?** Here a claim that's dated before the last day
+  worked contradicts the history, so there's no report for any hire. The same goes for a planned
+  leave that begins after the hire has left. The claim could wait for the last day instead, and the
+  leave could be ignored.
+- **What if a replacement accepts and never starts?** Until a withdrawal is recorded, the search
+  stays open, with no refund and no deadline. `planned_start` is required but has no effect. It could
+  be listed as a deadline.
+- **Should a credit that was spent and comes back keep its old expiry?** Here it gets a new one, by
+  the terms of the chain that it comes back from. So a correction that's taken back renews a credit,
+  and under terms with no `credit_days` it then never expires.
+- **Should a cash refund come out of the cash first?** Here it does, and isn't shared out as the fee
+  was paid. So if a credit pays a mistaken top-up, and a cash refund comes before the mistake is put
+  right, the team ends up with cash in place of some of that credit.
 
 ## Rules that must always hold
 1. One departure yields a refund or a replacement, never both, and never two of either.

@@ -125,4 +125,4 @@ of amounts and days are checked as they're read. The proofs are about calls that
 so that a review never crashes or hangs is only tested.
 
 A history of 300,000 events takes about half a second. Each fee looks at all of its agency's unspent
-credits, so 50,000 of those at once slow it to about 15 seconds.
+credits, even expired ones, so 50,000 of those slow it to about 15 seconds.
