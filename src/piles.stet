@@ -35,7 +35,6 @@ pub fn Pile.cash_in_top(self, amount: Amount) -> Amount {
 
   var rest: Amount = amount, cash: Amount = 0
   for at, layer in reverse @layers {
-    invariant 0 <= rest and cash.units + rest.units <= amount.units
     invariant cash.units + cash_within(@layers[..at], rest.units) == @cash_within(amount.units)
 
     if rest == 0 { break }

@@ -94,8 +94,10 @@ proof fn routing_keeps_agreement(was: Book, now: Book, given: Timeline, event: E
 
   begun: [Name] = if event.fact is :offer(_) { [event.hire] } else { [] }
 
-  // Only an offer begins a chain, in the timeline as in the book.
+  // In the timeline, only an offer begins a chain.
   prove given.then(event).first_hires() == given.first_hires() + begun
+
+  // The same goes for the book.
   prove now.chains.map(chain => chain.first_hire())
     == was.chains.map(chain => chain.first_hire()) + begun
   prove every id: Name { now.holds(id, given.then(event).career_of(id)) } by {
