@@ -1,16 +1,9 @@
 # Notes
 
 ## Open questions about the spec
-- **When is a fee paid?** The spec lists no payments among the inputs. A fee counts as paid on the
-  day that it falls due, so a refund of an invoice that's still unpaid is to be set against it.
-- **Who makes a claim?** The spec speaks of claim deadlines, but lists no claims among the inputs.
-  The team records each claim, and a departure that isn't claimed in time yields nothing.
-- **Can terms cover a layoff?** Here they can't. Terms can only exclude more reasons.
 - **How does an open-ended leave end?** No event records a return. The team has to add `last_day` to
   the original leave, and until then the guarantee stays paused, even if a second leave is added.
   So a hire who resigns years later is still refunded. A `return` event would end it instead.
-- **What if a replacement search finds nobody?** The departure then yields the refund instead, and
-  no replacement can follow.
 - **Can a claim be made during a notice period?** Here a claim that's dated before the last day
   worked contradicts the history, so there's no report for any hire. The same goes for a planned
   leave that begins after the hire has left. The claim could wait for the last day instead, and the
@@ -21,9 +14,6 @@
 - **Should a credit that was spent and comes back keep its old expiry?** Here it gets a new one, by
   the terms of the chain that it comes back from. So a correction that's taken back renews a credit,
   and under terms with no `credit_days` it then never expires.
-- **Should a cash refund come out of the cash first?** Here it does, and isn't shared out as the fee
-  was paid. So if a credit pays a mistaken top-up, and a cash refund comes before the mistake is put
-  right, the team ends up with cash in place of some of that credit.
 
 ## Rules that must always hold
 1. One departure yields a refund or a replacement, never both, and never two of either.
@@ -38,6 +28,11 @@
 9. Corrections that cancel out, with nothing else between them, never turn a credit into cash.
 
 ## Other rules
+- A fee counts as paid on the day that it falls due, so a refund of an invoice that's still unpaid is
+  to be set against it.
+- The team records each claim, and a departure that isn't claimed in time yields nothing.
+- A layoff is always excluded. Terms can only exclude more reasons.
+- A search that finds nobody yields the refund instead, and no replacement can follow.
 - A fee or a refund is rounded to the nearest cent, and half a cent rounds up.
 - A pro rata refund is for the guarantee's days that are left, counting the last day worked. A scale
   of steps refunds nothing after its last step, and a granted refund of nothing is listed as 0.00.
@@ -58,7 +53,8 @@
 - An overpayment undoes the chain's latest payments, and comes back as they were paid: as cash, even
   if the terms refund as credit, or as a new credit with a new expiry. Of one payment, the cash comes
   back first. If the fee rises again, what came back as cash is paid in cash, and not by credit.
-- A refund under cash terms is cash as far as the chain was paid in cash. The rest is a new credit.
+- A refund under cash terms comes out of the chain's cash first, and isn't shared out as the fee was
+  paid. The rest is a new credit.
 - Events are taken in date order, and those of one day in the order given. A search lapses before
   that day's events. Events after the day of the report are left out, even a planned leave.
 - Each report is worked out afresh, so an event that's added with an old date can change what an

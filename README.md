@@ -72,6 +72,9 @@ Each event has a `date`, a `hire` and a `type`. Fields in brackets may be left o
 | `departure` | `reason`: `resigned`, `dismissed`, `misconduct`, `layoff`, `role_changed`, `illness`, `death` or `other` | the last day worked |
 | `claim` | `remedy`: `refund` or `replacement` | the day that the agency was told |
 
+A cash refund comes out of the chain's cash first. So if a credit pays a mistaken top-up, and a cash
+refund comes before the mistake is corrected, some of that credit turns into cash.
+
 [NOTES.md](NOTES.md) has the finer rules, and the questions that the spec leaves open.
 
 ## What's proved, and what's only tested
