@@ -1,7 +1,7 @@
 // Values that several modules' tests share.
 import time { Date }
 import ./guarantee { Remedy }
-import ./history { Claim, Correction, Departure, Event, Offer, ReplacementOffer, Start }
+import ./history { Claim, Correction, Departure, Event, Leave, Offer, ReplacementOffer, Start }
 import ./money { Amount }
 import ./terms { Name, Reason, Terms }
 
@@ -27,6 +27,10 @@ pub fn start(on: Int, hire: Name) -> Event { Event { date: day(on), hire, fact: 
 
 pub fn correct(on: Int, hire: Name, salary: Amount) -> Event {
   Event { date: day(on), hire, fact: :correction(Correction { salary }) }
+}
+
+pub fn leave(on: Int, hire: Name, through: Int? = none) -> Event {
+  Event { date: day(on), hire, fact: :leave(Leave { last_day: through.map(last => day(last)) }) }
 }
 
 pub fn depart(on: Int, hire: Name, reason: Reason = :resigned) -> Event {
