@@ -2,10 +2,20 @@
 // Days are given by their numbers, as from Date.day_number.
 import time { Date }
 
-// An absence with no last day never ends.
+// An absence with no last day goes on until something ends it.
 pub spec data Absence { first_day: Int, last_day: Int? }
 
-pub spec data Attendance { started: Int, absences: List<Absence> = [] }
+pub spec data Attendance {
+  started: Int,
+  absences: List<Absence>,
+  last_change: Int,   // the day of the start, or of the latest event that changed the absences
+  is_in_order: Bool,  // whether those events came in date order
+}
+
+pub spec fn Attendance.from(start: Date) -> Attendance {
+  started = start.day_number()
+  Attendance { started, absences: [], last_change: started, is_in_order: true }
+}
 
 pub spec fn Absence.covers(self, day: Int) -> Bool {
   @first_day <= day and not (@last_day is some(last) and last < day)
@@ -22,29 +32,24 @@ pub spec fn Attendance.days_before(self, day: Int) -> Int {
   @days_before(day - 1) + if @is_away(day - 1) { 0 } else { 1 }
 }
 
+// A leave that has a last day also gives it to the earlier absences that have none.
 pub spec fn Attendance.with_leave(self, first_day: Date, last_day: Date?) -> Attendance {
   absence = Absence {
     first_day: first_day.day_number(),
     last_day: if last_day is some(last) { last.day_number() } else { none },
   }
 
-  Attendance { ..self, absences: @absences + [absence] }
+  earlier = @absences.map(each => Absence { ..each, last_day: each.last_day else absence.last_day })
+  @changed_on(first_day, earlier + [absence])
 }
 
-// Returns the first day of the latest absence, or else the start.
-pub spec fn Attendance.last_change(self) -> Int { @absences.last()?.first_day else @started }
-
-pub spec fn Attendance.is_in_order(self) -> Bool {
-  decreases @absences.size
-
-  latest = @absences.last() else return true
-  earlier = Attendance { ..self, absences: @absences[..@absences.size - 1] }
-  earlier.is_in_order() and earlier.last_change() <= latest.first_day
+spec fn Attendance.changed_on(self, day: Date, absences: [Absence]) -> Attendance {
+  Attendance { ..self, absences, last_change: day.day_number(), is_in_order: @leads_up_to(day) }
 }
 
-// Whether the start, the absences and this day come in that order.
+// Whether the start, the changes to the absences and this day come in that order.
 pub spec fn Attendance.leads_up_to(self, day: Date) -> Bool {
-  @is_in_order() and @last_change() <= day.day_number()
+  @is_in_order and @last_change <= day.day_number()
 }
 
 pub proof fn counts_days_at_work(attendance: Attendance, from: Int, to: Int) {
@@ -69,7 +74,7 @@ pub proof fn leave_keeps_earlier_days(
   last_day: Date?,
   day: Int,
 ) {
-  require day <= first_day.day_number()
+  require day <= first_day.day_number() and not (last_day is some(last) and last < first_day)
   decreases day - attendance.started
   claim attendance.with_leave(first_day, last_day).days_before(day) == attendance.days_before(day)
 

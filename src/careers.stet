@@ -78,7 +78,7 @@ spec fn Career.then_own(self, date: Date, fact: Fact) -> Career {
 
   phase: Phase = match (fact, @phase) {
     (:withdrawal, :offered) => :withdrawn
-    (:start(_), :offered) => :working(Attendance { started: date.day_number() })
+    (:start(_), :offered) => :working(Attendance.from(date))
     (:leave(leave), :working(so_far)) if @terms.leave_pauses_guarantee =>
       :working(so_far.with_leave(date, leave.last_day))
     (:departure(departure), :working(so_far)) => {

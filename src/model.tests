@@ -17,7 +17,7 @@ type Person {
   salary: Int,
   status: Status = :offered,
   served: Int = 0,
-  away_through: Int = 0,
+  leaves_through: List<Int> = [],  // the last day of each leave that pauses the guarantee
   left_on: Int = 0,
 }
 
@@ -90,6 +90,8 @@ fn Model.new(seed: u64) -> Model {
 
   Model { rng, history: History { terms: all_terms, events: [] } }
 }
+
+fn Person.away_through(self) -> Int { @leaves_through.max() else 0 }
 
 fn Position.last(self) -> edit Person { @people[@people.size - 1] }
 
@@ -209,7 +211,7 @@ fn Model.next_day(edit self) {
     var position = @positions[at]
     edit person = position.last()
     if person.status is :guaranteed {
-      if person.away_through < @today - 1 { person.served += 1 }
+      if person.away_through() < @today - 1 { person.served += 1 }
       if person.served == position.terms.guarantee_days { person.status = :guarantee_ended }
     }
 
@@ -294,13 +296,17 @@ fn Model.start(edit self, edit position: Position) {
 }
 
 fn Model.take_leave(edit self, edit position: Position) {
-  through = if @rng.below(10) == 0 { never_expires } else { @today + @rng.below(5) }
+  through = if @rng.below(4) == 0 { never_expires } else { @today + @rng.below(5) }
   @tell(position.last().id, :leave(Leave {
     last_day: if through < never_expires { day(through) } else { none },
   }))
 
   if position.terms.leave_pauses_guarantee {
-    position.last().away_through = max(position.last().away_through, through)
+    for edit earlier in position.last().leaves_through {
+      if earlier == never_expires { earlier = through }
+    }
+
+    position.last().leaves_through.push(through)
   }
 }
 
@@ -382,8 +388,8 @@ fn Position.deadline(self, today: Int) -> Deadline? {
       kind: :search_ends,
       amount: amount(@refund(@held)),
     }
-  } else if person.status is :guaranteed and person.away_through < never_expires {
-    through = max(person.away_through, today - 1) + @terms.guarantee_days - person.served
+  } else if person.status is :guaranteed and person.away_through() < never_expires {
+    through = max(person.away_through(), today - 1) + @terms.guarantee_days - person.served
     Deadline { ..due, date: day(through), kind: :guarantee_ends }
   } else {
     none

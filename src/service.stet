@@ -11,10 +11,10 @@ pub type Service {
   // The start and each leave, of which the other fields are a summary.
   pub readonly given: ProofOnly<Attendance>,
 }
-  claim if @given.is_in_order() { summarizes(@banked, @runs_from, @given) }
+  claim if @given.is_in_order { summarizes(@banked, @runs_from, @given) }
 
 spec fn summarizes(banked: Int, runs_from: Int?, given: Attendance) -> Bool {
-  since = given.last_change()
+  since = given.last_change
   given.started <= since and banked == given.days_before(since) and match runs_from {
     some(from) => since <= from
       and every day in since..from { given.is_away(day) }
@@ -26,10 +26,10 @@ spec fn summarizes(banked: Int, runs_from: Int?, given: Attendance) -> Bool {
 }
 
 pub fn Service.new(started: Date) -> Service {
-  claim result.given == Attendance { started: started.day_number() }
+  claim result.given == Attendance.from(started)
 
   from = started.day_number()
-  Service { banked: 0, runs_from: from, given: proof_only(Attendance { started: from }) }
+  Service { banked: 0, runs_from: from, given: proof_only(Attendance.from(started)) }
 }
 
 // Leaves have to be added in the order of their first days. They may overlap.
@@ -53,7 +53,7 @@ pub fn Service.days_before(self, day: Date) -> Count {
   // Since the latest leave began, the hire has been away for a while, and then at work.
   proof if @given.leads_up_to(day) {
     back = min(@runs_from else day.day_number(), day.day_number())
-    attendance.skips_days_away(@given, @given.last_change(), back)
+    attendance.skips_days_away(@given, @given.last_change, back)
     attendance.counts_days_at_work(@given, back, day.day_number())
   }
 
