@@ -1,9 +1,6 @@
 # Notes
 
 ## Open questions about the spec
-- **How does an open-ended leave end?** No event records a return. The team has to add `last_day` to
-  the original leave, and until then the guarantee stays paused, even if a second leave is added.
-  So a hire who resigns years later is still refunded. A `return` event would end it instead.
 - **Can a claim be made during a notice period?** Here a claim that's dated before the last day
   worked contradicts the history, so there's no report for any hire. The same goes for a planned
   leave that begins after the hire has left. The claim could wait for the last day instead, and the
@@ -38,6 +35,7 @@
   of steps refunds nothing after its last step, and a granted refund of nothing is listed as 0.00.
 - Days are calendar days. A day in two leaves is left out once, and leave that begins after the
   guarantee has ended doesn't reopen it. No end is listed for a guarantee during an open-ended leave.
+- A leave with a `last_day` also ends, on that day, the hire's earlier open-ended leaves.
 - A replacement has the chain's terms, and a whole new guarantee from their own start.
 - A replacement who earns less brings no money back. If they leave too, the refund is a share of the
   chain's whole fee, by their own days served.

@@ -6,43 +6,47 @@ import ./terms { Count }
 pub type Service {
   // The days that were served before the latest leave.
   banked: Count,
-  // The number of the day from which the count runs. It's none after a leave with no end.
-  runs_from: Int?,
+  // The number of the day from which the count runs, unless a leave with no end holds it up.
+  runs_from: Int,
+  has_open_leave: Bool,
   // The start and each leave, of which the other fields are a summary.
   pub readonly given: ProofOnly<Attendance>,
 }
-  claim if @given.is_in_order { summarizes(@banked, @runs_from, @given) }
+  claim if @given.is_in_order { summarizes(@banked, @runs_from, @has_open_leave, @given) }
 
-spec fn summarizes(banked: Int, runs_from: Int?, given: Attendance) -> Bool {
+spec fn summarizes(banked: Int, runs_from: Int, has_open_leave: Bool, given: Attendance) -> Bool {
   since = given.last_change
-  given.started <= since and banked == given.days_before(since) and match runs_from {
-    some(from) => since <= from
-      and every day in since..from { given.is_away(day) }
-      and every absence in given.absences { absence.last_day is some(last) and last < from }
-    none => any absence in given.absences {
-      absence.first_day <= since and absence.last_day is none
+  given.started <= since <= runs_from
+    and banked == given.days_before(since)
+    and has_open_leave == (any absence in given.absences { absence.last_day is none })
+    and (runs_from == since or any absence in given.absences { absence.last_day == runs_from - 1 })
+    and every absence in given.absences {
+      absence.first_day <= since and not (absence.last_day is some(last) and last >= runs_from)
     }
-  }
 }
 
 pub fn Service.new(started: Date) -> Service {
   claim result.given == Attendance.from(started)
 
-  from = started.day_number()
-  Service { banked: 0, runs_from: from, given: proof_only(Attendance.from(started)) }
+  Service {
+    banked: 0,
+    runs_from: started.day_number(),
+    has_open_leave: false,
+    given: proof_only(Attendance.from(started)),
+  }
 }
 
-// Leaves have to be added in the order of their first days. They may overlap.
+// Leaves have to be added in the order of their first days. They may overlap. One that has a
+// last day also ends the open-ended ones before it.
 pub fn Service.pause(edit self, first_day: Date, last_day: Date?) {
   proved require not (last_day is some(last) and last < first_day)
   claim @given == (old @given).with_leave(first_day, last_day)
 
   proof attendance.leave_keeps_earlier_days(@given, first_day, last_day, first_day.day_number())
   @banked = @days_before(first_day)
-  if @runs_from is some(from) {
-    @runs_from = last_day.map(last => max(from, last.day_number() + 1))
-  }
-
+  @runs_from =
+    max(@runs_from, last_day.map(last => last.day_number() + 1) else first_day.day_number())
+  @has_open_leave = last_day is none
   @given = proof_only(@given.with_leave(first_day, last_day))
 }
 
@@ -52,13 +56,13 @@ pub fn Service.days_before(self, day: Date) -> Count {
 
   // Since the latest leave began, the hire has been away for a while, and then at work.
   proof if @given.leads_up_to(day) {
-    back = min(@runs_from else day.day_number(), day.day_number())
+    back = if @has_open_leave { day.day_number() } else { min(@runs_from, day.day_number()) }
     attendance.skips_days_away(@given, @given.last_change, back)
     attendance.counts_days_at_work(@given, back, day.day_number())
   }
 
-  from = @runs_from else return @banked
-  @banked + max(0, day.day_number() - from)
+  if @has_open_leave { return @banked }
+  @banked + max(0, day.day_number() - @runs_from)
 }
 
 // Returns the day on which the hire will have served this many days, if there's no more leave.
@@ -71,7 +75,7 @@ pub fn Service.day_of_completing(self, days: Count) -> Date? {
     }
   }
 
-  if days <= @banked { return none }
-  day_before = try @runs_from - 1
+  if @has_open_leave or days <= @banked { return none }
+  day_before = @runs_from - 1
   Date.from_day_number(try time.DayNumber.of(try day_before.checked_add(days - @banked)))
 }

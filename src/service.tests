@@ -22,6 +22,18 @@ test "a leave with no end stops the count" {
   expect service.day_of_completing(90) is none
 }
 
+test "a leave's last day ends the open-ended leaves before it, and no others" {
+  var service = Service.new(day(1))
+  service.pause(day(11), day(30))
+  service.pause(day(12), none)
+  service.pause(day(13), day(20))
+  expect service.day_of_completing(90) == day(110)
+  service.pause(day(41), none)
+  expect service.day_of_completing(90) is none
+  service.pause(day(50), day(50))
+  expect service.day_of_completing(90) == day(120)
+}
+
 test "leave doesn't reopen a guarantee that has ended" {
   var service = Service.new(day(1))
   service.pause(day(91), day(100))
