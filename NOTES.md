@@ -23,6 +23,7 @@
 7. The credit that an agency has issued equals what was spent, what's usable and what has expired.
 8. A history that doesn't contradict itself gets a report, with every chain and every open claim.
 9. Corrections that cancel out, with nothing else between them, never turn a credit into cash.
+10. Days from a return onward count toward the guarantee, until another leave begins.
 
 ## Other rules
 - A fee counts as paid on the day that it falls due, so a refund of an invoice that's still unpaid is
@@ -36,6 +37,8 @@
 - Days are calendar days. A day in two leaves is left out once, and leave that begins after the
   guarantee has ended doesn't reopen it. No end is listed for a guarantee during an open-ended leave.
 - A leave with a `last_day` also ends, on that day, the hire's earlier open-ended leaves.
+- A return ends, on the day before, each of the hire's earlier leaves that still runs, even one with
+  a later `last_day`. If none runs, it changes nothing.
 - A replacement has the chain's terms, and a whole new guarantee from their own start.
 - A replacement who earns less brings no money back. If they leave too, the refund is a share of the
   chain's whole fee, by their own days served.

@@ -69,6 +69,7 @@ Each event has a `date`, a `hire` and a `type`. Fields in brackets may be left o
 | `start` | [`salary`], if it differs from the offer | the actual first day, when the fee falls due |
 | `correction` | `salary` | the day that the starting salary was corrected |
 | `leave` | [`last_day`], once it's known | the first day of leave |
+| `return` | | the first day back at work |
 | `departure` | `reason`: `resigned`, `dismissed`, `misconduct`, `layoff`, `role_changed`, `illness`, `death` or `other` | the last day worked |
 | `claim` | `remedy`: `refund` or `replacement` | the day that the agency was told |
 
@@ -91,7 +92,7 @@ Proved of `review`, for every history and day:
 - A claim is granted exactly when none has been for that departure, the reason isn't excluded, the
   guarantee hadn't ended, the deadline hasn't passed and the terms offer that remedy. The reason and
   the last day are the departure's own, and the days served equal a day-by-day count, less any leave
-  that pauses the guarantee.
+  that pauses the guarantee. In that count, a return or a later leave ends a leave as NOTES.md says.
 - A chain has at most one refund for a departure, and it's never for a hire who was replaced. A
   granted refund and a lapsed search always have theirs. A hire who left for an excluded reason has
   no refund, search or replacement.
@@ -106,6 +107,7 @@ Proved of `review`, for every history and day:
 
 Proved of single steps, for the day, hire and terms that each is given:
 - An event changes no other chain, and no other agency's credits.
+- Every day from a return onward is counted, until another leave begins.
 - A fee is paid from unexpired credits as far as they go, the soonest to expire first, and never
   from an expired one. Only cash that came back as an overpayment has to be paid again in cash.
 - A new credit is usable for exactly as many days as the terms say.

@@ -43,6 +43,18 @@ pub spec fn Attendance.with_leave(self, first_day: Date, last_day: Date?) -> Att
   @changed_on(first_day, earlier + [absence])
 }
 
+// A return ends each absence that still runs, on the day before.
+pub spec fn Attendance.with_return(self, first_day_back: Date) -> Attendance {
+  back = first_day_back.day_number()
+  absences = @absences.map(each => if each.covers(back) {
+    Absence { ..each, last_day: back - 1 }
+  } else {
+    each
+  })
+
+  @changed_on(first_day_back, absences)
+}
+
 spec fn Attendance.changed_on(self, day: Date, absences: [Absence]) -> Attendance {
   Attendance { ..self, absences, last_change: day.day_number(), is_in_order: @leads_up_to(day) }
 }
@@ -68,17 +80,11 @@ pub proof fn skips_days_away(attendance: Attendance, from: Int, to: Int) {
   if from < to { skips_days_away(attendance, from, to - 1) }
 }
 
-pub proof fn leave_keeps_earlier_days(
-  attendance: Attendance,
-  first_day: Date,
-  last_day: Date?,
-  day: Int,
-) {
-  require day <= first_day.day_number() and not (last_day is some(last) and last < first_day)
-  decreases day - attendance.started
-  claim attendance.with_leave(first_day, last_day).days_before(day) == attendance.days_before(day)
+pub proof fn keeps_earlier_days(was: Attendance, now: Attendance, day: Int) {
+  require now.started == was.started
+  require every earlier in was.started..day { now.is_away(earlier) == was.is_away(earlier) }
+  decreases day - was.started
+  claim now.days_before(day) == was.days_before(day)
 
-  if day > attendance.started {
-    leave_keeps_earlier_days(attendance, first_day, last_day, day - 1)
-  }
+  if day > was.started { keeps_earlier_days(was, now, day - 1) }
 }

@@ -179,6 +179,7 @@ fn Book.record(edit self, event: Event) {
       chain.correct_salary(hire, date, correction.salary, edit wallet)
     })
     :leave(leave) => @chains[@find(hire)].take_leave(hire, date, leave.last_day)
+    :back_at_work => @chains[@find(hire)].return_to_work(hire, date)
     :departure(departure) => @chains[@find(hire)].depart(hire, date, departure.reason)
     :guarantee_claim(made) => @make_claim(hire, date, made.remedy)
   }

@@ -50,7 +50,7 @@ pub spec fn Career.allows(self, event: Event) -> Bool {
     :correction(_) => @phase is not :withdrawn
     :leave(leave) =>
       @phase is :working(_) and not (leave.last_day is some(last) and last < event.date)
-    :departure(_) => @phase is :working(_)
+    :back_at_work | :departure(_) => @phase is :working(_)
     :guarantee_claim(_) => @phase is :left(_, _)
   }
 }
@@ -81,6 +81,7 @@ spec fn Career.then_own(self, date: Date, fact: Fact) -> Career {
     (:start(_), :offered) => :working(Attendance.from(date))
     (:leave(leave), :working(so_far)) if @terms.leave_pauses_guarantee =>
       :working(so_far.with_leave(date, leave.last_day))
+    (:back_at_work, :working(so_far)) => :working(so_far.with_return(date))
     (:departure(departure), :working(so_far)) => {
       days_served = so_far.days_before(date.day_number())
       :left(Exit { last_day: date, reason: departure.reason, days_served }, :nothing)

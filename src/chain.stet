@@ -113,7 +113,7 @@ pub spec fn Chain.allows(self, event: Event) -> Bool {
 }
 
 // Whether the chain's hires have changed in just the way that the event says. Nothing is promised
-// of an event from before the latest start or leave.
+// of an event from before the latest start, leave or return.
 pub spec fn Chain.has_recorded(self, was: Chain, event: Event) -> Bool {
   opaque
 
@@ -259,6 +259,16 @@ pub fn Chain.take_leave(edit self, id: Name, first_day: Date, last_day: Date?) {
   } else {
     fail Problem.not_employed
   }
+}
+
+pub fn Chain.return_to_work(edit self, id: Name, today: Date) {
+  spec event = Event { date: today, hire: id, fact: :back_at_work }
+
+  claim succeeds == (old self).allows(event)
+  claim if succeeds { @has_recorded(old self, event) }
+
+  if id != @latest.id { fail Problem.not_employed }
+  if edit @stage is :working(service) { service.resume(today) } else { fail Problem.not_employed }
 }
 
 pub fn Chain.depart(edit self, id: Name, last_day: Date, reason: Reason) {

@@ -3,7 +3,7 @@
 import time { Date }
 import ./history { Event, History }
 import ./report { Report }
-import ./samples { ask_for, day, depart, leave, offer, standard, start }
+import ./samples { ask_for, come_back, day, depart, leave, offer, standard, start }
 import ./terms { Name, Terms }
 
 // Returns the number of a day of 2027.
@@ -36,5 +36,12 @@ test "a second leave gives the end of an open-ended one" {
   claimed = report_on(on(11, 2), events)
   expect claimed.chains[0].net_fee == 20_000
   expect claimed.denial_rows() == ["2027-11-02 refund after_guarantee"]
+  expect report_on(on(3, 1), events).deadline_rows() == ["2027-04-13 ann guarantee_ends"]
+}
+
+test "a return ends a leave, and a second one changes nothing" {
+  through: Int? = each(some(on(3, 31)), none)
+  events = hired("ann")
+    + [leave(on(2, 1), "ann", through), come_back(on(2, 11), "ann"), come_back(on(2, 20), "ann")]
   expect report_on(on(3, 1), events).deadline_rows() == ["2027-04-13 ann guarantee_ends"]
 }

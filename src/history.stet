@@ -18,6 +18,7 @@ pub type Fact =
   | start(Start)  // The hire's first day.
   | correction(Correction)  // The starting salary was recorded wrongly. It's not a raise.
   | leave(Leave)  // The first day of a leave.
+  | back_at_work  // The first day back from leave.
   | departure(Departure)  // The hire's last day.
   | guarantee_claim(Claim)  // The team told the agency of the departure.
 
@@ -58,6 +59,7 @@ HistoryJson is Json
 
 Fact is Json {
   tag = :member("type")
+  back_at_work as "return"
   guarantee_claim as "claim"
 }
 

@@ -30,6 +30,17 @@ test "the report is printed as JSON" with scenarios {
   })
 }
 
+test "a return is read, and has no fields" with scenarios {
+  with_tool(() => {
+    leave = `"last_day": "2027-04-04"}`
+    back = leave + `, {"date": "2027-03-15", "hire": "di", "type": "return"`
+    printed = run_command("--as-of 2027-03-31", input: example_text().replace(leave, back + "}"))
+    expect printed.stdout.contains("2027-06-07  Birch   di            of the guarantee")
+    expect complaint(leave, back + ", " + leave)
+      == `"events[14]": line 32: the name at column 141 isn't allowed here`
+  })
+}
+
 // Runs the example with one piece of it changed, and returns the complaint.
 fn complaint(was: Str, now: Str) -> Text {
   printed = run_command("--as-of 2027-06-15", input: example_text().replace(was, now))

@@ -254,8 +254,10 @@ fn Model.act(edit self) {
     } else {
       @start(edit position)
     }
-    :guaranteed | :guarantee_ended => if roll < 6 {
+    :guaranteed | :guarantee_ended => if roll < 5 {
       @take_leave(edit position)
+    } else if roll < 7 {
+      @come_back(edit position)
     } else {
       @depart(edit position)
     }
@@ -307,6 +309,13 @@ fn Model.take_leave(edit self, edit position: Position) {
     }
 
     position.last().leaves_through.push(through)
+  }
+}
+
+fn Model.come_back(edit self, edit position: Position) {
+  @tell(position.last().id, :back_at_work)
+  for edit through in position.last().leaves_through {
+    if through >= @today { through = @today - 1 }
   }
 }
 
@@ -524,7 +533,7 @@ fn Model.problems_with(self, event: Event) -> List<Problem> {
       if not is_employed { found.push(:not_employed) }
       if leave.last_day is some(last) and last < event.date { found.push(:leave_ends_early) }
     }
-    :departure(_) => if not is_employed { found.push(:not_employed) }
+    :back_at_work | :departure(_) => if not is_employed { found.push(:not_employed) }
     :guarantee_claim(_) => if is_employed or status == :offered or status == :withdrawn {
       found.push(:not_left)
     }
@@ -537,6 +546,7 @@ fn Model.problems_with(self, event: Event) -> List<Problem> {
 fn events_about(hire: Text, today: Int) -> List<Event> {
   facts: List<Fact> = [
     :withdrawal,
+    :back_at_work,
     :correction(Correction { salary: 1 }),
     :leave(Leave { last_day: day(today) }),
     :leave(Leave { last_day: day(today - 1) }),

@@ -33,6 +33,10 @@ pub fn leave(on: Int, hire: Name, through: Int? = none) -> Event {
   Event { date: day(on), hire, fact: :leave(Leave { last_day: through.map(last => day(last)) }) }
 }
 
+pub fn come_back(on: Int, hire: Name) -> Event {
+  Event { date: day(on), hire, fact: :back_at_work }
+}
+
 pub fn depart(on: Int, hire: Name, reason: Reason = :resigned) -> Event {
   Event { date: day(on), hire, fact: :departure(Departure { reason }) }
 }

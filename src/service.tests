@@ -34,6 +34,15 @@ test "a leave's last day ends the open-ended leaves before it, and no others" {
   expect service.day_of_completing(90) == day(120)
 }
 
+test "on one day, a return ends only the leaves that come before it" {
+  var service = Service.new(day(1))
+  service.pause(day(11), day(20))
+  service.resume(day(11))
+  expect service.day_of_completing(90) == day(90)
+  service.pause(day(11), day(11))
+  expect service.day_of_completing(90) == day(91)
+}
+
 test "leave doesn't reopen a guarantee that has ended" {
   var service = Service.new(day(1))
   service.pause(day(91), day(100))
