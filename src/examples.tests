@@ -4,7 +4,7 @@ import time { Date }
 import ./history { Event, History }
 import ./report { Report }
 import ./samples { ask_for, come_back, day, depart, leave, offer, standard, start }
-import ./terms { Name, Terms }
+import ./terms { Name, ReplacementTerms, Terms }
 
 // Returns the number of a day of 2027.
 fn on(month: Int, day_of_month: Int) -> Int {
@@ -19,6 +19,15 @@ fn report_on(number: Int, events: [Event], terms: [Terms] = [standard()]) -> Rep
 
 fn Report.deadline_rows(self) -> List<Text> {
   @deadlines.map(deadline => "{deadline.date} {deadline.hire} {deadline.kind.name}")
+}
+
+fn Report.statuses(self) -> List<Text> {
+  @chains.flat_map(chain => chain.hires.map(hire => "{hire.id} {hire.status.name}"))
+}
+
+fn Report.entry_rows(self) -> List<Text> {
+  entries = @chains.flat_map(chain => chain.entries)
+  entries.map(entry => "{entry.date} {entry.hire} {entry.kind.name} {entry.cash} + {entry.credit}")
 }
 
 fn Report.denial_rows(self) -> List<Text> {
@@ -44,4 +53,49 @@ test "a return ends a leave, and a second one changes nothing" {
   events = hired("ann")
     + [leave(on(2, 1), "ann", through), come_back(on(2, 11), "ann"), come_back(on(2, 20), "ann")]
   expect report_on(on(3, 1), events).deadline_rows() == ["2027-04-13 ann guarantee_ends"]
+}
+
+test "a claim made on notice is refunded on the last day, and a leave planned for later is ignored" {
+  terms = [Terms { ..standard(), refund_scale: :pro_rata }]
+  events = hired("ann") + [
+    ask_for(on(2, 3), "ann", :refund),
+    depart(on(2, 17), "ann"),
+    leave(on(3, 1), "ann", through: on(3, 5)),
+  ]
+
+  waiting = report_on(on(2, 10), events, terms)
+  expect waiting.statuses() == ["ann guaranteed"]
+  expect waiting.entry_rows() == ["2027-01-04 ann fee 20000.00 + 0.00"]
+
+  refunded = report_on(on(3, 10), events, terms)
+  expect refunded.entry_rows()[1..] == ["2027-02-17 ann refund 10222.22 + 0.00"]
+}
+
+fn with_replacement() -> List<Terms> {
+  [Terms { ..standard(), replacement: ReplacementTerms { search_days: 30 } }]
+}
+
+test "waiting claims are taken in order, and dated from the last day" {
+  events = hired("ann") + [
+    ask_for(on(2, 3), "ann", :replacement),
+    ask_for(on(2, 4), "ann", :refund),
+    depart(on(2, 17), "ann"),
+  ]
+
+  left = report_on(on(2, 17), events, with_replacement())
+  expect left.statuses() == ["ann searching"]
+  expect left.deadline_rows() == ["2027-03-19 ann search_ends"]
+  expect left.denial_rows() == ["2027-02-17 refund already_claimed"]
+}
+
+test "a claim within the guarantee is denied if the hire leaves after it" {
+  events = hired("ann") + [ask_for(on(3, 25), "ann", :refund), depart(on(4, 4), "ann")]
+  expect report_on(on(4, 4), events, with_replacement()).denial_rows()
+    == ["2027-04-04 refund after_guarantee"]
+}
+
+test "a leave or a return after the departure is ignored" {
+  events = hired("ann") + [depart(on(2, 17), "ann")]
+  late = each(leave(on(2, 17), "ann"), leave(on(3, 1), "ann", on(3, 5)), come_back(on(3, 1), "ann"))
+  expect report_on(on(3, 1), events + [late]) == report_on(on(3, 1), events)
 }
