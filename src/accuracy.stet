@@ -21,8 +21,9 @@ pub spec fn status_of(career: Career, today: Date) -> Status {
   match career.phase {
     :offered => :offered
     :withdrawn => :withdrawn
-    :working(so_far) if so_far.days_before(today.day_number()) < terms.guarantee_days => :guaranteed
-    :working(_) => :guarantee_ended
+    :working(so_far, _) if so_far.days_before(today.day_number()) < terms.guarantee_days =>
+      :guaranteed
+    :working(_, _) => :guarantee_ended
     :left(_, :searching(_, _)) => :searching
     :left(_, :replaced) => :replaced
     :left(_, :refunded) => :refunded

@@ -12,7 +12,11 @@ pub spec data Exit { last_day: Date, reason: Reason, days_served: Int }
 // What a departure has yielded so far.
 pub spec type Outcome = nothing | searching(last_day: Date?, candidate: Name?) | replaced | refunded
 
-pub spec type Phase = offered | withdrawn | working(Attendance) | left(Exit, Outcome)
+pub spec type Phase =
+  | offered
+  | withdrawn
+  | working(Attendance, waiting_claims: List<Remedy>)
+  | left(Exit, Outcome)
 
 pub spec data Career {
   id: Name,
@@ -48,12 +52,13 @@ pub spec fn Career.allows(self, event: Event) -> Bool {
     :replacement_offer(_) => @on(event.date).phase is :left(_, :searching(_, none))
     :withdrawal | :start(_) => @phase is :offered
     :correction(_) => @phase is not :withdrawn
-    :leave(leave) =>
-      @phase is :working(_) and not (leave.last_day is some(last) and last < event.date)
-    :back_at_work | :departure(_) => @phase is :working(_)
-    :guarantee_claim(_) => @phase is :left(_, _)
+    :leave(leave) => @has_started() and not (leave.last_day is some(last) and last < event.date)
+    :back_at_work | :guarantee_claim(_) => @has_started()
+    :departure(_) => @phase is :working(_, _)
   }
 }
+
+spec fn Career.has_started(self) -> Bool { @phase is :working(_, _) | :left(_, _) }
 
 // Lets time pass. A search that has no candidate after its last day yields the refund.
 pub spec fn Career.on(self, day: Date) -> Career {
@@ -78,13 +83,15 @@ spec fn Career.then_own(self, date: Date, fact: Fact) -> Career {
 
   phase: Phase = match (fact, @phase) {
     (:withdrawal, :offered) => :withdrawn
-    (:start(_), :offered) => :working(Attendance.from(date))
-    (:leave(leave), :working(so_far)) if @terms.leave_pauses_guarantee =>
-      :working(so_far.with_leave(date, leave.last_day))
-    (:back_at_work, :working(so_far)) => :working(so_far.with_return(date))
-    (:departure(departure), :working(so_far)) => {
+    (:start(_), :offered) => :working(Attendance.from(date), [])
+    (:leave(leave), :working(so_far, waiting)) if @terms.leave_pauses_guarantee =>
+      :working(so_far.with_leave(date, leave.last_day), waiting)
+    (:back_at_work, :working(so_far, waiting)) => :working(so_far.with_return(date), waiting)
+    (:guarantee_claim(made), :working(so_far, waiting)) => :working(so_far, waiting + [made.remedy])
+    (:departure(departure), :working(so_far, waiting)) => {
       days_served = so_far.days_before(date.day_number())
-      :left(Exit { last_day: date, reason: departure.reason, days_served }, :nothing)
+      exit = Exit { last_day: date, reason: departure.reason, days_served }
+      :left(exit, @outcome_on_last_day(exit, waiting))
     }
     (:guarantee_claim(made), :left(exit, :nothing)) if @may_claim(exit, made.remedy, date) =>
       :left(exit, @outcome_of(made.remedy, date))
@@ -113,6 +120,13 @@ spec fn Career.may_claim(self, exit: Exit, remedy: Remedy, day: Date) -> Bool {
   covers(@terms, exit.reason, exit.days_served)
     and day.day_number() <= exit.last_day.day_number() + @terms.claim_days
     and is_on_offer(@terms, @predecessors, remedy)
+}
+
+// Of the claims that waited for a departure, the first that the terms allow is granted.
+pub spec fn Career.outcome_on_last_day(self, exit: Exit, waiting: [Remedy]) -> Outcome {
+  granted =
+    waiting.first_where(remedy => @may_claim(exit, remedy, exit.last_day)) else return :nothing
+  @outcome_of(granted, exit.last_day)
 }
 
 spec fn Career.outcome_of(self, remedy: Remedy, claimed: Date) -> Outcome {

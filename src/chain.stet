@@ -90,7 +90,7 @@ spec fn Stage.phase(self) -> Phase {
   match self {
     :offered(_) => :offered
     :withdrawn => :withdrawn
-    :working(service) => :working(service.given)
+    :working(service) => :working(service.given, [])
     :left(departure) => phase_after(departure, :nothing)
     :searching(search) =>
       phase_after(search.departure, :searching(search.last_day, search.offer?.hire.id))

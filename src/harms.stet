@@ -72,3 +72,11 @@ proof fn terms_are_given(given: Timeline, id: Name) {
     terms_are_given(given.up_to(given.events.size - 1), subject_of(event))
   }
 }
+
+// A claim made on notice leaves the hire just where the same claim would on their last day.
+pub proof fn early_claim_loses_nothing(career: Career, early: Event, departure: Event) {
+  require career.phase is :working(_, _) and early.hire == career.id and departure.hire == career.id
+  require early.fact is :guarantee_claim(_) and departure.fact is :departure(_)
+  claim career.then(early).then(departure)
+    == career.then(departure).then(Event { ..early, date: departure.date })
+}

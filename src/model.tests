@@ -43,6 +43,7 @@ type Model {
   history: History,
   positions: List<Position> = [],
   vouchers: List<Voucher> = [],
+  waiting: List<(Int, Text, Remedy)> = [],  // each claim's day, hire and remedy
   denied: List<DeniedClaim> = [],
 }
 
@@ -93,6 +94,10 @@ fn Model.new(seed: u64) -> Model {
 
 fn Person.away_through(self) -> Int { @leaves_through.max() else 0 }
 
+fn Person.has_left(self) -> Bool {
+  @status is not :offered | :withdrawn | :guaranteed | :guarantee_ended
+}
+
 fn Position.last(self) -> edit Person { @people[@people.size - 1] }
 
 fn Position.refund(self, fee: Int) -> Int {
@@ -118,7 +123,7 @@ fn Position.denial(self, person: Person, remedy: Remedy) -> Denial? {
     :searching | :replaced | :refunded => :already_claimed
     :claimable if @allows(remedy) => none
     :claimable => if remedy is :refund { :replacement_first } else { :no_replacement }
-    else => panic("the model only makes claims for those who have left")
+    else => panic("the model only decides claims for those who have left")
   }
 }
 
@@ -254,13 +259,13 @@ fn Model.act(edit self) {
     } else {
       @start(edit position)
     }
-    :guaranteed | :guarantee_ended => if roll < 5 {
-      @take_leave(edit position)
-    } else if roll < 7 {
-      @come_back(edit position)
-    } else {
-      @depart(edit position)
+    :guaranteed | :guarantee_ended => match roll {
+      1..=3 => @take_leave(edit position)
+      4 | 5 => @come_back(edit position)
+      6 | 7 => @make_claim(edit position)
+      else => @depart(edit position)
     }
+    _ if roll == 1 => @mention_leave(position)
     :searching if roll > 2 => @search(edit position)
     else => @make_claim(edit position)
   }
@@ -319,6 +324,12 @@ fn Model.come_back(edit self, edit position: Position) {
   }
 }
 
+// Records a leave or a return for someone who has left, which changes nothing.
+fn Model.mention_leave(edit self, position: Position) {
+  hire = position.people[@rng.below(position.people.size)].id
+  @tell(hire, if @rng.below(2) == 0 { :back_at_work } else { :leave(Leave {}) })
+}
+
 fn Model.depart(edit self, edit position: Position) {
   reason = Reason.all[@rng.below(Reason.all.size)]
   is_excluded = reason is :layoff or position.terms.also_excluded.has(reason)
@@ -332,12 +343,27 @@ fn Model.depart(edit self, edit position: Position) {
   } else {
     :left_after_guarantee
   }
+
+  hire = person.id
+  for (_, claimed_for, remedy) in copy @waiting {
+    if claimed_for == hire { @decide(edit position, position.last(), remedy) }
+  }
+
+  @waiting.retain(waiting => waiting.1 != hire)
 }
 
 fn Model.make_claim(edit self, edit position: Position) {
   remedy: Remedy = if @rng.below(3) == 0 { :refund } else { :replacement }
   person = position.people[if @rng.below(5) == 0 { 0 } else { position.people.size - 1 }]
   @history.events.push(samples.ask_for(@today, person.id, remedy))
+  if person.has_left() {
+    @decide(edit position, person, remedy)
+  } else {
+    @waiting.push((@today, person.id, remedy))
+  }
+}
+
+fn Model.decide(edit self, edit position: Position, person: Person, remedy: Remedy) {
   if position.denial(person, remedy) is some(why) {
     @denied.push(DeniedClaim { date: day(@today), hire: person.id, remedy, why })
   } else if remedy is :replacement and position.terms.replacement is some(rules) {
@@ -515,6 +541,7 @@ fn Model.problems_with(self, event: Event) -> List<Problem> {
   if not is_offer and status is none { return [:unknown_hire] }
   if is_offer and status is not none { found.push(:duplicate_hire) }
 
+  has_started = status != :offered and status != :withdrawn
   is_employed = status == :guaranteed or status == :guarantee_ended
   match event.fact {
     :offer(offer) => if not @history.terms.any(terms => terms.id == offer.terms) {
@@ -530,13 +557,12 @@ fn Model.problems_with(self, event: Event) -> List<Problem> {
     :withdrawal | :start(_) => if status != :offered { found.push(:no_open_offer) }
     :correction(_) => if status == :withdrawn { found.push(:offer_withdrawn) }
     :leave(leave) => {
-      if not is_employed { found.push(:not_employed) }
+      if not has_started { found.push(:not_employed) }
       if leave.last_day is some(last) and last < event.date { found.push(:leave_ends_early) }
     }
-    :back_at_work | :departure(_) => if not is_employed { found.push(:not_employed) }
-    :guarantee_claim(_) => if is_employed or status == :offered or status == :withdrawn {
-      found.push(:not_left)
-    }
+    :back_at_work => if not has_started { found.push(:not_employed) }
+    :departure(_) => if not is_employed { found.push(:not_employed) }
+    :guarantee_claim(_) => if not has_started { found.push(:not_left) }
   }
 
   found
@@ -607,4 +633,31 @@ test "corrections that end at the salary they began with move no cash" (seed: u6
       expect cash_held(report.review(given, day(model.today)).chains[at]) == cash_held(chain)
     }
   }
+}
+
+// Moves each early claim to just after its hire's departure, or drops it if they haven't left.
+fn with_claims_on_last_day(events: [Event]) -> List<Event> {
+  var moved = List<Event>()
+  for at, event in events {
+    has_left =
+      events[..at].any(earlier => earlier.hire == event.hire and earlier.fact is :departure(_))
+    if event.fact is :guarantee_claim(_) and not has_left { continue }
+    moved.push(event)
+    if event.fact is not :departure(_) { continue }
+    for early in events[..at] {
+      if early.hire == event.hire and early.fact is :guarantee_claim(_) {
+        moved.push(Event { ..early, date: event.date })
+      }
+    }
+  }
+
+  moved
+}
+
+// Here too, the model only supplies the history.
+test "an early claim yields just what it would on the last day worked" (seed: u64) {
+  model = model_after(seed, 60)
+  on_last_day = History { ..model.history, events: with_claims_on_last_day(model.history.events) }
+  early = report.review(model.history, day(model.today))
+  expect early == report.review(on_last_day, day(model.today))
 }

@@ -8,7 +8,7 @@ import ./account {
 }
 import ./accuracy { shows_hires, shows_one_fee, shows_one_remedy }
 import ./book { DeniedClaim }
-import ./careers { subject_of }
+import ./careers { Career, subject_of }
 import ./chain { Chain, Hire }
 import ./credits { Credit, unspent_at }
 import ./deadlines { Deadline, warns_of_claim }

@@ -84,7 +84,7 @@ pub spec fn Timeline.leads_up_to(self, day: Date) -> Bool {
 pub proof fn leave_is_in_order(timeline: Timeline, id: Name, day: Date) {
   require timeline.leads_up_to(day)
   decreases timeline.events.size
-  claim if timeline.career_of(id) is some(career) and career.phase is :working(attendance) {
+  claim if timeline.career_of(id) is some(career) and career.phase is :working(attendance, _) {
     attendance.leads_up_to(day)
   }
 
