@@ -1,10 +1,9 @@
 # Notes
 
 ## Open questions about the spec
-- **Can a claim be made during a notice period?** Here a claim that's dated before the last day
-  worked contradicts the history, so there's no report for any hire. The same goes for a planned
-  leave that begins after the hire has left. The claim could wait for the last day instead, and the
-  leave could be ignored.
+- **Can a replacement accept during the notice period?** A waiting claim changes nothing, so no
+  search is open yet, and such an offer contradicts the history. There's then no report for any hire.
+  The team has to date the offer on the last day worked, and list it after the departure.
 - **What if a replacement accepts and never starts?** Until a withdrawal is recorded, the search
   stays open, with no refund and no deadline. `planned_start` is required but has no effect. It could
   be listed as a deadline.
@@ -24,6 +23,7 @@
 8. A history that doesn't contradict itself gets a report, with every chain and every open claim.
 9. Corrections that cancel out, with nothing else between them, never turn a credit into cash.
 10. Days from a return onward count toward the guarantee, until another leave begins.
+11. An early claim yields exactly what the same claim would on the last day worked.
 
 ## Other rules
 - A fee counts as paid on the day that it falls due, so a refund of an invoice that's still unpaid is
@@ -44,6 +44,10 @@
   chain's whole fee, by their own days served.
 - A granted claim is final, so a search can't be swapped for a refund while it runs. A denied claim
   is listed with its reason, and another can follow it.
+- A claim for a hire who has started and hasn't left waits, and changes nothing meanwhile. Straight
+  after their departure, their waiting claims are taken in order, as if made on that day.
+- A leave or a return after the hire's departure is ignored. A claim, leave or return for a hire who
+  hasn't started is refused, and so is any leave that ends before it begins.
 - A search takes one offer at a time, and an offer accepted by its last day holds it open. Otherwise
   it lapses on the next day, or on the day that the offer is withdrawn if that's later. A hire found
   after that needs an ordinary offer, and has a fee of their own.

@@ -71,7 +71,7 @@ Each event has a `date`, a `hire` and a `type`. Fields in brackets may be left o
 | `leave` | [`last_day`], once it's known | the first day of leave |
 | `return` | | the first day back at work |
 | `departure` | `reason`: `resigned`, `dismissed`, `misconduct`, `layoff`, `role_changed`, `illness`, `death` or `other` | the last day worked |
-| `claim` | `remedy`: `refund` or `replacement` | the day that the agency was told |
+| `claim` | `remedy`: `refund` or `replacement` | the day that the agency was told. Before the departure, it waits |
 
 A cash refund comes out of the chain's cash first. So if a credit pays a mistaken top-up, and a cash
 refund comes before the mistake is corrected, some of that credit turns into cash.
@@ -93,6 +93,7 @@ Proved of `review`, for every history and day:
   guarantee hadn't ended, the deadline hasn't passed and the terms offer that remedy. The reason and
   the last day are the departure's own, and the days served equal a day-by-day count, less any leave
   that pauses the guarantee. In that count, a return or a later leave ends a leave as NOTES.md says.
+  Claims that were made before the departure are judged in order, as of the last day worked.
 - A chain has at most one refund for a departure, and it's never for a hire who was replaced. A
   granted refund and a lapsed search always have theirs. A hire who left for an excluded reason has
   no refund, search or replacement.
@@ -108,6 +109,7 @@ Proved of `review`, for every history and day:
 Proved of single steps, for the day, hire and terms that each is given:
 - An event changes no other chain, and no other agency's credits.
 - Every day from a return onward is counted, until another leave begins.
+- A claim moves no money while it waits, and its refund is dated on the last day worked.
 - A fee is paid from unexpired credits as far as they go, the soonest to expire first, and never
   from an expired one. Only cash that came back as an overpayment has to be paid again in cash.
 - A new credit is usable for exactly as many days as the terms say.

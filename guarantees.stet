@@ -4,7 +4,7 @@ pub module
 
 import time { Date }
 import ./src/account
-import ./src/book
+import ./src/chain
 import ./src/credits
 import ./src/deadlines
 import ./src/guarantee
@@ -58,7 +58,7 @@ pub type EntryKind = account.Kind
 pub type Credit = credits.Credit
 pub type Deadline = deadlines.Deadline
 pub type DeadlineKind = deadlines.Kind
-pub type DeniedClaim = book.DeniedClaim
+pub type DeniedClaim = chain.DeniedClaim
 pub type Denial = guarantee.Denial
 
 // Why a history is refused.

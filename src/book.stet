@@ -3,16 +3,14 @@ part proofs/agreement, proofs/balance, proofs/lapses
 
 import time { Date }
 import ./careers { Career, subject_of }
-import ./chain { Chain, Hire, Offer }
+import ./chain { Chain, DeniedClaim, Hire, Offer }
 import ./credits { Credit, Wallet, unspent_at }
-import ./guarantee { Denial, Remedy }
+import ./guarantee { Remedy }
 import ./history { Event, History }
 import ./money { Amount }
 import ./problems { HistoryError, Problem }
-import ./terms { Name, Terms }
+import ./terms { Name, Reason, Terms }
 import ./timeline { Timeline, has_unique_ids }
-
-pub data DeniedClaim { date: Date, hire: Name, remedy: Remedy, why: Denial }
 
 type ChainId = index of Book.chains
 
@@ -180,7 +178,7 @@ fn Book.record(edit self, event: Event) {
     })
     :leave(leave) => @chains[@find(hire)].take_leave(hire, date, leave.last_day)
     :back_at_work => @chains[@find(hire)].return_to_work(hire, date)
-    :departure(departure) => @chains[@find(hire)].depart(hire, date, departure.reason)
+    :departure(departure) => @depart(hire, date, departure.reason)
     :guarantee_claim(made) => @make_claim(hire, date, made.remedy)
   }
 }
@@ -205,14 +203,26 @@ fn Book.change<R, E>(edit self, id: ChainId, f: fn(edit Chain, edit Wallet) -> R
   f(edit chain, edit wallet)
 }
 
+fn Book.depart(edit self, hire: Name, date: Date, reason: Reason) {
+  id = @find(hire)
+  denied = @change(id, (edit chain, edit wallet) => chain.depart(hire, date, reason, edit wallet))
+  @denied_claims.append(denied)
+  @schedule_lapse(id)
+}
+
 fn Book.make_claim(edit self, hire: Name, date: Date, remedy: Remedy) {
   id = @find(hire)
   denial =
     @change(id, (edit chain, edit wallet) => chain.make_claim(hire, date, remedy, edit wallet))
   if denial is some(why) {
     @denied_claims.push(DeniedClaim { date, hire, remedy, why })
-  } else if @chains[id].stage is :searching(search)
-      and search.last_day?.plus_days(1) is some(lapse) {
+  } else {
+    @schedule_lapse(id)
+  }
+}
+
+fn Book.schedule_lapse(edit self, id: ChainId) {
+  if @chains[id].stage is :searching(search) and search.last_day?.plus_days(1) is some(lapse) {
     @lapses.push((lapse, id), (a, b) => a < b)
   }
 }

@@ -13,6 +13,7 @@ import ./terms { Name, Reason, Terms }
 pub data Hire { id: Name, salary: Amount }
 pub data Offer { hire: Hire, planned_start: Date }
 pub data Leaver { hire: Hire, departure: Departure }
+pub data DeniedClaim { date: Date, hire: Name, remedy: Remedy, why: Denial }
 
 pub data Search {
   departure: Departure,
@@ -24,7 +25,7 @@ pub data Search {
 pub type Stage =
   | offered(planned_start: Date)
   | withdrawn
-  | working(Service)
+  | working(Service, waiting_claims: List<Remedy>)
   | left(Departure)  // and no claim has been granted
   | searching(Search)
   | refunded(Departure)
@@ -90,7 +91,7 @@ spec fn Stage.phase(self) -> Phase {
   match self {
     :offered(_) => :offered
     :withdrawn => :withdrawn
-    :working(service) => :working(service.given, [])
+    :working(service, waiting) => :working(service.given, waiting)
     :left(departure) => phase_after(departure, :nothing)
     :searching(search) =>
       phase_after(search.departure, :searching(search.last_day, search.offer?.hire.id))
@@ -104,7 +105,7 @@ spec fn phase_after(departure: Departure, outcome: Outcome) -> Phase {
 }
 
 pub spec fn Chain.leads_up_to(self, day: Date) -> Bool {
-  :working(service) = @stage else return true
+  :working(service, _) = @stage else return true
   service.given.leads_up_to(day)
 }
 
@@ -153,12 +154,12 @@ fn top_salary(replaced: [Leaver], latest: Hire) -> Amount {
 fn net_fee_due(terms: Terms, salary: Amount, stage: Stage) -> Amount {
   claim result <= terms.fee_on(salary)
   claim if stage is :offered(_) | :withdrawn { result == 0 }
-  claim if stage is :working(_) | :left(_) | :searching(_) { result == terms.fee_on(salary) }
+  claim if stage is :working(_, _) | :left(_) | :searching(_) { result == terms.fee_on(salary) }
 
   fee = terms.fee_on(salary)
   match stage {
     :offered(_) | :withdrawn => 0
-    :working(_) | :left(_) | :searching(_) => fee
+    :working(_, _) | :left(_) | :searching(_) => fee
     :refunded(departure) => fee - terms.refund_of(fee, departure.days_served)
   }
 }
@@ -218,7 +219,7 @@ pub fn Chain.start(edit self, id: Name, today: Date, new_salary: Amount?, edit w
   }
 
   if new_salary is some(salary) { @latest.salary = salary }
-  @stage = :working(Service.new(today))
+  @stage = :working(Service.new(today), [])
 
   due = net_fee_due(@terms, top_salary(@replaced, @latest), @stage)
   @account.adjust_to(due, Occasion { terms: @terms, hire: id, date: today }, edit wallet)
@@ -246,40 +247,79 @@ pub fn Chain.correct_salary(edit self, id: Name, today: Date, salary: Amount, ed
   @account.adjust_to(due, Occasion { terms: @terms, hire: id, date: today }, edit wallet)
 }
 
+fn Chain.has_started(self, id: Name) -> Bool {
+  if id == @latest.id { return @stage is not :offered(_) | :withdrawn }
+  @replaced.any(leaver => leaver.hire.id == id)
+}
+
+// A leave after the hire's departure is ignored.
 pub fn Chain.take_leave(edit self, id: Name, first_day: Date, last_day: Date?) {
   spec event = Event { date: first_day, hire: id, fact: :leave(Leave { last_day }) }
 
   claim succeeds == (old self).allows(event)
   claim if succeeds { @has_recorded(old self, event) }
 
-  if id != @latest.id { fail Problem.not_employed }
   if last_day is some(last) and last < first_day { fail Problem.leave_ends_early }
-  if edit @stage is :working(service) {
-    if @terms.leave_pauses_guarantee { service.pause(first_day, last_day) }
-  } else {
-    fail Problem.not_employed
+  if not @has_started(id) { fail Problem.not_started }
+  if id == @latest.id and @terms.leave_pauses_guarantee and edit @stage is :working(service, _) {
+    service.pause(first_day, last_day)
   }
 }
 
+// A return after the hire's departure is ignored.
 pub fn Chain.return_to_work(edit self, id: Name, today: Date) {
   spec event = Event { date: today, hire: id, fact: :back_at_work }
 
   claim succeeds == (old self).allows(event)
   claim if succeeds { @has_recorded(old self, event) }
 
-  if id != @latest.id { fail Problem.not_employed }
-  if edit @stage is :working(service) { service.resume(today) } else { fail Problem.not_employed }
+  if not @has_started(id) { fail Problem.not_started }
+  if id == @latest.id and edit @stage is :working(service, _) { service.resume(today) }
 }
 
-pub fn Chain.depart(edit self, id: Name, last_day: Date, reason: Reason) {
+// The waiting claims are then taken as if they were made that day. Returns those that are denied.
+pub fn Chain.depart(
+  edit self,
+  id: Name,
+  last_day: Date,
+  reason: Reason,
+  edit wallet: Wallet,
+) -> List<DeniedClaim> {
   spec event = Event { date: last_day, hire: id, fact: :departure(history.Departure { reason }) }
 
   claim succeeds == (old self).allows(event)
   claim if succeeds { @has_recorded(old self, event) }
+  claim @keeps_balance(old self, wallet, old wallet)
+  claim if succeeds { @has_left(old self, last_day) }
 
   if id != @latest.id { fail Problem.not_employed }
-  :working(service) = @stage else fail Problem.not_employed
-  @stage = :left(Departure { last_day, reason, days_served: service.days_before(last_day) })
+  :working(service, waiting) = copy @stage else fail Problem.not_employed
+  departure = Departure { last_day, reason, days_served: service.days_before(last_day) }
+  spec exit = Exit { last_day, reason, days_served: departure.days_served }
+  spec career = @career(@latest, @replaced.size, @stage.phase())
+  @stage = :left(departure)
+
+  var denied = List<DeniedClaim>()
+  for at, remedy in waiting {
+    invariant @stage.phase() == :left(exit, career.outcome_on_last_day(exit, waiting[..at]))
+    invariant @continues(old self) and @has_left(old self, last_day)
+    invariant @keeps_balance(old self, wallet, old wallet)
+
+    if @decide_claim(last_day, remedy, edit wallet) is some(why) {
+      denied.push(DeniedClaim { date: last_day, hire: id, remedy, why })
+    }
+  }
+
+  denied
+}
+
+// Whether the latest hire has left, and no money has moved but their refund on that day.
+spec fn Chain.has_left(self, was: Chain, last_day: Date) -> Bool {
+  match @stage {
+    :refunded(departure) => @has_refunded(was, departure, last_day)
+    :left(_) | :searching(_) => identical(self, Chain { ..was, stage: @stage })
+    else => false
+  }
 }
 
 // Returns why a first claim on the latest hire's departure would be denied, if it would.
@@ -292,7 +332,7 @@ pub fn Chain.refund_for(self, departure: Departure) -> Amount {
   @terms.refund_of(@account.net_fee, departure.days_served)
 }
 
-// Returns why the claim is denied, or none if it's granted.
+// Returns why the claim is denied, or none if it's granted or has to wait for the departure.
 pub fn Chain.make_claim(
   edit self,
   id: Name,
@@ -310,7 +350,17 @@ pub fn Chain.make_claim(
     succeeds and result == guarantee.denial(@terms, departure, @replaced.size, remedy, today)
   }
 
-  claim if succeeds and result is none {
+  // A claim that has to wait changes nothing else.
+  claim if id == old @latest.id and old @stage is :working(service, _) {
+    succeeds
+      and result is none
+      and @stage is :working(same_service, _)
+      and identical(same_service, service)
+      and identical(self, Chain { ..old self, stage: @stage })
+      and identical(wallet, old wallet)
+  }
+
+  claim if succeeds and result is none and old @stage is not :working(_, _) {
     old @stage is :left(_)
       and if remedy is :refund { @stage is :refunded(_) } else { @stage is :searching(_) }
   }
@@ -325,17 +375,21 @@ pub fn Chain.make_claim(
     }
   }
 
-  if id != @latest.id {
-    if @replaced.any(leaver => leaver.hire.id == id) { return :already_claimed }
-    fail Problem.not_left
+  if not @has_started(id) { fail Problem.not_started }
+  if id == @latest.id and edit @stage is :working(_, waiting) {
+    waiting.push(remedy)
+    return none
   }
 
-  departure = match @stage {
-    :offered(_) | :withdrawn | :working(_) => fail Problem.not_left
-    :searching(_) | :refunded(_) => return :already_claimed
-    :left(left) => left
-  }
+  if id != @latest.id { return :already_claimed }
+  @decide_claim(today, remedy, edit wallet)
+}
 
+// Grants a claim for the latest hire, or returns why it's denied.
+fn Chain.decide_claim(edit self, today: Date, remedy: Remedy, edit wallet: Wallet) -> Denial? {
+  proved require @stage is :left(_) | :searching(_) | :refunded(_)
+
+  :left(departure) = @stage else return :already_claimed
   denial = @denial(departure, remedy, today)
   if denial is not none { return denial }
   match remedy {

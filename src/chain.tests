@@ -30,7 +30,9 @@ test "a withdrawn offer costs nothing" {
   chain.withdraw("ann", day(1), edit wallet)
   expect chain.start("ann", day(1), none, edit wallet) fails :no_open_offer
   expect chain.correct_salary("ann", day(1), 1, edit wallet) fails :offer_withdrawn
-  expect chain.take_leave("ann", day(1), none) fails :not_employed
+  expect chain.take_leave("ann", day(1), none) fails :not_started
+  expect chain.return_to_work("ann", day(1)) fails :not_started
+  expect chain.make_claim("ann", day(1), :refund, edit wallet) fails :not_started
   expect chain.ledger().is_empty()
 }
 
@@ -46,15 +48,14 @@ test "leave pauses the guarantee only if the terms say so" {
   var (chain, _) = hire_ann(Terms { ..standard(), leave_pauses_guarantee: pauses })
   expect chain.take_leave("ann", day(11), day(10)) fails :leave_ends_early
   chain.take_leave("ann", day(11), day(20))
-  expect chain.stage is :working(service)
+  expect chain.stage is :working(service, _)
     and service.day_of_completing(90) == day(if pauses { 100 } else { 90 })
 }
 
 test "a departure is refunded once" {
   var (chain, wallet) = hire_ann(Terms { ..standard(), refund_scale: :pro_rata })
-  expect chain.make_claim("ann", day(45), :refund, edit wallet) fails :not_left
-  chain.depart("ann", day(46), :resigned)
-  expect chain.depart("ann", day(47), :resigned) fails :not_employed
+  expect chain.depart("ann", day(46), :resigned, edit wallet).is_empty()
+  expect chain.depart("ann", day(47), :resigned, edit wallet) fails :not_employed
   expect chain.make_claim("ann", day(50), :refund, edit wallet) is none
   expect chain.make_claim("ann", day(50), :refund, edit wallet) == :already_claimed
   expect chain.ledger() == ["ann fee 20000.00", "ann refund 10000.00"]
@@ -63,13 +64,13 @@ test "a departure is refunded once" {
 test "leave keeps a later departure inside the guarantee" {
   var (chain, wallet) = hire_ann(standard())
   chain.take_leave("ann", day(11), day(20))
-  chain.depart("ann", day(100), :resigned)
+  expect chain.depart("ann", day(100), :resigned, edit wallet).is_empty()
   expect chain.make_claim("ann", day(100), :refund, edit wallet) is none
 }
 
 test "a correction after a refund changes only the part that the agency kept" {
   var (chain, wallet) = hire_ann(Terms { ..standard(), refund_scale: :pro_rata })
-  chain.depart("ann", day(46), :resigned)
+  expect chain.depart("ann", day(46), :resigned, edit wallet).is_empty()
   expect chain.make_claim("ann", day(50), :refund, edit wallet) is none
   chain.correct_salary("ann", day(60), 50_000, edit wallet)
   expect chain.ledger() == ["ann fee 20000.00", "ann refund 10000.00", "ann overpayment 5000.00"]
@@ -79,7 +80,7 @@ test "a correction after a refund changes only the part that the agency kept" {
 fn search_after_ann() -> (Chain, Wallet) {
   terms = Terms { ..standard(), replacement: ReplacementTerms { search_days: 30 } }
   var (chain, wallet) = hire_ann(terms)
-  chain.depart("ann", day(10), :resigned)
+  expect chain.depart("ann", day(10), :resigned, edit wallet).is_empty()
   expect chain.make_claim("ann", day(10), :replacement, edit wallet) is none
   (chain, wallet)
 }
@@ -99,7 +100,7 @@ test "a replacement who earns less is free, and if they leave the whole fee come
   var (chain, wallet) = search_after_ann()
   chain.offer_replacement("ann", day(20), offer("bo", 50_000))
   chain.start("bo", day(30), none, edit wallet)
-  chain.depart("bo", day(119), :dismissed)
+  expect chain.depart("bo", day(119), :dismissed, edit wallet).is_empty()
   expect chain.make_claim("bo", day(120), :refund, edit wallet) is none
   expect chain.ledger() == ["ann fee 20000.00", "bo refund 20000.00"]
 }

@@ -56,7 +56,7 @@ fn next_deadline(chain: Chain, today: Date) -> Deadline? {
   hire = chain.latest.id
   match chain.stage {
     :offered(_) | :withdrawn | :refunded(_) => none
-    :working(service) => {
+    :working(service, _) => {
       date = try service.day_of_completing(chain.terms.guarantee_days)
       Deadline { date, kind: :guarantee_ends, agency, hire }
     }

@@ -1,7 +1,7 @@
 // A slow, plain model of the rules in README.md and NOTES.md. It lives through one day at a time,
 // counts in whole cents and makes up a history as it goes. It calls none of the library's logic.
 import random { Rng }
-import ./book { DeniedClaim }
+import ./chain { DeniedClaim }
 import ./credits { Credit }
 import ./deadlines { Deadline }
 import ./guarantee { Denial, Remedy }
@@ -557,12 +557,11 @@ fn Model.problems_with(self, event: Event) -> List<Problem> {
     :withdrawal | :start(_) => if status != :offered { found.push(:no_open_offer) }
     :correction(_) => if status == :withdrawn { found.push(:offer_withdrawn) }
     :leave(leave) => {
-      if not has_started { found.push(:not_employed) }
+      if not has_started { found.push(:not_started) }
       if leave.last_day is some(last) and last < event.date { found.push(:leave_ends_early) }
     }
-    :back_at_work => if not has_started { found.push(:not_employed) }
+    :back_at_work | :guarantee_claim(_) => if not has_started { found.push(:not_started) }
     :departure(_) => if not is_employed { found.push(:not_employed) }
-    :guarantee_claim(_) => if not has_started { found.push(:not_left) }
   }
 
   found

@@ -7,8 +7,8 @@ pub table Problem  | message: Str {
   unknown_hire     | "the hire has no earlier offer"
   no_open_offer    | "the hire has no open offer"
   offer_withdrawn  | "the hire's offer was withdrawn"
+  not_started      | "the hire hasn't started"
   not_employed     | "the hire hasn't started, or has already left"
-  not_left         | "the hire hasn't left"
   no_search        | "no search for a replacement is open"
   search_has_offer | "another replacement already has an offer"
   duplicate_hire   | "another hire has this id"

@@ -7,9 +7,9 @@ import ./account {
   Entry, cash_given_back, cash_paid, credit_issued, credit_spent, given_back, paid, refunded_hires,
 }
 import ./accuracy { shows_hires, shows_one_fee, shows_one_remedy }
-import ./book { DeniedClaim }
+import ./book
 import ./careers { Career, subject_of }
-import ./chain { Chain, Hire }
+import ./chain { Chain, DeniedClaim, Hire }
 import ./credits { Credit, unspent_at }
 import ./deadlines { Deadline, warns_of_claim }
 import ./guarantee { Departure, covers }
@@ -197,7 +197,7 @@ fn latest_status(chain: Chain, today: Date) -> Status {
   match chain.stage {
     :offered(_) => :offered
     :withdrawn => :withdrawn
-    :working(service) => if service.days_before(today) < chain.terms.guarantee_days {
+    :working(service, _) => if service.days_before(today) < chain.terms.guarantee_days {
       :guaranteed
     } else {
       :guarantee_ended

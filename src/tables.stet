@@ -1,6 +1,6 @@
 // Lays a report out as plain-text tables. A table with no rows is left out.
 import unicode { Align }
-import ./book { DeniedClaim }
+import ./chain { DeniedClaim }
 import ./credits { Credit }
 import ./deadlines { Deadline }
 import ./money { Money }
