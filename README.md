@@ -2,7 +2,8 @@
 
 A library that adjusts recruiting agency fees when hires leave early or start on changed terms, with
 a small command that drives it. Give it your agencies' terms and what happened to each hire. For any
-day, it returns the fees, top-ups and refunds so far, the usable credits and the deadlines coming up.
+day, it returns the fees, top-ups and refunds so far, the usable credits, the deadlines coming up
+and the claims that are waiting for a departure.
 
 ## The command
 
@@ -103,6 +104,7 @@ Proved of `review`, for every history and day:
   never exceeds the cash paid.
 - The credit that each agency has issued equals what was spent there, plus what's usable, plus what
   has expired. No credit is in the wrong one of those two lists.
+- The waiting claims are just the claims for hires who are still employed, oldest first.
 - Every departure that can still be claimed is among the deadlines, on its right day, unless that's
   after the year 9999. The deadlines are soonest first, and none has passed.
 

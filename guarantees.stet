@@ -58,6 +58,7 @@ pub type EntryKind = account.Kind
 pub type Credit = credits.Credit
 pub type Deadline = deadlines.Deadline
 pub type DeadlineKind = deadlines.Kind
+pub type WaitingClaim = report.WaitingClaim
 pub type DeniedClaim = chain.DeniedClaim
 pub type Denial = guarantee.Denial
 

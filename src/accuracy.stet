@@ -1,9 +1,11 @@
-// What it means for a report's chain to be right. Only claims use this module.
+// What it means for a report to be right. Only claims use this module.
 import time { Date }
 import ./account { given_back, paid, refunded_hires }
 import ./careers { Career }
-import ./report { ChainReport, HireReport, Status }
+import ./history { Event }
+import ./report { ChainReport, HireReport, Status, WaitingClaim }
 import ./terms { Name }
+import ./timeline { Timeline }
 
 // Whether each of the chain's hires is in their own place, with their own salary and status.
 pub spec fn shows_hires(chain: ChainReport, today: Date, career_of: fn(Name) -> Career?) -> Bool {
@@ -62,3 +64,14 @@ pub spec fn shows_one_fee(chain: ChainReport, career_of: fn(Name) -> Career?) ->
 }
 
 spec fn has_started(hire: HireReport) -> Bool { hire.status is not :offered | :withdrawn }
+
+// Returns the claims among these events whose hires still haven't left.
+pub spec fn claims_waiting_in(given: Timeline, events: [Event]) -> [WaitingClaim] {
+  events.filter_map(event => waiting_claim(given, event))
+}
+
+spec fn waiting_claim(given: Timeline, event: Event) -> WaitingClaim? {
+  :guarantee_claim(made) = event.fact else return none
+  :working(_, _) = (try given.career_of(event.hire)).phase else return none
+  WaitingClaim { date: event.date, hire: event.hire, remedy: made.remedy }
+}

@@ -111,6 +111,11 @@ pub fn Book.credits(self) -> List<Credit> {
   credits
 }
 
+pub fn Book.is_employed(self, hire: Name) -> Bool {
+  id = @chain_of_hire.get(hire) else return false
+  @chains[id].latest.id == hire and @chains[id].stage is :working(_, _)
+}
+
 // Whether the event has reached its hire's chain, or begun a new one, and left the others alone.
 spec fn Book.has_routed(self, was: Book, event: Event) -> Bool {
   opaque

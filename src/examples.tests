@@ -2,7 +2,7 @@
 // starts on January 4, so the standard guarantee's last day is April 3.
 import time { Date }
 import ./history { Event, History }
-import ./report { Report }
+import ./report { Report, WaitingClaim }
 import ./samples { ask_for, come_back, day, depart, leave, offer, standard, start }
 import ./terms { Name, ReplacementTerms, Terms }
 
@@ -64,10 +64,13 @@ test "a claim made on notice is refunded on the last day, and a leave planned fo
   ]
 
   waiting = report_on(on(2, 10), events, terms)
+  expect waiting.waiting_claims
+    == [WaitingClaim { date: day(on(2, 3)), hire: "ann", remedy: :refund }]
   expect waiting.statuses() == ["ann guaranteed"]
   expect waiting.entry_rows() == ["2027-01-04 ann fee 20000.00 + 0.00"]
 
   refunded = report_on(on(3, 10), events, terms)
+  expect refunded.waiting_claims.is_empty()
   expect refunded.entry_rows()[1..] == ["2027-02-17 ann refund 10222.22 + 0.00"]
 }
 

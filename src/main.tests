@@ -25,6 +25,7 @@ test "the report is printed as JSON" with scenarios {
     expect printed.exit_code == 0
     read_back = json.decode<report.Report>(printed.stdout)
     expect read_back.chains.map(chain => chain.net_fee) == [11_000, 14_700, 10_500, 8000]
+    expect printed.stdout.contains(`"waiting_claims": []`)
     expect read_back.usable_credits.map(credit => credit.unspent) == [3000]
     expect run_command("--as-of 2027-06-15 --json", input: example_text()) == printed
   })

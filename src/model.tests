@@ -8,7 +8,7 @@ import ./guarantee { Denial, Remedy }
 import ./history { Correction, Event, Fact, History, Leave }
 import ./money { Amount, Money }
 import ./problems { HistoryError, Problem }
-import ./report { Report, Status }
+import ./report { Report, Status, WaitingClaim }
 import ./samples { day }
 import ./terms { Count, Reason, ReplacementTerms, Scale, Step, Terms }
 
@@ -43,7 +43,7 @@ type Model {
   history: History,
   positions: List<Position> = [],
   vouchers: List<Voucher> = [],
-  waiting: List<(Int, Text, Remedy)> = [],  // each claim's day, hire and remedy
+  waiting: List<WaitingClaim> = [],
   denied: List<DeniedClaim> = [],
 }
 
@@ -345,11 +345,11 @@ fn Model.depart(edit self, edit position: Position) {
   }
 
   hire = person.id
-  for (_, claimed_for, remedy) in copy @waiting {
-    if claimed_for == hire { @decide(edit position, position.last(), remedy) }
+  for waiting in copy @waiting {
+    if waiting.hire == hire { @decide(edit position, position.last(), waiting.remedy) }
   }
 
-  @waiting.retain(waiting => waiting.1 != hire)
+  @waiting.retain(waiting => waiting.hire != hire)
 }
 
 fn Model.make_claim(edit self, edit position: Position) {
@@ -359,7 +359,7 @@ fn Model.make_claim(edit self, edit position: Position) {
   if person.has_left() {
     @decide(edit position, person, remedy)
   } else {
-    @waiting.push((@today, person.id, remedy))
+    @waiting.push(WaitingClaim { date: day(@today), hire: person.id, remedy })
   }
 }
 
@@ -462,6 +462,7 @@ fn Model.check(self) -> Report {
   expect actual.as_of == day(@today)
   expect actual.usable_credits == @credits(is_usable: true)
   expect actual.expired_credits == @credits(is_usable: false)
+  expect actual.waiting_claims == @waiting
   expect actual.denied_claims == @denied
   expect actual.deadlines == @deadlines()
   actual
@@ -658,5 +659,5 @@ test "an early claim yields just what it would on the last day worked" (seed: u6
   model = model_after(seed, 60)
   on_last_day = History { ..model.history, events: with_claims_on_last_day(model.history.events) }
   early = report.review(model.history, day(model.today))
-  expect early == report.review(on_last_day, day(model.today))
+  expect Report { ..early, waiting_claims: [] } == report.review(on_last_day, day(model.today))
 }

@@ -6,13 +6,13 @@ import time { Date }
 import ./account {
   Entry, cash_given_back, cash_paid, credit_issued, credit_spent, given_back, paid, refunded_hires,
 }
-import ./accuracy { shows_hires, shows_one_fee, shows_one_remedy }
-import ./book
+import ./accuracy { claims_waiting_in, shows_hires, shows_one_fee, shows_one_remedy }
+import ./book { Book }
 import ./careers { Career, subject_of }
 import ./chain { Chain, DeniedClaim, Hire }
 import ./credits { Credit, unspent_at }
 import ./deadlines { Deadline, warns_of_claim }
-import ./guarantee { Departure, covers }
+import ./guarantee { Departure, Remedy, covers }
 import ./history { Event, History }
 import ./money { Amount }
 import ./terms { Name, Terms }
@@ -20,14 +20,18 @@ import ./timeline { Timeline }
 
 pub data Report {
   as_of: Date,
-  chains: List<ChainReport>,      // in the order of their first offers
-  usable_credits: List<Credit>,   // for each agency, in the order in which they'll be spent
+  chains: List<ChainReport>,  // in the order of their first offers
+  usable_credits: List<Credit>,  // for each agency, in the order in which they'll be spent
   expired_credits: List<Credit>,  // those that had something left
-  deadlines: List<Deadline>,      // soonest first
+  deadlines: List<Deadline>,  // soonest first
+  waiting_claims: List<WaitingClaim> = [],  // oldest first
   denied_claims: List<DeniedClaim>,
 }
 
 pub Report is Json
+
+// A claim for a hire who hasn't left yet. The date is the claim's own.
+pub data WaitingClaim { date: Date, hire: Name, remedy: Remedy }
 
 pub data ChainReport {
   agency: Name,
@@ -124,6 +128,11 @@ pub fn review(history: History, as_of: Date) -> Report {
 
   claim if succeeds { deadlines.are_upcoming(result.deadlines, as_of) }
 
+  // The claims that wait are just those for hires who are still employed, in the order taken.
+  claim if succeeds {
+    result.waiting_claims == claims_waiting_in(given, given.events)
+  }
+
   replayed = book.replay(history, as_of)
   proof book.agreement_by_chain(replayed, given, as_of)
   credits = replayed.credits()
@@ -143,8 +152,30 @@ pub fn review(history: History, as_of: Date) -> Report {
     usable_credits,
     expired_credits,
     deadlines: deadlines.upcoming(replayed.chains, usable_credits, as_of),
+    waiting_claims: waiting_claims(history, as_of, replayed),
     denied_claims: replayed.denied_claims,
   }
+}
+
+// A claim waits for just as long as its hire is employed.
+fn waiting_claims(history: History, as_of: Date, replayed: Book) -> List<WaitingClaim> {
+  spec given = Timeline.of(history, history.order_through(as_of))
+
+  proved require replayed.agrees_with(given, as_of)
+  claim result == claims_waiting_in(given, given.events)
+
+  proof book.employs_the_same(replayed, given, as_of)
+  var waiting = List<WaitingClaim>()
+  for done, position in history.order_through(as_of) {
+    invariant waiting == claims_waiting_in(given, given.events[..done])
+
+    event = history.events[position]
+    if event.fact is :guarantee_claim(made) and replayed.is_employed(event.hire) {
+      waiting.push(WaitingClaim { date: event.date, hire: event.hire, remedy: made.remedy })
+    }
+  }
+
+  waiting
 }
 
 spec fn issued_by(agency: Name, chains: [ChainReport]) -> Int {

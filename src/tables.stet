@@ -4,7 +4,7 @@ import ./chain { DeniedClaim }
 import ./credits { Credit }
 import ./deadlines { Deadline }
 import ./money { Money }
-import ./report { Report }
+import ./report { Report, WaitingClaim }
 
 type Row = List<Text>
 
@@ -14,6 +14,7 @@ pub fn render(report: Report) -> Text {
     + ledger_table(report)
     + credit_table("Usable credits", report.usable_credits)
     + credit_table("Expired credits", report.expired_credits)
+    + waiting_table(report.waiting_claims)
     + denial_table(report.denied_claims)
     + hire_table(report)
 }
@@ -97,6 +98,14 @@ fn credit_table(title: Str, credits: [Credit]) -> Text {
       credit.expires.map(date => "{date}") else "never",
       money_text(credit.unspent),
     ]),
+  )
+}
+
+fn waiting_table(claims: [WaitingClaim]) -> Text {
+  section(
+    "Claims waiting for a departure",
+    [("date", :left), ("hire", :left), ("remedy", :left)],
+    claims.map(waiting => ["{waiting.date}", waiting.hire, waiting.remedy.name]),
   )
 }
 

@@ -103,6 +103,29 @@ test "expired credits are listed apart from the usable ones" {
     """
 }
 
+test "waiting claims come just before the denied ones" {
+  waiting_claims: List<WaitingClaim> = [
+    WaitingClaim { date: day(3), hire: "ann", remedy: :replacement },
+    WaitingClaim { date: day(4), hire: "bo", remedy: :refund },
+  ]
+
+  denied = DeniedClaim { date: day(2), hire: "cy", remedy: :refund, why: :too_late }
+
+  expect render(Report { ..empty_report(), waiting_claims, denied_claims: [denied] }) == """
+    As of 2027-01-31
+
+    Claims waiting for a departure
+    date        hire  remedy
+    2027-01-03  ann   replacement
+    2027-01-04  bo    refund
+
+    Denied claims
+    date        hire  remedy  why
+    2027-01-02  cy    refund  the deadline for a claim had passed
+
+    """
+}
+
 test "a denied claim says what was asked for, and why it was denied" {
   denied_claims = Denial.all.map(why => DeniedClaim {
     date: day(5),
