@@ -1,9 +1,11 @@
 // The owner's worked examples. Unless one says otherwise, each hire earns 100,000, and accepts and
 // starts on January 4, so the standard guarantee's last day is April 3.
 import time { Date }
+import ./credits { Credit }
 import ./history { Event, History }
+import ./money { Amount }
 import ./report { Report, WaitingClaim }
-import ./samples { ask_for, come_back, day, depart, leave, offer, standard, start }
+import ./samples { ask_for, come_back, correct, day, depart, leave, offer, standard, start }
 import ./terms { Name, ReplacementTerms, Terms }
 
 // Returns the number of a day of 2027.
@@ -11,7 +13,9 @@ fn on(month: Int, day_of_month: Int) -> Int {
   (Date.of(2027, month, day_of_month) else panic("there's no such day")).day_of_year()
 }
 
-fn hired(hire: Name) -> List<Event> { [offer(on(1, 4), hire, 100_000), start(on(1, 4), hire)] }
+fn hired(hire: Name, salary: Amount = 100_000) -> List<Event> {
+  [offer(on(1, 4), hire, salary), start(on(1, 4), hire)]
+}
 
 fn report_on(number: Int, events: [Event], terms: [Terms] = [standard()]) -> Report {
   report.review(History { terms: copy terms, events: copy events }, day(number))
@@ -101,4 +105,56 @@ test "a leave or a return after the departure is ignored" {
   events = hired("ann") + [depart(on(2, 17), "ann")]
   late = each(leave(on(2, 17), "ann"), leave(on(3, 1), "ann", on(3, 5)), come_back(on(3, 1), "ann"))
   expect report_on(on(3, 1), events + [late]) == report_on(on(3, 1), events)
+}
+
+fn credit_terms() -> Terms { Terms { ..standard(), refund_as: :credit, credit_days: 60 } }
+
+fn refunded(number: Int, hire: Name) -> List<Event> {
+  [depart(number, hire), ask_for(number, hire, :refund)]
+}
+
+fn whole_credit(hire: Name, amount: Amount, issued: Int, through: Int) -> Credit {
+  Credit {
+    agency: "Acme",
+    hire,
+    issued: day(issued),
+    expires: day(through),
+    amount,
+    unspent: amount,
+  }
+}
+
+test "a correction that's taken back doesn't renew a credit" {
+  events = hired("ann") + hired("cy") + refunded(on(2, 1), "ann") + [
+    correct(on(3, 30), "cy", 200_000),
+    correct(on(3, 31), "cy", 100_000),
+    offer(on(5, 3), "di", 100_000),
+    start(on(5, 3), "di"),
+  ]
+
+  credit = whole_credit("cy", 20_000, issued: on(3, 31), through: on(4, 3))
+  later = report_on(on(5, 3), events, [credit_terms()])
+  expect later.entry_rows().last() == "2027-05-03 di fee 20000.00 + 0.00"
+  expect later.expired_credits == [credit]
+  expect report_on(on(3, 31), events, [credit_terms()]).usable_credits == [credit]
+}
+
+test "an overpayment returns the cash, and then each credit with the days that it had left" {
+  events = hired("ann")
+    + hired("bo", 50_000)
+    + refunded(on(2, 1), "ann")
+    + refunded(on(2, 11), "bo")
+    + [
+      offer(on(3, 30), "cy", 160_000, "other"),
+      start(on(3, 30), "cy"),
+      correct(on(4, 20), "cy", 85_000),
+    ]
+
+  corrected = report_on(on(4, 20), events, [credit_terms(), Terms { ..standard(), id: "other" }])
+  expect corrected.entry_rows().last_items(2)
+    == ["2027-03-30 cy fee 2000.00 + 30000.00", "2027-04-20 cy overpayment 2000.00 + 13000.00"]
+  expect corrected.usable_credits == [
+    whole_credit("cy", 3000, issued: on(4, 20), through: on(4, 23)),
+    whole_credit("cy", 10_000, issued: on(4, 20), through: on(5, 3)),
+  ]
 }
