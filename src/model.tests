@@ -31,6 +31,8 @@ type Position {
   // Whether each cent of the fee was cash when it last moved. Those from `cents_paid` on came back
   // as an overpayment.
   was_cash: List<Bool> = [],
+  // For each cent that a credit paid, the days that the credit had left.
+  days_left: List<Int> = [],
   cents_paid: Int = 0,
   ledger: List<Text> = [],
 }
@@ -141,18 +143,27 @@ fn Model.settle(edit self, edit position: Position, hire: Str, given_back_as: St
     position.ledger.push("{day(@today)} {hire} {kind} {cash} {credit}")
     position.cash += cash
   } else if due < position.held or given_back_as == "refund" {
+    var credit_by_days = Map<Int, Int>()
     cash = if given_back_as == "overpayment" {
-      position.take_back(position.held - due)
-    } else if position.terms.refund_as is :cash {
-      min(position.held - due, position.cash)
+      position.take_back(position.held - due, edit credit_by_days)
     } else {
-      0
+      in_cash = if position.terms.refund_as is :cash {
+        min(position.held - due, position.cash)
+      } else {
+        0
+      }
+
+      credit_by_days[position.new_credit_days()] = position.held - due - in_cash
+      in_cash
     }
 
     credit = position.held - due - cash
-    through = position.terms.credit_days.map(days => @today + days) else never_expires
     agency = position.terms.agency
-    @vouchers.push(Voucher { agency, hire, issued: @today, through, worth: credit, cents: credit })
+    for days, cents in credit_by_days {
+      through = if days == never_expires { never_expires } else { @today + days }
+      @vouchers.push(Voucher { agency, hire, issued: @today, through, worth: cents, cents })
+    }
+
     position.ledger.push("{day(@today)} {hire} {given_back_as} {cash} {credit}")
     position.cash = min(position.cash - cash, due)  // Cash that came back as credit stays credit.
   }
@@ -165,35 +176,55 @@ fn Model.pay(edit self, edit position: Position, cents: Int) -> Int {
   from = position.cents_paid
   position.cents_paid += cents
   position.was_cash.grow_to(position.cents_paid, false)
+  position.days_left.grow_to(position.cents_paid, 0)
   edit paying = position.was_cash[from..from + cents]
-  credit = @spend(position.terms.agency, paying.count(is_cash => not is_cash))
-  var credit_left = credit
-  for edit is_cash in paying {
-    if not is_cash and credit_left > 0 { credit_left -= 1 } else { is_cash = true }
+  spent = @spend(position.terms.agency, paying.count(is_cash => not is_cash))
+  var credit = 0
+  for at, edit is_cash in paying {
+    if not is_cash and credit < spent.size {
+      position.days_left[from + at] = spent[credit]
+      credit += 1
+    } else {
+      is_cash = true
+    }
   }
 
   credit
 }
 
-// Takes back one cent at a time, the latest first, and returns how many came back as cash.
-fn Position.take_back(edit self, cents: Int) -> Int {
+fn Position.new_credit_days(self) -> Int { @terms.credit_days else never_expires }
+
+// Takes back one cent at a time, the latest first, and returns how many came back as cash. The
+// others are counted by how many days they last.
+fn Position.take_back(edit self, cents: Int, edit credit_by_days: Map<Int, Int>) -> Int {
   var cash = 0
   for _ in 0..cents {
     @cents_paid -= 1
-    if @was_cash[@cents_paid] and cash < @cash { cash += 1 } else { @was_cash[@cents_paid] = false }
+    if not @was_cash[@cents_paid] {
+      credit_by_days.increment(@days_left[@cents_paid])
+    } else if cash < @cash {
+      cash += 1
+    } else {
+      credit_by_days.increment(@new_credit_days())
+      @was_cash[@cents_paid] = false
+    }
   }
 
   cash
 }
 
-fn Model.spend(edit self, agency: Str, cents: Int) -> Int {
-  var spent = 0
+// Returns the days that each cent had left, in the order in which they were spent.
+fn Model.spend(edit self, agency: Str, cents: Int) -> List<Int> {
+  var spent = List<Int>()
   @vouchers.sort_by(voucher => voucher.through)
   for edit voucher in @vouchers {
     if voucher.agency != agency or voucher.through < @today { continue }
-    part = min(voucher.cents, cents - spent)
+    part = min(voucher.cents, cents - spent.size)
     voucher.cents -= part
-    spent += part
+    spent.grow_by(
+      part,
+      if voucher.through == never_expires { never_expires } else { voucher.through - @today },
+    )
   }
 
   spent

@@ -1,4 +1,5 @@
 // Rules about several calls. Nothing runs these functions, which are here for their claims.
+import time { Date }
 import ./account { Account, Occasion, cash_given_back, cash_paid }
 import ./credits { Wallet }
 import ./money { Amount }
@@ -14,6 +15,29 @@ pub fn undoing_a_change_frees_no_cash(
   edit credits_now: Wallet,
 ) {
   claim cash_held(account) >= cash_held(old account)
+
+  due = account.net_fee
+  account.adjust_to(mistaken_due, mistake, edit credits_then)
+  account.adjust_to(due, undoing, edit credits_now)
+}
+
+// If a payment is made and then undone, the credit that comes back lasts exactly as many days as
+// the credit that was spent had left. That's so whatever the terms say, and however long it took.
+pub fn undoing_a_payment_renews_no_credit(
+  edit account: Account,
+  mistaken_due: Amount,
+  mistake: Occasion,
+  undoing: Occasion,
+  edit credits_then: Wallet,
+  edit credits_now: Wallet,
+) {
+  require mistaken_due >= account.net_fee
+  claim every then: Date, now: Date {
+    days = then.day_number() - mistake.date.day_number()
+    spent = (old credits_then).usable_total(then) - credits_then.usable_total(then)
+    returned = credits_now.usable_total(now) - (old credits_now).usable_total(now)
+    if days >= 0 and days == now.day_number() - undoing.date.day_number() { returned == spent }
+  }
 
   due = account.net_fee
   account.adjust_to(mistaken_due, mistake, edit credits_then)
