@@ -7,9 +7,6 @@
 - **What if a replacement accepts and never starts?** Until a withdrawal is recorded, the search
   stays open, with no refund and no deadline. `planned_start` is required but has no effect. It could
   be listed as a deadline.
-- **Should a credit that was spent and comes back keep its old expiry?** Here it gets a new one, by
-  the terms of the chain that it comes back from. So a correction that's taken back renews a credit,
-  and under terms with no `credit_days` it then never expires.
 
 ## Rules that must always hold
 1. One departure yields a refund or a replacement, never both, and never two of either.
@@ -24,6 +21,7 @@
 9. Corrections that cancel out, with nothing else between them, never turn a credit into cash.
 10. Days from a return onward count toward the guarantee, until another leave begins.
 11. An early claim yields exactly what the same claim would on the last day worked.
+12. A credit that comes back with an overpayment never has more days left than it had when spent.
 
 ## Other rules
 - A fee counts as paid on the day that it falls due, so a refund of an invoice that's still unpaid is
@@ -55,9 +53,15 @@
   hire in a chain, and is charged as a top-up or returned as an overpayment. After a refund, it
   changes only the share that the agency kept.
 - Credits pay their agency's next fees and top-ups automatically, the soonest to expire first.
-- An overpayment undoes the chain's latest payments, and comes back as they were paid: as cash, even
-  if the terms refund as credit, or as a new credit with a new expiry. Of one payment, the cash comes
-  back first. If the fee rises again, what came back as cash is paid in cash, and not by credit.
+- An overpayment undoes the chain's latest payments, and comes back as they were paid, even if the
+  terms refund as credit. Of one payment, the cash comes back first, and then the credit that was
+  spent last.
+- If the fee rises again, what came back as cash is paid in cash, and not by credit. Such a top-up
+  puts the undone payments back in their old order, which rule 9 needs, so it isn't one new payment.
+- Credit that comes back has the days that it had left when it was spent, counted from the
+  correction, or still no expiry. It's issued on the correction's day, for the corrected hire. Credit
+  in place of cash that the chain can no longer return is new, and lasts as the chain's terms say.
+  One overpayment issues one credit for each last day, whichever of the two kinds it's made of.
 - A refund under cash terms comes out of the chain's cash first, and isn't shared out as the fee was
   paid. The rest is a new credit.
 - Events are taken in date order, and those of one day in the order given. A search lapses before

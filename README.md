@@ -57,7 +57,7 @@ Amounts are in one currency. They and percentages have up to two decimal places.
 | `also_excluded` | Reasons that yield nothing, as a layoff always does | `[]` |
 | `refund_scale` | `"full"`, `"pro_rata"`, or `{"steps": [{"through_day": 30, "percent": 100}]}` | `"full"` |
 | `refund_as` | `"cash"` or `"credit"` | `"cash"` |
-| `credit_days` | A credit's last day is this many days after its issue | no expiry |
+| `credit_days` | A new credit's last day is this many days after its issue | no expiry |
 | `replacement` | `search_days` from the claim to the last day for an offer. It may add a `limit` on a chain's replacements, and `comes_first` to deny a refund while a replacement can be claimed | none offered |
 
 Each event has a `date`, a `hire` and a `type`. Fields in brackets may be left out.
@@ -114,15 +114,17 @@ Proved of single steps, for the day, hire and terms that each is given:
 - A claim moves no money while it waits, and its refund is dated on the last day worked.
 - A fee is paid from unexpired credits as far as they go, the soonest to expire first, and never
   from an expired one. Only cash that came back as an overpayment has to be paid again in cash.
-- A new credit is usable for exactly as many days as the terms say.
+- A refund's credit, or credit in place of cash, is usable for exactly as many days as the terms say.
+- If a payment is made and then undone, its credit comes back with exactly the days that it had left.
 - A change in what's due adds one entry for the difference.
 - A refund under cash terms comes back as cash as far as the chain has cash left to return, and the
   rest as credit. An overpayment does too, except that what credits paid may come back as credit.
 - Changing a fee and then changing it back leaves the agency with no less cash than before.
 
 Only tested, by examples and against a day-by-day model on generated histories:
-- Which payments an overpayment undoes when it doesn't just take back the last change, and that a
-  longer run of corrections moves no cash if it ends where it began.
+- Which payments an overpayment undoes, and so how long its credit lasts, when it doesn't just take
+  back the last change. That it issues one credit for each last day.
+- That a longer run of corrections moves no cash if it ends where it began.
 - The date and hire on each entry and credit, including the day of a lapsed search's refund.
 - The deadlines of guarantees, searches and credits, the amounts and remedies in the report's
   deadlines, and that it has no others.

@@ -1,8 +1,9 @@
 // The money that has passed between the team and the agency for one chain of hires.
 import time { Date }
-import ./credits { Credit, Wallet }
+import ./credits { Wallet }
 import ./money { Amount }
 import ./piles { Pile }
+import ./portions { Portion, lasting_in_last, lasts, take_last, worth }
 import ./terms { Name, Terms }
 
 pub table Kind | is_payment: Bool {
@@ -26,11 +27,14 @@ pub type Account {
   // the way that it was made. Otherwise two corrections could turn a credit into cash.
   payments: Pile,
   overpayments: Pile,
+  // The credit among those payments, in the order spent, with the days that it had left then.
+  spent: List<Portion>,
 }
   claim @net_fee.units == paid(@entries) - given_back(@entries)
   claim @net_cash <= @net_fee and @net_cash.units <= cash_paid(@entries) - cash_given_back(@entries)
   claim @payments.total() >= @net_fee.units
   claim @payments.total_as(:credit) <= credit_spent(@entries)
+  claim @payments.total_as(:credit) == worth(@spent)
   claim @overpayments.total_as(:cash) <= cash_overpaid(@entries)
   // Cash that was paid can come back as cash, for as long as the agency holds that much.
   claim every method {
@@ -40,7 +44,14 @@ pub type Account {
   }
 
 pub fn Account.new() -> Account {
-  Account { entries: [], net_fee: 0, net_cash: 0, payments: Pile.new(), overpayments: Pile.new() }
+  Account {
+    entries: [],
+    net_fee: 0,
+    net_cash: 0,
+    payments: Pile.new(),
+    overpayments: Pile.new(),
+    spent: [],
+  }
 }
 
 pub spec fn paid(entries: [Entry]) -> Int {
@@ -165,7 +176,31 @@ pub fn Account.adjust_to(edit self, due: Amount, occasion: Occasion, edit wallet
     pile.cash_within(max(owed, -owed)) == entry.cash.units
   }
 
-  claim if owed < 0 { @has_issued_credit(occasion, wallet, old wallet) }
+  // Credit that's spent is remembered with the days that it has left.
+  claim if owed > 0 and @entries.last() is some(entry) {
+    every day: Date {
+      days = day.day_number() - occasion.date.day_number()
+      spent = (old wallet).usable_total(day) - wallet.usable_total(day)
+      if days >= 0 { lasting_in_last(@spent, entry.credit.units, days) == spent }
+    }
+  }
+
+  // It comes back with those days. Only credit in place of cash lasts as long as the terms say.
+  claim if owed < 0 and @entries.last() is some(entry) {
+    paid_in_cash = (old @payments).cash_within(-owed)
+    every day: Date {
+      days = day.day_number() - occasion.date.day_number()
+      returned = lasting_in_last(old @spent, -owed - paid_in_cash, days)
+      new = if lasts(occasion.terms.credit_days, days) {
+        paid_in_cash - entry.cash.units
+      } else {
+        0
+      }
+
+      wallet.usable_total(day) == (old wallet).usable_total(day) + returned + new
+    }
+  }
+
   claim wallet.expired_total(occasion.date) == (old wallet).expired_total(occasion.date)
 
   if due > @net_fee {
@@ -191,8 +226,16 @@ pub fn Account.refund(edit self, amount: Amount, occasion: Occasion, edit wallet
 }
 
 fn Account.charge(edit self, amount: Amount, occasion: Occasion, edit wallet: Wallet) {
-  credit = wallet.spend(occasion.date, amount - @overpayments.cash_in_top(amount))
+  spent = wallet.spend(occasion.date, amount - @overpayments.cash_in_top(amount))
+  credit: Amount = spent.sum(portion => portion.amount)
   cash = amount - credit
+  prove every days: Int {
+    lasting_in_last(@spent + spent, credit.units, days) == portions.lasting(spent, days)
+  } by {
+    portions.appended_are_last(@spent, spent, days)
+  }
+
+  @spent.append(spent)
   @overpayments.move_top(edit @payments, cash, credit)
   kind: Kind = if @entries.is_empty() { :fee } else { :top_up }
   @entries.push(Entry { date: occasion.date, hire: occasion.hire, kind, cash, credit })
@@ -200,7 +243,8 @@ fn Account.charge(edit self, amount: Amount, occasion: Occasion, edit wallet: Wa
   @net_cash += cash
 }
 
-// A chain never gives back more cash than it was paid, so the rest is a new credit.
+// A chain never gives back more cash than it was paid, so the rest is a new credit. Where an
+// overpayment undoes a payment by credit, that credit comes back with the days that it had left.
 fn Account.give_back(
   edit self,
   kind: Kind,
@@ -218,17 +262,13 @@ fn Account.give_back(
 
   cash = min(due_in_cash, @net_cash)
   credit = amount - cash
+  returned_credit: Amount = if kind is :overpayment { amount - due_in_cash } else { 0 }
+  var to_issue = take_last(edit @spent, returned_credit)
+  to_issue.push(Portion { amount: credit - returned_credit, days_left: occasion.terms.credit_days })
+  wallet.issue(to_issue, occasion.terms.agency, occasion.hire, occasion.date)
+
   if kind is :overpayment { @payments.move_top(edit @overpayments, cash, credit) }
-  if credit > 0 { wallet.add(new_credit(credit, occasion)) }
   @entries.push(Entry { date: occasion.date, hire: occasion.hire, kind, cash, credit })
   @net_fee -= amount
   @net_cash = min(@net_cash - cash, @net_fee)
-}
-
-fn new_credit(amount: Amount, occasion: Occasion) -> Credit {
-  Occasion { terms, hire, date } = occasion
-
-  // A credit that would last beyond the year 9999 doesn't expire on any date.
-  expires = if terms.credit_days is some(days) { date.plus_days(days) } else { none }
-  Credit { agency: terms.agency, hire, issued: date, expires, amount, unspent: amount }
 }

@@ -39,3 +39,17 @@ test "a refund that was given as credit isn't turned into cash by two correction
   account.adjust_to(0, occasion, edit wallet)
   expect account.summary()[2..] == ["top_up 0.00 + 60.00", "overpayment 40.00 + 60.00"]
 }
+
+test "credit in place of cash is new, and the credit that was spent keeps its days" {
+  terms = Terms { ..standard(), credit_days: 30 }
+  occasion = Occasion { terms, hire: "ann", date: day(10) }
+  var account = Account.new(), wallet = Wallet.new()
+  wallet.issue([Portion { amount: 60, days_left: 9 }], "Acme", "bo", day(1))
+  account.adjust_to(100, occasion, edit wallet)
+  account.refund(30, occasion, edit wallet)
+  account.adjust_to(20, Occasion { ..occasion, date: day(50) }, edit wallet)
+  expect account.summary()
+    == ["fee 40.00 + 60.00", "refund 30.00 + 0.00", "overpayment 10.00 + 40.00"]
+  expect wallet.credits.map(credit => "{credit.amount} {credit.expires else day(0)}")
+    == ["10.00 2027-02-19", "30.00 2027-03-21"]
+}

@@ -1,7 +1,8 @@
 // The credits that one agency has issued, which pay its later fees until they expire.
 import time { Date }
 import ./money { Amount, Money }
-import ./terms { Name }
+import ./portions { Portion, lasting, worth }
+import ./terms { Count, Name }
 
 pub data Credit {
   agency: Name,
@@ -59,18 +60,75 @@ pub fn Wallet.add(edit self, take credit: Credit) {
   @credits.insert(at, credit)
 }
 
+// Adds one credit for each last day, counting the portions' days from today.
+pub fn Wallet.issue(edit self, portions: [Portion], agency: Name, hire: Name, today: Date) {
+  claim @total() == (old self).total() + worth(portions)
+  claim every day: Date {
+    @usable_total(day)
+      == (old self).usable_total(day) + lasting(portions, day.day_number() - today.day_number())
+  }
+
+  claim if (old self).is_from(agency) { @is_from(agency) }
+
+  totals = total_by_last_day(portions, today).entry_list()
+  for at, total in totals {
+    invariant @total() == (old self).total() + totals[..at].sum(each => each.value.units)
+    invariant every day: Date {
+      @usable_total(day) == (old self).usable_total(day) + usable_among(totals[..at], day)
+    }
+
+    invariant if (old self).is_from(agency) { @is_from(agency) }
+
+    (expires, amount) = (total.key, total.value)
+    if amount > 0 {
+      @add(Credit { agency, hire, issued: today, expires, amount, unspent: amount })
+    }
+  }
+}
+
+fn total_by_last_day(portions: [Portion], today: Date) -> Map<Date?, Amount> {
+  claim result.entry_list().sum(total => total.value.units) == worth(portions)
+  claim every day: Date {
+    usable_among(result.entry_list(), day)
+      == lasting(portions, day.day_number() - today.day_number())
+  }
+
+  var totals = Map<Date?, Amount>()
+  for at, portion in portions {
+    invariant totals.entry_list().sum(total => total.value.units) == worth(portions[..at])
+    invariant every day: Date {
+      usable_among(totals.entry_list(), day)
+        == lasting(portions[..at], day.day_number() - today.day_number())
+    }
+
+    // A credit that would last beyond the year 9999 doesn't expire on any date.
+    expires = if portion.days_left is some(days) { today.plus_days(days) } else { none }
+    totals.get_or_insert(expires, 0) += portion.amount
+  }
+
+  totals
+}
+
+spec fn usable_among(totals: [MapEntry<Date?, Amount>], day: Date) -> Int {
+  totals.sum(total => if total.key is some(last_day) and day > last_day {
+    0
+  } else {
+    total.value.units
+  })
+}
+
 fn expires_sooner(credit: Credit, other: Credit) -> Bool {
   last_day = credit.expires else return false
   last_day < (other.expires else return true)
 }
 
-// Pays as much of a fee as the credits can, and returns how much that is.
-pub fn Wallet.spend(edit self, today: Date, fee: Amount) -> Amount {
-  claim result.units == min(fee.units, (old self).usable_total(today))
+// Pays as much of a fee as the credits can, and returns what was spent, in that order.
+pub fn Wallet.spend(edit self, today: Date, fee: Amount) -> List<Portion> {
+  claim worth(result) == min(fee.units, (old self).usable_total(today))
 
   // What's spent is gone, and all of it came from credits that hadn't expired.
-  claim @total() == (old self).total() - result.units
-  claim @usable_total(today) == (old self).usable_total(today) - result.units
+  claim @total() == (old self).total() - worth(result)
+  claim @usable_total(today) == (old self).usable_total(today) - worth(result)
   claim every agency: Name {
     if (old self).is_from(agency) { @is_from(agency) }
   }
@@ -82,16 +140,33 @@ pub fn Wallet.spend(edit self, today: Date, fee: Amount) -> Amount {
     }
   }
 
-  var owed = fee
+  // Each portion has the days that its credit had left.
+  claim every day: Date {
+    days = day.day_number() - today.day_number()
+    if days >= 0 {
+      lasting(result, days) == (old self).usable_total(day) - @usable_total(day)
+    }
+  }
+
+  var owed = fee, spent = List<Portion>()
   spec was = @credits
   for at, edit credit in @credits {
+    invariant worth(spent) == fee.units - owed.units
     invariant is_spent_in_order(was, @credits, today)
     invariant owed == 0 or every earlier in 0..at { @credits[earlier].is_gone(today) }
+    invariant every day: Date {
+      days = day.day_number() - today.day_number()
+      if days >= 0 {
+        lasting(spent, days) == usable_on(day, was) - usable_on(day, @credits)
+      }
+    }
 
-    if not credit.is_usable_on(today) { continue }
+    if owed == 0 or not credit.is_usable_on(today) { continue }
     part = min(owed, credit.unspent)
     credit.unspent -= part
     owed -= part
+    days_left: Count? = credit.expires.map(last_day => time.days_between(today, last_day))
+    spent.push(Portion { amount: part, days_left })
   }
 
   prove every day: Date {
@@ -101,7 +176,7 @@ pub fn Wallet.spend(edit self, today: Date, fee: Amount) -> Amount {
   }
 
   @credits.retain(credit => credit.unspent > 0)
-  fee - owed
+  spent
 }
 
 spec fn Credit.is_gone(self, today: Date) -> Bool { @unspent == 0 or not @is_usable_on(today) }

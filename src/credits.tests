@@ -11,16 +11,16 @@ fn Wallet.summary(self) -> Text {
 test "a credit is usable on its last day, and not on the next" {
   var wallet = Wallet.new()
   wallet.add(credit("ann", 100, day(10)))
-  expect wallet.spend(day(10), 30) == 30
-  expect wallet.spend(day(11), 30) == 0
+  expect wallet.spend(day(10), 30) == [Portion { amount: 30, days_left: 0 }]
+  expect wallet.spend(day(11), 30).is_empty()
   expect wallet.summary() == "ann 70.00"
 }
 
 test "a credit can't be spent twice" {
   var wallet = Wallet.new()
   wallet.add(credit("ann", 100, none))
-  expect wallet.spend(day(2), 150) == 100
-  expect wallet.spend(day(2), 150) == 0
+  expect wallet.spend(day(2), 150) == [Portion { amount: 100, days_left: none }]
+  expect wallet.spend(day(2), 150).is_empty()
 }
 
 test "the credit that expires first is spent first, and the older one in a tie" {
@@ -29,6 +29,23 @@ test "the credit that expires first is spent first, and the older one in a tie" 
   wallet.add(credit("bo", 100, day(30)))
   wallet.add(credit("cy", 100, day(20)))
   wallet.add(credit("di", 100, day(30)))
-  expect wallet.spend(day(2), 150) == 150
+  expect wallet.spend(day(2), 150)
+    == [Portion { amount: 100, days_left: 18 }, Portion { amount: 50, days_left: 28 }]
   expect wallet.summary() == "bo 50.00, di 100.00, ann 100.00"
+}
+
+test "portions with one last day are issued as one credit, apart from the older credits" {
+  var wallet = Wallet.new()
+  wallet.add(credit("ann", 100, day(12)))
+  portions = [
+    Portion { amount: 1, days_left: 10 },
+    Portion { amount: 2, days_left: none },
+    Portion { amount: 4, days_left: 10 },
+    Portion { amount: 8, days_left: Int.max_value() },
+    Portion { amount: 0, days_left: 3 },
+  ]
+
+  wallet.issue(portions, "Acme", "bo", day(2))
+  expect wallet.summary() == "ann 100.00, bo 5.00, bo 10.00"
+  expect wallet.credits.map(issued => issued.expires) == [day(12), day(12), none]
 }

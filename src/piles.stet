@@ -52,7 +52,9 @@ pub fn Pile.move_top(edit self, edit other: Pile, cash: Amount, credit: Amount) 
   claim other.cash_within(cash.units + credit.units) == cash.units
   claim other.total_as(:cash) == (old other).total_as(:cash) + cash.units
   claim other.total_as(:credit) == (old other).total_as(:credit) + credit.units
-  claim @total() >= (old self).total() - cash.units - credit.units
+  claim @total() == max((old self).total() - cash.units - credit.units, 0)
+  claim @total_as(:cash)
+    == (old self).total_as(:cash) - (old self).cash_within(cash.units + credit.units)
   claim every way: Payout { @total_as(way) <= (old self).total_as(way) }
 
   var cash_left: Amount = cash, credit_left: Amount = credit
@@ -64,7 +66,9 @@ pub fn Pile.move_top(edit self, edit other: Pile, cash: Amount, credit: Amount) 
     invariant other.cash_within(cash_moved + credit_moved) == cash_moved
     invariant other.total_as(:cash) == (old other).total_as(:cash) + cash_moved
     invariant other.total_as(:credit) == (old other).total_as(:credit) + credit_moved
-    invariant @total() >= (old self).total() - cash_moved - credit_moved
+    invariant @total() == max((old self).total() - cash_moved - credit_moved, 0)
+    invariant @total_as(:cash) - @cash_within(cash_left.units + credit_left.units)
+      == (old self).total_as(:cash) - (old self).cash_within(cash.units + credit.units)
     invariant every way: Payout { @total_as(way) <= (old self).total_as(way) }
 
     is_cash = credit_left == 0 or (cash_left > 0 and @layers.last()?.way == :cash)
