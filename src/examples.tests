@@ -5,7 +5,9 @@ import ./credits { Credit }
 import ./history { Event, History }
 import ./money { Amount }
 import ./report { Report, WaitingClaim }
-import ./samples { ask_for, come_back, correct, day, depart, leave, offer, standard, start }
+import ./samples {
+  ask_for, come_back, correct, day, depart, leave, offer, replacement, standard, start,
+}
 import ./terms { Name, ReplacementTerms, Terms }
 
 // Returns the number of a day of 2027.
@@ -157,4 +159,21 @@ test "an overpayment returns the cash, and then each credit with the days that i
     whole_credit("cy", 3000, issued: on(4, 20), through: on(4, 23)),
     whole_credit("cy", 10_000, issued: on(4, 20), through: on(5, 3)),
   ]
+}
+
+test "a replacement who doesn't turn up is due, and then overdue" {
+  events = hired("ann") + [
+    depart(on(2, 17), "ann"),
+    ask_for(on(2, 17), "ann", :replacement),
+    replacement(on(3, 1), "bo", "ann", 100_000, to_start: on(4, 1)),
+  ]
+
+  due = report_on(on(4, 1), events, with_replacement())
+  expect due.statuses() == ["ann searching", "bo offered"]
+  expect due.deadline_rows() == ["2027-04-01 bo start_due"]
+
+  overdue = report_on(on(4, 2), events, with_replacement())
+  expect overdue.statuses() == ["ann searching", "bo start_overdue"]
+  expect overdue.deadlines.is_empty()
+  expect overdue.entry_rows() == ["2027-01-04 ann fee 20000.00 + 0.00"]
 }

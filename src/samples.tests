@@ -14,12 +14,25 @@ pub fn standard() -> Terms {
   Terms { id: "standard", agency: "Acme", fee_percent: 20, guarantee_days: 90, claim_days: 14 }
 }
 
-pub fn offer(on: Int, hire: Name, salary: Amount, terms: Name = "standard") -> Event {
-  Event { date: day(on), hire, fact: :offer(Offer { terms, salary, planned_start: day(on) }) }
+pub fn offer(
+  on: Int,
+  hire: Name,
+  salary: Amount,
+  terms: Name = "standard",
+  to_start: Int? = none,
+) -> Event {
+  offered = Offer { terms, salary, planned_start: day(to_start else on) }
+  Event { date: day(on), hire, fact: :offer(offered) }
 }
 
-pub fn replacement(on: Int, hire: Name, replaces: Name, salary: Amount) -> Event {
-  offered = ReplacementOffer { replaces, salary, planned_start: day(on) }
+pub fn replacement(
+  on: Int,
+  hire: Name,
+  replaces: Name,
+  salary: Amount,
+  to_start: Int? = none,
+) -> Event {
+  offered = ReplacementOffer { replaces, salary, planned_start: day(to_start else on) }
   Event { date: day(on), hire, fact: :replacement_offer(offered) }
 }
 
