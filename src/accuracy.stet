@@ -21,7 +21,8 @@ pub spec fn shows_hires(chain: ChainReport, today: Date, career_of: fn(Name) -> 
 pub spec fn status_of(career: Career, today: Date) -> Status {
   terms = career.terms
   match career.phase {
-    :offered => :offered
+    :offered(planned_start) if today > planned_start => :start_overdue
+    :offered(_) => :offered
     :withdrawn => :withdrawn
     :working(so_far, _) if so_far.days_before(today.day_number()) < terms.guarantee_days =>
       :guaranteed
@@ -63,7 +64,9 @@ pub spec fn shows_one_fee(chain: ChainReport, career_of: fn(Name) -> Career?) ->
   }
 }
 
-spec fn has_started(hire: HireReport) -> Bool { hire.status is not :offered | :withdrawn }
+spec fn has_started(hire: HireReport) -> Bool {
+  hire.status is not :offered | :start_overdue | :withdrawn
+}
 
 // Returns the claims among these events whose hires still haven't left.
 pub spec fn claims_waiting_in(given: Timeline, events: [Event]) -> [WaitingClaim] {

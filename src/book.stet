@@ -132,7 +132,7 @@ spec fn Book.has_routed(self, was: Book, event: Event) -> Bool {
       Int(own) == was.chains.size
         and identical(@chains, was.chains + [chain])
         and was.terms.get(offer.terms) is some(terms)
-        and chain.has_only(Career.first(event.hire, terms, offer.salary))
+        and chain.has_only(Career.first(event.hire, terms, offer.salary, offer.planned_start))
     } else {
       was.chain_of_hire.get(subject_of(event)) == own
         and was.chains.get(Int(own)) is some(before)

@@ -13,7 +13,7 @@ pub spec data Exit { last_day: Date, reason: Reason, days_served: Int }
 pub spec type Outcome = nothing | searching(last_day: Date?, candidate: Name?) | replaced | refunded
 
 pub spec type Phase =
-  | offered
+  | offered(planned_start: Date)
   | withdrawn
   | working(Attendance, waiting_claims: List<Remedy>)
   | left(Exit, Outcome)
@@ -27,12 +27,12 @@ pub spec data Career {
   phase: Phase,
 }
 
-pub spec fn Career.first(id: Name, terms: Terms, salary: Amount) -> Career {
-  Career { id, terms, first_hire: id, predecessors: 0, salary, phase: :offered }
+pub spec fn Career.first(id: Name, terms: Terms, salary: Amount, planned_start: Date) -> Career {
+  Career { id, terms, first_hire: id, predecessors: 0, salary, phase: :offered(planned_start) }
 }
 
-pub spec fn Career.successor(self, id: Name, salary: Amount) -> Career {
-  Career { ..self, id, predecessors: @predecessors + 1, salary, phase: :offered }
+pub spec fn Career.successor(self, id: Name, salary: Amount, planned_start: Date) -> Career {
+  Career { ..self, id, predecessors: @predecessors + 1, salary, phase: :offered(planned_start) }
 }
 
 // A replacement whose offer is withdrawn is no longer part of their chain.
@@ -50,7 +50,7 @@ pub spec fn Career.allows(self, event: Event) -> Bool {
   match event.fact {
     :offer(_) => false
     :replacement_offer(_) => @on(event.date).phase is :left(_, :searching(_, none))
-    :withdrawal | :start(_) => @phase is :offered
+    :withdrawal | :start(_) => @phase is :offered(_)
     :correction(_) => @phase is not :withdrawn
     :leave(leave) => @has_started() and not (leave.last_day is some(last) and last < event.date)
     :back_at_work | :guarantee_claim(_) => @has_started()
@@ -82,8 +82,8 @@ spec fn Career.then_own(self, date: Date, fact: Fact) -> Career {
   }
 
   phase: Phase = match (fact, @phase) {
-    (:withdrawal, :offered) => :withdrawn
-    (:start(_), :offered) => :working(Attendance.from(date), [])
+    (:withdrawal, :offered(_)) => :withdrawn
+    (:start(_), :offered(_)) => :working(Attendance.from(date), [])
     (:leave(leave), :working(so_far, waiting)) if @terms.leave_pauses_guarantee =>
       :working(so_far.with_leave(date, leave.last_day), waiting)
     (:back_at_work, :working(so_far, waiting)) => :working(so_far.with_return(date), waiting)

@@ -75,7 +75,7 @@ pub spec fn Chain.has_only(self, first: Career) -> Bool {
 pub spec fn Chain.career_of(self, id: Name) -> Career? {
   if id == @latest.id { return @career(@latest, @replaced.size, @stage.phase()) }
   if @stage is :searching(search) and search.offer is some(offer) and offer.hire.id == id {
-    return @career(offer.hire, @replaced.size + 1, :offered)
+    return @career(offer.hire, @replaced.size + 1, :offered(offer.planned_start))
   }
 
   at = @replaced.find_where(leaver => leaver.hire.id == id) else return none
@@ -89,7 +89,7 @@ spec fn Chain.career(self, hire: Hire, predecessors: Int, phase: Phase) -> Caree
 
 spec fn Stage.phase(self) -> Phase {
   match self {
-    :offered(_) => :offered
+    :offered(planned_start) => :offered(planned_start)
     :withdrawn => :withdrawn
     :working(service, waiting) => :working(service.given, waiting)
     :left(departure) => phase_after(departure, :nothing)
@@ -129,7 +129,7 @@ pub spec fn Chain.has_waited(self, was: Chain, today: Date) -> Bool {
 
 pub spec fn Chain.career_after(self, event: Event, id: Name) -> Career? {
   if id == event.hire and event.fact is :replacement_offer(offer) {
-    (try @career_of(offer.replaces)).successor(id, offer.salary)
+    (try @career_of(offer.replaces)).successor(id, offer.salary, offer.planned_start)
   } else {
     (try @career_of(id)).then(event).if_listed()
   }
@@ -165,7 +165,9 @@ fn net_fee_due(terms: Terms, salary: Amount, stage: Stage) -> Amount {
 }
 
 pub fn Chain.new(take terms: Frozen<Terms>, offer: Offer) -> Chain {
-  claim result.has_only(Career.first(offer.hire.id, old terms, offer.hire.salary))
+  claim result.has_only(
+    Career.first(offer.hire.id, old terms, offer.hire.salary, offer.planned_start)
+  )
 
   stage = Stage.offered(offer.planned_start)
   Chain { terms, replaced: [], latest: offer.hire, stage, account: Account.new() }

@@ -8,7 +8,7 @@ import ./terms { Name }
 
 const last_day_of_9999 = 2_932_896
 
-pub type Kind = claim_due | search_ends | credit_expires | guarantee_ends
+pub type Kind = claim_due | search_ends | credit_expires | guarantee_ends | start_due
 
 pub data Deadline {
   date: Date,  // the last day that's still in time
@@ -48,6 +48,12 @@ pub spec fn warns_of_claim(deadlines: [Deadline], hire: Name, due: Int, today: D
   if not today.day_number() <= due <= last_day_of_9999 { return true }
   any deadline in deadlines {
     deadline.kind is :claim_due and deadline.hire == hire and deadline.date.day_number() == due
+  }
+}
+
+pub spec fn warns_of_start(deadlines: [Deadline], hire: Name, planned: Date, today: Date) -> Bool {
+  today > planned or any deadline in deadlines {
+    deadline.kind is :start_due and deadline.hire == hire and deadline.date == planned
   }
 }
 

@@ -15,6 +15,7 @@ import ./terms { Count, Reason, ReplacementTerms, Scale, Step, Terms }
 type Person {
   id: Text,
   salary: Int,
+  planned_start: Int,
   status: Status = :offered,
   served: Int = 0,
   leaves_through: List<Int> = [],  // the last day of each leave that pauses the guarantee
@@ -95,6 +96,10 @@ fn Model.new(seed: u64) -> Model {
 }
 
 fn Person.away_through(self) -> Int { @leaves_through.max() else 0 }
+
+fn Person.status_on(self, today: Int) -> Status {
+  if @status is :offered and @planned_start < today { :start_overdue } else { @status }
+}
 
 fn Person.has_left(self) -> Bool {
   @status is not :offered | :withdrawn | :guaranteed | :guarantee_ended
@@ -265,7 +270,11 @@ fn Model.tell(edit self, hire: Str, fact: Fact) {
 }
 
 fn Model.new_person(edit self) -> Person {
-  Person { id: "hire{@history.events.size}", salary: @rng.below(100_000) }
+  Person {
+    id: "hire{@history.events.size}",
+    salary: @rng.below(100_000),
+    planned_start: @today - 1 + @rng.below(6),
+  }
 }
 
 // Does one thing that could happen today, to a new position or one of the latest few.
@@ -273,7 +282,8 @@ fn Model.act(edit self) {
   if @positions.is_empty() or @rng.below(12) == 0 {
     person = @new_person()
     terms = @history.terms[@rng.below(3)]
-    @history.events.push(samples.offer(@today, person.id, amount(person.salary), terms.id))
+    salary = amount(person.salary)
+    @history.events.push(samples.offer(@today, person.id, salary, terms.id, person.planned_start))
     @positions.push(Position { terms, people: [person] })
     return
   }
@@ -408,8 +418,9 @@ fn Model.decide(edit self, edit position: Position, person: Person, remedy: Reme
 fn Model.search(edit self, edit position: Position) {
   candidate = position.candidate.take() else {
     person = @new_person()
+    salary = amount(person.salary)
     @history.events.push(
-      samples.replacement(@today, person.id, position.last().id, amount(person.salary))
+      samples.replacement(@today, person.id, position.last().id, salary, person.planned_start)
     )
     position.candidate = person
     return
@@ -441,13 +452,15 @@ fn Model.credits(self, is_usable: Bool) -> List<Credit> {
 }
 
 fn Position.deadline(self, today: Int) -> Deadline? {
-  person = @last()
+  person = @candidate else @last()
   due = Deadline { date: day(today), kind: :claim_due, agency: @terms.agency, hire: person.id }
-  if person.status is :claimable {
+  if person.status_on(today) is :offered {
+    Deadline { ..due, date: day(person.planned_start), kind: :start_due }
+  } else if person.status is :claimable {
     remedies = Remedy.all.filter(remedy => @allows(remedy))
     date = day(person.left_on + @terms.claim_days)
     Deadline { ..due, date, amount: amount(@refund(@held)), remedies }
-  } else if person.status is :searching and @candidate is none {
+  } else if person.status is :searching {
     Deadline {
       ..due,
       date: day(@search_through),
@@ -484,7 +497,7 @@ fn Model.check(self) -> Report {
     var people = position.people
     if position.candidate is some(candidate) { people.push(candidate) }
     expect chain.hires.map(hire => (Text(hire.id), hire.salary.units, hire.status))
-      == people.map(person => (person.id, person.salary, person.status))
+      == people.map(person => (person.id, person.salary, person.status_on(@today)))
     expect chain.entries.map(
       entry => "{entry.date} {entry.hire} {entry.kind.name} {entry.cash.units} {entry.credit.units}"
     ) == position.ledger

@@ -11,7 +11,7 @@ import ./book { Book }
 import ./careers { Career, subject_of }
 import ./chain { Chain, DeniedClaim, Hire }
 import ./credits { Credit, unspent_at }
-import ./deadlines { Deadline, warns_of_claim }
+import ./deadlines { Deadline, warns_of_claim, warns_of_start }
 import ./guarantee { Departure, Remedy, covers }
 import ./history { Event, History }
 import ./money { Amount }
@@ -49,6 +49,7 @@ pub data HireReport { id: Name, salary: Amount, status: Status }
 
 pub table Status       | description: Str {
   offered              | "hasn't started"
+  start_overdue        | "was due to start: record a start or a withdrawal"
   withdrawn            | "the offer was withdrawn"
   guaranteed           | "employed, under guarantee"
   guarantee_ended      | "employed, and the guarantee has ended"
@@ -122,6 +123,15 @@ pub fn review(history: History, as_of: Date) -> Report {
           and covers(career.terms, exit.reason, exit.days_served) {
         due = exit.last_day.day_number() + career.terms.claim_days
         warns_of_claim(result.deadlines, id, due, as_of)
+      }
+    }
+  }
+
+  // Nor is any open offer, until its hire is overdue.
+  claim if succeeds {
+    every id: Name {
+      if given.career_of(id) is some(career) and career.phase is :offered(planned_start) {
+        warns_of_start(result.deadlines, id, planned_start, as_of)
       }
     }
   }

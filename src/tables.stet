@@ -47,6 +47,7 @@ fn describe(deadline: Deadline) -> Text {
     :search_ends => "to find a replacement"
     :credit_expires => "to use the credit"
     :guarantee_ends => "of the guarantee"
+    :start_due => "to start"
   }
 }
 

@@ -30,6 +30,7 @@ test "a deadline says what it's the last day for, and offers one remedy or the o
     Deadline { ..due, hire: "di", kind: :search_ends },
     Deadline { ..due, hire: "ed", kind: :credit_expires, agency: "Birch" },
     Deadline { ..due, hire: "flo", kind: :guarantee_ends, date: day(33), amount: none },
+    Deadline { ..due, hire: "gus", kind: :start_due, date: day(33), amount: none },
   ]
 
   expect render(Report { ..empty_report(), deadlines }) == """
@@ -43,6 +44,7 @@ test "a deadline says what it's the last day for, and offers one remedy or the o
     2027-02-01  Acme    di    1,234.50  to find a replacement
     2027-02-01  Birch   ed    1,234.50  to use the credit
     2027-02-02  Acme    flo             of the guarantee
+    2027-02-02  Acme    gus             to start
 
     """
 }
@@ -179,6 +181,7 @@ test "each replacement replaces the hire just before them in their own chain" {
 
 test "each other status is put in words" {
   (status, words) = each(
+    (Status.start_overdue, "was due to start: record a start or a withdrawal"),
     (Status.withdrawn, "the offer was withdrawn"),
     (Status.guaranteed, "employed, under guarantee"),
     (Status.guarantee_ended, "employed, and the guarantee has ended"),

@@ -42,9 +42,9 @@ pub spec fn Timeline.career_of(self, id: Name) -> Career? {
   earlier = @up_to(@events.size - 1)
   match event.fact {
     :offer(offer) if event.hire == id =>
-      Career.first(id, try @terms_named(offer.terms), offer.salary)
+      Career.first(id, try @terms_named(offer.terms), offer.salary, offer.planned_start)
     :replacement_offer(offer) if event.hire == id =>
-      earlier.career_of(offer.replaces)?.successor(id, offer.salary)
+      earlier.career_of(offer.replaces)?.successor(id, offer.salary, offer.planned_start)
     else => earlier.career_of(id)?.on(event.date).then(event)
   }
 }
