@@ -4,9 +4,6 @@
 - **Can a replacement accept during the notice period?** A waiting claim changes nothing, so no
   search is open yet, and such an offer contradicts the history. There's then no report for any hire.
   The team has to date the offer on the last day worked, and list it after the departure.
-- **What if a replacement accepts and never starts?** Until a withdrawal is recorded, the search
-  stays open, with no refund and no deadline. `planned_start` is required but has no effect. It could
-  be listed as a deadline.
 
 ## Rules that must always hold
 1. One departure yields a refund or a replacement, never both, and never two of either.
@@ -49,6 +46,8 @@
 - A search takes one offer at a time, and an offer accepted by its last day holds it open. Otherwise
   it lapses on the next day, or on the day that the offer is withdrawn if that's later. A hire found
   after that needs an ordinary offer, and has a fee of their own.
+- An open offer, first or replacement, has a `start_due` deadline on its `planned_start`. After that
+  day its hire is `start_overdue`, which moves no money and leaves a search open.
 - A correction is of the starting salary, and a raise isn't one. It can come at any time, for any
   hire in a chain, and is charged as a top-up or returned as an overpayment. After a refund, it
   changes only the share that the agency kept.

@@ -106,7 +106,8 @@ Proved of `review`, for every history and day:
   has expired. No credit is in the wrong one of those two lists.
 - The waiting claims are just the claims for hires who are still employed, oldest first.
 - Every departure that can still be claimed is among the deadlines, on its right day, unless that's
-  after the year 9999. The deadlines are soonest first, and none has passed.
+  after the year 9999. So is every open offer's planned start, until it's past and the hire is shown
+  as overdue. The deadlines are soonest first, and none has passed.
 
 Proved of single steps, for the day, hire and terms that each is given:
 - An event changes no other chain, and no other agency's credits.

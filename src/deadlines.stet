@@ -33,6 +33,14 @@ pub fn upcoming(chains: [Chain], usable_credits: [Credit], today: Date) -> List<
     }
   }
 
+  claim every chain in chains {
+    every id: Name {
+      if chain.career_of(id) is some(career) and career.phase is :offered(planned_start) {
+        warns_of_start(result, id, planned_start, today)
+      }
+    }
+  }
+
   deadlines =
     chains.filter_map(chain => next_deadline(chain, today)) + usable_credits.filter_map(expiry)
   deadlines.filter(deadline => deadline.date >= today).sorted_by(deadline => deadline.date)
@@ -61,14 +69,18 @@ fn next_deadline(chain: Chain, today: Date) -> Deadline? {
   agency = chain.terms.agency
   hire = chain.latest.id
   match chain.stage {
-    :offered(_) | :withdrawn | :refunded(_) => none
+    :offered(planned_start) => Deadline { date: planned_start, kind: :start_due, agency, hire }
+    :withdrawn | :refunded(_) => none
     :working(service, _) => {
       date = try service.day_of_completing(chain.terms.guarantee_days)
       Deadline { date, kind: :guarantee_ends, agency, hire }
     }
     :left(departure) => claim_deadline(chain, departure, today)
     :searching(search) => {
-      if search.offer is not none { return none }
+      if search.offer is some(offer) {
+        return Deadline { date: offer.planned_start, kind: :start_due, agency, hire: offer.hire.id }
+      }
+
       amount = chain.refund_for(search.departure)
       Deadline { date: try search.last_day, kind: :search_ends, agency, hire, amount }
     }

@@ -218,7 +218,7 @@ fn chain_report(chain: Chain, today: Date) -> ChainReport {
   var hires = chain.replaced.map(leaver => hire_report(leaver.hire, :replaced))
   hires.push(hire_report(chain.latest, latest_status(chain, today)))
   if chain.stage is :searching(search) and search.offer is some(offer) {
-    hires.push(hire_report(offer.hire, :offered))
+    hires.push(hire_report(offer.hire, offer_status(offer.planned_start, today)))
   }
 
   ChainReport {
@@ -236,7 +236,7 @@ fn hire_report(hire: Hire, status: Status) -> HireReport {
 
 fn latest_status(chain: Chain, today: Date) -> Status {
   match chain.stage {
-    :offered(_) => :offered
+    :offered(planned_start) => offer_status(planned_start, today)
     :withdrawn => :withdrawn
     :working(service, _) => if service.days_before(today) < chain.terms.guarantee_days {
       :guaranteed
@@ -247,6 +247,10 @@ fn latest_status(chain: Chain, today: Date) -> Status {
     :searching(_) => :searching
     :refunded(_) => :refunded
   }
+}
+
+fn offer_status(planned_start: Date, today: Date) -> Status {
+  if today <= planned_start { :offered } else { :start_overdue }
 }
 
 fn unclaimed_status(chain: Chain, departure: Departure, today: Date) -> Status {

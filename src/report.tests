@@ -91,6 +91,17 @@ test "each deadline is listed through its last day" {
   expect deadlines_on(102, searching).is_empty()
 }
 
+test "a first offer is due to start until it starts, is withdrawn or is overdue" {
+  offered = offer(3, "bo", 1000, to_start: 100)
+  expect deadlines_on(100, [offered]) == [(day(100), :start_due, none)]
+  expect deadlines_on(101, [offered]).is_empty()
+  expect report_on(101, [offered]).chains[1].hires[0].status == :start_overdue
+  expect deadlines_on(99, [offered, Event { date: day(99), hire: "bo", fact: :withdrawal }])
+    .is_empty()
+  expect deadlines_on(99, [offered, start(99, "bo")]) == [(day(188), :guarantee_ends, none)]
+  expect deadlines_on(110, [offered, start(110, "bo")]) == [(day(199), :guarantee_ends, none)]
+}
+
 test "a layoff has no deadline" {
   expect deadlines_on(10, [depart(10, "ann", :layoff)]).is_empty()
 }
