@@ -17,8 +17,8 @@ def event(day, hire, kind, **fields):
     return {"date": str(FIRST_DAY + datetime.timedelta(day)), "hire": hire, "type": kind, **fields}
 
 
-def hiring(day, hire, salary, replaces=None):
-    kind, link = ("replacement_offer", {"replaces": replaces}) if replaces else ("offer", {"terms": "t"})
+def hiring(day, hire, salary, replaces=None, terms="t"):
+    kind, link = ("replacement_offer", {"replaces": replaces}) if replaces else ("offer", {"terms": terms})
     offer = event(day, hire, kind, salary=salary, planned_start=str(FIRST_DAY), **link)
     return [offer, event(day, hire, "start")]
 
@@ -27,8 +27,8 @@ def leaving(day, hire, remedy):
     return [event(day, hire, "departure", reason="resigned"), event(day, hire, "claim", remedy=remedy)]
 
 
-def review(name, events):
-    source = json.dumps({"terms": [TERMS], "events": events}).encode()
+def review(name, events, terms=(TERMS,)):
+    source = json.dumps({"terms": terms, "events": events}).encode()
     command = [os.environ["PROGRAM"], "--as-of", "9999-12-31"]
     began = time.monotonic()
     subprocess.run(command, input=source, stdout=subprocess.DEVNULL, check=True)
@@ -64,3 +64,26 @@ for n in range(1, length + 1):
 report = review("one long chain", events)
 assert total(report, "cash") == 200 * length
 assert [credit["unspent"] for credit in report["expired_credits"]] == [200 * length]
+
+# Everyone goes on leave, comes back and is claimed for twice. Then half of them leave.
+count = 40_000
+events = []
+for n in range(count):
+    events += hiring(0, f"h{n}", 1000) + [event(1, f"h{n}", "leave"), event(200, f"h{n}", "return")]
+    events += [event(day, f"h{n}", "claim", remedy="refund") for day in (201, 202)]
+events += [event(203, f"h{n}", "departure", reason="resigned") for n in range(0, count, 2)]
+report = review("early claims", events)
+assert [claim["hire"] for claim in report["waiting_claims"]] == [f"h{n}" for n in range(1, count, 2)] * 2
+assert len(report["expired_credits"]) == len(report["denied_claims"]) == count // 2
+
+# One fee is paid by credits that each have a different last day, and it's all given back.
+count = 10_000
+events = []
+for n in range(count):
+    events += hiring(0, f"h{n}", 1000, terms="long") + leaving(n + 1, f"h{n}", "refund")
+events += hiring(count, "last", 1000 * count) + [event(count + 5, "last", "correction", salary=0)]
+long_terms = {**TERMS, "id": "long", "guarantee_days": 2 * count, "credit_days": count}
+report = review("credits that come back", events, [TERMS, long_terms])
+assert [(credit["expires"], credit["unspent"]) for credit in report["expired_credits"]] == [
+    (str(FIRST_DAY + datetime.timedelta(n + 1 + count + 5)), 200) for n in range(count)
+]
