@@ -240,8 +240,6 @@ fn Book.refund_lapsed_searches(edit self, today: Date) {
 
   while @lapses.peek() is some((date, id)) and date <= today {
     invariant @is_scheduled(today)
-    invariant if (old self).is_balanced() { @is_balanced() }
-    invariant @chains.size == old @chains.size
     invariant every at, was in old @chains {
       @chains[at].continues(was)
         and (identical(@chains[at], was)

@@ -77,8 +77,6 @@ pub fn Wallet.issue(edit self, portions: [Portion], agency: Name, hire: Name, to
       @usable_total(day) == (old self).usable_total(day) + usable_among(totals[..at], day)
     }
 
-    invariant if (old self).is_from(agency) { @is_from(agency) }
-
     (expires, amount) = (total.key, total.value)
     if amount > 0 {
       @add(Credit { agency, hire, issued: today, expires, amount, unspent: amount })

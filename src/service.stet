@@ -66,11 +66,6 @@ pub fn Service.resume(edit self, first_day_back: Date) {
     }
   }
 
-  proof attendance.keeps_earlier_days(
-    @given,
-    @given.with_return(first_day_back),
-    first_day_back.day_number(),
-  )
   @banked = @days_before(first_day_back)
   @runs_from = first_day_back.day_number()
   @has_open_leave = false
