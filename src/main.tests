@@ -26,6 +26,8 @@ test "the report is printed as JSON" with scenarios {
     read_back = json.decode<report.Report>(printed.stdout)
     expect read_back.chains.map(chain => chain.net_fee) == [11_000, 14_700, 10_500, 8000]
     expect printed.stdout.contains(`"waiting_claims": []`)
+    without_waiting = printed.stdout.replace(`"waiting_claims": [],`, "")
+    expect json.decode<report.Report>(without_waiting) == read_back
     expect read_back.usable_credits.map(credit => credit.unspent) == [3000]
     expect run_command("--as-of 2027-06-15 --json", input: example_text()) == printed
   })
