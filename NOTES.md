@@ -21,8 +21,8 @@
 12. A credit that comes back with an overpayment never has more days left than it had when spent.
 
 ## Other rules
-- A fee counts as paid on the day that it falls due, so a refund of an invoice that's still unpaid is
-  to be set against it.
+- A fee counts as paid on the day that it falls due, so a refund of an invoice that's still unpaid
+  is to be set against it.
 - The team records each claim, and a departure that isn't claimed in time yields nothing.
 - A layoff is always excluded. Terms can only exclude more reasons.
 - A search that finds nobody yields the refund instead, and no replacement can follow.
@@ -58,9 +58,9 @@
 - If the fee rises again, what came back as cash is paid in cash, and not by credit. Such a top-up
   puts the undone payments back in their old order, which rule 9 needs, so it isn't one new payment.
 - Credit that comes back has the days that it had left when it was spent, counted from the
-  correction, or still no expiry. It's issued on the correction's day, for the corrected hire. Credit
-  in place of cash that the chain can no longer return is new, and lasts as the chain's terms say.
-  One overpayment issues one credit for each last day, whichever of the two kinds it's made of.
+  correction, or still no expiry. It's issued on the correction's day, for the corrected hire.
+  Credit in place of cash that the chain can no longer return is new, and lasts as the chain's terms
+  say. One overpayment issues one credit for each last day, even if it's made of both kinds.
 - A refund under cash terms comes out of the chain's cash first, and isn't shared out as the fee was
   paid. The rest is a new credit.
 - Events are taken in date order, and those of one day in the order given. A search lapses before

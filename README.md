@@ -116,7 +116,7 @@ Proved of single steps, for the day, hire and terms that each is given:
 - A fee is paid from unexpired credits as far as they go, the soonest to expire first, and never
   from an expired one. Only cash that came back as an overpayment has to be paid again in cash.
 - A refund's credit, or credit in place of cash, is usable for exactly as many days as the terms say.
-- If a payment is made and then undone, its credit comes back with exactly the days that it had left.
+- If a payment is made and then undone, its credit comes back with just the days that it had left.
 - A change in what's due adds one entry for the difference.
 - A refund under cash terms comes back as cash as far as the chain has cash left to return, and the
   rest as credit. An overpayment does too, except that what credits paid may come back as credit.
@@ -126,6 +126,7 @@ Only tested, by examples and against a day-by-day model on generated histories:
 - Which payments an overpayment undoes, and so how long its credit lasts, when it doesn't just take
   back the last change. That it issues one credit for each last day.
 - That a longer run of corrections moves no cash if it ends where it began.
+- That the whole report is the same if each early claim is made on the last day worked instead.
 - The date and hire on each entry and credit, including the day of a lapsed search's refund.
 - The deadlines of guarantees, searches and credits, the amounts and remedies in the report's
   deadlines, and that it has no others.
@@ -137,4 +138,4 @@ of amounts and days are checked as they're read. The proofs are about calls that
 so that a review never crashes or hangs is only tested.
 
 A history of 300,000 events takes about half a second. Each fee looks at all of its agency's unspent
-credits, even expired ones, so 50,000 of those slow it to about 15 seconds.
+credits, even expired ones, so 50,000 of those slow it to 15 to 25 seconds.
