@@ -1,9 +1,8 @@
 # Notes
 
 ## Open questions about the spec
-- **Can a replacement accept during the notice period?** A waiting claim changes nothing, so no
-  search is open yet, and such an offer contradicts the history. There's then no report for any hire.
-  The team has to date the offer on the last day worked, and list it after the departure.
+- **Does a receipt count against what we've "really paid" in rule 14?** It doesn't here. Cash that the
+  agency sends without owing it is a debt of ours, and takes back no credit that was already issued.
 
 ## Rules that must always hold
 1. One departure yields a refund or a replacement, never both, and never two of either.
@@ -19,10 +18,15 @@
 10. Days from a return onward count toward the guarantee, until another leave begins.
 11. An early claim yields exactly what the same claim would on the last day worked.
 12. A credit that comes back with an overpayment never has more days left than it had when spent.
+13. No cent is lost or owed twice. In an invoiced chain, only one side has debts at a time, and ours
+    less the agency's equal the cash charged, less the cash of refunds and overpayments, less
+    payments, plus receipts.
+14. An invoiced chain never issues more credit than we've really paid in it, by payments and credits.
+15. Paying everything by its due day never costs us a guarantee.
 
 ## Other rules
-- A fee counts as paid on the day that it falls due, so a refund of an invoice that's still unpaid
-  is to be set against it.
+- In a chain's entries, and in rules 3 to 5, a fee counts as paid on the day that it's charged. Only
+  an invoiced chain, whose terms have `invoicing`, also tracks what's still unpaid.
 - The team records each claim, and a departure that isn't claimed in time yields nothing.
 - A layoff is always excluded. Terms can only exclude more reasons.
 - A search that finds nobody yields the refund instead, and no replacement can follow.
@@ -43,6 +47,8 @@
   after their departure, their waiting claims are taken in order, as if made on that day.
 - A leave or a return after the hire's departure is ignored. A claim, leave or return for a hire who
   hasn't started is refused, and so is any leave that ends before it begins.
+- A replacement's offer before the departure is refused, even if a claim is waiting, since no search
+  is open yet. The team has to date it on the last day worked, and list it after the departure.
 - A search takes one offer at a time, and an offer accepted by its last day holds it open. Otherwise
   it lapses on the next day, or on the day that the offer is withdrawn if that's later. A hire found
   after that needs an ordinary offer, and has a fee of their own.
@@ -63,6 +69,8 @@
   say. One overpayment issues one credit for each last day, even if it's made of both kinds.
 - A refund under cash terms comes out of the chain's cash first, and isn't shared out as the fee was
   paid. The rest is a new credit.
+- A refund under credit terms is cash up to what we owe in that chain, as far as the chain has cash
+  left to return. The rest is a new credit.
 - Events are taken in date order, and those of one day in the order given. A search lapses before
   that day's events. Events after the day of the report are left out, even a planned leave.
 - Each report is worked out afresh, so an event that's added with an old date can change what an
@@ -72,7 +80,28 @@
 - A replacement whose offer is withdrawn drops out of the report.
 - Credits are listed by agency, in the order of the terms, and of two that expire together the older
   is listed and spent first. One day's deadlines are in the order of their chains, and then of the
-  credits. Searches that lapse on one day do so in the order of their chains.
+  credits. A chain's debts follow its other deadline, oldest first. Searches that lapse on one day
+  do so in the order of their chains.
 - A claim with several faults is denied for the first of these: already claimed, an excluded reason,
-  after the guarantee, too late, a remedy that isn't on offer.
-- A deadline that would fall after the year 9999 never comes, and isn't listed.
+  after the guarantee, a fee paid late, too late, a remedy that isn't on offer. A leaver's status
+  goes by the same order.
+- A deadline that would fall after the year 9999 never comes, and isn't listed. A debt that would be
+  due then is listed last, with no due day, and is never overdue.
+- A payment or a receipt is for its hire's chain, even if they've left or been replaced. It's refused
+  if the hire hasn't started, or else if the terms have no `invoicing`.
+- Each invoiced chain has its own debts. The cash of a fee or top-up is ours, and that of a refund or
+  overpayment is the agency's. Either first cancels the other side's debts, newest first, and only
+  the rest is owed. No debt is for 0.00, and credits never pay one.
+- A payment settles our debts, oldest first, and a receipt settles the agency's. Anything over is the
+  other side's debt, of kind `excess`.
+- A debt is for the hire of its entry or event, is due `payment_days` after that one's date, and is
+  overdue from the next day. Each of ours is a `payment_due` deadline until then.
+- Debts are listed soonest due first, then by chain, then oldest first. Every agency's totals are
+  listed, in the order of the terms, and one chain's debts aren't set against another's.
+- With `late_payment_voids`, a chain's guarantee is void while a fee or top-up is overdue. It's void
+  for good, for replacements too, once a payment settles part of one after its due day. Cancelling a
+  debt isn't paying late, and an `excess` is never a late fee.
+- While it's void, a hire who would be `guaranteed` is `guarantee_void`, with no `guarantee_ends`
+  deadline. Their days still count toward the guarantee.
+- A departure is judged as it's taken, and nothing later changes that, even on the same day. If the
+  guarantee was void, the hire is `left_void`, and their claims are denied as `paid_late`.
