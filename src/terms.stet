@@ -35,6 +35,10 @@ pub data ReplacementTerms {
   comes_first: Bool = false,  // whether a refund has to wait until a search has failed
 }
 
+pub data Invoicing {
+  payment_days: Count,  // from a debt's date to its due day
+}
+
 pub data Terms {
   id: Name,
   agency: Name,  // Credits are shared by all of an agency's terms.

@@ -1,0 +1,75 @@
+// The cash that's still to be paid in one invoiced chain, by us or by the agency.
+import time { Date }
+import ./money { Amount }
+import ./terms { Invoicing, Name }
+
+pub type Side = us | agency
+
+pub fn Side.other(self) -> Side {
+  if self is :us { :agency } else { :us }
+}
+
+// An entry's kind, or else `excess` for cash that was sent without being owed.
+pub type Kind = fee | top_up | overpayment | refund | excess
+
+pub data Debt {
+  due: Date?,  // the last day that's still in time, or none if that's beyond the year 9999
+  hire: Name,
+  kind: Kind,
+  amount: Amount,  // what remains of it
+}
+
+pub fn Debt.is_overdue(self, today: Date) -> Bool {
+  claim result == (@due is some(last_day) and today > last_day)
+
+  today > (@due else return false)
+}
+
+// Only one side has debts at a time.
+pub type Debts {
+  pub readonly invoicing: Invoicing,
+  pub readonly owed_by: Side = :us,
+  pub readonly unpaid: Deque<Debt> = Deque(),  // oldest first
+}
+
+pub fn Debts.new(invoicing: Invoicing) -> Debts { Debts { invoicing } }
+
+// Records the cash of an entry. It first cancels the other side's debts, newest first.
+pub fn Debts.incur(edit self, debtor: Side, kind: Kind, cash: Amount, hire: Name, today: Date) {
+  var rest: Amount = cash
+  while rest > 0 and @owed_by != debtor {
+    newest = @unpaid.pop_back() else break
+    part = min(rest, newest.amount)
+    if part < newest.amount {
+      @unpaid.push_back(Debt { ..newest, amount: newest.amount - part })
+    }
+
+    rest -= part
+  }
+
+  @add(debtor, kind, rest, hire, today)
+}
+
+// Records a payment or a receipt. It settles the payer's debts, oldest first.
+pub fn Debts.settle(edit self, payer: Side, cash: Amount, hire: Name, today: Date) {
+  var rest: Amount = cash
+  while rest > 0 and @owed_by == payer {
+    oldest = @unpaid.pop_front() else break
+    part = min(rest, oldest.amount)
+    if part < oldest.amount {
+      @unpaid.push_front(Debt { ..oldest, amount: oldest.amount - part })
+    }
+
+    rest -= part
+  }
+
+  @add(payer.other(), :excess, rest, hire, today)
+}
+
+fn Debts.add(edit self, debtor: Side, kind: Kind, amount: Amount, hire: Name, today: Date) {
+  proved require amount == 0 or @owed_by == debtor or @unpaid.is_empty()
+
+  if amount == 0 { return }
+  @owed_by = debtor
+  @unpaid.push_back(Debt { due: today.plus_days(@invoicing.payment_days), hire, kind, amount })
+}
