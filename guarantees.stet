@@ -7,6 +7,7 @@ import ./src/account
 import ./src/chain
 import ./src/credits
 import ./src/deadlines
+import ./src/debts
 import ./src/guarantee
 import ./src/history
 import ./src/money
@@ -29,6 +30,7 @@ pub type Percent = money.Percent
 // An agency's terms.
 pub type Terms = terms.Terms
 pub type ReplacementTerms = terms.ReplacementTerms
+pub type Invoicing = terms.Invoicing
 pub type Scale = terms.Scale
 pub type Step = terms.Step
 pub type Steps = terms.Steps
@@ -46,6 +48,7 @@ pub type Correction = history.Correction
 pub type Leave = history.Leave
 pub type Departure = history.Departure
 pub type Claim = history.Claim
+pub type Transfer = history.Transfer
 pub type Remedy = guarantee.Remedy
 
 // Where it all stands.
@@ -58,6 +61,9 @@ pub type EntryKind = account.Kind
 pub type Credit = credits.Credit
 pub type Deadline = deadlines.Deadline
 pub type DeadlineKind = deadlines.Kind
+pub type DebtReport = report.DebtReport
+pub type DebtKind = debts.Kind
+pub type Side = debts.Side
 pub type WaitingClaim = report.WaitingClaim
 pub type DeniedClaim = chain.DeniedClaim
 pub type Denial = guarantee.Denial

@@ -1,16 +1,19 @@
 // The money that has passed between the team and the agency for one chain of hires.
 import time { Date }
 import ./credits { Wallet }
+import ./debts { Debts, Side }
 import ./money { Amount }
 import ./piles { Pile }
 import ./portions { Portion, lasting_in_last, lasts, take_last, worth }
-import ./terms { Name, Terms }
+import ./problems { Problem }
+import ./terms { Invoicing, Name, Terms }
 
-pub table Kind | is_payment: Bool {
-  fee          | true
-  top_up       | true   // for a better-paid replacement, or a salary that was corrected upward
-  overpayment  | false  // for a salary that was corrected downward
-  refund       | false  // for a departure
+pub table Kind | is_payment: Bool | as_debt: debts.Kind {
+  fee          | true             | :fee
+  // For a better-paid replacement, or a salary that was corrected upward.
+  top_up       | true             | :top_up
+  overpayment  | false            | :overpayment  // for a salary that was corrected downward
+  refund       | false            | :refund       // for a departure
 }
 
 // A payment is made partly in cash and partly by credits, and money comes back in the same two
@@ -29,6 +32,8 @@ pub type Account {
   overpayments: Pile,
   // The credit among those payments, in the order spent, with the days that it had left then.
   spent: List<Portion>,
+  // An entry counts as paid at once. If the chain is invoiced, this is the cash that really isn't.
+  pub readonly debts: Debts?,
 }
   claim @net_fee.units == paid(@entries) - given_back(@entries)
   claim @net_cash <= @net_fee and @net_cash.units <= cash_paid(@entries) - cash_given_back(@entries)
@@ -43,7 +48,7 @@ pub type Account {
     @net_cash.units == min(old @net_cash.units + paid_now - returned_now, @net_fee.units)
   }
 
-pub fn Account.new() -> Account {
+pub fn Account.new(invoicing: Invoicing? = none) -> Account {
   Account {
     entries: [],
     net_fee: 0,
@@ -51,6 +56,7 @@ pub fn Account.new() -> Account {
     payments: Pile.new(),
     overpayments: Pile.new(),
     spent: [],
+    debts: invoicing.map(rules => Debts.new(rules)),
   }
 }
 
@@ -225,6 +231,12 @@ pub fn Account.refund(edit self, amount: Amount, occasion: Occasion, edit wallet
   @give_back(:refund, amount, occasion, edit wallet)
 }
 
+// Records a payment by us, or a receipt from the agency.
+pub fn Account.settle(edit self, payer: Side, cash: Amount, hire: Name, today: Date) {
+  edit owed = @debts else fail Problem.no_invoicing
+  owed.settle(payer, cash, hire, today)
+}
+
 fn Account.charge(edit self, amount: Amount, occasion: Occasion, edit wallet: Wallet) {
   spent = wallet.spend(occasion.date, amount - @overpayments.cash_in_top(amount))
   credit: Amount = spent.sum(portion => portion.amount)
@@ -239,6 +251,10 @@ fn Account.charge(edit self, amount: Amount, occasion: Occasion, edit wallet: Wa
   @overpayments.move_top(edit @payments, cash, credit)
   kind: Kind = if @entries.is_empty() { :fee } else { :top_up }
   @entries.push(Entry { date: occasion.date, hire: occasion.hire, kind, cash, credit })
+  if edit @debts is some(owed) {
+    owed.incur(:us, kind.as_debt, cash, occasion.hire, occasion.date)
+  }
+
   @net_fee += amount
   @net_cash += cash
 }
@@ -269,6 +285,10 @@ fn Account.give_back(
 
   if kind is :overpayment { @payments.move_top(edit @overpayments, cash, credit) }
   @entries.push(Entry { date: occasion.date, hire: occasion.hire, kind, cash, credit })
+  if edit @debts is some(owed) {
+    owed.incur(:agency, kind.as_debt, cash, occasion.hire, occasion.date)
+  }
+
   @net_fee -= amount
   @net_cash = min(@net_cash - cash, @net_fee)
 }

@@ -185,6 +185,8 @@ fn Book.record(edit self, event: Event) {
     :back_at_work => @chains[@find(hire)].return_to_work(hire, date)
     :departure(departure) => @depart(hire, date, departure.reason)
     :guarantee_claim(made) => @make_claim(hire, date, made.remedy)
+    :payment(sent) => @chains[@find(hire)].settle(hire, date, :us, sent.amount)
+    :receipt(sent) => @chains[@find(hire)].settle(hire, date, :agency, sent.amount)
   }
 }
 

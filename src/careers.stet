@@ -55,6 +55,7 @@ pub spec fn Career.allows(self, event: Event) -> Bool {
     :leave(leave) => @has_started() and not (leave.last_day is some(last) and last < event.date)
     :back_at_work | :guarantee_claim(_) => @has_started()
     :departure(_) => @phase is :working(_, _)
+    :payment(_) | :receipt(_) => @has_started() and @terms.invoicing is not none
   }
 }
 

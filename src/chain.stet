@@ -3,8 +3,9 @@ import time { Date }
 import ./account { Account, Occasion, refunded_hires }
 import ./careers { Career, Exit, Outcome, Phase, subject_of }
 import ./credits { Wallet }
+import ./debts { Side }
 import ./guarantee { Denial, Departure, Remedy, is_covered }
-import ./history { Claim, Correction, Event, Leave, ReplacementOffer, Start }
+import ./history { Claim, Correction, Event, Leave, ReplacementOffer, Start, Transfer }
 import ./money { Amount }
 import ./problems { Problem }
 import ./service { Service }
@@ -37,6 +38,7 @@ pub type Chain {
   pub readonly stage: Stage,
   pub readonly account: Account,
 }
+  claim @account.debts?.invoicing == @terms.invoicing
   claim @account.net_fee == net_fee_due(@terms, top_salary(@replaced, @latest), @stage)
   // There's at most one refund, and it's for a hire who hasn't been replaced.
   claim refunded_hires(@account.entries) == if @stage is :refunded(_) { [@latest.id] } else { [] }
@@ -170,7 +172,8 @@ pub fn Chain.new(take terms: Frozen<Terms>, offer: Offer) -> Chain {
   )
 
   stage = Stage.offered(offer.planned_start)
-  Chain { terms, replaced: [], latest: offer.hire, stage, account: Account.new() }
+  account = Account.new(terms.invoicing)
+  Chain { terms, replaced: [], latest: offer.hire, stage, account }
 }
 
 // Returns the search, if this hire holds its offer.
@@ -277,6 +280,21 @@ pub fn Chain.return_to_work(edit self, id: Name, today: Date) {
 
   if not @has_started(id) { fail Problem.not_started }
   if id == @latest.id and edit @stage is :working(service, _) { service.resume(today) }
+}
+
+// Records a payment by us, or a receipt from the agency. The hire may have left.
+pub fn Chain.settle(edit self, id: Name, today: Date, payer: Side, amount: Amount) {
+  spec event = Event {
+    date: today,
+    hire: id,
+    fact: if payer is :us { :payment(Transfer { amount }) } else { :receipt(Transfer { amount }) },
+  }
+
+  claim succeeds == (old self).allows(event)
+  claim if succeeds { @has_recorded(old self, event) }
+
+  if not @has_started(id) { fail Problem.not_started }
+  @account.settle(payer, amount, id, today)
 }
 
 // The waiting claims are then taken as if they were made that day. Returns those that are denied.

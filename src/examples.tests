@@ -6,9 +6,10 @@ import ./history { Event, History }
 import ./money { Amount }
 import ./report { Report, WaitingClaim }
 import ./samples {
-  ask_for, come_back, correct, day, depart, leave, offer, replacement, standard, start,
+  ask_for, come_back, correct, day, depart, leave, offer, pay, receive, replacement, standard,
+  start,
 }
-import ./terms { Name, ReplacementTerms, Terms }
+import ./terms { Invoicing, Name, ReplacementTerms, Terms }
 
 // Returns the number of a day of 2027.
 fn on(month: Int, day_of_month: Int) -> Int {
@@ -176,4 +177,64 @@ test "a replacement who doesn't turn up is due, and then overdue" {
   expect overdue.statuses() == ["ann searching", "bo start_overdue"]
   expect overdue.deadlines.is_empty()
   expect overdue.entry_rows() == ["2027-01-04 ann fee 20000.00 + 0.00"]
+}
+
+// The first fee is due on February 3.
+fn invoiced() -> Terms {
+  Terms { ..standard(), invoicing: Invoicing { payment_days: 30 } }
+}
+
+fn Report.debt_rows(self) -> List<Text> {
+  @debts.map(debt => {
+    due = debt.due else panic("each example's debts fall due")
+    state = if debt.overdue { "overdue" } else { "due" }
+    "{debt.owed_by.name} {debt.hire} {debt.kind.name} {debt.amount} {state} {due}"
+  })
+}
+
+test "what's left of a fee is due, and then overdue" {
+  events = hired("ann") + [pay(on(1, 20), "ann", 5000)]
+  due = report_on(on(2, 3), events, [invoiced()])
+  expect due.debt_rows() == ["us ann fee 15000.00 due 2027-02-03"]
+
+  overdue = report_on(on(2, 4), events, [invoiced()])
+  expect overdue.debt_rows() == ["us ann fee 15000.00 overdue 2027-02-03"]
+  expect overdue.statuses() == ["ann guaranteed"]
+}
+
+test "a payment or a receipt needs invoicing, and a hire who has started" {
+  sent = each(pay(on(1, 20), "ann", 5000), receive(on(1, 20), "ann", 0))
+  expect report_on(on(2, 3), hired("ann") + [sent]) fails :bad_event(2, _, "ann", :no_invoicing)
+
+  starts_later = [offer(on(1, 4), "ann", 100_000), start(on(1, 21), "ann"), sent]
+  expect report_on(on(2, 3), starts_later, [invoiced()]) fails :bad_event(2, _, "ann", :not_started)
+}
+
+test "a refund cancels what we owe, and too large a receipt is our debt" {
+  terms = [Terms { ..invoiced(), refund_scale: :pro_rata }]
+  events = hired("ann")
+    + [pay(on(1, 20), "ann", 15_000), receive(on(3, 1), "ann", 5300)]
+    + refunded(on(2, 17), "ann")
+
+  claimed = report_on(on(2, 17), events, terms)
+  expect claimed.entry_rows()[1..] == ["2027-02-17 ann refund 10222.22 + 0.00"]
+  expect claimed.debt_rows() == ["agency ann refund 5222.22 due 2027-03-19"]
+  expect report_on(on(3, 1), events, terms).debt_rows() == ["us ann excess 77.78 due 2027-03-31"]
+}
+
+test "a payment goes to the oldest debt, and an overpayment to the newest" {
+  events = hired("ann") + [
+    correct(on(1, 14), "ann", 110_000),
+    pay(on(1, 20), "ann", 19_000),
+    correct(on(1, 25), "ann", 102_500),
+  ]
+
+  expect report_on(on(1, 25), events, [invoiced()]).debt_rows()
+    == ["us ann fee 1000.00 due 2027-02-03", "us ann top_up 500.00 due 2027-02-13"]
+}
+
+test "a top-up that undoes an overpayment is a new debt" {
+  events = hired("ann") + [correct(on(2, 10), "ann", 75_000), correct(on(2, 11), "ann", 100_000)]
+  expect report_on(on(2, 11), events, [invoiced()]).debt_rows()
+    == ["us ann fee 15000.00 overdue 2027-02-03", "us ann top_up 5000.00 due 2027-03-13"]
 }

@@ -21,6 +21,8 @@ pub type Fact =
   | back_at_work  // The first day back from leave.
   | departure(Departure)  // The hire's last day.
   | guarantee_claim(Claim)  // The team told the agency of the departure.
+  | payment(Transfer)  // Cash that the team paid, for the hire's chain.
+  | receipt(Transfer)  // Cash that the agency paid, for the same.
 
 pub data Offer { terms: Name, salary: Amount, planned_start: Date }
 pub data ReplacementOffer { replaces: Name, salary: Amount, planned_start: Date }
@@ -29,6 +31,7 @@ pub data Correction { salary: Amount }
 pub data Leave { last_day: Date? = none }  // if it's known
 pub data Departure { reason: Reason }
 pub data Claim { remedy: Remedy }
+pub data Transfer { amount: Amount }
 
 // Returns the positions of the events up to this day, in the order in which they're taken.
 pub fn History.order_through(self, day: Date) -> List<Int> {

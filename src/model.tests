@@ -4,13 +4,14 @@ import random { Rng }
 import ./chain { DeniedClaim }
 import ./credits { Credit }
 import ./deadlines { Deadline }
+import ./debts { Side }
 import ./guarantee { Denial, Remedy }
 import ./history { Correction, Event, Fact, History, Leave }
 import ./money { Amount, Money }
 import ./problems { HistoryError, Problem }
-import ./report { Report, Status, WaitingClaim }
+import ./report { DebtReport, Report, Status, WaitingClaim }
 import ./samples { day }
-import ./terms { Count, Reason, ReplacementTerms, Scale, Step, Terms }
+import ./terms { Count, Invoicing, Reason, ReplacementTerms, Scale, Step, Terms }
 
 type Person {
   id: Text,
@@ -21,6 +22,8 @@ type Person {
   leaves_through: List<Int> = [],  // the last day of each leave that pauses the guarantee
   left_on: Int = 0,
 }
+
+type Bill { side: Side, hire: Text, kind: debts.Kind, due: Int, cents: Int }
 
 type Position {
   terms: Terms,
@@ -36,6 +39,7 @@ type Position {
   days_left: List<Int> = [],
   cents_paid: Int = 0,
   ledger: List<Text> = [],
+  bills: List<Bill> = [],  // every debt that either side has had, oldest first
 }
 
 type Voucher { agency: Text, hire: Text, issued: Int, through: Int, worth: Int, cents: Int }
@@ -71,6 +75,8 @@ fn random_terms(edit rng: Rng, id: Text, agency: Text) -> Terms {
     comes_first: rng.below(2) == 0,
   }
 
+  invoicing = Invoicing { payment_days: rng.below(8) }
+
   Terms {
     id,
     agency,
@@ -83,6 +89,7 @@ fn random_terms(edit rng: Rng, id: Text, agency: Text) -> Terms {
     refund_as: if rng.below(2) == 0 { :cash } else { :credit },
     credit_days: if rng.below(4) > 0 { Count(rng.below(15)) } else { none },
     replacement: if rng.below(5) > 0 { replacement } else { none },
+    invoicing: if rng.below(3) > 0 { invoicing } else { none },
   }
 }
 
@@ -134,6 +141,27 @@ fn Position.denial(self, person: Person, remedy: Remedy) -> Denial? {
   }
 }
 
+fn Position.owed_by(self, side: Side) -> Int {
+  @bills.sum(bill => if bill.side == side { bill.cents } else { 0 })
+}
+
+// Takes the new bill off the other side's, and adds what's left of it. Cash that was sent is a bill
+// of kind `excess` for the side that got it.
+fn Position.bill(edit self, side: Side, hire: Str, kind: debts.Kind, cents: Int, today: Int) {
+  invoicing = @terms.invoicing else return
+  var rest = cents
+  for n in 0..@bills.size {
+    at = if kind is :excess { n } else { @bills.size - 1 - n }
+    edit bill = @bills[at]
+    if bill.side == side { continue }
+    part = min(rest, bill.cents)
+    bill.cents -= part
+    rest -= part
+  }
+
+  @bills.push(Bill { side, hire, kind, due: today + invoicing.payment_days, cents: rest })
+}
+
 // Moves money until the agency holds what it should. `given_back_as` names money that comes back.
 fn Model.settle(edit self, edit position: Position, hire: Str, given_back_as: Str) {
   top_salary = position.people.map(person => person.salary).max() else panic("there's a hire")
@@ -146,6 +174,7 @@ fn Model.settle(edit self, edit position: Position, hire: Str, given_back_as: St
     cash = due - position.held - credit
     kind = if position.ledger.is_empty() { "fee" } else { "top_up" }
     position.ledger.push("{day(@today)} {hire} {kind} {cash} {credit}")
+    position.bill(:us, hire, if kind == "fee" { :fee } else { :top_up }, cash, @today)
     position.cash += cash
   } else if due < position.held or given_back_as == "refund" {
     var credit_by_days = Map<Int, Int>()
@@ -170,6 +199,8 @@ fn Model.settle(edit self, edit position: Position, hire: Str, given_back_as: St
     }
 
     position.ledger.push("{day(@today)} {hire} {given_back_as} {cash} {credit}")
+    kind: debts.Kind = if given_back_as == "refund" { :refund } else { :overpayment }
+    position.bill(:agency, hire, kind, cash, @today)
     position.cash = min(position.cash - cash, due)  // Cash that came back as credit stays credit.
   }
 
@@ -290,6 +321,10 @@ fn Model.act(edit self) {
 
   at = @positions.size - 1 - @rng.below(min(3, @positions.size))
   var position = @positions[at]
+  if position.last().status is not :offered | :withdrawn and @rng.below(4) == 0 {
+    @send_cash(edit position)
+  }
+
   roll = @rng.below(10)
   match position.last().status {
     :withdrawn => {}
@@ -312,6 +347,21 @@ fn Model.act(edit self) {
   }
 
   @positions[at] = position
+}
+
+// Half the time, it's just what the payer owes.
+fn Model.send_cash(edit self, edit position: Position) {
+  if position.terms.invoicing is none { return }
+  payer: Side = if @rng.below(4) == 0 { :agency } else { :us }
+  cents = if @rng.below(2) == 0 { position.owed_by(payer) } else { @rng.below(30_000) }
+  hire = position.people[@rng.below(position.people.size)].id
+  if payer is :us {
+    @history.events.push(samples.pay(@today, hire, amount(cents)))
+    position.bill(:agency, hire, :excess, cents, @today)
+  } else {
+    @history.events.push(samples.receive(@today, hire, amount(cents)))
+    position.bill(:us, hire, :excess, cents, @today)
+  }
 }
 
 fn Model.correct(edit self, edit position: Position) {
@@ -451,6 +501,18 @@ fn Model.credits(self, is_usable: Bool) -> List<Credit> {
     })
 }
 
+fn Position.debts(self, today: Int) -> List<DebtReport> {
+  @bills.filter(bill => bill.cents > 0).map(bill => DebtReport {
+    due: day(bill.due),
+    agency: @terms.agency,
+    hire: bill.hire,
+    kind: bill.kind,
+    owed_by: bill.side,
+    amount: amount(bill.cents),
+    overdue: bill.due < today,
+  })
+}
+
 fn Position.deadline(self, today: Int) -> Deadline? {
   person = @candidate else @last()
   due = Deadline { date: day(today), kind: :claim_due, agency: @terms.agency, hire: person.id }
@@ -509,6 +571,9 @@ fn Model.check(self) -> Report {
   expect actual.waiting_claims == @waiting
   expect actual.denied_claims == @denied
   expect actual.deadlines == @deadlines()
+  expect actual.debts == @positions
+    .flat_map(position => position.debts(@today))
+    .sorted_by(debt => debt.due else day(0))
   actual
 }
 
@@ -607,6 +672,13 @@ fn Model.problems_with(self, event: Event) -> List<Problem> {
     }
     :back_at_work | :guarantee_claim(_) => if not has_started { found.push(:not_started) }
     :departure(_) => if not is_employed { found.push(:not_employed) }
+    :payment(_) | :receipt(_) => if not has_started {
+      found.push(:not_started)
+    } else if @positions.any(
+      held => held.terms.invoicing is none and held.people.any(person => person.id == event.hire)
+    ) {
+      found.push(:no_invoicing)
+    }
   }
 
   found
@@ -630,6 +702,8 @@ fn events_about(hire: Text, today: Int) -> List<Event> {
     samples.start(today, hire),
     samples.depart(today, hire),
     samples.ask_for(today, hire, :refund),
+    samples.pay(today, hire, 1),
+    samples.receive(today, hire, 0),
   ]
 }
 

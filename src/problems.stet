@@ -13,6 +13,7 @@ pub table Problem  | message: Str {
   search_has_offer | "another replacement already has an offer"
   duplicate_hire   | "another hire has this id"
   leave_ends_early | "the leave ends before it begins"
+  no_invoicing     | "the hire's terms have no invoicing"
 }
 
 pub type HistoryError =

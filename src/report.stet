@@ -12,6 +12,7 @@ import ./careers { Career, subject_of }
 import ./chain { Chain, DeniedClaim, Hire }
 import ./credits { Credit, unspent_at }
 import ./deadlines { Deadline, warns_of_claim, warns_of_start }
+import ./debts { Side }
 import ./guarantee { Departure, Remedy, covers }
 import ./history { Event, History }
 import ./money { Amount }
@@ -24,6 +25,7 @@ pub data Report {
   usable_credits: List<Credit>,  // for each agency, in the order in which they'll be spent
   expired_credits: List<Credit>,  // those that had something left
   deadlines: List<Deadline>,  // soonest first
+  debts: List<DebtReport> = [],  // soonest due first, then by chain, then oldest first
   waiting_claims: List<WaitingClaim> = [],  // oldest first
   denied_claims: List<DeniedClaim>,
 }
@@ -32,6 +34,16 @@ pub Report is Json
 
 // A claim for a hire who hasn't left yet. The date is the claim's own.
 pub data WaitingClaim { date: Date, hire: Name, remedy: Remedy }
+
+pub data DebtReport {
+  due: Date?,  // or none if that's beyond the year 9999
+  agency: Name,
+  hire: Name,
+  kind: debts.Kind,
+  owed_by: Side,
+  amount: Amount,  // what remains of it
+  overdue: Bool,
+}
 
 pub data ChainReport {
   agency: Name,
@@ -162,9 +174,29 @@ pub fn review(history: History, as_of: Date) -> Report {
     usable_credits,
     expired_credits,
     deadlines: deadlines.upcoming(replayed.chains, usable_credits, as_of),
+    debts: unpaid_debts(replayed.chains, as_of),
     waiting_claims: waiting_claims(history, as_of, replayed),
     denied_claims: replayed.denied_claims,
   }
+}
+
+fn unpaid_debts(chains: [Chain], today: Date) -> List<DebtReport> {
+  var unpaid = chains.flat_map(chain => debt_reports(chain, today))
+  unpaid.sort_by_int(debt => debt.due?.day_number() else Int.max_value())
+  unpaid
+}
+
+fn debt_reports(chain: Chain, today: Date) -> List<DebtReport> {
+  owed = chain.account.debts else return []
+  owed.unpaid.map(debt => DebtReport {
+    due: debt.due,
+    agency: chain.terms.agency,
+    hire: debt.hire,
+    kind: debt.kind,
+    owed_by: owed.owed_by,
+    amount: debt.amount,
+    overdue: debt.is_overdue(today),
+  })
 }
 
 // A claim waits for just as long as its hire is employed.

@@ -1,7 +1,9 @@
 // Values that several modules' tests share.
 import time { Date }
 import ./guarantee { Remedy }
-import ./history { Claim, Correction, Departure, Event, Leave, Offer, ReplacementOffer, Start }
+import ./history {
+  Claim, Correction, Departure, Event, Leave, Offer, ReplacementOffer, Start, Transfer,
+}
 import ./money { Amount }
 import ./terms { Name, Reason, Terms }
 
@@ -56,4 +58,12 @@ pub fn depart(on: Int, hire: Name, reason: Reason = :resigned) -> Event {
 
 pub fn ask_for(on: Int, hire: Name, remedy: Remedy) -> Event {
   Event { date: day(on), hire, fact: :guarantee_claim(Claim { remedy }) }
+}
+
+pub fn pay(on: Int, hire: Name, amount: Amount) -> Event {
+  Event { date: day(on), hire, fact: :payment(Transfer { amount }) }
+}
+
+pub fn receive(on: Int, hire: Name, amount: Amount) -> Event {
+  Event { date: day(on), hire, fact: :receipt(Transfer { amount }) }
 }

@@ -4,13 +4,14 @@ import ./chain { DeniedClaim }
 import ./credits { Credit }
 import ./deadlines { Deadline }
 import ./money { Money }
-import ./report { Report, WaitingClaim }
+import ./report { DebtReport, Report, WaitingClaim }
 
 type Row = List<Text>
 
 pub fn render(report: Report) -> Text {
   "As of {report.as_of}\n"
     + deadline_table(report.deadlines)
+    + debt_table(report.debts)
     + ledger_table(report)
     + credit_table("Usable credits", report.usable_credits)
     + credit_table("Expired credits", report.expired_credits)
@@ -49,6 +50,30 @@ fn describe(deadline: Deadline) -> Text {
     :guarantee_ends => "of the guarantee"
     :start_due => "to start"
   }
+}
+
+fn debt_table(debts: [DebtReport]) -> Text {
+  section(
+    "Unpaid",
+    [
+      ("due", :left),
+      ("agency", :left),
+      ("hire", :left),
+      ("kind", :left),
+      ("owed by", :left),
+      ("amount", :right),
+      ("overdue", :left),
+    ],
+    debts.map(debt => [
+      debt.due.map(date => "{date}") else "never",
+      debt.agency,
+      debt.hire,
+      debt.kind.name.replace("_", "-"),
+      debt.owed_by.name,
+      money_text(debt.amount),
+      if debt.overdue { "yes" } else { "no" },
+    ]),
+  )
 }
 
 fn ledger_table(report: Report) -> Text {

@@ -49,6 +49,45 @@ test "a deadline says what it's the last day for, and offers one remedy or the o
     """
 }
 
+test "the unpaid debts come just after the deadlines" {
+  fee = DebtReport {
+    due: day(30),
+    agency: "Acme",
+    hire: "ann",
+    kind: :fee,
+    owed_by: :us,
+    amount: 1234.5,
+    overdue: true,
+  }
+
+  debts: List<DebtReport> = [
+    fee,
+    DebtReport { ..fee, due: day(31), kind: :top_up, overdue: false },
+    DebtReport { ..fee, hire: "bo", kind: :overpayment, owed_by: :agency },
+    DebtReport { ..fee, hire: "cy", kind: :refund, owed_by: :agency },
+    DebtReport { ..fee, due: none, agency: "Birch", hire: "di", kind: :excess, overdue: false },
+  ]
+
+  deadline = Deadline { date: day(33), kind: :start_due, agency: "Acme", hire: "ed" }
+
+  expect render(Report { ..empty_report(), deadlines: [deadline], debts }) == """
+    As of 2027-01-31
+
+    Deadlines
+    date        agency  hire  amount  last day
+    2027-02-02  Acme    ed            to start
+
+    Unpaid
+    due         agency  hire  kind         owed by    amount  overdue
+    2027-01-30  Acme    ann   fee          us       1,234.50  yes
+    2027-01-31  Acme    ann   top-up       us       1,234.50  no
+    2027-01-30  Acme    bo    overpayment  agency   1,234.50  yes
+    2027-01-30  Acme    cy    refund       agency   1,234.50  yes
+    never       Birch   di    excess       us       1,234.50  no
+
+    """
+}
+
 test "a charge is positive, and an overpayment or a refund is negative" {
   entries: List<Entry> = [
     Entry { date: day(1), hire: "ann", kind: :fee, cash: 20_000, credit: 1000 },

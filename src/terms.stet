@@ -51,6 +51,7 @@ pub data Terms {
   refund_as: Payout = :cash,
   credit_days: Count? = none,  // from a credit's issue to its last usable day, if it expires
   replacement: ReplacementTerms? = none,
+  invoicing: Invoicing? = none,  // Without it, a chain has no debts.
 }
 
 pub fn Terms.fee_on(self, salary: Amount) -> Amount {
