@@ -8,14 +8,14 @@ import ./terms { Name }
 
 const last_day_of_9999 = 2_932_896
 
-pub type Kind = claim_due | search_ends | credit_expires | guarantee_ends | start_due
+pub type Kind = claim_due | search_ends | credit_expires | guarantee_ends | start_due | payment_due
 
 pub data Deadline {
   date: Date,  // the last day that's still in time
   kind: Kind,
   agency: Name,
   hire: Name,
-  amount: Amount? = none,       // the refund or credit that's at stake
+  amount: Amount? = none,       // the refund, credit or debt that's at stake
   remedies: List<Remedy> = [],  // what can be claimed
 }
 
@@ -42,7 +42,7 @@ pub fn upcoming(chains: [Chain], usable_credits: [Credit], today: Date) -> List<
   }
 
   deadlines =
-    chains.filter_map(chain => next_deadline(chain, today)) + usable_credits.filter_map(expiry)
+    chains.flat_map(chain => chain_deadlines(chain, today)) + usable_credits.filter_map(expiry)
   deadlines.filter(deadline => deadline.date >= today).sorted_by(deadline => deadline.date)
 }
 
@@ -63,6 +63,23 @@ pub spec fn warns_of_start(deadlines: [Deadline], hire: Name, planned: Date, tod
   today > planned or any deadline in deadlines {
     deadline.kind is :start_due and deadline.hire == hire and deadline.date == planned
   }
+}
+
+fn chain_deadlines(chain: Chain, today: Date) -> List<Deadline> {
+  next = next_deadline(chain, today) else return payments_due(chain)
+  [next] + payments_due(chain)
+}
+
+fn payments_due(chain: Chain) -> List<Deadline> {
+  owed = chain.account.debts else return []
+  if owed.owed_by is :agency { return [] }
+  owed.unpaid.filter_map(debt => Deadline {
+    date: try debt.due,
+    kind: :payment_due,
+    agency: chain.terms.agency,
+    hire: debt.hire,
+    amount: debt.amount,
+  })
 }
 
 fn next_deadline(chain: Chain, today: Date) -> Deadline? {

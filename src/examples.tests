@@ -196,9 +196,12 @@ test "what's left of a fee is due, and then overdue" {
   events = hired("ann") + [pay(on(1, 20), "ann", 5000)]
   due = report_on(on(2, 3), events, [invoiced()])
   expect due.debt_rows() == ["us ann fee 15000.00 due 2027-02-03"]
+  expect due.deadline_rows() == ["2027-02-03 ann payment_due", "2027-04-03 ann guarantee_ends"]
+  expect due.deadlines[0].amount == 15_000
 
   overdue = report_on(on(2, 4), events, [invoiced()])
   expect overdue.debt_rows() == ["us ann fee 15000.00 overdue 2027-02-03"]
+  expect overdue.deadline_rows() == ["2027-04-03 ann guarantee_ends"]
   expect overdue.statuses() == ["ann guaranteed"]
 }
 
@@ -237,4 +240,18 @@ test "a top-up that undoes an overpayment is a new debt" {
   events = hired("ann") + [correct(on(2, 10), "ann", 75_000), correct(on(2, 11), "ann", 100_000)]
   expect report_on(on(2, 11), events, [invoiced()]).debt_rows()
     == ["us ann fee 15000.00 overdue 2027-02-03", "us ann top_up 5000.00 due 2027-03-13"]
+}
+
+test "on one day, a chain's debts follow its other deadline, oldest first" {
+  terms = [Terms { ..invoiced(), guarantee_days: 31 }]
+  events = hired("ann") + hired("bo") + [receive(on(1, 4), "ann", 5), pay(on(1, 4), "bo", 20_001)]
+  listed = report_on(on(1, 4), events, terms).deadlines
+  expect listed.all(deadline => deadline.date == day(on(2, 3)))
+  expect listed.map(deadline => "{deadline.hire} {deadline.kind.name} {deadline.amount else 0}")
+    == [
+      "ann guarantee_ends 0.00",
+      "ann payment_due 20000.00",
+      "ann payment_due 5.00",
+      "bo guarantee_ends 0.00",
+    ]
 }

@@ -539,7 +539,17 @@ fn Position.deadline(self, today: Int) -> Deadline? {
 
 // On one day, the positions' deadlines come before the credits'.
 fn Model.deadlines(self) -> List<Deadline> {
-  var all = @positions.filter_map(position => position.deadline(@today))
+  var all = List<Deadline>()
+  for position in @positions {
+    if position.deadline(@today) is some(deadline) { all.push(deadline) }
+    for debt in position.debts(@today) {
+      if debt.owed_by is :us and not debt.overdue and debt.due is some(date) {
+        DebtReport { agency, hire, .. } = debt
+        all.push(Deadline { date, kind: :payment_due, agency, hire, amount: debt.amount })
+      }
+    }
+  }
+
   for credit in @credits(is_usable: true) {
     Credit { agency, hire, unspent, .. } = credit
     date = credit.expires else continue

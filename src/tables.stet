@@ -49,6 +49,7 @@ fn describe(deadline: Deadline) -> Text {
     :credit_expires => "to use the credit"
     :guarantee_ends => "of the guarantee"
     :start_due => "to start"
+    :payment_due => "to pay"
   }
 }
 

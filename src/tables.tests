@@ -31,6 +31,7 @@ test "a deadline says what it's the last day for, and offers one remedy or the o
     Deadline { ..due, hire: "ed", kind: :credit_expires, agency: "Birch" },
     Deadline { ..due, hire: "flo", kind: :guarantee_ends, date: day(33), amount: none },
     Deadline { ..due, hire: "gus", kind: :start_due, date: day(33), amount: none },
+    Deadline { ..due, hire: "hal", kind: :payment_due, date: day(33) },
   ]
 
   expect render(Report { ..empty_report(), deadlines }) == """
@@ -45,6 +46,7 @@ test "a deadline says what it's the last day for, and offers one remedy or the o
     2027-02-01  Birch   ed    1,234.50  to use the credit
     2027-02-02  Acme    flo             of the guarantee
     2027-02-02  Acme    gus             to start
+    2027-02-02  Acme    hal   1,234.50  to pay
 
     """
 }
