@@ -220,8 +220,15 @@ pub fn Account.refund(edit self, amount: Amount, occasion: Occasion, edit wallet
   require amount <= @net_fee
   claim @net_fee == old @net_fee - amount
   claim @has_added(old self, :refund, amount.units, occasion.hire, occasion.date)
-  claim @entries.last()?.cash
-    == if occasion.terms.refund_as is :cash { min(amount, old @net_cash) } else { 0 }
+  claim @entries.last() is some(entry)
+    and entry.cash.units == min(
+      min(amount, old @net_cash).units,
+      if occasion.terms.refund_as is :cash {
+        amount.units
+      } else {
+        (old @debts)?.total(:us) else 0
+      },
+    )
   claim refunded_hires(@entries) == refunded_hires(old @entries) + [occasion.hire]
   claim wallet.total() - (old wallet).total() == @net_credit() - (old self).net_credit()
   claim if (old wallet).is_from(occasion.terms.agency) { wallet.is_from(occasion.terms.agency) }
@@ -261,6 +268,7 @@ fn Account.charge(edit self, amount: Amount, occasion: Occasion, edit wallet: Wa
 
 // A chain never gives back more cash than it was paid, so the rest is a new credit. Where an
 // overpayment undoes a payment by credit, that credit comes back with the days that it had left.
+// Under credit terms, a refund first cancels what we owe, or we'd get credit for an unpaid fee.
 fn Account.give_back(
   edit self,
   kind: Kind,
@@ -273,7 +281,7 @@ fn Account.give_back(
   due_in_cash: Amount = match (kind, occasion.terms.refund_as) {
     (:overpayment, _) => @payments.cash_in_top(amount)
     (_, :cash) => amount
-    (_, :credit) => 0
+    (_, :credit) => @debts?.ours_up_to(amount) else 0
   }
 
   cash = min(due_in_cash, @net_cash)

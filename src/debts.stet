@@ -34,6 +34,20 @@ pub type Debts {
 
 pub fn Debts.new(invoicing: Invoicing) -> Debts { Debts { invoicing } }
 
+pub spec fn Debts.total(self, debtor: Side) -> Int {
+  if @owed_by == debtor { @unpaid.items().sum(debt => debt.amount.units) } else { 0 }
+}
+
+// Returns how much we owe, but no more than this.
+pub fn Debts.ours_up_to(self, most: Amount) -> Amount {
+  claim result.units == min(@total(:us), most.units)
+
+  if @owed_by is :agency { return 0 }
+  var total: Amount = 0
+  for debt in @unpaid { total += min(debt.amount, most - total) }
+  total
+}
+
 // Records the cash of an entry. It first cancels the other side's debts, newest first.
 pub fn Debts.incur(edit self, debtor: Side, kind: Kind, cash: Amount, hire: Name, today: Date) {
   var rest: Amount = cash

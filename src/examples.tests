@@ -255,3 +255,30 @@ test "on one day, a chain's debts follow its other deadline, oldest first" {
       "bo guarantee_ends 0.00",
     ]
 }
+
+fn invoiced_credit_terms() -> Terms { Terms { ..invoiced(), refund_as: :credit, credit_days: 60 } }
+
+test "under credit terms, only what we've paid comes back as credit" {
+  events = hired("ann")
+    + [pay(on(1, 10), "ann", 8000), offer(on(2, 1), "cy", 100_000), start(on(2, 1), "cy")]
+    + refunded(on(1, 25), "ann")
+
+  claimed = report_on(on(1, 25), events, [invoiced_credit_terms()])
+  expect claimed.entry_rows()[1..] == ["2027-01-25 ann refund 12000.00 + 8000.00"]
+  expect claimed.debts.is_empty()
+
+  next_hire = report_on(on(2, 1), events, [invoiced_credit_terms()])
+  expect next_hire.debt_rows() == ["us cy fee 12000.00 due 2027-03-03"]
+}
+
+test "under credit terms, a refund cancels no more than the cash that was charged" {
+  events = hired("ann")
+    + [pay(on(1, 10), "ann", 8000), offer(on(2, 1), "cy", 100_000), start(on(2, 1), "cy")]
+    + refunded(on(1, 25), "ann")
+    + [receive(on(2, 2), "cy", 5000)]
+    + refunded(on(2, 3), "cy")
+
+  claimed = report_on(on(2, 3), events, [invoiced_credit_terms()])
+  expect claimed.entry_rows().last() == "2027-02-03 cy refund 12000.00 + 8000.00"
+  expect claimed.debt_rows() == ["us cy fee 5000.00 due 2027-03-03"]
+}

@@ -184,7 +184,7 @@ fn Model.settle(edit self, edit position: Position, hire: Str, given_back_as: St
       in_cash = if position.terms.refund_as is :cash {
         min(position.held - due, position.cash)
       } else {
-        0
+        min(position.held - due, min(position.cash, position.owed_by(:us)))
       }
 
       credit_by_days[position.new_credit_days()] = position.held - due - in_cash
