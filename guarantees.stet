@@ -4,6 +4,7 @@ pub module
 
 import time { Date }
 import ./src/account
+import ./src/agencies
 import ./src/chain
 import ./src/credits
 import ./src/deadlines
@@ -14,6 +15,7 @@ import ./src/money
 import ./src/problems
 import ./src/report
 import ./src/terms
+import ./src/totals
 
 // Returns where everything stands at the end of a day. Events after it are left out.
 pub fn review(given: History, as_of: Date) -> Report fails HistoryError {
@@ -67,6 +69,8 @@ pub type Side = debts.Side
 pub type WaitingClaim = report.WaitingClaim
 pub type DeniedClaim = chain.DeniedClaim
 pub type Denial = guarantee.Denial
+pub type AgencyReport = agencies.AgencyReport
+pub type Total = totals.Total
 
 // Why a history is refused.
 pub type HistoryError = problems.HistoryError

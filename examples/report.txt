@@ -31,3 +31,8 @@ Acme    bo    ann       110,000.00  left, and was refunded
 Birch   di               84,000.00  left, and can be claimed
 Birch   ed               60,000.00  left for an excluded reason
 Acme    cy               40,000.00  employed, under guarantee
+
+Agencies
+agency    net fee  we owe  owes us  usable credit
+Acme    19,000.00    0.00     0.00       3,000.00
+Birch   25,200.00    0.00     0.00           0.00

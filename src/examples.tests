@@ -1,5 +1,6 @@
 // The owner's worked examples. Unless one says otherwise, each hire earns 100,000, and accepts and
 // starts on January 4, so the standard guarantee's last day is April 3.
+import json
 import time { Date }
 import ./credits { Credit }
 import ./history { Event, History }
@@ -269,6 +270,9 @@ test "under credit terms, only what we've paid comes back as credit" {
 
   next_hire = report_on(on(2, 1), events, [invoiced_credit_terms()])
   expect next_hire.debt_rows() == ["us cy fee 12000.00 due 2027-03-03"]
+  expect json.encode(next_hire).ends_with(
+    `[{"agency":"Acme","net_fee":20000.00,"we_owe":12000.00,"owes_us":0.00,"usable_credit":0.00}]}`
+  )
 }
 
 test "under credit terms, a refund cancels no more than the cash that was charged" {

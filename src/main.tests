@@ -15,7 +15,18 @@ test "the report is printed as tables" with scenarios {
   with_tool(() => {
     expect run_command("in --as-of 2027-06-15")
       == CommandResult { stdout: example_report.utf8_lossy() }
-    expect run_command("in --as-of 2026-01-01") == CommandResult { stdout: "As of 2026-01-01\n" }
+
+    before_any_event = """
+      As of 2026-01-01
+
+      Agencies
+      agency  net fee  we owe  owes us  usable credit
+      Acme       0.00    0.00     0.00           0.00
+      Birch      0.00    0.00     0.00           0.00
+
+      """
+
+    expect run_command("in --as-of 2026-01-01") == CommandResult { stdout: before_any_event }
   })
 }
 
@@ -31,6 +42,13 @@ test "the report is printed as JSON" with scenarios {
     expect read_back.usable_credits.map(credit => credit.unspent) == [3000]
     expect run_command("--as-of 2027-06-15 --json", input: example_text()) == printed
   })
+}
+
+test "a report that was saved without debts or agencies still reads" {
+  saved = `{"as_of": "2027-01-01", "chains": [], "usable_credits": [], "expired_credits": [], `
+    + `"deadlines": [], "denied_claims": []}`
+  read_back = json.decode<report.Report>(saved)
+  expect read_back.debts.is_empty() and read_back.agencies.is_empty()
 }
 
 test "a return is read, and has no fields" with scenarios {

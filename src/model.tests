@@ -559,6 +559,18 @@ fn Model.deadlines(self) -> List<Deadline> {
   all.sorted_by(deadline => deadline.date)
 }
 
+// Returns the agency's net fee, what we owe it, what it owes us, and its usable credit.
+fn Model.totals(self, agency: Str) -> List<Int> {
+  own = @positions.filter(position => position.terms.agency == agency)
+  [
+    own.sum(position => position.held),
+    own.sum(position => position.owed_by(:us)),
+    own.sum(position => position.owed_by(:agency)),
+    @credits(is_usable: true)
+      .sum(credit => if credit.agency == agency { credit.unspent.units } else { 0 }),
+  ]
+}
+
 fn Model.check(self) -> Report {
   actual = report.review(@history, day(@today))
   expect actual.chains.size == @positions.size
@@ -584,6 +596,12 @@ fn Model.check(self) -> Report {
   expect actual.debts == @positions
     .flat_map(position => position.debts(@today))
     .sorted_by(debt => debt.due else day(0))
+  expect actual.agencies.map(sums => Text(sums.agency)) == ["Acme", "Birch"]
+  for sums in actual.agencies {
+    listed = [sums.net_fee, sums.we_owe, sums.owes_us, sums.usable_credit]
+    expect listed.map(total => Int(total.cents)) == @totals(sums.agency)
+  }
+
   actual
 }
 

@@ -7,6 +7,7 @@ import ./account {
   Entry, cash_given_back, cash_paid, credit_issued, credit_spent, given_back, paid, refunded_hires,
 }
 import ./accuracy { claims_waiting_in, shows_hires, shows_one_fee, shows_one_remedy }
+import ./agencies { AgencyReport }
 import ./book { Book }
 import ./careers { Career, subject_of }
 import ./chain { Chain, DeniedClaim, Hire }
@@ -28,6 +29,7 @@ pub data Report {
   debts: List<DebtReport> = [],  // soonest due first, then by chain, then oldest first
   waiting_claims: List<WaitingClaim> = [],  // oldest first
   denied_claims: List<DeniedClaim>,
+  agencies: List<AgencyReport> = [],  // in the order of the terms
 }
 
 pub Report is Json
@@ -177,6 +179,7 @@ pub fn review(history: History, as_of: Date) -> Report {
     debts: unpaid_debts(replayed.chains, as_of),
     waiting_claims: waiting_claims(history, as_of, replayed),
     denied_claims: replayed.denied_claims,
+    agencies: agencies.add_up(history.terms, replayed.chains, usable_credits),
   }
 }
 

@@ -1,6 +1,6 @@
 import ./history { Event }
-import ./samples { ask_for, correct, day, depart, offer, replacement, standard, start }
-import ./terms { ReplacementTerms, Terms }
+import ./samples { ask_for, correct, day, depart, offer, receive, replacement, standard, start }
+import ./terms { Invoicing, ReplacementTerms, Terms }
 
 fn report_on(number: Int, events: [Event]) -> Report {
   replacement_terms = ReplacementTerms { search_days: 30 }
@@ -135,4 +135,28 @@ test "the largest salary and the longest periods don't overflow" {
     == [:refunded, :searching, :claimable, :guaranteed]
   expect report.usable_credits.map(credit => credit.unspent) == [largest]
   expect report.deadlines.is_empty()
+  expect report.agencies.map(sums => sums.net_fee.cents) == [3 * i128(forever)]
+}
+
+test "the largest debts don't overflow, and one that's never due comes last" {
+  largest = money.Money.units(Int.max_value())
+  invoicing = Invoicing { payment_days: Int.max_value() }
+  never_due = Terms { ..standard(), fee_percent: 100, refund_as: :credit, invoicing }
+  soon_due = Terms { ..standard(), id: "soon", invoicing: Invoicing { payment_days: 0 } }
+  var events: List<Event> = [offer(1, "ann", largest), start(1, "ann")]
+  events += [offer(1, "bo", 5, "soon"), start(1, "bo")]
+  events += [receive(2, "ann", largest), receive(2, "ann", largest)]
+  events += [depart(3, "ann"), ask_for(3, "ann", :refund)]
+
+  report = review(History { terms: [never_due, soon_due], events }, day(3))
+  expect report.debts.map(debt => (debt.due, debt.amount))
+    == [(day(1), 1), (none, largest), (none, largest)]
+  expect report.deadlines.map(deadline => deadline.kind) == [:guarantee_ends]
+  expect report.agencies.map(sums => sums.we_owe.cents) == [2 * i128(largest.units) + 100]
+}
+
+test "every agency is listed once, in the order of its first terms" {
+  birch = Terms { ..standard(), id: "first", agency: "Birch" }
+  given = History { terms: [birch, standard(), Terms { ..birch, id: "last" }], events: [] }
+  expect review(given, day(1)).agencies.map(sums => Text(sums.agency)) == ["Birch", "Acme"]
 }

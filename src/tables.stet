@@ -1,5 +1,6 @@
 // Lays a report out as plain-text tables. A table with no rows is left out.
 import unicode { Align }
+import ./agencies { AgencyReport }
 import ./chain { DeniedClaim }
 import ./credits { Credit }
 import ./deadlines { Deadline }
@@ -18,6 +19,7 @@ pub fn render(report: Report) -> Text {
     + waiting_table(report.waiting_claims)
     + denial_table(report.denied_claims)
     + hire_table(report)
+    + agency_table(report.agencies)
 }
 
 fn section(title: Str, columns: [(Str, Align)], rows: List<Row>) -> Text {
@@ -163,5 +165,25 @@ fn hire_table(report: Report) -> Text {
       ("status", :left),
     ],
     rows,
+  )
+}
+
+fn agency_table(agencies: [AgencyReport]) -> Text {
+  section(
+    "Agencies",
+    [
+      ("agency", :left),
+      ("net fee", :right),
+      ("we owe", :right),
+      ("owes us", :right),
+      ("usable credit", :right),
+    ],
+    agencies.map(sums => [
+      sums.agency,
+      "{sums.net_fee}".with_commas(),
+      "{sums.we_owe}".with_commas(),
+      "{sums.owes_us}".with_commas(),
+      "{sums.usable_credit}".with_commas(),
+    ]),
   )
 }

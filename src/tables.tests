@@ -3,6 +3,7 @@ import ./account { Entry }
 import ./guarantee { Denial }
 import ./report { ChainReport, HireReport, Status }
 import ./samples { day }
+import ./totals { Total }
 
 fn empty_report() -> Report {
   Report {
@@ -234,4 +235,25 @@ test "each other status is put in words" {
 
   chain = ChainReport { ..empty_chain(), hires: [HireReport { id: "ann", salary: 100, status }] }
   expect render(Report { ..empty_report(), chains: [chain] }).ends_with("100.00  {words}\n")
+}
+
+test "each of an agency's totals has its own column" {
+  acme = AgencyReport {
+    agency: "Acme",
+    net_fee: Total { cents: 2_000_000 },
+    we_owe: Total { cents: 123_450 },
+    owes_us: Total { cents: 5 },
+    usable_credit: Total { cents: 300_000 },
+  }
+
+  expect render(Report { ..empty_report(), agencies: [acme, AgencyReport { agency: "Birch" }] })
+    == """
+      As of 2027-01-31
+
+      Agencies
+      agency    net fee    we owe  owes us  usable credit
+      Acme    20,000.00  1,234.50     0.05       3,000.00
+      Birch        0.00      0.00     0.00           0.00
+
+      """
 }
