@@ -102,7 +102,7 @@ spec fn Stage.phase(self) -> Phase {
 }
 
 spec fn phase_after(departure: Departure, outcome: Outcome) -> Phase {
-  Departure { last_day, reason, days_served } = departure
+  Departure { last_day, reason, days_served, .. } = departure
   :left(Exit { last_day, reason, days_served }, outcome)
 }
 
@@ -297,6 +297,11 @@ pub fn Chain.settle(edit self, id: Name, today: Date, payer: Side, amount: Amoun
   @account.settle(payer, amount, id, today)
 }
 
+// Whether a late fee voids the guarantee of whoever is employed today.
+pub fn Chain.is_void(self, today: Date) -> Bool {
+  @account.debts is some(owed) and owed.is_guarantee_void(today)
+}
+
 // The waiting claims are then taken as if they were made that day. Returns those that are denied.
 pub fn Chain.depart(
   edit self,
@@ -314,7 +319,8 @@ pub fn Chain.depart(
 
   if id != @latest.id { fail Problem.not_employed }
   :working(service, waiting) = copy @stage else fail Problem.not_employed
-  departure = Departure { last_day, reason, days_served: service.days_before(last_day) }
+  days_served = service.days_before(last_day)
+  departure = Departure { last_day, reason, days_served, was_void: @is_void(last_day) }
   spec exit = Exit { last_day, reason, days_served: departure.days_served }
   spec career = @career(@latest, @replaced.size, @stage.phase())
   @stage = :left(departure)

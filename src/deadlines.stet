@@ -89,6 +89,7 @@ fn next_deadline(chain: Chain, today: Date) -> Deadline? {
     :offered(planned_start) => Deadline { date: planned_start, kind: :start_due, agency, hire }
     :withdrawn | :refunded(_) => none
     :working(service, _) => {
+      if chain.is_void(today) { return none }
       date = try service.day_of_completing(chain.terms.guarantee_days)
       Deadline { date, kind: :guarantee_ends, agency, hire }
     }

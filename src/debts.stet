@@ -25,11 +25,15 @@ pub fn Debt.is_overdue(self, today: Date) -> Bool {
   today > (@due else return false)
 }
 
+fn Debt.is_late_fee(self, today: Date) -> Bool { @kind is :fee | :top_up and @is_overdue(today) }
+
 // Only one side has debts at a time.
 pub type Debts {
   pub readonly invoicing: Invoicing,
   pub readonly owed_by: Side = :us,
   pub readonly unpaid: Deque<Debt> = Deque(),  // oldest first
+  // Whether a payment has ever settled part of a fee or top-up after its due day.
+  pub readonly was_paid_late: Bool = false,
 }
 
 pub fn Debts.new(invoicing: Invoicing) -> Debts { Debts { invoicing } }
@@ -46,6 +50,10 @@ pub fn Debts.ours_up_to(self, most: Amount) -> Amount {
   var total: Amount = 0
   for debt in @unpaid { total += min(debt.amount, most - total) }
   total
+}
+
+pub fn Debts.is_guarantee_void(self, today: Date) -> Bool {
+  @invoicing.late_payment_voids and (@was_paid_late or @unpaid.any(debt => debt.is_late_fee(today)))
 }
 
 // Records the cash of an entry. It first cancels the other side's debts, newest first.
@@ -69,6 +77,7 @@ pub fn Debts.settle(edit self, payer: Side, cash: Amount, hire: Name, today: Dat
   var rest: Amount = cash
   while rest > 0 and @owed_by == payer {
     oldest = @unpaid.pop_front() else break
+    if oldest.is_late_fee(today) { @was_paid_late = true }
     part = min(rest, oldest.amount)
     if part < oldest.amount {
       @unpaid.push_front(Debt { ..oldest, amount: oldest.amount - part })

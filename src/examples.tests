@@ -286,3 +286,89 @@ test "under credit terms, a refund cancels no more than the cash that was charge
   expect claimed.entry_rows().last() == "2027-02-03 cy refund 12000.00 + 8000.00"
   expect claimed.debt_rows() == ["us cy fee 5000.00 due 2027-03-03"]
 }
+
+fn strict() -> Terms {
+  Terms { ..standard(), invoicing: Invoicing { payment_days: 30, late_payment_voids: true } }
+}
+
+test "a fee that's paid a day late voids the guarantee for good" {
+  events = hired("ann")
+    + hired("bo")
+    + [pay(on(2, 3), "ann", 20_000), pay(on(2, 4), "bo", 20_000)]
+    + refunded(on(3, 1), "ann")
+    + refunded(on(3, 1), "bo")
+
+  employed = report_on(on(2, 10), events, [strict()])
+  expect employed.statuses() == ["ann guaranteed", "bo guarantee_void"]
+  expect employed.deadline_rows() == ["2027-04-03 ann guarantee_ends"]
+
+  left = report_on(on(3, 1), events, [strict()])
+  expect left.debt_rows() == ["agency ann refund 20000.00 due 2027-03-31"]
+  expect left.denial_rows() == ["2027-03-01 refund paid_late"]
+  expect left.statuses() == ["ann refunded", "bo left_void"]
+}
+
+test "an unpaid fee is judged at the departure, and not at the claim" {
+  on_due_day = hired("ann") + [depart(on(2, 3), "ann"), ask_for(on(2, 10), "ann", :refund)]
+  in_time = report_on(on(2, 10), on_due_day, [strict()])
+  expect in_time.statuses() == ["ann refunded"]
+  expect in_time.debts.is_empty()
+
+  a_day_later = hired("ann") + [ask_for(on(1, 20), "ann", :refund), depart(on(2, 4), "ann")]
+  late = report_on(on(2, 10), a_day_later, [strict()])
+  expect late.denial_rows() == ["2027-02-04 refund paid_late"]
+  expect late.debt_rows() == ["us ann fee 20000.00 overdue 2027-02-03"]
+}
+
+fn mistaken_top_up() -> List<Event> {
+  hired("ann") + [pay(on(1, 20), "ann", 20_000), correct(on(2, 1), "ann", 200_000)]
+}
+
+test "cancelling an overdue top-up restores the guarantee" {
+  events = mistaken_top_up() + [correct(on(3, 10), "ann", 100_000)]
+  overdue = report_on(on(3, 4), events, [strict()])
+  expect overdue.debt_rows() == ["us ann top_up 20000.00 overdue 2027-03-03"]
+  expect overdue.statuses() == ["ann guarantee_void"]
+
+  cancelled = report_on(on(3, 10), events, [strict()])
+  expect cancelled.debts.is_empty()
+  expect cancelled.statuses() == ["ann guaranteed"]
+  expect cancelled.deadline_rows() == ["2027-04-03 ann guarantee_ends"]
+}
+
+test "a departure is judged as it's taken, even among the events of its day" {
+  (cancel, resign) = (correct(on(3, 10), "ann", 100_000), depart(on(3, 10), "ann"))
+  expect report_on(on(3, 10), mistaken_top_up() + [cancel, resign], [strict()]).statuses()
+    == ["ann claimable"]
+  expect report_on(on(3, 10), mistaken_top_up() + [resign, cancel], [strict()]).statuses()
+    == ["ann left_void"]
+}
+
+test "neither a late excess nor a late payment of nothing voids a guarantee for good" {
+  excess = hired("ann") + [pay(on(1, 5), "ann", 20_000), receive(on(1, 6), "ann", 50)]
+  events = each(
+    copy excess,
+    excess + [pay(on(3, 1), "ann", 50)],
+    mistaken_top_up() + [pay(on(3, 5), "ann", 0), correct(on(3, 10), "ann", 100_000)],
+  )
+
+  expect report_on(on(3, 10), events, [strict()]).statuses() == ["ann guaranteed"]
+}
+
+test "a late payment leaves a granted search alone, but voids the replacement's guarantee" {
+  terms = [Terms { ..strict(), replacement: ReplacementTerms { search_days: 30 } }]
+  events = hired("ann") + [
+    depart(on(1, 25), "ann"),
+    ask_for(on(1, 25), "ann", :replacement),
+    pay(on(2, 10), "ann", 20_000),
+  ]
+
+  lapsed = report_on(on(2, 25), events, terms)
+  expect lapsed.statuses() == ["ann refunded"]
+  expect lapsed.debt_rows() == ["agency ann refund 20000.00 due 2027-03-27"]
+
+  found = events + [replacement(on(2, 15), "bo", "ann", 110_000), start(on(2, 15), "bo")]
+  replaced = report_on(on(2, 25), found, terms)
+  expect replaced.statuses() == ["ann replaced", "bo guarantee_void"]
+  expect replaced.debt_rows() == ["us bo top_up 2000.00 due 2027-03-17"]
+}

@@ -6,6 +6,7 @@ pub data Departure {
   last_day: Date,
   reason: Reason,
   days_served: Count,  // before the last day, not counting leave that paused the guarantee
+  was_void: Bool,      // whether a late fee had voided the guarantee when the departure was taken
 }
 
 pub type Remedy = refund | replacement
@@ -13,6 +14,7 @@ pub type Remedy = refund | replacement
 pub table Denial    | message: Str {
   excluded_reason   | "the reason for leaving is excluded"
   after_guarantee   | "the hire left after the guarantee ended"
+  paid_late         | "a fee wasn't paid on time"
   already_claimed   | "the departure has already been claimed"
   too_late          | "the deadline for a claim had passed"
   no_replacement    | "the terms allow no more replacements"
@@ -27,7 +29,7 @@ pub spec fn covers(terms: Terms, reason: Reason, days_served: Int) -> Bool {
 }
 
 pub spec fn is_covered(terms: Terms, departure: Departure) -> Bool {
-  covers(terms, departure.reason, departure.days_served)
+  covers(terms, departure.reason, departure.days_served) and not departure.was_void
 }
 
 pub spec fn is_on_offer(terms: Terms, replacements: Int, remedy: Remedy) -> Bool {
@@ -52,6 +54,7 @@ pub fn denial(
 
   if terms.excludes(departure.reason) { return :excluded_reason }
   if departure.days_served >= terms.guarantee_days { return :after_guarantee }
+  if departure.was_void { return :paid_late }
   if time.days_between(departure.last_day, today) > terms.claim_days { return :too_late }
 
   offered = terms.replacement

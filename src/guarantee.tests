@@ -2,7 +2,7 @@ import ./samples { day, standard }
 import ./terms { ReplacementTerms }
 
 fn left_on(number: Count, reason: Reason = :resigned) -> Departure {
-  Departure { last_day: day(number), reason, days_served: number - 1 }
+  Departure { last_day: day(number), reason, days_served: number - 1, was_void: false }
 }
 
 test "the guarantee includes its last day" {
@@ -18,6 +18,18 @@ test "a claim can be made on its deadline" {
 test "a layoff yields neither remedy" {
   terms = Terms { ..standard(), replacement: ReplacementTerms { search_days: 30 } }
   expect denial(terms, left_on(10, :layoff), 0, each(Remedy.all), day(10)) == :excluded_reason
+}
+
+test "a void guarantee ranks just after one that has ended" {
+  (departure, why) = each(
+    (left_on(91, :layoff), Denial.excluded_reason),
+    (left_on(91), Denial.after_guarantee),
+    (left_on(10), Denial.paid_late),
+  )
+
+  void = Departure { ..departure, was_void: true }
+  expect denial(standard(), void, 0, each(Remedy.all), day(each(departure.days_served + 1, 200)))
+    == why
 }
 
 test "a replacement has to be in the terms" {

@@ -62,6 +62,34 @@ test "a return is read, and has no fields" with scenarios {
   })
 }
 
+test "invoicing, payments and receipts are read, and debts are written" with scenarios {
+  with_tool(() => {
+    invoicing = `"invoicing": {"payment_days": 30, "late_payment_voids": true}`
+    cash = `{"date": "2027-02-02", "hire": "di", "type": "payment", "amount": 14000.5}, `
+      + `{"date": "2027-02-03", "hire": "di", "type": "receipt", "amount": 0.75},`
+    input = example_text()
+      .replace(`"pro_rata"`, `"pro_rata", ` + invoicing)
+      .replace(`"events": [`, `"events": [` + cash)
+
+    printed = run_command("--as-of 2027-02-03 --json", input: input)
+    expect printed.stdout.words()
+      .list()
+      .join("")
+      .contains(
+        `"debts":[{"due":"2027-03-05","agency":"Birch","hire":"di","kind":"excess","owed_by":"us",`
+          + `"amount":0.25,"overdue":false}]`
+      )
+
+    expect run_command("--as-of 2027-06-15", input: input).stdout.contains("but a fee was late")
+    expect complaint(`"events": [`, `"events": [` + cash)
+      == "events[0] (di, 2027-02-02): the hire's terms have no invoicing"
+    expect complaint(`"events": [`, `"events": [` + cash.replace("0.75", "-1"))
+      == `"events[1].amount": can't be negative`
+    expect complaint(`"pro_rata"`, `"pro_rata", ` + invoicing.replace("30", "-1"))
+      == `"terms[1].invoicing.payment_days": can't be negative`
+  })
+}
+
 // Runs the example with one piece of it changed, and returns the complaint.
 fn complaint(was: Str, now: Str) -> Text {
   printed = run_command("--as-of 2027-06-15", input: example_text().replace(was, now))

@@ -40,6 +40,7 @@ type Position {
   cents_paid: Int = 0,
   ledger: List<Text> = [],
   bills: List<Bill> = [],  // every debt that either side has had, oldest first
+  paid_a_fee_late: Bool = false,
 }
 
 type Voucher { agency: Text, hire: Text, issued: Int, through: Int, worth: Int, cents: Int }
@@ -75,7 +76,7 @@ fn random_terms(edit rng: Rng, id: Text, agency: Text) -> Terms {
     comes_first: rng.below(2) == 0,
   }
 
-  invoicing = Invoicing { payment_days: rng.below(8) }
+  invoicing = Invoicing { payment_days: rng.below(8), late_payment_voids: rng.below(2) == 0 }
 
   Terms {
     id,
@@ -133,6 +134,7 @@ fn Position.denial(self, person: Person, remedy: Remedy) -> Denial? {
   match person.status {
     :excluded => :excluded_reason
     :left_after_guarantee => :after_guarantee
+    :left_void => :paid_late
     :claim_missed => :too_late
     :searching | :replaced | :refunded => :already_claimed
     :claimable if @allows(remedy) => none
@@ -155,11 +157,29 @@ fn Position.bill(edit self, side: Side, hire: Str, kind: debts.Kind, cents: Int,
     edit bill = @bills[at]
     if bill.side == side { continue }
     part = min(rest, bill.cents)
+    if kind is :excess and part > 0 and bill.kind is :fee | :top_up and bill.due < today {
+      @paid_a_fee_late = true
+    }
+
     bill.cents -= part
     rest -= part
   }
 
   @bills.push(Bill { side, hire, kind, due: today + invoicing.payment_days, cents: rest })
+}
+
+fn Position.is_void(self, today: Int) -> Bool {
+  is_behind =
+    @bills.any(bill => bill.cents > 0 and bill.kind is :fee | :top_up and bill.due < today)
+  @terms.invoicing?.late_payment_voids == true and (is_behind or @paid_a_fee_late)
+}
+
+fn Position.status_of(self, person: Person, today: Int) -> Status {
+  if person.status is :guaranteed and @is_void(today) {
+    :guarantee_void
+  } else {
+    person.status_on(today)
+  }
 }
 
 // Moves money until the agency holds what it should. `given_back_as` names money that comes back.
@@ -424,13 +444,14 @@ fn Model.mention_leave(edit self, position: Position) {
 fn Model.depart(edit self, edit position: Position) {
   reason = Reason.all[@rng.below(Reason.all.size)]
   is_excluded = reason is :layoff or position.terms.also_excluded.has(reason)
+  is_void = position.is_void(@today)
   edit person = position.last()
   @history.events.push(samples.depart(@today, person.id, reason))
   person.left_on = @today
   person.status = if is_excluded {
     :excluded
   } else if person.status is :guaranteed {
-    :claimable
+    if is_void { :left_void } else { :claimable }
   } else {
     :left_after_guarantee
   }
@@ -529,7 +550,7 @@ fn Position.deadline(self, today: Int) -> Deadline? {
       kind: :search_ends,
       amount: amount(@refund(@held)),
     }
-  } else if person.status is :guaranteed and person.away_through() < never_expires {
+  } else if @status_of(person, today) is :guaranteed and person.away_through() < never_expires {
     through = max(person.away_through(), today - 1) + @terms.guarantee_days - person.served
     Deadline { ..due, date: day(through), kind: :guarantee_ends }
   } else {
@@ -581,7 +602,7 @@ fn Model.check(self) -> Report {
     var people = position.people
     if position.candidate is some(candidate) { people.push(candidate) }
     expect chain.hires.map(hire => (Text(hire.id), hire.salary.units, hire.status))
-      == people.map(person => (person.id, person.salary, person.status_on(@today)))
+      == people.map(person => (person.id, person.salary, position.status_of(person, @today)))
     expect chain.entries.map(
       entry => "{entry.date} {entry.hire} {entry.kind.name} {entry.cash.units} {entry.credit.units}"
     ) == position.ledger
@@ -621,7 +642,7 @@ test "the library agrees with the model" (seed: u64) { _ = compare(seed) }
 
 test "the model's histories reach every status and denial, and long chains" {
   var seen = Set<Status>(), denials = Set<Denial>(), longest = 0
-  for seed in 0..40 {
+  for seed in 0..60 {
     last = compare(u64(seed))
     for denied in last.denied_claims { denials.add(denied.why) }
     for chain in last.chains {

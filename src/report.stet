@@ -66,9 +66,11 @@ pub table Status       | description: Str {
   start_overdue        | "was due to start: record a start or a withdrawal"
   withdrawn            | "the offer was withdrawn"
   guaranteed           | "employed, under guarantee"
+  guarantee_void       | "employed, but a fee was late"
   guarantee_ended      | "employed, and the guarantee has ended"
   excluded             | "left for an excluded reason"
   left_after_guarantee | "left after the guarantee ended"
+  left_void            | "left, but a fee was late"
   claimable            | "left, and can be claimed"
   claim_missed         | "left, and wasn't claimed in time"
   searching            | "left, and is being replaced"
@@ -274,7 +276,7 @@ fn latest_status(chain: Chain, today: Date) -> Status {
     :offered(planned_start) => offer_status(planned_start, today)
     :withdrawn => :withdrawn
     :working(service, _) => if service.days_before(today) < chain.terms.guarantee_days {
-      :guaranteed
+      if chain.is_void(today) { :guarantee_void } else { :guaranteed }
     } else {
       :guarantee_ended
     }
@@ -293,6 +295,7 @@ fn unclaimed_status(chain: Chain, departure: Departure, today: Date) -> Status {
   match denial {
     :excluded_reason => :excluded
     :after_guarantee => :left_after_guarantee
+    :paid_late => :left_void
     :too_late => :claim_missed
     :replacement_first => :claimable
     :already_claimed | :no_replacement => panic("a first claim for a refund isn't denied for this")

@@ -185,6 +185,7 @@ test "a denied claim says what was asked for, and why it was denied" {
     date        hire  remedy       why
     2027-01-05  ann   refund       the reason for leaving is excluded
     2027-01-05  ann   refund       the hire left after the guarantee ended
+    2027-01-05  ann   refund       a fee wasn't paid on time
     2027-01-05  ann   refund       the departure has already been claimed
     2027-01-05  ann   refund       the deadline for a claim had passed
     2027-01-05  ann   replacement  the terms allow no more replacements
@@ -226,9 +227,11 @@ test "each other status is put in words" {
     (Status.start_overdue, "was due to start: record a start or a withdrawal"),
     (Status.withdrawn, "the offer was withdrawn"),
     (Status.guaranteed, "employed, under guarantee"),
+    (Status.guarantee_void, "employed, but a fee was late"),
     (Status.guarantee_ended, "employed, and the guarantee has ended"),
     (Status.excluded, "left for an excluded reason"),
     (Status.left_after_guarantee, "left after the guarantee ended"),
+    (Status.left_void, "left, but a fee was late"),
     (Status.claimable, "left, and can be claimed"),
     (Status.claim_missed, "left, and wasn't claimed in time"),
   )

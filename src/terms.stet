@@ -37,6 +37,7 @@ pub data ReplacementTerms {
 
 pub data Invoicing {
   payment_days: Count,  // from a debt's date to its due day
+  late_payment_voids: Bool = false,
 }
 
 pub data Terms {
