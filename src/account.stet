@@ -47,6 +47,7 @@ pub type Account {
     returned_now = cash_given_back(@entries) - cash_given_back(old @entries)
     @net_cash.units == min(old @net_cash.units + paid_now - returned_now, @net_fee.units)
   }
+  claim every method { @debts?.invoicing == (old @debts)?.invoicing }
 
 pub fn Account.new(invoicing: Invoicing? = none) -> Account {
   Account {

@@ -7,31 +7,39 @@ import ./report { ChainReport, HireReport, Status, WaitingClaim }
 import ./terms { Name }
 import ./timeline { Timeline }
 
-// Whether each of the chain's hires is in their own place, with their own salary and status.
+// Whether each of the chain's hires is in their own place, with their own salary and status. It's
+// left open whether a fee is late today, which the claims on a chain's own report settle.
 pub spec fn shows_hires(chain: ChainReport, today: Date, career_of: fn(Name) -> Career?) -> Bool {
   every at, hire in chain.hires {
     career_of(hire.id) is some(career)
       and (chain.terms, chain.agency) == (career.terms.id, career.terms.agency)
       and (chain.hires[0].id, at) == (career.first_hire, career.predecessors)
       and hire.salary == career.salary
-      and hire.status == status_of(career, today)
+      and hire.status == status_of(career, today, is_late: hire.status is :guarantee_void)
   }
 }
 
-pub spec fn status_of(career: Career, today: Date) -> Status {
+pub spec fn status_of(career: Career, today: Date, is_late: Bool) -> Status {
   terms = career.terms
   match career.phase {
     :offered(planned_start) if today > planned_start => :start_overdue
     :offered(_) => :offered
     :withdrawn => :withdrawn
-    :working(so_far, _) if so_far.days_before(today.day_number()) < terms.guarantee_days =>
-      :guaranteed
+    :working(so_far, _)
+      if so_far.days_before(today.day_number()) < terms.guarantee_days => if career.is_void(
+        is_late
+      ) {
+        :guarantee_void
+      } else {
+        :guaranteed
+      }
     :working(_, _) => :guarantee_ended
     :left(_, :searching(_, _)) => :searching
     :left(_, :replaced) => :replaced
     :left(_, :refunded) => :refunded
     :left(exit, _) if terms.excludes(exit.reason) => :excluded
     :left(exit, _) if exit.days_served >= terms.guarantee_days => :left_after_guarantee
+    :left(exit, _) if exit.was_void => :left_void
     :left(exit, _) if today.day_number() > exit.last_day.day_number() + terms.claim_days =>
       :claim_missed
     :left(_, _) => :claimable

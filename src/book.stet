@@ -26,29 +26,40 @@ pub type Book {
   pub readonly denied_claims: List<DeniedClaim> = [],
 }
 
-// Returns the book at the end of a day. Later events are left out, and aren't checked.
-pub fn replay(history: History, as_of: Date) -> Book {
-  spec given = Timeline.of(history, history.order_through(as_of))
+// A refusal isn't a failure here, because the claims need to know of the late fees that led up to
+// it. A void guarantee opens no search, so they can decide whether a history is consistent.
+pub data Replay { book: Book, refusal: HistoryError?, lateness: ProofOnly<List<Bool>> }
 
-  claim succeeds == given.is_consistent()
-  claim if succeeds {
-    result.agrees_with(given, as_of) and given.leads_up_to(as_of)
+// Returns the book at the end of a day. Later events are left out, and aren't checked.
+pub fn replay(history: History, as_of: Date) -> Replay {
+  spec given = Timeline.of(history, history.order_through(as_of), result.lateness)
+
+  claim (result.refusal is none) == given.is_consistent()
+  claim if result.refusal is none {
+    result.book.agrees_with(given, as_of) and given.leads_up_to(as_of)
   }
 
-  claim if succeeds { result.is_up_to_date(as_of) and result.is_balanced() }
+  claim if result.refusal is none {
+    result.book.is_up_to_date(as_of) and result.book.is_balanced()
+  }
 
-  var book = Book.new(history.terms)
+  var lateness: ProofOnly<List<Bool>> = proof_only([])
+  var book = Book.new(history.terms) catch refusal {
+    return Replay { book: Book {}, refusal, lateness }
+  }
+
   order = history.order_through(as_of)
   for done, position in order {
     spec next_day = if done < order.size { history.events[order[done]].date } else { as_of }
 
-    spec taken = given.up_to(done)
+    spec taken = Timeline.of(history, order[..done], lateness)
 
+    invariant lateness.size == done
     invariant book.is_scheduled(next_day)
     invariant book.is_balanced()
     invariant book.agrees_with(taken, none)
     invariant taken.leads_up_to(next_day)
-    invariant every at in 0..done { given.up_to(at).allows(given.events[at]) }
+    invariant taken.is_consistent()
 
     event = history.events[position]
     spec earlier = book
@@ -57,17 +68,22 @@ pub fn replay(history: History, as_of: Date) -> Book {
     proof allows_the_same(book, taken, event)
     spec ready = book
     book.record(event) catch problem {
-      fail HistoryError.bad_event(position, event.date, event.hire, problem)
+      prove Timeline.of(history, order, lateness).up_to(done) == taken
+      refusal = HistoryError.bad_event(position, event.date, event.hire, problem)
+      return Replay { book, refusal, lateness }
     }
 
+    spec is_late = ready.finds_late_fee(event)
     proof routing_keeps_agreement(ready, book, taken, event)
-    prove given.up_to(done + 1) == taken.then(event)
+    proof timeline.allowed_event_is_consistent(taken, event, is_late)
+    lateness = proof_only(lateness + [is_late])
+    prove Timeline.of(history, order[..done + 1], lateness) == taken.then(event, is_late)
   }
 
   spec after_events = book
   book.refund_lapsed_searches(as_of)
-  proof waiting_keeps_agreement(after_events, book, given, as_of)
-  book
+  proof waiting_keeps_agreement(after_events, book, Timeline.of(history, order, lateness), as_of)
+  Replay { book, refusal: none, lateness }
 }
 
 fn Book.new(all_terms: [Terms]) -> Book {

@@ -10,7 +10,10 @@ fn replayed(events: [Event], as_of: Int = 365) -> Book {
   }
 
   other = Terms { ..standard(), id: "other", agency: "Birch" }
-  replay(History { terms: [acme, other], events: copy events }, day(as_of))
+  Replay { book, refusal, .. } =
+    replay(History { terms: [acme, other], events: copy events }, day(as_of))
+  if refusal is some(error) { fail error }
+  book
 }
 
 fn Book.ledger(self) -> List<Text> {
@@ -88,7 +91,5 @@ test "an event that contradicts the history is named" {
   panic("the history was accepted")
 }
 
-expect replay(
-  History { terms: [standard(), standard()], events: [] },
-  day(1),
-) fails :duplicate_terms("standard")
+expect replay(History { terms: [standard(), standard()], events: [] }, day(1)).refusal
+  == :duplicate_terms("standard")

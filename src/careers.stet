@@ -7,7 +7,7 @@ import ./history { Event, Fact }
 import ./money { Amount }
 import ./terms { Name, Reason, Terms }
 
-pub spec data Exit { last_day: Date, reason: Reason, days_served: Int }
+pub spec data Exit { last_day: Date, reason: Reason, days_served: Int, was_void: Bool }
 
 // What a departure has yielded so far.
 pub spec type Outcome = nothing | searching(last_day: Date?, candidate: Name?) | replaced | refunded
@@ -70,12 +70,18 @@ pub spec fn Career.on(self, day: Date) -> Career {
   }
 }
 
-// Returns the career after an event, which may be about anyone.
-pub spec fn Career.then(self, event: Event) -> Career {
-  if event.hire == @id { @then_own(event.date, event.fact) } else { @then_another(event) }
+// Returns the career after an event, which may be about anyone. A career has no money in it, so it
+// has to be told whether the event found a fee late in its chain.
+pub spec fn Career.then(self, event: Event, is_late: Bool) -> Career {
+  if event.hire == @id { @then_own(event.date, event.fact, is_late) } else { @then_another(event) }
 }
 
-spec fn Career.then_own(self, date: Date, fact: Fact) -> Career {
+// A late fee matters only if the terms say so.
+pub spec fn Career.is_void(self, is_late: Bool) -> Bool {
+  is_late and @terms.invoicing is some(invoicing) and invoicing.late_payment_voids
+}
+
+spec fn Career.then_own(self, date: Date, fact: Fact, is_late: Bool) -> Career {
   salary = match fact {
     :start(start) => start.salary else @salary
     :correction(correction) => correction.salary
@@ -91,7 +97,13 @@ spec fn Career.then_own(self, date: Date, fact: Fact) -> Career {
     (:guarantee_claim(made), :working(so_far, waiting)) => :working(so_far, waiting + [made.remedy])
     (:departure(departure), :working(so_far, waiting)) => {
       days_served = so_far.days_before(date.day_number())
-      exit = Exit { last_day: date, reason: departure.reason, days_served }
+      exit = Exit {
+        last_day: date,
+        reason: departure.reason,
+        days_served,
+        was_void: @is_void(is_late),
+      }
+
       :left(exit, @outcome_on_last_day(exit, waiting))
     }
     (:guarantee_claim(made), :left(exit, :nothing)) if @may_claim(exit, made.remedy, date) =>
@@ -119,6 +131,7 @@ spec fn Career.then_another(self, event: Event) -> Career {
 
 spec fn Career.may_claim(self, exit: Exit, remedy: Remedy, day: Date) -> Bool {
   covers(@terms, exit.reason, exit.days_served)
+    and not exit.was_void
     and day.day_number() <= exit.last_day.day_number() + @terms.claim_days
     and is_on_offer(@terms, @predecessors, remedy)
 }

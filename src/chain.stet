@@ -102,8 +102,8 @@ spec fn Stage.phase(self) -> Phase {
 }
 
 spec fn phase_after(departure: Departure, outcome: Outcome) -> Phase {
-  Departure { last_day, reason, days_served, .. } = departure
-  :left(Exit { last_day, reason, days_served }, outcome)
+  Departure { last_day, reason, days_served, was_void } = departure
+  :left(Exit { last_day, reason, days_served, was_void }, outcome)
 }
 
 pub spec fn Chain.leads_up_to(self, day: Date) -> Bool {
@@ -133,7 +133,7 @@ pub spec fn Chain.career_after(self, event: Event, id: Name) -> Career? {
   if id == event.hire and event.fact is :replacement_offer(offer) {
     (try @career_of(offer.replaces)).successor(id, offer.salary, offer.planned_start)
   } else {
-    (try @career_of(id)).then(event).if_listed()
+    (try @career_of(id)).then(event, @has_late_fee(event.date)).if_listed()
   }
 }
 
@@ -297,6 +297,10 @@ pub fn Chain.settle(edit self, id: Name, today: Date, payer: Side, amount: Amoun
   @account.settle(payer, amount, id, today)
 }
 
+pub spec fn Chain.has_late_fee(self, today: Date) -> Bool {
+  @account.debts is some(owed) and owed.has_late_fee(today)
+}
+
 // Whether a late fee voids the guarantee of whoever is employed today.
 pub fn Chain.is_void(self, today: Date) -> Bool {
   @account.debts is some(owed) and owed.is_guarantee_void(today)
@@ -321,7 +325,7 @@ pub fn Chain.depart(
   :working(service, waiting) = copy @stage else fail Problem.not_employed
   days_served = service.days_before(last_day)
   departure = Departure { last_day, reason, days_served, was_void: @is_void(last_day) }
-  spec exit = Exit { last_day, reason, days_served: departure.days_served }
+  spec exit = Exit { last_day, reason, days_served, was_void: departure.was_void }
   spec career = @career(@latest, @replaced.size, @stage.phase())
   @stage = :left(departure)
 

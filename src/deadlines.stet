@@ -22,28 +22,34 @@ pub data Deadline {
 // Returns the deadlines of today and later, soonest first.
 pub fn upcoming(chains: [Chain], usable_credits: [Credit], today: Date) -> List<Deadline> {
   claim are_upcoming(result, today)
-  claim every chain in chains {
-    if chain.stage is :left(departure) and is_covered(chain.terms, departure) {
-      warns_of_claim(
-        result,
-        chain.latest.id,
-        departure.last_day.day_number() + chain.terms.claim_days,
-        today,
-      )
-    }
+  claim every chain in chains { warns_about(result, chain, today) }
+
+  var deadlines = List<Deadline>()
+  for at, chain in chains {
+    invariant every earlier in chains[..at] { warns_about(deadlines, earlier, today) }
+
+    if next_deadline(chain, today) is some(next) { deadlines.push(next) }
+    deadlines.append(payments_due(chain))
   }
 
-  claim every chain in chains {
-    every id: Name {
-      if chain.career_of(id) is some(career) and career.phase is :offered(planned_start) {
-        warns_of_start(result, id, planned_start, today)
-      }
-    }
-  }
-
-  deadlines =
-    chains.flat_map(chain => chain_deadlines(chain, today)) + usable_credits.filter_map(expiry)
+  deadlines.append(usable_credits.filter_map(expiry))
   deadlines.filter(deadline => deadline.date >= today).sorted_by(deadline => deadline.date)
+}
+
+// Whether the chain's open claim and its open offer are listed, if it has them.
+pub spec fn warns_about(deadlines: [Deadline], chain: Chain, today: Date) -> Bool {
+  has_claim = if chain.stage is :left(departure) and is_covered(chain.terms, departure) {
+    due = departure.last_day.day_number() + chain.terms.claim_days
+    warns_of_claim(deadlines, chain.latest.id, due, today)
+  } else {
+    true
+  }
+
+  has_claim and every id: Name {
+    if chain.career_of(id) is some(career) and career.phase is :offered(planned_start) {
+      warns_of_start(deadlines, id, planned_start, today)
+    }
+  }
 }
 
 pub spec fn are_upcoming(deadlines: [Deadline], today: Date) -> Bool {
@@ -63,11 +69,6 @@ pub spec fn warns_of_start(deadlines: [Deadline], hire: Name, planned: Date, tod
   today > planned or any deadline in deadlines {
     deadline.kind is :start_due and deadline.hire == hire and deadline.date == planned
   }
-}
-
-fn chain_deadlines(chain: Chain, today: Date) -> List<Deadline> {
-  next = next_deadline(chain, today) else return payments_due(chain)
-  [next] + payments_due(chain)
 }
 
 fn payments_due(chain: Chain) -> List<Deadline> {

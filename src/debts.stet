@@ -48,11 +48,25 @@ pub fn Debts.ours_up_to(self, most: Amount) -> Amount {
 
   if @owed_by is :agency { return 0 }
   var total: Amount = 0
-  for debt in @unpaid { total += min(debt.amount, most - total) }
+  for at, debt in @unpaid {
+    invariant total.units == min(@unpaid.items()[..at].sum(each => each.amount.units), most.units)
+
+    total += min(debt.amount, most - total)
+  }
+
   total
 }
 
+// Whether a fee or top-up is overdue, or was ever paid late.
+pub spec fn Debts.has_late_fee(self, today: Date) -> Bool {
+  @was_paid_late or any debt in @unpaid.items() {
+    debt.kind is :fee | :top_up and debt.due is some(last_day) and today > last_day
+  }
+}
+
 pub fn Debts.is_guarantee_void(self, today: Date) -> Bool {
+  claim result == (@invoicing.late_payment_voids and @has_late_fee(today))
+
   @invoicing.late_payment_voids and (@was_paid_late or @unpaid.any(debt => debt.is_late_fee(today)))
 }
 

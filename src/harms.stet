@@ -13,8 +13,8 @@ pub proof fn excluded_reason_yields_nothing(history: History, as_of: Date, posit
   }
 
   order = history.order_through(as_of)
-  given = Timeline.of(history, order)
   if review(history, as_of) returns reviewed and order.find(position) is some(at) {
+    given = Timeline.of(history, order, book.replay(history, as_of).lateness)
     prove every chain in reviewed.chains { respects_exclusion(chain, event, history.terms) } by {
       accurate_chain_respects_exclusion(chain, given, at, as_of)
     }
@@ -77,6 +77,10 @@ proof fn terms_are_given(given: Timeline, id: Name) {
 pub proof fn early_claim_loses_nothing(career: Career, early: Event, departure: Event) {
   require career.phase is :working(_, _) and early.hire == career.id and departure.hire == career.id
   require early.fact is :guarantee_claim(_) and departure.fact is :departure(_)
-  claim career.then(early).then(departure)
-    == career.then(departure).then(Event { ..early, date: departure.date })
+  claim every at_notice: Bool, at_departure: Bool, at_claim: Bool {
+    career.then(early, at_notice).then(departure, at_departure)
+      == career
+        .then(departure, at_departure)
+        .then(Event { ..early, date: departure.date }, at_claim)
+  }
 }

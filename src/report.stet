@@ -8,7 +8,7 @@ import ./account {
 }
 import ./accuracy { claims_waiting_in, shows_hires, shows_one_fee, shows_one_remedy }
 import ./agencies { AgencyReport }
-import ./book { Book }
+import ./book { Book, Replay }
 import ./careers { Career, subject_of }
 import ./chain { Chain, DeniedClaim, Hire }
 import ./credits { Credit, unspent_at }
@@ -80,7 +80,8 @@ pub table Status       | description: Str {
 
 // Events after the day are left out. Fails with a HistoryError if the rest contradict each other.
 pub fn review(history: History, as_of: Date) -> Report {
-  spec given = Timeline.of(history, history.order_through(as_of))
+  spec order = history.order_through(as_of)
+  spec given = Timeline.of(history, order, book.replay(history, as_of).lateness)
 
   // A history is refused exactly when it contradicts itself.
   claim succeeds == given.is_consistent()
@@ -136,7 +137,8 @@ pub fn review(history: History, as_of: Date) -> Report {
     every id: Name {
       if given.career_of(id) is some(career)
           and career.phase is :left(exit, :nothing)
-          and covers(career.terms, exit.reason, exit.days_served) {
+          and covers(career.terms, exit.reason, exit.days_served)
+          and not exit.was_void {
         due = exit.last_day.day_number() + career.terms.claim_days
         warns_of_claim(result.deadlines, id, due, as_of)
       }
@@ -159,8 +161,9 @@ pub fn review(history: History, as_of: Date) -> Report {
     result.waiting_claims == claims_waiting_in(given, given.events)
   }
 
-  replayed = book.replay(history, as_of)
-  proof book.agreement_by_chain(replayed, given, as_of)
+  Replay { book: replayed, refusal, lateness } = book.replay(history, as_of)
+  if refusal is some(error) { fail error }
+  proof book.agreement_by_chain(replayed, Timeline.of(history, order, lateness), as_of)
   credits = replayed.credits()
   usable_credits = credits.filter(credit => credit.is_usable_on(as_of))
   expired_credits = credits.filter(credit => not credit.is_usable_on(as_of))
@@ -179,7 +182,7 @@ pub fn review(history: History, as_of: Date) -> Report {
     expired_credits,
     deadlines: deadlines.upcoming(replayed.chains, usable_credits, as_of),
     debts: unpaid_debts(replayed.chains, as_of),
-    waiting_claims: waiting_claims(history, as_of, replayed),
+    waiting_claims: waiting_claims(history, as_of, replayed, lateness),
     denied_claims: replayed.denied_claims,
     agencies: agencies.add_up(history.terms, replayed.chains, usable_credits),
   }
@@ -205,8 +208,13 @@ fn debt_reports(chain: Chain, today: Date) -> List<DebtReport> {
 }
 
 // A claim waits for just as long as its hire is employed.
-fn waiting_claims(history: History, as_of: Date, replayed: Book) -> List<WaitingClaim> {
-  spec given = Timeline.of(history, history.order_through(as_of))
+fn waiting_claims(
+  history: History,
+  as_of: Date,
+  replayed: Book,
+  lateness: ProofOnly<List<Bool>>,
+) -> List<WaitingClaim> {
+  spec given = Timeline.of(history, history.order_through(as_of), lateness)
 
   proved require replayed.agrees_with(given, as_of)
   claim result == claims_waiting_in(given, given.events)
@@ -249,6 +257,12 @@ fn chain_report(chain: Chain, today: Date) -> ChainReport {
   claim result.agency == chain.terms.agency and result.hires.first()?.id == chain.first_hire()
   claim every id: Name { chain.career_of(id) is none or result.lists(id) }
   claim if chain.leads_up_to(today) { shows_hires(result, today, id => chain.career_of(id)) }
+  claim every hire in result.hires {
+    if hire.status is :guaranteed | :guarantee_void {
+      (hire.status is :guarantee_void) == chain.is_void(today)
+    }
+  }
+
   claim shows_one_remedy(result)
   claim shows_one_fee(result, id => chain.career_of(id))
 

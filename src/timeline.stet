@@ -5,23 +5,28 @@ import ./careers { Career, subject_of }
 import ./history { Event, History }
 import ./terms { Name, Terms }
 
-// The events are in the order in which they're taken.
-pub spec data Timeline { terms: List<Terms>, events: List<Event> = [] }
-
-pub spec fn Timeline.of(history: History, order: [Int]) -> Timeline {
-  require every at in order { 0 <= at < history.events.size }
-
-  Timeline { terms: history.terms, events: order.map(at => history.events[at]) }
+pub spec data Timeline {
+  terms: List<Terms>,
+  events: List<Event>,  // in the order in which they're taken
+  // Whether each event found a fee late in its chain. That turns on what credits paid, so it's the
+  // one thing that's taken from the code. The list stops at an event that's refused.
+  lateness: List<Bool>,
 }
 
-pub spec fn Timeline.then(self, event: Event) -> Timeline {
-  Timeline { ..self, events: @events + [event] }
+pub spec fn Timeline.of(history: History, order: [Int], lateness: [Bool]) -> Timeline {
+  require every at in order { 0 <= at < history.events.size }
+
+  Timeline { terms: history.terms, events: order.map(at => history.events[at]), lateness }
+}
+
+pub spec fn Timeline.then(self, event: Event, is_late: Bool) -> Timeline {
+  Timeline { ..self, events: @events + [event], lateness: @lateness + [is_late] }
 }
 
 pub spec fn Timeline.up_to(self, count: Int) -> Timeline {
   require 0 <= count <= @events.size
 
-  Timeline { ..self, events: @events[..count] }
+  Timeline { ..self, events: @events[..count], lateness: @lateness[..min(count, @lateness.size)] }
 }
 
 pub spec fn Timeline.terms_named(self, id: Name) -> Terms? {
@@ -40,12 +45,13 @@ pub spec fn Timeline.career_of(self, id: Name) -> Career? {
 
   event = @events.last() else return none
   earlier = @up_to(@events.size - 1)
+  is_late = @lateness.get(@events.size - 1) == true
   match event.fact {
     :offer(offer) if event.hire == id =>
       Career.first(id, try @terms_named(offer.terms), offer.salary, offer.planned_start)
     :replacement_offer(offer) if event.hire == id =>
       earlier.career_of(offer.replaces)?.successor(id, offer.salary, offer.planned_start)
-    else => earlier.career_of(id)?.on(event.date).then(event)
+    else => earlier.career_of(id)?.on(event.date).then(event, is_late)
   }
 }
 
@@ -91,4 +97,16 @@ pub proof fn leave_is_in_order(timeline: Timeline, id: Name, day: Date) {
   if timeline.events.last() is some(event) {
     leave_is_in_order(timeline.up_to(timeline.events.size - 1), id, event.date)
   }
+}
+
+pub proof fn allowed_event_is_consistent(timeline: Timeline, event: Event, is_late: Bool) {
+  require timeline.lateness.size == timeline.events.size
+  require timeline.is_consistent() and timeline.allows(event)
+
+  spec longer = timeline.then(event, is_late)
+
+  claim longer.is_consistent()
+  claim longer.up_to(timeline.events.size) == timeline
+
+  prove every at in 0..timeline.events.size { longer.up_to(at) == timeline.up_to(at) }
 }

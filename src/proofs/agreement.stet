@@ -44,6 +44,11 @@ spec fn Book.allows(self, event: Event) -> Bool {
   chain.allows(event) and (is_new or event.fact is not :replacement_offer(_))
 }
 
+spec fn Book.finds_late_fee(self, event: Event) -> Bool {
+  own = @chain_of_hire.get(subject_of(event)) else return false
+  @chains.get(Int(own)) is some(chain) and chain.has_late_fee(event.date)
+}
+
 spec fn Book.has_waited(self, was: Book, today: Date) -> Bool {
   opaque
 
@@ -94,7 +99,11 @@ proof fn allows_the_same(book: Book, given: Timeline, event: Event) {
 proof fn routing_keeps_agreement(was: Book, now: Book, given: Timeline, event: Event) {
   require was.agrees_with(given, event.date) and given.leads_up_to(event.date)
   require was.allows(event) and now.has_routed(was, event)
-  claim now.agrees_with(given.then(event), none)
+  require given.lateness.size == given.events.size
+
+  spec longer = given.then(event, was.finds_late_fee(event))
+
+  claim now.agrees_with(longer, none)
 
   agreement_by_chain(was, given, event.date)
   prove now.is_indexed()
@@ -102,12 +111,12 @@ proof fn routing_keeps_agreement(was: Book, now: Book, given: Timeline, event: E
   begun: [Name] = if event.fact is :offer(_) { [event.hire] } else { [] }
 
   // In the timeline, only an offer begins a chain.
-  prove given.then(event).first_hires() == given.first_hires() + begun
+  prove longer.first_hires() == given.first_hires() + begun
 
   // The same goes for the book.
   prove now.chains.map(chain => chain.first_hire())
     == was.chains.map(chain => chain.first_hire()) + begun
-  prove every id: Name { now.holds(id, given.then(event).career_of(id)) } by {
+  prove every id: Name { now.holds(id, longer.career_of(id)) } by {
     routing_keeps_career(was, now, given, event, id)
   }
 }
@@ -118,11 +127,15 @@ proof fn routing_keeps_career(was: Book, now: Book, given: Timeline, event: Even
   require was.holds(id, given.career_on(id, event.date))
   require was.holds(subject_of(event), given.career_on(subject_of(event), event.date))
   require was.allows(event) and now.has_routed(was, event)
-  claim now.holds(id, given.then(event).career_of(id))
+  require given.lateness.size == given.events.size
 
-  prove given.then(event).up_to(given.events.size) == given
+  spec longer = given.then(event, was.finds_late_fee(event))
 
-  after_event = given.then(event).career_of(id)
+  claim now.holds(id, longer.career_of(id))
+
+  prove longer.up_to(given.events.size) == given
+
+  after_event = longer.career_of(id)
   if now.chain_of_hire.get(id) is some(own) and event.fact is not :offer(_) {
     if now.chain_of_hire.get(event.hire) == own {
       // The event's own chain has taken the same step as the timeline.
