@@ -20,6 +20,16 @@ pub table Kind | is_payment: Bool | as_debt: debts.Kind {
 // ways.
 pub data Entry { date: Date, hire: Name, kind: Kind, cash: Amount, credit: Amount }
 
+// The cents of all of a chain's payments and receipts.
+pub spec data Sent { payments: Int = 0, receipts: Int = 0 }
+
+pub spec fn Sent.plus(self, payer: Side, cents: Int) -> Sent {
+  match payer {
+    :us => Sent { ..self, payments: @payments + cents }
+    :agency => Sent { ..self, receipts: @receipts + cents }
+  }
+}
+
 pub type Account {
   pub readonly entries: List<Entry>,
   // What the agency has been paid and hasn't given back.
@@ -32,10 +42,13 @@ pub type Account {
   overpayments: Pile,
   // The credit among those payments, in the order spent, with the days that it had left then.
   spent: List<Portion>,
-  // An entry counts as paid at once. If the chain is invoiced, this is the cash that really isn't.
+  // The fields above count an entry as paid at once. An invoiced chain also tracks what isn't yet.
   pub readonly debts: Debts?,
+  pub readonly sent: ProofOnly<Sent>,
 }
   claim @net_fee.units == paid(@entries) - given_back(@entries)
+  claim @net_fee.units + credit_issued(@entries) - credit_spent(@entries)
+    == cash_paid(@entries) - cash_given_back(@entries)
   claim @net_cash <= @net_fee and @net_cash.units <= cash_paid(@entries) - cash_given_back(@entries)
   claim @payments.total() >= @net_fee.units
   claim @payments.total_as(:credit) <= credit_spent(@entries)
@@ -48,6 +61,20 @@ pub type Account {
     @net_cash.units == min(old @net_cash.units + paid_now - returned_now, @net_fee.units)
   }
   claim every method { @debts?.invoicing == (old @debts)?.invoicing }
+  // No cent is lost or owed twice.
+  claim if @debts is some(owed) {
+    owed.balance(:us)
+      == cash_paid(@entries) - cash_given_back(@entries) - @sent.payments + @sent.receipts
+  }
+  // There's never more credit than we've really paid.
+  claim @debts is none or credit_issued(@entries) <= @sent.payments + credit_spent(@entries)
+  // That's because the cash that we haven't paid can all still come back as cash.
+  claim @debts is none
+    or cash_paid(@entries) - cash_given_back(@entries) - @sent.payments
+      <= min(@net_cash.units, @payments.cash_within(@net_fee.units))
+  claim @sent.payments >= 0 and @sent.receipts >= 0
+  // Cancelling a debt isn't paying it, late or otherwise.
+  claim every method except [settle] { @has_sent_no_more(old self) }
 
 pub fn Account.new(invoicing: Invoicing? = none) -> Account {
   Account {
@@ -58,6 +85,7 @@ pub fn Account.new(invoicing: Invoicing? = none) -> Account {
     overpayments: Pile.new(),
     spent: [],
     debts: invoicing.map(rules => Debts.new(rules)),
+    sent: proof_only(Sent {}),
   }
 }
 
@@ -102,6 +130,10 @@ pub spec fn credit_spent(entries: [Entry]) -> Int {
 }
 
 pub spec fn Account.net_credit(self) -> Int { credit_issued(@entries) - credit_spent(@entries) }
+
+pub spec fn Account.has_sent_no_more(self, was: Account) -> Bool {
+  @sent == was.sent and @debts?.was_paid_late == was.debts?.was_paid_late
+}
 
 pub proof fn never_gives_back_more_than_was_paid(account: Account) {
   claim given_back(account.entries) <= paid(account.entries)
@@ -241,8 +273,14 @@ pub fn Account.refund(edit self, amount: Amount, occasion: Occasion, edit wallet
 
 // Records a payment by us, or a receipt from the agency.
 pub fn Account.settle(edit self, payer: Side, cash: Amount, hire: Name, today: Date) {
+  claim succeeds == (old @debts is not none)
+  claim if succeeds { @sent == (old @sent).plus(payer, cash.units) }
+  claim identical(self, Account { ..old self, debts: @debts, sent: @sent })
+  claim @debts?.has_late_fee(today) == (old @debts)?.has_late_fee(today)
+
   edit owed = @debts else fail Problem.no_invoicing
   owed.settle(payer, cash, hire, today)
+  @sent = proof_only(@sent.plus(payer, cash.units))
 }
 
 fn Account.charge(edit self, amount: Amount, occasion: Occasion, edit wallet: Wallet) {
@@ -279,6 +317,7 @@ fn Account.give_back(
 ) {
   require not kind.is_payment and amount <= @net_fee
 
+  proof piles.cash_grows_slowly(@payments, @net_fee.units - amount.units, @net_fee.units)
   due_in_cash: Amount = match (kind, occasion.terms.refund_as) {
     (:overpayment, _) => @payments.cash_in_top(amount)
     (_, :cash) => amount

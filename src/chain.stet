@@ -55,6 +55,8 @@ pub type Chain {
   claim if @stage is :searching(search) { is_covered(@terms, search.departure) }
   claim every leaver in @replaced { is_covered(@terms, leaver.departure) }
   claim every method { @continues(old self) }
+  // Only a payment or a receipt counts as cash sent, or can void the guarantee for good.
+  claim every method except [settle] { @account.has_sent_no_more(old @account) }
   // A refund ends the chain.
   claim every method {
     if old @stage is :refunded(_) { @stage == old @stage and @latest.id == old @latest.id }
@@ -292,6 +294,12 @@ pub fn Chain.settle(edit self, id: Name, today: Date, payer: Side, amount: Amoun
 
   claim succeeds == (old self).allows(event)
   claim if succeeds { @has_recorded(old self, event) }
+  claim if succeeds {
+    @account.sent == (old @account.sent).plus(payer, amount.units)
+  }
+
+  // Paying in time voids nothing, and paying late never restores a guarantee.
+  claim @has_late_fee(today) == (old self).has_late_fee(today)
 
   if not @has_started(id) { fail Problem.not_started }
   @account.settle(payer, amount, id, today)
@@ -334,6 +342,7 @@ pub fn Chain.depart(
     invariant @stage.phase() == :left(exit, career.outcome_on_last_day(exit, waiting[..at]))
     invariant @continues(old self) and @has_left(old self, last_day)
     invariant @keeps_balance(old self, wallet, old wallet)
+    invariant @account.has_sent_no_more(old @account)
 
     if @decide_claim(last_day, remedy, edit wallet) is some(why) {
       denied.push(DeniedClaim { date: last_day, hire: id, remedy, why })

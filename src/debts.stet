@@ -35,12 +35,16 @@ pub type Debts {
   // Whether a payment has ever settled part of a fee or top-up after its due day.
   pub readonly was_paid_late: Bool = false,
 }
+  claim every debt in @unpaid.items() { debt.amount > 0 }
 
 pub fn Debts.new(invoicing: Invoicing) -> Debts { Debts { invoicing } }
 
 pub spec fn Debts.total(self, debtor: Side) -> Int {
   if @owed_by == debtor { @unpaid.items().sum(debt => debt.amount.units) } else { 0 }
 }
+
+// Returns how much more this side owes than the other.
+pub spec fn Debts.balance(self, debtor: Side) -> Int { @total(debtor) - @total(debtor.other()) }
 
 // Returns how much we owe, but no more than this.
 pub fn Debts.ours_up_to(self, most: Amount) -> Amount {
@@ -72,8 +76,13 @@ pub fn Debts.is_guarantee_void(self, today: Date) -> Bool {
 
 // Records the cash of an entry. It first cancels the other side's debts, newest first.
 pub fn Debts.incur(edit self, debtor: Side, kind: Kind, cash: Amount, hire: Name, today: Date) {
+  claim @balance(debtor) == (old self).balance(debtor) + cash.units
+  claim @was_paid_late == old @was_paid_late
+
   var rest: Amount = cash
   while rest > 0 and @owed_by != debtor {
+    invariant @balance(debtor) + rest.units == (old self).balance(debtor) + cash.units
+
     newest = @unpaid.pop_back() else break
     part = min(rest, newest.amount)
     if part < newest.amount {
@@ -88,8 +97,17 @@ pub fn Debts.incur(edit self, debtor: Side, kind: Kind, cash: Amount, hire: Name
 
 // Records a payment or a receipt. It settles the payer's debts, oldest first.
 pub fn Debts.settle(edit self, payer: Side, cash: Amount, hire: Name, today: Date) {
+  claim @balance(payer) == (old self).balance(payer) - cash.units
+
+  // Paying in time voids nothing, and paying late never restores a guarantee.
+  claim @has_late_fee(today) == (old self).has_late_fee(today)
+  claim if old @was_paid_late { @was_paid_late }
+
   var rest: Amount = cash
   while rest > 0 and @owed_by == payer {
+    invariant @balance(payer) - rest.units == (old self).balance(payer) - cash.units
+    invariant @has_late_fee(today) == (old self).has_late_fee(today)
+
     oldest = @unpaid.pop_front() else break
     if oldest.is_late_fee(today) { @was_paid_late = true }
     part = min(rest, oldest.amount)

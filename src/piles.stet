@@ -29,6 +29,38 @@ spec fn cash_within(layers: [Layer], cents: Int) -> Int {
   cash_within(layers[..layers.size - 1], cents - part) + if top.way is :cash { part } else { 0 }
 }
 
+// Whether this pile is what lay below that many cents of the other.
+pub spec fn Pile.is_rest_of(self, was: Pile, taken: Int) -> Bool {
+  cash_taken = was.total_as(:cash) - @total_as(:cash)
+  every cents: Int {
+    if cents >= taken {
+      was.cash_within(cents) == cash_taken + @cash_within(cents - taken)
+    }
+  }
+}
+
+// Counting some cents more finds at most that much more cash.
+pub proof fn cash_grows_slowly(pile: Pile, fewer: Int, more: Int) {
+  require fewer <= more
+  claim pile.cash_within(more) - pile.cash_within(fewer) <= more - fewer
+
+  grows_slowly(pile.layers, fewer, more)
+}
+
+proof fn grows_slowly(layers: [Layer], fewer: Int, more: Int) {
+  require fewer <= more
+  decreases layers.size
+  claim cash_within(layers, more) - cash_within(layers, fewer) <= more - fewer
+
+  if layers.last() is some(top) {
+    grows_slowly(
+      layers[..layers.size - 1],
+      fewer - min(max(fewer, 0), top.amount.units),
+      more - min(max(more, 0), top.amount.units),
+    )
+  }
+}
+
 pub fn Pile.cash_in_top(self, amount: Amount) -> Amount {
   claim result <= amount
   claim result.units == @cash_within(amount.units)
@@ -57,6 +89,16 @@ pub fn Pile.move_top(edit self, edit other: Pile, cash: Amount, credit: Amount) 
     == (old self).total_as(:cash) - (old self).cash_within(cash.units + credit.units)
   claim every way: Payout { @total_as(way) <= (old self).total_as(way) }
 
+  // What lies below the moved money is as it was, in both piles.
+  claim every below: Int {
+    if below >= 0 {
+      other.cash_within(cash.units + credit.units + below)
+        == cash.units + (old other).cash_within(below)
+    }
+  }
+
+  claim @is_rest_of(old self, cash.units + credit.units)
+
   var cash_left: Amount = cash, credit_left: Amount = credit
   while cash_left > 0 or credit_left > 0 {
     spec cash_moved = cash.units - cash_left.units
@@ -70,6 +112,14 @@ pub fn Pile.move_top(edit self, edit other: Pile, cash: Amount, credit: Amount) 
     invariant @total_as(:cash) - @cash_within(cash_left.units + credit_left.units)
       == (old self).total_as(:cash) - (old self).cash_within(cash.units + credit.units)
     invariant every way: Payout { @total_as(way) <= (old self).total_as(way) }
+    invariant every below: Int {
+      if below >= 0 {
+        other.cash_within(cash_moved + credit_moved + below)
+          == cash_moved + (old other).cash_within(below)
+      }
+    }
+
+    invariant @is_rest_of(old self, cash_moved + credit_moved)
 
     is_cash = credit_left == 0 or (cash_left > 0 and @layers.last()?.way == :cash)
     edit left = if is_cash { cash_left } else { credit_left }
@@ -81,6 +131,8 @@ pub fn Pile.move_top(edit self, edit other: Pile, cash: Amount, credit: Amount) 
 
 // Removes the top layer, or just this much of it, and returns how much that was.
 fn Pile.pop(edit self, most: Amount) -> Amount {
+  claim @is_rest_of(old self, result.units)
+
   top = @layers.pop() else return most
   if top.amount > most { @layers.push(Layer { ..top, amount: top.amount - most }) }
   min(top.amount, most)
