@@ -828,3 +828,63 @@ test "an early claim yields just what it would on the last day worked" (seed: u6
   early = report.review(model.history, day(model.today))
   expect Report { ..early, waiting_claims: [] } == report.review(on_last_day, day(model.today))
 }
+
+// Returns the cents of the chain's payments, and of its receipts.
+fn cash_sent(chain: report.ChainReport, events: [Event]) -> (Int, Int) {
+  own = events.filter(event => chain.hires.any(hire => hire.id == event.hire))
+  (
+    own.sum(event => if event.fact is :payment(sent) { sent.amount.units } else { 0 }),
+    own.sum(event => if event.fact is :receipt(sent) { sent.amount.units } else { 0 }),
+  )
+}
+
+// This and the next test also take only their histories from the model.
+test "no cent is lost or owed twice, and no credit is for an unpaid fee" (seed: u64, days: u8) {
+  model = model_after(seed, Int(days) % 60)
+  reviewed = report.review(model.history, day(model.today))
+  for chain in reviewed.chains {
+    unpaid = reviewed.debts.filter(debt => chain.hires.any(hire => hire.id == debt.hire))
+    if model.history.terms.any(terms => terms.id == chain.terms and terms.invoicing is none) {
+      expect unpaid == []
+      continue
+    }
+
+    (payments, receipts) = cash_sent(chain, model.history.events)
+    expect unpaid.all(debt => debt.owed_by == unpaid[0].owed_by)
+    expect unpaid.sum(debt => debt.amount.units * if debt.owed_by is :us { 1 } else { -1 })
+      == cash_held(chain) - payments + receipts
+
+    spent = chain.entries.sum(entry => if entry.kind.is_payment { entry.credit.units } else { 0 })
+    issued = chain.entries.sum(entry => entry.credit.units) - spent
+    expect issued <= payments + spent
+  }
+}
+
+fn with_voiding(given: History, late_payment_voids: Bool) -> History {
+  terms = given.terms.map(each_terms => Terms {
+    ..each_terms,
+    invoicing: each_terms.invoicing.map(rules => Invoicing { ..rules, late_payment_voids }),
+  })
+
+  History { ..given, terms }
+}
+
+test "paying each payment_due deadline on its last day never costs a guarantee" (seed: u64) {
+  var model = Model.new(seed), payments = List<Event>()
+  model.history = with_voiding(model.history, false)
+  for _ in 0..40 {
+    for _ in 0..model.rng.below(5) { model.act() }
+    lenient = History { ..model.history, events: model.history.events + payments }
+    reviewed = report.review(lenient, day(model.today))
+    expect report.review(with_voiding(lenient, true), day(model.today)) == reviewed
+
+    for deadline in reviewed.deadlines {
+      if deadline.kind is :payment_due and deadline.date == day(model.today) {
+        owed = deadline.amount else panic("a debt has an amount")
+        payments.push(samples.pay(model.today, deadline.hire, owed))
+      }
+    }
+
+    model.next_day()
+  }
+}
