@@ -87,3 +87,28 @@ report = review("credits that come back", events, [TERMS, long_terms])
 assert [(credit["expires"], credit["unspent"]) for credit in report["expired_credits"]] == [
     (str(FIRST_DAY + datetime.timedelta(n + 1 + count + 5)), 200) for n in range(count)
 ]
+
+# A third of the fees are paid in time, a third late and a third never. Then everyone leaves.
+count = 60_000
+strict_terms = {**TERMS, "invoicing": {"payment_days": 30, "late_payment_voids": True}}
+events = []
+for n in range(count):
+    events += hiring(0, f"h{n}", 1000) + leaving(40, f"h{n}", "refund")
+    if n % 3 < 2:
+        events.append(event(30 + n % 3, f"h{n}", "payment", amount=200))
+report = review("late fees", events, [strict_terms])
+assert [debt["hire"] for debt in report["debts"]] == [f"h{n}" for n in range(2, count, 3)]
+assert [claim["hire"] for claim in report["denied_claims"]] == [f"h{n}" for n in range(count) if n % 3]
+assert report["agencies"] == [
+    {"agency": "Acme", "net_fee": 400 * count // 3, "we_owe": 200 * count // 3, "owes_us": 0, "usable_credit": 0}
+]
+
+# One chain has many top-ups. The oldest third are paid, and the newest third are cancelled.
+count = 60_000
+events = hiring(0, "h", 5) + [event(n, "h", "correction", salary=5 * (n + 1)) for n in range(1, 3 * count)]
+events += [event(3 * count, "h", "payment", amount=1)] * count
+events += [event(3 * count, "h", "correction", salary=5 * (3 * count - n - 1)) for n in range(count)]
+report = review("many debts in one chain", events, [strict_terms])
+assert [(debt["due"], debt["amount"]) for debt in report["debts"]] == [
+    (str(FIRST_DAY + datetime.timedelta(n + 30)), 1) for n in range(count, 2 * count)
+]
