@@ -2,8 +2,8 @@
 
 A library that adjusts recruiting agency fees when hires leave early or start on changed terms, with
 a small command that drives it. Give it your agencies' terms and what happened to each hire. For any
-day, it returns the fees, top-ups and refunds so far, the usable credits, the deadlines coming up
-and the claims that are waiting for a departure.
+day, it returns the fees, top-ups and refunds so far, the unpaid debts, the usable credits, the
+deadlines coming up, the claims that are waiting for a departure and each agency's totals.
 
 ## The command
 
@@ -59,6 +59,7 @@ Amounts are in one currency. They and percentages have up to two decimal places.
 | `refund_as` | `"cash"` or `"credit"` | `"cash"` |
 | `credit_days` | A new credit's last day is this many days after its issue | no expiry |
 | `replacement` | `search_days` from the claim to the last day for an offer. It may add a `limit` on a chain's replacements, and `comes_first` to deny a refund while a replacement can be claimed | none offered |
+| `invoicing` | `payment_days` from a debt's date to its due day. It may add `late_payment_voids`, so that a late fee or top-up voids the guarantee | no debts are tracked |
 
 Each event has a `date`, a `hire` and a `type`. Fields in brackets may be left out.
 
@@ -67,15 +68,30 @@ Each event has a `date`, a `hire` and a `type`. Fields in brackets may be left o
 | `offer` | `terms`, `salary`, `planned_start` | the day that the offer was accepted |
 | `replacement_offer` | `replaces`, `salary`, `planned_start` | the same |
 | `withdrawal` | | the day that the offer fell through |
-| `start` | [`salary`], if it differs from the offer | the actual first day, when the fee falls due |
+| `start` | [`salary`], if it differs from the offer | the actual first day, when the fee is charged |
 | `correction` | `salary` | the day that the starting salary was corrected |
 | `leave` | [`last_day`], once it's known | the first day of leave |
 | `return` | | the first day back at work |
 | `departure` | `reason`: `resigned`, `dismissed`, `misconduct`, `layoff`, `role_changed`, `illness`, `death` or `other` | the last day worked |
 | `claim` | `remedy`: `refund` or `replacement` | the day that the agency was told. Before the departure, it waits |
+| `payment` | `amount` | the day that we paid the agency this cash, for the hire's chain |
+| `receipt` | `amount` | the day that the agency paid us this cash, for the same |
 
 A cash refund comes out of the chain's cash first. So if a credit pays a mistaken top-up, and a cash
 refund comes before the mistake is corrected, some of that credit turns into cash.
+
+A top-up that undoes an overpayment is a new debt, with a new due day. So correcting a salary down
+and then back up puts off that part of an unpaid fee, and can lift the void on an overdue one.
+
+## Debts and totals
+
+The report's `debts` has each unpaid debt's `due`, `agency`, `hire`, `kind` (its entry's, or `excess`
+for cash that wasn't owed), `owed_by` (`us` or `agency`), remaining `amount` and `overdue`. The text
+shows them under "Unpaid". Each of ours is also a `payment_due` deadline until it's overdue.
+
+`agencies` has each `agency` with its total `net_fee`, `we_owe`, `owes_us` and `usable_credit`. A
+total can be too large for an `Amount`, so it's a `Total`, which has `cents`. It prints as an amount
+does, in JSON too.
 
 [NOTES.md](NOTES.md) has the finer rules, and the questions that the spec leaves open.
 
@@ -84,16 +100,20 @@ refund comes before the mistake is corrected, some of that credit turns into cas
 The proofs compare the code with a plain statement of the rules, which never runs. src/careers.stet
 and src/timeline.stet say what the events mean, src/attendance.stet counts the days served, and
 src/accuracy.stet says what a report has to show. That these match NOTES.md is for a reader to judge.
+Those rules take one thing from the code, which is whether a fee is late at a given moment. They let
+it matter only under `late_payment_voids`. In these lists, an entry counts as paid when it's charged.
 
 Proved of `review`, for every history and day:
 - Each event up to that day is taken once, in date order, and one day's in the order given. The
   history is refused exactly when one of them contradicts those before it, or two terms share an id.
 - The report has every chain, and every hire but a replacement who withdrew. Each hire is in their
-  own place in their own chain, with the salary and the status that the events give.
+  own place in their own chain, with the salary and the status that the events give. Under
+  `late_payment_voids`, this leaves open whether a guarantee that's still running is void that day.
 - A claim is granted exactly when none has been for that departure, the reason isn't excluded, the
-  guarantee hadn't ended, the deadline hasn't passed and the terms offer that remedy. The reason and
-  the last day are the departure's own, and the days served equal a day-by-day count, less any leave
-  that pauses the guarantee. In that count, a return or a later leave ends a leave as NOTES.md says.
+  guarantee hadn't ended and wasn't void, the deadline hasn't passed and the terms offer that remedy.
+  The reason and the last day are the departure's own, and the days served equal a day-by-day count,
+  less any leave that pauses the guarantee. In that count, a return or a later leave ends a leave as
+  NOTES.md says.
   Claims that were made before the departure are judged in order, as of the last day worked.
 - A chain has at most one refund for a departure, and it's never for a hire who was replaced. A
   granted refund and a lapsed search always have theirs. A hire who left for an excluded reason has
@@ -109,6 +129,16 @@ Proved of `review`, for every history and day:
   after the year 9999. So is every open offer's planned start, until it's past and the hire is shown
   as overdue. The deadlines are soonest first, and none has passed.
 
+Proved of each invoiced chain after every step, for the payments and receipts that it was given:
+- Only one side has debts, and ours less the agency's equal the cash charged, less the cash of
+  refunds and overpayments, less payments, plus receipts.
+- It has issued no more credit than we've paid in it, by payments and credits.
+- Its guarantee is void exactly when the terms say so, and a fee or top-up is overdue or the chain is
+  marked as paid late. That decides a departure as it's taken, and the status of a hire who's under
+  guarantee.
+- Only cash that's sent while a fee or top-up is overdue can set that mark, and nothing clears it. A
+  payment doesn't change whether the guarantee is void that day.
+
 Proved of single steps, for the day, hire and terms that each is given:
 - An event changes no other chain, and no other agency's credits.
 - Every day from a return onward is counted, until another leave begins.
@@ -120,6 +150,7 @@ Proved of single steps, for the day, hire and terms that each is given:
 - A change in what's due adds one entry for the difference.
 - A refund under cash terms comes back as cash as far as the chain has cash left to return, and the
   rest as credit. An overpayment does too, except that what credits paid may come back as credit.
+  Under credit terms, a refund's cash is also limited to what we owe in the chain.
 - Changing a fee and then changing it back leaves the agency with no less cash than before.
 
 Only tested, by examples and against a day-by-day model on generated histories:
@@ -128,8 +159,14 @@ Only tested, by examples and against a day-by-day model on generated histories:
 - That a longer run of corrections moves no cash if it ends where it began.
 - That the whole report is the same if each early claim is made on the last day worked instead.
 - The date and hire on each entry and credit, including the day of a lapsed search's refund.
-- The deadlines of guarantees, searches and credits, the amounts and remedies in the report's
-  deadlines, and that it has no others.
+- The deadlines of guarantees, searches, credits and payments, the amounts and remedies in the
+  report's deadlines, and that it has no others.
+- Each debt's hire, kind and due day, which debts are cancelled or settled first, and that a late
+  payment of only part of a fee voids the guarantee for good.
+- That each payment and receipt reaches its chain with its amount, that the report lists the chains'
+  debts in order, and each agency's totals.
+- That over a whole history, paying each debt on its due day gives the same report with
+  `late_payment_voids` as without it.
 - The order of the listed credits, of credits that expire together, and of one day's deadlines.
 - The list of denied claims with their reasons, and which event and problem a refusal names.
 

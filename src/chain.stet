@@ -209,7 +209,7 @@ pub fn Chain.withdraw(edit self, id: Name, today: Date, edit wallet: Wallet) {
   }
 }
 
-// The fee falls due on the actual start, and is on the salary that the hire starts with.
+// The fee is charged on the actual start, and is on the salary that the hire starts with.
 pub fn Chain.start(edit self, id: Name, today: Date, new_salary: Amount?, edit wallet: Wallet) {
   spec event = Event { date: today, hire: id, fact: :start(Start { salary: new_salary }) }
 
