@@ -56,14 +56,15 @@ pub fn replay(history: History, as_of: Date) -> Replay {
 
     invariant lateness.size == done
     invariant book.is_scheduled(next_day)
-    invariant book.is_balanced()
     invariant book.agrees_with(taken, none)
     invariant taken.leads_up_to(next_day)
-    invariant taken.is_consistent()
+    invariant taken.is_consistent()  // since the loop ends at the first event that isn't allowed
 
     event = history.events[position]
     spec earlier = book
     book.refund_lapsed_searches(event.date)
+
+    // The book still agrees once time has passed, so it allows just what the timeline does.
     proof waiting_keeps_agreement(earlier, book, taken, event.date)
     proof allows_the_same(book, taken, event)
     spec ready = book

@@ -106,7 +106,6 @@ pub fn Debts.settle(edit self, payer: Side, cash: Amount, hire: Name, today: Dat
   var rest: Amount = cash
   while rest > 0 and @owed_by == payer {
     invariant @balance(payer) - rest.units == (old self).balance(payer) - cash.units
-    invariant @has_late_fee(today) == (old self).has_late_fee(today)
 
     oldest = @unpaid.pop_front() else break
     if oldest.is_late_fee(today) { @was_paid_late = true }

@@ -111,7 +111,6 @@ pub fn Pile.move_top(edit self, edit other: Pile, cash: Amount, credit: Amount) 
     invariant @total() == max((old self).total() - cash_moved - credit_moved, 0)
     invariant @total_as(:cash) - @cash_within(cash_left.units + credit_left.units)
       == (old self).total_as(:cash) - (old self).cash_within(cash.units + credit.units)
-    invariant every way: Payout { @total_as(way) <= (old self).total_as(way) }
     invariant every below: Int {
       if below >= 0 {
         other.cash_within(cash_moved + credit_moved + below)

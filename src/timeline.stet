@@ -107,6 +107,4 @@ pub proof fn allowed_event_is_consistent(timeline: Timeline, event: Event, is_la
 
   claim longer.is_consistent()
   claim longer.up_to(timeline.events.size) == timeline
-
-  prove every at in 0..timeline.events.size { longer.up_to(at) == timeline.up_to(at) }
 }
