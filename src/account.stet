@@ -277,6 +277,7 @@ pub fn Account.settle(edit self, payer: Side, cash: Amount, hire: Name, today: D
   claim if succeeds { @sent == (old @sent).plus(payer, cash.units) }
   claim identical(self, Account { ..old self, debts: @debts, sent: @sent })
   claim @debts?.has_late_fee(today) == (old @debts)?.has_late_fee(today)
+  claim if (old @debts)?.was_paid_late == true { @debts?.was_paid_late == true }
 
   edit owed = @debts else fail Problem.no_invoicing
   owed.settle(payer, cash, hire, today)

@@ -25,15 +25,10 @@ pub spec fn status_of(career: Career, today: Date, is_late: Bool) -> Status {
     :offered(planned_start) if today > planned_start => :start_overdue
     :offered(_) => :offered
     :withdrawn => :withdrawn
-    :working(so_far, _)
-      if so_far.days_before(today.day_number()) < terms.guarantee_days => if career.is_void(
-        is_late
-      ) {
-        :guarantee_void
-      } else {
-        :guaranteed
-      }
-    :working(_, _) => :guarantee_ended
+    :working(so_far, _) if so_far.days_before(today.day_number()) >= terms.guarantee_days =>
+      :guarantee_ended
+    :working(_, _) if career.is_void(is_late) => :guarantee_void
+    :working(_, _) => :guaranteed
     :left(_, :searching(_, _)) => :searching
     :left(_, :replaced) => :replaced
     :left(_, :refunded) => :refunded

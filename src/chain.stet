@@ -300,6 +300,7 @@ pub fn Chain.settle(edit self, id: Name, today: Date, payer: Side, amount: Amoun
 
   // Paying in time voids nothing, and paying late never restores a guarantee.
   claim @has_late_fee(today) == (old self).has_late_fee(today)
+  claim if (old @account.debts)?.was_paid_late == true { @account.debts?.was_paid_late == true }
 
   if not @has_started(id) { fail Problem.not_started }
   @account.settle(payer, amount, id, today)
