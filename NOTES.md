@@ -1,8 +1,9 @@
 # Notes
 
 ## Open questions about the spec
-- **Does a receipt count against what we've "really paid" in rule 14?** It doesn't here. Cash that the
-  agency sends without owing it is a debt of ours, and takes back no credit that was already issued.
+- **Does a receipt count against what we've "really paid" in rule 14?** It doesn't here. Cash that
+  the agency sends without owing it is a debt of ours, and takes back no credit that was already
+  issued.
 
 ## Rules that must always hold
 1. One departure yields a refund or a replacement, never both, and never two of either.
@@ -21,7 +22,8 @@
 13. No cent is lost or owed twice. In an invoiced chain, only one side has debts at a time, and ours
     less the agency's equal the cash charged, less the cash of refunds and overpayments, less
     payments, plus receipts.
-14. An invoiced chain never issues more credit than we've really paid in it, by payments and credits.
+14. An invoiced chain never issues more credit than we've really paid in it, by payments and
+    credits.
 15. Paying everything by its due day never costs us a guarantee.
 
 ## Other rules
@@ -34,7 +36,8 @@
 - A pro rata refund is for the guarantee's days that are left, counting the last day worked. A scale
   of steps refunds nothing after its last step, and a granted refund of nothing is listed as 0.00.
 - Days are calendar days. A day in two leaves is left out once, and leave that begins after the
-  guarantee has ended doesn't reopen it. No end is listed for a guarantee during an open-ended leave.
+  guarantee has ended doesn't reopen it. No end is listed for a guarantee during an open-ended
+  leave.
 - A leave with a `last_day` also ends, on that day, the hire's earlier open-ended leaves.
 - A return ends, on the day before, each of the hire's earlier leaves that still runs, even one with
   a later `last_day`. If none runs, it changes nothing.
@@ -87,13 +90,13 @@
   goes by the same order.
 - A deadline that would fall after the year 9999 never comes, and isn't listed. A debt that would be
   due then is listed last, with no due day, and is never overdue.
-- A payment or a receipt is for its hire's chain, even if they've left or been replaced. It's refused
-  if the hire hasn't started, or else if the terms have no `invoicing`.
-- Each invoiced chain has its own debts. The cash of a fee or top-up is ours, and that of a refund or
-  overpayment is the agency's. Either first cancels the other side's debts, newest first, and only
-  the rest is owed. No debt is for 0.00, and credits never pay one.
-- A payment settles our debts, oldest first, and a receipt settles the agency's. Anything over is the
-  other side's debt, of kind `excess`.
+- A payment or a receipt is for its hire's chain, even if they've left or been replaced. It's
+  refused if the hire hasn't started, or else if the terms have no `invoicing`.
+- Each invoiced chain has its own debts. The cash of a fee or top-up is ours, and that of a refund
+  or overpayment is the agency's. Either first cancels the other side's debts, newest first, and
+  only the rest is owed. No debt is for 0.00, and credits never pay one.
+- A payment settles our debts, oldest first, and a receipt settles the agency's. Anything over is
+  the other side's debt, of kind `excess`.
 - A debt is for the hire of its entry or event, is due `payment_days` after that one's date, and is
   overdue from the next day. Each of ours is a `payment_due` deadline until then.
 - Debts are listed soonest due first, then by chain, then oldest first. Every agency's totals are

@@ -21,8 +21,8 @@ The first run prints [examples/report.txt](examples/report.txt), which begins:
     2027-08-29  Acme    cy              of the guarantee
     2027-11-06  Acme    bo    3,000.00  to use the credit
 
-It exits with 1 if the history is malformed or contradicts itself, with 2 for a wrong command line or
-a file that can't be read, and with 3 if the output was lost.
+It exits with 1 if the history is malformed or contradicts itself, with 2 for a wrong command line
+or a file that can't be read, and with 3 if the output was lost.
 
 ## The library
 
@@ -85,9 +85,10 @@ and then back up puts off that part of an unpaid fee, and can lift the void on a
 
 ## Debts and totals
 
-The report's `debts` has each unpaid debt's `due`, `agency`, `hire`, `kind` (its entry's, or `excess`
-for cash that wasn't owed), `owed_by` (`us` or `agency`), remaining `amount` and `overdue`. The text
-shows them under "Unpaid". Each of ours is also a `payment_due` deadline until it's overdue.
+The report's `debts` has each unpaid debt's `due`, `agency`, `hire`, `kind` (its entry's, or
+`excess` for cash that wasn't owed), `owed_by` (`us` or `agency`), remaining `amount` and `overdue`.
+The text shows them under "Unpaid". Each of ours is also a `payment_due` deadline until it's
+overdue.
 
 `agencies` has each `agency` with its total `net_fee`, `we_owe`, `owes_us` and `usable_credit`. A
 total can be too large for an `Amount`, so it's a `Total`, which has `cents`. It prints as an amount
@@ -99,9 +100,10 @@ does, in JSON too.
 
 The proofs compare the code with a plain statement of the rules, which never runs. src/careers.stet
 and src/timeline.stet say what the events mean, src/attendance.stet counts the days served, and
-src/accuracy.stet says what a report has to show. That these match NOTES.md is for a reader to judge.
-Those rules take one thing from the code, which is whether a fee is late at a given moment. They let
-it matter only under `late_payment_voids`. In these lists, an entry counts as paid when it's charged.
+src/accuracy.stet says what a report has to show. That these match NOTES.md is for a reader to
+judge. Those rules take one thing from the code, which is whether a fee is late at a given moment.
+They let it matter only under `late_payment_voids`. In these lists, an entry counts as paid when
+it's charged.
 
 Proved of `review`, for every history and day:
 - Each event up to that day is taken once, in date order, and one day's in the order given. The
@@ -110,11 +112,11 @@ Proved of `review`, for every history and day:
   own place in their own chain, with the salary and the status that the events give. Under
   `late_payment_voids`, this leaves open whether a guarantee that's still running is void that day.
 - A claim is granted exactly when none has been for that departure, the reason isn't excluded, the
-  guarantee hadn't ended and wasn't void, the deadline hasn't passed and the terms offer that remedy.
-  The reason and the last day are the departure's own, and the days served equal a day-by-day count,
-  less any leave that pauses the guarantee. In that count, a return or a later leave ends a leave as
-  NOTES.md says.
-  Claims that were made before the departure are judged in order, as of the last day worked.
+  guarantee hadn't ended and wasn't void, the deadline hasn't passed and the terms offer that
+  remedy. The reason and the last day are the departure's own, and the days served equal a
+  day-by-day count, less any leave that pauses the guarantee. In that count, a return or a later
+  leave ends a leave as NOTES.md says. Claims that were made before the departure are judged in
+  order, as of the last day worked.
 - A chain has at most one refund for a departure, and it's never for a hire who was replaced. A
   granted refund and a lapsed search always have theirs. A hire who left for an excluded reason has
   no refund, search or replacement.
@@ -133,9 +135,9 @@ Proved of each invoiced chain after every step, for the payments and receipts th
 - Only one side has debts, and ours less the agency's equal the cash charged, less the cash of
   refunds and overpayments, less payments, plus receipts.
 - It has issued no more credit than we've paid in it, by payments and credits.
-- Its guarantee is void exactly when the terms say so, and a fee or top-up is overdue or the chain is
-  marked as paid late. That decides a departure as it's taken, and the status of a hire who's under
-  guarantee.
+- Its guarantee is void exactly when the terms say so, and a fee or top-up is overdue or the chain
+  is marked as paid late. That decides a departure as it's taken, and the status of a hire who's
+  under guarantee.
 - Only cash that's sent while a fee or top-up is overdue can set that mark, and nothing clears it. A
   payment doesn't change whether the guarantee is void that day.
 
@@ -145,7 +147,8 @@ Proved of single steps, for the day, hire and terms that each is given:
 - A claim moves no money while it waits, and its refund is dated on the last day worked.
 - A fee is paid from unexpired credits as far as they go, the soonest to expire first, and never
   from an expired one. Only cash that came back as an overpayment has to be paid again in cash.
-- A refund's credit, or credit in place of cash, is usable for exactly as many days as the terms say.
+- A refund's credit, or credit in place of cash, is usable for exactly as many days as the terms
+  say.
 - If a payment is made and then undone, its credit comes back with just the days that it had left.
 - A change in what's due adds one entry for the difference.
 - A refund under cash terms comes back as cash as far as the chain has cash left to return, and the
