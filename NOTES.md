@@ -1,9 +1,11 @@
 # Notes
 
 ## Open questions about the spec
-- **Does a receipt count against what we've "really paid" in rule 14?** It doesn't here. Cash that
-  the agency sends without owing it is a debt of ours, and takes back no credit that was already
-  issued.
+- **What becomes of an early offer if the departure opens no search?** That happens when the waiting
+  claim is denied, as after a layoff, or when a refund was claimed first. Here the offer stays open,
+  with its reminder, and can be corrected or withdrawn. But its hire's start is refused, since rules
+  1 and 2 allow no replacement. To take them on, the team records an ordinary offer instead, which
+  has a fee of its own. Should the library do that by itself?
 
 ## Rules that must always hold
 1. One departure yields a refund or a replacement, never both, and never two of either.
@@ -25,6 +27,9 @@
 14. An invoiced chain never issues more credit than we've really paid in it, by payments and
     credits.
 15. Paying everything by its due day never costs us a guarantee.
+16. An early offer moves no money until its hire starts or its search lapses.
+17. Once its search is open, an early offer gives the same report as that offer accepted on the last
+    day worked, just after the departure.
 
 ## Other rules
 - In a chain's entries, and in rules 3 to 5, a fee counts as paid on the day that it's charged. Only
@@ -50,11 +55,13 @@
   after their departure, their waiting claims are taken in order, as if made on that day.
 - A leave or a return after the hire's departure is ignored. A claim, leave or return for a hire who
   hasn't started is refused, and so is any leave that ends before it begins.
-- A replacement's offer before the departure is refused, even if a claim is waiting, since no search
-  is open yet. The team has to date it on the last day worked, and list it after the departure.
-- A search takes one offer at a time, and an offer accepted by its last day holds it open. Otherwise
-  it lapses on the next day, or on the day that the offer is withdrawn if that's later. A hire found
-  after that needs an ordinary offer, and has a fee of their own.
+- A replacement's offer before the departure is an early offer. It's refused unless the leaver has a
+  replacement claim waiting, even one that will be denied. It's an open offer like any other, and is
+  listed after the leaver, whose status, guarantee and waiting claims it doesn't change.
+- A leaver has one open offer at a time, and another may follow one that's withdrawn.
+- An early offer, or one accepted by a search's last day, holds the search open. Otherwise it lapses
+  on the next day, or on the day that the offer is withdrawn if that's later. A hire found after
+  that needs an ordinary offer, and has a fee of their own.
 - An open offer, first or replacement, has a `start_due` deadline on its `planned_start`. After that
   day its hire is `start_overdue`, which moves no money and leaves a search open.
 - A correction is of the starting salary, and a raise isn't one. It can come at any time, for any
@@ -83,8 +90,8 @@
 - A replacement whose offer is withdrawn drops out of the report.
 - Credits are listed by agency, in the order of the terms, and of two that expire together the older
   is listed and spent first. One day's deadlines are in the order of their chains, and then of the
-  credits. A chain's debts follow its other deadline, oldest first. Searches that lapse on one day
-  do so in the order of their chains.
+  credits. In a chain, the leaver's comes first, then their replacement's start, and then the debts,
+  oldest first. Searches that lapse on one day do so in the order of their chains.
 - A claim with several faults is denied for the first of these: already claimed, an excluded reason,
   after the guarantee, a fee paid late, too late, a remedy that isn't on offer. A leaver's status
   goes by the same order.
@@ -97,6 +104,7 @@
   only the rest is owed. No debt is for 0.00, and credits never pay one.
 - A payment settles our debts, oldest first, and a receipt settles the agency's. Anything over is
   the other side's debt, of kind `excess`.
+- A receipt doesn't count against what we've really paid in rule 14, and takes back no credit.
 - A debt is for the hire of its entry or event, is due `payment_days` after that one's date, and is
   overdue from the next day. Each of ours is a `payment_due` deadline until then.
 - Debts are listed soonest due first, then by chain, then oldest first. Every agency's totals are
