@@ -29,7 +29,7 @@ pub spec fn status_of(career: Career, today: Date, is_late: Bool) -> Status {
       :guarantee_ended
     :working(_, _) if career.is_void(is_late) => :guarantee_void
     :working(_, _) => :guaranteed
-    :left(_, :searching(_, _)) => :searching
+    :left(_, :searching(_)) => :searching
     :left(_, :replaced) => :replaced
     :left(_, :refunded) => :refunded
     :left(exit, _) if terms.excludes(exit.reason) => :excluded

@@ -10,7 +10,7 @@ import ./terms { Name, Reason, Terms }
 pub spec data Exit { last_day: Date, reason: Reason, days_served: Int, was_void: Bool }
 
 // What a departure has yielded so far.
-pub spec type Outcome = nothing | searching(last_day: Date?, candidate: Name?) | replaced | refunded
+pub spec type Outcome = nothing | searching(last_day: Date?) | replaced | refunded
 
 pub spec type Phase =
   | offered(planned_start: Date)
@@ -25,6 +25,7 @@ pub spec data Career {
   predecessors: Int,  // how many were hired before them in it
   salary: Amount,
   phase: Phase,
+  candidate: Name? = none,  // who has an open offer to replace them
 }
 
 pub spec fn Career.first(id: Name, terms: Terms, salary: Amount, planned_start: Date) -> Career {
@@ -32,7 +33,8 @@ pub spec fn Career.first(id: Name, terms: Terms, salary: Amount, planned_start: 
 }
 
 pub spec fn Career.successor(self, id: Name, salary: Amount, planned_start: Date) -> Career {
-  Career { ..self, id, predecessors: @predecessors + 1, salary, phase: :offered(planned_start) }
+  phase = Phase.offered(planned_start)
+  Career { ..self, id, predecessors: @predecessors + 1, salary, phase, candidate: none }
 }
 
 // A replacement whose offer is withdrawn is no longer part of their chain.
@@ -49,7 +51,7 @@ pub spec fn subject_of(event: Event) -> Name {
 pub spec fn Career.allows(self, event: Event) -> Bool {
   match event.fact {
     :offer(_) => false
-    :replacement_offer(_) => @on(event.date).phase is :left(_, :searching(_, none))
+    :replacement_offer(_) => @candidate is none and @on(event.date).phase is :left(_, :searching(_))
     :withdrawal | :start(_) => @phase is :offered(_)
     :correction(_) => @phase is not :withdrawn
     :leave(leave) => @has_started() and not (leave.last_day is some(last) and last < event.date)
@@ -63,7 +65,7 @@ spec fn Career.has_started(self) -> Bool { @phase is :working(_, _) | :left(_, _
 
 // Lets time pass. A search that has no candidate after its last day yields the refund.
 pub spec fn Career.on(self, day: Date) -> Career {
-  if @phase is :left(exit, :searching(some(last_day), none)) and day > last_day {
+  if @candidate is none and @phase is :left(exit, :searching(some(last_day))) and day > last_day {
     Career { ..self, phase: :left(exit, :refunded) }
   } else {
     self
@@ -114,17 +116,20 @@ spec fn Career.then_own(self, date: Date, fact: Fact, is_late: Bool) -> Career {
   Career { ..self, salary, phase }
 }
 
-// Another hire's event matters only to the search that they're a candidate in.
+// Another hire's event matters only to the hire whom they're offered to replace.
 spec fn Career.then_another(self, event: Event) -> Career {
-  :left(exit, :searching(last_day, candidate)) = @phase else return self
-  match event.fact {
-    :replacement_offer(offer) if offer.replaces == @id => Career {
+  match (event.fact, @phase) {
+    (:replacement_offer(offer), _) if offer.replaces == @id => Career {
       ..self,
-      phase: :left(exit, :searching(last_day, event.hire)),
+      candidate: event.hire,
     }
-    :withdrawal if candidate == event.hire =>
-      Career { ..self, phase: :left(exit, :searching(last_day, none)) }.on(event.date)
-    :start(_) if candidate == event.hire => Career { ..self, phase: :left(exit, :replaced) }
+    (:withdrawal, _) if @candidate == event.hire =>
+      Career { ..self, candidate: none }.on(event.date)
+    (:start(_), :left(exit, :searching(_))) if @candidate == event.hire => Career {
+      ..self,
+      phase: :left(exit, :replaced),
+      candidate: none,
+    }
     else => self
   }
 }
@@ -145,7 +150,7 @@ pub spec fn Career.outcome_on_last_day(self, exit: Exit, waiting: [Remedy]) -> O
 
 spec fn Career.outcome_of(self, remedy: Remedy, claimed: Date) -> Outcome {
   if remedy is :replacement and @terms.replacement is some(rules) {
-    :searching(claimed.plus_days(rules.search_days), none)
+    :searching(claimed.plus_days(rules.search_days))
   } else {
     :refunded
   }

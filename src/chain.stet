@@ -18,8 +18,7 @@ pub data DeniedClaim { date: Date, hire: Name, remedy: Remedy, why: Denial }
 
 pub data Search {
   departure: Departure,
-  last_day: Date?,       // for an offer, or none if that's beyond the year 9999
-  offer: Offer? = none,  // An open offer keeps the search from lapsing.
+  last_day: Date?,  // for an offer, or none if that's beyond the year 9999
 }
 
 // Where the chain's latest hire stands.
@@ -36,6 +35,8 @@ pub type Chain {
   pub readonly replaced: List<Leaver>,
   pub readonly latest: Hire,
   pub readonly stage: Stage,
+  // The open offer to replace the latest hire. It keeps their search from lapsing.
+  pub readonly candidate: Offer? = none,
   pub readonly account: Account,
 }
   claim @account.debts?.invoicing == @terms.invoicing
@@ -46,7 +47,8 @@ pub type Chain {
   claim every at, leaver in @replaced {
     every earlier in 0..at { @replaced[earlier].hire.id != leaver.hire.id }
   }
-  claim if @stage is :searching(search) and search.offer is some(offer) {
+  claim @candidate is none or @stage is :searching(_)
+  claim if @candidate is some(offer) {
     offer.hire.id != @latest.id and every leaver in @replaced { leaver.hire.id != offer.hire.id }
   }
   claim if @stage is :offered(_) | :withdrawn { @replaced.is_empty() }
@@ -77,13 +79,17 @@ pub spec fn Chain.has_only(self, first: Career) -> Bool {
 
 // Returns what the chain has stored about a hire, or none if they aren't in it.
 pub spec fn Chain.career_of(self, id: Name) -> Career? {
-  if id == @latest.id { return @career(@latest, @replaced.size, @stage.phase()) }
-  if @stage is :searching(search) and search.offer is some(offer) and offer.hire.id == id {
+  if id == @latest.id { return @latest_career() }
+  if @candidate is some(offer) and offer.hire.id == id {
     return @career(offer.hire, @replaced.size + 1, :offered(offer.planned_start))
   }
 
   at = @replaced.find_where(leaver => leaver.hire.id == id) else return none
   @career(@replaced[at].hire, at, phase_after(@replaced[at].departure, :replaced))
+}
+
+spec fn Chain.latest_career(self) -> Career {
+  Career { ..@career(@latest, @replaced.size, @stage.phase()), candidate: @candidate?.hire.id }
 }
 
 spec fn Chain.career(self, hire: Hire, predecessors: Int, phase: Phase) -> Career {
@@ -97,8 +103,7 @@ spec fn Stage.phase(self) -> Phase {
     :withdrawn => :withdrawn
     :working(service, waiting) => :working(service.given, waiting)
     :left(departure) => phase_after(departure, :nothing)
-    :searching(search) =>
-      phase_after(search.departure, :searching(search.last_day, search.offer?.hire.id))
+    :searching(search) => phase_after(search.departure, :searching(search.last_day))
     :refunded(departure) => phase_after(departure, :refunded)
   }
 }
@@ -178,12 +183,6 @@ pub fn Chain.new(take terms: Frozen<Terms>, offer: Offer) -> Chain {
   Chain { terms, replaced: [], latest: offer.hire, stage, account }
 }
 
-// Returns the search, if this hire holds its offer.
-fn Chain.search_offered_to(self, id: Name) -> Search? {
-  :searching(search) = @stage else return none
-  if (try search.offer).hire.id == id { search } else { none }
-}
-
 // If a replacement withdraws after the search's last day, the search lapses at once.
 pub fn Chain.withdraw(edit self, id: Name, today: Date, edit wallet: Wallet) {
   spec event = Event { date: today, hire: id, fact: :withdrawal }
@@ -195,12 +194,12 @@ pub fn Chain.withdraw(edit self, id: Name, today: Date, edit wallet: Wallet) {
     if search.is_overdue(today) {
       @has_refunded(old self, search.departure, today)
     } else {
-      identical(self, Chain { ..old self, stage: :searching(Search { ..search, offer: none }) })
+      identical(self, Chain { ..old self, candidate: none })
     }
   }
 
-  if @search_offered_to(id) is some(search) {
-    @stage = :searching(Search { ..search, offer: none })
+  if @candidate is some(offer) and offer.hire.id == id {
+    @candidate = none
     @refund_lapsed_search(today, edit wallet)
   } else if id == @latest.id and @stage is :offered(_) {
     @stage = :withdrawn
@@ -218,9 +217,11 @@ pub fn Chain.start(edit self, id: Name, today: Date, new_salary: Amount?, edit w
   claim @keeps_balance(old self, wallet, old wallet)
   claim wallet.expired_total(today) == (old wallet).expired_total(today)
 
-  if @search_offered_to(id) is some(Search { departure, offer: some(offer), .. }) {
-    @replaced.push(Leaver { hire: @latest, departure })
+  if @candidate is some(offer) and offer.hire.id == id {
+    :searching(search) = @stage else fail Problem.no_search
+    @replaced.push(Leaver { hire: @latest, departure: search.departure })
     @latest = offer.hire
+    @candidate = none
   } else if id != @latest.id or @stage is not :offered(_) {
     fail Problem.no_open_offer
   }
@@ -244,7 +245,7 @@ pub fn Chain.correct_salary(edit self, id: Name, today: Date, salary: Amount, ed
     @latest.salary = salary
   } else if @replaced.find_where(leaver => leaver.hire.id == id) is some(at) {
     @replaced[at].hire.salary = salary
-  } else if edit @stage is :searching(Search { offer: some(offer), .. }) and offer.hire.id == id {
+  } else if edit @candidate is some(offer) and offer.hire.id == id {
     offer.hire.salary = salary
   } else {
     fail Problem.offer_withdrawn
@@ -335,7 +336,7 @@ pub fn Chain.depart(
   days_served = service.days_before(last_day)
   departure = Departure { last_day, reason, days_served, was_void: @is_void(last_day) }
   spec exit = Exit { last_day, reason, days_served, was_void: departure.was_void }
-  spec career = @career(@latest, @replaced.size, @stage.phase())
+  spec career = @latest_career()
   @stage = :left(departure)
 
   var denied = List<DeniedClaim>()
@@ -457,15 +458,15 @@ pub fn Chain.offer_replacement(edit self, replaces: Name, today: Date, offer: Of
 
   :searching(search) = @stage else fail Problem.no_search
   if replaces != @latest.id { fail Problem.no_search }
-  if search.offer is not none { fail Problem.search_has_offer }
-  if search.has_lapsed(today) { fail Problem.no_search }
+  if @candidate is not none { fail Problem.search_has_offer }
+  if search.has_ended(today) { fail Problem.no_search }
 
   id = offer.hire.id
   if id == @latest.id or @replaced.any(leaver => leaver.hire.id == id) {
     fail Problem.duplicate_hire
   }
 
-  @stage = :searching(Search { ..search, offer })
+  @candidate = offer
 }
 
 pub spec fn Search.is_overdue(self, today: Date) -> Bool {
@@ -474,12 +475,10 @@ pub spec fn Search.is_overdue(self, today: Date) -> Bool {
 
 // Whether the chain's search has found nobody by this day, and its refund hasn't been paid.
 pub spec fn Chain.is_owed_refund(self, today: Date) -> Bool {
-  @stage is :searching(search) and search.offer is none and search.is_overdue(today)
+  @stage is :searching(search) and @candidate is none and search.is_overdue(today)
 }
 
-fn Search.has_lapsed(self, today: Date) -> Bool {
-  @offer is none and @last_day is some(last_day) and last_day < today
-}
+fn Search.has_ended(self, today: Date) -> Bool { @last_day is some(last_day) and last_day < today }
 
 // A search that has found nobody yields the refund instead.
 pub fn Chain.refund_lapsed_search(edit self, today: Date, edit wallet: Wallet) {
@@ -491,7 +490,7 @@ pub fn Chain.refund_lapsed_search(edit self, today: Date, edit wallet: Wallet) {
     identical(self, old self) and identical(wallet, old wallet)
   }
 
-  if @stage is :searching(search) and search.has_lapsed(today) {
+  if @candidate is none and @stage is :searching(search) and search.has_ended(today) {
     @refund(search.departure, today, edit wallet)
   }
 }

@@ -96,7 +96,7 @@ fn next_deadline(chain: Chain, today: Date) -> Deadline? {
     }
     :left(departure) => claim_deadline(chain, departure, today)
     :searching(search) => {
-      if search.offer is some(offer) {
+      if chain.candidate is some(offer) {
         return Deadline { date: offer.planned_start, kind: :start_due, agency, hire: offer.hire.id }
       }
 

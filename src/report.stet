@@ -268,7 +268,7 @@ fn chain_report(chain: Chain, today: Date) -> ChainReport {
 
   var hires = chain.replaced.map(leaver => hire_report(leaver.hire, :replaced))
   hires.push(hire_report(chain.latest, latest_status(chain, today)))
-  if chain.stage is :searching(search) and search.offer is some(offer) {
+  if chain.candidate is some(offer) {
     hires.push(hire_report(offer.hire, offer_status(offer.planned_start, today)))
   }
 

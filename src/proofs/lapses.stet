@@ -18,6 +18,6 @@ spec fn Book.is_scheduled(self, today: Date) -> Bool {
 // A search that an offer holds open past its last day needs no turn, since a withdrawal ends it.
 spec fn lapse_of(chain: Chain, today: Date) -> Date? {
   :searching(search) = chain.stage else return none
-  if search.offer is not none and search.is_overdue(today) { return none }
+  if chain.candidate is not none and search.is_overdue(today) { return none }
   search.last_day?.plus_days(1)
 }
