@@ -35,7 +35,8 @@ pub type Chain {
   pub readonly replaced: List<Leaver>,
   pub readonly latest: Hire,
   pub readonly stage: Stage,
-  // The open offer to replace the latest hire. It keeps their search from lapsing.
+  // The open offer to replace the latest hire. It may be from before their departure, which needn't
+  // have opened a search. If one is open, the offer keeps it from lapsing.
   pub readonly candidate: Offer? = none,
   pub readonly account: Account,
 }
@@ -47,11 +48,10 @@ pub type Chain {
   claim every at, leaver in @replaced {
     every earlier in 0..at { @replaced[earlier].hire.id != leaver.hire.id }
   }
-  claim @candidate is none or @stage is :searching(_)
   claim if @candidate is some(offer) {
     offer.hire.id != @latest.id and every leaver in @replaced { leaver.hire.id != offer.hire.id }
   }
-  claim if @stage is :offered(_) | :withdrawn { @replaced.is_empty() }
+  claim if @stage is :offered(_) | :withdrawn { @replaced.is_empty() and @candidate is none }
   // Only a departure that the guarantee covers has a remedy.
   claim if @stage is :refunded(departure) { is_covered(@terms, departure) }
   claim if @stage is :searching(search) { is_covered(@terms, search.departure) }
@@ -208,7 +208,8 @@ pub fn Chain.withdraw(edit self, id: Name, today: Date, edit wallet: Wallet) {
   }
 }
 
-// The fee is charged on the actual start, and is on the salary that the hire starts with.
+// The fee is charged on the actual start, and is on the salary that the hire starts with. A
+// replacement can start only while a search is open.
 pub fn Chain.start(edit self, id: Name, today: Date, new_salary: Amount?, edit wallet: Wallet) {
   spec event = Event { date: today, hire: id, fact: :start(Start { salary: new_salary }) }
 
@@ -456,10 +457,8 @@ pub fn Chain.offer_replacement(edit self, replaces: Name, today: Date, offer: Of
   claim succeeds == ((old self).allows(event) and (old self).career_of(event.hire) is none)
   claim if succeeds { @has_recorded(old self, event) }
 
-  :searching(search) = @stage else fail Problem.no_search
-  if replaces != @latest.id { fail Problem.no_search }
+  if replaces != @latest.id or not @seeks_replacement(today) { fail Problem.no_search }
   if @candidate is not none { fail Problem.search_has_offer }
-  if search.has_ended(today) { fail Problem.no_search }
 
   id = offer.hire.id
   if id == @latest.id or @replaced.any(leaver => leaver.hire.id == id) {
@@ -467,6 +466,15 @@ pub fn Chain.offer_replacement(edit self, replaces: Name, today: Date, offer: Of
   }
 
   @candidate = offer
+}
+
+// Whether a search for the latest hire's replacement is open, or a claim for one is waiting.
+fn Chain.seeks_replacement(self, today: Date) -> Bool {
+  match @stage {
+    :working(_, waiting) => waiting.has(:replacement)
+    :searching(search) => @candidate is not none or not search.has_ended(today)
+    else => false
+  }
 }
 
 pub spec fn Search.is_overdue(self, today: Date) -> Bool {

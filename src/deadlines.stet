@@ -1,6 +1,6 @@
 // The days by which the team has to act, or after which something changes.
 import time { Date }
-import ./chain { Chain }
+import ./chain { Chain, Offer }
 import ./credits { Credit }
 import ./guarantee { Departure, Remedy, is_covered, is_on_offer }
 import ./money { Amount }
@@ -29,6 +29,7 @@ pub fn upcoming(chains: [Chain], usable_credits: [Credit], today: Date) -> List<
     invariant every earlier in chains[..at] { warns_about(deadlines, earlier, today) }
 
     if next_deadline(chain, today) is some(next) { deadlines.push(next) }
+    if candidate_start(chain) is some(start) { deadlines.push(start) }
     deadlines.append(payments_due(chain))
   }
 
@@ -83,6 +84,11 @@ fn payments_due(chain: Chain) -> List<Deadline> {
   })
 }
 
+fn candidate_start(chain: Chain) -> Deadline? {
+  Offer { hire, planned_start } = try chain.candidate
+  Deadline { date: planned_start, kind: :start_due, agency: chain.terms.agency, hire: hire.id }
+}
+
 fn next_deadline(chain: Chain, today: Date) -> Deadline? {
   agency = chain.terms.agency
   hire = chain.latest.id
@@ -96,10 +102,7 @@ fn next_deadline(chain: Chain, today: Date) -> Deadline? {
     }
     :left(departure) => claim_deadline(chain, departure, today)
     :searching(search) => {
-      if chain.candidate is some(offer) {
-        return Deadline { date: offer.planned_start, kind: :start_due, agency, hire: offer.hire.id }
-      }
-
+      if chain.candidate is not none { return none }
       amount = chain.refund_for(search.departure)
       Deadline { date: try search.last_day, kind: :search_ends, agency, hire, amount }
     }

@@ -8,7 +8,7 @@ import ./money { Amount }
 import ./report { Report, WaitingClaim }
 import ./samples {
   ask_for, come_back, correct, day, depart, leave, offer, pay, receive, replacement, standard,
-  start,
+  start, withdraw,
 }
 import ./terms { Invoicing, Name, ReplacementTerms, Terms }
 
@@ -371,4 +371,109 @@ test "a late payment leaves a granted search alone, but voids the replacement's 
   replaced = report_on(on(2, 25), found, terms)
   expect replaced.statuses() == ["ann replaced", "bo guarantee_void"]
   expect replaced.debt_rows() == ["us bo top_up 2000.00 due 2027-03-17"]
+}
+
+fn claimed_on_notice() -> List<Event> { hired("ann") + [ask_for(on(2, 1), "ann", :replacement)] }
+
+fn early_offer(to_start: Int = on(3, 8)) -> Event {
+  replacement(on(2, 15), "bo", "ann", 110_000, to_start)
+}
+
+// Bo accepts on February 15 to replace Ann, whose last day is February 26.
+fn found_on_notice() -> List<Event> {
+  claimed_on_notice() + [early_offer(), depart(on(2, 26), "ann")]
+}
+
+test "an early offer is listed after the leaver, and changes nothing of theirs" {
+  on_notice = report_on(on(2, 20), found_on_notice(), with_replacement())
+  expect on_notice.chains.size == 1
+  expect on_notice.statuses() == ["ann guaranteed", "bo offered"]
+  expect on_notice.waiting_claims
+    == [WaitingClaim { date: day(on(2, 1)), hire: "ann", remedy: :replacement }]
+  expect on_notice.entry_rows() == ["2027-01-04 ann fee 20000.00 + 0.00"]
+  expect on_notice.deadline_rows() == ["2027-03-08 bo start_due", "2027-04-03 ann guarantee_ends"]
+}
+
+test "the search opens with the early offer, whose hire then starts" {
+  events = found_on_notice() + [start(on(3, 8), "bo")]
+  left = report_on(on(2, 26), events, with_replacement())
+  expect left.statuses() == ["ann searching", "bo offered"]
+  expect left.waiting_claims.is_empty()
+  expect left.deadline_rows() == ["2027-03-08 bo start_due"]
+
+  started = report_on(on(3, 8), events, with_replacement())
+  expect started.statuses() == ["ann replaced", "bo guaranteed"]
+  expect started.entry_rows()[1..] == ["2027-03-08 bo top_up 2000.00 + 0.00"]
+  expect started.deadline_rows() == ["2027-06-05 bo guarantee_ends"]
+}
+
+test "a correction to an early offer is charged only at the start" {
+  events = found_on_notice() + [correct(on(2, 18), "bo", 120_000), start(on(3, 8), "bo")]
+  corrected = report_on(on(2, 20), events, with_replacement())
+  expect corrected.chains[0].hires.map(hire => hire.salary) == [100_000, 120_000]
+  expect corrected.entry_rows() == ["2027-01-04 ann fee 20000.00 + 0.00"]
+  expect report_on(on(3, 8), events, with_replacement()).entry_rows()[1..]
+    == ["2027-03-08 bo top_up 4000.00 + 0.00"]
+}
+
+test "after an early offer is withdrawn, the search lapses or another offer follows" {
+  events = found_on_notice() + [withdraw(on(2, 20), "bo")]
+  withdrawn = report_on(on(2, 20), events, with_replacement())
+  expect withdrawn.statuses() == ["ann guaranteed"]
+  expect withdrawn.waiting_claims.size == 1
+  expect report_on(on(3, 28), events, with_replacement()).deadline_rows()
+    == ["2027-03-28 ann search_ends"]
+
+  lapsed = report_on(on(3, 29), events, with_replacement())
+  expect lapsed.statuses() == ["ann refunded"]
+  expect lapsed.entry_rows()[1..] == ["2027-03-29 ann refund 20000.00 + 0.00"]
+
+  another = [replacement(on(2, 22), "cy", "ann", 90_000, on(3, 8)), start(on(3, 8), "cy")]
+  replaced = report_on(on(3, 8), events + another, with_replacement())
+  expect replaced.statuses() == ["ann replaced", "cy guaranteed"]
+  expect replaced.entry_rows() == ["2027-01-04 ann fee 20000.00 + 0.00"]
+}
+
+test "an early offer holds even a search of no days open, until it's withdrawn" {
+  terms = [Terms { ..standard(), replacement: ReplacementTerms { search_days: 0 } }]
+  events = found_on_notice() + [withdraw(on(3, 10), "bo")]
+  overdue = report_on(on(3, 9), events, terms)
+  expect overdue.statuses() == ["ann searching", "bo start_overdue"]
+  expect overdue.entry_rows() == ["2027-01-04 ann fee 20000.00 + 0.00"]
+
+  withdrawn = report_on(on(3, 10), events, terms)
+  expect withdrawn.statuses() == ["ann refunded"]
+  expect withdrawn.entry_rows()[1..] == ["2027-03-10 ann refund 20000.00 + 0.00"]
+}
+
+test "an early offer needs a replacement claim, and no other open offer" {
+  claims: List<Event> = each([], [ask_for(on(2, 1), "ann", :refund)])
+  unclaimed = hired("ann") + claims + [early_offer(), depart(on(2, 26), "ann")]
+  expect report_on(on(3, 1), unclaimed, with_replacement()) fails :bad_event(_, _, "bo", :no_search)
+
+  second = found_on_notice() + [replacement(on(2, 16), "cy", "ann", 90_000)]
+  expect report_on(on(3, 1), second, with_replacement()) fails :bad_event(
+    5,
+    _,
+    "cy",
+    :search_has_offer,
+  )
+}
+
+test "a replacement can start on the last day worked, but not before the departure" {
+  too_soon = start(each(on(2, 25), on(2, 26)), "bo")
+  overlap = claimed_on_notice() + [early_offer(), too_soon, depart(on(2, 26), "ann")]
+  expect report_on(on(3, 1), overlap, with_replacement()) fails :bad_event(4, _, "bo", :no_search)
+
+  same_day = report_on(on(3, 1), found_on_notice() + [start(on(2, 26), "bo")], with_replacement())
+  expect same_day.statuses() == ["ann replaced", "bo guaranteed"]
+  expect same_day.deadline_rows() == ["2027-05-26 bo guarantee_ends"]
+}
+
+test "on one day, an early offer's start is between the leaver's guarantee and the debts" {
+  terms = [Terms { ..with_replacement()[0], invoicing: Invoicing { payment_days: 89 } }]
+  listed = report_on(on(2, 20), claimed_on_notice() + [early_offer(to_start: on(4, 3))], terms)
+  expect listed.deadline_rows()
+    == ["2027-04-03 ann guarantee_ends", "2027-04-03 bo start_due", "2027-04-03 ann payment_due"]
+  expect listed.deadlines[2].amount == 20_000
 }

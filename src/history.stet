@@ -13,7 +13,7 @@ pub data Event { date: Date, hire: Name, fact: Fact }
 
 pub type Fact =
   | offer(Offer)  // The hire accepted an offer.
-  | replacement_offer(ReplacementOffer)  // The same, to replace a hire who left.
+  | replacement_offer(ReplacementOffer)  // The same, to replace a hire who left or is leaving.
   | withdrawal  // The offer fell through.
   | start(Start)  // The hire's first day.
   | correction(Correction)  // The starting salary was recorded wrongly. It's not a raise.

@@ -115,6 +115,10 @@ fn Person.has_left(self) -> Bool {
 
 fn Position.last(self) -> edit Person { @people[@people.size - 1] }
 
+fn Position.everyone(self) -> List<Person> {
+  if @candidate is some(candidate) { @people + [candidate] } else { @people }
+}
+
 fn Position.refund(self, fee: Int) -> Int {
   served = @last().served
   match @terms.refund_scale {
@@ -355,6 +359,9 @@ fn Model.act(edit self) {
     } else {
       @start(edit position)
     }
+    :guaranteed | :guarantee_ended
+      if @has_claimed_replacement(position.last().id) and @rng.below(2) == 0 =>
+        @search(edit position)
     :guaranteed | :guarantee_ended => match roll {
       1..=3 => @take_leave(edit position)
       4 | 5 => @come_back(edit position)
@@ -363,6 +370,7 @@ fn Model.act(edit self) {
     }
     _ if roll == 1 => @mention_leave(position)
     :searching if roll > 2 => @search(edit position)
+    _ if roll == 2 and position.candidate is not none => @search(edit position)
     else => @make_claim(edit position)
   }
 
@@ -486,6 +494,11 @@ fn Model.decide(edit self, edit position: Position, person: Person, remedy: Reme
   }
 }
 
+fn Model.has_claimed_replacement(self, hire: Str) -> Bool {
+  @waiting.any(waiting => waiting.hire == hire and waiting.remedy is :replacement)
+}
+
+// Makes an offer, or else moves the open one along. Its hire starts only if a search is open.
 fn Model.search(edit self, edit position: Position) {
   candidate = position.candidate.take() else {
     person = @new_person()
@@ -500,10 +513,12 @@ fn Model.search(edit self, edit position: Position) {
   if @rng.below(4) == 0 {
     @tell(candidate.id, :withdrawal)
     @refund_if_lapsed(edit position)
-  } else {
+  } else if position.last().status is :searching {
     position.last().status = :replaced
     position.people.push(candidate)
     @start(edit position)
+  } else {
+    position.candidate = candidate
   }
 }
 
@@ -534,8 +549,7 @@ fn Position.debts(self, today: Int) -> List<DebtReport> {
   })
 }
 
-fn Position.deadline(self, today: Int) -> Deadline? {
-  person = @candidate else @last()
+fn Position.deadline(self, person: Person, today: Int) -> Deadline? {
   due = Deadline { date: day(today), kind: :claim_due, agency: @terms.agency, hire: person.id }
   if person.status_on(today) is :offered {
     Deadline { ..due, date: day(person.planned_start), kind: :start_due }
@@ -543,7 +557,7 @@ fn Position.deadline(self, today: Int) -> Deadline? {
     remedies = Remedy.all.filter(remedy => @allows(remedy))
     date = day(person.left_on + @terms.claim_days)
     Deadline { ..due, date, amount: amount(@refund(@held)), remedies }
-  } else if person.status is :searching {
+  } else if person.status is :searching and @candidate is none {
     Deadline {
       ..due,
       date: day(@search_through),
@@ -562,7 +576,7 @@ fn Position.deadline(self, today: Int) -> Deadline? {
 fn Model.deadlines(self) -> List<Deadline> {
   var all = List<Deadline>()
   for position in @positions {
-    if position.deadline(@today) is some(deadline) { all.push(deadline) }
+    all += position.everyone().filter_map(person => position.deadline(person, @today))
     for debt in position.debts(@today) {
       if debt.owed_by is :us and not debt.overdue and debt.due is some(date) {
         DebtReport { agency, hire, .. } = debt
@@ -599,8 +613,7 @@ fn Model.check(self) -> Report {
     position = @positions[at]
     expect (chain.agency, chain.terms) == (position.terms.agency, position.terms.id)
     expect chain.net_fee.units == position.held
-    var people = position.people
-    if position.candidate is some(candidate) { people.push(candidate) }
+    people = position.everyone()
     expect chain.hires.map(hire => (Text(hire.id), hire.salary.units, hire.status))
       == people.map(person => (person.id, person.salary, position.status_of(person, @today)))
     expect chain.entries.map(
@@ -706,13 +719,18 @@ fn Model.problems_with(self, event: Event) -> List<Problem> {
     :offer(offer) => if not @history.terms.any(terms => terms.id == offer.terms) {
       found.push(:unknown_terms)
     }
-    :replacement_offer(offer) => if @status_of(offer.replaces) != :searching {
+    :replacement_offer(offer) => if @status_of(offer.replaces) != :searching
+        and not @has_claimed_replacement(offer.replaces) {
       found.push(:no_search)
     } else if @positions.any(
       held => held.last().id == offer.replaces and held.candidate is not none
     ) {
       found.push(:search_has_offer)
     }
+    :start(_)
+      if @positions.any(
+        held => held.candidate?.id == event.hire and held.last().status is not :searching
+      ) => found.push(:no_search)
     :withdrawal | :start(_) => if status != :offered { found.push(:no_open_offer) }
     :correction(_) => if status == :withdrawn { found.push(:offer_withdrawn) }
     :leave(leave) => {
@@ -802,6 +820,34 @@ test "corrections that end at the salary they began with move no cash" (seed: u6
   }
 }
 
+// Returns the history with each early offer, and its corrections and withdrawal up to the
+// departure, moved to just after that. If no search has opened, all of its events are dropped.
+fn with_offers_on_last_day(given: History) -> History {
+  var moved = History { ..given, events: [] }, left = Set<Text>()
+  var leaver_of = Map<Text, Text>()  // for each early offer whose search hasn't opened
+  for at, event in given.events {
+    if event.fact is :replacement_offer(offer) and not left.has(offer.replaces) {
+      leaver_of[event.hire] = offer.replaces
+    }
+
+    if leaver_of.has(event.hire) { continue }
+    moved.events.push(event)
+    if event.fact is not :departure(_) { continue }
+    left.add(event.hire)
+    held_back = given.events[..at].filter(early => leaver_of.get(early.hire) == Text(event.hire))
+    if not held_back.is_empty() and is_searching(report.review(moved, event.date), event.hire) {
+      moved.events += held_back.map(early => Event { ..early, date: event.date })
+      leaver_of.retain((_, leaver) => leaver != event.hire)
+    }
+  }
+
+  moved
+}
+
+fn is_searching(reviewed: Report, id: Str) -> Bool {
+  reviewed.chains.any(chain => chain.hires.any(hire => hire.id == id and hire.status is :searching))
+}
+
 // Moves each early claim to just after its hire's departure, or drops it if they haven't left.
 fn with_claims_on_last_day(events: [Event]) -> List<Event> {
   var moved = List<Event>()
@@ -821,11 +867,12 @@ fn with_claims_on_last_day(events: [Event]) -> List<Event> {
   moved
 }
 
-// Here too, the model only supplies the history.
+// Here too, the model only supplies the history. An early offer needs its claim, so it moves first.
 test "an early claim yields just what it would on the last day worked" (seed: u64) {
   model = model_after(seed, 60)
-  on_last_day = History { ..model.history, events: with_claims_on_last_day(model.history.events) }
-  early = report.review(model.history, day(model.today))
+  given = with_offers_on_last_day(model.history)
+  on_last_day = History { ..given, events: with_claims_on_last_day(given.events) }
+  early = report.review(given, day(model.today))
   expect Report { ..early, waiting_claims: [] } == report.review(on_last_day, day(model.today))
 }
 

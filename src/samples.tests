@@ -38,6 +38,8 @@ pub fn replacement(
   Event { date: day(on), hire, fact: :replacement_offer(offered) }
 }
 
+pub fn withdraw(on: Int, hire: Name) -> Event { Event { date: day(on), hire, fact: :withdrawal } }
+
 pub fn start(on: Int, hire: Name) -> Event { Event { date: day(on), hire, fact: :start(Start {}) } }
 
 pub fn correct(on: Int, hire: Name, salary: Amount) -> Event {
