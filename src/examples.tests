@@ -477,3 +477,42 @@ test "on one day, an early offer's start is between the leaver's guarantee and t
     == ["2027-04-03 ann guarantee_ends", "2027-04-03 bo start_due", "2027-04-03 ann payment_due"]
   expect listed.deadlines[2].amount == 20_000
 }
+
+test "an early offer's start is listed even if the leaver's guarantee has no end to list" {
+  replacing = with_replacement()[0]
+  (terms, away): (Terms, List<Event>) = each(
+    (Terms { ..replacing, invoicing: strict().invoicing }, []),
+    (Terms { ..replacing, guarantee_days: 30 }, []),
+    (replacing, [leave(on(2, 2), "ann")]),
+  )
+
+  expect report_on(on(2, 20), found_on_notice() + away, [terms]).deadline_rows()
+    == ["2027-03-08 bo start_due"]
+}
+
+// The ticket leaves this open, and NOTES.md asks about it.
+test "if the departure opens no search, the early offer stays open but its hire can't start" {
+  replacing = with_replacement()[0]
+  (terms, claims, status): (Terms, List<Event>, Text) = each(
+    (Terms { ..replacing, also_excluded: [:resigned] }, [], "ann excluded"),
+    (Terms { ..replacing, guarantee_days: 50 }, [], "ann left_after_guarantee"),
+    (Terms { ..replacing, invoicing: strict().invoicing }, [], "ann left_void"),
+    (standard(), [], "ann claimable"),
+    (replacing, [ask_for(on(1, 31), "ann", :refund)], "ann refunded"),
+  )
+
+  events = found_on_notice() + claims
+  without_bo = report_on(on(3, 8), events.filter(event => event.hire != "bo"), [terms])
+  corrected = report_on(on(3, 8), events + [correct(on(3, 1), "bo", 120_000)], [terms])
+  expect corrected.statuses() == [status, "bo offered"]
+  expect corrected.deadline_rows() == ["2027-03-08 bo start_due"] + without_bo.deadline_rows()
+  expect corrected.entry_rows() == without_bo.entry_rows()
+
+  expect report_on(on(3, 8), events + [start(on(3, 8), "bo")], [terms]) fails :bad_event(
+    _,
+    _,
+    "bo",
+    :no_search,
+  )
+  expect report_on(on(3, 8), events + [withdraw(on(3, 1), "bo")], [terms]) == without_bo
+}

@@ -848,6 +848,70 @@ fn is_searching(reviewed: Report, id: Str) -> Bool {
   reviewed.chains.any(chain => chain.hires.any(hire => hire.id == id and hire.status is :searching))
 }
 
+// Leaves out the rows and deadlines of each hire who has no offer in this history.
+fn Report.of_hires_in(self, given: History) -> Report {
+  known = Set.of(given.events.map(event => event.hire))
+  chains = @chains.map(chain => report.ChainReport {
+    ..chain,
+    hires: chain.hires.filter(hire => known.has(hire.id)),
+  })
+
+  Report { ..self, chains, deadlines: @deadlines.filter(deadline => known.has(deadline.hire)) }
+}
+
+// Compares the reports with and without early offers on every fifth day. An offer that has no
+// search may add only its own row and deadline. Two of the terms are made likelier to open a
+// search.
+fn compare_with_offers_on_last_day(seed: u64) -> Model {
+  var model = Model.new(seed)
+  for edit terms in model.history.terms[..2] {
+    terms.guarantee_days += 30
+    terms.replacement = ReplacementTerms { search_days: model.rng.below(4) }
+  }
+
+  for _ in 0..60 {
+    model.next_day()
+    for _ in 0..model.rng.below(5) { model.act() }
+    if model.today % 5 > 0 { continue }
+    on_last_day = with_offers_on_last_day(model.history)
+    expect model.check().of_hires_in(on_last_day) == report.review(on_last_day, day(model.today))
+  }
+
+  model
+}
+
+test "an early offer moves no money, and in a search it's as if made on the last day" (seed: u64) {
+  _ = compare_with_offers_on_last_day(seed)
+}
+
+test "the model's early offers reach a search, and each kind of leaver who has none" {
+  var leavers = Set<Status>(), moved = 0
+  for seed in 0..60 {
+    model = compare_with_offers_on_last_day(u64(seed))
+    for position in model.positions + model_after(u64(seed), 60).positions {
+      if position.candidate is none { continue }
+      leavers.add(position.status_of(position.last(), model.today))
+    }
+
+    moved += with_offers_on_last_day(model.history).events
+      .count(event => not model.history.events.has(event))
+  }
+
+  without_search: List<Status> = [
+    :guaranteed,
+    :guarantee_void,
+    :guarantee_ended,
+    :excluded,
+    :left_after_guarantee,
+    :left_void,
+    :claim_missed,
+    :refunded,
+  ]
+
+  expect without_search.filter(status => not leavers.has(status)) == []
+  expect moved >= 30
+}
+
 // Moves each early claim to just after its hire's departure, or drops it if they haven't left.
 fn with_claims_on_last_day(events: [Event]) -> List<Event> {
   var moved = List<Event>()
