@@ -76,6 +76,21 @@ report = review("early claims", events)
 assert [claim["hire"] for claim in report["waiting_claims"]] == [f"h{n}" for n in range(1, count, 2)] * 2
 assert len(report["expired_credits"]) == len(report["denied_claims"]) == count // 2
 
+# Everyone's replacement accepts early, after another has withdrawn. Half of them then start.
+count = 30_000
+events = []
+for n in range(count):
+    events += hiring(0, f"h{n}", 1000) + [event(1, f"h{n}", "claim", remedy="replacement")]
+    events += [hiring(2, f"w{n}", 9000, f"h{n}")[0], event(3, f"w{n}", "withdrawal")]
+    events += [hiring(4, f"r{n}", 2000, f"h{n}")[0], event(5, f"r{n}", "correction", salary=3000)]
+for n in range(0, count, 2):
+    events += [event(6, f"h{n}", "departure", reason="resigned"), event(50, f"r{n}", "start")]
+report = review("early offers", events)
+assert [[hire["status"] for hire in chain["hires"]] for chain in report["chains"]] == [
+    ["replaced", "guarantee_ended"], ["guarantee_ended", "start_overdue"]
+] * (count // 2)
+assert total(report, "cash") == 200 * count + 400 * count // 2
+
 # One fee is paid by credits that each have a different last day, and it's all given back.
 count = 10_000
 events = []
