@@ -22,8 +22,8 @@ pub spec fn shows_hires(chain: ChainReport, today: Date, career_of: fn(Name) -> 
 pub spec fn status_of(career: Career, today: Date, is_late: Bool) -> Status {
   terms = career.terms
   match career.phase {
-    :offered(planned_start) if today > planned_start => :start_overdue
-    :offered(_) => :offered
+    :offered(planned_start, _) if today > planned_start => :start_overdue
+    :offered(_, _) => :offered
     :withdrawn => :withdrawn
     :working(so_far, _) if so_far.days_before(today.day_number()) >= terms.guarantee_days =>
       :guarantee_ended
@@ -41,17 +41,17 @@ pub spec fn status_of(career: Career, today: Date, is_late: Bool) -> Status {
   }
 }
 
-// Whether the chain has a refund if its last hire was refunded, and no other, and everyone before
-// that hire has a replacement instead.
+// Whether the chain has a refund if its latest hire was refunded, and no other, and just those
+// before that hire were replaced instead.
 pub spec fn shows_one_remedy(chain: ChainReport) -> Bool {
-  last = chain.hires.last() else return false
+  last = chain.hires.get(chain.latest_place()) else return false
   refunded_hires(chain.entries) == if last.status is :refunded { [last.id] } else { [] }
-    and every at in 0..chain.hires.size - 1 { chain.hires[at].status is :replaced | :searching }
+    and every at, hire in chain.hires { (hire.status is :replaced) == (at < chain.latest_place()) }
 }
 
 // Whether the entries come to one fee, on the highest salary of those who started, less any refund.
 pub spec fn shows_one_fee(chain: ChainReport, career_of: fn(Name) -> Career?) -> Bool {
-  last_hire = chain.hires.last() else return false
+  last_hire = chain.hires.get(chain.latest_place()) else return false
   last = career_of(last_hire.id) else return false
   if chain.net_fee.units != paid(chain.entries) - given_back(chain.entries) { return false }
   if not has_started(chain.hires[0]) { return chain.net_fee == 0 }

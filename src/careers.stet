@@ -13,7 +13,7 @@ pub spec data Exit { last_day: Date, reason: Reason, days_served: Int, was_void:
 pub spec type Outcome = nothing | searching(last_day: Date?) | replaced | refunded
 
 pub spec type Phase =
-  | offered(planned_start: Date)
+  | offered(planned_start: Date, replaces: Name?)
   | withdrawn
   | working(Attendance, waiting_claims: List<Remedy>)
   | left(Exit, Outcome)
@@ -29,11 +29,12 @@ pub spec data Career {
 }
 
 pub spec fn Career.first(id: Name, terms: Terms, salary: Amount, planned_start: Date) -> Career {
-  Career { id, terms, first_hire: id, predecessors: 0, salary, phase: :offered(planned_start) }
+  phase = Phase.offered(planned_start, none)
+  Career { id, terms, first_hire: id, predecessors: 0, salary, phase }
 }
 
 pub spec fn Career.successor(self, id: Name, salary: Amount, planned_start: Date) -> Career {
-  phase = Phase.offered(planned_start)
+  phase = Phase.offered(planned_start, @id)
   Career { ..self, id, predecessors: @predecessors + 1, salary, phase, candidate: none }
 }
 
@@ -47,12 +48,14 @@ pub spec fn subject_of(event: Event) -> Name {
   if event.fact is :replacement_offer(offer) { offer.replaces } else { event.hire }
 }
 
-// Whether an event can have this hire as its subject.
-pub spec fn Career.allows(self, event: Event) -> Bool {
+// Whether an event can have this hire as its subject. `career_of` gives the others on its day.
+pub spec fn Career.allows(self, event: Event, career_of: fn(Name) -> Career?) -> Bool {
   match event.fact {
     :offer(_) => false
-    :replacement_offer(_) => @candidate is none and @on(event.date).phase is :left(_, :searching(_))
-    :withdrawal | :start(_) => @phase is :offered(_)
+    :replacement_offer(_) => @candidate is none and @on(event.date).seeks_replacement()
+    :withdrawal => @phase is :offered(_, _)
+    :start(_) => @phase is :offered(_, replaces)
+      and if replaces is some(leaver) { career_of(leaver)?.is_searching() == true } else { true }
     :correction(_) => @phase is not :withdrawn
     :leave(leave) => @has_started() and not (leave.last_day is some(last) and last < event.date)
     :back_at_work | :guarantee_claim(_) => @has_started()
@@ -62,6 +65,12 @@ pub spec fn Career.allows(self, event: Event) -> Bool {
 }
 
 spec fn Career.has_started(self) -> Bool { @phase is :working(_, _) | :left(_, _) }
+
+pub spec fn Career.is_searching(self) -> Bool { @phase is :left(_, :searching(_)) }
+
+spec fn Career.seeks_replacement(self) -> Bool {
+  @is_searching() or (@phase is :working(_, waiting) and waiting.has(:replacement))
+}
 
 // Lets time pass. A search that has no candidate after its last day yields the refund.
 pub spec fn Career.on(self, day: Date) -> Career {
@@ -91,8 +100,8 @@ spec fn Career.then_own(self, date: Date, fact: Fact, is_late: Bool) -> Career {
   }
 
   phase: Phase = match (fact, @phase) {
-    (:withdrawal, :offered(_)) => :withdrawn
-    (:start(_), :offered(_)) => :working(Attendance.from(date), [])
+    (:withdrawal, :offered(_, _)) => :withdrawn
+    (:start(_), :offered(_, _)) => :working(Attendance.from(date), [])
     (:leave(leave), :working(so_far, waiting)) if @terms.leave_pauses_guarantee =>
       :working(so_far.with_leave(date, leave.last_day), waiting)
     (:back_at_work, :working(so_far, waiting)) => :working(so_far.with_return(date), waiting)
@@ -118,6 +127,7 @@ spec fn Career.then_own(self, date: Date, fact: Fact, is_late: Bool) -> Career {
 
 // Another hire's event matters only to the hire whom they're offered to replace.
 spec fn Career.then_another(self, event: Event) -> Career {
+  if not @has_started() { return self }
   match (event.fact, @phase) {
     (:replacement_offer(offer), _) if offer.replaces == @id => Career {
       ..self,

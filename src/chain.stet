@@ -81,7 +81,7 @@ pub spec fn Chain.has_only(self, first: Career) -> Bool {
 pub spec fn Chain.career_of(self, id: Name) -> Career? {
   if id == @latest.id { return @latest_career() }
   if @candidate is some(offer) and offer.hire.id == id {
-    return @career(offer.hire, @replaced.size + 1, :offered(offer.planned_start))
+    return @career(offer.hire, @replaced.size + 1, :offered(offer.planned_start, @latest.id))
   }
 
   at = @replaced.find_where(leaver => leaver.hire.id == id) else return none
@@ -99,7 +99,7 @@ spec fn Chain.career(self, hire: Hire, predecessors: Int, phase: Phase) -> Caree
 
 spec fn Stage.phase(self) -> Phase {
   match self {
-    :offered(planned_start) => :offered(planned_start)
+    :offered(planned_start) => :offered(planned_start, none)
     :withdrawn => :withdrawn
     :working(service, waiting) => :working(service.given, waiting)
     :left(departure) => phase_after(departure, :nothing)
@@ -119,7 +119,7 @@ pub spec fn Chain.leads_up_to(self, day: Date) -> Bool {
 }
 
 pub spec fn Chain.allows(self, event: Event) -> Bool {
-  @career_of(subject_of(event)) is some(career) and career.allows(event)
+  @career_of(subject_of(event)) is some(career) and career.allows(event, id => @career_of(id))
 }
 
 // Whether the chain's hires have changed in just the way that the event says. Nothing is promised
@@ -190,11 +190,11 @@ pub fn Chain.withdraw(edit self, id: Name, today: Date, edit wallet: Wallet) {
   claim succeeds == (old self).allows(event)
   claim if succeeds { @has_recorded(old self, event) }
   claim @keeps_balance(old self, wallet, old wallet)
-  claim if succeeds and old @stage is :searching(search) {
-    if search.is_overdue(today) {
+  claim if succeeds and old @candidate is not none {
+    if old @stage is :searching(search) and search.is_overdue(today) {
       @has_refunded(old self, search.departure, today)
     } else {
-      identical(self, Chain { ..old self, candidate: none })
+      identical(self, Chain { ..old self, candidate: none }) and identical(wallet, old wallet)
     }
   }
 
@@ -241,6 +241,11 @@ pub fn Chain.correct_salary(edit self, id: Name, today: Date, salary: Amount, ed
   claim if succeeds { @has_recorded(old self, event) }
   claim @keeps_balance(old self, wallet, old wallet)
   claim wallet.expired_total(today) == (old wallet).expired_total(today)
+
+  // Correcting a replacement's open offer moves no money.
+  claim if (old @candidate)?.hire.id == id {
+    identical(@account, old @account) and identical(wallet, old wallet)
+  }
 
   if id == @latest.id and @stage is not :withdrawn {
     @latest.salary = salary
@@ -456,6 +461,7 @@ pub fn Chain.offer_replacement(edit self, replaces: Name, today: Date, offer: Of
 
   claim succeeds == ((old self).allows(event) and (old self).career_of(event.hire) is none)
   claim if succeeds { @has_recorded(old self, event) }
+  claim if succeeds { identical(self, Chain { ..old self, candidate: offer }) }
 
   if replaces != @latest.id or not @seeks_replacement(today) { fail Problem.no_search }
   if @candidate is not none { fail Problem.search_has_offer }

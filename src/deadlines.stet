@@ -47,7 +47,7 @@ pub spec fn warns_about(deadlines: [Deadline], chain: Chain, today: Date) -> Boo
   }
 
   has_claim and every id: Name {
-    if chain.career_of(id) is some(career) and career.phase is :offered(planned_start) {
+    if chain.career_of(id) is some(career) and career.phase is :offered(planned_start, _) {
       warns_of_start(deadlines, id, planned_start, today)
     }
   }

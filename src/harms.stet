@@ -2,7 +2,8 @@
 // out. These would still catch a slip that was made in both the code and careers.stet.
 part of report
 
-// If a hire left for an excluded reason, their chain has no refund, search or later hire.
+// If a hire left for an excluded reason, their chain has no refund or search, and nobody starts
+// in their place.
 pub proof fn excluded_reason_yields_nothing(history: History, as_of: Date, position: Int) {
   require 0 <= position < history.events.size and history.events[position].date <= as_of
 
@@ -28,7 +29,7 @@ spec fn respects_exclusion(chain: ChainReport, event: Event, all_terms: [Terms])
   }
 
   if not is_excluded or not chain.lists(event.hire) { return true }
-  last = chain.hires.last() else return false
+  last = chain.hires.get(chain.latest_place()) else return false
   last.id == event.hire and last.status is :excluded and refunded_hires(chain.entries).is_empty()
 }
 
@@ -82,5 +83,29 @@ pub proof fn early_claim_loses_nothing(career: Career, early: Event, departure: 
       == career
         .then(departure, at_departure)
         .then(Event { ..early, date: departure.date }, at_claim)
+  }
+}
+
+// If a departure opens a search, an offer from before it leaves the leaver and their replacement
+// just where the same offer would on the last day.
+pub proof fn early_offer_is_as_on_last_day(
+  leaver: Career,
+  early: Event,
+  departure: Event,
+  is_late: Bool,
+) {
+  require early.hire != leaver.id and early.fact is :replacement_offer(_)
+  require subject_of(early) == leaver.id and leaver.allows(early, _ => none)
+  require leaver.phase is :working(_, _)
+  require departure.hire == leaver.id and departure.fact is :departure(_)
+
+  spec left = leaver.then(departure, is_late)
+  spec on_last_day = Event { ..early, date: departure.date }
+
+  claim if left.is_searching() { left.allows(on_last_day, _ => none) }
+  claim leaver.then(early, is_late).then(departure, is_late) == left.then(on_last_day, is_late)
+  claim if early.fact is :replacement_offer(offer) {
+    leaver.successor(early.hire, offer.salary, offer.planned_start).then(departure, is_late)
+      == left.successor(early.hire, offer.salary, offer.planned_start)
   }
 }

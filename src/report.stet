@@ -55,6 +55,12 @@ pub data ChainReport {
   net_fee: Amount,
 }
 
+// Returns the place of the last hire, leaving out a replacement who hasn't started.
+pub spec fn ChainReport.latest_place(self) -> Int {
+  has_candidate = @hires.size > 1 and @hires[@hires.size - 1].status is :offered | :start_overdue
+  @hires.size - if has_candidate { 2 } else { 1 }
+}
+
 spec fn ChainReport.lists(self, id: Name) -> Bool {
   any hire in @hires { hire.id == id }
 }
@@ -148,7 +154,7 @@ pub fn review(history: History, as_of: Date) -> Report {
   // Nor is any open offer, until its hire is overdue.
   claim if succeeds {
     every id: Name {
-      if given.career_of(id) is some(career) and career.phase is :offered(planned_start) {
+      if given.career_of(id) is some(career) and career.phase is :offered(planned_start, _) {
         warns_of_start(result.deadlines, id, planned_start, as_of)
       }
     }

@@ -61,7 +61,8 @@ pub spec fn Timeline.career_on(self, id: Name, day: Date) -> Career? { @career_o
 // Whether the event can come next.
 pub spec fn Timeline.allows(self, event: Event) -> Bool {
   is_new = @career_of(event.hire) is none
-  suits_subject = @career_of(subject_of(event)) is some(subject) and subject.allows(event)
+  suits_subject = @career_of(subject_of(event)) is some(subject)
+    and subject.allows(event, id => @career_on(id, event.date))
   match event.fact {
     :offer(offer) => is_new and @terms_named(offer.terms) is not none
     :replacement_offer(_) => is_new and suits_subject
