@@ -66,7 +66,7 @@ Each event has a `date`, a `hire` and a `type`. Fields in brackets may be left o
 | `type` | Fields | Its date is |
 |-|-|-|
 | `offer` | `terms`, `salary`, `planned_start` | the day that the offer was accepted |
-| `replacement_offer` | `replaces`, `salary`, `planned_start` | the same |
+| `replacement_offer` | `replaces`, `salary`, `planned_start` | the same. It can be before the departure, if a replacement claim is waiting |
 | `withdrawal` | | the day that the offer fell through |
 | `start` | [`salary`], if it differs from the offer | the actual first day, when the fee is charged |
 | `correction` | `salary` | the day that the starting salary was corrected |
@@ -76,6 +76,13 @@ Each event has a `date`, a `hire` and a `type`. Fields in brackets may be left o
 | `claim` | `remedy`: `refund` or `replacement` | the day that the agency was told. Before the departure, it waits |
 | `payment` | `amount` | the day that we paid the agency this cash, for the hire's chain |
 | `receipt` | `amount` | the day that the agency paid us this cash, for the same |
+
+A replacement can't start before the departure, so a handover in which both work can't be recorded
+on its real dates. They can start on the last day worked, if that's listed after the departure.
+
+A departure may open no search, because the waiting claim is denied or a refund was claimed first.
+An offer from before it then stays open, but its hire's start is refused. Record its withdrawal, or
+change it to an ordinary `offer`, which has a fee of its own.
 
 A cash refund comes out of the chain's cash first. So if a credit pays a mistaken top-up, and a cash
 refund comes before the mistake is corrected, some of that credit turns into cash.
@@ -119,7 +126,9 @@ Proved of `review`, for every history and day:
   order, as of the last day worked.
 - A chain has at most one refund for a departure, and it's never for a hire who was replaced. A
   granted refund and a lapsed search always have theirs. A hire who left for an excluded reason has
-  no refund, search or replacement.
+  no refund or search, and nobody starts in their place.
+- A replacement's offer is taken only if the leaver has no other open, and has a search open or a
+  replacement claim waiting. Its hire starts only while the search is open.
 - A chain's entries come to exactly one fee, on the highest salary of those who started, less the
   share that the terms' scale refunds, to the nearest cent. Before a start they come to nothing.
 - In each chain, the cents refunded or credited never exceed the fees paid, and the cash returned
@@ -145,6 +154,10 @@ Proved of single steps, for the day, hire and terms that each is given:
 - An event changes no other chain, and no other agency's credits.
 - Every day from a return onward is counted, until another leave begins.
 - A claim moves no money while it waits, and its refund is dated on the last day worked.
+- Making, correcting or withdrawing a replacement's offer moves no money, unless the withdrawal ends
+  a search whose time is up.
+- An offer just before the departure that opens its search leaves both hires where the same offer
+  would just after it.
 - A fee is paid from unexpired credits as far as they go, the soonest to expire first, and never
   from an expired one. Only cash that came back as an overpayment has to be paid again in cash.
 - A refund's credit, or credit in place of cash, is usable for exactly as many days as the terms
@@ -161,6 +174,8 @@ Only tested, by examples and against a day-by-day model on generated histories:
   back the last change. That it issues one credit for each last day.
 - That a longer run of corrections moves no cash if it ends where it began.
 - That the whole report is the same if each early claim is made on the last day worked instead.
+- That the whole report is the same if each early offer is made on the last day worked instead, and
+  that one with no search adds only its own row and deadline.
 - The date and hire on each entry and credit, including the day of a lapsed search's refund.
 - The deadlines of guarantees, searches, credits and payments, the amounts and remedies in the
   report's deadlines, and that it has no others.
