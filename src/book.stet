@@ -265,8 +265,20 @@ fn Book.refund_lapsed_searches(edit self, today: Date) {
           or (@chains[at].stage is :refunded(_) and @chains[at].has_waited(was, today)))
     }
 
+    spec earlier = self
     @lapses.pop((a, b) => a < b)
     @change(id, (edit chain, edit wallet) => chain.refund_lapsed_search(date, edit wallet))
+
+    // A search that had lapsed by its turn has also lapsed by today.
+    prove identical(@chains[id], earlier.chains[id])
+      or @chains[id].has_waited(earlier.chains[id], today)
+
+    // Each search that may still lapse was due to already, and isn't the one that left the queue.
+    prove every at, chain in @chains {
+      if lapse_of(chain, today) is some(day) {
+        lapse_of(earlier.chains[at], today) == day and not (at == Int(id) and day == date)
+      }
+    }
   }
 
   // The queue's first lapse is still to come, so they all are.
