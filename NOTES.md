@@ -51,7 +51,7 @@
   chain's whole fee, by their own days served.
 - A granted claim is final, so a search can't be swapped for a refund while it runs. A denied claim
   is listed with its reason, and another can follow it.
-- A claim for a hire who has started and hasn't left waits, and changes nothing meanwhile. Straight
+- A claim for a hire who has started and hasn't left waits, and moves no money meanwhile. Straight
   after their departure, their waiting claims are taken in order, as if made on that day.
 - A leave or a return after the hire's departure is ignored. A claim, leave or return for a hire who
   hasn't started is refused, and so is any leave that ends before it begins.

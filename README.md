@@ -173,9 +173,8 @@ Only tested, by examples and against a day-by-day model on generated histories:
 - Which payments an overpayment undoes, and so how long its credit lasts, when it doesn't just take
   back the last change. That it issues one credit for each last day.
 - That a longer run of corrections moves no cash if it ends where it began.
-- That the whole report is the same if each early claim is made on the last day worked instead.
 - That the whole report is the same if each early offer is made on the last day worked instead, and
-  that one with no search adds only its own row and deadline.
+  then if each early claim is too. That an offer with no search adds only its own row and deadline.
 - The date and hire on each entry and credit, including the day of a lapsed search's refund.
 - The deadlines of guarantees, searches, credits and payments, the amounts and remedies in the
   report's deadlines, and that it has no others.
