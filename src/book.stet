@@ -56,7 +56,7 @@ pub fn replay(history: History, as_of: Date) -> Replay {
 
     invariant lateness.size == done
     invariant book.is_scheduled(next_day)
-    invariant book.agrees_with(taken, none)
+    invariant book.agrees_with(taken, none)  // The book holds just what the events so far say.
     invariant taken.leads_up_to(next_day)
     invariant taken.is_consistent()  // since the loop ends at the first event that isn't allowed
 
