@@ -108,22 +108,24 @@ does, in JSON too.
 The proofs compare the code with a plain statement of the rules, which never runs. src/careers.stet
 and src/timeline.stet say what the events mean, src/attendance.stet counts the days served, and
 src/accuracy.stet says what a report has to show. That these match NOTES.md is for a reader to
-judge. Those rules take one thing from the code, which is whether a fee is late at a given moment.
-They let it matter only under `late_payment_voids`. In these lists, an entry counts as paid when
-it's charged.
+judge.
 
-Proved of `review`, for every history and day:
+Under `late_payment_voids`, the proofs take the code's word for whether a fee is late. A debt's due
+day is only tested, and so is a late payment of part of a fee. So it isn't proved that a guarantee
+is void on just the right days.
+
+Proved of `review`, for every history and day. Here a fee counts as paid once it's charged, even if
+its invoice is unpaid:
 - Each event up to that day is taken once, in date order, and one day's in the order given. The
   history is refused exactly when one of them contradicts those before it, or two terms share an id.
+  A replacement's start while no search is open counts as a contradiction, even if it happened.
 - The report has every chain, and every hire but a replacement who withdrew. Each hire is in their
-  own place in their own chain, with the salary and the status that the events give. Under
-  `late_payment_voids`, this leaves open whether a guarantee that's still running is void that day.
+  own place in their own chain, with the salary and the status that the events give.
 - A claim is granted exactly when none has been for that departure, the reason isn't excluded, the
   guarantee hadn't ended and wasn't void, the deadline hasn't passed and the terms offer that
-  remedy. The reason and the last day are the departure's own, and the days served equal a
-  day-by-day count, less any leave that pauses the guarantee. In that count, a return or a later
-  leave ends a leave as NOTES.md says. Claims that were made before the departure are judged in
-  order, as of the last day worked.
+  remedy. Claims that were made before the departure are judged in order, as of the last day worked.
+- The days served equal a day-by-day count, less any leave that pauses the guarantee. A return or a
+  later leave ends a leave as NOTES.md says.
 - A chain has at most one refund for a departure, and it's never for a hire who was replaced. A
   granted refund and a lapsed search always have theirs. A hire who left for an excluded reason has
   no refund or search, and nobody starts in their place.
@@ -143,38 +145,42 @@ Proved of `review`, for every history and day:
 Proved of each invoiced chain after every step, for the payments and receipts that it was given:
 - Only one side has debts, and ours less the agency's equal the cash charged, less the cash of
   refunds and overpayments, less payments, plus receipts.
-- It has issued no more credit than we've paid in it, by payments and credits.
-- Its guarantee is void exactly when the terms say so, and a fee or top-up is overdue or the chain
-  is marked as paid late. That decides a departure as it's taken, and the status of a hire who's
-  under guarantee.
-- Only cash that's sent while a fee or top-up is overdue can set that mark, and nothing clears it. A
-  payment doesn't change whether the guarantee is void that day.
+- It has issued no more credit than we've paid in it, by payments and credits. Receipts aren't taken
+  off what we've paid.
+- Its guarantee is void only under `late_payment_voids`, and then exactly when a fee or top-up is
+  overdue or was paid late. That decides a departure, and the status of a hire under guarantee.
+- It counts as paid late only if cash was sent while a fee or top-up was overdue, and then it does
+  for good. A payment doesn't change whether the guarantee is void that day.
 
-Proved of single steps, for the day, hire and terms that each is given:
+Proved of single steps, such as charging one fee. That `review` gives each step the right day, hire,
+terms and credits is mostly only tested:
 - An event changes no other chain, and no other agency's credits.
 - Every day from a return onward is counted, until another leave begins.
 - A claim moves no money while it waits, and its refund is dated on the last day worked.
 - Making, correcting or withdrawing a replacement's offer moves no money, unless the withdrawal ends
   a search whose time is up.
-- An offer just before the departure that opens its search leaves both hires where the same offer
-  would just after it.
+- If a departure opens a search, a replacement's offer gives both hires the same status whether it
+  comes just before that departure or just after it.
 - A fee is paid from unexpired credits as far as they go, the soonest to expire first, and never
   from an expired one. Only cash that came back as an overpayment has to be paid again in cash.
 - A refund's credit, or credit in place of cash, is usable for exactly as many days as the terms
   say.
-- If a payment is made and then undone, its credit comes back with just the days that it had left.
+- If credit pays a fee or top-up, and the chain's next entry undoes it, the credit comes back with
+  just the days that it had left.
 - A change in what's due adds one entry for the difference.
 - A refund under cash terms comes back as cash as far as the chain has cash left to return, and the
   rest as credit. An overpayment does too, except that what credits paid may come back as credit.
   Under credit terms, a refund's cash is also limited to what we owe in the chain.
-- Changing a fee and then changing it back leaves the agency with no less cash than before.
+- Changing a fee and then changing it back turns no credit into cash, if the chain has no other
+  entry between the two. With a refund between them, it can.
 
 Only tested, by examples and against a day-by-day model on generated histories:
-- Which payments an overpayment undoes, and so how long its credit lasts, when it doesn't just take
-  back the last change. That it issues one credit for each last day.
+- Which fees and top-ups an overpayment undoes, and so how long its credit lasts, when it doesn't
+  just take back the last change. That it issues one credit for each expiry date.
 - That a longer run of corrections moves no cash if it ends where it began.
-- That the whole report is the same if each early offer is made on the last day worked instead, and
-  then if each early claim is too. That an offer with no search adds only its own row and deadline.
+- That once a hire has left, their early claims give the same whole report as if made on the last
+  day worked. So does an early offer, if the search opens. If not, it adds only its own row and
+  deadline.
 - The date and hire on each entry and credit, including the day of a lapsed search's refund.
 - The deadlines of guarantees, searches, credits and payments, the amounts and remedies in the
   report's deadlines, and that it has no others.
