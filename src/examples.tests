@@ -163,6 +163,92 @@ test "an overpayment returns the cash, and then each credit with the days that i
   ]
 }
 
+fn hired_on(number: Int, hire: Name, salary: Amount = 100_000) -> List<Event> {
+  [offer(number, hire, salary), start(number, hire)]
+}
+
+fn credit_rows(credits: [Credit]) -> List<Text> {
+  credits.map(credit => {
+    last_day = credit.expires else panic("each example's credits expire")
+    "{credit.hire} {credit.unspent} to {last_day}"
+  })
+}
+
+// Ann's credit lasts to March 12, and pays Cy's fee on this day.
+fn paid_by_credit(number: Int) -> List<Event> {
+  hired("ann") + refunded(on(1, 11), "ann") + hired_on(number, "cy")
+}
+
+test "a top-up takes back the overpayment's expired credit, which can come back again" {
+  events = paid_by_credit(on(3, 8)) + [
+    correct(on(3, 15), "cy", 10_000),
+    correct(on(3, 22), "cy", 100_000),
+    correct(on(4, 1), "cy", 90_000),
+  ]
+
+  undone = report_on(on(3, 22), events, [credit_terms()])
+  expect undone.entry_rows().last() == "2027-03-22 cy top_up 0.00 + 18000.00"
+  expect undone.usable_credits.is_empty() and undone.expired_credits.is_empty()
+
+  lowered = report_on(on(4, 1), events, [credit_terms()])
+  expect lowered.entry_rows().last() == "2027-04-01 cy overpayment 0.00 + 2000.00"
+  expect lowered.usable_credits == [whole_credit("cy", 2000, issued: on(4, 1), through: on(4, 5))]
+}
+
+// Bo's credit lasts to April 2, and the one that comes back from Cy's fee to May 28.
+fn mistyped_too_low() -> List<Event> {
+  paid_by_credit(on(1, 12))
+    + hired("bo")
+    + refunded(on(2, 1), "bo")
+    + [correct(on(3, 30), "cy", 10_000)]
+}
+
+test "a salary that's mistyped too low and put right doesn't renew a credit" {
+  events = mistyped_too_low() + [correct(on(3, 31), "cy", 100_000)] + hired_on(on(5, 3), "di")
+  credit = whole_credit("bo", 20_000, issued: on(2, 1), through: on(4, 2))
+  undone = report_on(on(3, 31), events, [credit_terms()])
+  expect undone.usable_credits == [credit] and undone.expired_credits.is_empty()
+
+  later = report_on(on(5, 3), events, [credit_terms()])
+  expect later.usable_credits.is_empty() and later.expired_credits == [credit]
+  expect later.entry_rows().last() == "2027-05-03 di fee 20000.00 + 0.00"
+}
+
+test "a top-up that undoes part of an overpayment takes back part of its credit" {
+  events = mistyped_too_low() + [correct(on(3, 31), "cy", 60_000)]
+  expect credit_rows(report_on(on(3, 31), events, [credit_terms()]).usable_credits)
+    == ["bo 20000.00 to 2027-04-02", "cy 8000.00 to 2027-05-28"]
+}
+
+test "a replacement's top-up takes back no credit" {
+  terms = [Terms { ..credit_terms(), replacement: ReplacementTerms { search_days: 60 } }]
+  events = paid_by_credit(on(3, 8)) + [
+    correct(on(3, 15), "cy", 90_000),
+    depart(on(3, 22), "cy"),
+    ask_for(on(3, 22), "cy", :replacement),
+    replacement(on(3, 29), "di", "cy", 100_000),
+    start(on(3, 29), "di"),
+  ]
+
+  replaced = report_on(on(3, 29), events, terms)
+  expect replaced.entry_rows().last() == "2027-03-29 di top_up 2000.00 + 0.00"
+  expect credit_rows(replaced.expired_credits) == ["cy 2000.00 to 2027-03-19"]
+}
+
+test "credit that another chain has spent can't be taken back" {
+  events = paid_by_credit(on(1, 12)) + hired_on(on(1, 13), "di", 80_000) + [
+    correct(on(2, 1), "cy", 80_000),
+    correct(on(2, 1), "di", 100_000),
+    correct(on(2, 1), "cy", 100_000),
+    correct(on(2, 1), "di", 80_000),
+  ]
+
+  swapped = report_on(on(2, 1), events, [credit_terms()])
+  expect swapped.entry_rows().has("2027-02-01 cy top_up 4000.00 + 0.00")
+  expect credit_rows(swapped.usable_credits + swapped.expired_credits)
+    == ["di 4000.00 to 2027-04-01"]
+}
+
 test "a replacement who doesn't turn up is due, and then overdue" {
   events = hired("ann") + [
     depart(on(2, 17), "ann"),
