@@ -802,20 +802,101 @@ fn cash_held(chain: report.ChainReport) -> Int {
   })
 }
 
-// The model only supplies the history here, so this would catch a wrong rule that it shared.
-test "corrections that end at the salary they began with move no cash" (seed: u64) {
-  var model = model_after(seed, 30)
-  was = report.review(model.history, day(model.today))
-  for at, chain in was.chains {
-    for hire in chain.hires {
-      if hire.status is :withdrawn { continue }
-      var given = copy model.history
-      for _ in 0..=model.rng.below(4) {
-        given.events.push(samples.correct(model.today, hire.id, amount(model.rng.below(200_000))))
+// Returns a model whose fees are often paid by credits, and corrected. One of Acme's terms refunds
+// as credit and the other in cash, so a chain can also run out of cash to return.
+fn model_with_credits(seed: u64) -> Model {
+  var model = Model.new(seed)
+  for at, edit terms in model.history.terms[..2] {
+    terms.guarantee_days += 20
+    terms.refund_as = if at == 0 { :credit } else { :cash }
+    terms.refund_scale = :pro_rata
+    terms.replacement = if model.rng.below(3) == 0 { terms.replacement } else { none }
+    terms.invoicing = none
+  }
+
+  for _ in 0..40 {
+    model.next_day()
+    for _ in 0..=model.rng.below(5) { model.act() }
+    at = model.rng.below(model.positions.size)
+    var position = model.positions[at]
+    if position.last().status is not :withdrawn { model.correct(edit position) }
+    model.positions[at] = position
+  }
+
+  model
+}
+
+test "the library agrees with the model when there are many credits and corrections" (seed: u64) {
+  _ = model_with_credits(seed).check()
+}
+
+// The next three tests take only their histories from the model, so they'd catch a wrong rule that
+// it shared.
+fn model_to_correct(seed: u64) -> Model {
+  if each(true, false) { model_with_credits(seed) } else { model_after(seed, 30) }
+}
+
+fn Model.review_with(self, added: [Event], as_of: Int) -> Report {
+  report.review(History { ..@history, events: @history.events + added }, day(as_of))
+}
+
+// Draws the days between two corrections. If a search may lapse, its refund would come between.
+fn Model.days_apart(edit self, position: Position) -> Int {
+  may_lapse = position.last().status is :searching and position.candidate is none
+  if may_lapse or @rng.below(3) == 0 { 0 } else { @rng.below(20) }
+}
+
+test "one chain's corrections that end where they began move no cash, on any days" (seed: u64) {
+  var model = model_to_correct(seed)
+  was = model.review_with([], model.today)
+  for at, position in copy model.positions {
+    if position.last().status is :withdrawn { continue }
+    people = position.everyone()
+    for first in people {
+      var added = List<Event>(), date = model.today
+      for n in 0..=model.rng.below(4) {
+        hire = if n == 0 { first.id } else { people[model.rng.below(people.size)].id }
+        added.push(samples.correct(date, hire, amount(model.rng.below(200_000))))
+        date += model.days_apart(position)
       }
 
-      given.events.push(samples.correct(model.today, hire.id, hire.salary))
-      expect cash_held(report.review(given, day(model.today)).chains[at]) == cash_held(chain)
+      added += people.map(person => samples.correct(date, person.id, amount(person.salary)))
+      expect cash_held(model.review_with(added, date).chains[at]) == cash_held(was.chains[at])
+    }
+  }
+}
+
+test "correcting a salary down and then back leaves every credit as it was" (seed: u64) {
+  var model = model_to_correct(seed)
+  for position in copy model.positions {
+    if position.last().status is :withdrawn { continue }
+    for person in position.everyone() {
+      date = model.today + model.days_apart(position)
+      down = samples.correct(model.today, person.id, amount(model.rng.below(person.salary + 1)))
+      back = samples.correct(date, person.id, amount(person.salary))
+      (undone, untouched) = (model.review_with([down, back], date), model.review_with([], date))
+      expect undone.usable_credits == untouched.usable_credits
+      expect undone.expired_credits == untouched.expired_credits
+    }
+  }
+}
+
+// Leaves out how much each credit was issued for.
+fn Report.credits_left(self) -> List<Credit> {
+  (@usable_credits + @expired_credits).map(credit => Credit { ..credit, amount: credit.unspent })
+}
+
+test "undoing part of an overpayment leaves the credit that a smaller one would" (seed: u64) {
+  var model = model_to_correct(seed)
+  for position in copy model.positions {
+    if position.last().status is :withdrawn { continue }
+    for person in position.everyone() {
+      date = model.today + model.days_apart(position)
+      right = model.rng.below(person.salary + 1)
+      too_low = samples.correct(model.today, person.id, amount(model.rng.below(right + 1)))
+      at_once = samples.correct(model.today, person.id, amount(right))
+      expect model.review_with([too_low, Event { ..at_once, date: day(date) }], date).credits_left()
+        == model.review_with([at_once], date).credits_left()
     }
   }
 }
