@@ -12,8 +12,8 @@
 2. A departure for an excluded reason, or after the guarantee has ended, yields neither.
 3. Across a chain of replacements, the cents refunded or credited never exceed the fees paid.
 4. We pay once for a chain: one fee, on its highest salary, less any refund.
-5. A credit is never spent twice or after it expires, and a chain never refunds more cash than it
-   was paid in cash.
+5. A credit is never spent twice, and a chain never refunds more cash than it was paid in cash. An
+   expired credit pays nothing, except a correction's top-up that takes it back.
 6. A claim that the terms allow is granted up to and including its deadline, and never after.
 7. The credit that an agency has issued equals what was spent, what's usable and what has expired.
 8. A history that doesn't contradict itself gets a report, with every chain and every open claim.
@@ -21,6 +21,7 @@
 10. Days from a return onward count toward the guarantee, until another leave begins.
 11. An early claim yields exactly what the same claim would on the last day worked.
 12. A credit that comes back with an overpayment never has more days left than it had when spent.
+    If it was taken back, it has as many as when it last came back.
 13. No cent is lost or owed twice. In an invoiced chain, only one side has debts at a time, and ours
     less the agency's equal the cash charged, less the cash of refunds and overpayments, less
     payments, plus receipts.
@@ -30,6 +31,10 @@
 16. An early offer moves no money until its hire starts or its search lapses.
 17. Once its search is open, an early offer gives the same report as that offer accepted on the last
     day worked, just after the departure.
+18. Corrections in one chain that end where they began, with nothing else between them, move no
+    cash, however many days apart they are.
+19. Correcting a salary down and then back, with nothing else between, leaves every credit as it
+    was.
 
 ## Other rules
 - In a chain's entries, and in rules 3 to 5, a fee counts as paid on the day that it's charged. Only
@@ -73,6 +78,15 @@
   spent last.
 - If the fee rises again, what came back as cash is paid in cash, and not by credit. Such a top-up
   puts the undone payments back in their old order, which rule 9 needs, so it isn't one new payment.
+- Where a correction's top-up undoes an overpayment, it first takes back the very credit that the
+  overpayment issued, as far as that's unspent, even if it has expired. The rest is paid like any
+  fee, and so is all of a replacement's top-up, after which what it undid can't be taken back.
+- What's taken back is the top-up's credit, and is spent before any other. It lowers the credit's
+  `unspent`, and not its `amount`.
+- Taking back only part leaves the credit that a smaller overpayment would have issued, even if
+  another chain has spent the part that's undone.
+- The refund of a chain's own lapsed search counts as something between two corrections, in rules 9,
+  18 and 19, though no event records it.
 - Credit that comes back has the days that it had left when it was spent, counted from the
   correction, or still no expiry. It's issued on the correction's day, for the corrected hire.
   Credit in place of cash that the chain can no longer return is new, and lasts as the chain's terms

@@ -84,6 +84,14 @@ A departure may open no search, because the waiting claim is denied or a refund 
 An offer from before it then stays open, but its hire's start is refused. Record its withdrawal, or
 change it to an ordinary `offer`, which has a fee of its own.
 
+A correction that undoes an overpayment takes back the credit that it issued, even if that has
+expired. But a history can't say which correction was the mistake, so there are two limits:
+- If another chain has spent that credit meanwhile, cash can still move. That can happen when two
+  hires' salaries are swapped and then put back.
+- A real correction upward can take back credit from an earlier mistake.
+
+So if the agency never acted on a mistake, remove it from the history, and don't add a correction.
+
 A cash refund comes out of the chain's cash first. So if a credit pays a mistaken top-up, and a cash
 refund comes before the mistake is corrected, some of that credit turns into cash.
 
@@ -161,12 +169,17 @@ terms and credits is mostly only tested:
   a search whose time is up.
 - If a departure opens a search, a replacement's offer gives both hires the same status whether it
   comes just before that departure or just after it.
-- A fee is paid from unexpired credits as far as they go, the soonest to expire first, and never
-  from an expired one. Only cash that came back as an overpayment has to be paid again in cash.
+- A fee is paid from unexpired credits as far as they go, the soonest to expire first. Only cash
+  that came back as an overpayment has to be paid again in cash.
+- No expired credit is spent, except that a correction's top-up first takes back credit that the
+  chain's own overpayments issued, as far as that's unspent.
+- Lowering a fee and then correcting it back moves no cash and leaves each credit with just what it
+  had, on any days, if nothing else touches the chain or the agency's credits between the two.
 - A refund's credit, or credit in place of cash, is usable for exactly as many days as the terms
   say.
 - If credit pays a fee or top-up, and the chain's next entry undoes it, the credit comes back with
-  just the days that it had left.
+  just the days that it had left. That leaves out a correction's top-up while an overpayment's
+  credit is there to take back.
 - A change in what's due adds one entry for the difference.
 - A refund under cash terms comes back as cash as far as the chain has cash left to return, and the
   rest as credit. An overpayment does too, except that what credits paid may come back as credit.
@@ -177,7 +190,10 @@ terms and credits is mostly only tested:
 Only tested, by examples and against a day-by-day model on generated histories:
 - Which fees and top-ups an overpayment undoes, and so how long its credit lasts, when it doesn't
   just take back the last change. That it issues one credit for each expiry date.
-- That a longer run of corrections moves no cash if it ends where it began.
+- That a longer run of one chain's corrections moves no cash if it ends where it began, with nothing
+  else between them.
+- That taking back part of an overpayment's credit leaves what a smaller one would have issued, and
+  how long credit that was taken back lasts if it comes back again.
 - That once a hire has left, their early claims give the same whole report as if made on the last
   day worked. So does an early offer, if the search opens. If not, it adds only its own row and
   deadline.

@@ -3,10 +3,11 @@ import time { Date }
 import ./credits { Wallet }
 import ./debts { Debts, Side }
 import ./money { Amount }
-import ./piles { Pile }
-import ./portions { Portion, lasting_in_last, lasts, take_last, worth }
+import ./piles { Layer, Pile, total_of }
+import ./portions { Portion, lasting, lasting_in_last, lasts, take_last, worth }
 import ./problems { Problem }
-import ./terms { Invoicing, Name, Terms }
+import ./stubs { Label, Stub, face_value, share_in_last, share_of, tear_off }
+import ./terms { Count, Invoicing, Name, Terms }
 
 pub table Kind | is_payment: Bool | as_debt: debts.Kind {
   fee          | true             | :fee
@@ -42,6 +43,8 @@ pub type Account {
   overpayments: Pile,
   // The credit among those payments, in the order spent, with the days that it had left then.
   spent: List<Portion>,
+  // The credit among those overpayments. What a top-up would undo first is last.
+  stubs: List<Stub>,
   // The fields above count an entry as paid at once. An invoiced chain also tracks what isn't yet.
   pub readonly debts: Debts?,
   pub readonly sent: ProofOnly<Sent>,
@@ -84,6 +87,7 @@ pub fn Account.new(invoicing: Invoicing? = none) -> Account {
     payments: Pile.new(),
     overpayments: Pile.new(),
     spent: [],
+    stubs: [],
     debts: invoicing.map(rules => Debts.new(rules)),
     sent: proof_only(Sent {}),
   }
@@ -141,7 +145,7 @@ pub proof fn never_gives_back_more_than_was_paid(account: Account) {
 }
 
 // What an entry is about.
-pub data Occasion { terms: read Terms, hire: read Name, date: Date }
+pub data Occasion { terms: read Terms, hire: read Name, date: Date, is_correction: Bool = false }
 
 // Whether the account has gained just one entry, which is this one.
 pub spec fn Account.has_added(
@@ -171,6 +175,16 @@ spec fn Account.has_issued_credit(self, occasion: Occasion, wallet: Wallet, was:
   }
 }
 
+// Whether an overpayment that hasn't been undone issued credit that's still unspent.
+pub spec fn Account.has_credit_in(self, wallet: Wallet) -> Bool { not wallet.has_none_of(@stubs) }
+
+// Whether this much of the overpayments' latest credit is still in the wallet.
+spec fn Account.has_unspent(self, cents: Int, wallet: Wallet) -> Bool {
+  cents <= face_value(@stubs) and every label: Label {
+    share_in_last(@stubs, cents, label) <= wallet.unspent_in(label)
+  }
+}
+
 // Charges or gives back the difference between what's due and what the agency has.
 pub fn Account.adjust_to(edit self, due: Amount, occasion: Occasion, edit wallet: Wallet) {
   spec owed = due.units - old @net_fee.units
@@ -181,6 +195,9 @@ pub fn Account.adjust_to(edit self, due: Amount, occasion: Occasion, edit wallet
   } else {
     :top_up
   }
+
+  spec takes_back = owed > 0 and occasion.is_correction and (old self).has_credit_in(old wallet)
+  spec paid_back = (old @overpayments).cash_within(owed)
 
   claim @net_fee == due
   claim if owed == 0 {
@@ -200,14 +217,42 @@ pub fn Account.adjust_to(edit self, due: Amount, occasion: Occasion, edit wallet
   claim if (old wallet).is_from(occasion.terms.agency) { wallet.is_from(occasion.terms.agency) }
 
   // Credits pay as much as they can, except for the cash that's paid back after an overpayment.
-  claim if due > old @net_fee {
-    usable = (old wallet).usable_total(occasion.date)
-    paid_back = (old @overpayments).cash_within(owed)
-    spent = min(owed - paid_back, usable)
-    paid_back <= cash_overpaid(old @entries)
-      and wallet.total() == (old wallet).total() - spent
-      and wallet.usable_total(occasion.date) == usable - spent
+  claim if owed > 0 and @entries.last() is some(entry) {
+    paid_back <= min(cash_overpaid(old @entries), entry.cash.units)
+      and (entry.cash.units == paid_back or wallet.usable_total(occasion.date) == 0)
   }
+
+  // A correction first takes back what's left of the credit that it undoes. No other credit is
+  // spent once it has expired.
+  spec undone = if occasion.is_correction { owed - paid_back } else { 0 }
+  claim if owed > 0 {
+    every label: Label {
+      left = max((old wallet).unspent_in(label) - share_in_last(old @stubs, undone, label), 0)
+      if label.has_expired(occasion.date) {
+        wallet.unspent_in(label) == left
+      } else {
+        wallet.unspent_in(label) <= left
+      }
+    }
+  }
+
+  // If all of that is still there, the top-up needs nothing else.
+  claim if owed > 0 and occasion.is_correction and (old self).has_unspent(undone, old wallet) {
+    @entries.last()?.cash.units == paid_back and every label: Label {
+      wallet.unspent_in(label)
+        == (old wallet).unspent_in(label) - share_in_last(old @stubs, undone, label)
+    }
+  }
+
+  // An overpayment's credit is the next to be taken back.
+  claim if owed < 0 and @entries.last() is some(entry) {
+    entry.credit.units <= face_value(@stubs) and every label: Label {
+      wallet.unspent_in(label)
+        == (old wallet).unspent_in(label) + share_in_last(@stubs, entry.credit.units, label)
+    }
+  }
+
+  claim if owed == 0 { identical(wallet, old wallet) }
 
   // The entry is the next to be undone.
   claim if owed != 0 and @entries.last() is some(entry) {
@@ -216,7 +261,7 @@ pub fn Account.adjust_to(edit self, due: Amount, occasion: Occasion, edit wallet
   }
 
   // Credit that's spent is remembered with the days that it has left.
-  claim if owed > 0 and @entries.last() is some(entry) {
+  claim if owed > 0 and not takes_back and @entries.last() is some(entry) {
     every day: Date {
       days = day.day_number() - occasion.date.day_number()
       spent = (old wallet).usable_total(day) - wallet.usable_total(day)
@@ -240,7 +285,8 @@ pub fn Account.adjust_to(edit self, due: Amount, occasion: Occasion, edit wallet
     }
   }
 
-  claim wallet.expired_total(occasion.date) == (old wallet).expired_total(occasion.date)
+  claim takes_back
+    or wallet.expired_total(occasion.date) == (old wallet).expired_total(occasion.date)
 
   if due > @net_fee {
     @charge(due - @net_fee, occasion, edit wallet)
@@ -284,12 +330,15 @@ pub fn Account.settle(edit self, payer: Side, cash: Amount, hire: Name, today: D
   @sent = proof_only(@sent.plus(payer, cash.units))
 }
 
+// A correction that undoes an overpayment first takes back the credit that it issued.
 fn Account.charge(edit self, amount: Amount, occasion: Occasion, edit wallet: Wallet) {
-  spent = wallet.spend(occasion.date, amount - @overpayments.cash_in_top(amount))
+  by_credit: Amount = amount - @overpayments.cash_in_top(amount)
+  undone = tear_off(edit @stubs, by_credit)
+  spent = wallet.pay(occasion.date, by_credit, if occasion.is_correction { undone } else { [] })
   credit: Amount = spent.sum(portion => portion.amount)
   cash = amount - credit
   prove every days: Int {
-    lasting_in_last(@spent + spent, credit.units, days) == portions.lasting(spent, days)
+    lasting_in_last(@spent + spent, credit.units, days) == lasting(spent, days)
   } by {
     portions.appended_are_last(@spent, spent, days)
   }
@@ -327,17 +376,68 @@ fn Account.give_back(
 
   cash = min(due_in_cash, @net_cash)
   credit = amount - cash
-  returned_credit: Amount = if kind is :overpayment { amount - due_in_cash } else { 0 }
-  var to_issue = take_last(edit @spent, returned_credit)
-  to_issue.push(Portion { amount: credit - returned_credit, days_left: occasion.terms.credit_days })
-  wallet.issue(to_issue, occasion.terms.agency, occasion.hire, occasion.date)
+  Occasion { terms, hire, date, .. } = occasion
+  if kind is :overpayment {
+    returned = take_last(edit @spent, amount - due_in_cash)
+    portions = credit_for(@payments.top(amount), cash, returned, terms.credit_days)
+    issued = wallet.issue(portions, terms.agency, hire, date).reversed()
+    prove every label: Label {
+      share_in_last(@stubs + issued, credit.units, label) == share_of(issued, label)
+    } by {
+      stubs.appended_are_last(@stubs, issued, label)
+    }
 
-  if kind is :overpayment { @payments.move_top(edit @overpayments, cash, credit) }
-  @entries.push(Entry { date: occasion.date, hire: occasion.hire, kind, cash, credit })
-  if edit @debts is some(owed) {
-    owed.incur(:agency, kind.as_debt, cash, occasion.hire, occasion.date)
+    @stubs.append(issued)
+    @payments.move_top(edit @overpayments, cash, credit)
+  } else {
+    new = Portion { amount: credit, days_left: terms.credit_days }
+    _ = wallet.issue([new], terms.agency, hire, date)
   }
+
+  @entries.push(Entry { date, hire, kind, cash, credit })
+  if edit @debts is some(owed) { owed.incur(:agency, kind.as_debt, cash, hire, date) }
 
   @net_fee -= amount
   @net_cash = min(@net_cash - cash, @net_fee)
+}
+
+// Returns the credit that the undone payments give back, oldest first. It's `returned`, which paid
+// them, and a new credit wherever their cash is beyond this much, counting from the latest.
+fn credit_for(
+  undone: [Layer],
+  cash: Amount,
+  take returned: List<Portion>,
+  new_days: Count?,
+) -> List<Portion> {
+  spec new = total_of(:cash, undone) - cash.units
+
+  proved require worth(returned) == total_of(:credit, undone) and new >= 0
+  claim worth(result) == worth(old returned) + new
+  claim every days: Int {
+    lasting(result, days)
+      == lasting(old returned, days) + if lasts(new_days, days) { new } else { 0 }
+  }
+
+  var portions = List<Portion>(), cash_left: Amount = cash
+  for at, layer in undone {
+    spec new_so_far = total_of(:cash, undone[..at]) - (cash.units - cash_left.units)
+
+    invariant cash_left.units == max(cash.units - total_of(:cash, undone[..at]), 0)
+    invariant worth(returned) == total_of(:credit, undone[at..])
+    invariant worth(portions) + worth(returned) == worth(old returned) + new_so_far
+    invariant every days: Int {
+      lasting(portions, days) + lasting(returned, days)
+        == lasting(old returned, days) + if lasts(new_days, days) { new_so_far } else { 0 }
+    }
+
+    if layer.way is :credit {
+      portions.append(take_last(edit returned, layer.amount).reversed())
+    } else {
+      in_cash = min(cash_left, layer.amount)
+      cash_left -= in_cash
+      portions.push(Portion { amount: layer.amount - in_cash, days_left: new_days })
+    }
+  }
+
+  portions.reversed()
 }

@@ -122,7 +122,7 @@ pub fn Book.credits(self) -> List<Credit> {
       }
     }
 
-    credits.extend(wallet.credits)
+    credits.append(wallet.credits())
   }
 
   credits

@@ -241,6 +241,7 @@ pub fn Chain.correct_salary(edit self, id: Name, today: Date, salary: Amount, ed
   claim if succeeds { @has_recorded(old self, event) }
   claim @keeps_balance(old self, wallet, old wallet)
   claim wallet.expired_total(today) == (old wallet).expired_total(today)
+    or (@account.net_fee > old @account.net_fee and (old @account).has_credit_in(old wallet))
 
   // Correcting a replacement's open offer moves no money.
   claim if (old @candidate)?.hire.id == id {
@@ -258,7 +259,8 @@ pub fn Chain.correct_salary(edit self, id: Name, today: Date, salary: Amount, ed
   }
 
   due = net_fee_due(@terms, top_salary(@replaced, @latest), @stage)
-  @account.adjust_to(due, Occasion { terms: @terms, hire: id, date: today }, edit wallet)
+  occasion = Occasion { terms: @terms, hire: id, date: today, is_correction: true }
+  @account.adjust_to(due, occasion, edit wallet)
 }
 
 fn Chain.has_started(self, id: Name) -> Bool {

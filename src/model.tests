@@ -37,6 +37,8 @@ type Position {
   was_cash: List<Bool> = [],
   // For each cent that a credit paid, the days that the credit had left.
   days_left: List<Int> = [],
+  // For each cent that came back as credit, and hasn't been paid again, its voucher.
+  came_back_as: List<Int?> = [],
   cents_paid: Int = 0,
   ledger: List<Text> = [],
   bills: List<Bill> = [],  // every debt that either side has had, oldest first
@@ -186,24 +188,26 @@ fn Position.status_of(self, person: Person, today: Int) -> Status {
   }
 }
 
-// Moves money until the agency holds what it should. `given_back_as` names money that comes back.
-fn Model.settle(edit self, edit position: Position, hire: Str, given_back_as: Str) {
+type Cause = start | correction | refund
+
+// Moves money until the agency holds what it should.
+fn Model.settle(edit self, edit position: Position, hire: Str, cause: Cause) {
   top_salary = position.people.map(person => person.salary).max() else panic("there's a hire")
   var due = rounded(top_salary * position.terms.fee_percent.units, 10_000)
   if position.last().status is :offered { due = 0 }
   if position.last().status is :refunded { due -= position.refund(due) }
 
   if due > position.held {
-    credit = @pay(edit position, due - position.held)
+    credit = @pay(edit position, due - position.held, cause)
     cash = due - position.held - credit
     kind = if position.ledger.is_empty() { "fee" } else { "top_up" }
     position.ledger.push("{day(@today)} {hire} {kind} {cash} {credit}")
     position.bill(:us, hire, if kind == "fee" { :fee } else { :top_up }, cash, @today)
     position.cash += cash
-  } else if due < position.held or given_back_as == "refund" {
+  } else if due < position.held or cause is :refund {
     var credit_by_days = Map<Int, Int>()
-    cash = if given_back_as == "overpayment" {
-      position.take_back(position.held - due, edit credit_by_days)
+    cash = if cause is not :refund {
+      position.give_back(position.held - due, edit credit_by_days)
     } else {
       in_cash = if position.terms.refund_as is :cash {
         min(position.held - due, position.cash)
@@ -218,12 +222,16 @@ fn Model.settle(edit self, edit position: Position, hire: Str, given_back_as: St
     credit = position.held - due - cash
     agency = position.terms.agency
     for days, cents in credit_by_days {
+      if cause is not :refund {
+        position.note_voucher(@vouchers.size, days, position.held - due)
+      }
+
       through = if days == never_expires { never_expires } else { @today + days }
       @vouchers.push(Voucher { agency, hire, issued: @today, through, worth: cents, cents })
     }
 
-    position.ledger.push("{day(@today)} {hire} {given_back_as} {cash} {credit}")
-    kind: debts.Kind = if given_back_as == "refund" { :refund } else { :overpayment }
+    kind: debts.Kind = if cause is :refund { :refund } else { :overpayment }
+    position.ledger.push("{day(@today)} {hire} {kind.name} {cash} {credit}")
     position.bill(:agency, hire, kind, cash, @today)
     position.cash = min(position.cash - cash, due)  // Cash that came back as credit stays credit.
   }
@@ -232,13 +240,23 @@ fn Model.settle(edit self, edit position: Position, hire: Str, given_back_as: St
 }
 
 // Pays one cent at a time, and returns how many were paid by credit.
-fn Model.pay(edit self, edit position: Position, cents: Int) -> Int {
+fn Model.pay(edit self, edit position: Position, cents: Int, cause: Cause) -> Int {
   from = position.cents_paid
   position.cents_paid += cents
   position.was_cash.grow_to(position.cents_paid, false)
   position.days_left.grow_to(position.cents_paid, 0)
+  position.came_back_as.grow_to(position.cents_paid, none)
+  var spent = List<Int>()
+  for edit number in position.came_back_as[from..from + cents] {
+    edit voucher = @vouchers[number.take() else continue]
+    if cause is :correction and voucher.cents > 0 {
+      voucher.cents -= 1
+      spent.push(voucher.days_after(voucher.issued))
+    }
+  }
+
   edit paying = position.was_cash[from..from + cents]
-  spent = @spend(position.terms.agency, paying.count(is_cash => not is_cash))
+  spent += @spend(position.terms.agency, paying.count(is_cash => not is_cash) - spent.size)
   var credit = 0
   for at, edit is_cash in paying {
     if not is_cash and credit < spent.size {
@@ -254,9 +272,9 @@ fn Model.pay(edit self, edit position: Position, cents: Int) -> Int {
 
 fn Position.new_credit_days(self) -> Int { @terms.credit_days else never_expires }
 
-// Takes back one cent at a time, the latest first, and returns how many came back as cash. The
+// Gives back one cent at a time, the latest first, and returns how many came back as cash. The
 // others are counted by how many days they last.
-fn Position.take_back(edit self, cents: Int, edit credit_by_days: Map<Int, Int>) -> Int {
+fn Position.give_back(edit self, cents: Int, edit credit_by_days: Map<Int, Int>) -> Int {
   var cash = 0
   for _ in 0..cents {
     @cents_paid -= 1
@@ -267,24 +285,33 @@ fn Position.take_back(edit self, cents: Int, edit credit_by_days: Map<Int, Int>)
     } else {
       credit_by_days.increment(@new_credit_days())
       @was_cash[@cents_paid] = false
+      @days_left[@cents_paid] = @new_credit_days()
     }
   }
 
   cash
 }
 
+// Notes which of the cents that have just come back are in the voucher that lasts these days.
+fn Position.note_voucher(edit self, number: Int, days: Int, cents: Int) {
+  for at in @cents_paid..@cents_paid + cents {
+    if not @was_cash[at] and @days_left[at] == days { @came_back_as[at] = number }
+  }
+}
+
+fn Voucher.days_after(self, date: Int) -> Int {
+  if @through == never_expires { never_expires } else { @through - date }
+}
+
 // Returns the days that each cent had left, in the order in which they were spent.
 fn Model.spend(edit self, agency: Str, cents: Int) -> List<Int> {
   var spent = List<Int>()
-  @vouchers.sort_by(voucher => voucher.through)
-  for edit voucher in @vouchers {
+  for number in List.filled_by(@vouchers.size, n => n).sorted_by(n => @vouchers[n].through) {
+    edit voucher = @vouchers[number]
     if voucher.agency != agency or voucher.through < @today { continue }
     part = min(voucher.cents, cents - spent.size)
     voucher.cents -= part
-    spent.grow_by(
-      part,
-      if voucher.through == never_expires { never_expires } else { voucher.through - @today },
-    )
+    spent.grow_by(part, voucher.days_after(@today))
   }
 
   spent
@@ -293,7 +320,7 @@ fn Model.spend(edit self, agency: Str, cents: Int) -> List<Int> {
 fn Model.refund(edit self, edit position: Position) {
   position.last().status = :refunded
   hire = position.last().id
-  @settle(edit position, hire, "refund")
+  @settle(edit position, hire, :refund)
 }
 
 fn Model.refund_if_lapsed(edit self, edit position: Position) {
@@ -404,7 +431,7 @@ fn Model.correct(edit self, edit position: Position) {
   position.people[at].salary = salary
   hire = position.people[at].id
   @tell(hire, fact)
-  @settle(edit position, hire, "overpayment")
+  @settle(edit position, hire, :correction)
 }
 
 fn Model.start(edit self, edit position: Position) {
@@ -418,7 +445,7 @@ fn Model.start(edit self, edit position: Position) {
     salary: if is_changed { amount(person.salary) } else { none },
   }))
 
-  @settle(edit position, hire, "overpayment")
+  @settle(edit position, hire, :start)
 }
 
 fn Model.take_leave(edit self, edit position: Position) {

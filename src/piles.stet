@@ -2,7 +2,7 @@
 import ./money { Amount }
 import ./terms { Payout }
 
-data Layer { way: Payout, amount: Amount }
+pub data Layer { way: Payout, amount: Amount }
 
 // The latest money is on top. Anything below the bottom counts as credit.
 pub type Pile { layers: List<Layer> }
@@ -13,7 +13,7 @@ pub spec fn Pile.total(self) -> Int { total_of(:cash, @layers) + total_of(:credi
 pub spec fn Pile.total_as(self, way: Payout) -> Int { total_of(way, @layers) }
 pub spec fn Pile.cash_within(self, cents: Int) -> Int { cash_within(@layers, cents) }
 
-spec fn total_of(way: Payout, layers: [Layer]) -> Int {
+pub spec fn total_of(way: Payout, layers: [Layer]) -> Int {
   layers.sum(layer => if layer.way == way { layer.amount.units } else { 0 })
 }
 
@@ -76,6 +76,28 @@ pub fn Pile.cash_in_top(self, amount: Amount) -> Amount {
   }
 
   cash
+}
+
+// Returns the layers that this many cents from the top are in, the latest first.
+pub fn Pile.top(self, amount: Amount) -> List<Layer> {
+  proved require amount.units <= @total()
+  claim total_of(:cash, result) == @cash_within(amount.units)
+  claim total_of(:credit, result) == amount.units - @cash_within(amount.units)
+
+  var rest: Amount = amount, top = List<Layer>()
+  for at, layer in reverse @layers {
+    invariant total_of(:cash, top) + cash_within(@layers[..at], rest.units)
+      == @cash_within(amount.units)
+    invariant total_of(:cash, top) + total_of(:credit, top) + rest.units == amount.units
+    invariant rest.units <= total_of(:cash, @layers[..at]) + total_of(:credit, @layers[..at])
+
+    if rest == 0 { break }
+    part = min(rest, layer.amount)
+    top.push(Layer { ..layer, amount: part })
+    rest -= part
+  }
+
+  top
 }
 
 // Moves this much cash and credit to the other pile, the latest first. A layer stays what it was as

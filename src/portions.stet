@@ -15,6 +15,8 @@ pub spec fn worth(portions: [Portion]) -> Int { portions.sum(portion => portion.
 
 // Returns how many cents have at least this many days left.
 pub spec fn lasting(portions: [Portion], days: Int) -> Int {
+  claim 0 <= result <= worth(portions)
+
   portions.sum(portion => if lasts(portion.days_left, days) { portion.amount.units } else { 0 })
 }
 
@@ -37,6 +39,10 @@ pub fn take_last(edit portions: List<Portion>, amount: Amount) -> List<Portion> 
     lasting(result, days) == lasting_in_last(old portions, amount.units, days)
   }
 
+  claim every days: Int {
+    lasting(result, days) + lasting(portions, days) == lasting(old portions, days)
+  }
+
   var taken = List<Portion>(), rest: Amount = amount
   while rest > 0 {
     invariant worth(taken) + rest.units == amount.units
@@ -44,6 +50,10 @@ pub fn take_last(edit portions: List<Portion>, amount: Amount) -> List<Portion> 
     invariant every days: Int {
       lasting(taken, days) + lasting_in_last(portions, rest.units, days)
         == lasting_in_last(old portions, amount.units, days)
+    }
+
+    invariant every days: Int {
+      lasting(taken, days) + lasting(portions, days) == lasting(old portions, days)
     }
 
     last = portions.pop() else never

@@ -103,6 +103,13 @@ assert [(credit["expires"], credit["unspent"]) for credit in report["expired_cre
     (str(FIRST_DAY + datetime.timedelta(n + 1 + count + 5)), 200) for n in range(count)
 ]
 
+# Once they've all expired, a correction takes back the half that a smaller overpayment would leave out.
+events.append(event(3 * count, "last", "correction", salary=1000 * count // 2))
+expired = report["expired_credits"]
+report = review("credits that are taken back", events, [TERMS, long_terms])
+assert report["expired_credits"] == expired[count // 2:]
+assert total(report, "cash") == 200 * count
+
 # A third of the fees are paid in time, a third late and a third never. Then everyone leaves.
 count = 60_000
 strict_terms = {**TERMS, "invoicing": {"payment_days": 30, "late_payment_voids": True}}
