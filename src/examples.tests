@@ -10,6 +10,7 @@ import ./samples {
   ask_for, come_back, correct, day, depart, leave, offer, pay, receive, replacement, standard,
   start, withdraw,
 }
+import ./tables
 import ./terms { Invoicing, Name, ReplacementTerms, Terms }
 
 // Returns the number of a day of 2027.
@@ -601,4 +602,52 @@ test "if the departure opens no search, the early offer stays open but its hire 
     :no_search,
   )
   expect report_on(on(3, 8), events + [withdraw(on(3, 1), "bo")], [terms]) == without_bo
+}
+
+fn with_long_search() -> Terms {
+  Terms { ..standard(), replacement: ReplacementTerms { search_days: 60 } }
+}
+
+// Bo accepts on March 20 to replace Ann, who is on notice.
+fn due_in_april() -> List<Event> {
+  hired("ann") + [
+    ask_for(on(3, 10), "ann", :replacement),
+    replacement(on(3, 20), "bo", "ann", 100_000, to_start: on(4, 12)),
+  ]
+}
+
+test "once notice has run past the guarantee, the early offer's hire can't replace the leaver" {
+  events = due_in_april() + [depart(on(4, 9), "ann")]
+  expect report_on(on(4, 8), events, [with_long_search()]).statuses()
+    == ["ann guarantee_ended", "bo offered"]
+
+  left = report_on(on(4, 9), events, [with_long_search()])
+  expect left.statuses() == ["ann left_after_guarantee", "bo cannot_replace"]
+  expect left.deadline_rows() == ["2027-04-12 bo start_due"]
+  expect tables.render(left).contains(
+    "bo    ann       100,000.00  "
+      + "can't start as a replacement: record a withdrawal or an ordinary offer\n"
+  )
+
+  overdue = report_on(on(4, 13), events, [with_long_search()])
+  expect overdue.statuses() == ["ann left_after_guarantee", "bo cannot_replace"]
+  expect overdue.deadlines.is_empty()
+}
+
+test "the refusal of that hire's start says what to record instead" {
+  events = due_in_april() + [depart(on(4, 9), "ann"), start(on(4, 12), "bo")]
+  _ = report_on(on(4, 12), events, [with_long_search()]) catch error {
+    expect "{error}"
+      == "events[5] (bo, 2027-04-12): the departure opened no search, so change "
+        + "this hire's offer to an ordinary offer, which has a fee of its own"
+    return
+  }
+
+  panic("the history was accepted")
+}
+
+test "nor can they replace a leaver whose refund was claimed first" {
+  events = due_in_april() + [ask_for(on(3, 9), "ann", :refund), depart(on(3, 26), "ann")]
+  expect report_on(on(3, 26), events, [with_long_search()]).statuses()
+    == ["ann refunded", "bo cannot_replace"]
 }
