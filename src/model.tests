@@ -1020,6 +1020,21 @@ test "the model's early offers reach a search, and each kind of leaver who has n
   expect moved >= 30
 }
 
+// The model only supplies the history here. While the leaver is employed, a start has to wait.
+test "once a leaver has gone, their replacement is shown as due just if they can start" (
+  seed: u64,
+) {
+  model = compare_with_offers_on_last_day(seed)
+  events = model.history.events
+  for chain in model.review_with([], model.today).chains {
+    [.., leaver, hire] = chain.hires else continue
+    if not events.any(event => event.hire == leaver.id and event.fact is :departure(_)) { continue }
+
+    started = History { ..model.history, events: events + [samples.start(model.today, hire.id)] }
+    expect (hire.status is :offered | :start_overdue) == (refusal_of(started, model.today) is none)
+  }
+}
+
 // Moves each early claim to just after its hire's departure, or drops it if they haven't left.
 fn with_claims_on_last_day(events: [Event]) -> List<Event> {
   var moved = List<Event>()
