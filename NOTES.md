@@ -1,11 +1,7 @@
 # Notes
 
 ## Open questions about the spec
-- **What becomes of an early offer if the departure opens no search?** That happens when the waiting
-  claim is denied, as after a layoff, or when a refund was claimed first. Here the offer stays open,
-  with its reminder, and can be corrected or withdrawn. But its hire's start is refused, since rules
-  1 and 2 allow no replacement. To take them on, the team records an ordinary offer instead, which
-  has a fee of its own. Should the library do that by itself?
+None.
 
 ## Rules that must always hold
 1. One departure yields a refund or a replacement, never both, and never two of either.
@@ -63,6 +59,10 @@
 - A replacement's offer before the departure is an early offer. It's refused unless the leaver has a
   replacement claim waiting, even one that will be denied. It's an open offer like any other, and is
   listed after the leaver, whose status, guarantee and waiting claims it doesn't change.
+- If the departure opens no search, because the waiting claim is denied or a refund was claimed
+  first, the hire of its early offer is `cannot_replace`, and never `offered` or `start_overdue`.
+  The offer keeps its `start_due` deadline, and can be corrected or withdrawn, but their start is
+  refused. The library never makes such an offer an ordinary one by itself.
 - A leaver has one open offer at a time, and another may follow one that's withdrawn.
 - An early offer, or one accepted by a search's last day, holds the search open. Otherwise it lapses
   on the next day, or on the day that the offer is withdrawn if that's later. A hire found after

@@ -81,8 +81,8 @@ A replacement can't start before the departure, so a handover in which both work
 on its real dates. They can start on the last day worked, if that's listed after the departure.
 
 A departure may open no search, because the waiting claim is denied or a refund was claimed first.
-An offer from before it then stays open, but its hire's start is refused. Record its withdrawal, or
-change it to an ordinary `offer`, which has a fee of its own.
+An offer from before it then stays open, but its hire is shown as `cannot_replace`, and their start
+is refused. Record its withdrawal, or change it to an ordinary `offer`, which has a fee of its own.
 
 A correction that undoes an overpayment takes back the credit that it issued, even if that has
 expired. But a history can't say which correction was the mistake, so there are two limits:
@@ -138,7 +138,8 @@ its invoice is unpaid:
   granted refund and a lapsed search always have theirs. A hire who left for an excluded reason has
   no refund or search, and nobody starts in their place.
 - A replacement's offer is taken only if the leaver has no other open, and has a search open or a
-  replacement claim waiting. Its hire starts only while the search is open.
+  replacement claim waiting. Its hire starts only while the search is open, and is shown as
+  `cannot_replace` exactly when the leaver has gone and there's no search.
 - A chain's entries come to exactly one fee, on the highest salary of those who started, less the
   share that the terms' scale refunds, to the nearest cent. Before a start they come to nothing.
 - In each chain, the cents refunded or credited never exceed the fees paid, and the cash returned
@@ -147,8 +148,8 @@ its invoice is unpaid:
   has expired. No credit is in the wrong one of those two lists.
 - The waiting claims are just the claims for hires who are still employed, oldest first.
 - Every departure that can still be claimed is among the deadlines, on its right day, unless that's
-  after the year 9999. So is every open offer's planned start, until it's past and the hire is shown
-  as overdue. The deadlines are soonest first, and none has passed.
+  after the year 9999. So is every open offer's planned start, until it's past. The deadlines are
+  soonest first, and none has passed.
 
 Proved of each invoiced chain after every step, for the payments and receipts that it was given:
 - Only one side has debts, and ours less the agency's equal the cash charged, less the cash of

@@ -11,17 +11,20 @@ import ./timeline { Timeline }
 // left open whether a fee is late today, which the claims on a chain's own report settle.
 pub spec fn shows_hires(chain: ChainReport, today: Date, career_of: fn(Name) -> Career?) -> Bool {
   every at, hire in chain.hires {
+    leaver: Career? = if at > 0 { career_of(chain.hires[at - 1].id) } else { none }
     career_of(hire.id) is some(career)
       and (chain.terms, chain.agency) == (career.terms.id, career.terms.agency)
       and (chain.hires[0].id, at) == (career.first_hire, career.predecessors)
       and hire.salary == career.salary
-      and hire.status == status_of(career, today, is_late: hire.status is :guarantee_void)
+      and hire.status == status_of(career, leaver, today, is_late: hire.status is :guarantee_void)
   }
 }
 
-pub spec fn status_of(career: Career, today: Date, is_late: Bool) -> Status {
+// `leaver` is the hire before them in their chain.
+pub spec fn status_of(career: Career, leaver: Career?, today: Date, is_late: Bool) -> Status {
   terms = career.terms
   match career.phase {
+    :offered(_, _) if leaver?.has_left_with_no_search() == true => :cannot_replace
     :offered(planned_start, _) if today > planned_start => :start_overdue
     :offered(_, _) => :offered
     :withdrawn => :withdrawn
@@ -68,7 +71,7 @@ pub spec fn shows_one_fee(chain: ChainReport, career_of: fn(Name) -> Career?) ->
 }
 
 spec fn has_started(hire: HireReport) -> Bool {
-  hire.status is not :offered | :start_overdue | :withdrawn
+  hire.status is not :offered | :start_overdue | :cannot_replace | :withdrawn
 }
 
 // Returns the claims among these events whose hires still haven't left.

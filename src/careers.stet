@@ -68,6 +68,10 @@ spec fn Career.has_started(self) -> Bool { @phase is :working(_, _) | :left(_, _
 
 pub spec fn Career.is_searching(self) -> Bool { @phase is :left(_, :searching(_)) }
 
+pub spec fn Career.has_left_with_no_search(self) -> Bool {
+  @phase is :left(_, _) and not @is_searching()
+}
+
 spec fn Career.seeks_replacement(self) -> Bool {
   @is_searching() or (@phase is :working(_, waiting) and waiting.has(:replacement))
 }

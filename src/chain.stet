@@ -208,6 +208,9 @@ pub fn Chain.withdraw(edit self, id: Name, today: Date, edit wallet: Wallet) {
   }
 }
 
+// Whether the latest hire has left with no search, so that nobody can start in their place.
+pub fn Chain.opened_no_search(self) -> Bool { @stage is :left(_) | :refunded(_) }
+
 // The fee is charged on the actual start, and is on the salary that the hire starts with. A
 // replacement can start only while a search is open.
 pub fn Chain.start(edit self, id: Name, today: Date, new_salary: Amount?, edit wallet: Wallet) {
@@ -219,6 +222,7 @@ pub fn Chain.start(edit self, id: Name, today: Date, new_salary: Amount?, edit w
   claim wallet.expired_total(today) == (old wallet).expired_total(today)
 
   if @candidate is some(offer) and offer.hire.id == id {
+    if @opened_no_search() { fail Problem.cannot_replace }
     :searching(search) = @stage else fail Problem.no_search
     @replaced.push(Leaver { hire: @latest, departure: search.departure })
     @latest = offer.hire

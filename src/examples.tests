@@ -577,7 +577,6 @@ test "an early offer's start is listed even if the leaver's guarantee has no end
     == ["2027-03-08 bo start_due"]
 }
 
-// The ticket leaves this open, and NOTES.md asks about it.
 test "if the departure opens no search, the early offer stays open but its hire can't start" {
   replacing = with_replacement()[0]
   (terms, claims, status): (Terms, List<Event>, Text) = each(
@@ -591,7 +590,7 @@ test "if the departure opens no search, the early offer stays open but its hire 
   events = found_on_notice() + claims
   without_bo = report_on(on(3, 8), events.filter(event => event.hire != "bo"), [terms])
   corrected = report_on(on(3, 8), events + [correct(on(3, 1), "bo", 120_000)], [terms])
-  expect corrected.statuses() == [status, "bo offered"]
+  expect corrected.statuses() == [status, "bo cannot_replace"]
   expect corrected.deadline_rows() == ["2027-03-08 bo start_due"] + without_bo.deadline_rows()
   expect corrected.entry_rows() == without_bo.entry_rows()
 
@@ -599,7 +598,7 @@ test "if the departure opens no search, the early offer stays open but its hire 
     _,
     _,
     "bo",
-    :no_search,
+    :cannot_replace,
   )
   expect report_on(on(3, 8), events + [withdraw(on(3, 1), "bo")], [terms]) == without_bo
 }

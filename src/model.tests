@@ -183,6 +183,10 @@ fn Position.is_void(self, today: Int) -> Bool {
 fn Position.status_of(self, person: Person, today: Int) -> Status {
   if person.status is :guaranteed and @is_void(today) {
     :guarantee_void
+  } else if @candidate?.id == person.id
+      and @last().has_left()
+      and @last().status is not :searching {
+    :cannot_replace
   } else {
     person.status_on(today)
   }
@@ -755,9 +759,13 @@ fn Model.problems_with(self, event: Event) -> List<Problem> {
       found.push(:search_has_offer)
     }
     :start(_)
-      if @positions.any(
-        held => held.candidate?.id == event.hire and held.last().status is not :searching
-      ) => found.push(:no_search)
+        if @positions.any(
+          held => held.candidate?.id == event.hire and held.last().status is not :searching
+        ) => {
+      is_on_notice =
+        @positions.any(held => held.candidate?.id == event.hire and not held.last().has_left())
+      found.push(if is_on_notice { :no_search } else { :cannot_replace })
+    }
     :withdrawal | :start(_) => if status != :offered { found.push(:no_open_offer) }
     :correction(_) => if status == :withdrawn { found.push(:offer_withdrawn) }
     :leave(leave) => {

@@ -10,6 +10,7 @@ pub table Problem  | message: Str {
   not_started      | "the hire hasn't started"
   not_employed     | "the hire hasn't started, or has already left"
   no_search        | "no search for a replacement is open"
+  cannot_replace   | "the departure opened no search, so change this hire's offer to an ordinary offer, which has a fee of its own"
   search_has_offer | "another replacement already has an offer"
   duplicate_hire   | "another hire has this id"
   leave_ends_early | "the leave ends before it begins"

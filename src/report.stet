@@ -57,7 +57,8 @@ pub data ChainReport {
 
 // Returns the place of the last hire, leaving out a replacement who hasn't started.
 pub spec fn ChainReport.latest_place(self) -> Int {
-  has_candidate = @hires.size > 1 and @hires[@hires.size - 1].status is :offered | :start_overdue
+  has_candidate = @hires.size > 1
+    and @hires[@hires.size - 1].status is :offered | :start_overdue | :cannot_replace
   @hires.size - if has_candidate { 2 } else { 1 }
 }
 
@@ -70,6 +71,7 @@ pub data HireReport { id: Name, salary: Amount, status: Status }
 pub table Status       | description: Str {
   offered              | "hasn't started"
   start_overdue        | "was due to start: record a start or a withdrawal"
+  cannot_replace       | "can't start as a replacement: record a withdrawal or an ordinary offer"
   withdrawn            | "the offer was withdrawn"
   guaranteed           | "employed, under guarantee"
   guarantee_void       | "employed, but a fee was late"
@@ -151,7 +153,7 @@ pub fn review(history: History, as_of: Date) -> Report {
     }
   }
 
-  // Nor is any open offer, until its hire is overdue.
+  // Nor is any open offer, until its planned start is past.
   claim if succeeds {
     every id: Name {
       if given.career_of(id) is some(career) and career.phase is :offered(planned_start, _) {
@@ -275,7 +277,13 @@ fn chain_report(chain: Chain, today: Date) -> ChainReport {
   var hires = chain.replaced.map(leaver => hire_report(leaver.hire, :replaced))
   hires.push(hire_report(chain.latest, latest_status(chain, today)))
   if chain.candidate is some(offer) {
-    hires.push(hire_report(offer.hire, offer_status(offer.planned_start, today)))
+    status: Status = if chain.opened_no_search() {
+      :cannot_replace
+    } else {
+      offer_status(offer.planned_start, today)
+    }
+
+    hires.push(hire_report(offer.hire, status))
   }
 
   ChainReport {

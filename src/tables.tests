@@ -225,6 +225,10 @@ test "each replacement replaces the hire just before them in their own chain" {
 test "each other status is put in words" {
   (status, words) = each(
     (Status.start_overdue, "was due to start: record a start or a withdrawal"),
+    (
+      Status.cannot_replace,
+      "can't start as a replacement: record a withdrawal or an ordinary offer",
+    ),
     (Status.withdrawn, "the offer was withdrawn"),
     (Status.guaranteed, "employed, under guarantee"),
     (Status.guarantee_void, "employed, but a fee was late"),
