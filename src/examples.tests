@@ -11,7 +11,7 @@ import ./samples {
   start, withdraw,
 }
 import ./tables
-import ./terms { Invoicing, Name, ReplacementTerms, Terms }
+import ./terms { Invoicing, Name, ReplacementTerms, Step, Terms }
 
 // Returns the number of a day of 2027.
 fn on(month: Int, day_of_month: Int) -> Int {
@@ -649,4 +649,40 @@ test "nor can they replace a leaver whose refund was claimed first" {
   events = due_in_april() + [ask_for(on(3, 9), "ann", :refund), depart(on(3, 26), "ann")]
   expect report_on(on(3, 26), events, [with_long_search()]).statuses()
     == ["ann refunded", "bo cannot_replace"]
+}
+
+// It refunds everything through February 2, and nothing after that.
+fn short_scale() -> Terms {
+  Terms { ..with_long_search(), refund_scale: :steps([Step { through_day: 30, percent: 100 }]) }
+}
+
+test "a refund of nothing isn't offered or granted while a replacement can be claimed" {
+  left = hired("ann") + [depart(on(2, 20), "ann")]
+  due = report_on(on(2, 20), left, [short_scale()])
+  expect due.deadline_rows() == ["2027-03-06 ann claim_due"]
+  expect due.deadlines[0].remedies == [:replacement]
+
+  events = left + [ask_for(on(2, 20), "ann", :refund), ask_for(on(2, 21), "ann", :replacement)]
+  claimed = report_on(on(2, 21), events, [short_scale()])
+  expect claimed.denial_rows() == ["2027-02-20 refund replacement_first"]
+  expect claimed.entry_rows() == ["2027-01-04 ann fee 20000.00 + 0.00"]
+  expect claimed.statuses() == ["ann searching"]
+  expect claimed.deadline_rows() == ["2027-04-22 ann search_ends"]
+
+  lapsed = report_on(on(4, 23), events, [short_scale()])
+  expect lapsed.entry_rows()[1..] == ["2027-04-23 ann refund 0.00 + 0.00"]
+}
+
+test "a replacement comes first from the day after the scale ends, if the terms offer one" {
+  on_day_30 = report_on(on(2, 2), hired("ann") + refunded(on(2, 2), "ann"), [short_scale()])
+  expect on_day_30.entry_rows()[1..] == ["2027-02-02 ann refund 20000.00 + 0.00"]
+
+  events = hired("ann") + refunded(on(2, 3), "ann")
+  denied = report_on(on(2, 3), events, [short_scale()])
+  expect denied.denial_rows() == ["2027-02-03 refund replacement_first"]
+  expect denied.statuses() == ["ann claimable"]
+
+  no_other = report_on(on(2, 3), events, [Terms { ..short_scale(), replacement: none }])
+  expect no_other.statuses() == ["ann refunded"]
+  expect no_other.entry_rows()[1..] == ["2027-02-03 ann refund 0.00 + 0.00"]
 }
