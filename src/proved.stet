@@ -2,8 +2,10 @@
 import time { Date }
 import ./account { Account, Occasion, cash_given_back, cash_paid }
 import ./credits { Wallet }
-import ./money { Amount }
+import ./guarantee { Departure }
+import ./money { Amount, Money }
 import ./stubs { Label }
+import ./terms { Terms }
 
 // If what's due is changed and then changed back, the agency has no less cash than before. That's
 // so on any days and whatever credits there are, so no credit has been turned into cash.
@@ -63,6 +65,18 @@ pub fn undoing_an_overpayment_changes_nothing(
   due = account.net_fee
   account.adjust_to(mistaken_due, mistake, edit wallet)
   account.adjust_to(due, undoing, edit wallet)
+}
+
+// A refund that's granted in place of a replacement is worth something, if the fee is large enough.
+pub proof fn refund_of_nothing_costs_no_replacement(
+  terms: Terms,
+  departure: Departure,
+  replacements: Size,
+  today: Date,
+) {
+  require guarantee.denial(terms, departure, replacements, :replacement, today) is none
+  require guarantee.denial(terms, departure, replacements, :refund, today) is none
+  claim terms.refund_of(Money.units(Int.max_value()), departure.days_served) > 0
 }
 
 spec fn cash_held(account: Account) -> Int {
