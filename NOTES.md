@@ -31,6 +31,7 @@ None.
     cash, however many days apart they are.
 19. Correcting a salary down and then back, with nothing else between, leaves every credit as it
     was.
+20. No refund at 0% is granted while a replacement can be claimed.
 
 ## Other rules
 - In a chain's entries, and in rules 3 to 5, a fee counts as paid on the day that it's charged. Only
@@ -41,6 +42,8 @@ None.
 - A fee or a refund is rounded to the nearest cent, and half a cent rounds up.
 - A pro rata refund is for the guarantee's days that are left, counting the last day worked. A scale
   of steps refunds nothing after its last step, and a granted refund of nothing is listed as 0.00.
+- Where the scale gives 0% for the departure's day, a claim is judged as if the terms had
+  `comes_first`. A larger share that only rounds to 0.00, or is of a fee of 0.00, doesn't count.
 - Days are calendar days. A day in two leaves is left out once, and leave that begins after the
   guarantee has ended doesn't reopen it. No end is listed for a guarantee during an open-ended
   leave.
@@ -59,7 +62,7 @@ None.
 - A replacement's offer before the departure is an early offer. It's refused unless the leaver has a
   replacement claim waiting, even one that will be denied. It's an open offer like any other, and is
   listed after the leaver, whose status, guarantee and waiting claims it doesn't change.
-- If the departure opens no search, because the waiting claim is denied or a refund was claimed
+- If the departure opens no search, because the waiting claim is denied or a refund is granted
   first, the hire of its early offer is `cannot_replace`, and never `offered` or `start_overdue`.
   The offer keeps its `start_due` deadline, and can be corrected or withdrawn, but their start is
   refused. The library never makes such an offer an ordinary one by itself.

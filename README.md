@@ -58,7 +58,7 @@ Amounts are in one currency. They and percentages have up to two decimal places.
 | `refund_scale` | `"full"`, `"pro_rata"`, or `{"steps": [{"through_day": 30, "percent": 100}]}` | `"full"` |
 | `refund_as` | `"cash"` or `"credit"` | `"cash"` |
 | `credit_days` | A new credit's last day is this many days after its issue | no expiry |
-| `replacement` | `search_days` from the claim to the last day for an offer. It may add a `limit` on a chain's replacements, and `comes_first` to deny a refund while a replacement can be claimed | none offered |
+| `replacement` | `search_days` from the claim to the last day for an offer. It may add a `limit` on a chain's replacements, and `comes_first` to deny a refund while a replacement can be claimed. That's always so on a day for which the scale gives 0% | none offered |
 | `invoicing` | `payment_days` from a debt's date to its due day. It may add `late_payment_voids`, so that a late fee or top-up voids the guarantee | no debts are tracked |
 
 Each event has a `date`, a `hire` and a `type`. Fields in brackets may be left out.
@@ -80,7 +80,7 @@ Each event has a `date`, a `hire` and a `type`. Fields in brackets may be left o
 A replacement can't start before the departure, so a handover in which both work can't be recorded
 on its real dates. They can start on the last day worked, if that's listed after the departure.
 
-A departure may open no search, because the waiting claim is denied or a refund was claimed first.
+A departure may open no search, because the waiting claim is denied or a refund is granted first.
 An offer from before it then stays open, but its hire is shown as `cannot_replace`, and their start
 is refused. Record its withdrawal, or change it to an ordinary `offer`, which has a fee of its own.
 
@@ -132,6 +132,7 @@ its invoice is unpaid:
 - A claim is granted exactly when none has been for that departure, the reason isn't excluded, the
   guarantee hadn't ended and wasn't void, the deadline hasn't passed and the terms offer that
   remedy. Claims that were made before the departure are judged in order, as of the last day worked.
+- No claim for a refund at 0% is granted while a replacement can be claimed.
 - The days served equal a day-by-day count, less any leave that pauses the guarantee. A return or a
   later leave ends a leave as NOTES.md says.
 - A chain has at most one refund for a departure, and it's never for a hire who was replaced. A

@@ -152,7 +152,7 @@ spec fn Career.may_claim(self, exit: Exit, remedy: Remedy, day: Date) -> Bool {
   covers(@terms, exit.reason, exit.days_served)
     and not exit.was_void
     and day.day_number() <= exit.last_day.day_number() + @terms.claim_days
-    and is_on_offer(@terms, @predecessors, remedy)
+    and is_on_offer(@terms, @predecessors, exit.days_served, remedy)
 }
 
 // Of the claims that waited for a departure, the first that the terms allow is granted.

@@ -116,7 +116,8 @@ fn claim_deadline(chain: Chain, departure: Departure, today: Date) -> Deadline? 
   claim if result is some(deadline) { deadline.date.day_number() == last_day }
   claim if result is some(deadline) {
     every remedy: Remedy {
-      deadline.remedies.has(remedy) == is_on_offer(chain.terms, chain.replaced.size, remedy)
+      deadline.remedies.has(remedy)
+        == is_on_offer(chain.terms, chain.replaced.size, departure.days_served, remedy)
     }
   }
 

@@ -32,10 +32,11 @@ pub spec fn is_covered(terms: Terms, departure: Departure) -> Bool {
   covers(terms, departure.reason, departure.days_served) and not departure.was_void
 }
 
-pub spec fn is_on_offer(terms: Terms, replacements: Int, remedy: Remedy) -> Bool {
+pub spec fn is_on_offer(terms: Terms, replacements: Int, days_served: Int, remedy: Remedy) -> Bool {
   offered = terms.replacement else return remedy == :refund
   is_used_up = offered.limit is some(limit) and replacements >= limit
-  if is_used_up { remedy == :refund } else { remedy == :replacement or not offered.comes_first }
+  comes_first = offered.comes_first or terms.is_zero_on(days_served + 1)
+  if is_used_up { remedy == :refund } else { remedy == :replacement or not comes_first }
 }
 
 // Returns why the first claim on a departure is denied, or none if it's granted. `replacements` is
@@ -50,7 +51,7 @@ pub fn denial(
   claim (result is none)
     == (is_covered(terms, departure)
       and today.day_number() <= departure.last_day.day_number() + terms.claim_days
-      and is_on_offer(terms, replacements, remedy))
+      and is_on_offer(terms, replacements, departure.days_served, remedy))
 
   if terms.excludes(departure.reason) { return :excluded_reason }
   if departure.days_served >= terms.guarantee_days { return :after_guarantee }
@@ -60,8 +61,9 @@ pub fn denial(
   offered = terms.replacement
   can_replace =
     offered is some(rules) and (rules.limit.map(limit => replacements < limit) else true)
+  comes_first = offered?.comes_first == true or terms.refunds_nothing(departure.days_served)
   match remedy {
     :replacement => if can_replace { none } else { :no_replacement }
-    :refund => if can_replace and offered?.comes_first == true { :replacement_first } else { none }
+    :refund => if can_replace and comes_first { :replacement_first } else { none }
   }
 }

@@ -1,5 +1,5 @@
 import ./samples { day, standard }
-import ./terms { ReplacementTerms }
+import ./terms { ReplacementTerms, Step }
 
 fn left_on(number: Count, reason: Reason = :resigned) -> Departure {
   Departure { last_day: day(number), reason, days_served: number - 1, was_void: false }
@@ -43,4 +43,19 @@ test "a refund waits for a search only while a replacement can be had" {
   expect denial(terms, left_on(10), 0, :replacement, day(10)) is none
   expect denial(terms, left_on(10), 1, :refund, day(10)) is none
   expect denial(terms, left_on(10), 1, :replacement, day(10)) == :no_replacement
+}
+
+test "a step of 0% puts a replacement first, until the chain's limit is reached" {
+  terms = Terms {
+    ..standard(),
+    refund_scale: :steps([
+      Step { through_day: 10, percent: 0 },
+      Step { through_day: 20, percent: 0.01 },
+    ]),
+    replacement: ReplacementTerms { search_days: 30, limit: 1 },
+  }
+
+  expect denial(terms, left_on(10), 0, :refund, day(11)) == :replacement_first
+  expect denial(terms, left_on(10), 1, :refund, day(11)) is none
+  expect denial(terms, left_on(11), 0, :refund, day(11)) is none
 }

@@ -69,7 +69,11 @@ fn random_terms(edit rng: Rng, id: Text, agency: Text) -> Terms {
   scales: List<Scale> = [
     :full,
     :pro_rata,
-    :steps([Step { through_day: 2, percent: 100 }, Step { through_day: 6, percent: 33.33 }]),
+    :steps([
+      Step { through_day: 2, percent: 100 },
+      Step { through_day: 3, percent: 0 },
+      Step { through_day: 6, percent: 33.33 },
+    ]),
   ]
 
   replacement = ReplacementTerms {
@@ -126,14 +130,21 @@ fn Position.refund(self, fee: Int) -> Int {
   match @terms.refund_scale {
     :full => fee
     :pro_rata => rounded(fee * (@terms.guarantee_days - served), @terms.guarantee_days)
-    :steps(_) => if served < 2 { fee } else if served < 6 { rounded(fee * 3333, 10_000) } else { 0 }
+    :steps(_) => if served < 2 {
+      fee
+    } else if 3 <= served < 6 {
+      rounded(fee * 3333, 10_000)
+    } else {
+      0
+    }
   }
 }
 
 fn Position.allows(self, remedy: Remedy) -> Bool {
   rules = @terms.replacement else return remedy is :refund
   if rules.limit == @people.size - 1 { return remedy is :refund }
-  remedy is :replacement or not rules.comes_first
+  is_zero_percent = @refund(10_000) == 0
+  remedy is :replacement or not (rules.comes_first or is_zero_percent)
 }
 
 fn Position.denial(self, person: Person, remedy: Remedy) -> Denial? {

@@ -98,6 +98,25 @@ spec fn is_by_steps(refund: Money, fee: Amount, steps: [Step], day: Int) -> Bool
   }
 }
 
+// Whether the scale gives 0% for this day of the guarantee. A share that rounds to 0.00 doesn't
+// count.
+pub fn Terms.refunds_nothing(self, days_served: Count) -> Bool {
+  claim result == @is_zero_on(days_served + 1)
+
+  :steps(steps) = @refund_scale else return false
+  step = steps.first_where(step => days_served < step.through_day) else return true
+  step.percent == 0
+}
+
+// Whether the day is in no step that has a percentage.
+pub spec fn Terms.is_zero_on(self, day: Int) -> Bool {
+  @refund_scale is :steps(steps) and every at, step in steps {
+    if day <= step.through_day and every earlier in 0..at { steps[earlier].through_day < day } {
+      step.percent == 0
+    }
+  }
+}
+
 pub fn Terms.excludes(self, reason: Reason) -> Bool {
   claim result == (reason == :layoff or any listed in @also_excluded { listed == reason })
 
