@@ -15,7 +15,7 @@ None.
 8. A history that doesn't contradict itself gets a report, with every chain and every open claim.
 9. Corrections that cancel out, with nothing else between them, never turn a credit into cash.
 10. Days from a return onward count toward the guarantee, until another leave begins.
-11. An early claim yields exactly what the same claim would on the last day worked.
+11. An early claim yields exactly what the same claim would on the last day employed.
 12. A credit that comes back with an overpayment never has more days left than it had when spent.
     If it was taken back, it has as many as when it last came back.
 13. No cent is lost or owed twice. In an invoiced chain, only one side has debts at a time, and ours
@@ -26,7 +26,7 @@ None.
 15. Paying everything by its due day never costs us a guarantee.
 16. An early offer moves no money until its hire starts or its search lapses.
 17. Once its search is open, an early offer gives the same report as that offer accepted on the last
-    day worked, just after the departure.
+    day employed, just after the departure.
 18. Corrections in one chain that end where they began, with nothing else between them, move no
     cash, however many days apart they are.
 19. Correcting a salary down and then back, with nothing else between, leaves every credit as it
@@ -36,12 +36,14 @@ None.
 ## Other rules
 - In a chain's entries, and in rules 3 to 5, a fee counts as paid on the day that it's charged. Only
   an invoiced chain, whose terms have `invoicing`, also tracks what's still unpaid.
+- A departure's date is the last day employed, whether worked or on leave.
 - The team records each claim, and a departure that isn't claimed in time yields nothing.
 - A layoff is always excluded. Terms can only exclude more reasons.
 - A search that finds nobody yields the refund instead, and no replacement can follow.
 - A fee or a refund is rounded to the nearest cent, and half a cent rounds up.
-- A pro rata refund is for the guarantee's days that are left, counting the last day worked. A scale
-  of steps refunds nothing after its last step, and a granted refund of nothing is listed as 0.00.
+- A pro rata refund is for the guarantee's days that are left, counting the last day employed. A
+  scale of steps refunds nothing after its last step, and a granted refund of nothing is listed as
+  0.00.
 - Where the scale gives 0% for the departure's day, a claim is judged as if the terms had
   `comes_first`. A larger share that only rounds to 0.00, or is of a fee of 0.00, doesn't count.
 - Days are calendar days. A day in two leaves is left out once, and leave that begins after the

@@ -52,7 +52,7 @@ Amounts are in one currency. They and percentages have up to two decimal places.
 | `id`, `agency` | Names. All of an agency's terms share its credits | required |
 | `fee_percent` | The fee, as a share of the starting salary | required |
 | `guarantee_days` | The guarantee's length. The actual start is day 1 | required |
-| `claim_days` | A claim is due this many days after the last day worked | required |
+| `claim_days` | A claim is due this many days after the last day employed | required |
 | `leave_pauses_guarantee` | Whether days of leave don't count | `true` |
 | `also_excluded` | Reasons that yield nothing, as a layoff always does | `[]` |
 | `refund_scale` | `"full"`, `"pro_rata"`, or `{"steps": [{"through_day": 30, "percent": 100}]}` | `"full"` |
@@ -72,13 +72,13 @@ Each event has a `date`, a `hire` and a `type`. Fields in brackets may be left o
 | `correction` | `salary` | the day that the starting salary was corrected |
 | `leave` | [`last_day`], once it's known | the first day of leave |
 | `return` | | the first day back at work |
-| `departure` | `reason`: `resigned`, `dismissed`, `misconduct`, `layoff`, `role_changed`, `illness`, `death` or `other` | the last day worked |
+| `departure` | `reason`: `resigned`, `dismissed`, `misconduct`, `layoff`, `role_changed`, `illness`, `death` or `other` | the last day employed, whether worked or on leave |
 | `claim` | `remedy`: `refund` or `replacement` | the day that the agency was told. Before the departure, it waits |
 | `payment` | `amount` | the day that we paid the agency this cash, for the hire's chain |
 | `receipt` | `amount` | the day that the agency paid us this cash, for the same |
 
 A replacement can't start before the departure, so a handover in which both work can't be recorded
-on its real dates. They can start on the last day worked, if that's listed after the departure.
+on its real dates. They can start on the last day employed, if that's listed after the departure.
 
 A departure may open no search, because the waiting claim is denied or a refund is granted first.
 An offer from before it then stays open, but its hire is shown as `cannot_replace`, and their start
@@ -131,7 +131,8 @@ its invoice is unpaid:
   own place in their own chain, with the salary and the status that the events give.
 - A claim is granted exactly when none has been for that departure, the reason isn't excluded, the
   guarantee hadn't ended and wasn't void, the deadline hasn't passed and the terms offer that
-  remedy. Claims that were made before the departure are judged in order, as of the last day worked.
+  remedy. Claims that were made before the departure are judged in order, as of the last day
+  employed.
 - No claim for a refund at 0% is granted while a replacement can be claimed.
 - The days served equal a day-by-day count, less any leave that pauses the guarantee. A return or a
   later leave ends a leave as NOTES.md says.
@@ -166,7 +167,7 @@ Proved of single steps, such as charging one fee. That `review` gives each step 
 terms and credits is mostly only tested:
 - An event changes no other chain, and no other agency's credits.
 - Every day from a return onward is counted, until another leave begins.
-- A claim moves no money while it waits, and its refund is dated on the last day worked.
+- A claim moves no money while it waits, and its refund is dated on the last day employed.
 - Making, correcting or withdrawing a replacement's offer moves no money, unless the withdrawal ends
   a search whose time is up.
 - If a departure opens a search, a replacement's offer gives both hires the same status whether it
@@ -197,7 +198,7 @@ Only tested, by examples and against a day-by-day model on generated histories:
 - That taking back part of an overpayment's credit leaves what a smaller one would have issued, and
   how long credit that was taken back lasts if it comes back again.
 - That once a hire has left, their early claims give the same whole report as if made on the last
-  day worked. So does an early offer, if the search opens. If not, it adds only its own row and
+  day employed. So does an early offer, if the search opens. If not, it adds only its own row and
   deadline.
 - The date and hire on each entry and credit, including the day of a lapsed search's refund.
 - The deadlines of guarantees, searches, credits and payments, the amounts and remedies in the

@@ -547,7 +547,7 @@ test "an early offer needs a replacement claim, and no other open offer" {
   )
 }
 
-test "a replacement can start on the last day worked, but not before the departure" {
+test "a replacement can start on the last day employed, but not before the departure" {
   too_soon = start(each(on(2, 25), on(2, 26)), "bo")
   overlap = claimed_on_notice() + [early_offer(), too_soon, depart(on(2, 26), "ann")]
   expect report_on(on(3, 1), overlap, with_replacement()) fails :bad_event(4, _, "bo", :no_search)
@@ -685,4 +685,11 @@ test "a replacement comes first from the day after the scale ends, if the terms 
   no_other = report_on(on(2, 3), events, [Terms { ..short_scale(), replacement: none }])
   expect no_other.statuses() == ["ann refunded"]
   expect no_other.entry_rows()[1..] == ["2027-02-03 ann refund 0.00 + 0.00"]
+}
+
+test "a resignation during leave is claimed from the last day employed" {
+  events = hired("ann") + [leave(on(2, 1), "ann")] + refunded(on(3, 1), "ann")
+  claimed = report_on(on(3, 1), events)
+  expect claimed.statuses() == ["ann refunded"]
+  expect claimed.entry_rows()[1..] == ["2027-03-01 ann refund 20000.00 + 0.00"]
 }

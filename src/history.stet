@@ -19,7 +19,7 @@ pub type Fact =
   | correction(Correction)  // The starting salary was recorded wrongly. It's not a raise.
   | leave(Leave)  // The first day of a leave.
   | back_at_work  // The first day back from leave.
-  | departure(Departure)  // The hire's last day.
+  | departure(Departure)  // The last day employed, whether worked or on leave.
   | guarantee_claim(Claim)  // The team told the agency of the departure.
   | payment(Transfer)  // Cash that the team paid, for the hire's chain.
   | receipt(Transfer)  // Cash that the agency paid, for the same.

@@ -1074,7 +1074,7 @@ fn with_claims_on_last_day(events: [Event]) -> List<Event> {
 }
 
 // Here too, the model only supplies the history. An early offer needs its claim, so it moves first.
-test "an early claim yields just what it would on the last day worked" (seed: u64) {
+test "an early claim yields just what it would on the last day employed" (seed: u64) {
   model = model_after(seed, 60)
   given = with_offers_on_last_day(model.history)
   on_last_day = History { ..given, events: with_claims_on_last_day(given.events) }

@@ -17,7 +17,7 @@ pub type Reason =
 // How much of the fee comes back, by the day of the guarantee on which the hire leaves.
 pub type Scale =
   | full
-  | pro_rata      // the share of the guarantee's days that's left, counting the last day worked
+  | pro_rata      // the share of the guarantee's days that's left, counting the last day employed
   | steps(Steps)  // the first step that reaches the day, and nothing after the last step
 
 pub data Step { through_day: Count, percent: Percent }
@@ -45,7 +45,7 @@ pub data Terms {
   agency: Name,  // Credits are shared by all of an agency's terms.
   fee_percent: Percent,
   guarantee_days: Count,
-  claim_days: Count,  // from the last day worked to the last day for a claim
+  claim_days: Count,  // from the last day employed to the last day for a claim
   leave_pauses_guarantee: Bool = true,
   also_excluded: List<Reason> = [],  // A layoff is always excluded.
   refund_scale: Scale = :full,
