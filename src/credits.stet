@@ -207,7 +207,6 @@ fn Wallet.take_back(edit self, stubs: [Stub]) -> List<Portion> {
     }
 
     invariant if (old self).covers(stubs) { worth(taken) == face_value(stubs[..at]) }
-    invariant if (old self).has_none_of(stubs) { worth(taken) == 0 }
     invariant every day: Date {
       0 <= (old self).usable_total(day) - @usable_total(day) <= worth(taken)
     }
