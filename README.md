@@ -164,7 +164,7 @@ Proved of each invoiced chain after every step, for the payments and receipts th
   for good. A payment doesn't change whether the guarantee is void that day.
 
 Proved of single steps, such as charging one fee. That `review` gives each step the right day, hire,
-terms and credits is mostly only tested:
+terms and credits, and says which are corrections, is mostly only tested:
 - An event changes no other chain, and no other agency's credits.
 - Every day from a return onward is counted, until another leave begins.
 - A claim moves no money while it waits, and its refund is dated on the last day employed.
@@ -172,10 +172,10 @@ terms and credits is mostly only tested:
   a search whose time is up.
 - If a departure opens a search, a replacement's offer gives both hires the same status whether it
   comes just before that departure or just after it.
-- A fee is paid from unexpired credits as far as they go, the soonest to expire first. Only cash
-  that came back as an overpayment has to be paid again in cash.
-- No expired credit is spent, except that a correction's top-up first takes back credit that the
-  chain's own overpayments issued, as far as that's unspent.
+- A correction's top-up first takes back credit that the chain's own overpayments issued, as far as
+  that's unspent. No other expired credit is ever spent.
+- Otherwise a fee is paid from unexpired credits as far as they go, the soonest to expire first.
+  Only cash that came back as an overpayment has to be paid again in cash.
 - Lowering a fee and then correcting it back moves no cash and leaves each credit with just what it
   had, on any days, if nothing else touches the chain or the agency's credits between the two.
 - A refund's credit, or credit in place of cash, is usable for exactly as many days as the terms

@@ -252,6 +252,12 @@ pub fn Account.adjust_to(edit self, due: Amount, occasion: Occasion, edit wallet
     }
   }
 
+  // It keeps stubs of no other credit.
+  claim every label: Label {
+    issued = max(wallet.unspent_in(label) - (old wallet).unspent_in(label), 0)
+    share_of(@stubs, label) <= share_of(old @stubs, label) + issued
+  }
+
   claim if owed == 0 { identical(wallet, old wallet) }
 
   // The entry is the next to be undone.
@@ -313,6 +319,7 @@ pub fn Account.refund(edit self, amount: Amount, occasion: Occasion, edit wallet
   claim if (old wallet).is_from(occasion.terms.agency) { wallet.is_from(occasion.terms.agency) }
 
   claim @has_issued_credit(occasion, wallet, old wallet)
+  claim @stubs == old @stubs  // A refund's credit is never taken back.
 
   @give_back(:refund, amount, occasion, edit wallet)
 }

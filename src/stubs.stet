@@ -46,6 +46,8 @@ pub fn tear_off(edit stubs: List<Stub>, amount: Amount) -> List<Stub> {
     share_of(result, label) == share_in_last(old stubs, amount.units, label)
   }
 
+  claim every label: Label { share_of(stubs, label) <= share_of(old stubs, label) }
+
   var torn = List<Stub>(), rest: Amount = amount
   while rest > 0 {
     invariant face_value(torn) + rest.units == amount.units
@@ -54,6 +56,8 @@ pub fn tear_off(edit stubs: List<Stub>, amount: Amount) -> List<Stub> {
       share_of(torn, label) + share_in_last(stubs, rest.units, label)
         == share_in_last(old stubs, amount.units, label)
     }
+
+    invariant every label: Label { share_of(stubs, label) <= share_of(old stubs, label) }
 
     last = stubs.pop() else break
     part = min(rest, last.amount)
