@@ -66,8 +66,8 @@ fn Wallet.place_of(self, label: Label) -> Int {
   @held.partition_point(each => each.label().is_before(label))
 }
 
-// Adds one credit for each last day, counting the portions' days from today. Returns a stub for
-// each portion.
+// Adds one credit for each last day, counting the portions' days from today. Returns their stubs
+// in the portions' order, with one for each run that has the same last day.
 pub fn Wallet.issue(
   edit self,
   portions: [Portion],
@@ -108,7 +108,12 @@ pub fn Wallet.issue(
     // A credit that would last beyond the year 9999 doesn't expire on any date.
     expires = if days_left is some(days) { today.plus_days(days) } else { none }
     @add(Credit { agency, hire, issued: today, expires, amount, unspent: amount })
-    stubs.push(Stub { label: Label { expires, batch: @latest_batch }, amount })
+    label = Label { expires, batch: @latest_batch }
+    if edit stubs.last() is some(last) and last.label == label {
+      last.amount += amount
+    } else {
+      stubs.push(Stub { label, amount })
+    }
   }
 
   stubs

@@ -110,6 +110,14 @@ report = review("credits that are taken back", events, [TERMS, long_terms])
 assert report["expired_credits"] == expired[count // 2:]
 assert total(report, "cash") == 200 * count
 
+# A credit pays one fee, which is then corrected down by many different amounts, and back each time.
+count = 150_000
+events = hiring(0, "a", 5 * count) + leaving(0, "a", "refund") + hiring(0, "b", 5 * count)
+for n in reversed(range(count)):
+    events += [event(count - n, "b", "correction", salary=salary) for salary in (5 * n, 5 * count)]
+report = review("corrections that are undone", events)
+assert total(report, "cash") == count and report["expired_credits"] == []
+
 # A third of the fees are paid in time, a third late and a third never. Then everyone leaves.
 count = 60_000
 strict_terms = {**TERMS, "invoicing": {"payment_days": 30, "late_payment_voids": True}}
