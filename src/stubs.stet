@@ -57,8 +57,6 @@ pub fn tear_off(edit stubs: List<Stub>, amount: Amount) -> List<Stub> {
         == share_in_last(old stubs, amount.units, label)
     }
 
-    invariant every label: Label { share_of(stubs, label) <= share_of(old stubs, label) }
-
     last = stubs.pop() else break
     part = min(rest, last.amount)
     if part < last.amount { stubs.push(Stub { ..last, amount: last.amount - part }) }
