@@ -45,7 +45,10 @@ fn print_deadlines(source: Str, today: Date) {
 ## The history
 
 It's a list of `terms` and a list of `events`, as in [examples/history.json](examples/history.json).
-Amounts are in one currency. They and percentages have up to two decimal places.
+Amounts are in one currency. They and percentages have up to two decimal places. Events are taken in
+date order, and those of one day in the order given. A history that contradicts itself, such as a
+departure before the start, gets no report. Each report is worked out afresh, so an event that's
+added with an old date can change what an earlier report said.
 
 | Terms | Meaning | Default |
 |-|-|-|
