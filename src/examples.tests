@@ -693,3 +693,98 @@ test "a resignation during leave is claimed from the last day employed" {
   expect claimed.statuses() == ["ann refunded"]
   expect claimed.entry_rows()[1..] == ["2027-03-01 ann refund 20000.00 + 0.00"]
 }
+
+test "a top-up takes back what's left of its credit, and then spends other credit and cash" {
+  events = paid_by_credit(on(1, 12))
+    + hired("bo", 25_000)
+    + [correct(on(2, 1), "cy", 10_000)]
+    + hired_on(on(2, 2), "di", 60_000)
+    + refunded(on(2, 3), "bo")
+    + [correct(on(2, 4), "cy", 100_000)]
+
+  expect credit_rows(report_on(on(2, 3), events, [credit_terms()]).usable_credits)
+    == ["cy 6000.00 to 2027-04-01", "bo 5000.00 to 2027-04-04"]
+
+  undone = report_on(on(2, 4), events, [credit_terms()])
+  expect undone.entry_rows().has("2027-02-04 cy top_up 7000.00 + 11000.00")
+  expect undone.usable_credits.is_empty() and undone.expired_credits.is_empty()
+}
+
+test "once a replacement's top-up has undone an overpayment, no correction takes its credit back" {
+  terms = [Terms { ..credit_terms(), replacement: ReplacementTerms { search_days: 60 } }]
+  events = paid_by_credit(on(3, 8)) + [
+    correct(on(3, 15), "cy", 90_000),
+    depart(on(3, 22), "cy"),
+    ask_for(on(3, 22), "cy", :replacement),
+    replacement(on(3, 29), "di", "cy", 100_000),
+    start(on(3, 29), "di"),
+    correct(on(4, 1), "di", 110_000),
+  ]
+
+  corrected = report_on(on(4, 1), events, terms)
+  expect corrected.entry_rows().last_items(2)
+    == ["2027-03-29 di top_up 2000.00 + 0.00", "2027-04-01 di top_up 2000.00 + 0.00"]
+  expect credit_rows(corrected.expired_credits) == ["cy 2000.00 to 2027-03-19"]
+}
+
+test "taking back part of a credit lowers what's unspent, and not its amount" {
+  events =
+    paid_by_credit(on(1, 12)) + [correct(on(2, 1), "cy", 10_000), correct(on(2, 2), "cy", 60_000)]
+  issued = whole_credit("cy", 18_000, issued: on(2, 1), through: on(4, 1))
+  corrected = report_on(on(2, 2), events, [credit_terms()])
+  expect corrected.usable_credits == [Credit { ..issued, unspent: 8000 }]
+  expect corrected.expired_credits.is_empty()
+}
+
+test "searches that lapse on one day are refunded in the order of their chains" {
+  terms = [Terms { ..credit_terms(), replacement: ReplacementTerms { search_days: 30 } }]
+  events = hired("ann") + hired("bo") + hired_on(on(2, 11), "cy", 50_000) + [
+    depart(on(1, 11), "bo"),
+    ask_for(on(1, 11), "bo", :replacement),
+    depart(on(1, 11), "ann"),
+    ask_for(on(1, 11), "ann", :replacement),
+  ]
+
+  lapsed = report_on(on(2, 11), events, terms)
+  expect lapsed.entry_rows() == [
+    "2027-01-04 ann fee 20000.00 + 0.00",
+    "2027-02-11 ann refund 0.00 + 20000.00",
+    "2027-01-04 bo fee 20000.00 + 0.00",
+    "2027-02-11 bo refund 0.00 + 20000.00",
+    "2027-02-11 cy fee 0.00 + 10000.00",
+  ]
+  expect credit_rows(lapsed.usable_credits)
+    == ["ann 10000.00 to 2027-04-12", "bo 20000.00 to 2027-04-12"]
+}
+
+test "a credit doesn't pay a fee that's already owed, or save its guarantee" {
+  terms = [Terms { ..credit_terms(), invoicing: strict().invoicing }]
+  events = hired("ann") + hired("bo") + [pay(on(1, 10), "ann", 20_000)] + refunded(on(1, 11), "ann")
+  overdue = report_on(on(2, 4), events, terms)
+  expect credit_rows(overdue.usable_credits) == ["ann 20000.00 to 2027-03-12"]
+  expect overdue.debt_rows() == ["us bo fee 20000.00 overdue 2027-02-03"]
+  expect overdue.statuses() == ["ann refunded", "bo guarantee_void"]
+}
+
+test "a payment for a hire who was replaced settles their chain's debts" {
+  terms = [Terms { ..invoiced_credit_terms(), replacement: ReplacementTerms { search_days: 30 } }]
+  events = hired("ann") + [
+    depart(on(1, 11), "ann"),
+    ask_for(on(1, 11), "ann", :replacement),
+    replacement(on(1, 18), "bo", "ann", 110_000),
+    start(on(1, 18), "bo"),
+    pay(on(1, 20), "ann", 21_000),
+  ]
+
+  expect report_on(on(1, 20), events, terms).debt_rows() == ["us bo top_up 1000.00 due 2027-02-17"]
+}
+
+test "a whole refund of a fee of nothing is granted, though a replacement could be claimed" {
+  terms = [
+    Terms { ..credit_terms(), fee_percent: 0, replacement: ReplacementTerms { search_days: 30 } },
+  ]
+  claimed = report_on(on(1, 11), hired("ann") + refunded(on(1, 11), "ann"), terms)
+  expect claimed.statuses() == ["ann refunded"]
+  expect claimed.denied_claims.is_empty()
+  expect claimed.entry_rows() == ["2027-01-11 ann refund 0.00 + 0.00"]
+}
