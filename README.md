@@ -195,7 +195,7 @@ terms and credits, and says which are corrections, is mostly only tested:
 
 Only tested, by examples and against a day-by-day model on generated histories:
 - Which fees and top-ups an overpayment undoes, and so how long its credit lasts, when it doesn't
-  just take back the last change. That it issues one credit for each expiry date.
+  just undo the last change. That it issues one credit for each expiry date.
 - That a longer run of one chain's corrections moves no cash if it ends where it began, with nothing
   else between them.
 - That taking back part of an overpayment's credit leaves what a smaller one would have issued, and

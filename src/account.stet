@@ -1,4 +1,5 @@
-// The money that has passed between the team and the agency for one chain of hires.
+// The money that has passed between the team and the agency for one chain of hires. A charge is a
+// fee or a top-up. A payment is cash that we sent, which only an invoiced chain records.
 import time { Date }
 import ./credits { Wallet }
 import ./debts { Debts, Side }
@@ -9,6 +10,7 @@ import ./problems { Problem }
 import ./stubs { Label, Stub, face_value, share_in_last, share_of, tear_off }
 import ./terms { Count, Invoicing, Name, Terms }
 
+// `is_payment` says whether the entry is a charge. The library's callers know it by that name.
 pub table Kind | is_payment: Bool | as_debt: debts.Kind {
   fee          | true             | :fee
   // For a better-paid replacement, or a salary that was corrected upward.
@@ -17,8 +19,7 @@ pub table Kind | is_payment: Bool | as_debt: debts.Kind {
   refund       | false            | :refund       // for a departure
 }
 
-// A payment is made partly in cash and partly by credits, and money comes back in the same two
-// ways.
+// A charge is met partly in cash and partly by credits, and money comes back in the same two ways.
 pub data Entry { date: Date, hire: Name, kind: Kind, cash: Amount, credit: Amount }
 
 // The cents of all of a chain's payments and receipts.
@@ -33,48 +34,49 @@ pub spec fn Sent.plus(self, payer: Side, cents: Int) -> Sent {
 
 pub type Account {
   pub readonly entries: List<Entry>,
-  // What the agency has been paid and hasn't given back.
+  // What the agency has charged and hasn't given back.
   pub readonly net_fee: Amount,
   // The part of that which may still come back as cash.
   pub readonly net_cash: Amount,
-  // An overpayment undoes the latest payments, and a top-up undoes the latest overpayments, each in
+  // An overpayment undoes the latest charges, and a top-up undoes the latest overpayments, each in
   // the way that it was made. Otherwise two corrections could turn a credit into cash.
-  payments: Pile,
+  charges: Pile,
   overpayments: Pile,
-  // The credit among those payments, in the order spent, with the days that it had left then.
+  // The credit among those charges, in the order spent, with the days that it had left then.
   spent: List<Portion>,
   // The credit among those overpayments. What a top-up would undo first is last.
   stubs: List<Stub>,
-  // The fields above count an entry as paid at once. An invoiced chain also tracks what isn't yet.
+  // The fields above don't wait for an entry's cash to be sent. An invoiced chain tracks that too.
   pub readonly debts: Debts?,
   pub readonly sent: ProofOnly<Sent>,
 }
-  claim @net_fee.units == paid(@entries) - given_back(@entries)
+  claim @net_fee.units == charged(@entries) - given_back(@entries)
   claim @net_fee.units + credit_issued(@entries) - credit_spent(@entries)
-    == cash_paid(@entries) - cash_given_back(@entries)
-  claim @net_cash <= @net_fee and @net_cash.units <= cash_paid(@entries) - cash_given_back(@entries)
-  claim @payments.total() >= @net_fee.units
-  claim @payments.total_as(:credit) <= credit_spent(@entries)
-  claim @payments.total_as(:credit) == worth(@spent)
+    == cash_charged(@entries) - cash_given_back(@entries)
+  claim @net_cash <= @net_fee
+    and @net_cash.units <= cash_charged(@entries) - cash_given_back(@entries)
+  claim @charges.total() >= @net_fee.units
+  claim @charges.total_as(:credit) <= credit_spent(@entries)
+  claim @charges.total_as(:credit) == worth(@spent)
   claim @overpayments.total_as(:cash) <= cash_overpaid(@entries)
-  // Cash that was paid can come back as cash, for as long as the agency holds that much.
+  // Cash that was charged can come back as cash, for as long as the agency holds that much.
   claim every method {
-    paid_now = cash_paid(@entries) - cash_paid(old @entries)
+    charged_now = cash_charged(@entries) - cash_charged(old @entries)
     returned_now = cash_given_back(@entries) - cash_given_back(old @entries)
-    @net_cash.units == min(old @net_cash.units + paid_now - returned_now, @net_fee.units)
+    @net_cash.units == min(old @net_cash.units + charged_now - returned_now, @net_fee.units)
   }
   claim every method { @debts?.invoicing == (old @debts)?.invoicing }
   // No cent is lost or owed twice.
   claim if @debts is some(owed) {
     owed.balance(:us)
-      == cash_paid(@entries) - cash_given_back(@entries) - @sent.payments + @sent.receipts
+      == cash_charged(@entries) - cash_given_back(@entries) - @sent.payments + @sent.receipts
   }
   // There's never more credit than we've really paid.
   claim @debts is none or credit_issued(@entries) <= @sent.payments + credit_spent(@entries)
   // That's because the cash that we haven't paid can all still come back as cash.
   claim @debts is none
-    or cash_paid(@entries) - cash_given_back(@entries) - @sent.payments
-      <= min(@net_cash.units, @payments.cash_within(@net_fee.units))
+    or cash_charged(@entries) - cash_given_back(@entries) - @sent.payments
+      <= min(@net_cash.units, @charges.cash_within(@net_fee.units))
   claim @sent.payments >= 0 and @sent.receipts >= 0
   // Cancelling a debt isn't paying it, late or otherwise.
   claim every method except [settle] { @has_sent_no_more(old self) }
@@ -84,7 +86,7 @@ pub fn Account.new(invoicing: Invoicing? = none) -> Account {
     entries: [],
     net_fee: 0,
     net_cash: 0,
-    payments: Pile.new(),
+    charges: Pile.new(),
     overpayments: Pile.new(),
     spent: [],
     stubs: [],
@@ -93,7 +95,7 @@ pub fn Account.new(invoicing: Invoicing? = none) -> Account {
   }
 }
 
-pub spec fn paid(entries: [Entry]) -> Int {
+pub spec fn charged(entries: [Entry]) -> Int {
   entries.sum(entry => if entry.kind.is_payment {
     entry.cash.units + entry.credit.units
   } else {
@@ -109,7 +111,7 @@ pub spec fn given_back(entries: [Entry]) -> Int {
   })
 }
 
-pub spec fn cash_paid(entries: [Entry]) -> Int {
+pub spec fn cash_charged(entries: [Entry]) -> Int {
   entries.sum(entry => if entry.kind.is_payment { entry.cash.units } else { 0 })
 }
 
@@ -140,8 +142,8 @@ pub spec fn Account.has_sent_no_more(self, was: Account) -> Bool {
 }
 
 pub proof fn never_gives_back_more_than_was_paid(account: Account) {
-  claim given_back(account.entries) <= paid(account.entries)
-  claim cash_given_back(account.entries) <= cash_paid(account.entries)
+  claim given_back(account.entries) <= charged(account.entries)
+  claim cash_given_back(account.entries) <= cash_charged(account.entries)
 }
 
 // What an entry is about.
@@ -197,7 +199,7 @@ pub fn Account.adjust_to(edit self, due: Amount, occasion: Occasion, edit wallet
   }
 
   spec takes_back = owed > 0 and occasion.is_correction and (old self).has_credit_in(old wallet)
-  spec paid_back = (old @overpayments).cash_within(owed)
+  spec cash_again = (old @overpayments).cash_within(owed)
 
   claim @net_fee == due
   claim if owed == 0 {
@@ -206,9 +208,9 @@ pub fn Account.adjust_to(edit self, due: Amount, occasion: Occasion, edit wallet
     @has_added(old self, kind, max(owed, -owed), occasion.hire, occasion.date)
   }
 
-  // An overpayment is cash as far as the payments that it undoes were, and the chain has cash left.
+  // An overpayment is cash as far as the charges that it undoes were, and the chain has cash left.
   claim if owed < 0 and @entries.last() is some(entry) {
-    entry.cash.units == min((old @payments).cash_within(-owed), old @net_cash.units)
+    entry.cash.units == min((old @charges).cash_within(-owed), old @net_cash.units)
       and entry.cash.units >= min(-owed - credit_spent(old @entries), old @net_cash.units)
   }
 
@@ -216,15 +218,15 @@ pub fn Account.adjust_to(edit self, due: Amount, occasion: Occasion, edit wallet
   claim wallet.total() - (old wallet).total() == @net_credit() - (old self).net_credit()
   claim if (old wallet).is_from(occasion.terms.agency) { wallet.is_from(occasion.terms.agency) }
 
-  // Credits pay as much as they can, except for the cash that's paid back after an overpayment.
+  // Credits pay as much as they can, except for what an overpayment returned as cash.
   claim if owed > 0 and @entries.last() is some(entry) {
-    paid_back <= min(cash_overpaid(old @entries), entry.cash.units)
-      and (entry.cash.units == paid_back or wallet.usable_total(occasion.date) == 0)
+    cash_again <= min(cash_overpaid(old @entries), entry.cash.units)
+      and (entry.cash.units == cash_again or wallet.usable_total(occasion.date) == 0)
   }
 
   // A correction first takes back what's left of the credit that it undoes. No other credit is
   // spent once it has expired.
-  spec undone = if occasion.is_correction { owed - paid_back } else { 0 }
+  spec undone = if occasion.is_correction { owed - cash_again } else { 0 }
   claim if owed > 0 {
     every label: Label {
       left = max((old wallet).unspent_in(label) - share_in_last(old @stubs, undone, label), 0)
@@ -238,7 +240,7 @@ pub fn Account.adjust_to(edit self, due: Amount, occasion: Occasion, edit wallet
 
   // If all of that is still there, the top-up needs nothing else.
   claim if owed > 0 and occasion.is_correction and (old self).has_unspent(undone, old wallet) {
-    @entries.last()?.cash.units == paid_back and every label: Label {
+    @entries.last()?.cash.units == cash_again and every label: Label {
       wallet.unspent_in(label)
         == (old wallet).unspent_in(label) - share_in_last(old @stubs, undone, label)
     }
@@ -262,7 +264,7 @@ pub fn Account.adjust_to(edit self, due: Amount, occasion: Occasion, edit wallet
 
   // The entry is the next to be undone.
   claim if owed != 0 and @entries.last() is some(entry) {
-    pile = if owed < 0 { @overpayments } else { @payments }
+    pile = if owed < 0 { @overpayments } else { @charges }
     pile.cash_within(max(owed, -owed)) == entry.cash.units
   }
 
@@ -277,12 +279,12 @@ pub fn Account.adjust_to(edit self, due: Amount, occasion: Occasion, edit wallet
 
   // It comes back with those days. Only credit in place of cash lasts as long as the terms say.
   claim if owed < 0 and @entries.last() is some(entry) {
-    paid_in_cash = (old @payments).cash_within(-owed)
+    charged_in_cash = (old @charges).cash_within(-owed)
     every day: Date {
       days = day.day_number() - occasion.date.day_number()
-      returned = lasting_in_last(old @spent, -owed - paid_in_cash, days)
+      returned = lasting_in_last(old @spent, -owed - charged_in_cash, days)
       new = if lasts(occasion.terms.credit_days, days) {
-        paid_in_cash - entry.cash.units
+        charged_in_cash - entry.cash.units
       } else {
         0
       }
@@ -351,7 +353,7 @@ fn Account.charge(edit self, amount: Amount, occasion: Occasion, edit wallet: Wa
   }
 
   @spent.append(spent)
-  @overpayments.move_top(edit @payments, cash, credit)
+  @overpayments.move_top(edit @charges, cash, credit)
   kind: Kind = if @entries.is_empty() { :fee } else { :top_up }
   @entries.push(Entry { date: occasion.date, hire: occasion.hire, kind, cash, credit })
   if edit @debts is some(owed) {
@@ -362,8 +364,8 @@ fn Account.charge(edit self, amount: Amount, occasion: Occasion, edit wallet: Wa
   @net_cash += cash
 }
 
-// A chain never gives back more cash than it was paid, so the rest is a new credit. Where an
-// overpayment undoes a payment by credit, that credit comes back with the days that it had left.
+// A chain never gives back more cash than it charged, so the rest is a new credit. Where an
+// overpayment undoes a charge by credit, that credit comes back with the days that it had left.
 // Under credit terms, a refund first cancels what we owe, or we'd get credit for an unpaid fee.
 fn Account.give_back(
   edit self,
@@ -374,9 +376,9 @@ fn Account.give_back(
 ) {
   require not kind.is_payment and amount <= @net_fee
 
-  proof piles.cash_grows_slowly(@payments, @net_fee.units - amount.units, @net_fee.units)
+  proof piles.cash_grows_slowly(@charges, @net_fee.units - amount.units, @net_fee.units)
   due_in_cash: Amount = match (kind, occasion.terms.refund_as) {
-    (:overpayment, _) => @payments.cash_in_top(amount)
+    (:overpayment, _) => @charges.cash_in_top(amount)
     (_, :cash) => amount
     (_, :credit) => @debts?.ours_up_to(amount) else 0
   }
@@ -386,7 +388,7 @@ fn Account.give_back(
   Occasion { terms, hire, date, .. } = occasion
   if kind is :overpayment {
     returned = take_last(edit @spent, amount - due_in_cash)
-    portions = credit_for(@payments.top(amount), cash, returned, terms.credit_days)
+    portions = credit_for(@charges.top(amount), cash, returned, terms.credit_days)
     issued = wallet.issue(portions, terms.agency, hire, date).reversed()
     prove every label: Label {
       share_in_last(@stubs + issued, credit.units, label) == share_of(issued, label)
@@ -395,7 +397,7 @@ fn Account.give_back(
     }
 
     @stubs.append(issued)
-    @payments.move_top(edit @overpayments, cash, credit)
+    @charges.move_top(edit @overpayments, cash, credit)
   } else {
     new = Portion { amount: credit, days_left: terms.credit_days }
     _ = wallet.issue([new], terms.agency, hire, date)
@@ -408,7 +410,7 @@ fn Account.give_back(
   @net_cash = min(@net_cash - cash, @net_fee)
 }
 
-// Returns the credit that the undone payments give back, oldest first. It's `returned`, which paid
+// Returns the credit that the undone charges give back, oldest first. It's `returned`, which paid
 // them, and a new credit wherever their cash is beyond this much, counting from the latest.
 fn credit_for(
   undone: [Layer],

@@ -1,6 +1,6 @@
 // What it means for a report to be right. Only claims use this module.
 import time { Date }
-import ./account { given_back, paid, refunded_hires }
+import ./account { given_back, charged, refunded_hires }
 import ./careers { Career }
 import ./history { Event }
 import ./report { ChainReport, HireReport, Status, WaitingClaim }
@@ -56,7 +56,7 @@ pub spec fn shows_one_remedy(chain: ChainReport) -> Bool {
 pub spec fn shows_one_fee(chain: ChainReport, career_of: fn(Name) -> Career?) -> Bool {
   last_hire = chain.hires.get(chain.latest_place()) else return false
   last = career_of(last_hire.id) else return false
-  if chain.net_fee.units != paid(chain.entries) - given_back(chain.entries) { return false }
+  if chain.net_fee.units != charged(chain.entries) - given_back(chain.entries) { return false }
   if not has_started(chain.hires[0]) { return chain.net_fee == 0 }
   any best_paid in chain.hires {
     fee = last.terms.fee_on(best_paid.salary)

@@ -129,7 +129,7 @@ fn whole_credit(hire: Name, amount: Amount, issued: Int, through: Int) -> Credit
   }
 }
 
-test "a correction that's taken back doesn't renew a credit" {
+test "a correction that's undone doesn't renew a credit" {
   events = hired("ann") + hired("cy") + refunded(on(2, 1), "ann") + [
     correct(on(3, 30), "cy", 200_000),
     correct(on(3, 31), "cy", 100_000),

@@ -1,6 +1,6 @@
 // Rules about several calls. Nothing runs these functions, which are here for their claims.
 import time { Date }
-import ./account { Account, Occasion, cash_given_back, cash_paid }
+import ./account { Account, Occasion, cash_given_back, cash_charged }
 import ./credits { Wallet }
 import ./guarantee { Departure }
 import ./money { Amount, Money }
@@ -24,10 +24,10 @@ pub fn undoing_a_change_frees_no_cash(
   account.adjust_to(due, undoing, edit credits_now)
 }
 
-// If a payment is made and then undone, the credit that comes back lasts exactly as many days as
+// If a charge is made and then undone, the credit that comes back lasts exactly as many days as
 // the credit that was spent had left. That's so whatever the terms say, and however long it took.
 // It leaves out credit that's taken back, which has the days that it last came back with.
-pub fn undoing_a_payment_renews_no_credit(
+pub fn undoing_a_charge_renews_no_credit(
   edit account: Account,
   mistaken_due: Amount,
   mistake: Occasion,
@@ -80,5 +80,5 @@ pub proof fn refund_of_nothing_costs_no_replacement(
 }
 
 spec fn cash_held(account: Account) -> Int {
-  cash_paid(account.entries) - cash_given_back(account.entries)
+  cash_charged(account.entries) - cash_given_back(account.entries)
 }

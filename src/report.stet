@@ -4,7 +4,8 @@ part harms
 import json { Json }
 import time { Date }
 import ./account {
-  Entry, cash_given_back, cash_paid, credit_issued, credit_spent, given_back, paid, refunded_hires,
+  Entry, cash_given_back, cash_charged, credit_issued, credit_spent, given_back, charged,
+  refunded_hires,
 }
 import ./accuracy { claims_waiting_in, shows_hires, shows_one_fee, shows_one_remedy }
 import ./agencies { AgencyReport }
@@ -118,11 +119,13 @@ pub fn review(history: History, as_of: Date) -> Report {
   }
 
   claim if succeeds {
-    every chain in result.chains { given_back(chain.entries) <= paid(chain.entries) }
+    every chain in result.chains { given_back(chain.entries) <= charged(chain.entries) }
   }
 
   claim if succeeds {
-    every chain in result.chains { cash_given_back(chain.entries) <= cash_paid(chain.entries) }
+    every chain in result.chains {
+      cash_given_back(chain.entries) <= cash_charged(chain.entries)
+    }
   }
 
   claim if succeeds {

@@ -56,7 +56,7 @@ test "what's left of a credit is usable until it expires" {
   expect report_on(71, events).expired_credits.map(credit => credit.unspent) == [15_000]
 }
 
-test "a correction that's taken back doesn't turn a credit into cash" {
+test "a correction that's undone doesn't turn a credit into cash" {
   mistaken_salary: Amount = each(1_000_000, 10_000)
   refunded = [offer(1, "bo", 50_000), start(1, "bo"), depart(10, "bo"), ask_for(10, "bo", :refund)]
   corrections = [correct(20, "ann", mistaken_salary), correct(21, "ann", 100_000)]

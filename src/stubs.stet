@@ -17,7 +17,7 @@ pub spec fn Label.has_expired(self, today: Date) -> Bool {
   @expires is some(last_day) and today > last_day
 }
 
-// A credit that was issued for several payments can have a stub for each.
+// A credit that was issued for several charges can have a stub for each.
 pub data Stub { label: Label, amount: Amount }
 
 pub spec fn face_value(stubs: [Stub]) -> Int { stubs.sum(stub => stub.amount.units) }
