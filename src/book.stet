@@ -3,7 +3,7 @@ part proofs/agreement, proofs/balance, proofs/lapses
 
 import time { Date }
 import ./careers { Career, subject_of }
-import ./chain { Chain, DeniedClaim, Hire, Offer }
+import ./chain { Chain, DeniedClaim, Hire, OpenOffer }
 import ./credits { Credit, Wallet, unspent_at }
 import ./guarantee { Remedy }
 import ./history { Event, History }
@@ -207,8 +207,8 @@ fn Book.record(edit self, event: Event) {
   }
 }
 
-fn new_offer(id: Name, salary: Amount, planned_start: Date) -> Offer {
-  Offer { hire: Hire { id, salary }, planned_start }
+fn new_offer(id: Name, salary: Amount, planned_start: Date) -> OpenOffer {
+  OpenOffer { hire: Hire { id, salary }, planned_start }
 }
 
 fn Book.add_hire(edit self, hire: Name, id: ChainId) {

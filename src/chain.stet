@@ -4,20 +4,20 @@ import ./account { Account, Occasion, refunded_hires }
 import ./careers { Career, Exit, Outcome, Phase, subject_of }
 import ./credits { Wallet }
 import ./debts { Side }
-import ./guarantee { Denial, Departure, Remedy, is_covered }
-import ./history { Claim, Correction, Event, Leave, ReplacementOffer, Start, Transfer }
+import ./guarantee { Denial, JudgedDeparture, Remedy, is_covered }
+import ./history { Claim, Correction, Departure, Event, Leave, ReplacementOffer, Start, Transfer }
 import ./money { Amount }
 import ./problems { Problem }
 import ./service { Service }
 import ./terms { Name, Reason, Terms }
 
 pub data Hire { id: Name, salary: Amount }
-pub data Offer { hire: Hire, planned_start: Date }
-pub data Leaver { hire: Hire, departure: Departure }
+pub data OpenOffer { hire: Hire, planned_start: Date }
+pub data Leaver { hire: Hire, departure: JudgedDeparture }
 pub data DeniedClaim { date: Date, hire: Name, remedy: Remedy, why: Denial }
 
 pub data Search {
-  departure: Departure,
+  departure: JudgedDeparture,
   last_day: Date?,  // for an offer, or none if that's beyond the year 9999
 }
 
@@ -26,9 +26,9 @@ pub type Stage =
   | offered(planned_start: Date)
   | withdrawn
   | working(Service, waiting_claims: List<Remedy>)
-  | left(Departure)  // and no claim has been granted
+  | left(JudgedDeparture)  // and no claim has been granted
   | searching(Search)
-  | refunded(Departure)
+  | refunded(JudgedDeparture)
 
 pub type Chain {
   pub readonly terms: Frozen<Terms>,
@@ -37,7 +37,7 @@ pub type Chain {
   pub readonly stage: Stage,
   // The open offer to replace the latest hire. It may be from before their departure, which needn't
   // have opened a search. If one is open, the offer keeps it from lapsing.
-  pub readonly candidate: Offer? = none,
+  pub readonly candidate: OpenOffer? = none,
   pub readonly account: Account,
 }
   claim @account.debts?.invoicing == @terms.invoicing
@@ -108,8 +108,8 @@ spec fn Stage.phase(self) -> Phase {
   }
 }
 
-spec fn phase_after(departure: Departure, outcome: Outcome) -> Phase {
-  Departure { last_day, reason, days_served, was_void } = departure
+spec fn phase_after(departure: JudgedDeparture, outcome: Outcome) -> Phase {
+  JudgedDeparture { last_day, reason, days_served, was_void } = departure
   :left(Exit { last_day, reason, days_served, was_void }, outcome)
 }
 
@@ -173,7 +173,7 @@ fn net_fee_due(terms: Terms, salary: Amount, stage: Stage) -> Amount {
   }
 }
 
-pub fn Chain.new(take terms: Frozen<Terms>, offer: Offer) -> Chain {
+pub fn Chain.new(take terms: Frozen<Terms>, offer: OpenOffer) -> Chain {
   claim result.has_only(
     Career.first(offer.hire.id, old terms, offer.hire.salary, offer.planned_start)
   )
@@ -336,7 +336,7 @@ pub fn Chain.depart(
   reason: Reason,
   edit wallet: Wallet,
 ) -> List<DeniedClaim> {
-  spec event = Event { date: last_day, hire: id, fact: :departure(history.Departure { reason }) }
+  spec event = Event { date: last_day, hire: id, fact: :departure(Departure { reason }) }
 
   claim succeeds == (old self).allows(event)
   claim if succeeds { @has_recorded(old self, event) }
@@ -346,7 +346,7 @@ pub fn Chain.depart(
   if id != @latest.id { fail Problem.not_employed }
   :working(service, waiting) = copy @stage else fail Problem.not_employed
   days_served = service.days_before(last_day)
-  departure = Departure { last_day, reason, days_served, was_void: @is_void(last_day) }
+  departure = JudgedDeparture { last_day, reason, days_served, was_void: @is_void(last_day) }
   spec exit = Exit { last_day, reason, days_served, was_void: departure.was_void }
   spec career = @latest_career()
   @stage = :left(departure)
@@ -376,12 +376,12 @@ spec fn Chain.has_left(self, was: Chain, last_day: Date) -> Bool {
 }
 
 // Returns why a first claim on the latest hire's departure would be denied, if it would.
-pub fn Chain.denial(self, departure: Departure, remedy: Remedy, today: Date) -> Denial? {
+pub fn Chain.denial(self, departure: JudgedDeparture, remedy: Remedy, today: Date) -> Denial? {
   guarantee.denial(@terms, departure, @replaced.size, remedy, today)
 }
 
 // Returns what the latest hire's departure is worth, if it hasn't been refunded yet.
-pub fn Chain.refund_for(self, departure: Departure) -> Amount {
+pub fn Chain.refund_for(self, departure: JudgedDeparture) -> Amount {
   @terms.refund_of(@account.net_fee, departure.days_served)
 }
 
@@ -456,7 +456,7 @@ fn Chain.decide_claim(edit self, today: Date, remedy: Remedy, edit wallet: Walle
   none
 }
 
-pub fn Chain.offer_replacement(edit self, replaces: Name, today: Date, offer: Offer) {
+pub fn Chain.offer_replacement(edit self, replaces: Name, today: Date, offer: OpenOffer) {
   spec details = ReplacementOffer {
     replaces,
     salary: offer.hire.salary,
@@ -516,7 +516,7 @@ pub fn Chain.refund_lapsed_search(edit self, today: Date, edit wallet: Wallet) {
 }
 
 // Whether all that has changed is that the departure was refunded today, by the terms' scale.
-spec fn Chain.has_refunded(self, was: Chain, departure: Departure, today: Date) -> Bool {
+spec fn Chain.has_refunded(self, was: Chain, departure: JudgedDeparture, today: Date) -> Bool {
   amount = was.terms.refund_of(was.account.net_fee, departure.days_served)
   @stage == :refunded(departure)
     and @account.has_added(was.account, :refund, amount.units, was.latest.id, today)
@@ -524,7 +524,7 @@ spec fn Chain.has_refunded(self, was: Chain, departure: Departure, today: Date) 
     and @replaced == was.replaced
 }
 
-fn Chain.refund(edit self, departure: Departure, today: Date, edit wallet: Wallet) {
+fn Chain.refund(edit self, departure: JudgedDeparture, today: Date, edit wallet: Wallet) {
   proved require @stage is :left(_) | :searching(_) and is_covered(@terms, departure)
 
   amount = @refund_for(departure)

@@ -1,8 +1,8 @@
 import ./samples { day, standard }
 import ./terms { ReplacementTerms }
 
-fn offer(id: Name, salary: Amount) -> Offer {
-  Offer { hire: Hire { id, salary }, planned_start: day(1) }
+fn offer(id: Name, salary: Amount) -> OpenOffer {
+  OpenOffer { hire: Hire { id, salary }, planned_start: day(1) }
 }
 
 // Ann starts on day 1 at 100,000, for a fee of 20,000 under the standard terms.

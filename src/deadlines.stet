@@ -1,8 +1,8 @@
 // The days by which the team has to act, or after which something changes.
 import time { Date }
-import ./chain { Chain, Offer }
+import ./chain { Chain, OpenOffer }
 import ./credits { Credit }
-import ./guarantee { Departure, Remedy, is_covered, is_on_offer }
+import ./guarantee { JudgedDeparture, Remedy, is_covered, is_on_offer }
 import ./money { Amount }
 import ./terms { Name }
 
@@ -85,7 +85,7 @@ fn payments_due(chain: Chain) -> List<Deadline> {
 }
 
 fn candidate_start(chain: Chain) -> Deadline? {
-  Offer { hire, planned_start } = try chain.candidate
+  OpenOffer { hire, planned_start } = try chain.candidate
   Deadline { date: planned_start, kind: :start_due, agency: chain.terms.agency, hire: hire.id }
 }
 
@@ -109,7 +109,7 @@ fn next_deadline(chain: Chain, today: Date) -> Deadline? {
   }
 }
 
-fn claim_deadline(chain: Chain, departure: Departure, today: Date) -> Deadline? {
+fn claim_deadline(chain: Chain, departure: JudgedDeparture, today: Date) -> Deadline? {
   spec last_day = departure.last_day.day_number() + chain.terms.claim_days
   claim (result is not none)
     == (is_covered(chain.terms, departure) and today.day_number() <= last_day <= last_day_of_9999)

@@ -2,7 +2,8 @@
 import time { Date }
 import ./terms { Count, Reason, Terms }
 
-pub data Departure {
+// A departure, with what was true of the guarantee when it was taken.
+pub data JudgedDeparture {
   last_day: Date,
   reason: Reason,
   days_served: Count,  // before the last day, not counting leave that paused the guarantee
@@ -28,7 +29,7 @@ pub spec fn covers(terms: Terms, reason: Reason, days_served: Int) -> Bool {
     and every excluded in terms.also_excluded { excluded != reason }
 }
 
-pub spec fn is_covered(terms: Terms, departure: Departure) -> Bool {
+pub spec fn is_covered(terms: Terms, departure: JudgedDeparture) -> Bool {
   covers(terms, departure.reason, departure.days_served) and not departure.was_void
 }
 
@@ -43,7 +44,7 @@ pub spec fn is_on_offer(terms: Terms, replacements: Int, days_served: Int, remed
 // how many the chain has had.
 pub fn denial(
   terms: Terms,
-  departure: Departure,
+  departure: JudgedDeparture,
   replacements: Size,
   remedy: Remedy,
   today: Date,

@@ -1,8 +1,8 @@
 import ./samples { day, standard }
 import ./terms { ReplacementTerms, Step }
 
-fn left_on(number: Count, reason: Reason = :resigned) -> Departure {
-  Departure { last_day: day(number), reason, days_served: number - 1, was_void: false }
+fn left_on(number: Count, reason: Reason = :resigned) -> JudgedDeparture {
+  JudgedDeparture { last_day: day(number), reason, days_served: number - 1, was_void: false }
 }
 
 test "the guarantee includes its last day" {
@@ -27,7 +27,7 @@ test "a void guarantee ranks just after one that has ended" {
     (left_on(10), Denial.paid_late),
   )
 
-  void = Departure { ..departure, was_void: true }
+  void = JudgedDeparture { ..departure, was_void: true }
   expect denial(standard(), void, 0, each(Remedy.all), day(each(departure.days_served + 1, 200)))
     == why
 }

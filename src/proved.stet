@@ -2,7 +2,7 @@
 import time { Date }
 import ./account { Account, Occasion, cash_given_back, cash_charged }
 import ./credits { Wallet }
-import ./guarantee { Departure }
+import ./guarantee { JudgedDeparture }
 import ./money { Amount, Money }
 import ./stubs { Label }
 import ./terms { Terms }
@@ -70,7 +70,7 @@ pub fn undoing_an_overpayment_changes_nothing(
 // A refund that's granted in place of a replacement is worth something, if the fee is large enough.
 pub proof fn refund_of_nothing_costs_no_replacement(
   terms: Terms,
-  departure: Departure,
+  departure: JudgedDeparture,
   replacements: Size,
   today: Date,
 ) {

@@ -15,7 +15,7 @@ import ./chain { Chain, DeniedClaim, Hire }
 import ./credits { Credit, unspent_at }
 import ./deadlines { Deadline, warns_of_claim, warns_of_start }
 import ./debts { Side }
-import ./guarantee { Departure, Remedy, covers }
+import ./guarantee { JudgedDeparture, Remedy, covers }
 import ./history { Event, History }
 import ./money { Amount }
 import ./terms { Name, Terms }
@@ -321,7 +321,7 @@ fn offer_status(planned_start: Date, today: Date) -> Status {
   if today <= planned_start { :offered } else { :start_overdue }
 }
 
-fn unclaimed_status(chain: Chain, departure: Departure, today: Date) -> Status {
+fn unclaimed_status(chain: Chain, departure: JudgedDeparture, today: Date) -> Status {
   denial = chain.denial(departure, :refund, today) else return :claimable
   match denial {
     :excluded_reason => :excluded
