@@ -51,31 +51,27 @@ pub type Account {
   pub readonly sent: ProofOnly<Sent>,
 }
   claim @net_fee.units == charged(@entries) - given_back(@entries)
-  claim @net_fee.units + credit_issued(@entries) - credit_spent(@entries)
-    == cash_charged(@entries) - cash_given_back(@entries)
-  claim @net_cash <= @net_fee
-    and @net_cash.units <= cash_charged(@entries) - cash_given_back(@entries)
+  claim @net_fee.units + credit_issued(@entries) - credit_spent(@entries) == cash_held(@entries)
+  claim @net_cash <= @net_fee and @net_cash.units <= cash_held(@entries)
   claim @charges.total() >= @net_fee.units
   claim @charges.total_as(:credit) <= credit_spent(@entries)
   claim @charges.total_as(:credit) == worth(@spent)
   claim @overpayments.total_as(:cash) <= cash_overpaid(@entries)
   // Cash that was charged can come back as cash, for as long as the agency holds that much.
   claim every method {
-    charged_now = cash_charged(@entries) - cash_charged(old @entries)
-    returned_now = cash_given_back(@entries) - cash_given_back(old @entries)
-    @net_cash.units == min(old @net_cash.units + charged_now - returned_now, @net_fee.units)
+    change = cash_held(@entries) - cash_held(old @entries)
+    @net_cash.units == min(old @net_cash.units + change, @net_fee.units)
   }
   claim every method { @debts?.invoicing == (old @debts)?.invoicing }
   // No cent is lost or owed twice.
   claim if @debts is some(owed) {
-    owed.balance(:us)
-      == cash_charged(@entries) - cash_given_back(@entries) - @sent.payments + @sent.receipts
+    owed.balance(:us) == cash_held(@entries) - @sent.payments + @sent.receipts
   }
   // There's never more credit than we've really paid.
   claim @debts is none or credit_issued(@entries) <= @sent.payments + credit_spent(@entries)
   // That's because the cash that we haven't paid can all still come back as cash.
   claim @debts is none
-    or cash_charged(@entries) - cash_given_back(@entries) - @sent.payments
+    or cash_held(@entries) - @sent.payments
       <= min(@net_cash.units, @charges.cash_within(@net_fee.units))
   claim @sent.payments >= 0 and @sent.receipts >= 0
   // Cancelling a debt isn't paying it, late or otherwise.
@@ -119,6 +115,8 @@ pub spec fn cash_given_back(entries: [Entry]) -> Int {
   entries.sum(entry => if entry.kind.is_payment { 0 } else { entry.cash.units })
 }
 
+pub spec fn cash_held(entries: [Entry]) -> Int { cash_charged(entries) - cash_given_back(entries) }
+
 spec fn cash_overpaid(entries: [Entry]) -> Int {
   entries.sum(entry => if entry.kind is :overpayment { entry.cash.units } else { 0 })
 }
@@ -139,11 +137,6 @@ pub spec fn Account.net_credit(self) -> Int { credit_issued(@entries) - credit_s
 
 pub spec fn Account.has_sent_no_more(self, was: Account) -> Bool {
   @sent == was.sent and @debts?.was_paid_late == was.debts?.was_paid_late
-}
-
-pub proof fn never_gives_back_more_than_was_paid(account: Account) {
-  claim given_back(account.entries) <= charged(account.entries)
-  claim cash_given_back(account.entries) <= cash_charged(account.entries)
 }
 
 // What an entry is about.

@@ -1,6 +1,6 @@
 // Rules about several calls. Nothing runs these functions, which are here for their claims.
 import time { Date }
-import ./account { Account, Occasion, cash_given_back, cash_charged }
+import ./account { Account, Occasion, cash_held }
 import ./credits { Wallet }
 import ./guarantee { JudgedDeparture }
 import ./money { Amount, Money }
@@ -17,7 +17,7 @@ pub fn undoing_a_change_frees_no_cash(
   edit credits_then: Wallet,
   edit credits_now: Wallet,
 ) {
-  claim cash_held(account) >= cash_held(old account)
+  claim cash_held(account.entries) >= cash_held(old account.entries)
 
   due = account.net_fee
   account.adjust_to(mistaken_due, mistake, edit credits_then)
@@ -59,7 +59,7 @@ pub fn undoing_an_overpayment_changes_nothing(
   edit wallet: Wallet,
 ) {
   require mistaken_due <= account.net_fee and undoing.is_correction
-  claim cash_held(account) == cash_held(old account)
+  claim cash_held(account.entries) == cash_held(old account.entries)
   claim every label: Label { wallet.unspent_in(label) == (old wallet).unspent_in(label) }
 
   due = account.net_fee
@@ -77,8 +77,4 @@ pub proof fn refund_of_nothing_costs_no_replacement(
   require guarantee.denial(terms, departure, replacements, :replacement, today) is none
   require guarantee.denial(terms, departure, replacements, :refund, today) is none
   claim terms.refund_of(Money.units(Int.max_value()), departure.days_served) > 0
-}
-
-spec fn cash_held(account: Account) -> Int {
-  cash_charged(account.entries) - cash_given_back(account.entries)
 }
