@@ -173,11 +173,28 @@ spec fn Account.has_issued_credit(self, occasion: Occasion, wallet: Wallet, was:
 // Whether an overpayment that hasn't been undone issued credit that's still unspent.
 pub spec fn Account.has_credit_in(self, wallet: Wallet) -> Bool { not wallet.has_none_of(@stubs) }
 
+// Whether a top-up on this occasion may take credit back.
+pub spec fn Account.takes_back(self, occasion: Occasion, wallet: Wallet) -> Bool {
+  occasion.is_correction and @has_credit_in(wallet)
+}
+
 // Whether this much of the overpayments' latest credit is still in the wallet.
 spec fn Account.has_unspent(self, cents: Int, wallet: Wallet) -> Bool {
   cents <= face_value(@stubs) and every label: Label {
     share_in_last(@stubs, cents, label) <= wallet.unspent_in(label)
   }
+}
+
+// Whether the wallet has gained and lost just the credit that the new entries show.
+pub spec fn Account.keeps_balance(
+  self,
+  was: Account,
+  agency: Name,
+  wallet: Wallet,
+  wallet_was: Wallet,
+) -> Bool {
+  wallet.total() - wallet_was.total() == @net_credit() - was.net_credit()
+    and (wallet.is_from(agency) or not wallet_was.is_from(agency))
 }
 
 // Charges or gives back the difference between what's due and what the agency has.
@@ -191,78 +208,62 @@ pub fn Account.adjust_to(edit self, due: Amount, occasion: Occasion, edit wallet
     :top_up
   }
 
-  spec takes_back = owed > 0 and occasion.is_correction and (old self).has_credit_in(old wallet)
-  spec cash_again = (old @overpayments).cash_within(owed)
-
   claim @net_fee == due
   claim if owed == 0 {
-    identical(self, old self)
+    identical(self, old self) and identical(wallet, old wallet)
   } else {
     @has_added(old self, kind, max(owed, -owed), occasion.hire, occasion.date)
   }
 
-  // An overpayment is cash as far as the charges that it undoes were, and the chain has cash left.
-  claim if owed < 0 and @entries.last() is some(entry) {
-    entry.cash.units == min((old @charges).cash_within(-owed), old @net_cash.units)
-      and entry.cash.units >= min(-owed - credit_spent(old @entries), old @net_cash.units)
-  }
-
   claim refunded_hires(@entries) == refunded_hires(old @entries)
-  claim wallet.total() - (old wallet).total() == @net_credit() - (old self).net_credit()
-  claim if (old wallet).is_from(occasion.terms.agency) { wallet.is_from(occasion.terms.agency) }
+  claim @keeps_balance(old self, occasion.terms.agency, wallet, old wallet)
+
+  // Only a top-up that takes credit back can spend any that has expired.
+  claim wallet.expired_total(occasion.date) == (old wallet).expired_total(occasion.date)
+    or (owed > 0 and (old self).takes_back(occasion, old wallet))
+
+  if due > @net_fee {
+    @charge(due - @net_fee, occasion, edit wallet)
+  } else if due < @net_fee {
+    @return_overpayment(@net_fee - due, occasion, edit wallet)
+  }
+}
+
+// A correction that undoes an overpayment first takes back the credit that it issued.
+fn Account.charge(edit self, amount: Amount, occasion: Occasion, edit wallet: Wallet) {
+  spec cash_again = (old @overpayments).cash_within(amount.units)
+  spec undone_credit = if occasion.is_correction { amount.units - cash_again } else { 0 }
 
   // Credits pay as much as they can, except for what an overpayment returned as cash.
-  claim if owed > 0 and @entries.last() is some(entry) {
-    cash_again <= min(cash_overpaid(old @entries), entry.cash.units)
-      and (entry.cash.units == cash_again or wallet.usable_total(occasion.date) == 0)
-  }
+  claim @entries.last() is some(entry)
+    and cash_again <= min(cash_overpaid(old @entries), entry.cash.units)
+    and (entry.cash.units == cash_again or wallet.usable_total(occasion.date) == 0)
 
   // A correction first takes back what's left of the credit that it undoes. No other credit is
   // spent once it has expired.
-  spec undone = if occasion.is_correction { owed - cash_again } else { 0 }
-  claim if owed > 0 {
-    every label: Label {
-      left = max((old wallet).unspent_in(label) - share_in_last(old @stubs, undone, label), 0)
-      if label.has_expired(occasion.date) {
-        wallet.unspent_in(label) == left
-      } else {
-        wallet.unspent_in(label) <= left
-      }
+  claim every label: Label {
+    left = max((old wallet).unspent_in(label) - share_in_last(old @stubs, undone_credit, label), 0)
+    if label.has_expired(occasion.date) {
+      wallet.unspent_in(label) == left
+    } else {
+      wallet.unspent_in(label) <= left
     }
   }
 
   // If all of that is still there, the top-up needs nothing else.
-  claim if owed > 0 and occasion.is_correction and (old self).has_unspent(undone, old wallet) {
+  claim if occasion.is_correction and (old self).has_unspent(undone_credit, old wallet) {
     @entries.last()?.cash.units == cash_again and every label: Label {
       wallet.unspent_in(label)
-        == (old wallet).unspent_in(label) - share_in_last(old @stubs, undone, label)
+        == (old wallet).unspent_in(label) - share_in_last(old @stubs, undone_credit, label)
     }
   }
 
-  // An overpayment's credit is the next to be taken back.
-  claim if owed < 0 and @entries.last() is some(entry) {
-    entry.credit.units <= face_value(@stubs) and every label: Label {
-      wallet.unspent_in(label)
-        == (old wallet).unspent_in(label) + share_in_last(@stubs, entry.credit.units, label)
-    }
-  }
+  // No more credit is left to take back than there was.
+  claim every label: Label { share_of(@stubs, label) <= share_of(old @stubs, label) }
 
-  // It keeps stubs of no other credit.
-  claim every label: Label {
-    issued = max(wallet.unspent_in(label) - (old wallet).unspent_in(label), 0)
-    share_of(@stubs, label) <= share_of(old @stubs, label) + issued
-  }
-
-  claim if owed == 0 { identical(wallet, old wallet) }
-
-  // The entry is the next to be undone.
-  claim if owed != 0 and @entries.last() is some(entry) {
-    pile = if owed < 0 { @overpayments } else { @charges }
-    pile.cash_within(max(owed, -owed)) == entry.cash.units
-  }
-
-  // Credit that's spent is remembered with the days that it has left.
-  claim if owed > 0 and not takes_back and @entries.last() is some(entry) {
+  // The charge is the next to be undone, and its credit is remembered with the days that it had.
+  claim @entries.last()?.cash.units == @charges.cash_within(amount.units)
+  claim if not (old self).takes_back(occasion, old wallet) and @entries.last() is some(entry) {
     every day: Date {
       days = day.day_number() - occasion.date.day_number()
       spent = (old wallet).usable_total(day) - wallet.usable_total(day)
@@ -270,70 +271,6 @@ pub fn Account.adjust_to(edit self, due: Amount, occasion: Occasion, edit wallet
     }
   }
 
-  // It comes back with those days. Only credit in place of cash lasts as long as the terms say.
-  claim if owed < 0 and @entries.last() is some(entry) {
-    charged_in_cash = (old @charges).cash_within(-owed)
-    every day: Date {
-      days = day.day_number() - occasion.date.day_number()
-      returned = lasting_in_last(old @spent, -owed - charged_in_cash, days)
-      new = if lasts(occasion.terms.credit_days, days) {
-        charged_in_cash - entry.cash.units
-      } else {
-        0
-      }
-
-      wallet.usable_total(day) == (old wallet).usable_total(day) + returned + new
-    }
-  }
-
-  claim takes_back
-    or wallet.expired_total(occasion.date) == (old wallet).expired_total(occasion.date)
-
-  if due > @net_fee {
-    @charge(due - @net_fee, occasion, edit wallet)
-  } else if due < @net_fee {
-    @give_back(:overpayment, @net_fee - due, occasion, edit wallet)
-  }
-}
-
-pub fn Account.refund(edit self, amount: Amount, occasion: Occasion, edit wallet: Wallet) {
-  require amount <= @net_fee
-  claim @net_fee == old @net_fee - amount
-  claim @has_added(old self, :refund, amount.units, occasion.hire, occasion.date)
-  claim @entries.last() is some(entry)
-    and entry.cash.units == min(
-      min(amount, old @net_cash).units,
-      if occasion.terms.refund_as is :cash {
-        amount.units
-      } else {
-        (old @debts)?.total(:us) else 0
-      },
-    )
-  claim refunded_hires(@entries) == refunded_hires(old @entries) + [occasion.hire]
-  claim wallet.total() - (old wallet).total() == @net_credit() - (old self).net_credit()
-  claim if (old wallet).is_from(occasion.terms.agency) { wallet.is_from(occasion.terms.agency) }
-
-  claim @has_issued_credit(occasion, wallet, old wallet)
-  claim @stubs == old @stubs  // A refund's credit is never taken back.
-
-  @give_back(:refund, amount, occasion, edit wallet)
-}
-
-// Records a payment by us, or a receipt from the agency.
-pub fn Account.settle(edit self, payer: Side, cash: Amount, hire: Name, today: Date) {
-  claim succeeds == (old @debts is not none)
-  claim if succeeds { @sent == (old @sent).plus(payer, cash.units) }
-  claim identical(self, Account { ..old self, debts: @debts, sent: @sent })
-  claim @debts?.has_late_fee(today) == (old @debts)?.has_late_fee(today)
-  claim if (old @debts)?.was_paid_late == true { @debts?.was_paid_late == true }
-
-  edit owed = @debts else fail Problem.no_invoicing
-  owed.settle(payer, cash, hire, today)
-  @sent = proof_only(@sent.plus(payer, cash.units))
-}
-
-// A correction that undoes an overpayment first takes back the credit that it issued.
-fn Account.charge(edit self, amount: Amount, occasion: Occasion, edit wallet: Wallet) {
   by_credit: Amount = amount - @overpayments.cash_in_top(amount)
   undone = tear_off(edit @stubs, by_credit)
   spent = wallet.pay(occasion.date, by_credit, if occasion.is_correction { undone } else { [] })
@@ -348,57 +285,65 @@ fn Account.charge(edit self, amount: Amount, occasion: Occasion, edit wallet: Wa
   @spent.append(spent)
   @overpayments.move_top(edit @charges, cash, credit)
   kind: Kind = if @entries.is_empty() { :fee } else { :top_up }
-  @entries.push(Entry { date: occasion.date, hire: occasion.hire, kind, cash, credit })
-  if edit @debts is some(owed) {
-    owed.incur(:us, kind.as_debt, cash, occasion.hire, occasion.date)
-  }
-
+  enter(
+    Entry { date: occasion.date, hire: occasion.hire, kind, cash, credit },
+    edit @entries,
+    edit @debts,
+  )
   @net_fee += amount
   @net_cash += cash
 }
 
-// A chain never gives back more cash than it charged, so the rest is a new credit. Where an
-// overpayment undoes a charge by credit, that credit comes back with the days that it had left.
-// Under credit terms, a refund first cancels what we owe, or we'd get credit for an unpaid fee.
-fn Account.give_back(
-  edit self,
-  kind: Kind,
-  amount: Amount,
-  occasion: Occasion,
-  edit wallet: Wallet,
-) {
-  require not kind.is_payment and amount <= @net_fee
+// Undoes the latest charges. Their credit comes back with the days that it had left. A chain never
+// gives back more cash than it has, so any more is a new credit.
+fn Account.return_overpayment(edit self, amount: Amount, occasion: Occasion, edit wallet: Wallet) {
+  spec charged_in_cash = (old @charges).cash_within(amount.units)
+  spec in_cash = min(charged_in_cash, old @net_cash.units)
+
+  require amount <= @net_fee
+
+  // It's cash as far as the charges that it undoes were, and the chain has cash left.
+  claim @entries.last()?.cash.units == in_cash
+  claim in_cash >= min(amount.units - credit_spent(old @entries), old @net_cash.units)
+
+  // Credit comes back with the days that it had. Only credit in place of cash is new.
+  claim every day: Date {
+    days = day.day_number() - occasion.date.day_number()
+    returned = lasting_in_last(old @spent, amount.units - charged_in_cash, days)
+    new = if lasts(occasion.terms.credit_days, days) { charged_in_cash - in_cash } else { 0 }
+    wallet.usable_total(day) == (old wallet).usable_total(day) + returned + new
+  }
+
+  // The overpayment is the next to be undone, and its credit is the next to be taken back.
+  claim @overpayments.cash_within(amount.units) == in_cash
+  claim amount.units - in_cash <= face_value(@stubs) and every label: Label {
+    wallet.unspent_in(label)
+      == (old wallet).unspent_in(label) + share_in_last(@stubs, amount.units - in_cash, label)
+  }
+
+  // No other credit can be taken back that couldn't before.
+  claim every label: Label {
+    issued = wallet.unspent_in(label) - (old wallet).unspent_in(label)
+    share_of(@stubs, label) <= share_of(old @stubs, label) + issued
+  }
 
   proof piles.cash_grows_slowly(@charges, @net_fee.units - amount.units, @net_fee.units)
-  due_in_cash: Amount = match (kind, occasion.terms.refund_as) {
-    (:overpayment, _) => @charges.cash_in_top(amount)
-    (_, :cash) => amount
-    (_, :credit) => @debts?.ours_up_to(amount) else 0
-  }
-
+  Occasion { terms, hire, date, .. } = occasion
+  due_in_cash = @charges.cash_in_top(amount)
   cash = min(due_in_cash, @net_cash)
   credit = amount - cash
-  Occasion { terms, hire, date, .. } = occasion
-  if kind is :overpayment {
-    returned = take_last(edit @spent, amount - due_in_cash)
-    portions = credit_for(@charges.top(amount), cash, returned, terms.credit_days)
-    issued = wallet.issue(portions, terms.agency, hire, date).reversed()
-    prove every label: Label {
-      share_in_last(@stubs + issued, credit.units, label) == share_of(issued, label)
-    } by {
-      stubs.appended_are_last(@stubs, issued, label)
-    }
-
-    @stubs.append(issued)
-    @charges.move_top(edit @overpayments, cash, credit)
-  } else {
-    new = Portion { amount: credit, days_left: terms.credit_days }
-    _ = wallet.issue([new], terms.agency, hire, date)
+  returned = take_last(edit @spent, amount - due_in_cash)
+  portions = credit_for(@charges.top(amount), cash, returned, terms.credit_days)
+  issued = wallet.issue(portions, terms.agency, hire, date).reversed()
+  prove every label: Label {
+    share_in_last(@stubs + issued, credit.units, label) == share_of(issued, label)
+  } by {
+    stubs.appended_are_last(@stubs, issued, label)
   }
 
-  @entries.push(Entry { date, hire, kind, cash, credit })
-  if edit @debts is some(owed) { owed.incur(:agency, kind.as_debt, cash, hire, date) }
-
+  @stubs.append(issued)
+  @charges.move_top(edit @overpayments, cash, credit)
+  enter(Entry { date, hire, kind: :overpayment, cash, credit }, edit @entries, edit @debts)
   @net_fee -= amount
   @net_cash = min(@net_cash - cash, @net_fee)
 }
@@ -442,4 +387,67 @@ fn credit_for(
   }
 
   portions.reversed()
+}
+
+// A refund comes out of the chain's cash first, and the rest is a new credit. Under credit terms,
+// its cash only cancels what we owe, or we'd get credit for an unpaid fee.
+pub fn Account.refund(edit self, amount: Amount, occasion: Occasion, edit wallet: Wallet) {
+  require amount <= @net_fee
+  claim @net_fee == old @net_fee - amount
+  claim @has_added(old self, :refund, amount.units, occasion.hire, occasion.date)
+  claim @entries.last() is some(entry)
+    and entry.cash.units == min(
+      min(amount, old @net_cash).units,
+      if occasion.terms.refund_as is :cash {
+        amount.units
+      } else {
+        (old @debts)?.total(:us) else 0
+      },
+    )
+  claim refunded_hires(@entries) == refunded_hires(old @entries) + [occasion.hire]
+  claim @keeps_balance(old self, occasion.terms.agency, wallet, old wallet)
+  claim @has_issued_credit(occasion, wallet, old wallet)
+  claim @stubs == old @stubs  // A refund's credit is never taken back.
+
+  proof piles.cash_grows_slowly(@charges, @net_fee.units - amount.units, @net_fee.units)
+  Occasion { terms, hire, date, .. } = occasion
+  due_in_cash: Amount = match terms.refund_as {
+    :cash => amount
+    :credit => @debts?.ours_up_to(amount) else 0
+  }
+
+  cash = min(due_in_cash, @net_cash)
+  credit = amount - cash
+  _ = wallet.issue(
+    [Portion { amount: credit, days_left: terms.credit_days }],
+    terms.agency,
+    hire,
+    date,
+  )
+  enter(Entry { date, hire, kind: :refund, cash, credit }, edit @entries, edit @debts)
+  @net_fee -= amount
+  @net_cash = min(@net_cash - cash, @net_fee)
+}
+
+// Lists an entry. In an invoiced chain, its cash is then owed.
+fn enter(take entry: Entry, edit entries: List<Entry>, edit invoiced: Debts?) {
+  if edit invoiced is some(owed) {
+    debtor: Side = if entry.kind.is_payment { :us } else { :agency }
+    owed.incur(debtor, entry.kind.as_debt, entry.cash, entry.hire, entry.date)
+  }
+
+  entries.push(entry)
+}
+
+// Records a payment by us, or a receipt from the agency.
+pub fn Account.settle(edit self, payer: Side, cash: Amount, hire: Name, today: Date) {
+  claim succeeds == (old @debts is not none)
+  claim if succeeds { @sent == (old @sent).plus(payer, cash.units) }
+  claim identical(self, Account { ..old self, debts: @debts, sent: @sent })
+  claim @debts?.has_late_fee(today) == (old @debts)?.has_late_fee(today)
+  claim if (old @debts)?.was_paid_late == true { @debts?.was_paid_late == true }
+
+  edit owed = @debts else fail Problem.no_invoicing
+  owed.settle(payer, cash, hire, today)
+  @sent = proof_only(@sent.plus(payer, cash.units))
 }

@@ -146,8 +146,7 @@ pub spec fn Chain.career_after(self, event: Event, id: Name) -> Career? {
 
 // Whether the wallet has gained and lost just the credit that the chain's new entries show.
 spec fn Chain.keeps_balance(self, was: Chain, wallet: Wallet, wallet_was: Wallet) -> Bool {
-  wallet.total() - wallet_was.total() == @account.net_credit() - was.account.net_credit()
-    and (wallet.is_from(@terms.agency) or not wallet_was.is_from(@terms.agency))
+  @account.keeps_balance(was.account, @terms.agency, wallet, wallet_was)
 }
 
 fn top_salary(replaced: [Leaver], latest: Hire) -> Amount {

@@ -36,7 +36,7 @@ pub fn undoing_a_charge_renews_no_credit(
   edit credits_now: Wallet,
 ) {
   require mistaken_due >= account.net_fee
-  proved require not (mistake.is_correction and account.has_credit_in(credits_then))
+  proved require not account.takes_back(mistake, credits_then)
   claim every then: Date, now: Date {
     days = then.day_number() - mistake.date.day_number()
     spent = (old credits_then).usable_total(then) - credits_then.usable_total(then)
