@@ -4,11 +4,11 @@ import time { Date }
 import ./credits { Wallet }
 import ./debts { Debts, Side }
 import ./money { Amount }
-import ./piles { Layer, Pile, total_of }
-import ./portions { Portion, lasting, lasting_in_last, lasts, take_last, worth }
+import ./piles { Pile, cash_in, total, total_of, worth }
+import ./portions { DaysLeft, Portion, in_place_of, lasting, lasts, limit_cash }
 import ./problems { Problem }
-import ./stubs { Label, Stub, face_value, share_in_last, share_of, tear_off }
-import ./terms { Count, Invoicing, Name, Terms }
+import ./stubs { Label, Stub, share_of }
+import ./terms { Invoicing, Name, Terms }
 
 // `is_payment` says whether the entry is a charge. The library's callers know it by that name.
 pub table Kind | is_payment: Bool | as_debt: debts.Kind {
@@ -40,12 +40,8 @@ pub type Account {
   pub readonly net_cash: Amount,
   // An overpayment undoes the latest charges, and a top-up undoes the latest overpayments, each in
   // the way that it was made. Otherwise two corrections could turn a credit into cash.
-  charges: Pile,
-  overpayments: Pile,
-  // The credit among those charges, in the order spent, with the days that it had left then.
-  spent: List<Portion>,
-  // The credit among those overpayments. What a top-up would undo first is last.
-  stubs: List<Stub>,
+  charges: Pile<DaysLeft>,    // Their credit has the days that it had left when it was spent.
+  overpayments: Pile<Label>,  // Their credit has its label in the wallet, to be taken back by.
   // The fields above don't wait for an entry's cash to be sent. An invoiced chain tracks that too.
   pub readonly debts: Debts?,
   pub readonly sent: ProofOnly<Sent>,
@@ -53,10 +49,9 @@ pub type Account {
   claim @net_fee.units == charged(@entries) - given_back(@entries)
   claim @net_fee.units + credit_issued(@entries) - credit_spent(@entries) == cash_held(@entries)
   claim @net_cash <= @net_fee and @net_cash.units <= cash_held(@entries)
-  claim @charges.total() >= @net_fee.units
-  claim @charges.total_as(:credit) <= credit_spent(@entries)
-  claim @charges.total_as(:credit) == worth(@spent)
-  claim @overpayments.total_as(:cash) <= cash_overpaid(@entries)
+  claim total(@charges.layers) >= @net_fee.units
+  claim worth(@charges.layers) <= credit_spent(@entries)
+  claim total_of(:cash, @overpayments.layers) <= cash_overpaid(@entries)
   // Cash that was charged can come back as cash, for as long as the agency holds that much.
   claim every method {
     change = cash_held(@entries) - cash_held(old @entries)
@@ -84,8 +79,6 @@ pub fn Account.new(invoicing: Invoicing? = none) -> Account {
     net_cash: 0,
     charges: Pile.new(),
     overpayments: Pile.new(),
-    spent: [],
-    stubs: [],
     debts: invoicing.map(rules => Debts.new(rules)),
     sent: proof_only(Sent {}),
   }
@@ -171,18 +164,18 @@ spec fn Account.has_issued_credit(self, occasion: Occasion, wallet: Wallet, was:
 }
 
 // Whether an overpayment that hasn't been undone issued credit that's still unspent.
-pub spec fn Account.has_credit_in(self, wallet: Wallet) -> Bool { not wallet.has_none_of(@stubs) }
+pub spec fn Account.has_credit_in(self, wallet: Wallet) -> Bool {
+  not wallet.has_none_of(@overpayments.layers)
+}
 
 // Whether a top-up on this occasion may take credit back.
 pub spec fn Account.takes_back(self, occasion: Occasion, wallet: Wallet) -> Bool {
   occasion.is_correction and @has_credit_in(wallet)
 }
 
-// Whether this much of the overpayments' latest credit is still in the wallet.
-spec fn Account.has_unspent(self, cents: Int, wallet: Wallet) -> Bool {
-  cents <= face_value(@stubs) and every label: Label {
-    share_in_last(@stubs, cents, label) <= wallet.unspent_in(label)
-  }
+// Whether the latest overpayments come to this much, and the credit among that is still unspent.
+pub spec fn Account.can_take_back(self, cents: Int, wallet: Wallet) -> Bool {
+  total(@overpayments.top(cents)) == cents and wallet.covers(@overpayments.top(cents))
 }
 
 // Whether the wallet has gained and lost just the credit that the new entries show.
@@ -229,10 +222,10 @@ pub fn Account.adjust_to(edit self, due: Amount, occasion: Occasion, edit wallet
   }
 }
 
-// A correction that undoes an overpayment first takes back the credit that it issued.
+// Undoes the latest overpayments, as far as they go. A correction takes back their credit.
 fn Account.charge(edit self, amount: Amount, occasion: Occasion, edit wallet: Wallet) {
   spec cash_again = (old @overpayments).cash_within(amount.units)
-  spec undone_credit = if occasion.is_correction { amount.units - cash_again } else { 0 }
+  spec stubs = (old @overpayments).top(if occasion.is_correction { amount.units } else { 0 })
 
   // Credits pay as much as they can, except for what an overpayment returned as cash.
   claim @entries.last() is some(entry)
@@ -242,7 +235,7 @@ fn Account.charge(edit self, amount: Amount, occasion: Occasion, edit wallet: Wa
   // A correction first takes back what's left of the credit that it undoes. No other credit is
   // spent once it has expired.
   claim every label: Label {
-    left = max((old wallet).unspent_in(label) - share_in_last(old @stubs, undone_credit, label), 0)
+    left = max((old wallet).unspent_in(label) - share_of(stubs, label), 0)
     if label.has_expired(occasion.date) {
       wallet.unspent_in(label) == left
     } else {
@@ -250,46 +243,45 @@ fn Account.charge(edit self, amount: Amount, occasion: Occasion, edit wallet: Wa
     }
   }
 
-  // If all of that is still there, the top-up needs nothing else.
-  claim if occasion.is_correction and (old self).has_unspent(undone_credit, old wallet) {
+  // If it only undoes overpayments, and all of their credit is still there, it needs no other.
+  claim if occasion.is_correction and (old self).can_take_back(amount.units, old wallet) {
     @entries.last()?.cash.units == cash_again and every label: Label {
-      wallet.unspent_in(label)
-        == (old wallet).unspent_in(label) - share_in_last(old @stubs, undone_credit, label)
+      wallet.unspent_in(label) == (old wallet).unspent_in(label) - share_of(stubs, label)
     }
   }
 
   // No more credit is left to take back than there was.
-  claim every label: Label { share_of(@stubs, label) <= share_of(old @stubs, label) }
+  claim every label: Label {
+    share_of(@overpayments.layers, label) <= share_of(old @overpayments.layers, label)
+  }
 
   // The charge is the next to be undone, and its credit is remembered with the days that it had.
   claim @entries.last()?.cash.units == @charges.cash_within(amount.units)
-  claim if not (old self).takes_back(occasion, old wallet) and @entries.last() is some(entry) {
+  claim if not (old self).takes_back(occasion, old wallet) {
     every day: Date {
       days = day.day_number() - occasion.date.day_number()
       spent = (old wallet).usable_total(day) - wallet.usable_total(day)
-      if days >= 0 { lasting_in_last(@spent, entry.credit.units, days) == spent }
+      if days >= 0 { lasting(@charges.top(amount.units), days) == spent }
     }
   }
 
-  by_credit: Amount = amount - @overpayments.cash_in_top(amount)
-  undone = tear_off(edit @stubs, by_credit)
-  spent = wallet.pay(occasion.date, by_credit, if occasion.is_correction { undone } else { [] })
+  Occasion { hire, date, is_correction, .. } = occasion
+  undone = @overpayments.take_top(amount)
+  by_credit: Amount = amount - cash_in(undone)
+  spent = wallet.pay(date, by_credit, if is_correction { undone } else { [] })
   credit: Amount = spent.sum(portion => portion.amount)
-  cash = amount - credit
+  shortfall = Portion { way: :cash, amount: by_credit - credit }
+  spec credits = spent
+  @charges.add(in_place_of(undone, spent + [shortfall]))
   prove every days: Int {
-    lasting_in_last(@spent + spent, credit.units, days) == lasting(spent, days)
+    lasting(@charges.top(amount.units), days) == lasting(credits, days)
   } by {
-    portions.appended_are_last(@spent, spent, days)
+    portions.same_credit_lasts_as_long(@charges.top(amount.units), credits, days)
   }
 
-  @spent.append(spent)
-  @overpayments.move_top(edit @charges, cash, credit)
+  cash = amount - credit
   kind: Kind = if @entries.is_empty() { :fee } else { :top_up }
-  enter(
-    Entry { date: occasion.date, hire: occasion.hire, kind, cash, credit },
-    edit @entries,
-    edit @debts,
-  )
+  enter(Entry { date, hire, kind, cash, credit }, edit @entries, edit @debts)
   @net_fee += amount
   @net_cash += cash
 }
@@ -303,90 +295,51 @@ fn Account.return_overpayment(edit self, amount: Amount, occasion: Occasion, edi
   require amount <= @net_fee
 
   // It's cash as far as the charges that it undoes were, and the chain has cash left.
-  claim @entries.last()?.cash.units == in_cash
-  claim in_cash >= min(amount.units - credit_spent(old @entries), old @net_cash.units)
+  claim @entries.last() is some(entry)
+    and entry.cash.units == in_cash
+    and entry.cash.units >= min(amount.units - credit_spent(old @entries), old @net_cash.units)
 
   // Credit comes back with the days that it had. Only credit in place of cash is new.
   claim every day: Date {
     days = day.day_number() - occasion.date.day_number()
-    returned = lasting_in_last(old @spent, amount.units - charged_in_cash, days)
+    returned = lasting((old @charges).top(amount.units), days)
     new = if lasts(occasion.terms.credit_days, days) { charged_in_cash - in_cash } else { 0 }
     wallet.usable_total(day) == (old wallet).usable_total(day) + returned + new
   }
 
   // The overpayment is the next to be undone, and its credit is the next to be taken back.
+  claim @can_take_back(amount.units, wallet)
   claim @overpayments.cash_within(amount.units) == in_cash
-  claim amount.units - in_cash <= face_value(@stubs) and every label: Label {
-    wallet.unspent_in(label)
-      == (old wallet).unspent_in(label) + share_in_last(@stubs, amount.units - in_cash, label)
-  }
 
-  // No other credit can be taken back that couldn't before.
+  // It adds stubs of just the credit that it issues.
   claim every label: Label {
     issued = wallet.unspent_in(label) - (old wallet).unspent_in(label)
-    share_of(@stubs, label) <= share_of(old @stubs, label) + issued
+    share_of(@overpayments.top(amount.units), label) == issued
+      and share_of(@overpayments.layers, label)
+        == share_of(old @overpayments.layers, label) + issued
   }
 
-  proof piles.cash_grows_slowly(@charges, @net_fee.units - amount.units, @net_fee.units)
+  proof piles.cash_grows_slowly(@charges.layers, @net_fee.units - amount.units, @net_fee.units)
   Occasion { terms, hire, date, .. } = occasion
-  due_in_cash = @charges.cash_in_top(amount)
+  var returned = @charges.take_top(amount)
+  due_in_cash = cash_in(returned)
   cash = min(due_in_cash, @net_cash)
-  credit = amount - cash
-  returned = take_last(edit @spent, amount - due_in_cash)
-  portions = credit_for(@charges.top(amount), cash, returned, terms.credit_days)
-  issued = wallet.issue(portions, terms.agency, hire, date).reversed()
-  prove every label: Label {
-    share_in_last(@stubs + issued, credit.units, label) == share_of(issued, label)
-  } by {
-    stubs.appended_are_last(@stubs, issued, label)
+  if cash < due_in_cash { returned = limit_cash(returned, cash, terms.credit_days) }
+  prove cash.units == in_cash
+  prove total(returned) == amount.units and total_of(:cash, returned) == in_cash
+  stubs = wallet.issue(returned, terms.agency, hire, date)
+  @overpayments.add(stubs)
+  prove every way: piles.Way<Label> {
+    total_of(way, @overpayments.top(amount.units)) == total_of(way, stubs)
   }
 
-  @stubs.append(issued)
-  @charges.move_top(edit @overpayments, cash, credit)
+  prove @charges.cash_within(@net_fee.units - amount.units)
+    == (old @charges).cash_within(@net_fee.units) - charged_in_cash
+
+  credit = amount - cash
   enter(Entry { date, hire, kind: :overpayment, cash, credit }, edit @entries, edit @debts)
   @net_fee -= amount
   @net_cash = min(@net_cash - cash, @net_fee)
-}
-
-// Returns the credit that the undone charges give back, oldest first. It's `returned`, which paid
-// them, and a new credit wherever their cash is beyond this much, counting from the latest.
-fn credit_for(
-  undone: [Layer],
-  cash: Amount,
-  take returned: List<Portion>,
-  new_days: Count?,
-) -> List<Portion> {
-  spec new = total_of(:cash, undone) - cash.units
-
-  proved require worth(returned) == total_of(:credit, undone) and new >= 0
-  claim worth(result) == worth(old returned) + new
-  claim every days: Int {
-    lasting(result, days)
-      == lasting(old returned, days) + if lasts(new_days, days) { new } else { 0 }
-  }
-
-  var portions = List<Portion>(), cash_left: Amount = cash
-  for at, layer in undone {
-    spec new_so_far = total_of(:cash, undone[..at]) - (cash.units - cash_left.units)
-
-    invariant cash_left.units == max(cash.units - total_of(:cash, undone[..at]), 0)
-    invariant worth(returned) == total_of(:credit, undone[at..])
-    invariant worth(portions) + worth(returned) == worth(old returned) + new_so_far
-    invariant every days: Int {
-      lasting(portions, days) + lasting(returned, days)
-        == lasting(old returned, days) + if lasts(new_days, days) { new_so_far } else { 0 }
-    }
-
-    if layer.way is :credit {
-      portions.append(take_last(edit returned, layer.amount).reversed())
-    } else {
-      in_cash = min(cash_left, layer.amount)
-      cash_left -= in_cash
-      portions.push(Portion { amount: layer.amount - in_cash, days_left: new_days })
-    }
-  }
-
-  portions.reversed()
 }
 
 // A refund comes out of the chain's cash first, and the rest is a new credit. Under credit terms,
@@ -407,9 +360,9 @@ pub fn Account.refund(edit self, amount: Amount, occasion: Occasion, edit wallet
   claim refunded_hires(@entries) == refunded_hires(old @entries) + [occasion.hire]
   claim @keeps_balance(old self, occasion.terms.agency, wallet, old wallet)
   claim @has_issued_credit(occasion, wallet, old wallet)
-  claim @stubs == old @stubs  // A refund's credit is never taken back.
+  claim @overpayments == old @overpayments  // A refund's credit is never taken back.
 
-  proof piles.cash_grows_slowly(@charges, @net_fee.units - amount.units, @net_fee.units)
+  proof piles.cash_grows_slowly(@charges.layers, @net_fee.units - amount.units, @net_fee.units)
   Occasion { terms, hire, date, .. } = occasion
   due_in_cash: Amount = match terms.refund_as {
     :cash => amount
@@ -419,7 +372,7 @@ pub fn Account.refund(edit self, amount: Amount, occasion: Occasion, edit wallet
   cash = min(due_in_cash, @net_cash)
   credit = amount - cash
   _ = wallet.issue(
-    [Portion { amount: credit, days_left: terms.credit_days }],
+    [Portion { way: :credit(terms.credit_days), amount: credit }],
     terms.agency,
     hire,
     date,

@@ -1,4 +1,4 @@
-import ./samples { day, standard }
+import ./samples { credit, day, standard }
 
 fn Account.summary(self) -> List<Text> {
   @entries.map(entry => "{entry.kind.name} {entry.cash} + {entry.credit}")
@@ -44,13 +44,13 @@ test "credit in place of cash is new, and the credit that was spent keeps its da
   terms = Terms { ..standard(), credit_days: 30 }
   occasion = Occasion { terms, hire: "ann", date: day(10) }
   var account = Account.new(), wallet = Wallet.new()
-  _ = wallet.issue([Portion { amount: 60, days_left: 9 }], "Acme", "bo", day(1))
+  _ = wallet.issue([credit(60, days_left: 9)], "Acme", "bo", day(1))
   account.adjust_to(100, occasion, edit wallet)
   account.refund(30, occasion, edit wallet)
   account.adjust_to(20, Occasion { ..occasion, date: day(50) }, edit wallet)
   expect account.summary()
     == ["fee 40.00 + 60.00", "refund 30.00 + 0.00", "overpayment 10.00 + 40.00"]
-  expect wallet.credits().map(credit => "{credit.amount} {credit.expires else day(0)}")
+  expect wallet.credits().map(held => "{held.amount} {held.expires else day(0)}")
     == ["10.00 2027-02-19", "30.00 2027-03-21"]
 }
 
@@ -58,9 +58,9 @@ test "credit in place of cash is taken back in its turn, among the credit that w
   terms = Terms { ..standard(), credit_days: 30 }
   occasion = Occasion { terms, hire: "ann", date: day(1), is_correction: true }
   var account = Account.new(), wallet = Wallet.new()
-  _ = wallet.issue([Portion { amount: 60, days_left: 9 }], "Acme", "bo", day(1))
+  _ = wallet.issue([credit(60, days_left: 9)], "Acme", "bo", day(1))
   account.adjust_to(100, occasion, edit wallet)
-  _ = wallet.issue([Portion { amount: 20, days_left: 3 }], "Acme", "cy", day(1))
+  _ = wallet.issue([credit(20, days_left: 3)], "Acme", "cy", day(1))
   account.adjust_to(120, occasion, edit wallet)
   account.refund(30, occasion, edit wallet)
   account.adjust_to(0, occasion, edit wallet)
@@ -71,5 +71,5 @@ test "credit in place of cash is taken back in its turn, among the credit that w
     each((0, [20, 30, 30]), (25, [20, 5, 30]), (35, [20, 25]), (70, [20]), (75, [15]), (90, []))
 
   account.adjust_to(due, Occasion { ..occasion, date: day(50) }, edit wallet)
-  expect wallet.credits().map(credit => credit.unspent) == unspent
+  expect wallet.credits().map(held => held.unspent) == unspent
 }

@@ -1,9 +1,10 @@
 // The credits that one agency has issued, which pay its later fees until they expire.
 import time { Date }
 import ./money { Amount, Money }
-import ./portions { Portion, lasting, worth }
-import ./stubs { Label, Stub, face_value, share_of }
-import ./terms { Count, Name }
+import ./piles { total, total_of, worth }
+import ./portions { DaysLeft, Portion, lasting }
+import ./stubs { Label, Stub, share_of }
+import ./terms { Name }
 
 pub data Credit {
   agency: Name,
@@ -20,7 +21,7 @@ pub fn Credit.is_usable_on(self, day: Date) -> Bool {
   day <= (@expires else return true)
 }
 
-fn Credit.days_after(self, day: Date) -> Count? {
+fn Credit.days_after(self, day: Date) -> DaysLeft {
   @expires.map(last_day => time.days_between(day, last_day))
 }
 
@@ -66,8 +67,8 @@ fn Wallet.place_of(self, label: Label) -> Int {
   @held.partition_point(each => each.label().is_before(label))
 }
 
-// Adds one credit for each last day, counting the portions' days from today. Returns their stubs
-// in the portions' order, with one for each run that has the same last day.
+// Adds one credit for each last day, counting the portions' days from today. Returns the portions
+// as stubs, in the same order. Any cash among them is only passed on.
 pub fn Wallet.issue(
   edit self,
   portions: [Portion],
@@ -82,40 +83,44 @@ pub fn Wallet.issue(
   }
 
   claim if (old self).is_from(agency) { @is_from(agency) }
-  claim face_value(result) == worth(portions)
+  claim total(result) == total(portions) and total_of(:cash, result) == total_of(:cash, portions)
   claim every label: Label {
     @unspent_in(label) == (old self).unspent_in(label) + share_of(result, label)
   }
 
   @latest_batch += 1
   var stubs = List<Stub>()
-  for at, portion in portions {
-    invariant @total() == (old self).total() + worth(portions[..at])
+
+  // An overpayment's portions are the latest spent first, so they mostly run against the wallet's
+  // order. Adding them from the other end saves moving each credit along for the next.
+  for at, portion in reverse portions {
+    invariant @total() == (old self).total() + worth(portions[at..])
     invariant every day: Date {
       @usable_total(day)
         == (old self).usable_total(day)
-          + lasting(portions[..at], day.day_number() - today.day_number())
+          + lasting(portions[at..], day.day_number() - today.day_number())
     }
 
-    invariant face_value(stubs) == worth(portions[..at])
+    invariant total(stubs) == total(portions[at..])
+    invariant total_of(:cash, stubs) == total_of(:cash, portions[at..])
     invariant every label: Label {
       @unspent_in(label) == (old self).unspent_in(label) + share_of(stubs, label)
     }
 
-    Portion { amount, days_left } = portion
+    Portion { way, amount } = portion
     if amount == 0 { continue }
+    :credit(days_left) = way else {
+      stubs.push(Stub { way: :cash, amount })
+      continue
+    }
 
     // A credit that would last beyond the year 9999 doesn't expire on any date.
     expires = if days_left is some(days) { today.plus_days(days) } else { none }
     @add(Credit { agency, hire, issued: today, expires, amount, unspent: amount })
-    label = Label { expires, batch: @latest_batch }
-    if edit stubs.last() is some(last) and last.label == label {
-      last.amount += amount
-    } else {
-      stubs.push(Stub { label, amount })
-    }
+    stubs.push(Stub { way: :credit(Label { expires, batch: @latest_batch }), amount })
   }
 
+  stubs.reverse()
   stubs
 }
 
@@ -143,7 +148,7 @@ fn Wallet.add(edit self, take credit: Credit) {
   }
 }
 
-spec fn Wallet.covers(self, stubs: [Stub]) -> Bool {
+pub spec fn Wallet.covers(self, stubs: [Stub]) -> Bool {
   every label: Label { share_of(stubs, label) <= @unspent_in(label) }
 }
 
@@ -153,7 +158,8 @@ pub spec fn Wallet.has_none_of(self, stubs: [Stub]) -> Bool {
 
 // Pays as much of a fee as it can, first by taking back the stubs' credits. Returns what was spent.
 pub fn Wallet.pay(edit self, today: Date, fee: Amount, stubs: [Stub]) -> List<Portion> {
-  proved require face_value(stubs) <= fee.units
+  proved require worth(stubs) <= fee.units
+  claim total_of(:cash, result) == 0
   claim worth(result) == fee.units or (worth(result) < fee.units and @usable_total(today) == 0)
   claim @total() == (old self).total() - worth(result)
   claim every agency: Name {
@@ -165,7 +171,7 @@ pub fn Wallet.pay(edit self, today: Date, fee: Amount, stubs: [Stub]) -> List<Po
     if label.has_expired(today) { @unspent_in(label) == left } else { @unspent_in(label) <= left }
   }
 
-  claim if face_value(stubs) == fee.units and (old self).covers(stubs) {
+  claim if worth(stubs) == fee.units and (old self).covers(stubs) {
     worth(result) == fee.units and every label: Label {
       @unspent_in(label) == (old self).unspent_in(label) - share_of(stubs, label)
     }
@@ -187,7 +193,7 @@ pub fn Wallet.pay(edit self, today: Date, fee: Amount, stubs: [Stub]) -> List<Po
 // Spends the stubs' own credits as far as they're unspent, even those that have expired. Returns
 // what was spent, in that order, with the days that it was issued for.
 fn Wallet.take_back(edit self, stubs: [Stub]) -> List<Portion> {
-  claim worth(result) <= face_value(stubs)
+  claim total_of(:cash, result) == 0 and worth(result) <= worth(stubs)
   claim @total() == (old self).total() - worth(result)
   claim every agency: Name {
     if (old self).is_from(agency) { @is_from(agency) }
@@ -197,7 +203,7 @@ fn Wallet.take_back(edit self, stubs: [Stub]) -> List<Portion> {
     @unspent_in(label) == max((old self).unspent_in(label) - share_of(stubs, label), 0)
   }
 
-  claim if (old self).covers(stubs) { worth(result) == face_value(stubs) }
+  claim if (old self).covers(stubs) { worth(result) == worth(stubs) }
   claim if (old self).has_none_of(stubs) { worth(result) == 0 }
   claim every day: Date {
     0 <= (old self).usable_total(day) - @usable_total(day) <= worth(result)
@@ -205,47 +211,50 @@ fn Wallet.take_back(edit self, stubs: [Stub]) -> List<Portion> {
 
   var taken = List<Portion>()
   for at, stub in stubs {
-    invariant worth(taken) <= face_value(stubs[..at])
+    invariant total_of(:cash, taken) == 0 and worth(taken) <= worth(stubs[..at])
     invariant @total() == (old self).total() - worth(taken)
     invariant every label: Label {
       @unspent_in(label) == max((old self).unspent_in(label) - share_of(stubs[..at], label), 0)
     }
 
-    invariant if (old self).covers(stubs) { worth(taken) == face_value(stubs[..at]) }
+    invariant if (old self).covers(stubs) { worth(taken) == worth(stubs[..at]) }
     invariant every day: Date {
       0 <= (old self).usable_total(day) - @usable_total(day) <= worth(taken)
     }
 
-    prove share_of(stubs[..at], stub.label) + stub.amount.units <= share_of(stubs, stub.label)
-    if @redeem(stub) is some(portion) { taken.push(portion) }
+    :credit(label) = stub.way else continue
+    prove share_of(stubs[..at], label) + stub.amount.units <= share_of(stubs, label)
+    if @redeem(label, stub.amount) is some(portion) { taken.push(portion) }
   }
 
   if not taken.is_empty() { @held.retain(each => each.credit.unspent > 0) }
   taken
 }
 
-// Takes back one stub's credit, and leaves it in place even if it's used up.
-fn Wallet.redeem(edit self, stub: Stub) -> Portion? {
-  spec cents = min(stub.amount.units, (old self).unspent_in(stub.label))
+// Takes back up to this much of one credit, and leaves it in place even if it's used up.
+fn Wallet.redeem(edit self, label: Label, most: Amount) -> Portion? {
+  spec cents = min(most.units, (old self).unspent_in(label))
 
   claim (result?.amount.units else 0) == cents and @total() == (old self).total() - cents
-  claim every label: Label {
-    @unspent_in(label) == (old self).unspent_in(label) - if label == stub.label { cents } else { 0 }
+  claim result?.way != :cash
+  claim every other: Label {
+    @unspent_in(other) == (old self).unspent_in(other) - if other == label { cents } else { 0 }
   }
 
   claim every day: Date {
     0 <= (old self).usable_total(day) - @usable_total(day) <= cents
   }
 
-  edit found = try @held.get(@place_of(stub.label))
-  if found.label() != stub.label { return none }
-  amount = min(stub.amount, found.credit.unspent)
+  edit found = try @held.get(@place_of(label))
+  if found.label() != label { return none }
+  amount = min(most, found.credit.unspent)
   found.credit.unspent -= amount
-  Portion { amount, days_left: found.credit.days_after(found.credit.issued) }
+  Portion { way: :credit(found.credit.days_after(found.credit.issued)), amount }
 }
 
 // Pays as much of a fee as the credits can, and returns what was spent, in that order.
 fn Wallet.spend(edit self, today: Date, fee: Amount) -> List<Portion> {
+  claim total_of(:cash, result) == 0
   claim worth(result) == min(fee.units, (old self).usable_total(today))
 
   // What's spent is gone, and all of it came from credits that hadn't expired.
@@ -279,7 +288,7 @@ fn Wallet.spend(edit self, today: Date, fee: Amount) -> List<Portion> {
   var owed = fee, spent = List<Portion>()
   spec was = @held
   for at, edit each in @held {
-    invariant worth(spent) == fee.units - owed.units
+    invariant total_of(:cash, spent) == 0 and worth(spent) == fee.units - owed.units
     invariant every label: Label {
       0
         <= unspent_in(label, was) - unspent_in(label, @held)
@@ -300,7 +309,7 @@ fn Wallet.spend(edit self, today: Date, fee: Amount) -> List<Portion> {
     part = min(owed, credit.unspent)
     credit.unspent -= part
     owed -= part
-    spent.push(Portion { amount: part, days_left: credit.days_after(today) })
+    spent.push(Portion { way: :credit(credit.days_after(today)), amount: part })
   }
 
   prove every day: Date {

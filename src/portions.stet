@@ -1,78 +1,143 @@
-// Credit that's outside a wallet, so that it has a number of days left instead of a last day.
+// The layers of a charge. Its credit is outside any wallet, so it has a number of days left instead
+// of a last day.
 import ./money { Amount }
+import ./piles { Layer, Way, total, total_of, worth }
+import ./stubs { Stub }
 import ./terms { Count }
 
-pub data Portion {
-  amount: Amount,
-  days_left: Count?,  // It's 0 on the credit's last day, and none if it doesn't expire.
-}
+// It's 0 on a credit's last day, and none if the credit doesn't expire.
+pub type DaysLeft = Count?
+pub type Portion = Layer<DaysLeft>
 
-pub spec fn lasts(days_left: Count?, days: Int) -> Bool {
+pub spec fn lasts(days_left: DaysLeft, days: Int) -> Bool {
   not (days_left is some(left) and left < days)
 }
 
-pub spec fn worth(portions: [Portion]) -> Int { portions.sum(portion => portion.amount.units) }
-
-// Returns how many cents have at least this many days left.
+// Returns how many cents are credit with at least this many days left.
 pub spec fn lasting(portions: [Portion], days: Int) -> Int {
   claim 0 <= result <= worth(portions)
 
-  portions.sum(portion => if lasts(portion.days_left, days) { portion.amount.units } else { 0 })
+  portions.sum(portion => if portion.way is :credit(left) and lasts(left, days) {
+    portion.amount.units
+  } else {
+    0
+  })
 }
 
-// The same, among just this many cents at the end.
-pub spec fn lasting_in_last(portions: [Portion], cents: Int, days: Int) -> Int {
-  decreases portions.size
-  claim if cents <= 0 { result == 0 }
+// Returns the funds in their own order, with more cash among them wherever the overpayments that
+// they undo were cash. So the charges that those had undone are put back in their old order.
+pub fn in_place_of(undone: [Stub], take funds: List<Portion>) -> List<Portion> {
+  proved require worth(undone) <= total(funds)
+  claim total(result) == total(old funds) + total_of(:cash, undone)
+  claim every way: Way<DaysLeft> {
+    total_of(way, result)
+      == total_of(way, old funds) + if way is :cash { total_of(:cash, undone) } else { 0 }
+  }
 
-  last = portions.last() else return 0
-  part = min(max(cents, 0), last.amount.units)
-  lasting_in_last(portions[..portions.size - 1], cents - part, days)
-    + if lasts(last.days_left, days) { part } else { 0 }
+  if undone.all(stub => stub.way is :credit(_)) { return funds }
+  var placed = List<Portion>(), next = 0
+  for at, stub in undone {
+    invariant 0 <= next <= funds.size
+    invariant total(placed) + total(funds[next..])
+      == total(old funds) + total_of(:cash, undone[..at])
+    invariant every way: Way<DaysLeft> {
+      total_of(way, placed) + total_of(way, funds[next..])
+        == total_of(way, old funds) + if way is :cash { total_of(:cash, undone[..at]) } else { 0 }
+    }
+
+    if stub.way is :cash {
+      placed.push(Portion { way: :cash, amount: stub.amount })
+      continue
+    }
+
+    var rest: Amount = stub.amount
+    while rest > 0 {
+      invariant 0 <= next <= funds.size
+      invariant total(placed) + total(funds[next..])
+        == total(old funds) + total_of(:cash, undone[..at])
+      invariant every way: Way<DaysLeft> {
+        total_of(way, placed) + total_of(way, funds[next..])
+          == total_of(way, old funds) + if way is :cash { total_of(:cash, undone[..at]) } else { 0 }
+      }
+
+      edit fund = funds[next]
+      part = min(rest, fund.amount)
+      placed.push(Portion { ..fund, amount: part })
+      fund.amount -= part
+      rest -= part
+      if fund.amount == 0 { next += 1 }
+    }
+  }
+
+  placed.extend(funds[next..])
+  placed
 }
 
-// Removes this much from the end, and returns it in the same order.
-pub fn take_last(edit portions: List<Portion>, amount: Amount) -> List<Portion> {
-  proved require amount.units <= worth(portions)
-  claim worth(result) == amount.units and worth(portions) == worth(old portions) - amount.units
+// Keeps this much of the cash, counting from the first, and puts a new credit in place of the rest.
+pub fn limit_cash(portions: [Portion], cash: Amount, new_days: DaysLeft) -> List<Portion> {
+  spec new = total_of(:cash, portions) - cash.units
+
+  proved require new >= 0
+  claim total(result) == total(portions) and total_of(:cash, result) == cash.units
   claim every days: Int {
-    lasting(result, days) == lasting_in_last(old portions, amount.units, days)
+    lasting(result, days) == lasting(portions, days) + if lasts(new_days, days) { new } else { 0 }
   }
 
-  claim every days: Int {
-    lasting(result, days) + lasting(portions, days) == lasting(old portions, days)
-  }
+  var limited = List<Portion>(), cash_left: Amount = cash
+  for at, portion in portions {
+    spec new_so_far = total_of(:cash, portions[..at]) - total_of(:cash, limited)
 
-  var taken = List<Portion>(), rest: Amount = amount
-  while rest > 0 {
-    invariant worth(taken) + rest.units == amount.units
-    invariant worth(portions) + worth(taken) == worth(old portions)
+    invariant cash_left.units == max(cash.units - total_of(:cash, portions[..at]), 0)
+    invariant total(limited) == total(portions[..at])
+    invariant total_of(:cash, limited) + cash_left.units == cash.units
     invariant every days: Int {
-      lasting(taken, days) + lasting_in_last(portions, rest.units, days)
-        == lasting_in_last(old portions, amount.units, days)
+      lasting(limited, days)
+        == lasting(portions[..at], days) + if lasts(new_days, days) { new_so_far } else { 0 }
     }
 
-    invariant every days: Int {
-      lasting(taken, days) + lasting(portions, days) == lasting(old portions, days)
+    if portion.way is :credit(_) {
+      limited.push(portion)
+      continue
     }
 
-    last = portions.pop() else never
-    part = min(rest, last.amount)
-    if part < last.amount {
-      portions.push(Portion { ..last, amount: last.amount - part })
+    kept = min(cash_left, portion.amount)
+    cash_left -= kept
+    limited.push(Portion { way: :cash, amount: kept })
+    if kept < portion.amount {
+      limited.push(Portion { way: :credit(new_days), amount: portion.amount - kept })
     }
-
-    taken.push(Portion { ..last, amount: part })
-    rest -= part
   }
 
-  taken.reverse()
-  taken
+  limited
 }
 
-pub proof fn appended_are_last(earlier: [Portion], added: [Portion], days: Int) {
-  decreases added.size
-  claim lasting_in_last(earlier + added, worth(added), days) == lasting(added, days)
+// How long credit lasts doesn't depend on its order, or on how it's split into portions.
+pub proof fn same_credit_lasts_as_long(these: [Portion], those: [Portion], days: Int) {
+  require every left: DaysLeft {
+    total_of(:credit(left), these) == total_of(:credit(left), those)
+  }
 
-  if added.size > 0 { appended_are_last(earlier, added[..added.size - 1], days) }
+  decreases these.size + those.size
+  claim lasting(these, days) == lasting(those, days)
+
+  if (these + those).first() is some(first) {
+    leave_out(first.way, these, days)
+    leave_out(first.way, those, days)
+    same_credit_lasts_as_long(without(first.way, these), without(first.way, those), days)
+  }
+}
+
+spec fn without(way: Way<DaysLeft>, portions: [Portion]) -> [Portion] {
+  portions.filter(portion => portion.way != way)
+}
+
+proof fn leave_out(way: Way<DaysLeft>, portions: [Portion], days: Int) {
+  spec rest = without(way, portions)
+
+  claim every other: Way<DaysLeft> {
+    total_of(other, rest) == if other == way { 0 } else { total_of(other, portions) }
+  }
+
+  claim lasting(portions, days) - lasting(rest, days)
+    == if way is :credit(left) and lasts(left, days) { total_of(way, portions) } else { 0 }
 }

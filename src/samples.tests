@@ -5,6 +5,7 @@ import ./history {
   Claim, Correction, Departure, Event, Leave, Offer, ReplacementOffer, Start, Transfer,
 }
 import ./money { Amount }
+import ./portions { DaysLeft, Portion }
 import ./terms { Name, Reason, Terms }
 
 // Numbers the days of 2027, so that day 1 is January 1.
@@ -14,6 +15,10 @@ pub fn day(number: Int) -> Date {
 
 pub fn standard() -> Terms {
   Terms { id: "standard", agency: "Acme", fee_percent: 20, guarantee_days: 90, claim_days: 14 }
+}
+
+pub fn credit(amount: Amount, days_left: DaysLeft) -> Portion {
+  Portion { way: :credit(days_left), amount }
 }
 
 pub fn offer(
