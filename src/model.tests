@@ -32,14 +32,14 @@ type Position {
   search_through: Int = 0,
   held: Int = 0,
   cash: Int = 0,
-  // Whether each cent of the fee was cash when it last moved. Those from `cents_paid` on came back
-  // as an overpayment.
+  // Whether each cent of the fee was cash when it last moved. Those from `cents_charged` on came
+  // back as an overpayment.
   was_cash: List<Bool> = [],
   // For each cent that a credit paid, the days that the credit had left.
   days_left: List<Int> = [],
   // For each cent that came back as credit, and hasn't been paid again, its voucher.
   came_back_as: List<Int?> = [],
-  cents_paid: Int = 0,
+  cents_charged: Int = 0,
   ledger: List<Text> = [],
   bills: List<Bill> = [],  // every debt that either side has had, oldest first
   paid_a_fee_late: Bool = false,
@@ -57,7 +57,8 @@ type Model {
   denied: List<DeniedClaim> = [],
 }
 
-const never_expires = 1_000_000
+const never_expires = 1_000_000  // as a credit's last day, or its days left
+const no_end = 1_000_000         // as a leave's last day
 
 fn amount(cents: Int) -> Amount { Money.units(cents) }
 
@@ -125,17 +126,14 @@ fn Position.everyone(self) -> List<Person> {
   if @candidate is some(candidate) { @people + [candidate] } else { @people }
 }
 
-fn Position.refund(self, fee: Int) -> Int {
+fn Position.refund_of(self, fee: Int) -> Int {
   served = @last().served
   match @terms.refund_scale {
     :full => fee
     :pro_rata => rounded(fee * (@terms.guarantee_days - served), @terms.guarantee_days)
-    :steps(_) => if served < 2 {
-      fee
-    } else if 3 <= served < 6 {
-      rounded(fee * 3333, 10_000)
-    } else {
-      0
+    :steps(steps) => {
+      reaching = steps.filter(step => step.through_day >= served + 1)
+      rounded(fee * (reaching.min_by(step => step.through_day)?.percent.units else 0), 10_000)
     }
   }
 }
@@ -143,7 +141,7 @@ fn Position.refund(self, fee: Int) -> Int {
 fn Position.allows(self, remedy: Remedy) -> Bool {
   rules = @terms.replacement else return remedy is :refund
   if rules.limit == @people.size - 1 { return remedy is :refund }
-  is_zero_percent = @refund(10_000) == 0
+  is_zero_percent = @refund_of(10_000) == 0
   remedy is :replacement or not (rules.comes_first or is_zero_percent)
 }
 
@@ -203,68 +201,79 @@ fn Position.status_of(self, person: Person, today: Int) -> Status {
   }
 }
 
-type Cause = start | correction | refund
-
-// Moves money until the agency holds what it should.
-fn Model.settle(edit self, edit position: Position, hire: Str, cause: Cause) {
-  top_salary = position.people.map(person => person.salary).max() else panic("there's a hire")
-  var due = rounded(top_salary * position.terms.fee_percent.units, 10_000)
-  if position.last().status is :offered { due = 0 }
-  if position.last().status is :refunded { due -= position.refund(due) }
-
-  if due > position.held {
-    credit = @pay(edit position, due - position.held, cause)
-    cash = due - position.held - credit
-    kind = if position.ledger.is_empty() { "fee" } else { "top_up" }
-    position.ledger.push("{day(@today)} {hire} {kind} {cash} {credit}")
-    position.bill(:us, hire, if kind == "fee" { :fee } else { :top_up }, cash, @today)
-    position.cash += cash
-  } else if due < position.held or cause is :refund {
-    var credit_by_days = Map<Int, Int>()
-    cash = if cause is not :refund {
-      position.give_back(position.held - due, edit credit_by_days)
-    } else {
-      in_cash = if position.terms.refund_as is :cash {
-        min(position.held - due, position.cash)
-      } else {
-        min(position.held - due, min(position.cash, position.owed_by(:us)))
-      }
-
-      credit_by_days[position.new_credit_days()] = position.held - due - in_cash
-      in_cash
-    }
-
-    credit = position.held - due - cash
-    agency = position.terms.agency
-    for days, cents in credit_by_days {
-      if cause is not :refund {
-        position.note_voucher(@vouchers.size, days, position.held - due)
-      }
-
-      through = if days == never_expires { never_expires } else { @today + days }
-      @vouchers.push(Voucher { agency, hire, issued: @today, through, worth: cents, cents })
-    }
-
-    kind: debts.Kind = if cause is :refund { :refund } else { :overpayment }
-    position.ledger.push("{day(@today)} {hire} {kind.name} {cash} {credit}")
-    position.bill(:agency, hire, kind, cash, @today)
-    position.cash = min(position.cash - cash, due)  // Cash that came back as credit stays credit.
+// Returns what the agency should hold.
+fn Position.fee_due(self) -> Int {
+  top_salary = @people.map(person => person.salary).max() else panic("there's a hire")
+  fee = rounded(top_salary * @terms.fee_percent.units, 10_000)
+  match @last().status {
+    :offered => 0
+    :refunded => fee - @refund_of(fee)
+    else => fee
   }
-
-  position.held = due
 }
 
-// Pays one cent at a time, and returns how many were paid by credit.
-fn Model.pay(edit self, edit position: Position, cents: Int, cause: Cause) -> Int {
-  from = position.cents_paid
-  position.cents_paid += cents
-  position.was_cash.grow_to(position.cents_paid, false)
-  position.days_left.grow_to(position.cents_paid, 0)
-  position.came_back_as.grow_to(position.cents_paid, none)
+fn Position.enter(edit self, hire: Str, kind: debts.Kind, cash: Int, credit: Int, today: Int) {
+  @ledger.push("{day(today)} {hire} {kind.name} {cash} {credit}")
+  if kind is :fee | :top_up {
+    @bill(:us, hire, kind, cash, today)
+    @held += cash + credit
+    @cash += cash
+  } else {
+    @bill(:agency, hire, kind, cash, today)
+    @held -= cash + credit
+    @cash = min(@cash - cash, @held)  // Cash that came back as credit stays credit.
+  }
+}
+
+fn Model.adjust_fee(edit self, edit position: Position, hire: Str, is_correction: Bool) {
+  owed = position.fee_due() - position.held
+  if owed > 0 { @charge(edit position, hire, owed, is_correction) }
+  if owed < 0 { @return_overpayment(edit position, hire, -owed) }
+}
+
+fn Model.charge(edit self, edit position: Position, hire: Str, cents: Int, is_correction: Bool) {
+  credit = @charge_cents(edit position, cents, is_correction)
+  kind: debts.Kind = if position.ledger.is_empty() { :fee } else { :top_up }
+  position.enter(hire, kind, cents - credit, credit, @today)
+}
+
+fn Model.return_overpayment(edit self, edit position: Position, hire: Str, cents: Int) {
+  var credit_by_days = Map<Int, Int>()
+  cash = position.give_back_cents(cents, edit credit_by_days)
+  for days, worth in credit_by_days {
+    position.note_voucher(@vouchers.size, days, cents)
+    @issue(position.terms.agency, hire, worth, days)
+  }
+
+  position.enter(hire, :overpayment, cash, cents - cash, @today)
+}
+
+fn Model.refund(edit self, edit position: Position) {
+  position.last().status = :refunded
+  hire = position.last().id
+  cents = position.held - position.fee_due()
+  var cash = min(cents, position.cash)
+  if position.terms.refund_as is :credit { cash = min(cash, position.owed_by(:us)) }
+  @issue(position.terms.agency, hire, cents - cash, position.new_credit_days())
+  position.enter(hire, :refund, cash, cents - cash, @today)
+}
+
+fn Model.issue(edit self, agency: Str, hire: Str, cents: Int, days: Int) {
+  through = if days == never_expires { never_expires } else { @today + days }
+  @vouchers.push(Voucher { agency, hire, issued: @today, through, worth: cents, cents })
+}
+
+// Charges one cent at a time, and returns how many were met by credit.
+fn Model.charge_cents(edit self, edit position: Position, cents: Int, is_correction: Bool) -> Int {
+  from = position.cents_charged
+  position.cents_charged += cents
+  position.was_cash.grow_to(position.cents_charged, false)
+  position.days_left.grow_to(position.cents_charged, 0)
+  position.came_back_as.grow_to(position.cents_charged, none)
   var spent = List<Int>()
   for edit number in position.came_back_as[from..from + cents] {
     edit voucher = @vouchers[number.take() else continue]
-    if cause is :correction and voucher.cents > 0 {
+    if is_correction and voucher.cents > 0 {
       voucher.cents -= 1
       spent.push(voucher.days_after(voucher.issued))
     }
@@ -289,18 +298,18 @@ fn Position.new_credit_days(self) -> Int { @terms.credit_days else never_expires
 
 // Gives back one cent at a time, the latest first, and returns how many came back as cash. The
 // others are counted by how many days they last.
-fn Position.give_back(edit self, cents: Int, edit credit_by_days: Map<Int, Int>) -> Int {
+fn Position.give_back_cents(edit self, cents: Int, edit credit_by_days: Map<Int, Int>) -> Int {
   var cash = 0
   for _ in 0..cents {
-    @cents_paid -= 1
-    if not @was_cash[@cents_paid] {
-      credit_by_days.increment(@days_left[@cents_paid])
+    @cents_charged -= 1
+    if not @was_cash[@cents_charged] {
+      credit_by_days.increment(@days_left[@cents_charged])
     } else if cash < @cash {
       cash += 1
     } else {
       credit_by_days.increment(@new_credit_days())
-      @was_cash[@cents_paid] = false
-      @days_left[@cents_paid] = @new_credit_days()
+      @was_cash[@cents_charged] = false
+      @days_left[@cents_charged] = @new_credit_days()
     }
   }
 
@@ -309,7 +318,7 @@ fn Position.give_back(edit self, cents: Int, edit credit_by_days: Map<Int, Int>)
 
 // Notes which of the cents that have just come back are in the voucher that lasts these days.
 fn Position.note_voucher(edit self, number: Int, days: Int, cents: Int) {
-  for at in @cents_paid..@cents_paid + cents {
+  for at in @cents_charged..@cents_charged + cents {
     if not @was_cash[at] and @days_left[at] == days { @came_back_as[at] = number }
   }
 }
@@ -330,12 +339,6 @@ fn Model.spend(edit self, agency: Str, cents: Int) -> List<Int> {
   }
 
   spent
-}
-
-fn Model.refund(edit self, edit position: Position) {
-  position.last().status = :refunded
-  hire = position.last().id
-  @settle(edit position, hire, :refund)
 }
 
 fn Model.refund_if_lapsed(edit self, edit position: Position) {
@@ -446,7 +449,7 @@ fn Model.correct(edit self, edit position: Position) {
   position.people[at].salary = salary
   hire = position.people[at].id
   @tell(hire, fact)
-  @settle(edit position, hire, :correction)
+  @adjust_fee(edit position, hire, is_correction: true)
 }
 
 fn Model.start(edit self, edit position: Position) {
@@ -460,18 +463,18 @@ fn Model.start(edit self, edit position: Position) {
     salary: if is_changed { amount(person.salary) } else { none },
   }))
 
-  @settle(edit position, hire, :start)
+  @adjust_fee(edit position, hire, is_correction: false)
 }
 
 fn Model.take_leave(edit self, edit position: Position) {
-  through = if @rng.below(4) == 0 { never_expires } else { @today + @rng.below(5) }
+  through = if @rng.below(4) == 0 { no_end } else { @today + @rng.below(5) }
   @tell(position.last().id, :leave(Leave {
-    last_day: if through < never_expires { day(through) } else { none },
+    last_day: if through < no_end { day(through) } else { none },
   }))
 
   if position.terms.leave_pauses_guarantee {
     for edit earlier in position.last().leaves_through {
-      if earlier == never_expires { earlier = through }
+      if earlier == no_end { earlier = through }
     }
 
     position.last().leaves_through.push(through)
@@ -598,15 +601,15 @@ fn Position.deadline(self, person: Person, today: Int) -> Deadline? {
   } else if person.status is :claimable {
     remedies = Remedy.all.filter(remedy => @allows(remedy))
     date = day(person.left_on + @terms.claim_days)
-    Deadline { ..due, date, amount: amount(@refund(@held)), remedies }
+    Deadline { ..due, date, amount: amount(@refund_of(@held)), remedies }
   } else if person.status is :searching and @candidate is none {
     Deadline {
       ..due,
       date: day(@search_through),
       kind: :search_ends,
-      amount: amount(@refund(@held)),
+      amount: amount(@refund_of(@held)),
     }
-  } else if @status_of(person, today) is :guaranteed and person.away_through() < never_expires {
+  } else if @status_of(person, today) is :guaranteed and person.away_through() < no_end {
     through = max(person.away_through(), today - 1) + @terms.guarantee_days - person.served
     Deadline { ..due, date: day(through), kind: :guarantee_ends }
   } else {
