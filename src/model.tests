@@ -1,11 +1,13 @@
 // A slow, plain model of the rules in README.md and NOTES.md. It lives through one day at a time,
-// counts in whole cents and makes up a history as it goes. It calls none of the library's logic.
+// and counts in whole cents. It calls none of the library's logic.
 import random { Rng }
+import time { Date }
 import ./chain { DeniedClaim }
 import ./credits { Credit }
 import ./deadlines { Deadline }
 import ./debts { Side }
 import ./guarantee { Denial, Remedy }
+import ./histories { Drawer }
 import ./history { Correction, Event, Fact, History, Leave }
 import ./money { Amount, Money }
 import ./problems { HistoryError, Problem }
@@ -13,7 +15,7 @@ import ./report { DebtReport, Report, Status, WaitingClaim }
 import ./samples { day }
 import ./terms { Count, Invoicing, Reason, ReplacementTerms, Scale, Step, Terms }
 
-type Person {
+pub data Person {
   id: Text,
   salary: Int,
   planned_start: Int,
@@ -23,9 +25,9 @@ type Person {
   left_on: Int = 0,
 }
 
-type Bill { side: Side, hire: Text, kind: debts.Kind, due: Int, cents: Int }
+pub data Bill { side: Side, hire: Text, kind: debts.Kind, due: Int, cents: Int }
 
-type Position {
+pub data Position {
   terms: Terms,
   people: List<Person>,  // all who started, or else the first offer
   candidate: Person? = none,
@@ -45,11 +47,10 @@ type Position {
   paid_a_fee_late: Bool = false,
 }
 
-type Voucher { agency: Text, hire: Text, issued: Int, through: Int, worth: Int, cents: Int }
+pub data Voucher { agency: Text, hire: Text, issued: Int, through: Int, worth: Int, cents: Int }
 
-type Model {
-  rng: Rng,
-  today: Int = 1,
+pub data Model {
+  today: Int = 0,
   history: History,
   positions: List<Position> = [],
   vouchers: List<Voucher> = [],
@@ -60,54 +61,20 @@ type Model {
 const never_expires = 1_000_000  // as a credit's last day, or its days left
 const no_end = 1_000_000         // as a leave's last day
 
-fn amount(cents: Int) -> Amount { Money.units(cents) }
+pub fn amount(cents: Int) -> Amount { Money.units(cents) }
+
+fn number_of(date: Date) -> Int { time.days_between(day(0), date) }
 
 fn rounded(numerator: Int, denominator: Int) -> Int {
   (2 * numerator + denominator) / (2 * denominator)
 }
 
-fn random_terms(edit rng: Rng, id: Text, agency: Text) -> Terms {
-  scales: List<Scale> = [
-    :full,
-    :pro_rata,
-    :steps([
-      Step { through_day: 2, percent: 100 },
-      Step { through_day: 3, percent: 0 },
-      Step { through_day: 6, percent: 33.33 },
-    ]),
-  ]
-
-  replacement = ReplacementTerms {
-    search_days: rng.below(10),
-    limit: if rng.below(2) == 0 { Count(rng.below(3)) } else { none },
-    comes_first: rng.below(2) == 0,
-  }
-
-  invoicing = Invoicing { payment_days: rng.below(8), late_payment_voids: rng.below(2) == 0 }
-
-  Terms {
-    id,
-    agency,
-    fee_percent: money.Hundredths.units(rng.below(10_001)),
-    guarantee_days: rng.below(20),
-    claim_days: rng.below(8),
-    leave_pauses_guarantee: rng.below(4) > 0,
-    also_excluded: if rng.below(2) == 0 { [:death] } else { [] },
-    refund_scale: scales[rng.below(3)],
-    refund_as: if rng.below(2) == 0 { :cash } else { :credit },
-    credit_days: if rng.below(4) > 0 { Count(rng.below(15)) } else { none },
-    replacement: if rng.below(5) > 0 { replacement } else { none },
-    invoicing: if rng.below(3) > 0 { invoicing } else { none },
-  }
+pub fn Model.new(take terms: List<Terms>) -> Model {
+  Model { history: History { terms, events: [] } }
 }
 
-fn Model.new(seed: u64) -> Model {
-  var rng = random.new(seed), all_terms = List<Terms>()
-  for (id, agency) in [("a", "Acme"), ("b", "Acme"), ("c", "Birch")] {
-    all_terms.push(random_terms(edit rng, id, agency))
-  }
-
-  Model { rng, history: History { terms: all_terms, events: [] } }
+fn Person.offered(id: Text, salary: Amount, planned_start: Date) -> Person {
+  Person { id, salary: salary.units, planned_start: number_of(planned_start) }
 }
 
 fn Person.away_through(self) -> Int { @leaves_through.max() else 0 }
@@ -116,11 +83,15 @@ fn Person.status_on(self, today: Int) -> Status {
   if @status is :offered and @planned_start < today { :start_overdue } else { @status }
 }
 
-fn Person.has_left(self) -> Bool {
+pub fn Person.has_left(self) -> Bool {
   @status is not :offered | :withdrawn | :guaranteed | :guarantee_ended
 }
 
-fn Position.last(self) -> edit Person { @people[@people.size - 1] }
+pub fn Position.last(self) -> edit Person { @people[@people.size - 1] }
+
+fn Position.person(self, hire: Str) -> edit Person {
+  @people[@people.find_where(person => person.id == hire) else panic("no such hire")]
+}
 
 fn Position.everyone(self) -> List<Person> {
   if @candidate is some(candidate) { @people + [candidate] } else { @people }
@@ -158,7 +129,7 @@ fn Position.denial(self, person: Person, remedy: Remedy) -> Denial? {
   }
 }
 
-fn Position.owed_by(self, side: Side) -> Int {
+pub fn Position.owed_by(self, side: Side) -> Int {
   @bills.sum(bill => if bill.side == side { bill.cents } else { 0 })
 }
 
@@ -346,7 +317,7 @@ fn Model.refund_if_lapsed(edit self, edit position: Position) {
   if is_open and position.search_through < @today { @refund(edit position) }
 }
 
-fn Model.next_day(edit self) {
+pub fn Model.next_day(edit self) {
   @today += 1
   for at in 0..@positions.size {
     var position = @positions[at]
@@ -365,141 +336,89 @@ fn Model.next_day(edit self) {
   }
 }
 
-fn Model.tell(edit self, hire: Str, fact: Fact) {
-  @history.events.push(Event { date: day(@today), hire, fact })
-}
-
-fn Model.new_person(edit self) -> Person {
-  Person {
-    id: "hire{@history.events.size}",
-    salary: @rng.below(100_000),
-    planned_start: @today - 1 + @rng.below(6),
-  }
-}
-
-// Does one thing that could happen today, to a new position or one of the latest few.
-fn Model.act(edit self) {
-  if @positions.is_empty() or @rng.below(12) == 0 {
-    person = @new_person()
-    terms = @history.terms[@rng.below(3)]
-    salary = amount(person.salary)
-    @history.events.push(samples.offer(@today, person.id, salary, terms.id, person.planned_start))
-    @positions.push(Position { terms, people: [person] })
-    return
+// Takes an event of today, which mustn't contradict the history.
+pub fn Model.record(edit self, event: Event) {
+  @history.events.push(event)
+  Event { hire, fact, .. } = event
+  if fact is :offer(offer) {
+    terms = @history.terms.first_where(terms => terms.id == offer.terms) else panic("no such terms")
+    people: List<Person> = [Person.offered(hire, offer.salary, offer.planned_start)]
+    return @positions.push(Position { terms, people })
   }
 
-  at = @positions.size - 1 - @rng.below(min(3, @positions.size))
+  known = if fact is :replacement_offer(offer) { offer.replaces } else { hire }
+  at = @positions.find_where(position => position.everyone().any(person => person.id == known))
+    else panic("no such hire")
   var position = @positions[at]
-  if position.last().status is not :offered | :withdrawn and @rng.below(4) == 0 {
-    @send_cash(edit position)
-  }
-
-  roll = @rng.below(10)
-  match position.last().status {
-    :withdrawn => {}
-    _ if roll == 0 => @correct(edit position)
-    :offered => if roll == 1 {
-      position.last().status = :withdrawn
-      @tell(position.last().id, :withdrawal)
-    } else {
-      @start(edit position)
-    }
-    :guaranteed | :guarantee_ended
-      if @has_claimed_replacement(position.last().id) and @rng.below(2) == 0 =>
-        @search(edit position)
-    :guaranteed | :guarantee_ended => match roll {
-      1..=3 => @take_leave(edit position)
-      4 | 5 => @come_back(edit position)
-      6 | 7 => @make_claim(edit position)
-      else => @depart(edit position)
-    }
-    _ if roll == 1 => @mention_leave(position)
-    :searching if roll > 2 => @search(edit position)
-    _ if roll == 2 and position.candidate is not none => @search(edit position)
-    else => @make_claim(edit position)
+  match fact {
+    :offer(_) => never
+    :replacement_offer(offer) =>
+      position.candidate = Person.offered(hire, offer.salary, offer.planned_start)
+    :withdrawal => @withdraw(edit position)
+    :start(start) => @start(edit position, start.salary)
+    :correction(correction) => @correct(edit position, hire, correction.salary)
+    :leave(leave) =>
+      position.take_leave(hire, leave.last_day.map(last => number_of(last)) else no_end)
+    :back_at_work => position.come_back(hire, @today)
+    :departure(departure) => @depart(edit position, departure.reason)
+    :guarantee_claim(made) => @make_claim(edit position, hire, made.remedy)
+    :payment(sent) => position.bill(:agency, hire, :excess, sent.amount.units, @today)
+    :receipt(sent) => position.bill(:us, hire, :excess, sent.amount.units, @today)
   }
 
   @positions[at] = position
 }
 
-// Half the time, it's just what the payer owes.
-fn Model.send_cash(edit self, edit position: Position) {
-  if position.terms.invoicing is none { return }
-  payer: Side = if @rng.below(4) == 0 { :agency } else { :us }
-  cents = if @rng.below(2) == 0 { position.owed_by(payer) } else { @rng.below(30_000) }
-  hire = position.people[@rng.below(position.people.size)].id
-  if payer is :us {
-    @history.events.push(samples.pay(@today, hire, amount(cents)))
-    position.bill(:agency, hire, :excess, cents, @today)
-  } else {
-    @history.events.push(samples.receive(@today, hire, amount(cents)))
-    position.bill(:us, hire, :excess, cents, @today)
-  }
+fn Model.withdraw(edit self, edit position: Position) {
+  if position.candidate.take() is none { position.last().status = :withdrawn }
+  @refund_if_lapsed(edit position)
 }
 
-fn Model.correct(edit self, edit position: Position) {
-  salary = @rng.below(100_000)
-  fact = Fact.correction(Correction { salary: amount(salary) })
-  if edit position.candidate is some(candidate) and @rng.below(2) == 0 {
-    candidate.salary = salary
-    return @tell(candidate.id, fact)
+fn Model.start(edit self, edit position: Position, salary: Amount?) {
+  if position.candidate.take() is some(candidate) {
+    position.last().status = :replaced
+    position.people.push(candidate)
   }
 
-  at = @rng.below(position.people.size)
-  position.people[at].salary = salary
-  hire = position.people[at].id
-  @tell(hire, fact)
-  @adjust_fee(edit position, hire, is_correction: true)
-}
-
-fn Model.start(edit self, edit position: Position) {
   has_guarantee = position.terms.guarantee_days > 0
   edit person = position.last()
   person.status = if has_guarantee { :guaranteed } else { :guarantee_ended }
-  is_changed = @rng.below(3) == 0
-  if is_changed { person.salary = @rng.below(100_000) }
+  person.salary = salary?.units else person.salary
   hire = person.id
-  @tell(hire, :start(history.Start {
-    salary: if is_changed { amount(person.salary) } else { none },
-  }))
-
   @adjust_fee(edit position, hire, is_correction: false)
 }
 
-fn Model.take_leave(edit self, edit position: Position) {
-  through = if @rng.below(4) == 0 { no_end } else { @today + @rng.below(5) }
-  @tell(position.last().id, :leave(Leave {
-    last_day: if through < no_end { day(through) } else { none },
-  }))
+fn Model.correct(edit self, edit position: Position, hire: Str, salary: Amount) {
+  if edit position.candidate is some(candidate) and candidate.id == hire {
+    candidate.salary = salary.units
+    return
+  }
 
-  if position.terms.leave_pauses_guarantee {
-    for edit earlier in position.last().leaves_through {
-      if earlier == no_end { earlier = through }
-    }
+  position.person(hire).salary = salary.units
+  @adjust_fee(edit position, hire, is_correction: true)
+}
 
-    position.last().leaves_through.push(through)
+fn Position.take_leave(edit self, hire: Str, through: Int) {
+  if not @terms.leave_pauses_guarantee or @person(hire).has_left() { return }
+  edit leaves_through = @person(hire).leaves_through
+  for edit earlier in leaves_through {
+    if earlier == no_end { earlier = through }
+  }
+
+  leaves_through.push(through)
+}
+
+fn Position.come_back(edit self, hire: Str, today: Int) {
+  if @person(hire).has_left() { return }
+  for edit through in @person(hire).leaves_through {
+    if through >= today { through = today - 1 }
   }
 }
 
-fn Model.come_back(edit self, edit position: Position) {
-  @tell(position.last().id, :back_at_work)
-  for edit through in position.last().leaves_through {
-    if through >= @today { through = @today - 1 }
-  }
-}
-
-// Records a leave or a return for someone who has left, which changes nothing.
-fn Model.mention_leave(edit self, position: Position) {
-  hire = position.people[@rng.below(position.people.size)].id
-  @tell(hire, if @rng.below(2) == 0 { :back_at_work } else { :leave(Leave {}) })
-}
-
-fn Model.depart(edit self, edit position: Position) {
-  reason = Reason.all[@rng.below(Reason.all.size)]
+fn Model.depart(edit self, edit position: Position, reason: Reason) {
   is_excluded = reason is :layoff or position.terms.also_excluded.has(reason)
   is_void = position.is_void(@today)
   edit person = position.last()
-  @history.events.push(samples.depart(@today, person.id, reason))
   person.left_on = @today
   person.status = if is_excluded {
     :excluded
@@ -517,10 +436,8 @@ fn Model.depart(edit self, edit position: Position) {
   @waiting.retain(waiting => waiting.hire != hire)
 }
 
-fn Model.make_claim(edit self, edit position: Position) {
-  remedy: Remedy = if @rng.below(3) == 0 { :refund } else { :replacement }
-  person = position.people[if @rng.below(5) == 0 { 0 } else { position.people.size - 1 }]
-  @history.events.push(samples.ask_for(@today, person.id, remedy))
+fn Model.make_claim(edit self, edit position: Position, hire: Str, remedy: Remedy) {
+  person = position.person(hire)
   if person.has_left() {
     @decide(edit position, person, remedy)
   } else {
@@ -539,32 +456,8 @@ fn Model.decide(edit self, edit position: Position, person: Person, remedy: Reme
   }
 }
 
-fn Model.has_claimed_replacement(self, hire: Str) -> Bool {
+pub fn Model.has_claimed_replacement(self, hire: Str) -> Bool {
   @waiting.any(waiting => waiting.hire == hire and waiting.remedy is :replacement)
-}
-
-// Makes an offer, or else moves the open one along. Its hire starts only if a search is open.
-fn Model.search(edit self, edit position: Position) {
-  candidate = position.candidate.take() else {
-    person = @new_person()
-    salary = amount(person.salary)
-    @history.events.push(
-      samples.replacement(@today, person.id, position.last().id, salary, person.planned_start)
-    )
-    position.candidate = person
-    return
-  }
-
-  if @rng.below(4) == 0 {
-    @tell(candidate.id, :withdrawal)
-    @refund_if_lapsed(edit position)
-  } else if position.last().status is :searching {
-    position.last().status = :replaced
-    position.people.push(candidate)
-    @start(edit position)
-  } else {
-    position.candidate = candidate
-  }
 }
 
 // Returns the credits that have something left, by agency, and then the soonest to expire first.
@@ -686,14 +579,9 @@ fn Model.check(self) -> Report {
 
 // Compares the library with the model at the end of each of 60 days, and returns the last report.
 fn compare(seed: u64) -> Report {
-  var model = Model.new(seed)
-  for _ in 1..60 {
-    for _ in 0..model.rng.below(5) { model.act() }
-    _ = model.check()
-    model.next_day()
-  }
-
-  model.check()
+  var drawer = Drawer.new(seed)
+  drawer.live_through(60, (edit evening) => { _ = evening.model.check() })
+  drawer.model.review_with([], drawer.model.today)
 }
 
 test "the library agrees with the model" (seed: u64) { _ = compare(seed) }
@@ -714,23 +602,14 @@ test "the model's histories reach every status and denial, and long chains" {
   expect longest >= 3
 }
 
-// Returns the model partway through the day after this many.
-fn model_after(seed: u64, days: Int) -> Model {
-  var model = Model.new(seed)
-  for number in 0..=days {
-    if number > 0 { model.next_day() }
-    for _ in 0..model.rng.below(5) { model.act() }
-  }
-
-  model
-}
-
 test "days can be listed in any order and mixed together, and later ones are left out" (seed: u64) {
-  var model = model_after(seed, 40)
-  var days = model_after(seed, 60).history.events.group_by(event => event.date).values()
+  var Drawer { rng, model } = histories.ordinary(seed, through: 41)
+  var days = histories.ordinary(seed, through: 61).model.history.events
+    .group_by(event => event.date)
+    .values()
   model.history.events.clear()
   while not days.is_empty() {
-    at = model.rng.below(days.size)
+    at = rng.below(days.size)
     model.history.events.push(days[at].remove(0))
     if days[at].is_empty() { days.remove(at) }
   }
@@ -829,7 +708,7 @@ fn refusal_of(given: History, today: Int) -> HistoryError? {
 }
 
 test "an event about anyone is refused exactly when it contradicts the history" (seed: u64) {
-  model = model_after(seed, 30)
+  model = histories.ordinary(seed, through: 31).model
   events = model.history.events
   for hire in Set.of(events.map(event => Text(event.hire)) + ["stranger"]) {
     for event in events_about(hire, model.today) {
@@ -851,38 +730,18 @@ fn cash_held(chain: report.ChainReport) -> Int {
   })
 }
 
-// Returns a model whose fees are often paid by credits, and corrected. One of Acme's terms refunds
-// as credit and the other in cash, so a chain can also run out of cash to return.
-fn model_with_credits(seed: u64) -> Model {
-  var model = Model.new(seed)
-  for at, edit terms in model.history.terms[..2] {
-    terms.guarantee_days += 20
-    terms.refund_as = if at == 0 { :credit } else { :cash }
-    terms.refund_scale = :pro_rata
-    terms.replacement = if model.rng.below(3) == 0 { terms.replacement } else { none }
-    terms.invoicing = none
-  }
-
-  for _ in 0..40 {
-    model.next_day()
-    for _ in 0..=model.rng.below(5) { model.act() }
-    at = model.rng.below(model.positions.size)
-    var position = model.positions[at]
-    if position.last().status is not :withdrawn { model.correct(edit position) }
-    model.positions[at] = position
-  }
-
-  model
-}
-
 test "the library agrees with the model when there are many credits and corrections" (seed: u64) {
-  _ = model_with_credits(seed).check()
+  _ = histories.with_many_credits(seed).model.check()
 }
 
 // The next three tests take only their histories from the model, so they'd catch a wrong rule that
 // it shared.
-fn model_to_correct(seed: u64) -> Model {
-  if each(true, false) { model_with_credits(seed) } else { model_after(seed, 30) }
+fn history_to_correct(seed: u64) -> Drawer {
+  if each(true, false) {
+    histories.with_many_credits(seed)
+  } else {
+    histories.ordinary(seed, through: 31)
+  }
 }
 
 fn Model.review_with(self, added: [Event], as_of: Int) -> Report {
@@ -890,23 +749,23 @@ fn Model.review_with(self, added: [Event], as_of: Int) -> Report {
 }
 
 // Draws the days between two corrections. If a search may lapse, its refund would come between.
-fn Model.days_apart(edit self, position: Position) -> Int {
+fn days_apart(edit rng: Rng, position: Position) -> Int {
   may_lapse = position.last().status is :searching and position.candidate is none
-  if may_lapse or @rng.below(3) == 0 { 0 } else { @rng.below(20) }
+  if may_lapse or rng.below(3) == 0 { 0 } else { rng.below(20) }
 }
 
 test "one chain's corrections that end where they began move no cash, on any days" (seed: u64) {
-  var model = model_to_correct(seed)
+  var Drawer { rng, model } = history_to_correct(seed)
   was = model.review_with([], model.today)
-  for at, position in copy model.positions {
+  for at, position in model.positions {
     if position.last().status is :withdrawn { continue }
     people = position.everyone()
     for first in people {
       var added = List<Event>(), date = model.today
-      for n in 0..=model.rng.below(4) {
-        hire = if n == 0 { first.id } else { people[model.rng.below(people.size)].id }
-        added.push(samples.correct(date, hire, amount(model.rng.below(200_000))))
-        date += model.days_apart(position)
+      for n in 0..=rng.below(4) {
+        hire = if n == 0 { first.id } else { people[rng.below(people.size)].id }
+        added.push(samples.correct(date, hire, amount(rng.below(200_000))))
+        date += days_apart(edit rng, position)
       }
 
       added += people.map(person => samples.correct(date, person.id, amount(person.salary)))
@@ -916,12 +775,12 @@ test "one chain's corrections that end where they began move no cash, on any day
 }
 
 test "correcting a salary down and then back leaves every credit as it was" (seed: u64) {
-  var model = model_to_correct(seed)
-  for position in copy model.positions {
+  var Drawer { rng, model } = history_to_correct(seed)
+  for position in model.positions {
     if position.last().status is :withdrawn { continue }
     for person in position.everyone() {
-      date = model.today + model.days_apart(position)
-      down = samples.correct(model.today, person.id, amount(model.rng.below(person.salary + 1)))
+      date = model.today + days_apart(edit rng, position)
+      down = samples.correct(model.today, person.id, amount(rng.below(person.salary + 1)))
       back = samples.correct(date, person.id, amount(person.salary))
       (undone, untouched) = (model.review_with([down, back], date), model.review_with([], date))
       expect undone.usable_credits == untouched.usable_credits
@@ -936,13 +795,13 @@ fn Report.credits_left(self) -> List<Credit> {
 }
 
 test "undoing part of an overpayment leaves the credit that a smaller one would" (seed: u64) {
-  var model = model_to_correct(seed)
-  for position in copy model.positions {
+  var Drawer { rng, model } = history_to_correct(seed)
+  for position in model.positions {
     if position.last().status is :withdrawn { continue }
     for person in position.everyone() {
-      date = model.today + model.days_apart(position)
-      right = model.rng.below(person.salary + 1)
-      too_low = samples.correct(model.today, person.id, amount(model.rng.below(right + 1)))
+      date = model.today + days_apart(edit rng, position)
+      right = rng.below(person.salary + 1)
+      too_low = samples.correct(model.today, person.id, amount(rng.below(right + 1)))
       at_once = samples.correct(model.today, person.id, amount(right))
       expect model.review_with([too_low, Event { ..at_once, date: day(date) }], date).credits_left()
         == model.review_with([at_once], date).credits_left()
@@ -993,21 +852,20 @@ fn Report.of_hires_in(self, given: History) -> Report {
 // search may add only its own row and deadline. Two of the terms are made likelier to open a
 // search.
 fn compare_with_offers_on_last_day(seed: u64) -> Model {
-  var model = Model.new(seed)
-  for edit terms in model.history.terms[..2] {
+  var drawer = Drawer.new(seed)
+  for edit terms in drawer.model.history.terms[..2] {
     terms.guarantee_days += 30
-    terms.replacement = ReplacementTerms { search_days: model.rng.below(4) }
+    terms.replacement = ReplacementTerms { search_days: drawer.rng.below(4) }
   }
 
-  for _ in 0..60 {
-    model.next_day()
-    for _ in 0..model.rng.below(5) { model.act() }
-    if model.today % 5 > 0 { continue }
+  drawer.live_through(60, (edit evening) => {
+    model = evening.model
+    if model.today % 5 > 0 { return }
     on_last_day = with_offers_on_last_day(model.history)
     expect model.check().of_hires_in(on_last_day) == report.review(on_last_day, day(model.today))
-  }
+  })
 
-  model
+  drawer.model
 }
 
 test "an early offer moves no money, and in a search it's as if made on the last day" (seed: u64) {
@@ -1018,7 +876,7 @@ test "the model's early offers reach a search, and each kind of leaver who has n
   var leavers = Set<Status>(), moved = 0
   for seed in 0..60 {
     model = compare_with_offers_on_last_day(u64(seed))
-    for position in model.positions + model_after(u64(seed), 60).positions {
+    for position in model.positions + histories.ordinary(u64(seed), through: 61).model.positions {
       if position.candidate is none { continue }
       leavers.add(position.status_of(position.last(), model.today))
     }
@@ -1078,7 +936,7 @@ fn with_claims_on_last_day(events: [Event]) -> List<Event> {
 
 // Here too, the model only supplies the history. An early offer needs its claim, so it moves first.
 test "an early claim yields just what it would on the last day employed" (seed: u64) {
-  model = model_after(seed, 60)
+  model = histories.ordinary(seed, through: 61).model
   given = with_offers_on_last_day(model.history)
   on_last_day = History { ..given, events: with_claims_on_last_day(given.events) }
   early = report.review(given, day(model.today))
@@ -1096,7 +954,7 @@ fn cash_sent(chain: report.ChainReport, events: [Event]) -> (Int, Int) {
 
 // This and the next test also take only their histories from the model.
 test "no cent is lost or owed twice, and no credit is for an unpaid fee" (seed: u64, days: u8) {
-  model = model_after(seed, Int(days) % 60)
+  model = histories.ordinary(seed, through: 1 + Int(days) % 60).model
   reviewed = report.review(model.history, day(model.today))
   for chain in reviewed.chains {
     unpaid = reviewed.debts.filter(debt => chain.hires.any(hire => hire.id == debt.hire))
@@ -1126,10 +984,10 @@ fn with_voiding(given: History, late_payment_voids: Bool) -> History {
 }
 
 test "paying each payment_due deadline on its last day never costs a guarantee" (seed: u64) {
-  var model = Model.new(seed), payments = List<Event>()
-  model.history = with_voiding(model.history, false)
-  for _ in 0..40 {
-    for _ in 0..model.rng.below(5) { model.act() }
+  var drawer = Drawer.new(seed), payments = List<Event>()
+  drawer.model.history = with_voiding(drawer.model.history, false)
+  drawer.live_through(40, (edit evening) => {
+    model = evening.model
     lenient = History { ..model.history, events: model.history.events + payments }
     reviewed = report.review(lenient, day(model.today))
     expect report.review(with_voiding(lenient, true), day(model.today)) == reviewed
@@ -1140,7 +998,5 @@ test "paying each payment_due deadline on its last day never costs a guarantee" 
         payments.push(samples.pay(model.today, deadline.hire, owed))
       }
     }
-
-    model.next_day()
-  }
+  })
 }
