@@ -2,10 +2,12 @@
 import time { Date }
 import ./guarantee { Remedy }
 import ./history {
-  Claim, Correction, Departure, Event, Leave, Offer, ReplacementOffer, Start, Transfer,
+  Claim, Correction, Departure, Event, History, Leave, Offer, ReplacementOffer, Start, Transfer,
 }
 import ./money { Amount }
 import ./portions { DaysLeft, Portion }
+import ./problems { HistoryError }
+import ./report
 import ./terms { Name, Reason, Terms }
 
 // Numbers the days of 2027, so that day 1 is January 1.
@@ -73,4 +75,9 @@ pub fn pay(on: Int, hire: Name, amount: Amount) -> Event {
 
 pub fn receive(on: Int, hire: Name, amount: Amount) -> Event {
   Event { date: day(on), hire, fact: :receipt(Transfer { amount }) }
+}
+
+pub fn refusal_of(given: History, today: Int) -> HistoryError? {
+  _ = report.review(given, day(today)) catch error { return error }
+  none
 }

@@ -1,19 +1,18 @@
 // A slow, plain model of the rules in README.md and NOTES.md. It lives through one day at a time,
-// and counts in whole cents. It calls none of the library's logic.
-import random { Rng }
+// and counts in whole cents. It calls none of the library's logic. histories.tests draws its
+// events, and comparison.tests holds the library to its answers.
 import time { Date }
-import ./chain { DeniedClaim }
-import ./credits { Credit }
-import ./deadlines { Deadline }
-import ./debts { Side }
-import ./guarantee { Denial, Remedy }
-import ./histories { Drawer }
-import ./history { Correction, Event, Fact, History, Leave }
-import ./money { Amount, Money }
-import ./problems { HistoryError, Problem }
-import ./report { DebtReport, Report, Status, WaitingClaim }
-import ./samples { day }
-import ./terms { Count, Invoicing, Reason, ReplacementTerms, Scale, Step, Terms }
+import ../chain { DeniedClaim }
+import ../credits { Credit }
+import ../deadlines { Deadline }
+import ../debts { Side }
+import ../guarantee { Denial, Remedy }
+import ../history { Event, History }
+import ../money { Amount, Money }
+import ../problems { Problem }
+import ../report { DebtReport, Status, WaitingClaim }
+import ../samples { day }
+import ../terms { Reason, Terms }
 
 pub data Person {
   id: Text,
@@ -93,7 +92,7 @@ fn Position.person(self, hire: Str) -> edit Person {
   @people[@people.find_where(person => person.id == hire) else panic("no such hire")]
 }
 
-fn Position.everyone(self) -> List<Person> {
+pub fn Position.everyone(self) -> List<Person> {
   if @candidate is some(candidate) { @people + [candidate] } else { @people }
 }
 
@@ -160,7 +159,7 @@ fn Position.is_void(self, today: Int) -> Bool {
   @terms.invoicing?.late_payment_voids == true and (is_behind or @paid_a_fee_late)
 }
 
-fn Position.status_of(self, person: Person, today: Int) -> Status {
+pub fn Position.status_of(self, person: Person, today: Int) -> Status {
   if person.status is :guaranteed and @is_void(today) {
     :guarantee_void
   } else if @candidate?.id == person.id
@@ -461,7 +460,7 @@ pub fn Model.has_claimed_replacement(self, hire: Str) -> Bool {
 }
 
 // Returns the credits that have something left, by agency, and then the soonest to expire first.
-fn Model.credits(self, is_usable: Bool) -> List<Credit> {
+pub fn Model.credits(self, is_usable: Bool) -> List<Credit> {
   @vouchers
     .filter(voucher => voucher.cents > 0 and (voucher.through >= @today) == is_usable)
     .sorted_by(voucher => (voucher.agency != @history.terms[0].agency, voucher.through))
@@ -475,7 +474,7 @@ fn Model.credits(self, is_usable: Bool) -> List<Credit> {
     })
 }
 
-fn Position.debts(self, today: Int) -> List<DebtReport> {
+pub fn Position.debts(self, today: Int) -> List<DebtReport> {
   @bills.filter(bill => bill.cents > 0).map(bill => DebtReport {
     due: day(bill.due),
     agency: @terms.agency,
@@ -511,7 +510,7 @@ fn Position.deadline(self, person: Person, today: Int) -> Deadline? {
 }
 
 // On one day, the positions' deadlines come before the credits'.
-fn Model.deadlines(self) -> List<Deadline> {
+pub fn Model.deadlines(self) -> List<Deadline> {
   var all = List<Deadline>()
   for position in @positions {
     all += position.everyone().filter_map(person => position.deadline(person, @today))
@@ -533,7 +532,7 @@ fn Model.deadlines(self) -> List<Deadline> {
 }
 
 // Returns the agency's net fee, what we owe it, what it owes us, and its usable credit.
-fn Model.totals(self, agency: Str) -> List<Int> {
+pub fn Model.totals(self, agency: Str) -> List<Int> {
   own = @positions.filter(position => position.terms.agency == agency)
   [
     own.sum(position => position.held),
@@ -542,79 +541,6 @@ fn Model.totals(self, agency: Str) -> List<Int> {
     @credits(is_usable: true)
       .sum(credit => if credit.agency == agency { credit.unspent.units } else { 0 }),
   ]
-}
-
-fn Model.check(self) -> Report {
-  actual = report.review(@history, day(@today))
-  expect actual.chains.size == @positions.size
-  for at, chain in actual.chains {
-    position = @positions[at]
-    expect (chain.agency, chain.terms) == (position.terms.agency, position.terms.id)
-    expect chain.net_fee.units == position.held
-    people = position.everyone()
-    expect chain.hires.map(hire => (Text(hire.id), hire.salary.units, hire.status))
-      == people.map(person => (person.id, person.salary, position.status_of(person, @today)))
-    expect chain.entries.map(
-      entry => "{entry.date} {entry.hire} {entry.kind.name} {entry.cash.units} {entry.credit.units}"
-    ) == position.ledger
-  }
-
-  expect actual.as_of == day(@today)
-  expect actual.usable_credits == @credits(is_usable: true)
-  expect actual.expired_credits == @credits(is_usable: false)
-  expect actual.waiting_claims == @waiting
-  expect actual.denied_claims == @denied
-  expect actual.deadlines == @deadlines()
-  expect actual.debts == @positions
-    .flat_map(position => position.debts(@today))
-    .sorted_by(debt => debt.due else day(0))
-  expect actual.agencies.map(sums => Text(sums.agency)) == ["Acme", "Birch"]
-  for sums in actual.agencies {
-    listed = [sums.net_fee, sums.we_owe, sums.owes_us, sums.usable_credit]
-    expect listed.map(total => Int(total.cents)) == @totals(sums.agency)
-  }
-
-  actual
-}
-
-// Compares the library with the model at the end of each of 60 days, and returns the last report.
-fn compare(seed: u64) -> Report {
-  var drawer = Drawer.new(seed)
-  drawer.live_through(60, (edit evening) => { _ = evening.model.check() })
-  drawer.model.review_with([], drawer.model.today)
-}
-
-test "the library agrees with the model" (seed: u64) { _ = compare(seed) }
-
-test "the model's histories reach every status and denial, and long chains" {
-  var seen = Set<Status>(), denials = Set<Denial>(), longest = 0
-  for seed in 0..60 {
-    last = compare(u64(seed))
-    for denied in last.denied_claims { denials.add(denied.why) }
-    for chain in last.chains {
-      longest = max(longest, chain.hires.size)
-      for hire in chain.hires { seen.add(hire.status) }
-    }
-  }
-
-  expect Status.all.filter(status => not seen.has(status)) == []
-  expect Denial.all.filter(why => not denials.has(why)) == []
-  expect longest >= 3
-}
-
-test "days can be listed in any order and mixed together, and later ones are left out" (seed: u64) {
-  var Drawer { rng, model } = histories.ordinary(seed, through: 41)
-  var days = histories.ordinary(seed, through: 61).model.history.events
-    .group_by(event => event.date)
-    .values()
-  model.history.events.clear()
-  while not days.is_empty() {
-    at = rng.below(days.size)
-    model.history.events.push(days[at].remove(0))
-    if days[at].is_empty() { days.remove(at) }
-  }
-
-  _ = model.check()
 }
 
 // Returns none for someone who has never had an offer.
@@ -630,7 +556,7 @@ fn Model.status_of(self, hire: Str) -> Status? {
 }
 
 // Returns each way in which an event of today would contradict the history.
-fn Model.problems_with(self, event: Event) -> List<Problem> {
+pub fn Model.problems_with(self, event: Event) -> List<Problem> {
   var found = List<Problem>()
   status = @status_of(event.hire)
   is_offer = event.fact is :offer(_) | :replacement_offer(_)
@@ -677,326 +603,4 @@ fn Model.problems_with(self, event: Event) -> List<Problem> {
   }
 
   found
-}
-
-// Returns one event of each kind, whether or not it makes sense for this hire.
-fn events_about(hire: Text, today: Int) -> List<Event> {
-  facts: List<Fact> = [
-    :withdrawal,
-    :back_at_work,
-    :correction(Correction { salary: 1 }),
-    :leave(Leave { last_day: day(today) }),
-    :leave(Leave { last_day: day(today - 1) }),
-  ]
-
-  facts.map(fact => Event { date: day(today), hire, fact }) + [
-    samples.offer(today, hire, 1, "a"),
-    samples.offer(today, hire, 1, "missing"),
-    samples.replacement(today, "newcomer", hire, 1),
-    samples.replacement(today, "hire0", hire, 1),
-    samples.start(today, hire),
-    samples.depart(today, hire),
-    samples.ask_for(today, hire, :refund),
-    samples.pay(today, hire, 1),
-    samples.receive(today, hire, 0),
-  ]
-}
-
-fn refusal_of(given: History, today: Int) -> HistoryError? {
-  _ = report.review(given, day(today)) catch error { return error }
-  none
-}
-
-test "an event about anyone is refused exactly when it contradicts the history" (seed: u64) {
-  model = histories.ordinary(seed, through: 31).model
-  events = model.history.events
-  for hire in Set.of(events.map(event => Text(event.hire)) + ["stranger"]) {
-    for event in events_about(hire, model.today) {
-      refusals = model.problems_with(event)
-        .map(problem => HistoryError.bad_event(events.size, event.date, event.hire, problem))
-      match refusal_of(History { ..model.history, events: events + [event] }, model.today) {
-        some(refusal) => expect refusals.has(refusal)
-        none => expect refusals == []
-      }
-    }
-  }
-}
-
-fn cash_held(chain: report.ChainReport) -> Int {
-  chain.entries.sum(entry => if entry.kind.is_payment {
-    entry.cash.units
-  } else {
-    -entry.cash.units
-  })
-}
-
-test "the library agrees with the model when there are many credits and corrections" (seed: u64) {
-  _ = histories.with_many_credits(seed).model.check()
-}
-
-// The next three tests take only their histories from the model, so they'd catch a wrong rule that
-// it shared.
-fn history_to_correct(seed: u64) -> Drawer {
-  if each(true, false) {
-    histories.with_many_credits(seed)
-  } else {
-    histories.ordinary(seed, through: 31)
-  }
-}
-
-fn Model.review_with(self, added: [Event], as_of: Int) -> Report {
-  report.review(History { ..@history, events: @history.events + added }, day(as_of))
-}
-
-// Draws the days between two corrections. If a search may lapse, its refund would come between.
-fn days_apart(edit rng: Rng, position: Position) -> Int {
-  may_lapse = position.last().status is :searching and position.candidate is none
-  if may_lapse or rng.below(3) == 0 { 0 } else { rng.below(20) }
-}
-
-test "one chain's corrections that end where they began move no cash, on any days" (seed: u64) {
-  var Drawer { rng, model } = history_to_correct(seed)
-  was = model.review_with([], model.today)
-  for at, position in model.positions {
-    if position.last().status is :withdrawn { continue }
-    people = position.everyone()
-    for first in people {
-      var added = List<Event>(), date = model.today
-      for n in 0..=rng.below(4) {
-        hire = if n == 0 { first.id } else { people[rng.below(people.size)].id }
-        added.push(samples.correct(date, hire, amount(rng.below(200_000))))
-        date += days_apart(edit rng, position)
-      }
-
-      added += people.map(person => samples.correct(date, person.id, amount(person.salary)))
-      expect cash_held(model.review_with(added, date).chains[at]) == cash_held(was.chains[at])
-    }
-  }
-}
-
-test "correcting a salary down and then back leaves every credit as it was" (seed: u64) {
-  var Drawer { rng, model } = history_to_correct(seed)
-  for position in model.positions {
-    if position.last().status is :withdrawn { continue }
-    for person in position.everyone() {
-      date = model.today + days_apart(edit rng, position)
-      down = samples.correct(model.today, person.id, amount(rng.below(person.salary + 1)))
-      back = samples.correct(date, person.id, amount(person.salary))
-      (undone, untouched) = (model.review_with([down, back], date), model.review_with([], date))
-      expect undone.usable_credits == untouched.usable_credits
-      expect undone.expired_credits == untouched.expired_credits
-    }
-  }
-}
-
-// Leaves out how much each credit was issued for.
-fn Report.credits_left(self) -> List<Credit> {
-  (@usable_credits + @expired_credits).map(credit => Credit { ..credit, amount: credit.unspent })
-}
-
-test "undoing part of an overpayment leaves the credit that a smaller one would" (seed: u64) {
-  var Drawer { rng, model } = history_to_correct(seed)
-  for position in model.positions {
-    if position.last().status is :withdrawn { continue }
-    for person in position.everyone() {
-      date = model.today + days_apart(edit rng, position)
-      right = rng.below(person.salary + 1)
-      too_low = samples.correct(model.today, person.id, amount(rng.below(right + 1)))
-      at_once = samples.correct(model.today, person.id, amount(right))
-      expect model.review_with([too_low, Event { ..at_once, date: day(date) }], date).credits_left()
-        == model.review_with([at_once], date).credits_left()
-    }
-  }
-}
-
-// Returns the history with each early offer, and its corrections and withdrawal up to the
-// departure, moved to just after that. If no search has opened, all of its events are dropped.
-fn with_offers_on_last_day(given: History) -> History {
-  var moved = History { ..given, events: [] }, left = Set<Text>()
-  var leaver_of = Map<Text, Text>()  // for each early offer whose search hasn't opened
-  for at, event in given.events {
-    if event.fact is :replacement_offer(offer) and not left.has(offer.replaces) {
-      leaver_of[event.hire] = offer.replaces
-    }
-
-    if leaver_of.has(event.hire) { continue }
-    moved.events.push(event)
-    if event.fact is not :departure(_) { continue }
-    left.add(event.hire)
-    held_back = given.events[..at].filter(early => leaver_of.get(early.hire) == Text(event.hire))
-    if not held_back.is_empty() and is_searching(report.review(moved, event.date), event.hire) {
-      moved.events += held_back.map(early => Event { ..early, date: event.date })
-      leaver_of.retain((_, leaver) => leaver != event.hire)
-    }
-  }
-
-  moved
-}
-
-fn is_searching(reviewed: Report, id: Str) -> Bool {
-  reviewed.chains.any(chain => chain.hires.any(hire => hire.id == id and hire.status is :searching))
-}
-
-// Leaves out the rows and deadlines of each hire who has no offer in this history.
-fn Report.of_hires_in(self, given: History) -> Report {
-  known = Set.of(given.events.map(event => event.hire))
-  chains = @chains.map(chain => report.ChainReport {
-    ..chain,
-    hires: chain.hires.filter(hire => known.has(hire.id)),
-  })
-
-  Report { ..self, chains, deadlines: @deadlines.filter(deadline => known.has(deadline.hire)) }
-}
-
-// Compares the reports with and without early offers on every fifth day. An offer that has no
-// search may add only its own row and deadline. Two of the terms are made likelier to open a
-// search.
-fn compare_with_offers_on_last_day(seed: u64) -> Model {
-  var drawer = Drawer.new(seed)
-  for edit terms in drawer.model.history.terms[..2] {
-    terms.guarantee_days += 30
-    terms.replacement = ReplacementTerms { search_days: drawer.rng.below(4) }
-  }
-
-  drawer.live_through(60, (edit evening) => {
-    model = evening.model
-    if model.today % 5 > 0 { return }
-    on_last_day = with_offers_on_last_day(model.history)
-    expect model.check().of_hires_in(on_last_day) == report.review(on_last_day, day(model.today))
-  })
-
-  drawer.model
-}
-
-test "an early offer moves no money, and in a search it's as if made on the last day" (seed: u64) {
-  _ = compare_with_offers_on_last_day(seed)
-}
-
-test "the model's early offers reach a search, and each kind of leaver who has none" {
-  var leavers = Set<Status>(), moved = 0
-  for seed in 0..60 {
-    model = compare_with_offers_on_last_day(u64(seed))
-    for position in model.positions + histories.ordinary(u64(seed), through: 61).model.positions {
-      if position.candidate is none { continue }
-      leavers.add(position.status_of(position.last(), model.today))
-    }
-
-    moved += with_offers_on_last_day(model.history).events
-      .count(event => not model.history.events.has(event))
-  }
-
-  without_search: List<Status> = [
-    :guaranteed,
-    :guarantee_void,
-    :guarantee_ended,
-    :excluded,
-    :left_after_guarantee,
-    :left_void,
-    :claim_missed,
-    :refunded,
-  ]
-
-  expect without_search.filter(status => not leavers.has(status)) == []
-  expect moved >= 30
-}
-
-// The model only supplies the history here. While the leaver is employed, a start has to wait.
-test "once a leaver has gone, their replacement is shown as due just if they can start" (
-  seed: u64,
-) {
-  model = compare_with_offers_on_last_day(seed)
-  events = model.history.events
-  for chain in model.review_with([], model.today).chains {
-    [.., leaver, hire] = chain.hires else continue
-    if not events.any(event => event.hire == leaver.id and event.fact is :departure(_)) { continue }
-
-    started = History { ..model.history, events: events + [samples.start(model.today, hire.id)] }
-    expect (hire.status is :offered | :start_overdue) == (refusal_of(started, model.today) is none)
-  }
-}
-
-// Moves each early claim to just after its hire's departure, or drops it if they haven't left.
-fn with_claims_on_last_day(events: [Event]) -> List<Event> {
-  var moved = List<Event>()
-  for at, event in events {
-    has_left =
-      events[..at].any(earlier => earlier.hire == event.hire and earlier.fact is :departure(_))
-    if event.fact is :guarantee_claim(_) and not has_left { continue }
-    moved.push(event)
-    if event.fact is not :departure(_) { continue }
-    for early in events[..at] {
-      if early.hire == event.hire and early.fact is :guarantee_claim(_) {
-        moved.push(Event { ..early, date: event.date })
-      }
-    }
-  }
-
-  moved
-}
-
-// Here too, the model only supplies the history. An early offer needs its claim, so it moves first.
-test "an early claim yields just what it would on the last day employed" (seed: u64) {
-  model = histories.ordinary(seed, through: 61).model
-  given = with_offers_on_last_day(model.history)
-  on_last_day = History { ..given, events: with_claims_on_last_day(given.events) }
-  early = report.review(given, day(model.today))
-  expect Report { ..early, waiting_claims: [] } == report.review(on_last_day, day(model.today))
-}
-
-// Returns the cents of the chain's payments, and of its receipts.
-fn cash_sent(chain: report.ChainReport, events: [Event]) -> (Int, Int) {
-  own = events.filter(event => chain.hires.any(hire => hire.id == event.hire))
-  (
-    own.sum(event => if event.fact is :payment(sent) { sent.amount.units } else { 0 }),
-    own.sum(event => if event.fact is :receipt(sent) { sent.amount.units } else { 0 }),
-  )
-}
-
-// This and the next test also take only their histories from the model.
-test "no cent is lost or owed twice, and no credit is for an unpaid fee" (seed: u64, days: u8) {
-  model = histories.ordinary(seed, through: 1 + Int(days) % 60).model
-  reviewed = report.review(model.history, day(model.today))
-  for chain in reviewed.chains {
-    unpaid = reviewed.debts.filter(debt => chain.hires.any(hire => hire.id == debt.hire))
-    if model.history.terms.any(terms => terms.id == chain.terms and terms.invoicing is none) {
-      expect unpaid == []
-      continue
-    }
-
-    (payments, receipts) = cash_sent(chain, model.history.events)
-    expect unpaid.all(debt => debt.owed_by == unpaid[0].owed_by)
-    expect unpaid.sum(debt => debt.amount.units * if debt.owed_by is :us { 1 } else { -1 })
-      == cash_held(chain) - payments + receipts
-
-    spent = chain.entries.sum(entry => if entry.kind.is_payment { entry.credit.units } else { 0 })
-    issued = chain.entries.sum(entry => entry.credit.units) - spent
-    expect issued <= payments + spent
-  }
-}
-
-fn with_voiding(given: History, late_payment_voids: Bool) -> History {
-  terms = given.terms.map(each_terms => Terms {
-    ..each_terms,
-    invoicing: each_terms.invoicing.map(rules => Invoicing { ..rules, late_payment_voids }),
-  })
-
-  History { ..given, terms }
-}
-
-test "paying each payment_due deadline on its last day never costs a guarantee" (seed: u64) {
-  var drawer = Drawer.new(seed), payments = List<Event>()
-  drawer.model.history = with_voiding(drawer.model.history, false)
-  drawer.live_through(40, (edit evening) => {
-    model = evening.model
-    lenient = History { ..model.history, events: model.history.events + payments }
-    reviewed = report.review(lenient, day(model.today))
-    expect report.review(with_voiding(lenient, true), day(model.today)) == reviewed
-
-    for deadline in reviewed.deadlines {
-      if deadline.kind is :payment_due and deadline.date == day(model.today) {
-        owed = deadline.amount else panic("a debt has an amount")
-        payments.push(samples.pay(model.today, deadline.hire, owed))
-      }
-    }
-  })
 }

@@ -1,14 +1,14 @@
 // Draws histories that never contradict themselves, by asking the model what can happen next.
 import random { Rng }
-import ./debts { Side }
-import ./guarantee { Remedy }
-import ./history { Event, Start }
+import ../debts { Side }
+import ../guarantee { Remedy }
+import ../history { Event, Start }
 import ./model { Model, Position, amount }
-import ./money { Amount }
-import ./samples {
+import ../money { Amount }
+import ../samples {
   ask_for, come_back, correct, day, depart, leave, offer, pay, receive, replacement, withdraw,
 }
-import ./terms { Count, Invoicing, Reason, ReplacementTerms, Scale, Step, Terms }
+import ../terms { Count, Invoicing, Reason, ReplacementTerms, Scale, Step, Terms }
 
 // The model has taken every event that has been drawn, and holds the history.
 pub data Drawer { rng: Rng, model: Model }
