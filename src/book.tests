@@ -1,14 +1,9 @@
-import ./samples { ask_for, day, depart, offer, replacement, standard, start }
-import ./terms { ReplacementTerms }
+import ./samples {
+  ask_for, credit_terms, day, depart, entry_rows, offer, replacement, standard, start, with_search,
+}
 
 fn replayed(events: [Event], as_of: Int = 365) -> Book {
-  acme = Terms {
-    ..standard(),
-    refund_as: :credit,
-    credit_days: 60,
-    replacement: ReplacementTerms { search_days: 30 },
-  }
-
+  acme = with_search(30, credit_terms())
   other = Terms { ..standard(), id: "other", agency: "Birch" }
   Replay { book, refusal, .. } =
     replay(History { terms: [acme, other], events: copy events }, day(as_of))
@@ -16,9 +11,8 @@ fn replayed(events: [Event], as_of: Int = 365) -> Book {
   book
 }
 
-fn Book.ledger(self) -> List<Text> {
-  entries = @chains.flat_map(chain => chain.account.entries)
-  entries.map(entry => "{entry.date} {entry.hire} {entry.kind.name} {entry.cash} + {entry.credit}")
+fn Book.entry_rows(self) -> List<Text> {
+  @chains.flat_map(chain => entry_rows(chain.account.entries))
 }
 
 // The search lapses on day 41, which is February 10.
@@ -28,8 +22,8 @@ fn search_after_ann() -> List<Event> {
 
 test "events are taken in date order, up to the day asked for" {
   events = [ask_for(12, "ann", :refund), depart(10, "ann"), start(5, "ann"), offer(1, "ann", 1000)]
-  expect replayed(events, as_of: 11).ledger() == ["2027-01-05 ann fee 200.00 + 0.00"]
-  expect replayed(events, as_of: 12).ledger().last() == "2027-01-12 ann refund 0.00 + 200.00"
+  expect replayed(events, as_of: 11).entry_rows() == ["2027-01-05 ann fee 200.00 + 0.00"]
+  expect replayed(events, as_of: 12).entry_rows().last() == "2027-01-12 ann refund 0.00 + 200.00"
 }
 
 test "a lapsed search's credit pays a fee on that very day, but only to its own agency" {
@@ -39,7 +33,7 @@ test "a lapsed search's credit pays a fee on that very day, but only to its own 
     offer(41, "cy", 50_000),
     start(41, "cy"),
   ]
-  expect replayed(search_after_ann() + hires).ledger() == [
+  expect replayed(search_after_ann() + hires).entry_rows() == [
     "2027-01-01 ann fee 20000.00 + 0.00",
     "2027-02-10 ann refund 0.00 + 20000.00",
     "2027-02-10 bo fee 10000.00 + 0.00",
@@ -54,8 +48,8 @@ test "an earlier search's deadline doesn't end a later search" {
     depart(20, "bo"),
     ask_for(20, "bo", :replacement),
   ]
-  expect replayed(search_after_ann() + second, as_of: 50).ledger().size == 1
-  expect replayed(search_after_ann() + second).ledger().last()
+  expect replayed(search_after_ann() + second, as_of: 50).entry_rows().size == 1
+  expect replayed(search_after_ann() + second).entry_rows().last()
     == "2027-02-20 bo refund 0.00 + 20000.00"
 }
 
@@ -69,7 +63,7 @@ test "a denied claim is listed, and another can follow it" {
   ])
 
   expect book.denied_claims.map(denied => denied.why) == [:no_replacement]
-  expect book.ledger().last() == "2027-01-04 bo refund 200.00 + 0.00"
+  expect book.entry_rows().last() == "2027-01-04 bo refund 200.00 + 0.00"
 }
 
 test "an event that contradicts the history is named" {

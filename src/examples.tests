@@ -3,27 +3,23 @@
 import json
 import time { Date }
 import ./credits { Credit }
-import ./history { Event, History }
+import ./history { Event }
 import ./money { Amount }
 import ./report { Report, WaitingClaim }
 import ./samples {
-  ask_for, come_back, correct, day, depart, leave, offer, pay, receive, replacement, standard,
-  start, withdraw,
+  ask_for, come_back, correct, credit_terms, day, depart, leave, offer, pay, receive, replacement,
+  report_on, standard, start, with_search, withdraw,
 }
 import ./tables
-import ./terms { Invoicing, Name, ReplacementTerms, Step, Terms }
+import ./terms { Invoicing, Name, Step, Terms }
 
 // Returns the number of a day of 2027.
 fn on(month: Int, day_of_month: Int) -> Int {
   (Date.of(2027, month, day_of_month) else panic("there's no such day")).day_of_year()
 }
 
-fn hired(hire: Name, salary: Amount = 100_000) -> List<Event> {
-  [offer(on(1, 4), hire, salary), start(on(1, 4), hire)]
-}
-
-fn report_on(number: Int, events: [Event], terms: [Terms] = [standard()]) -> Report {
-  report.review(History { terms: copy terms, events: copy events }, day(number))
+fn hired(hire: Name, salary: Amount = 100_000, starts: Int = 4) -> List<Event> {
+  [offer(starts, hire, salary), start(starts, hire)]
 }
 
 fn Report.deadline_rows(self) -> List<Text> {
@@ -35,8 +31,7 @@ fn Report.statuses(self) -> List<Text> {
 }
 
 fn Report.entry_rows(self) -> List<Text> {
-  entries = @chains.flat_map(chain => chain.entries)
-  entries.map(entry => "{entry.date} {entry.hire} {entry.kind.name} {entry.cash} + {entry.credit}")
+  @chains.flat_map(chain => samples.entry_rows(chain.entries))
 }
 
 fn Report.denial_rows(self) -> List<Text> {
@@ -83,10 +78,6 @@ test "a claim made on notice is refunded on the last day, and a leave planned fo
   expect refunded.entry_rows()[1..] == ["2027-02-17 ann refund 10222.22 + 0.00"]
 }
 
-fn with_replacement() -> List<Terms> {
-  [Terms { ..standard(), replacement: ReplacementTerms { search_days: 30 } }]
-}
-
 test "waiting claims are taken in order, and dated from the last day" {
   events = hired("ann") + [
     ask_for(on(2, 3), "ann", :replacement),
@@ -94,7 +85,7 @@ test "waiting claims are taken in order, and dated from the last day" {
     depart(on(2, 17), "ann"),
   ]
 
-  left = report_on(on(2, 17), events, with_replacement())
+  left = report_on(on(2, 17), events, [with_search(30)])
   expect left.statuses() == ["ann searching"]
   expect left.deadline_rows() == ["2027-03-19 ann search_ends"]
   expect left.denial_rows() == ["2027-02-17 refund already_claimed"]
@@ -102,7 +93,7 @@ test "waiting claims are taken in order, and dated from the last day" {
 
 test "a claim within the guarantee is denied if the hire leaves after it" {
   events = hired("ann") + [ask_for(on(3, 25), "ann", :refund), depart(on(4, 4), "ann")]
-  expect report_on(on(4, 4), events, with_replacement()).denial_rows()
+  expect report_on(on(4, 4), events, [with_search(30)]).denial_rows()
     == ["2027-04-04 refund after_guarantee"]
 }
 
@@ -111,8 +102,6 @@ test "a leave or a return after the departure is ignored" {
   late = each(leave(on(2, 17), "ann"), leave(on(3, 1), "ann", on(3, 5)), come_back(on(3, 1), "ann"))
   expect report_on(on(3, 1), events + [late]) == report_on(on(3, 1), events)
 }
-
-fn credit_terms() -> Terms { Terms { ..standard(), refund_as: :credit, credit_days: 60 } }
 
 fn refunded(number: Int, hire: Name) -> List<Event> {
   [depart(number, hire), ask_for(number, hire, :refund)]
@@ -164,10 +153,6 @@ test "an overpayment returns the cash, and then each credit with the days that i
   ]
 }
 
-fn hired_on(number: Int, hire: Name, salary: Amount = 100_000) -> List<Event> {
-  [offer(number, hire, salary), start(number, hire)]
-}
-
 fn credit_rows(credits: [Credit]) -> List<Text> {
   credits.map(credit => {
     last_day = credit.expires else panic("each example's credits expire")
@@ -177,7 +162,7 @@ fn credit_rows(credits: [Credit]) -> List<Text> {
 
 // Ann's credit lasts to March 12, and pays Cy's fee on this day.
 fn paid_by_credit(number: Int) -> List<Event> {
-  hired("ann") + refunded(on(1, 11), "ann") + hired_on(number, "cy")
+  hired("ann") + refunded(on(1, 11), "ann") + hired("cy", starts: number)
 }
 
 test "a top-up takes back the overpayment's expired credit, which can come back again" {
@@ -205,7 +190,7 @@ fn mistyped_too_low() -> List<Event> {
 }
 
 test "a salary that's mistyped too low and put right doesn't renew a credit" {
-  events = mistyped_too_low() + [correct(on(3, 31), "cy", 100_000)] + hired_on(on(5, 3), "di")
+  events = mistyped_too_low() + [correct(on(3, 31), "cy", 100_000)] + hired("di", starts: on(5, 3))
   credit = whole_credit("bo", 20_000, issued: on(2, 1), through: on(4, 2))
   undone = report_on(on(3, 31), events, [credit_terms()])
   expect undone.usable_credits == [credit] and undone.expired_credits.is_empty()
@@ -222,7 +207,7 @@ test "a top-up that undoes part of an overpayment takes back part of its credit"
 }
 
 test "a replacement's top-up takes back no credit" {
-  terms = [Terms { ..credit_terms(), replacement: ReplacementTerms { search_days: 60 } }]
+  terms = [with_search(60, credit_terms())]
   events = paid_by_credit(on(3, 8)) + [
     correct(on(3, 15), "cy", 90_000),
     depart(on(3, 22), "cy"),
@@ -237,7 +222,7 @@ test "a replacement's top-up takes back no credit" {
 }
 
 test "credit that another chain has spent can't be taken back" {
-  events = paid_by_credit(on(1, 12)) + hired_on(on(1, 13), "di", 80_000) + [
+  events = paid_by_credit(on(1, 12)) + hired("di", 80_000, starts: on(1, 13)) + [
     correct(on(2, 1), "cy", 80_000),
     correct(on(2, 1), "di", 100_000),
     correct(on(2, 1), "cy", 100_000),
@@ -257,11 +242,11 @@ test "a replacement who doesn't turn up is due, and then overdue" {
     replacement(on(3, 1), "bo", "ann", 100_000, to_start: on(4, 1)),
   ]
 
-  due = report_on(on(4, 1), events, with_replacement())
+  due = report_on(on(4, 1), events, [with_search(30)])
   expect due.statuses() == ["ann searching", "bo offered"]
   expect due.deadline_rows() == ["2027-04-01 bo start_due"]
 
-  overdue = report_on(on(4, 2), events, with_replacement())
+  overdue = report_on(on(4, 2), events, [with_search(30)])
   expect overdue.statuses() == ["ann searching", "bo start_overdue"]
   expect overdue.deadlines.is_empty()
   expect overdue.entry_rows() == ["2027-01-04 ann fee 20000.00 + 0.00"]
@@ -443,7 +428,7 @@ test "neither a late excess nor a late payment of nothing voids a guarantee for 
 }
 
 test "a late payment leaves a granted search alone, but voids the replacement's guarantee" {
-  terms = [Terms { ..strict(), replacement: ReplacementTerms { search_days: 30 } }]
+  terms = [with_search(30, strict())]
   events = hired("ann") + [
     depart(on(1, 25), "ann"),
     ask_for(on(1, 25), "ann", :replacement),
@@ -472,7 +457,7 @@ fn found_on_notice() -> List<Event> {
 }
 
 test "an early offer is listed after the leaver, and changes nothing of theirs" {
-  on_notice = report_on(on(2, 20), found_on_notice(), with_replacement())
+  on_notice = report_on(on(2, 20), found_on_notice(), [with_search(30)])
   expect on_notice.chains.size == 1
   expect on_notice.statuses() == ["ann guaranteed", "bo offered"]
   expect on_notice.waiting_claims
@@ -483,12 +468,12 @@ test "an early offer is listed after the leaver, and changes nothing of theirs" 
 
 test "the search opens with the early offer, whose hire then starts" {
   events = found_on_notice() + [start(on(3, 8), "bo")]
-  left = report_on(on(2, 26), events, with_replacement())
+  left = report_on(on(2, 26), events, [with_search(30)])
   expect left.statuses() == ["ann searching", "bo offered"]
   expect left.waiting_claims.is_empty()
   expect left.deadline_rows() == ["2027-03-08 bo start_due"]
 
-  started = report_on(on(3, 8), events, with_replacement())
+  started = report_on(on(3, 8), events, [with_search(30)])
   expect started.statuses() == ["ann replaced", "bo guaranteed"]
   expect started.entry_rows()[1..] == ["2027-03-08 bo top_up 2000.00 + 0.00"]
   expect started.deadline_rows() == ["2027-06-05 bo guarantee_ends"]
@@ -496,33 +481,33 @@ test "the search opens with the early offer, whose hire then starts" {
 
 test "a correction to an early offer is charged only at the start" {
   events = found_on_notice() + [correct(on(2, 18), "bo", 120_000), start(on(3, 8), "bo")]
-  corrected = report_on(on(2, 20), events, with_replacement())
+  corrected = report_on(on(2, 20), events, [with_search(30)])
   expect corrected.chains[0].hires.map(hire => hire.salary) == [100_000, 120_000]
   expect corrected.entry_rows() == ["2027-01-04 ann fee 20000.00 + 0.00"]
-  expect report_on(on(3, 8), events, with_replacement()).entry_rows()[1..]
+  expect report_on(on(3, 8), events, [with_search(30)]).entry_rows()[1..]
     == ["2027-03-08 bo top_up 4000.00 + 0.00"]
 }
 
 test "after an early offer is withdrawn, the search lapses or another offer follows" {
   events = found_on_notice() + [withdraw(on(2, 20), "bo")]
-  withdrawn = report_on(on(2, 20), events, with_replacement())
+  withdrawn = report_on(on(2, 20), events, [with_search(30)])
   expect withdrawn.statuses() == ["ann guaranteed"]
   expect withdrawn.waiting_claims.size == 1
-  expect report_on(on(3, 28), events, with_replacement()).deadline_rows()
+  expect report_on(on(3, 28), events, [with_search(30)]).deadline_rows()
     == ["2027-03-28 ann search_ends"]
 
-  lapsed = report_on(on(3, 29), events, with_replacement())
+  lapsed = report_on(on(3, 29), events, [with_search(30)])
   expect lapsed.statuses() == ["ann refunded"]
   expect lapsed.entry_rows()[1..] == ["2027-03-29 ann refund 20000.00 + 0.00"]
 
   another = [replacement(on(2, 22), "cy", "ann", 90_000, on(3, 8)), start(on(3, 8), "cy")]
-  replaced = report_on(on(3, 8), events + another, with_replacement())
+  replaced = report_on(on(3, 8), events + another, [with_search(30)])
   expect replaced.statuses() == ["ann replaced", "cy guaranteed"]
   expect replaced.entry_rows() == ["2027-01-04 ann fee 20000.00 + 0.00"]
 }
 
 test "an early offer holds even a search of no days open, until it's withdrawn" {
-  terms = [Terms { ..standard(), replacement: ReplacementTerms { search_days: 0 } }]
+  terms = [with_search(0)]
   events = found_on_notice() + [withdraw(on(3, 10), "bo")]
   overdue = report_on(on(3, 9), events, terms)
   expect overdue.statuses() == ["ann searching", "bo start_overdue"]
@@ -536,10 +521,10 @@ test "an early offer holds even a search of no days open, until it's withdrawn" 
 test "an early offer needs a replacement claim, and no other open offer" {
   claims: List<Event> = each([], [ask_for(on(2, 1), "ann", :refund)])
   unclaimed = hired("ann") + claims + [early_offer(), depart(on(2, 26), "ann")]
-  expect report_on(on(3, 1), unclaimed, with_replacement()) fails :bad_event(_, _, "bo", :no_search)
+  expect report_on(on(3, 1), unclaimed, [with_search(30)]) fails :bad_event(_, _, "bo", :no_search)
 
   second = found_on_notice() + [replacement(on(2, 16), "cy", "ann", 90_000)]
-  expect report_on(on(3, 1), second, with_replacement()) fails :bad_event(
+  expect report_on(on(3, 1), second, [with_search(30)]) fails :bad_event(
     5,
     _,
     "cy",
@@ -550,15 +535,15 @@ test "an early offer needs a replacement claim, and no other open offer" {
 test "a replacement can start on the last day employed, but not before the departure" {
   too_soon = start(each(on(2, 25), on(2, 26)), "bo")
   overlap = claimed_on_notice() + [early_offer(), too_soon, depart(on(2, 26), "ann")]
-  expect report_on(on(3, 1), overlap, with_replacement()) fails :bad_event(4, _, "bo", :no_search)
+  expect report_on(on(3, 1), overlap, [with_search(30)]) fails :bad_event(4, _, "bo", :no_search)
 
-  same_day = report_on(on(3, 1), found_on_notice() + [start(on(2, 26), "bo")], with_replacement())
+  same_day = report_on(on(3, 1), found_on_notice() + [start(on(2, 26), "bo")], [with_search(30)])
   expect same_day.statuses() == ["ann replaced", "bo guaranteed"]
   expect same_day.deadline_rows() == ["2027-05-26 bo guarantee_ends"]
 }
 
 test "on one day, an early offer's start is between the leaver's guarantee and the debts" {
-  terms = [Terms { ..with_replacement()[0], invoicing: Invoicing { payment_days: 89 } }]
+  terms = [Terms { ..with_search(30), invoicing: Invoicing { payment_days: 89 } }]
   listed = report_on(on(2, 20), claimed_on_notice() + [early_offer(to_start: on(4, 3))], terms)
   expect listed.deadline_rows()
     == ["2027-04-03 ann guarantee_ends", "2027-04-03 bo start_due", "2027-04-03 ann payment_due"]
@@ -566,7 +551,7 @@ test "on one day, an early offer's start is between the leaver's guarantee and t
 }
 
 test "an early offer's start is listed even if the leaver's guarantee has no end to list" {
-  replacing = with_replacement()[0]
+  replacing = with_search(30)
   (terms, away): (Terms, List<Event>) = each(
     (Terms { ..replacing, invoicing: strict().invoicing }, []),
     (Terms { ..replacing, guarantee_days: 30 }, []),
@@ -578,7 +563,7 @@ test "an early offer's start is listed even if the leaver's guarantee has no end
 }
 
 test "if the departure opens no search, the early offer stays open but its hire can't start" {
-  replacing = with_replacement()[0]
+  replacing = with_search(30)
   (terms, claims, status): (Terms, List<Event>, Text) = each(
     (Terms { ..replacing, also_excluded: [:resigned] }, [], "ann excluded"),
     (Terms { ..replacing, guarantee_days: 50 }, [], "ann left_after_guarantee"),
@@ -603,10 +588,6 @@ test "if the departure opens no search, the early offer stays open but its hire 
   expect report_on(on(3, 8), events + [withdraw(on(3, 1), "bo")], [terms]) == without_bo
 }
 
-fn with_long_search() -> Terms {
-  Terms { ..standard(), replacement: ReplacementTerms { search_days: 60 } }
-}
-
 // Bo accepts on March 20 to replace Ann, who is on notice.
 fn due_in_april() -> List<Event> {
   hired("ann") + [
@@ -617,10 +598,10 @@ fn due_in_april() -> List<Event> {
 
 test "once notice has run past the guarantee, the early offer's hire can't replace the leaver" {
   events = due_in_april() + [depart(on(4, 9), "ann")]
-  expect report_on(on(4, 8), events, [with_long_search()]).statuses()
+  expect report_on(on(4, 8), events, [with_search(60)]).statuses()
     == ["ann guarantee_ended", "bo offered"]
 
-  left = report_on(on(4, 9), events, [with_long_search()])
+  left = report_on(on(4, 9), events, [with_search(60)])
   expect left.statuses() == ["ann left_after_guarantee", "bo cannot_replace"]
   expect left.deadline_rows() == ["2027-04-12 bo start_due"]
   expect tables.render(left).contains(
@@ -628,14 +609,14 @@ test "once notice has run past the guarantee, the early offer's hire can't repla
       + "can't start as a replacement: record a withdrawal or an ordinary offer\n"
   )
 
-  overdue = report_on(on(4, 13), events, [with_long_search()])
+  overdue = report_on(on(4, 13), events, [with_search(60)])
   expect overdue.statuses() == ["ann left_after_guarantee", "bo cannot_replace"]
   expect overdue.deadlines.is_empty()
 }
 
-test "the refusal of that hire's start says what to record instead" {
+test "the refusal of a start that can't replace anyone says what to record instead" {
   events = due_in_april() + [depart(on(4, 9), "ann"), start(on(4, 12), "bo")]
-  _ = report_on(on(4, 12), events, [with_long_search()]) catch error {
+  _ = report_on(on(4, 12), events, [with_search(60)]) catch error {
     expect "{error}"
       == "events[5] (bo, 2027-04-12): the departure opened no search, so change "
         + "this hire's offer to an ordinary offer, which has a fee of its own"
@@ -645,15 +626,15 @@ test "the refusal of that hire's start says what to record instead" {
   panic("the history was accepted")
 }
 
-test "nor can they replace a leaver whose refund was claimed first" {
+test "an early offer's hire can't replace a leaver whose refund was claimed first" {
   events = due_in_april() + [ask_for(on(3, 9), "ann", :refund), depart(on(3, 26), "ann")]
-  expect report_on(on(3, 26), events, [with_long_search()]).statuses()
+  expect report_on(on(3, 26), events, [with_search(60)]).statuses()
     == ["ann refunded", "bo cannot_replace"]
 }
 
 // It refunds everything through February 2, and nothing after that.
 fn short_scale() -> Terms {
-  Terms { ..with_long_search(), refund_scale: :steps([Step { through_day: 30, percent: 100 }]) }
+  Terms { ..with_search(60), refund_scale: :steps([Step { through_day: 30, percent: 100 }]) }
 }
 
 test "a refund of nothing isn't offered or granted while a replacement can be claimed" {
@@ -698,7 +679,7 @@ test "a top-up takes back what's left of its credit, and then spends other credi
   events = paid_by_credit(on(1, 12))
     + hired("bo", 25_000)
     + [correct(on(2, 1), "cy", 10_000)]
-    + hired_on(on(2, 2), "di", 60_000)
+    + hired("di", 60_000, starts: on(2, 2))
     + refunded(on(2, 3), "bo")
     + [correct(on(2, 4), "cy", 100_000)]
 
@@ -711,7 +692,7 @@ test "a top-up takes back what's left of its credit, and then spends other credi
 }
 
 test "once a replacement's top-up has undone an overpayment, no correction takes its credit back" {
-  terms = [Terms { ..credit_terms(), replacement: ReplacementTerms { search_days: 60 } }]
+  terms = [with_search(60, credit_terms())]
   events = paid_by_credit(on(3, 8)) + [
     correct(on(3, 15), "cy", 90_000),
     depart(on(3, 22), "cy"),
@@ -737,8 +718,8 @@ test "taking back part of a credit lowers what's unspent, and not its amount" {
 }
 
 test "searches that lapse on one day are refunded in the order of their chains" {
-  terms = [Terms { ..credit_terms(), replacement: ReplacementTerms { search_days: 30 } }]
-  events = hired("ann") + hired("bo") + hired_on(on(2, 11), "cy", 50_000) + [
+  terms = [with_search(30, credit_terms())]
+  events = hired("ann") + hired("bo") + hired("cy", 50_000, starts: on(2, 11)) + [
     depart(on(1, 11), "bo"),
     ask_for(on(1, 11), "bo", :replacement),
     depart(on(1, 11), "ann"),
@@ -767,7 +748,7 @@ test "a credit doesn't pay a fee that's already owed, or save its guarantee" {
 }
 
 test "a payment for a hire who was replaced settles their chain's debts" {
-  terms = [Terms { ..invoiced_credit_terms(), replacement: ReplacementTerms { search_days: 30 } }]
+  terms = [with_search(30, invoiced_credit_terms())]
   events = hired("ann") + [
     depart(on(1, 11), "ann"),
     ask_for(on(1, 11), "ann", :replacement),
@@ -780,9 +761,7 @@ test "a payment for a hire who was replaced settles their chain's debts" {
 }
 
 test "a whole refund of a fee of nothing is granted, though a replacement could be claimed" {
-  terms = [
-    Terms { ..credit_terms(), fee_percent: 0, replacement: ReplacementTerms { search_days: 30 } },
-  ]
+  terms = [Terms { ..with_search(30, credit_terms()), fee_percent: 0 }]
   claimed = report_on(on(1, 11), hired("ann") + refunded(on(1, 11), "ann"), terms)
   expect claimed.statuses() == ["ann refunded"]
   expect claimed.denied_claims.is_empty()

@@ -1,22 +1,18 @@
 import ./history { Event }
-import ./samples { ask_for, correct, day, depart, offer, receive, replacement, standard, start }
+import ./samples {
+  ask_for, correct, credit_terms, day, depart, offer, receive, replacement, report_on, standard,
+  start, with_search,
+}
 import ./terms { Invoicing, ReplacementTerms, Terms }
 
-fn report_on(number: Int, events: [Event]) -> Report {
-  replacement_terms = ReplacementTerms { search_days: 30 }
-  terms = Terms {
-    ..standard(),
-    refund_as: :credit,
-    credit_days: 60,
-    replacement: replacement_terms,
-  }
-
+// Ann accepts on day 1 and starts on day 2, before these events.
+fn reviewed_with_ann(number: Int, events: [Event]) -> Report {
   hiring = [offer(1, "ann", 100_000), start(2, "ann")]
-  review(History { terms: [terms], events: hiring + events }, day(number))
+  report_on(number, hiring + events, [with_search(30, credit_terms())])
 }
 
 fn statuses(number: Int, events: [Event]) -> List<Status> {
-  report_on(number, events).chains[0].hires.map(hire => hire.status)
+  reviewed_with_ann(number, events).chains[0].hires.map(hire => hire.status)
 }
 
 test "a hire's status follows the calendar" {
@@ -51,9 +47,9 @@ test "what's left of a credit is usable until it expires" {
     offer(20, "bo", 25_000),
     start(20, "bo"),
   ]
-  expect report_on(70, events).usable_credits.map(credit => credit.unspent) == [15_000]
-  expect report_on(71, events).usable_credits.is_empty()
-  expect report_on(71, events).expired_credits.map(credit => credit.unspent) == [15_000]
+  expect reviewed_with_ann(70, events).usable_credits.map(credit => credit.unspent) == [15_000]
+  expect reviewed_with_ann(71, events).usable_credits.is_empty()
+  expect reviewed_with_ann(71, events).expired_credits.map(credit => credit.unspent) == [15_000]
 }
 
 test "a correction that's undone doesn't turn a credit into cash" {
@@ -61,7 +57,7 @@ test "a correction that's undone doesn't turn a credit into cash" {
   refunded = [offer(1, "bo", 50_000), start(1, "bo"), depart(10, "bo"), ask_for(10, "bo", :refund)]
   corrections = [correct(20, "ann", mistaken_salary), correct(21, "ann", 100_000)]
 
-  report = report_on(21, refunded[..] + corrections)
+  report = reviewed_with_ann(21, refunded[..] + corrections)
   [_, mistake, undoing] = report.chains[0].entries else panic("each correction has an entry")
   expect (undoing.cash, undoing.credit) == (mistake.cash, mistake.credit)
   expect report.usable_credits.sum(credit => credit.unspent.units) == 1_000_000
@@ -72,7 +68,7 @@ test "an empty history has nothing to report" {
 }
 
 fn deadlines_on(number: Int, events: [Event]) -> List<(Date, deadlines.Kind, Amount?)> {
-  report_on(number, events).deadlines
+  reviewed_with_ann(number, events).deadlines
     .map(deadline => (deadline.date, deadline.kind, deadline.amount))
 }
 
@@ -82,7 +78,7 @@ test "each deadline is listed through its last day" {
 
   left = [depart(10, "ann")]
   expect deadlines_on(24, left) == [(day(24), :claim_due, 20_000)]
-  expect report_on(24, left).deadlines[0].remedies == [:refund, :replacement]
+  expect reviewed_with_ann(24, left).deadlines[0].remedies == [:refund, :replacement]
   expect deadlines_on(25, left).is_empty()
 
   searching = [depart(10, "ann"), ask_for(10, "ann", :replacement)]
@@ -95,7 +91,7 @@ test "a first offer is due to start until it starts, is withdrawn or is overdue"
   offered = offer(3, "bo", 1000, to_start: 100)
   expect deadlines_on(100, [offered]) == [(day(100), :start_due, none)]
   expect deadlines_on(101, [offered]).is_empty()
-  expect report_on(101, [offered]).chains[1].hires[0].status == :start_overdue
+  expect reviewed_with_ann(101, [offered]).chains[1].hires[0].status == :start_overdue
   expect deadlines_on(99, [offered, Event { date: day(99), hire: "bo", fact: :withdrawal }])
     .is_empty()
   expect deadlines_on(99, [offered, start(99, "bo")]) == [(day(188), :guarantee_ends, none)]

@@ -1,5 +1,6 @@
 // Values that several modules' tests share.
 import time { Date }
+import ./account { Entry }
 import ./guarantee { Remedy }
 import ./history {
   Claim, Correction, Departure, Event, History, Leave, Offer, ReplacementOffer, Start, Transfer,
@@ -7,8 +8,8 @@ import ./history {
 import ./money { Amount }
 import ./portions { DaysLeft, Portion }
 import ./problems { HistoryError }
-import ./report
-import ./terms { Name, Reason, Terms }
+import ./report { Report }
+import ./terms { Count, Name, Reason, ReplacementTerms, Terms }
 
 // Numbers the days of 2027, so that day 1 is January 1.
 pub fn day(number: Int) -> Date {
@@ -17,6 +18,12 @@ pub fn day(number: Int) -> Date {
 
 pub fn standard() -> Terms {
   Terms { id: "standard", agency: "Acme", fee_percent: 20, guarantee_days: 90, claim_days: 14 }
+}
+
+pub fn credit_terms() -> Terms { Terms { ..standard(), refund_as: :credit, credit_days: 60 } }
+
+pub fn with_search(search_days: Count, terms: Terms = standard()) -> Terms {
+  Terms { ..terms, replacement: ReplacementTerms { search_days } }
 }
 
 pub fn credit(amount: Amount, days_left: DaysLeft) -> Portion {
@@ -77,7 +84,15 @@ pub fn receive(on: Int, hire: Name, amount: Amount) -> Event {
   Event { date: day(on), hire, fact: :receipt(Transfer { amount }) }
 }
 
+pub fn report_on(number: Int, events: [Event], terms: [Terms] = [standard()]) -> Report {
+  report.review(History { terms: copy terms, events: copy events }, day(number))
+}
+
 pub fn refusal_of(given: History, today: Int) -> HistoryError? {
   _ = report.review(given, day(today)) catch error { return error }
   none
+}
+
+pub fn entry_rows(entries: [Entry]) -> List<Text> {
+  entries.map(entry => "{entry.date} {entry.hire} {entry.kind.name} {entry.cash} + {entry.credit}")
 }
