@@ -1,18 +1,12 @@
+import ./report { Report }
 import ./samples {
-  ask_for, credit_terms, day, depart, entry_rows, offer, replacement, standard, start, with_search,
+  ask_for, credit_terms, day, depart, entry_rows, offer, replacement, report_on, standard, start,
+  with_search,
 }
 
-fn replayed(events: [Event], as_of: Int = 365) -> Book {
-  acme = with_search(30, credit_terms())
+fn replayed(events: [Event], as_of: Int = 365) -> Report {
   other = Terms { ..standard(), id: "other", agency: "Birch" }
-  Replay { book, refusal, .. } =
-    replay(History { terms: [acme, other], events: copy events }, day(as_of))
-  if refusal is some(error) { fail error }
-  book
-}
-
-fn Book.entry_rows(self) -> List<Text> {
-  @chains.flat_map(chain => entry_rows(chain.account.entries))
+  report_on(as_of, events, [with_search(30, credit_terms()), other])
 }
 
 // The search lapses on day 41, which is February 10.
@@ -22,8 +16,8 @@ fn search_after_ann() -> List<Event> {
 
 test "events are taken in date order, up to the day asked for" {
   events = [ask_for(12, "ann", :refund), depart(10, "ann"), start(5, "ann"), offer(1, "ann", 1000)]
-  expect replayed(events, as_of: 11).entry_rows() == ["2027-01-05 ann fee 200.00 + 0.00"]
-  expect replayed(events, as_of: 12).entry_rows().last() == "2027-01-12 ann refund 0.00 + 200.00"
+  expect entry_rows(replayed(events, as_of: 11)) == ["2027-01-05 ann fee 200.00 + 0.00"]
+  expect entry_rows(replayed(events, as_of: 12)).last() == "2027-01-12 ann refund 0.00 + 200.00"
 }
 
 test "a lapsed search's credit pays a fee on that very day, but only to its own agency" {
@@ -33,7 +27,7 @@ test "a lapsed search's credit pays a fee on that very day, but only to its own 
     offer(41, "cy", 50_000),
     start(41, "cy"),
   ]
-  expect replayed(search_after_ann() + hires).entry_rows() == [
+  expect entry_rows(replayed(search_after_ann() + hires)) == [
     "2027-01-01 ann fee 20000.00 + 0.00",
     "2027-02-10 ann refund 0.00 + 20000.00",
     "2027-02-10 bo fee 10000.00 + 0.00",
@@ -48,13 +42,13 @@ test "an earlier search's deadline doesn't end a later search" {
     depart(20, "bo"),
     ask_for(20, "bo", :replacement),
   ]
-  expect replayed(search_after_ann() + second, as_of: 50).entry_rows().size == 1
-  expect replayed(search_after_ann() + second).entry_rows().last()
+  expect entry_rows(replayed(search_after_ann() + second, as_of: 50)).size == 1
+  expect entry_rows(replayed(search_after_ann() + second)).last()
     == "2027-02-20 bo refund 0.00 + 20000.00"
 }
 
 test "a denied claim is listed, and another can follow it" {
-  book = replayed([
+  reviewed = replayed([
     offer(1, "bo", 1000, "other"),
     start(1, "bo"),
     depart(2, "bo"),
@@ -62,8 +56,8 @@ test "a denied claim is listed, and another can follow it" {
     ask_for(4, "bo", :refund),
   ])
 
-  expect book.denied_claims.map(denied => denied.why) == [:no_replacement]
-  expect book.entry_rows().last() == "2027-01-04 bo refund 200.00 + 0.00"
+  expect reviewed.denied_claims.map(denied => denied.why) == [:no_replacement]
+  expect entry_rows(reviewed).last() == "2027-01-04 bo refund 200.00 + 0.00"
 }
 
 test "an event that contradicts the history is named" {

@@ -1,6 +1,5 @@
 // Values that several modules' tests share.
 import time { Date }
-import ./account { Entry }
 import ./guarantee { Remedy }
 import ./history {
   Claim, Correction, Departure, Event, History, Leave, Offer, ReplacementOffer, Start, Transfer,
@@ -93,6 +92,7 @@ pub fn refusal_of(given: History, today: Int) -> HistoryError? {
   none
 }
 
-pub fn entry_rows(entries: [Entry]) -> List<Text> {
+pub fn entry_rows(reviewed: Report) -> List<Text> {
+  entries = reviewed.chains.flat_map(chain => chain.entries)
   entries.map(entry => "{entry.date} {entry.hire} {entry.kind.name} {entry.cash} + {entry.credit}")
 }
