@@ -22,6 +22,14 @@ pub table Denial    | message: Str {
   replacement_first | "the terms require a search for a replacement first"
 }
 
+// What rules out any claim on a departure, whatever its remedy.
+pub table Obstacle | denial: Denial {
+  excluded_reason  | :excluded_reason
+  after_guarantee  | :after_guarantee
+  paid_late        | :paid_late
+  too_late         | :too_late
+}
+
 // The spec's rule, stated apart from the code that applies it.
 pub spec fn covers(terms: Terms, reason: Reason, days_served: Int) -> Bool {
   days_served < terms.guarantee_days
@@ -40,6 +48,15 @@ pub spec fn is_on_offer(terms: Terms, replacements: Int, days_served: Int, remed
   if is_used_up { remedy == :refund } else { remedy == :replacement or not comes_first }
 }
 
+// Returns the first obstacle, or none if the departure can be claimed today.
+pub fn obstacle(terms: Terms, departure: JudgedDeparture, today: Date) -> Obstacle? {
+  if terms.excludes(departure.reason) { return :excluded_reason }
+  if departure.days_served >= terms.guarantee_days { return :after_guarantee }
+  if departure.was_void { return :paid_late }
+  if time.days_between(departure.last_day, today) > terms.claim_days { return :too_late }
+  none
+}
+
 // Returns why the first claim on a departure is denied, or none if it's granted. `replacements` is
 // how many the chain has had.
 pub fn denial(
@@ -54,10 +71,7 @@ pub fn denial(
       and today.day_number() <= departure.last_day.day_number() + terms.claim_days
       and is_on_offer(terms, replacements, departure.days_served, remedy))
 
-  if terms.excludes(departure.reason) { return :excluded_reason }
-  if departure.days_served >= terms.guarantee_days { return :after_guarantee }
-  if departure.was_void { return :paid_late }
-  if time.days_between(departure.last_day, today) > terms.claim_days { return :too_late }
+  if obstacle(terms, departure, today) is some(found) { return found.denial }
 
   offered = terms.replacement
   can_replace =

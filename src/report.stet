@@ -311,7 +311,7 @@ fn latest_status(chain: Chain, today: Date) -> Status {
     } else {
       :guarantee_ended
     }
-    :left(departure) => unclaimed_status(chain, departure, today)
+    :left(departure) => unclaimed_status(chain.terms, departure, today)
     :searching(_) => :searching
     :refunded(_) => :refunded
   }
@@ -321,14 +321,12 @@ fn offer_status(planned_start: Date, today: Date) -> Status {
   if today <= planned_start { :offered } else { :start_overdue }
 }
 
-fn unclaimed_status(chain: Chain, departure: JudgedDeparture, today: Date) -> Status {
-  denial = chain.denial(departure, :refund, today) else return :claimable
-  match denial {
+fn unclaimed_status(terms: Terms, departure: JudgedDeparture, today: Date) -> Status {
+  obstacle = guarantee.obstacle(terms, departure, today) else return :claimable
+  match obstacle {
     :excluded_reason => :excluded
     :after_guarantee => :left_after_guarantee
     :paid_late => :left_void
     :too_late => :claim_missed
-    :replacement_first => :claimable
-    :already_claimed | :no_replacement => panic("a first claim for a refund isn't denied for this")
   }
 }
