@@ -207,6 +207,12 @@ pub fn Chain.withdraw(edit self, id: Name, today: Date, edit wallet: Wallet) {
   }
 }
 
+// Returns the first hire's offer until they start, and after that any to replace the latest hire.
+pub fn Chain.open_offer(self) -> OpenOffer? {
+  :offered(planned_start) = @stage else return @candidate
+  OpenOffer { hire: @latest, planned_start }
+}
+
 // Whether the latest hire has left with no search, so that nobody can start in their place.
 pub fn Chain.opened_no_search(self) -> Bool { @stage is :left(_) | :refunded(_) }
 

@@ -28,8 +28,8 @@ pub fn upcoming(chains: [Chain], usable_credits: [Credit], today: Date) -> List<
   for at, chain in chains {
     invariant every earlier in chains[..at] { warns_about(deadlines, earlier, today) }
 
-    if next_deadline(chain, today) is some(next) { deadlines.push(next) }
-    if candidate_start(chain) is some(start) { deadlines.push(start) }
+    if guarantee_deadline(chain, today) is some(next) { deadlines.push(next) }
+    if start_deadline(chain) is some(start) { deadlines.push(start) }
     deadlines.append(payments_due(chain))
   }
 
@@ -84,17 +84,17 @@ fn payments_due(chain: Chain) -> List<Deadline> {
   })
 }
 
-fn candidate_start(chain: Chain) -> Deadline? {
-  OpenOffer { hire, planned_start } = try chain.candidate
+fn start_deadline(chain: Chain) -> Deadline? {
+  OpenOffer { hire, planned_start } = try chain.open_offer()
   Deadline { date: planned_start, kind: :start_due, agency: chain.terms.agency, hire: hire.id }
 }
 
-fn next_deadline(chain: Chain, today: Date) -> Deadline? {
+// Returns the end of the latest hire's guarantee, of their time to claim, or of their search.
+fn guarantee_deadline(chain: Chain, today: Date) -> Deadline? {
   agency = chain.terms.agency
   hire = chain.latest.id
   match chain.stage {
-    :offered(planned_start) => Deadline { date: planned_start, kind: :start_due, agency, hire }
-    :withdrawn | :refunded(_) => none
+    :offered(_) | :withdrawn | :refunded(_) => none
     :working(service, _) => {
       if chain.is_void(today) { return none }
       date = try service.day_of_completing(chain.terms.guarantee_days)
