@@ -66,7 +66,7 @@ pub type DeadlineKind = deadlines.Kind
 pub type DebtReport = report.DebtReport
 pub type DebtKind = debts.Kind
 pub type Side = debts.Side
-pub type WaitingClaim = report.WaitingClaim
+pub type WaitingClaim = chain.WaitingClaim
 pub type DeniedClaim = chain.DeniedClaim
 pub type Denial = guarantee.Denial
 pub type AgencyReport = agencies.AgencyReport

@@ -3,9 +3,10 @@ import time { Date }
 import ./account { given_back, charged, refunded_hires }
 import ./careers { Career }
 import ./history { Event }
-import ./report { ChainReport, HireReport, Status, WaitingClaim }
+import ./report { ChainReport, HireReport, Status }
 import ./terms { Name }
 import ./timeline { Timeline }
+import ./chain
 
 // Whether each of the chain's hires is in their own place, with their own salary and status. It's
 // left open whether a fee is late today, which the claims on a chain's own report settle.
@@ -75,12 +76,12 @@ spec fn has_started(hire: HireReport) -> Bool {
 }
 
 // Returns the claims among these events whose hires still haven't left.
-pub spec fn claims_waiting_in(given: Timeline, events: [Event]) -> [WaitingClaim] {
+pub spec fn claims_waiting_in(given: Timeline, events: [Event]) -> [chain.WaitingClaim] {
   events.filter_map(event => waiting_claim(given, event))
 }
 
-spec fn waiting_claim(given: Timeline, event: Event) -> WaitingClaim? {
+spec fn waiting_claim(given: Timeline, event: Event) -> chain.WaitingClaim? {
   :guarantee_claim(made) = event.fact else return none
   :working(_, _) = (try given.career_of(event.hire)).phase else return none
-  WaitingClaim { date: event.date, hire: event.hire, remedy: made.remedy }
+  chain.WaitingClaim { date: event.date, hire: event.hire, remedy: made.remedy }
 }

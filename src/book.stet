@@ -1,9 +1,10 @@
 // Replays a history in date order, and sends each event to its chain.
-part proofs/agreement, proofs/balance, proofs/lapses
+part proofs/agreement, proofs/balance, proofs/lapses, proofs/waiting
 
 import time { Date }
+import ./accuracy { claims_waiting_in }
 import ./careers { Career, subject_of }
-import ./chain { Chain, DeniedClaim, Hire, OpenOffer }
+import ./chain { Chain, DeniedClaim, Hire, OpenOffer, WaitingClaim }
 import ./credits { Credit, Wallet, unspent_at }
 import ./guarantee { Remedy }
 import ./history { Event, History }
@@ -23,6 +24,9 @@ pub type Book {
   // The day after each search's last day. A lapse can issue a credit that pays another chain's fee,
   // so it has to take its turn among the events.
   lapses: Heap<(Date, ChainId)> = Heap(),
+  // Every claim, in the order taken. A chain keeps only the remedies of its waiting claims, and a
+  // report also needs their dates and their order among the chains.
+  claims: List<WaitingClaim> = [],
   pub readonly denied_claims: List<DeniedClaim> = [],
 }
 
@@ -43,6 +47,8 @@ pub fn replay(history: History, as_of: Date) -> Replay {
     result.book.is_up_to_date(as_of) and result.book.is_balanced()
   }
 
+  claim if result.refusal is none { result.book.has_claims_of(given.events) }
+
   var lateness: ProofOnly<List<Bool>> = proof_only([])
   var book = Book.new(history.terms) catch refusal {
     return Replay { book: Book {}, refusal, lateness }
@@ -57,6 +63,7 @@ pub fn replay(history: History, as_of: Date) -> Replay {
     invariant lateness.size == done
     invariant book.is_scheduled(next_day)
     invariant book.agrees_with(taken, none)  // The book holds just what the events so far say.
+    invariant book.has_claims_of(taken.events)
     invariant taken.leads_up_to(next_day)
     invariant taken.is_consistent()  // since the loop ends at the first event that isn't allowed
 
@@ -90,7 +97,7 @@ pub fn replay(history: History, as_of: Date) -> Replay {
 fn Book.new(all_terms: [Terms]) -> Book {
   claim succeeds == has_unique_ids(all_terms)
   claim if succeeds {
-    result.has_terms(all_terms) and result.chain_of_hire.is_empty()
+    result.has_terms(all_terms) and result.chain_of_hire.is_empty() and result.claims.is_empty()
   }
 
   claim if succeeds {
@@ -128,7 +135,14 @@ pub fn Book.credits(self) -> List<Credit> {
   credits
 }
 
-pub fn Book.is_employed(self, hire: Name) -> Bool {
+// A claim waits for just as long as its hire is employed.
+pub fn Book.waiting_claims(self) -> List<WaitingClaim> {
+  claim result == @claims_of_employed()
+
+  @claims.filter(made => @is_employed(made.hire))
+}
+
+fn Book.is_employed(self, hire: Name) -> Bool {
   id = @chain_of_hire.get(hire) else return false
   @chains[id].latest.id == hire and @chains[id].stage is :working(_, _)
 }
@@ -164,6 +178,7 @@ fn Book.record(edit self, event: Event) {
   claim if (old self).is_indexed() { succeeds == (old self).allows(event) }
   claim if succeeds { @has_routed(old self, event) }
   claim if succeeds { @is_scheduled(event.date) }
+  claim if succeeds { @claims == old @claims + claims_in([event]) }
   claim if succeeds and (old self).is_balanced() { @is_balanced() }
 
   // No other agency's credits are touched.
@@ -236,6 +251,7 @@ fn Book.depart(edit self, hire: Name, date: Date, reason: Reason) {
 
 fn Book.make_claim(edit self, hire: Name, date: Date, remedy: Remedy) {
   id = @find(hire)
+  @claims.push(WaitingClaim { date, hire, remedy })
   denial =
     @change(id, (edit chain, edit wallet) => chain.make_claim(hire, date, remedy, edit wallet))
   if denial is some(why) {

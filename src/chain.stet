@@ -16,6 +16,9 @@ pub data OpenOffer { hire: Hire, planned_start: Date }
 pub data Leaver { hire: Hire, departure: JudgedDeparture }
 pub data DeniedClaim { date: Date, hire: Name, remedy: Remedy, why: Denial }
 
+// A claim for a hire who hasn't left yet. The date is the claim's own.
+pub data WaitingClaim { date: Date, hire: Name, remedy: Remedy }
+
 pub data Search {
   departure: JudgedDeparture,
   last_day: Date?,  // for an offer, or none if that's beyond the year 9999

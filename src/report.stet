@@ -9,7 +9,7 @@ import ./account {
 }
 import ./accuracy { claims_waiting_in, shows_hires, shows_one_fee, shows_one_remedy }
 import ./agencies { AgencyReport }
-import ./book { Book, Replay }
+import ./book { Replay }
 import ./careers { Career, subject_of }
 import ./chain { Chain, DeniedClaim, Hire }
 import ./credits { Credit, unspent_at }
@@ -28,15 +28,12 @@ pub data Report {
   expired_credits: List<Credit>,  // those that had something left
   deadlines: List<Deadline>,  // soonest first
   debts: List<DebtReport> = [],  // soonest due first, then by chain, then oldest first
-  waiting_claims: List<WaitingClaim> = [],  // oldest first
+  waiting_claims: List<chain.WaitingClaim> = [],  // oldest first
   denied_claims: List<DeniedClaim>,
   agencies: List<AgencyReport> = [],  // in the order of the terms
 }
 
 pub Report is Json
-
-// A claim for a hire who hasn't left yet. The date is the claim's own.
-pub data WaitingClaim { date: Date, hire: Name, remedy: Remedy }
 
 pub data DebtReport {
   due: Date?,  // or none if that's beyond the year 9999
@@ -175,6 +172,7 @@ pub fn review(history: History, as_of: Date) -> Report {
   Replay { book: replayed, refusal, lateness } = book.replay(history, as_of)
   if refusal is some(error) { fail error }
   proof book.agreement_by_chain(replayed, Timeline.of(history, order, lateness), as_of)
+  proof book.lists_waiting_claims(replayed, Timeline.of(history, order, lateness), as_of)
   credits = replayed.credits()
   usable_credits = credits.filter(credit => credit.is_usable_on(as_of))
   expired_credits = credits.filter(credit => not credit.is_usable_on(as_of))
@@ -193,7 +191,7 @@ pub fn review(history: History, as_of: Date) -> Report {
     expired_credits,
     deadlines: deadlines.upcoming(replayed.chains, usable_credits, as_of),
     debts: unpaid_debts(replayed.chains, as_of),
-    waiting_claims: waiting_claims(history, as_of, replayed, lateness),
+    waiting_claims: replayed.waiting_claims(),
     denied_claims: replayed.denied_claims,
     agencies: agencies.add_up(history.terms, replayed.chains, usable_credits),
   }
@@ -216,32 +214,6 @@ fn debt_reports(chain: Chain, today: Date) -> List<DebtReport> {
     amount: debt.amount,
     overdue: debt.is_overdue(today),
   })
-}
-
-// A claim waits for just as long as its hire is employed.
-fn waiting_claims(
-  history: History,
-  as_of: Date,
-  replayed: Book,
-  lateness: ProofOnly<List<Bool>>,
-) -> List<WaitingClaim> {
-  spec given = Timeline.of(history, history.order_through(as_of), lateness)
-
-  proved require replayed.agrees_with(given, as_of)
-  claim result == claims_waiting_in(given, given.events)
-
-  proof book.employs_the_same(replayed, given, as_of)
-  var waiting = List<WaitingClaim>()
-  for done, position in history.order_through(as_of) {
-    invariant waiting == claims_waiting_in(given, given.events[..done])
-
-    event = history.events[position]
-    if event.fact is :guarantee_claim(made) and replayed.is_employed(event.hire) {
-      waiting.push(WaitingClaim { date: event.date, hire: event.hire, remedy: made.remedy })
-    }
-  }
-
-  waiting
 }
 
 spec fn issued_by(agency: Name, chains: [ChainReport]) -> Int {

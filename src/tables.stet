@@ -5,7 +5,7 @@ import ./chain { DeniedClaim }
 import ./credits { Credit }
 import ./deadlines { Deadline }
 import ./money { Money }
-import ./report { DebtReport, Report, WaitingClaim }
+import ./report { DebtReport, Report }
 
 type Row = List<Text>
 
@@ -130,7 +130,7 @@ fn credit_table(title: Str, credits: [Credit]) -> Text {
   )
 }
 
-fn waiting_table(claims: [WaitingClaim]) -> Text {
+fn waiting_table(claims: [chain.WaitingClaim]) -> Text {
   section(
     "Claims waiting for a departure",
     [("date", :left), ("hire", :left), ("remedy", :left)],

@@ -148,9 +148,9 @@ test "expired credits are listed apart from the usable ones" {
 }
 
 test "waiting claims come just before the denied ones" {
-  waiting_claims: List<WaitingClaim> = [
-    WaitingClaim { date: day(3), hire: "ann", remedy: :replacement },
-    WaitingClaim { date: day(4), hire: "bo", remedy: :refund },
+  waiting_claims: List<chain.WaitingClaim> = [
+    chain.WaitingClaim { date: day(3), hire: "ann", remedy: :replacement },
+    chain.WaitingClaim { date: day(4), hire: "bo", remedy: :refund },
   ]
 
   denied = DeniedClaim { date: day(2), hire: "cy", remedy: :refund, why: :too_late }

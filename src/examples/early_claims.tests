@@ -1,8 +1,8 @@
 // Claims that are made before the departure.
-import ../report { WaitingClaim }
 import ../samples { ask_for, day, depart, entry_rows, leave, report_on, standard, with_search }
 import ../terms { Terms }
 import ./helpers { deadline_rows, denial_rows, hired, on, statuses }
+import ../chain
 
 test "a claim made on notice is refunded on the last day, and a leave planned for later is ignored" {
   terms = [Terms { ..standard(), refund_scale: :pro_rata }]
@@ -14,7 +14,7 @@ test "a claim made on notice is refunded on the last day, and a leave planned fo
 
   waiting = report_on(on(2, 10), events, terms)
   expect waiting.waiting_claims
-    == [WaitingClaim { date: day(on(2, 3)), hire: "ann", remedy: :refund }]
+    == [chain.WaitingClaim { date: day(on(2, 3)), hire: "ann", remedy: :refund }]
   expect statuses(waiting) == ["ann guaranteed"]
   expect entry_rows(waiting) == ["2027-01-04 ann fee 20000.00 + 0.00"]
 

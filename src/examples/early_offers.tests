@@ -1,6 +1,5 @@
 // A replacement's offer that's accepted before the departure.
 import ../history { Event }
-import ../report { WaitingClaim }
 import ../samples {
   ask_for, correct, day, depart, entry_rows, leave, replacement, report_on, standard, start,
   with_search, withdraw,
@@ -8,6 +7,7 @@ import ../samples {
 import ../tables
 import ../terms { Invoicing, Terms }
 import ./helpers { deadline_rows, hired, on, statuses, strict }
+import ../chain
 
 fn claimed_on_notice() -> List<Event> { hired("ann") + [ask_for(on(2, 1), "ann", :replacement)] }
 
@@ -47,7 +47,7 @@ test "an early offer is listed after the leaver, and changes nothing of theirs" 
   expect on_notice.chains.size == 1
   expect statuses(on_notice) == ["ann guaranteed", "bo offered"]
   expect on_notice.waiting_claims
-    == [WaitingClaim { date: day(on(2, 1)), hire: "ann", remedy: :replacement }]
+    == [chain.WaitingClaim { date: day(on(2, 1)), hire: "ann", remedy: :replacement }]
   expect entry_rows(on_notice) == ["2027-01-04 ann fee 20000.00 + 0.00"]
   expect deadline_rows(on_notice) == ["2027-03-08 bo start_due", "2027-04-03 ann guarantee_ends"]
 }

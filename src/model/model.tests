@@ -10,7 +10,7 @@ import ../guarantee { Denial, Remedy }
 import ../history { Event, History }
 import ../money { Amount, Money }
 import ../problems { Problem }
-import ../report { DebtReport, Status, WaitingClaim }
+import ../report { DebtReport, Status }
 import ../samples { day }
 import ../terms { Reason, Terms }
 
@@ -53,7 +53,7 @@ pub data Model {
   history: History,
   positions: List<Position> = [],
   vouchers: List<Voucher> = [],
-  waiting: List<WaitingClaim> = [],
+  waiting: List<chain.WaitingClaim> = [],
   denied: List<DeniedClaim> = [],
 }
 
@@ -440,7 +440,7 @@ fn Model.make_claim(edit self, edit position: Position, hire: Str, remedy: Remed
   if person.has_left() {
     @decide(edit position, person, remedy)
   } else {
-    @waiting.push(WaitingClaim { date: day(@today), hire: person.id, remedy })
+    @waiting.push(chain.WaitingClaim { date: day(@today), hire: person.id, remedy })
   }
 }
 

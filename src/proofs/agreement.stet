@@ -79,13 +79,6 @@ pub proof fn agreement_by_chain(book: Book, given: Timeline, today: Date) {
   }
 }
 
-pub proof fn employs_the_same(book: Book, given: Timeline, today: Date) {
-  require book.agrees_with(given, today)
-  claim every id: Name {
-    book.is_employed(id) == (given.career_of(id) is some(career) and career.phase is :working(_, _))
-  }
-}
-
 proof fn waiting_keeps_agreement(was: Book, now: Book, given: Timeline, today: Date) {
   require was.agrees_with(given, none) and now.has_waited(was, today)
   claim now.agrees_with(given, today)
