@@ -72,11 +72,13 @@ pub fn Terms.refund_of(self, fee: Amount, days_served: Count) -> Amount {
   match @refund_scale {
     :full => fee
     :pro_rata => money.share(fee, @guarantee_days - days_served, @guarantee_days)
-    :steps(steps) => {
-      step = steps.first_where(step => days_served < step.through_day) else return 0
-      money.percent_of(fee, step.percent)
-    }
+    :steps(steps) => money.percent_of(fee, percent_after(steps, days_served))
   }
+}
+
+// The last day employed is the day after those served, and its step is the first that reaches it.
+fn percent_after(steps: [Step], days_served: Count) -> Percent {
+  steps.first_where(step => days_served < step.through_day)?.percent else 0
 }
 
 // Whether this is what the scale refunds for a departure within the guarantee.
@@ -98,14 +100,12 @@ spec fn is_by_steps(refund: Money, fee: Amount, steps: [Step], day: Int) -> Bool
   }
 }
 
-// Whether the scale gives 0% for this day of the guarantee. A share that rounds to 0.00 doesn't
-// count.
+// Whether the scale gives 0% to a hire who served these days before their last one. A share that
+// only rounds to 0.00 doesn't count.
 pub fn Terms.refunds_nothing(self, days_served: Count) -> Bool {
   claim result == @is_zero_on(days_served + 1)
 
-  :steps(steps) = @refund_scale else return false
-  step = steps.first_where(step => days_served < step.through_day) else return true
-  step.percent == 0
+  @refund_scale is :steps(steps) and percent_after(steps, days_served) == 0
 }
 
 // Whether the day is in no step that has a percentage.
