@@ -1,5 +1,6 @@
 // Decides whether a guarantee applies to a departure, and whether a claim on it is granted.
 import time { Date }
+import ./money { Money }
 import ./terms { Count, Reason, Terms }
 
 // A departure, with what was true of the guarantee when it was taken.
@@ -81,4 +82,16 @@ pub fn denial(
     :replacement => if can_replace { none } else { :no_replacement }
     :refund => if can_replace and comes_first { :replacement_first } else { none }
   }
+}
+
+// A refund that's granted in place of a replacement is worth something, if the fee is large enough.
+pub proof fn refund_of_nothing_costs_no_replacement(
+  terms: Terms,
+  departure: JudgedDeparture,
+  replacements: Size,
+  today: Date,
+) {
+  require denial(terms, departure, replacements, :replacement, today) is none
+  require denial(terms, departure, replacements, :refund, today) is none
+  claim terms.refund_of(Money.units(Int.max_value()), departure.days_served) > 0
 }

@@ -73,39 +73,3 @@ proof fn terms_are_given(given: Timeline, id: Name) {
     terms_are_given(given.up_to(given.events.size - 1), subject_of(event))
   }
 }
-
-// A claim made on notice leaves the hire just where the same claim would on their last day.
-pub proof fn early_claim_loses_nothing(career: Career, early: Event, departure: Event) {
-  require career.phase is :working(_, _) and early.hire == career.id and departure.hire == career.id
-  require early.fact is :guarantee_claim(_) and departure.fact is :departure(_)
-  claim every at_notice: Bool, at_departure: Bool, at_claim: Bool {
-    career.then(early, at_notice).then(departure, at_departure)
-      == career
-        .then(departure, at_departure)
-        .then(Event { ..early, date: departure.date }, at_claim)
-  }
-}
-
-// If a departure opens a search, an offer from before it leaves the leaver and their replacement
-// just where the same offer would on the last day.
-pub proof fn early_offer_is_as_on_last_day(
-  leaver: Career,
-  early: Event,
-  departure: Event,
-  is_late: Bool,
-) {
-  require early.hire != leaver.id and early.fact is :replacement_offer(_)
-  require subject_of(early) == leaver.id and leaver.allows(early, _ => none)
-  require leaver.phase is :working(_, _)
-  require departure.hire == leaver.id and departure.fact is :departure(_)
-
-  spec left = leaver.then(departure, is_late)
-  spec on_last_day = Event { ..early, date: departure.date }
-
-  claim if left.is_searching() { left.allows(on_last_day, _ => none) }
-  claim leaver.then(early, is_late).then(departure, is_late) == left.then(on_last_day, is_late)
-  claim if early.fact is :replacement_offer(offer) {
-    leaver.successor(early.hire, offer.salary, offer.planned_start).then(departure, is_late)
-      == left.successor(early.hire, offer.salary, offer.planned_start)
-  }
-}

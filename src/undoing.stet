@@ -1,11 +1,10 @@
-// Rules about several calls. Nothing runs these functions, which are here for their claims.
+// What holds when a change to a fee is undone. Nothing runs these functions, which make both calls
+// so that their claims can compare them.
 import time { Date }
 import ./account { Account, Occasion, cash_held }
 import ./credits { Wallet }
-import ./guarantee { JudgedDeparture }
-import ./money { Amount, Money }
+import ./money { Amount }
 import ./stubs { Label }
-import ./terms { Terms }
 
 // If what's due is changed and then changed back, the agency has no less cash than before. That's
 // so on any days and whatever credits there are, so no credit has been turned into cash.
@@ -65,16 +64,4 @@ pub fn undoing_an_overpayment_changes_nothing(
   due = account.net_fee
   account.adjust_to(mistaken_due, mistake, edit wallet)
   account.adjust_to(due, undoing, edit wallet)
-}
-
-// A refund that's granted in place of a replacement is worth something, if the fee is large enough.
-pub proof fn refund_of_nothing_costs_no_replacement(
-  terms: Terms,
-  departure: JudgedDeparture,
-  replacements: Size,
-  today: Date,
-) {
-  require guarantee.denial(terms, departure, replacements, :replacement, today) is none
-  require guarantee.denial(terms, departure, replacements, :refund, today) is none
-  claim terms.refund_of(Money.units(Int.max_value()), departure.days_served) > 0
 }
