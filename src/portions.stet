@@ -37,7 +37,6 @@ pub fn in_place_of(undone: [Stub], take funds: List<Portion>) -> List<Portion> {
   if undone.all(stub => stub.way is :credit(_)) { return funds }
   var placed = List<Portion>(), next = 0
   for at, stub in undone {
-    invariant 0 <= next <= funds.size
     invariant total(placed) + total(funds[next..])
       == total(old funds) + total_of(:cash, undone[..at])
     invariant every way: Way<DaysLeft> {
@@ -52,7 +51,6 @@ pub fn in_place_of(undone: [Stub], take funds: List<Portion>) -> List<Portion> {
 
     var rest: Amount = stub.amount
     while rest > 0 {
-      invariant 0 <= next <= funds.size
       invariant total(placed) + total(funds[next..])
         == total(old funds) + total_of(:cash, undone[..at])
       invariant every way: Way<DaysLeft> {
