@@ -35,3 +35,12 @@ STET
 stet build src/main.stet --dev -o caller
 printed=$(./caller)
 [ "$printed" = "2027-02-15 ann claim_due" ] || { echo "the caller printed: $printed"; exit 1; }
+
+# The README's example runs as it's shown.
+sed -n '/^```stet$/,/^```$/p' "$library/README.md" | grep -v '^```' > src/main.stet
+cp "$library/examples/history.json" src/
+stet build src/main.stet --dev -o example
+printed=$(./example)
+[ "$printed" = "2027-07-04 di claim_due
+2027-08-29 cy guarantee_ends
+2027-11-06 bo credit_expires" ] || { echo "the example printed: $printed"; exit 1; }
