@@ -34,6 +34,7 @@ pub fn in_place_of(undone: [Stub], take funds: List<Portion>) -> List<Portion> {
       == total_of(way, old funds) + if way is :cash { total_of(:cash, undone) } else { 0 }
   }
 
+  // Most charges undo no cash, and then the funds needn't be split or copied.
   if undone.all(stub => stub.way is :credit(_)) { return funds }
   var placed = List<Portion>(), next = 0
   for at, stub in undone {
